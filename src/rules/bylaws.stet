@@ -1,0 +1,52 @@
+// The bylaws that officers enter.
+import json { Json }
+import ./calendar { Day }
+import ./money { Amount }
+
+// What someone is to the holder of the membership that they live under.
+pub table Relation | words: Str {
+  holder           | "holder"
+  spouse           | "spouse"
+  child            | "child"
+  child_in_law     | "child-in-law"
+  grandchild       | "grandchild"
+  parent           | "parent"
+  parent_in_law    | "parent-in-law"
+  grandparent      | "grandparent"
+  sibling          | "sibling"
+  sibling_in_law   | "sibling-in-law"
+  other            | "other relative"
+}
+
+pub type DayCount = Int where 0 <= it <= 3_660
+pub type WarningDays = Int where 1 <= it <= 3_660
+pub type DayOfMonth = Int where 1 <= it <= 31
+pub type Age = Int where 1 <= it <= 150
+
+// A kind of relative that's covered. With `under_age`, that ends on the birthday of that age.
+pub data Covered { relation: Relation, under_age: Age? = none }
+
+pub type CoveredList = List<Covered>
+  where names_each_once(it),
+    "must name each relation once, and not the holder, who's always covered"
+
+fn names_each_once(covers: [Covered]) -> Bool {
+  Relation.all.all(relation => covers.count(covered => covered.relation == relation) <= 1)
+    and covers.all(covered => covered.relation != :holder)
+}
+
+// One version of the bylaws. It's in force from `effective_on` until the next version is.
+pub data Bylaws {
+  effective_on: Day,
+  covers: CoveredList,
+  waiting_days: DayCount,
+  newborns_wait: Bool = true,
+  monthly_dues: Amount,
+  due_day: DayOfMonth = 1,
+  missed_turn_fine: Amount = 0,
+  grace_days: DayCount,
+  warning_days: WarningDays,
+  reinstatement_days: DayCount = 0,
+}
+
+pub Bylaws is Json
