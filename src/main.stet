@@ -4,18 +4,22 @@
 import cores
 import settings
 import system
+import tzdata
+import zone
 import server/auth
 import server/config
 import server/http
 import server/members
 import server/saved_state
 import ./routes/amendments
+import ./routes/minutes
 import ./routes/officers
 import ./state { database }
 
 fn add_routes(edit router: http.Router<Text>) {
   officers.add_routes(edit router)
   amendments.add_routes(edit router)
+  minutes.add_routes(edit router)
   router.health("/healthz", () => true)
 }
 
@@ -27,11 +31,13 @@ fn main() {
   system.private_file_modes()  // so that this machine's other users can't read what it saves
   host = settings.host("HOST") else "127.0.0.1"
   port = settings.port("PORT") else 8080
+  parish_zone = settings.parsed("TIME_ZONE", tzdata.load, "a name such as Africa/Addis_Ababa")
+    else zone.Zone.new_utc()
   http_config = http.Config { max_body: 65_536, logged_params: ["id"] }
 
   // Check the settings first, since opening the data may upgrade it, and that can't be undone.
   http_config.validate(host)
-  with saved_state.Store = database.open() {
+  with saved_state.Store = database.open(), settings.Given = settings.give(parish_zone) {
     members.add_admin_from_env("CHAIR_NAME", "CHAIR_PASSWORD", database)
     cores.each(config.core_count(port), _ => {
       http.serve(

@@ -43,3 +43,39 @@ test "bylaws that make no sense are refused" with scenarios {
     }
   })
 }
+
+// Returns the chair of a society that has its first bylaws.
+fn found_society() -> TestClient {
+  chair = log_in("abebe")
+  expect chair.post("/bylaws", first_bylaws).status() == 201
+  chair
+}
+
+fn bylaws_from(date: Str) -> Text { first_bylaws.replace("2020-01-01", date) }
+
+test "an amendment waits out the warning period, and can be withdrawn until then" with scenarios {
+  with_server(() => {
+    chair = found_society()
+    refused = chair.post("/bylaws", bylaws_from(each("2019-01-01", "2027-03-15")))
+    expect refused.text_at("message") == "an amendment can't take effect before 2027-03-16"
+    expect chair.post("/bylaws", bylaws_from("2027-03-16")).status() == 201
+    expect chair.get("/bylaws").int_at("versions.size") == 2
+
+    expect chair.delete("/bylaws/2020-01-01").text_at("error") == "in_force"
+    expect chair.delete("/bylaws/2027-03-16").status() == 204
+    expect chair.get("/bylaws").int_at("versions.size") == 1
+
+    minutes = chair.get("/minutes")
+    expect minutes.int_at("items.size") == 3
+    expect minutes.text_at("items.0.text").starts_with("Withdrew")
+    expect minutes.text_at("items.0.officer") == "abebe"
+  })
+}
+
+test "today is the date in the parish's time zone" with scenarios {
+  with_server(() => {
+    kill()
+    start(["TIME_ZONE=Pacific/Honolulu"])
+    expect found_society().get("/minutes").text_at("items.0.recorded_on") == "2027-02-28"
+  })
+}

@@ -1,20 +1,54 @@
-// Entering the bylaws.
+// Entering and amending the bylaws. Days that have come keep the bylaws that they had.
 import error
+import json { Json }
 import server/http { Created, Reply, Request, Response, SignedIn }
 import server/verbs { Verbs }
 import ../rules/bylaws { Bylaws }
+import ../rules/calendar { Day }
 import ../state { database }
+import ./common { add_minute, day_at }
 
 // allow(mass-assignment): officers write every field of the bylaws.
-pub fn add_routes(edit router: http.Router<Text>) { router.write("POST /bylaws", adopt) }
+pub fn add_routes(edit router: http.Router<Text>) {
+  router.read("GET /bylaws", list)
+  router.write("POST /bylaws", adopt)
+  router.write("DELETE /bylaws/:effective_on", withdraw)
+}
+
+data Versions is Json { versions: List<Bylaws> }
+
+fn list(_: SignedIn<Text>, request: Request) -> Versions {
+  database.read(request, state => Versions { versions: state.bylaws.all().values() })
+}
 
 fn adopt(caller: SignedIn<Text>, request: Request, version: Bylaws) -> Response {
-  database.write(request, caller, (state, _) => {
+  database.write(request, caller, (state, tx) => {
     if state.bylaws.has(Int(version.effective_on)) {
       fail error.conflict("another version takes effect on that day", code: "day_taken")
     }
 
+    if state.rulebook() is some(rulebook) {
+      earliest = rulebook.earliest_amendment(day_at(tx.now))
+      if version.effective_on < earliest {
+        fail error.conflict("an amendment can't take effect before {earliest}", code: "too_soon")
+      }
+    }
+
     state.bylaws.insert(Int(version.effective_on), version)
+    add_minute(edit state, edit tx, [], "Adopted bylaws: {json.encode(version)}")
     Created(version).respond()
+  })
+}
+
+fn withdraw(caller: SignedIn<Text>, request: Request, effective_on: Day) -> Response {
+  database.write(request, caller, (state, tx) => {
+    if not state.bylaws.has(Int(effective_on)) { fail error.not_found() }
+    if effective_on <= day_at(tx.now) {
+      fail error.conflict("that version has already taken effect", code: "in_force")
+    }
+
+    state.bylaws.remove(Int(effective_on))
+    add_minute(edit state, edit tx, [], "Withdrew the bylaws that were to start on {effective_on}.")
+    http.empty(204)
   })
 }

@@ -50,3 +50,17 @@ pub data Bylaws {
 }
 
 pub Bylaws is Json
+
+// Every version of the bylaws, oldest first.
+pub data Rulebook { versions: List<Bylaws> } where versions.size > 0
+
+// The first version also stands for the days before it, when there were no memberships.
+pub fn Rulebook.on(self, day: Day) -> Bylaws {
+  @versions.last_where(version => version.effective_on <= day) else @versions[0]
+}
+
+// An amendment can leave a relative out or shorten the warning period, so it waits as long as a
+// lapse would.
+pub fn Rulebook.earliest_amendment(self, today: Day) -> Day {
+  today + Day(@on(today).warning_days) + 1
+}

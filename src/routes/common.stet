@@ -1,0 +1,25 @@
+// What all the routes share: the date, the minutes, and the shapes of requests and lists.
+import json { Json }
+import settings
+import zone
+import server/saved_state { Tx }
+import ../rules/calendar { Day, day_of }
+import ../state { Minute, State }
+
+// The date at the parish.
+pub fn day_at(moment: Moment) -> Day {
+  day_of(settings.Given<zone.Zone>.get().to_local(moment).date)
+}
+
+// Every change to the records has to call this, or `State.rules` refuses it.
+pub fn add_minute(edit state: State, edit tx: Tx, about: [Text], text: Str) {
+  officer = tx.members.get(tx.user_id) else panic("a change is made by an officer")
+  minute = Minute { recorded_on: day_at(tx.now), officer: officer.name, about, text }
+  state.minutes.insert(tx.new_id(), minute)
+}
+
+pub type PageSize = Int where 1 <= it <= 200
+
+// To get the following page, pass `next` as `from`.
+pub data Page<T> { items: List<T>, next: Text? }
+pub Page<T: Json> is Json { writes_null = true }

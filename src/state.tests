@@ -1,0 +1,47 @@
+// These tests break each rule in `State.rules` on purpose. The routes never do, so nothing else
+// would notice if a rule were weakened or removed.
+import ./rules/samples { sample_bylaws }
+
+fn add_minute(edit state: State) {
+  minute = Minute { recorded_on: Day(0), officer: "abebe", about: [], text: "" }
+  state.minutes.insert("{state.minutes.size()}", minute)
+}
+
+// Returns whether the rules allow this edit of a State that has a row in each table.
+fn is_allowed(make_edit: fn(edit State), user_id: Str = "abebe", is_minuted: Bool = true) -> Bool {
+  var before = State {}
+  before.bylaws.insert(0, sample_bylaws())
+  add_minute(edit before)
+
+  var after = copy before, tx = saved_state.fake_tx(user_id, Moment.epoch())
+  if is_minuted { add_minute(edit after) }
+  make_edit(edit after)
+  saved_state.run_rules(before, after, edit tx)
+  tx.broken_rule is none
+}
+
+test "a version of the bylaws is never edited" {
+  expect not is_allowed(state => state.bylaws.put(0, Bylaws { ..sample_bylaws(), grace_days: 0 }))
+}
+
+test "the minutes are never altered" {
+  expect not is_allowed(state => state.minutes.remove("0"))
+  expect not is_allowed(state => {
+    _ = state.minutes.update("0", minute => { minute.text = "?" })
+  })
+}
+
+fn change_table(edit state: State, table_name: Str) {
+  match table_name {
+    "bylaws" => state.bylaws.insert(1, sample_bylaws())
+    else => panic("no such table")
+  }
+}
+
+test "every change is an officer's, and is in the minutes" {
+  names: List<Text> = ["bylaws"]
+  name = each(names)
+  expect is_allowed(state => change_table(edit state, name))
+  expect not is_allowed(state => change_table(edit state, name), is_minuted: false)
+  expect not is_allowed(state => change_table(edit state, name), user_id: "")
+}
