@@ -33,7 +33,11 @@ fn main() {
   port = settings.port("PORT") else 8080
   parish_zone = settings.parsed("TIME_ZONE", tzdata.load, "a name such as Africa/Addis_Ababa")
     else zone.Zone.new_utc()
-  http_config = http.Config { max_body: 65_536, logged_params: ["id"] }
+  http_config = http.Config {
+    max_body: 65_536,
+    logged_params: ["id"],
+    staff_role: officers.chair_role,
+  }
 
   // Check the settings first, since opening the data may upgrade it, and that can't be undone.
   http_config.validate(host)

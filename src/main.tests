@@ -1,5 +1,6 @@
 // These tests run the real server on a simulated network, disk and clock. Each starts on
 // 2027-03-01.
+import json
 import server/scenarios { TestClient, anonymous, as_user, kill, start }
 
 fn with_server(scene: fn()) {
@@ -77,5 +78,55 @@ test "today is the date in the parish's time zone" with scenarios {
     kill()
     start(["TIME_ZONE=Pacific/Honolulu"])
     expect found_society().get("/minutes").text_at("items.0.recorded_on") == "2027-02-28"
+  })
+}
+
+// Returns the new officer, signed in, and their id.
+fn appoint(chair: TestClient, name: Str) -> (TestClient, Text) {
+  invited = chair.post("/officers", json.object().put("name", name).finish())
+  joining = json.object().put("code", invited.text_at("code")).put("password", "{name} password")
+  expect anonymous().post("/join", joining.finish()).status() == 204
+  (log_in(name), invited.text_at("id"))
+}
+
+test "the chair alone appoints and removes officers" with scenarios {
+  with_server(() => {
+    chair = log_in("abebe")
+    (treasurer, id) = appoint(chair, "tigist")
+    expect treasurer.post("/bylaws", first_bylaws).status() == 201
+    expect treasurer.post("/officers", `{"name": "friend"}`).status() == 403
+    expect treasurer.delete("/officers/{id}").status() == 403
+    expect chair.post("/officers", `{"name": "tigist"}`).status() == 409
+
+    chair_id = chair.get("/officers").text_at("officers.0.id")
+    expect chair.delete("/officers/{chair_id}").text_at("error") == "self"
+    expect chair.delete("/officers/{id}").status() == 204
+    expect treasurer.get("/bylaws").status() == 401
+    expect chair.get("/minutes").text_at("items.1.officer") == "tigist"
+  })
+}
+
+test "a withdrawn invitation's code doesn't work" with scenarios {
+  with_server(() => {
+    chair = log_in("abebe")
+    invited = chair.post("/officers", `{"name": "tigist"}`)
+    expect chair.delete("/officers/{invited.text_at("id")}").status() == 204
+    joining = json.object().put("code", invited.text_at("code")).put("password", "tigist password")
+    expect anonymous().post("/join", joining.finish()).status() == 403
+  })
+}
+
+test "a new chair can take over and change their password" with scenarios {
+  with_server(() => {
+    old_id = log_in("abebe").get("/officers").text_at("officers.0.id")
+    kill()
+    start(["CHAIR_NAME=marta", "CHAIR_PASSWORD=marta password"])
+    chair = log_in("marta")
+    expect chair.delete("/officers/{old_id}").status() == 204
+
+    passwords = `{"old_password": "marta password", "new_password": "only marta knows"}`
+    renewed = as_user("marta").with_login(chair.post("/password", passwords))
+    expect chair.get("/officers").status() == 401
+    expect renewed.get("/officers").int_at("officers.size") == 1
   })
 }
