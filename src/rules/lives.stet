@@ -1,0 +1,88 @@
+// One person's birth, death, and stays in member households.
+import json { Json }
+import server/store
+import ./bylaws { Relation }
+import ./calendar { Day }
+
+// A run of days in one household as one kind of relative. One with no `last_day` still goes on.
+pub data Stay { membership_id: Text, relation: Relation, first_day: Day, last_day: Day? = none }
+pub Stay is Json { writes_null = true }
+
+pub fn Stay.has(self, day: Day) -> Bool { @first_day <= day and not @ends_before(day) }
+pub fn Stay.ends_before(self, day: Day) -> Bool { @last_day is some(last) and last < day }
+
+pub fn Stay.overlaps(self, other: Stay) -> Bool {
+  not @ends_before(other.first_day) and not other.ends_before(@first_day)
+}
+
+pub type Life {
+  pub readonly born_on: Day,
+  pub readonly died_on: Day? = none,
+  pub readonly stays: List<Stay> = [],
+}
+  // Nobody is in two households on one day.
+  claim are_in_order(@stays)
+
+pub Life is store.Row
+
+fn are_in_order(stays: [Stay]) -> Bool {
+  stays.all(stay => not stay.ends_before(stay.first_day)) and every later in 0..stays.size {
+    every earlier in 0..later { stays[earlier].ends_before(stays[later].first_day) }
+  }
+}
+
+pub type Refusal = before_birth | after_death | out_of_order | not_in_a_household
+
+pub fn Life.new(born_on: Day) -> Life { Life { born_on } }
+
+// Makes a whole history at once, to correct a mistake.
+pub fn Life.of(born_on: Day, died_on: Day?, take stays: List<Stay>) -> Life {
+  if not are_in_order(stays) { fail Refusal.out_of_order }
+  if stays.any(stay => stay.first_day < born_on) { fail Refusal.before_birth }
+  if died_on is some(died) {
+    if died < born_on { fail Refusal.before_birth }
+    if stays.any(stay => not stay.ends_before(died + 1)) { fail Refusal.after_death }
+  }
+
+  Life { born_on, died_on, stays }
+}
+
+pub fn Life.stay_on(self, day: Day) -> Stay? { @stays.first_where(stay => stay.has(day)) }
+
+// Whole years. Someone born on February 29 has their birthday on March 1 in other years.
+pub fn Life.age_on(self, day: Day) -> Int { @born_on.date().months_until(day.date()) / 12 }
+
+// From `day` on, they're in this household as this kind of relative. A second move on one day
+// replaces the first.
+pub fn Life.move(edit self, day: Day, membership_id: Str, relation: Relation) {
+  @check_change_on(day)
+  @end_stay_before(day)
+  @stays.push(Stay { membership_id, relation, first_day: day })
+}
+
+// From `day` on, they're in no member household.
+pub fn Life.leave(edit self, day: Day) {
+  @check_change_on(day)
+  if @stay_on(day) is none { fail Refusal.not_in_a_household }
+  @end_stay_before(day)
+}
+
+// They stay in their household through the day of their death, which is the day that matters most.
+pub fn Life.die(edit self, day: Day) {
+  @check_change_on(day)
+  @end_stay_before(day + 1)
+  @died_on = day
+}
+
+fn Life.check_change_on(self, day: Day) {
+  if @died_on is not none { fail Refusal.after_death }
+  if day < @born_on { fail Refusal.before_birth }
+  if @stays.last() is some(latest) and day < latest.first_day { fail Refusal.out_of_order }
+}
+
+fn Life.end_stay_before(edit self, day: Day) {
+  latest = @stays.last() else return
+  if latest.ends_before(day) { return }
+  _ = @stays.pop()
+  if latest.first_day < day { @stays.push(Stay { ..latest, last_day: day - 1 }) }
+}
