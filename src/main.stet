@@ -12,13 +12,17 @@ import server/http
 import server/members
 import server/saved_state
 import ./routes/amendments
+import ./routes/memberships
 import ./routes/minutes
 import ./routes/officers
+import ./routes/people
 import ./state { database }
 
 fn add_routes(edit router: http.Router<Text>) {
   officers.add_routes(edit router)
   amendments.add_routes(edit router)
+  people.add_routes(edit router)
+  memberships.add_routes(edit router)
   minutes.add_routes(edit router)
   router.health("/healthz", () => true)
 }

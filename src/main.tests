@@ -57,6 +57,7 @@ fn bylaws_from(date: Str) -> Text { first_bylaws.replace("2020-01-01", date) }
 test "an amendment waits out the warning period, and can be withdrawn until then" with scenarios {
   with_server(() => {
     chair = found_society()
+    _ = open_membership(chair, add_person(chair, "Bekele", "1960-05-01"), "2026-01-01")
     refused = chair.post("/bylaws", bylaws_from(each("2019-01-01", "2027-03-15")))
     expect refused.text_at("message") == "an amendment can't take effect before 2027-03-16"
     expect chair.post("/bylaws", bylaws_from("2027-03-16")).status() == 201
@@ -67,7 +68,7 @@ test "an amendment waits out the warning period, and can be withdrawn until then
     expect chair.get("/bylaws").int_at("versions.size") == 1
 
     minutes = chair.get("/minutes")
-    expect minutes.int_at("items.size") == 3
+    expect minutes.int_at("items.size") == 5
     expect minutes.text_at("items.0.text").starts_with("Withdrew")
     expect minutes.text_at("items.0.officer") == "abebe"
   })
@@ -128,5 +129,52 @@ test "a new chair can take over and change their password" with scenarios {
     renewed = as_user("marta").with_login(chair.post("/password", passwords))
     expect chair.get("/officers").status() == 401
     expect renewed.get("/officers").int_at("officers.size") == 1
+  })
+}
+
+// Makes a JSON object whose values are all text.
+fn body(fields: [(Str, Str)]) -> Text {
+  var object = json.object()
+  for (name, value) in fields { object = object.put(name, value) }
+  object.finish()
+}
+
+fn add_person(officer: TestClient, name: Str, born_on: Str) -> Text {
+  officer.post("/people", body([("name", name), ("born_on", born_on)])).text_at("id")
+}
+
+fn opening(holder_id: Str, on: Str) -> Text {
+  body([("name", "the household"), ("holder_id", holder_id), ("on", on)])
+}
+
+fn open_membership(officer: TestClient, holder_id: Str, on: Str) -> Text {
+  officer.post("/memberships", opening(holder_id, on)).text_at("id")
+}
+
+test "people are found by name, and a membership opens with its holder in it" with scenarios {
+  with_server(() => {
+    chair = found_society()
+    bekele = add_person(chair, "Bekele በቀለ", "1960-05-01")
+    _ = add_person(chair, "Almaz", "1964-02-01")
+    found = chair.get("/people?name=bek")
+    expect found.int_at("items.size") == 1 and found.text_at("items.0.name") == "Bekele በቀለ"
+    next = chair.get("/people?limit=1").text_at("next")
+    expect chair.get("/people?from={next}").text_at("items.0.name") == "Almaz"
+
+    expect chair.post("/memberships", opening(bekele, "2019-12-31")).text_at("error") == "no_bylaws"
+    expect chair.post("/memberships", opening(bekele, "2027-03-02")).status() == 400
+    expect chair.post("/memberships", opening("nobody", "2026-01-01")).status() == 404
+    id = open_membership(chair, bekele, "2026-01-01")
+    expect chair.get("/memberships/{id}").text_at("household.0.relation") == "holder"
+    expect chair.get("/memberships").int_at("items.size") == 1
+    expect chair.get("/minutes?about={bekele}").int_at("items.size") == 2
+  })
+}
+
+test "past years' bylaws can be entered until there's a membership" with scenarios {
+  with_server(() => {
+    chair = found_society()
+    expect chair.post("/bylaws", bylaws_from("2010-01-01")).status() == 201
+    expect chair.delete("/bylaws/2020-01-01").status() == 204
   })
 }

@@ -1,8 +1,25 @@
 // The stored records, and the rules that every change to them follows.
+part records
+
 import server/saved_state { Tx }
 import server/store
-import ./rules/bylaws { Bylaws, Rulebook }
+import ./rules/bylaws { Bylaws, Relation, Rulebook }
 import ./rules/calendar { Day }
+import ./rules/lives { Life, Stay }
+
+pub data Person { name: Text, phone: Text?, life: Life }
+
+// Finds everyone who has ever been in a household.
+pub data PersonIndexes { membership: store.Index<Text> }
+
+pub PersonIndexes is store.Indexes<Text, Person> {
+  fn add_keys(edit self, _id: Text, person: Person) {
+    for stay in person.life.stays { @membership.add(stay.membership_id) }
+  }
+}
+
+// `closed_on` is the first day on which it no longer exists.
+pub data Membership { name: Text, opened_on: Day, dues_from: Day, closed_on: Day? = none }
 
 // What an officer recorded, and when. `about` has the ids of the people and memberships concerned.
 pub data Minute { recorded_on: Day, officer: Text, about: List<Text>, text: Text }
@@ -18,6 +35,8 @@ pub MinuteIndexes is store.Indexes<Text, Minute> {
 // Ids come from `tx.new_id()`, so rows are in the order that they were recorded.
 pub type State {
   pub bylaws: store.Table<Int, Bylaws> = store.Table(),  // by the number of the effective day
+  pub people: store.Table<Text, Person, store.InMemory, PersonIndexes> = store.Table(),
+  pub memberships: store.Table<Text, Membership> = store.Table(),
   pub minutes: store.Table<Text, Minute, store.InMemory, MinuteIndexes> = store.Table(),
 }
 
@@ -25,25 +44,56 @@ pub State is store.Tables
 
 pub const database = saved_state.Database<State>.new()
 
-pub fn State.rulebook(self) -> Rulebook? {
-  versions = @bylaws.all().values()
-  if versions.is_empty() { none } else { Rulebook { versions } }
-}
-
 pub State is saved_state.Stored {
   keeps_members = true
 
   fn rules(before: State, after: State, edit tx: Tx) {
     // A new table won't compile until it's listed here.
-    State { bylaws, minutes } = after
+    State { bylaws, people, memberships, minutes } = after
 
     never_edited = bylaws.all_changes(before.bylaws, (_, was, now) => was is none or now is none)
     tx.guard_rule("a version of the bylaws is never edited", never_edited)
 
+    is_within_dates = all_changed_households(before, after, State.has_stays_within_dates)
+    tx.guard_rule(
+      "a household exists only while its membership does",
+      is_within_dates,
+      message: "Someone would be in a household before its membership opened, or after it closed.",
+    )
+
+    tx.guard_rule(
+      "a membership has one holder at a time",
+      all_changed_households(before, after, State.has_one_holder_at_a_time),
+      message: "A membership would have two holders on one day. A holder is one through the day of their death.",
+    )
+
     tx.guard_rule("the minutes are never altered", minutes.all_old_rows(before.minutes, _ => false))
 
     is_unchanged = bylaws.all_changes(before.bylaws, (_, _, _) => false)
+      and people.all_changes(before.people, (_, _, _) => false)
+      and memberships.all_changes(before.memberships, (_, _, _) => false)
     is_minuted = minutes.size() > before.minutes.size() and tx.user_id != ""
     tx.guard_rule("every change is an officer's, and is in the minutes", is_unchanged or is_minuted)
   }
+}
+
+fn all_changed_households(before: State, after: State, holds: fn(State, Str) -> Bool) -> Bool {
+  after.memberships.all_changes(before.memberships, (id, _, _) => holds(after, id))
+    and after.people.all_changes(before.people, (_, _, now) => {
+      person = now else return true
+      person.life.stays.all(stay => holds(after, stay.membership_id))
+    })
+}
+
+fn State.has_stays_within_dates(self, id: Str) -> Bool {
+  membership = @memberships.get(id) else return false
+  @stays_in(id).all(stay => {
+    membership.opened_on <= stay.first_day
+      and (membership.closed_on is not some(closed) or stay.ends_before(closed))
+  })
+}
+
+fn State.has_one_holder_at_a_time(self, id: Str) -> Bool {
+  held = @stays_in(id).filter(stay => stay.relation == :holder).sorted_by(stay => stay.first_day)
+  every at in 1..held.size { held[at - 1].ends_before(held[at].first_day) }
 }

@@ -7,10 +7,22 @@ fn add_minute(edit state: State) {
   state.minutes.insert("{state.minutes.size()}", minute)
 }
 
+fn put_person(edit state: State, id: Str, membership_id: Str, relation: Relation, since: Day) {
+  var life = Life(Day(0))
+  life.move(since, membership_id, relation)
+  state.people.put(id, Person { name: id, phone: none, life })
+}
+
+fn home() -> Membership {
+  Membership { name: "home", opened_on: Day(10), dues_from: Day(10) }
+}
+
 // Returns whether the rules allow this edit of a State that has a row in each table.
 fn is_allowed(make_edit: fn(edit State), user_id: Str = "abebe", is_minuted: Bool = true) -> Bool {
   var before = State {}
   before.bylaws.insert(0, sample_bylaws())
+  before.memberships.insert("home", home())
+  put_person(edit before, "almaz", "home", :holder, Day(10))
   add_minute(edit before)
 
   var after = copy before, tx = saved_state.fake_tx(user_id, Moment.epoch())
@@ -24,6 +36,18 @@ test "a version of the bylaws is never edited" {
   expect not is_allowed(state => state.bylaws.put(0, Bylaws { ..sample_bylaws(), grace_days: 0 }))
 }
 
+test "a household exists only while its membership does" {
+  expect not is_allowed(state => put_person(edit state, "dawit", "home", :child, Day(9)))
+  expect not is_allowed(state => put_person(edit state, "dawit", "nowhere", :child, Day(10)))
+  expect not is_allowed(state => state.memberships.remove("home"))
+  closed = Membership { ..home(), closed_on: Day(20) }
+  expect not is_allowed(state => state.memberships.put("home", closed))
+}
+
+test "a membership has one holder at a time" {
+  expect not is_allowed(state => put_person(edit state, "dawit", "home", :holder, Day(20)))
+}
+
 test "the minutes are never altered" {
   expect not is_allowed(state => state.minutes.remove("0"))
   expect not is_allowed(state => {
@@ -34,13 +58,14 @@ test "the minutes are never altered" {
 fn change_table(edit state: State, table_name: Str) {
   match table_name {
     "bylaws" => state.bylaws.insert(1, sample_bylaws())
+    "people" => put_person(edit state, "dawit", "home", :child, Day(10))
+    "memberships" => state.memberships.insert("other", home())
     else => panic("no such table")
   }
 }
 
 test "every change is an officer's, and is in the minutes" {
-  names: List<Text> = ["bylaws"]
-  name = each(names)
+  name = each("bylaws", "people", "memberships")
   expect is_allowed(state => change_table(edit state, name))
   expect not is_allowed(state => change_table(edit state, name), is_minuted: false)
   expect not is_allowed(state => change_table(edit state, name), user_id: "")

@@ -27,8 +27,9 @@ fn adopt(caller: SignedIn<Text>, request: Request, version: Bylaws) -> Response 
       fail error.conflict("another version takes effect on that day", code: "day_taken")
     }
 
-    if state.rulebook() is some(rulebook) {
-      earliest = rulebook.earliest_amendment(day_at(tx.now))
+    // Until there's a membership, officers are free to enter the versions of past years.
+    if state.memberships.size() > 0 {
+      earliest = state.rulebook().earliest_amendment(day_at(tx.now))
       if version.effective_on < earliest {
         fail error.conflict("an amendment can't take effect before {earliest}", code: "too_soon")
       }
@@ -43,7 +44,7 @@ fn adopt(caller: SignedIn<Text>, request: Request, version: Bylaws) -> Response 
 fn withdraw(caller: SignedIn<Text>, request: Request, effective_on: Day) -> Response {
   database.write(request, caller, (state, tx) => {
     if not state.bylaws.has(Int(effective_on)) { fail error.not_found() }
-    if effective_on <= day_at(tx.now) {
+    if effective_on <= day_at(tx.now) and state.memberships.size() > 0 {
       fail error.conflict("that version has already taken effect", code: "in_force")
     }
 

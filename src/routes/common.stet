@@ -1,4 +1,5 @@
 // What all the routes share: the date, the minutes, and the shapes of requests and lists.
+import error
 import json { Json }
 import settings
 import zone
@@ -11,12 +12,26 @@ pub fn day_at(moment: Moment) -> Day {
   day_of(settings.Given<zone.Zone>.get().to_local(moment).date)
 }
 
+// The day that something happened, which is today unless the officer gave an earlier one.
+pub fn day_so_far(tx: Tx, given: Day?) -> Day {
+  today = day_at(tx.now)
+  day = given else today
+  if day > today {
+    fail error.bad_request("{day} is in the future", code: "in_the_future")
+  }
+
+  day
+}
+
 // Every change to the records has to call this, or `State.rules` refuses it.
 pub fn add_minute(edit state: State, edit tx: Tx, about: [Text], text: Str) {
   officer = tx.members.get(tx.user_id) else panic("a change is made by an officer")
   minute = Minute { recorded_on: day_at(tx.now), officer: officer.name, about, text }
   state.minutes.insert(tx.new_id(), minute)
 }
+
+pub type Name = Text where not it.is_blank() and it.size <= 500, "must be 1 to 500 bytes of text"
+pub type Note = Text where not it.is_blank() and it.size <= 4_000, "must be 1 to 4000 bytes of text"
 
 pub type PageSize = Int where 1 <= it <= 200
 

@@ -11,10 +11,6 @@ pub Stay is Json { writes_null = true }
 pub fn Stay.has(self, day: Day) -> Bool { @first_day <= day and not @ends_before(day) }
 pub fn Stay.ends_before(self, day: Day) -> Bool { @last_day is some(last) and last < day }
 
-pub fn Stay.overlaps(self, other: Stay) -> Bool {
-  not @ends_before(other.first_day) and not other.ends_before(@first_day)
-}
-
 pub type Life {
   pub readonly born_on: Day,
   pub readonly died_on: Day? = none,

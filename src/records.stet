@@ -1,0 +1,33 @@
+// Gathers stored rows into the plain values that rules/ works on.
+part of state
+
+pub fn State.has_bylaws_on(self, day: Day) -> Bool { @bylaws.all().through(Int(day)).count() > 0 }
+
+pub fn State.rulebook(self) -> Rulebook {
+  versions = @bylaws.all().values()
+  if versions.is_empty() { panic("bylaws come before any membership") }
+  Rulebook { versions }
+}
+
+pub data Resident { id: Text, person: Person, relation: Relation }
+
+// Those who are in a household on a day, with its holder first.
+pub fn State.household(self, membership_id: Str, day: Day) -> List<Resident> {
+  var residents = List<Resident>()
+  for row in @people.all_with_key(it => it.membership, membership_id) {
+    person = row.value()
+    if person.life.stay_on(day) is some(stay) and stay.membership_id == membership_id {
+      residents.push(Resident { id: row.key(), person, relation: stay.relation })
+    }
+  }
+
+  residents.sorted_by(resident => Int(resident.relation))
+}
+
+// Every stay that anyone has had in a household.
+fn State.stays_in(self, membership_id: Str) -> List<Stay> {
+  @people
+    .all_with_key(it => it.membership, membership_id)
+    .values()
+    .flat_map(person => person.life.stays.filter(stay => stay.membership_id == membership_id))
+}

@@ -1,0 +1,90 @@
+// The people whom the society knows, whether or not they're in a member household.
+import error
+import json { Json }
+import unicode
+import server/http { Created, Reply, Request, Response, SignedIn }
+import server/verbs { Verbs }
+import ../rules/calendar { Day }
+import ../rules/lives { Life, Refusal, Stay }
+import ../state { database, Person, State }
+import ./common { add_minute, day_at, day_so_far, Name, Note, Page, PageSize }
+
+pub fn add_routes(edit router: http.Router<Text>) {
+  router.read("GET /people", list)
+  router.write("POST /people", add)
+  router.read("GET /people/:id", show)
+}
+
+pub fn find_person(state: State, id: Str) -> Person {
+  state.people.get(id) else fail error.not_found("there's no such person")
+}
+
+pub fn error_for(refusal: Refusal) -> error.Error {
+  match refusal {
+    :before_birth => error.conflict("that's before the person was born", code: "before_birth")
+    :after_death => error.conflict("the person's death is recorded", code: "after_death")
+    :out_of_order =>
+      error.conflict("a person's stays have to be in order, and not overlap", code: "out_of_order")
+    :not_in_a_household =>
+      error.conflict("the person wasn't in a household on that day", code: "not_in_a_household")
+  }
+}
+
+// Changes someone's history, and returns them as they now are.
+pub fn edit_life(edit state: State, id: Str, change: fn(edit Life) fails Refusal) -> Person {
+  var person = find_person(state, id)
+  change(edit person.life) catch refusal { fail error_for(refusal) }
+  state.people.put(id, person)
+  person
+}
+
+pub data PersonView {
+  id: Text,
+  name: Text,
+  phone: Text?,
+  born_on: Day,
+  died_on: Day?,
+  stays: List<Stay>,
+}
+
+pub PersonView is Json { writes_null = true }
+
+pub fn person_view(id: Str, person: Person) -> PersonView {
+  PersonView {
+    id,
+    name: person.name,
+    phone: person.phone,
+    born_on: person.life.born_on,
+    died_on: person.life.died_on,
+    stays: person.life.stays,
+  }
+}
+
+data Search is http.Query { name: Text = "", from: Text = "", limit: PageSize = 50 }
+
+fn list(_: SignedIn<Text>, request: Request, search: Search) -> Page<PersonView> {
+  wanted = unicode.lower(search.name)
+  database.read(request, state => {
+    page = state.people.all().page(search.from, search.limit, (id, person) => {
+      if unicode.lower(person.name).contains(wanted) { some(person_view(id, person)) } else { none }
+    })
+
+    Page { items: page.items, next: page.next }
+  })
+}
+
+fn show(_: SignedIn<Text>, request: Request, id: Str) -> PersonView {
+  database.read(request, state => person_view(id, find_person(state, id)))
+}
+
+data NewPerson is Json { name: Name, born_on: Day, phone: Name? = none }
+
+fn add(caller: SignedIn<Text>, request: Request, new: NewPerson) -> Response {
+  database.write(request, caller, (state, tx) => {
+    id = tx.new_id()
+    person = Person { name: new.name, phone: new.phone, life: Life(day_so_far(tx, new.born_on)) }
+    state.people.insert(id, person)
+    add_minute(edit state, edit tx, [id], "Added {person.name}, born on {new.born_on}.")
+    Created(person_view(id, person)).respond()
+  })
+}
