@@ -12,6 +12,7 @@ import server/http
 import server/members
 import server/saved_state
 import ./routes/amendments
+import ./routes/households
 import ./routes/memberships
 import ./routes/minutes
 import ./routes/officers
@@ -23,6 +24,7 @@ fn add_routes(edit router: http.Router<Text>) {
   amendments.add_routes(edit router)
   people.add_routes(edit router)
   memberships.add_routes(edit router)
+  households.add_routes(edit router)
   minutes.add_routes(edit router)
   router.health("/healthz", () => true)
 }

@@ -178,3 +178,68 @@ test "past years' bylaws can be entered until there's a membership" with scenari
     expect chair.delete("/bylaws/2020-01-01").status() == 204
   })
 }
+
+fn moving(membership_id: Str, relation: Str, on: Str) -> Text {
+  body([("membership_id", membership_id), ("relation", relation), ("on", on)])
+}
+
+// Bekele holds `home`, with his wife Almaz and their son Dawit. All have been there since
+// 2026-01-01.
+data Family { chair: TestClient, home: Text, bekele: Text, almaz: Text, dawit: Text }
+
+fn enroll_family(chair: TestClient) -> Family {
+  bekele = add_person(chair, "Bekele", "1960-05-01")
+  almaz = add_person(chair, "Almaz", "1964-02-01")
+  dawit = add_person(chair, "Dawit", "2002-06-15")
+  home = open_membership(chair, bekele, "2026-01-01")
+  expect chair.post("/people/{almaz}/moves", moving(home, "spouse", "2026-01-01")).status() == 200
+  expect chair.post("/people/{dawit}/moves", moving(home, "child", "2026-01-01")).status() == 200
+  Family { chair, home, bekele, almaz, dawit }
+}
+
+fn with_family(scene: fn(Family)) { with_server(() => scene(enroll_family(found_society()))) }
+
+// Today's household, as in ["Bekele holder", "Almaz spouse"].
+fn household(officer: TestClient, id: Str) -> List<Text> {
+  reply = officer.get("/memberships/{id}")
+  List.filled_by(reply.int_at("household.size"), at => {
+    "{reply.text_at("household.{at}.name")} {reply.text_at("household.{at}.relation")}"
+  })
+}
+
+test "people move, leave and die" with scenarios {
+  with_family(family => {
+    Family { chair, home, bekele, almaz, dawit } = family
+    expect household(chair, home) == ["Bekele holder", "Almaz spouse", "Dawit child"]
+
+    expect chair.post("/people/{dawit}/moves", moving(home, "holder", "2027-01-01")).status() == 409
+    own = open_membership(chair, dawit, "2027-01-01")
+    expect chair.post("/people/{almaz}/moves", moving(own, "parent", "2026-12-31")).status() == 409
+    early = chair.post("/people/{dawit}/moves", moving(home, "child", "2026-12-31"))
+    expect early.text_at("error") == "out_of_order"
+
+    expect chair.post("/people/{almaz}/departure", "\{}").text_at("stays.0.last_day")
+      == "2027-02-28"
+    expect chair.post("/people/{bekele}/death", "\{}").text_at("stays.0.last_day") == "2027-03-01"
+    expect chair.post("/people/{bekele}/death", "\{}").text_at("error") == "after_death"
+    expect household(chair, home) == ["Bekele holder"]
+    expect household(chair, own) == ["Dawit holder"]
+  })
+}
+
+test "a death that was recorded by mistake can be corrected" with scenarios {
+  with_family(family => {
+    Family { chair, home, almaz, .. } = family
+    stays = chair.get("/people/{almaz}").json_at("stays")
+    _ = chair.post("/people/{almaz}/death", `{"on": "2027-02-01"}`)
+    correction =
+      `{"name": "Almaz", "born_on": "1964-02-01", "reason": "another Almaz", "stays": ` + "{stays}}"
+
+    expect chair.put("/people/{almaz}", correction.replace("spouse", "holder")).status() == 409
+    expect chair.put("/people/{almaz}", correction.replace("2026", "2028")).status() == 400
+    expect chair.put("/people/{almaz}", correction.replace(home, "nowhere")).status() == 404
+    expect chair.put("/people/{almaz}", correction).status() == 200
+    expect household(chair, home).has("Almaz spouse")
+    expect chair.get("/minutes?about={home}").text_at("items.0.text").contains("2027-02-01")
+  })
+}

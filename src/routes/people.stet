@@ -8,11 +8,14 @@ import ../rules/calendar { Day }
 import ../rules/lives { Life, Refusal, Stay }
 import ../state { database, Person, State }
 import ./common { add_minute, day_at, day_so_far, Name, Note, Page, PageSize }
+import ./memberships { find_membership }
 
+// allow(mass-assignment): a correction sets every field of a stay.
 pub fn add_routes(edit router: http.Router<Text>) {
   router.read("GET /people", list)
   router.write("POST /people", add)
   router.read("GET /people/:id", show)
+  router.write("PUT /people/:id", correct)
 }
 
 pub fn find_person(state: State, id: Str) -> Person {
@@ -86,5 +89,37 @@ fn add(caller: SignedIn<Text>, request: Request, new: NewPerson) -> Response {
     state.people.insert(id, person)
     add_minute(edit state, edit tx, [id], "Added {person.name}, born on {new.born_on}.")
     Created(person_view(id, person)).respond()
+  })
+}
+
+// `stays` has no default, so that leaving it out can't erase them.
+data Correction is Json {
+  name: Name,
+  phone: Name? = none,
+  born_on: Day,
+  died_on: Day? = none,
+  stays: List<Stay>,
+  reason: Note,
+}
+
+// Replaces a record that was entered wrongly. The minutes keep what it said before.
+fn correct(caller: SignedIn<Text>, request: Request, id: Str, sent: Correction) -> Response {
+  database.write(request, caller, (state, tx) => {
+    was = find_person(state, id)
+    for day in [some(sent.born_on), sent.died_on] { _ = day_so_far(tx, day) }
+    for stay in sent.stays {
+      for day in [some(stay.first_day), stay.last_day] { _ = day_so_far(tx, day) }
+      _ = find_membership(state, stay.membership_id)
+    }
+
+    life = Life.of(sent.born_on, sent.died_on, sent.stays) catch refusal { fail error_for(refusal) }
+    person = Person { name: sent.name, phone: sent.phone, life }
+    state.people.put(id, person)
+
+    households = (was.life.stays + sent.stays).map(stay => stay.membership_id)
+    earlier = json.encode(person_view(id, was))
+    text = "Corrected the record of {person.name}: {sent.reason} (it was {earlier})"
+    add_minute(edit state, edit tx, households + [Text(id)], text)
+    Reply.respond(person_view(id, person))
   })
 }
