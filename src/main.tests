@@ -1,7 +1,7 @@
 // These tests run the real server on a simulated network, disk and clock. Each starts on
 // 2027-03-01.
 import json
-import server/scenarios { TestClient, anonymous, as_user, kill, start }
+import server/scenarios { Reply, TestClient, anonymous, as_user, kill, start }
 
 fn with_server(scene: fn()) {
   scenarios.run(main, settings: ["CHAIR_NAME=abebe", "CHAIR_PASSWORD=abebe password"], scene)
@@ -241,5 +241,77 @@ test "a death that was recorded by mistake can be corrected" with scenarios {
     expect chair.put("/people/{almaz}", correction).status() == 200
     expect household(chair, home).has("Almaz spouse")
     expect chair.get("/minutes?about={home}").text_at("items.0.text").contains("2027-02-01")
+  })
+}
+
+fn wedding(member_id: Str, newcomer_id: Str, on: Str) -> Text {
+  body([("member_id", member_id), ("newcomer_id", newcomer_id), ("on", on)])
+}
+
+test "a marriage brings the newcomer in as a spouse or an in-law" with scenarios {
+  with_family(family => {
+    Family { chair, home, bekele, dawit, .. } = family
+    hana = add_person(chair, "Hana", "2003-01-01")
+    for (member, newcomer, refusal) in [
+      (bekele, hana, "already_married"),
+      (hana, dawit, "not_in_a_household"),
+      (dawit, bekele, "is_holder"),
+    ] {
+      expect chair.post("/marriages", wedding(member, newcomer, "2027-01-10")).text_at("error")
+        == refusal
+    }
+
+    expect chair.post("/marriages", wedding(dawit, dawit, "2027-01-10")).status() == 400
+    if each(true, false) {
+      own = open_membership(chair, dawit, "2027-01-01")
+      expect chair.post("/marriages", wedding(dawit, hana, "2027-01-10")).status() == 201
+      expect household(chair, own) == ["Dawit holder", "Hana spouse"]
+    } else {
+      expect chair.post("/marriages", wedding(dawit, hana, "2027-01-10")).status() == 201
+      expect household(chair, home).last() == "Hana child_in_law"
+    }
+  })
+}
+
+fn take_over(family: Family, successor_id: Str, on: Str) -> Reply {
+  takeover = body([("successor_id", successor_id), ("on", on)])
+  family.chair.post("/memberships/{family.home}/takeover", takeover)
+}
+
+test "a widow takes over from the day after the death" with scenarios {
+  with_family(family => {
+    Family { chair, home, bekele, almaz, .. } = family
+    _ = chair.post("/people/{bekele}/death", `{"on": "2027-02-01"}`)
+    expect take_over(family, almaz, "2027-02-01").contains("the earliest takeover is on 2027-02-02")
+    expect take_over(family, bekele, "2027-02-02").text_at("error") == "not_in_the_household"
+    expect take_over(family, almaz, "2027-02-02").status() == 200
+    expect household(chair, home) == ["Almaz holder", "Dawit child"]
+  })
+}
+
+test "a living holder hands over, and stays in the household" with scenarios {
+  with_family(family => {
+    Family { chair, home, bekele, almaz, dawit } = family
+    expect take_over(family, almaz, "2027-01-01").status() == 200
+    expect household(chair, home) == ["Almaz holder", "Bekele spouse", "Dawit child"]
+
+    expect take_over(family, dawit, "2027-02-01").status() == 400
+    parents = [bekele, almaz].map(id => body([("person_id", id), ("relation", "parent")]))
+    takeover = "\{\"successor_id\": \"{dawit}\", \"relations\": [{parents.join(",")}]}"
+    expect chair.post("/memberships/{home}/takeover", takeover).status() == 200
+    expect household(chair, home) == ["Dawit holder", "Bekele parent", "Almaz parent"]
+  })
+}
+
+test "closing a membership empties its household, but can't erase a death in it" with scenarios {
+  with_family(family => {
+    Family { chair, home, almaz, dawit, .. } = family
+    _ = chair.post("/people/{almaz}/death", `{"on": "2027-02-01"}`)
+    path = "/memberships/{home}/closing"
+    expect chair.post(path, `{"on": "2027-02-01", "reason": "moved away"}`).status() == 409
+    expect chair.post(path, `{"reason": "moved away"}`).text_at("closed_on") == "2027-03-01"
+    expect household(chair, home).is_empty()
+    expect chair.post(path, `{"reason": "moved away"}`).text_at("error") == "closed"
+    expect chair.post("/people/{dawit}/moves", moving(home, "child", "2027-03-01")).status() == 409
   })
 }
