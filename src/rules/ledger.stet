@@ -1,0 +1,89 @@
+// What a membership is charged, what it has paid, and which charges that settles.
+import ./bylaws { Rulebook }
+import ./calendar { Day, day_of }
+import ./money { Amount, Money }
+
+pub type ChargeKind = dues | fine
+
+// A charge that's still unpaid on `late_on` is in arrears.
+pub data Charge { kind: ChargeKind, due_on: Day, late_on: Day, amount: Amount }
+
+pub type CreditKind = payment | waiver
+
+// A reversed credit, such as a check that bounced, still counts on the days before its reversal.
+// Otherwise a family could turn out to have lapsed while they believed that they were paid up.
+pub data Credit { kind: CreditKind, on: Day, amount: Amount, reversed_on: Day? = none }
+
+// `charges` is oldest first, and `credits` may be in any order.
+pub data Ledger { charges: List<Charge>, credits: List<Credit> }
+
+pub fn charge(rulebook: Rulebook, kind: ChargeKind, due_on: Day, amount: Amount) -> Charge {
+  Charge { kind, due_on, late_on: due_on + Day(rulebook.on(due_on).grace_days) + 1, amount }
+}
+
+// The dues that fall due from `first` through `last`. A month's are set by the bylaws in force as
+// it begins, so an amendment never charges a month twice.
+pub fn dues_between(rulebook: Rulebook, first: Day, last: Day) -> List<Charge> {
+  var charges = List<Charge>()
+  for month in first.date().year_month().through(last.date().year_month()) {
+    version = rulebook.on(day_of(month.first_day()))
+    due_on = day_of(month.first_day().with_day(version.due_day))
+    if first <= due_on <= last and version.monthly_dues > 0 {
+      charges.push(charge(rulebook, :dues, due_on, version.monthly_dues))
+    }
+  }
+
+  charges
+}
+
+// Puts the charges in the order that they're settled in. Nobody can pay one ahead of its turn, so
+// none is late before an older one is, even if an amendment has shortened the grace.
+pub fn Ledger.new(take charges: List<Charge>, take credits: List<Credit>) -> Ledger {
+  charges.sort_by(charge => charge.due_on)
+  for at in 1..charges.size {
+    charges[at].late_on = max(charges[at].late_on, charges[at - 1].late_on)
+  }
+
+  Ledger { charges, credits }
+}
+
+pub fn Credit.counts_on(self, day: Day) -> Bool {
+  @on <= day and not (@reversed_on is some(reversed) and reversed <= day)
+}
+
+// These totals run from the start of the membership to the end of `day`.
+pub fn Ledger.total_paid(self, day: Day) -> Money {
+  @credits.sum(credit => if credit.counts_on(day) { Money(credit.amount) } else { 0 })
+}
+
+pub fn Ledger.total_due(self, day: Day) -> Money {
+  @charges.sum(charge => if charge.due_on <= day { Money(charge.amount) } else { 0 })
+}
+
+pub fn Ledger.total_late(self, day: Day) -> Money {
+  @charges.sum(charge => if charge.late_on <= day { Money(charge.amount) } else { 0 })
+}
+
+pub fn Ledger.owed(self, day: Day) -> Money { max(@total_due(day) - @total_paid(day), 0) }
+pub fn Ledger.arrears(self, day: Day) -> Money { max(@total_late(day) - @total_paid(day), 0) }
+pub fn Ledger.paid_ahead(self, day: Day) -> Money { max(@total_paid(day) - @total_due(day), 0) }
+
+pub data Line { charge: Charge, settled: Amount }
+
+// The charges that have fallen due by `day`, each with how much of it was settled by then.
+pub fn Ledger.lines(self, day: Day) -> List<Line> {
+  settle(@charges.filter(charge => charge.due_on <= day), @total_paid(day))
+}
+
+fn settle(charges: [Charge], paid: Money) -> List<Line> {
+  require paid >= 0
+
+  var lines = List<Line>(), left = paid
+  for charge in charges {
+    settled = min(left, charge.amount)
+    lines.push(Line { charge, settled })
+    left -= settled
+  }
+
+  lines
+}
