@@ -16,6 +16,7 @@ import ./routes/households
 import ./routes/memberships
 import ./routes/minutes
 import ./routes/officers
+import ./routes/payments
 import ./routes/people
 import ./state { database }
 
@@ -25,6 +26,7 @@ fn add_routes(edit router: http.Router<Text>) {
   people.add_routes(edit router)
   memberships.add_routes(edit router)
   households.add_routes(edit router)
+  payments.add_routes(edit router)
   minutes.add_routes(edit router)
   router.health("/healthz", () => true)
 }

@@ -1,6 +1,7 @@
 // These tests run the real server on a simulated network, disk and clock. Each starts on
 // 2027-03-01.
 import json
+import tasks
 import server/scenarios { Reply, TestClient, anonymous, as_user, kill, start }
 
 fn with_server(scene: fn()) {
@@ -313,5 +314,82 @@ test "closing a membership empties its household, but can't erase a death in it"
     expect household(chair, home).is_empty()
     expect chair.post(path, `{"reason": "moved away"}`).text_at("error") == "closed"
     expect chair.post("/people/{dawit}/moves", moving(home, "child", "2027-03-01")).status() == 409
+  })
+}
+
+fn pay(family: Family, amount: Int, on: Str? = none) -> Reply {
+  var payment = json.object().put("amount", amount)
+  if on is some(date) { payment = payment.put("on", date) }
+  family.chair.post("/memberships/{family.home}/payments", payment.finish())
+}
+
+fn statement(family: Family, on: Str = "") -> Reply {
+  family.chair.get("/memberships/{family.home}/statement?on={on}")
+}
+
+test "a statement shows the oldest dues settled first, as of any day" with scenarios {
+  with_family(family => {
+    expect statement(family).json_at("owed") == "300.00"
+    expect pay(family, 30, "2026-02-10").status() == 201
+    waiver = `{"amount": 250, "reason": "out of work"}`
+    expect family.chair.post("/memberships/{family.home}/waivers", waiver).status() == 201
+
+    earlier = statement(family, "2026-03-31")
+    expect [0, 1, 2].map(at => earlier.json_at("charges.{at}.settled"))
+      == ["20.00", "10.00", "0.00"]
+    expect earlier.int_at("credits.size") == 1
+    expect statement(family).json_at("owed") == "20.00"
+    expect statement(family).json_at("arrears") == "0.00"
+
+    expect pay(family, 0).status() == 400
+    expect pay(family, 20, "2027-03-02").text_at("error") == "in_the_future"
+    expect pay(family, 20, "2025-12-31").text_at("error") == "too_soon"
+  })
+}
+
+test "dues run from `dues_from` until the membership closes" with scenarios {
+  with_family(family => {
+    Family { chair, dawit, .. } = family
+    dates = [("on", "2026-06-01"), ("dues_from", "2027-01-01")]
+    own = chair.post("/memberships", body(dates + [("name", "own"), ("holder_id", dawit)]))
+      .text_at("id")
+    _ = chair.post("/memberships/{own}/closing", `{"reason": "moved away"}`)
+    expect chair.get("/memberships/{own}/statement?on=2028-01-01").json_at("owed") == "40.00"
+  })
+}
+
+// `simulate` runs this many times, with the server's tasks in different orders.
+test "when two officers reverse one payment, only one succeeds" with scenarios {
+  with_family(family => {
+    id = pay(family, 300, "2027-02-01").text_at("id")
+    path = "/memberships/{family.home}/credits/{id}/reversal"
+    statuses = simulate(only: [], () => {
+      tasks.map_index(2, _ => family.chair.post(path, `{"reason": "bounced"}`).status())
+    })
+
+    expect statuses.sorted() == [200, 409]
+    expect statement(family).json_at("owed") == "300.00"
+    expect statement(family, "2027-02-28").json_at("paid_ahead") == "20.00"
+  })
+}
+
+fn pay_with_key(family: Family, key: Int) -> Reply {
+  family.chair.with_header("idempotency-key", "key-{key}")
+    .post("/memberships/{family.home}/payments", `{"amount": 20}`)
+}
+
+// Each run has a different fault: a crash, a power loss, a full disk or a failed sync.
+test "whatever fails, a payment with a receipt is kept, and a retry doesn't count it twice"
+    with scenarios {
+  set_time_limit(120s)
+  with_family(family => {
+    replies = simulate(() => tasks.map_index(3, key => pay_with_key(family, key)))
+    saved = statement(family)
+    for reply in replies {
+      if reply.end is :status(201) { expect saved.contains(reply.text_at("id")) }
+    }
+
+    expect tasks.map_index(3, key => pay_with_key(family, key).status()) == [201, 201, 201]
+    expect statement(family).json_at("owed") == "240.00"
   })
 }

@@ -31,3 +31,10 @@ fn State.stays_in(self, membership_id: Str) -> List<Stay> {
     .values()
     .flat_map(person => person.life.stays.filter(stay => stay.membership_id == membership_id))
 }
+
+// A membership's credits, and its charges as far as the day `through`.
+pub fn State.ledger(self, id: Str, membership: Membership, through: Day) -> Ledger {
+  last = if membership.closed_on is some(closed) { min(closed - 1, through) } else { through }
+  charges = dues_between(@rulebook(), membership.dues_from, last)
+  Ledger(charges, @receipts.all().under(id).values().map(receipt => receipt.credit))
+}

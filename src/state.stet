@@ -5,6 +5,7 @@ import server/saved_state { Tx }
 import server/store
 import ./rules/bylaws { Bylaws, Relation, Rulebook }
 import ./rules/calendar { Day }
+import ./rules/ledger { Credit, dues_between, Ledger }
 import ./rules/lives { Life, Stay }
 
 pub data Person { name: Text, phone: Text?, life: Life }
@@ -21,6 +22,8 @@ pub PersonIndexes is store.Indexes<Text, Person> {
 // `closed_on` is the first day on which it no longer exists.
 pub data Membership { name: Text, opened_on: Day, dues_from: Day, closed_on: Day? = none }
 
+pub data Receipt { credit: Credit, note: Text? }
+
 // What an officer recorded, and when. `about` has the ids of the people and memberships concerned.
 pub data Minute { recorded_on: Day, officer: Text, about: List<Text>, text: Text }
 
@@ -32,11 +35,13 @@ pub MinuteIndexes is store.Indexes<Text, Minute> {
   }
 }
 
-// Ids come from `tx.new_id()`, so rows are in the order that they were recorded.
+// Ids come from `tx.new_id()`, so rows are in the order that they were recorded. A key with two
+// parts is a membership's id and the row's own.
 pub type State {
   pub bylaws: store.Table<Int, Bylaws> = store.Table(),  // by the number of the effective day
   pub people: store.Table<Text, Person, store.InMemory, PersonIndexes> = store.Table(),
   pub memberships: store.Table<Text, Membership> = store.Table(),
+  pub receipts: store.Table<(Text, Text), Receipt> = store.Table(),
   pub minutes: store.Table<Text, Minute, store.InMemory, MinuteIndexes> = store.Table(),
 }
 
@@ -49,7 +54,7 @@ pub State is saved_state.Stored {
 
   fn rules(before: State, after: State, edit tx: Tx) {
     // A new table won't compile until it's listed here.
-    State { bylaws, people, memberships, minutes } = after
+    State { bylaws, people, memberships, receipts, minutes } = after
 
     never_edited = bylaws.all_changes(before.bylaws, (_, was, now) => was is none or now is none)
     tx.guard_rule("a version of the bylaws is never edited", never_edited)
@@ -67,11 +72,20 @@ pub State is saved_state.Stored {
       message: "A membership would have two holders on one day. A holder is one through the day of their death.",
     )
 
+    only_reversed = receipts.all_changes(before.receipts, (_, was, now) => {
+      earlier = was else return true
+      later = now else return false
+      Credit { ..later.credit, reversed_on: none } == earlier.credit and later.note == earlier.note
+    })
+
+    tx.guard_rule("a payment can be reversed once, and never edited or removed", only_reversed)
+
     tx.guard_rule("the minutes are never altered", minutes.all_old_rows(before.minutes, _ => false))
 
     is_unchanged = bylaws.all_changes(before.bylaws, (_, _, _) => false)
       and people.all_changes(before.people, (_, _, _) => false)
       and memberships.all_changes(before.memberships, (_, _, _) => false)
+      and receipts.all_changes(before.receipts, (_, _, _) => false)
     is_minuted = minutes.size() > before.minutes.size() and tx.user_id != ""
     tx.guard_rule("every change is an officer's, and is in the minutes", is_unchanged or is_minuted)
   }

@@ -1,5 +1,6 @@
 // These tests break each rule in `State.rules` on purpose. The routes never do, so nothing else
 // would notice if a rule were weakened or removed.
+import ./rules/money { Amount }
 import ./rules/samples { sample_bylaws }
 
 fn add_minute(edit state: State) {
@@ -17,12 +18,18 @@ fn home() -> Membership {
   Membership { name: "home", opened_on: Day(10), dues_from: Day(10) }
 }
 
+fn receipt(amount: Amount, reversed_on: Day? = none) -> Receipt {
+  Receipt { credit: Credit { kind: :payment, on: Day(10), amount, reversed_on }, note: none }
+}
+
 // Returns whether the rules allow this edit of a State that has a row in each table.
 fn is_allowed(make_edit: fn(edit State), user_id: Str = "abebe", is_minuted: Bool = true) -> Bool {
   var before = State {}
   before.bylaws.insert(0, sample_bylaws())
   before.memberships.insert("home", home())
   put_person(edit before, "almaz", "home", :holder, Day(10))
+  before.receipts.insert(("home", "good"), receipt(20))
+  before.receipts.insert(("home", "bounced"), receipt(20, Day(11)))
   add_minute(edit before)
 
   var after = copy before, tx = saved_state.fake_tx(user_id, Moment.epoch())
@@ -48,6 +55,13 @@ test "a membership has one holder at a time" {
   expect not is_allowed(state => put_person(edit state, "dawit", "home", :holder, Day(20)))
 }
 
+test "a payment can be reversed once, and never edited or removed" {
+  expect is_allowed(state => state.receipts.put(("home", "good"), receipt(20, Day(11))))
+  expect not is_allowed(state => state.receipts.put(("home", "good"), receipt(19)))
+  expect not is_allowed(state => state.receipts.put(("home", "bounced"), receipt(20, Day(10))))
+  expect not is_allowed(state => state.receipts.remove(("home", "good")))
+}
+
 test "the minutes are never altered" {
   expect not is_allowed(state => state.minutes.remove("0"))
   expect not is_allowed(state => {
@@ -60,12 +74,13 @@ fn change_table(edit state: State, table_name: Str) {
     "bylaws" => state.bylaws.insert(1, sample_bylaws())
     "people" => put_person(edit state, "dawit", "home", :child, Day(10))
     "memberships" => state.memberships.insert("other", home())
+    "receipts" => state.receipts.insert(("home", "new"), receipt(20))
     else => panic("no such table")
   }
 }
 
 test "every change is an officer's, and is in the minutes" {
-  name = each("bylaws", "people", "memberships")
+  name = each("bylaws", "people", "memberships", "receipts")
   expect is_allowed(state => change_table(edit state, name))
   expect not is_allowed(state => change_table(edit state, name), is_minuted: false)
   expect not is_allowed(state => change_table(edit state, name), user_id: "")

@@ -3,6 +3,7 @@ import error
 import json { Json }
 import settings
 import zone
+import server/http
 import server/saved_state { Tx }
 import ../rules/calendar { Day, day_of }
 import ../state { Minute, State }
@@ -32,6 +33,9 @@ pub fn add_minute(edit state: State, edit tx: Tx, about: [Text], text: Str) {
 
 pub type Name = Text where not it.is_blank() and it.size <= 500, "must be 1 to 500 bytes of text"
 pub type Note = Text where not it.is_blank() and it.size <= 4_000, "must be 1 to 4000 bytes of text"
+
+pub data OnDay { on: Day? }
+pub OnDay is http.Query
 
 pub type PageSize = Int where 1 <= it <= 200
 

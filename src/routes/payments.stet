@@ -1,0 +1,136 @@
+// Payments, waivers, and a membership's statement.
+import error
+import json { Json }
+import server/http { Created, Reply, Request, Response, SignedIn }
+import server/saved_state { Tx }
+import server/verbs { Verbs }
+import ../rules/calendar { Day }
+import ../rules/ledger { Charge, ChargeKind, Credit, CreditKind }
+import ../rules/money { Amount, Money }
+import ../state { database, Receipt, State }
+import ./common { add_minute, day_at, day_so_far, Note, OnDay }
+import ./memberships { find_membership }
+
+pub fn add_routes(edit router: http.Router<Text>) {
+  router.write("POST /memberships/:id/payments", pay)
+  router.write("POST /memberships/:id/waivers", waive)
+  router.write("POST /memberships/:id/credits/:credit_id/reversal", reverse_credit)
+  router.read("GET /memberships/:id/statement", statement)
+}
+
+data CreditView {
+  id: Text,
+  kind: CreditKind,
+  on: Day,
+  amount: Amount,
+  note: Text?,
+  reversed_on: Day?,
+}
+
+CreditView is Json { writes_null = true }
+
+fn credit_view(id: Str, receipt: Receipt) -> CreditView {
+  Credit { kind, on, amount, reversed_on } = receipt.credit
+  CreditView { id, kind, on, amount, note: receipt.note, reversed_on }
+}
+
+fn add_credit(edit state: State, edit tx: Tx, id: Str, receipt: Receipt) -> Response {
+  credit = receipt.credit
+  membership = find_membership(state, id)
+  if credit.on < membership.opened_on {
+    fail error.conflict("the membership opened on {membership.opened_on}", code: "too_soon")
+  }
+
+  credit_id = tx.new_id()
+  state.receipts.insert((id, credit_id), receipt)
+  text = "{membership.name} had a {credit.kind.name} of {credit.amount} on {credit.on}."
+  add_minute(edit state, edit tx, [Text(id)], text)
+  Created(credit_view(credit_id, receipt)).respond()
+}
+
+type PositiveAmount = Amount where it > 0
+data Payment is Json { amount: PositiveAmount, on: Day? = none, note: Note? = none }
+
+fn pay(caller: SignedIn<Text>, request: Request, id: Str, sent: Payment) -> Response {
+  database.write(request, caller, (state, tx) => {
+    credit = Credit { kind: :payment, on: day_so_far(tx, sent.on), amount: sent.amount }
+    add_credit(edit state, edit tx, id, Receipt { credit, note: sent.note })
+  })
+}
+
+data Waiver is Json { amount: PositiveAmount, reason: Note }
+
+// Forgives a debt, as for hardship or a mistaken fine. It settles charges just as a payment does.
+fn waive(caller: SignedIn<Text>, request: Request, id: Str, sent: Waiver) -> Response {
+  database.write(request, caller, (state, tx) => {
+    credit = Credit { kind: :waiver, on: day_at(tx.now), amount: sent.amount }
+    add_credit(edit state, edit tx, id, Receipt { credit, note: sent.reason })
+  })
+}
+
+data Reversal is Json { reason: Note }
+
+fn reverse_credit(
+  caller: SignedIn<Text>,
+  request: Request,
+  id: Str,
+  credit_id: Str,
+  sent: Reversal,
+) -> Response {
+  database.write(request, caller, (state, tx) => {
+    var receipt = error.found(state.receipts.get((id, credit_id)))
+    credit = receipt.credit
+    if credit.reversed_on is not none {
+      fail error.conflict("it's reversed already", code: "reversed")
+    }
+
+    receipt.credit.reversed_on = day_at(tx.now)
+    state.receipts.put((id, credit_id), receipt)
+    text = "Reversed the {credit.kind.name} of {credit.amount} on {credit.on}: {sent.reason}"
+    add_minute(edit state, edit tx, [Text(id)], text)
+    Reply.respond(credit_view(credit_id, receipt))
+  })
+}
+
+data LineView is Json {
+  kind: ChargeKind,
+  due_on: Day,
+  late_on: Day,
+  amount: Amount,
+  settled: Amount,
+}
+
+// As of the end of the day `on`.
+data Statement is Json {
+  on: Day,
+  owed: Money,
+  arrears: Money,
+  paid_ahead: Money,
+  charges: List<LineView>,
+  credits: List<CreditView>,
+}
+
+fn statement(_: SignedIn<Text>, request: Request, id: Str, asked: OnDay) -> Statement {
+  on = asked.on else day_at(Clock.now())
+  database.read(request, state => {
+    ledger = state.ledger(id, find_membership(state, id), on)
+    charges = ledger.lines(on).map(line => {
+      Charge { kind, due_on, late_on, amount } = line.charge
+      LineView { kind, due_on, late_on, amount, settled: line.settled }
+    })
+
+    credits = state.receipts.all()
+      .under(id)
+      .to_list()
+      .map((((_, credit_id), receipt)) => credit_view(credit_id, receipt))
+
+    Statement {
+      on,
+      owed: ledger.owed(on),
+      arrears: ledger.arrears(on),
+      paid_ahead: ledger.paid_ahead(on),
+      charges,
+      credits: credits.filter(credit => credit.on <= on).sorted_by(credit => credit.on),
+    }
+  })
+}
