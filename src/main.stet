@@ -18,6 +18,7 @@ import ./routes/minutes
 import ./routes/officers
 import ./routes/payments
 import ./routes/people
+import ./routes/turns
 import ./state { database }
 
 fn add_routes(edit router: http.Router<Text>) {
@@ -27,6 +28,7 @@ fn add_routes(edit router: http.Router<Text>) {
   memberships.add_routes(edit router)
   households.add_routes(edit router)
   payments.add_routes(edit router)
+  turns.add_routes(edit router)
   minutes.add_routes(edit router)
   router.health("/healthz", () => true)
 }

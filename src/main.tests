@@ -393,3 +393,43 @@ test "whatever fails, a payment with a receipt is kept, and a retry doesn't coun
     expect statement(family).json_at("owed") == "240.00"
   })
 }
+
+// Returns the path at which the new turn's outcome is recorded.
+fn assign_turn(family: Family, on: Str) -> Text {
+  turns = "/memberships/{family.home}/turns"
+  id = family.chair.post(turns, body([("on", on), ("duty", "cooking")])).text_at("id")
+  "{turns}/{id}/outcome"
+}
+
+test "only a missed turn is fined, and the fine is due when it's recorded" with scenarios {
+  with_family(family => {
+    chair = family.chair
+    outcome = each("served", "excused", "missed")
+    path = assign_turn(family, "2027-01-10")
+    expect chair.post(path, body([("outcome", outcome)])).text_at("outcome") == outcome
+    expect chair.post(path, `{"outcome": "missed"}`).text_at("error") == "recorded"
+    expect statement(family).json_at("owed")
+      == if outcome == "missed" { "315.00" } else { "300.00" }
+    expect statement(family, "2027-02-28").json_at("owed") == "280.00"
+    expect chair.get("/memberships/{family.home}/turns").text_at("turns.0.outcome") == outcome
+  })
+}
+
+test "a turn can be excused ahead of time, but not missed" with scenarios {
+  with_family(family => {
+    path = assign_turn(family, "2027-03-02")
+    expect family.chair.post(path, `{"outcome": "missed"}`).text_at("error") == "too_soon"
+    expect family.chair.post(path, `{"outcome": "excused"}`).status() == 200
+  })
+}
+
+test "nobody is fined for a turn that came after their membership closed" with scenarios {
+  with_family(family => {
+    path = assign_turn(family, "2027-02-10")
+    _ = family.chair.post(
+      "/memberships/{family.home}/closing",
+      `{"on": "2027-02-10", "reason": "left"}`,
+    )
+    expect family.chair.post(path, `{"outcome": "missed"}`).text_at("error") == "not_open"
+  })
+}

@@ -32,9 +32,16 @@ fn State.stays_in(self, membership_id: Str) -> List<Stay> {
     .flat_map(person => person.life.stays.filter(stay => stay.membership_id == membership_id))
 }
 
-// A membership's credits, and its charges as far as the day `through`.
+// A membership's credits and fines, and its dues as far as the day `through`.
 pub fn State.ledger(self, id: Str, membership: Membership, through: Day) -> Ledger {
   last = if membership.closed_on is some(closed) { min(closed - 1, through) } else { through }
-  charges = dues_between(@rulebook(), membership.dues_from, last)
+  rulebook = @rulebook()
+  var charges = dues_between(rulebook, membership.dues_from, last)
+  for turn in @turns.all().under(id).values() {
+    if turn.fine is some(fine) {
+      charges.push(charge(rulebook, :fine, fine.due_on, fine.amount))
+    }
+  }
+
   Ledger(charges, @receipts.all().under(id).values().map(receipt => receipt.credit))
 }

@@ -5,8 +5,9 @@ import server/saved_state { Tx }
 import server/store
 import ./rules/bylaws { Bylaws, Relation, Rulebook }
 import ./rules/calendar { Day }
-import ./rules/ledger { Credit, dues_between, Ledger }
+import ./rules/ledger { charge, Credit, dues_between, Ledger }
 import ./rules/lives { Life, Stay }
+import ./rules/money { Amount }
 
 pub data Person { name: Text, phone: Text?, life: Life }
 
@@ -23,6 +24,10 @@ pub PersonIndexes is store.Indexes<Text, Person> {
 pub data Membership { name: Text, opened_on: Day, dues_from: Day, closed_on: Day? = none }
 
 pub data Receipt { credit: Credit, note: Text? }
+
+pub type Outcome = served | excused | missed
+pub data Fine { due_on: Day, amount: Amount }
+pub data Turn { on: Day, duty: Text, outcome: Outcome? = none, fine: Fine? = none }
 
 // What an officer recorded, and when. `about` has the ids of the people and memberships concerned.
 pub data Minute { recorded_on: Day, officer: Text, about: List<Text>, text: Text }
@@ -42,6 +47,7 @@ pub type State {
   pub people: store.Table<Text, Person, store.InMemory, PersonIndexes> = store.Table(),
   pub memberships: store.Table<Text, Membership> = store.Table(),
   pub receipts: store.Table<(Text, Text), Receipt> = store.Table(),
+  pub turns: store.Table<(Text, Text), Turn> = store.Table(),
   pub minutes: store.Table<Text, Minute, store.InMemory, MinuteIndexes> = store.Table(),
 }
 
@@ -54,7 +60,7 @@ pub State is saved_state.Stored {
 
   fn rules(before: State, after: State, edit tx: Tx) {
     // A new table won't compile until it's listed here.
-    State { bylaws, people, memberships, receipts, minutes } = after
+    State { bylaws, people, memberships, receipts, turns, minutes } = after
 
     never_edited = bylaws.all_changes(before.bylaws, (_, was, now) => was is none or now is none)
     tx.guard_rule("a version of the bylaws is never edited", never_edited)
@@ -80,12 +86,16 @@ pub State is saved_state.Stored {
 
     tx.guard_rule("a payment can be reversed once, and never edited or removed", only_reversed)
 
+    outcome_is_final = turns.all_old_rows(before.turns, turn => turn.outcome is none)
+    tx.guard_rule("a turn's outcome is final", outcome_is_final)
+
     tx.guard_rule("the minutes are never altered", minutes.all_old_rows(before.minutes, _ => false))
 
     is_unchanged = bylaws.all_changes(before.bylaws, (_, _, _) => false)
       and people.all_changes(before.people, (_, _, _) => false)
       and memberships.all_changes(before.memberships, (_, _, _) => false)
       and receipts.all_changes(before.receipts, (_, _, _) => false)
+      and turns.all_changes(before.turns, (_, _, _) => false)
     is_minuted = minutes.size() > before.minutes.size() and tx.user_id != ""
     tx.guard_rule("every change is an officer's, and is in the minutes", is_unchanged or is_minuted)
   }

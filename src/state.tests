@@ -30,6 +30,7 @@ fn is_allowed(make_edit: fn(edit State), user_id: Str = "abebe", is_minuted: Boo
   put_person(edit before, "almaz", "home", :holder, Day(10))
   before.receipts.insert(("home", "good"), receipt(20))
   before.receipts.insert(("home", "bounced"), receipt(20, Day(11)))
+  before.turns.insert(("home", "past"), Turn { on: Day(10), duty: "cooking", outcome: :served })
   add_minute(edit before)
 
   var after = copy before, tx = saved_state.fake_tx(user_id, Moment.epoch())
@@ -62,6 +63,10 @@ test "a payment can be reversed once, and never edited or removed" {
   expect not is_allowed(state => state.receipts.remove(("home", "good")))
 }
 
+test "a turn's outcome is final" {
+  expect not is_allowed(state => state.turns.remove(("home", "past")))
+}
+
 test "the minutes are never altered" {
   expect not is_allowed(state => state.minutes.remove("0"))
   expect not is_allowed(state => {
@@ -75,12 +80,13 @@ fn change_table(edit state: State, table_name: Str) {
     "people" => put_person(edit state, "dawit", "home", :child, Day(10))
     "memberships" => state.memberships.insert("other", home())
     "receipts" => state.receipts.insert(("home", "new"), receipt(20))
+    "turns" => state.turns.insert(("home", "new"), Turn { on: Day(20), duty: "cooking" })
     else => panic("no such table")
   }
 }
 
 test "every change is an officer's, and is in the minutes" {
-  name = each("bylaws", "people", "memberships", "receipts")
+  name = each("bylaws", "people", "memberships", "receipts", "turns")
   expect is_allowed(state => change_table(edit state, name))
   expect not is_allowed(state => change_table(edit state, name), is_minuted: false)
   expect not is_allowed(state => change_table(edit state, name), user_id: "")
