@@ -19,6 +19,7 @@ import ./routes/officers
 import ./routes/payments
 import ./routes/people
 import ./routes/turns
+import ./routes/warnings
 import ./state { database }
 
 fn add_routes(edit router: http.Router<Text>) {
@@ -29,6 +30,7 @@ fn add_routes(edit router: http.Router<Text>) {
   households.add_routes(edit router)
   payments.add_routes(edit router)
   turns.add_routes(edit router)
+  warnings.add_routes(edit router)
   minutes.add_routes(edit router)
   router.health("/healthz", () => true)
 }

@@ -2,7 +2,7 @@
 // 2027-03-01.
 import json
 import tasks
-import server/scenarios { Reply, TestClient, anonymous, as_user, kill, start }
+import server/scenarios { Reply, TestClient, anonymous, as_user, kill, move_clock, start }
 
 fn with_server(scene: fn()) {
   scenarios.run(main, settings: ["CHAIR_NAME=abebe", "CHAIR_PASSWORD=abebe password"], scene)
@@ -431,5 +431,74 @@ test "nobody is fined for a turn that came after their membership closed" with s
       `{"on": "2027-02-10", "reason": "left"}`,
     )
     expect family.chair.post(path, `{"outcome": "missed"}`).text_at("error") == "not_open"
+  })
+}
+
+fn warn(family: Family) -> Reply {
+  family.chair.post("/memberships/{family.home}/warnings", `{"how": "phoned Almaz"}`)
+}
+
+fn standing(family: Family, on: Str = "") -> Reply {
+  family.chair.get("/memberships/{family.home}/standing?on={on}")
+}
+
+// A session lasts 30 days, so keep a scene's total below that.
+fn pass_days(days: Int) { move_clock(24h * days) }
+
+test "a family goes from arrears to a warning to a lapse, and pays it off" with scenarios {
+  with_family(family => {
+    expect standing(family, "2026-01-11").text_at("message")
+      == "20.00 is due, and isn't late yet. After a warning, coverage could lapse on 2026-01-27."
+    expect standing(family).text_at("message")
+      == "280.00 is in arrears, and the family has to be warned. Coverage can't lapse before 2027-03-16."
+    expect standing(family, "2040-01-01").json_at("is_lapsed") == "false"
+
+    expect warn(family).text_at("pay_by") == "2027-03-15"
+    expect warn(family).text_at("error") == "already_warned"
+    _ = pay(family, 80)
+    pass_days(14)
+    expect standing(family).text_at("message")
+      == "Pay 200.00 by 2027-03-15, or coverage lapses on 2027-03-16."
+
+    pass_days(1)
+    expect standing(family).text_at("message")
+      == "Coverage lapsed on 2027-03-16, after a warning. It takes 220.00 to clear the arrears."
+    _ = pay(family, 220)
+    expect standing(family).text_at("message")
+      == "The dues are paid up. A lapse has been paid off, and coverage resumes on 2027-03-17."
+    expect standing(family).json_at("lapses")
+      == `[{"first_day":"2027-03-16","last_day":"2027-03-16"}]`
+    expect warn(family).text_at("error") == "no_arrears"
+  })
+}
+
+test "a payment is backdated only if that leaves every lapsed day lapsed" with scenarios {
+  with_family(family => {
+    _ = warn(family)
+    pass_days(17)
+    expect pay(family, 300, each("2027-02-01", "2027-03-15", "2027-03-17")).text_at("error")
+      == "would_cover_the_past"
+    expect pay(family, 100, "2027-03-10").status() == 201
+    expect pay(family, 200).status() == 201
+    expect standing(family).json_at("lapses")
+      == `[{"first_day":"2027-03-16","last_day":"2027-03-18"}]`
+  })
+}
+
+test "a warning can be withdrawn until it has run out" with scenarios {
+  with_family(family => {
+    path = "/memberships/{family.home}/warnings/{warn(family).text_at("id")}/withdrawal"
+    days = each(14, 15)
+    pass_days(days)
+    status = family.chair.post(path, `{"reason": "wrong number"}`).status()
+    expect (status, standing(family).int_at("lapses.size"))
+      == if days == 14 { (204, 0) } else { (409, 1) }
+  })
+}
+
+test "when two officers warn a family at once, there's one warning" with scenarios {
+  with_family(family => {
+    statuses = simulate(only: [], () => tasks.map_index(2, _ => warn(family).status()))
+    expect statuses.sorted() == [201, 409]
   })
 }

@@ -45,3 +45,9 @@ pub fn State.ledger(self, id: Str, membership: Membership, through: Day) -> Ledg
 
   Ledger(charges, @receipts.all().under(id).values().map(receipt => receipt.credit))
 }
+
+// `through` mustn't be before today, or a lapse could seem to be paid off when it wasn't.
+pub fn State.account(self, id: Str, membership: Membership, through: Day) -> Account {
+  warnings = @notices.all().under(id).values().map(notice => notice.warning)
+  Account(@ledger(id, membership, through), warnings)
+}

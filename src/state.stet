@@ -1,13 +1,16 @@
 // The stored records, and the rules that every change to them follows.
 part records
 
+import time
 import server/saved_state { Tx }
 import server/store
 import ./rules/bylaws { Bylaws, Relation, Rulebook }
-import ./rules/calendar { Day }
+import ./rules/calendar { Day, day_of }
+import ./rules/lapses { Warning }
 import ./rules/ledger { charge, Credit, dues_between, Ledger }
 import ./rules/lives { Life, Stay }
-import ./rules/money { Amount }
+import ./rules/money { Amount, Money }
+import ./rules/standing { Account }
 
 pub data Person { name: Text, phone: Text?, life: Life }
 
@@ -24,6 +27,8 @@ pub PersonIndexes is store.Indexes<Text, Person> {
 pub data Membership { name: Text, opened_on: Day, dues_from: Day, closed_on: Day? = none }
 
 pub data Receipt { credit: Credit, note: Text? }
+
+pub data Notice { warning: Warning, asked_for: Money, how: Text }
 
 pub type Outcome = served | excused | missed
 pub data Fine { due_on: Day, amount: Amount }
@@ -48,6 +53,7 @@ pub type State {
   pub memberships: store.Table<Text, Membership> = store.Table(),
   pub receipts: store.Table<(Text, Text), Receipt> = store.Table(),
   pub turns: store.Table<(Text, Text), Turn> = store.Table(),
+  pub notices: store.Table<(Text, Text), Notice> = store.Table(),
   pub minutes: store.Table<Text, Minute, store.InMemory, MinuteIndexes> = store.Table(),
 }
 
@@ -60,7 +66,7 @@ pub State is saved_state.Stored {
 
   fn rules(before: State, after: State, edit tx: Tx) {
     // A new table won't compile until it's listed here.
-    State { bylaws, people, memberships, receipts, turns, minutes } = after
+    State { bylaws, people, memberships, receipts, turns, notices, minutes } = after
 
     never_edited = bylaws.all_changes(before.bylaws, (_, was, now) => was is none or now is none)
     tx.guard_rule("a version of the bylaws is never edited", never_edited)
@@ -89,6 +95,17 @@ pub State is saved_state.Stored {
     outcome_is_final = turns.all_old_rows(before.turns, turn => turn.outcome is none)
     tx.guard_rule("a turn's outcome is final", outcome_is_final)
 
+    // The parish's date is at most a day behind UTC's.
+    earliest_today = day_of(time.date(tx.now)) - 1
+    is_full_warning = notices.all_changes(before.notices, (_, was, now) => {
+      Warning { given_on, warning_days, .. } = (now else return true).warning
+      was is none
+        and given_on >= earliest_today
+        and warning_days == after.rulebook().on(given_on).warning_days
+    })
+
+    tx.guard_rule("a warning is never backdated or shortened", is_full_warning)
+
     tx.guard_rule("the minutes are never altered", minutes.all_old_rows(before.minutes, _ => false))
 
     is_unchanged = bylaws.all_changes(before.bylaws, (_, _, _) => false)
@@ -96,6 +113,7 @@ pub State is saved_state.Stored {
       and memberships.all_changes(before.memberships, (_, _, _) => false)
       and receipts.all_changes(before.receipts, (_, _, _) => false)
       and turns.all_changes(before.turns, (_, _, _) => false)
+      and notices.all_changes(before.notices, (_, _, _) => false)
     is_minuted = minutes.size() > before.minutes.size() and tx.user_id != ""
     tx.guard_rule("every change is an officer's, and is in the minutes", is_unchanged or is_minuted)
   }

@@ -1,6 +1,6 @@
 // These tests break each rule in `State.rules` on purpose. The routes never do, so nothing else
 // would notice if a rule were weakened or removed.
-import ./rules/money { Amount }
+import ./rules/bylaws { WarningDays }
 import ./rules/samples { sample_bylaws }
 
 fn add_minute(edit state: State) {
@@ -20,6 +20,11 @@ fn home() -> Membership {
 
 fn receipt(amount: Amount, reversed_on: Day? = none) -> Receipt {
   Receipt { credit: Credit { kind: :payment, on: Day(10), amount, reversed_on }, note: none }
+}
+
+fn add_notice(edit state: State, given_on: Day = Day(0), warning_days: WarningDays = 14) {
+  warning = Warning { given_on, warning_days, reinstatement_days: 0, total_late: 20 }
+  state.notices.insert(("home", "new"), Notice { warning, asked_for: 20, how: "by phone" })
 }
 
 // Returns whether the rules allow this edit of a State that has a row in each table.
@@ -67,6 +72,11 @@ test "a turn's outcome is final" {
   expect not is_allowed(state => state.turns.remove(("home", "past")))
 }
 
+test "a warning is never backdated or shortened" {
+  expect not is_allowed(state => add_notice(edit state, given_on: Day(-2)))
+  expect not is_allowed(state => add_notice(edit state, warning_days: 13))
+}
+
 test "the minutes are never altered" {
   expect not is_allowed(state => state.minutes.remove("0"))
   expect not is_allowed(state => {
@@ -81,12 +91,13 @@ fn change_table(edit state: State, table_name: Str) {
     "memberships" => state.memberships.insert("other", home())
     "receipts" => state.receipts.insert(("home", "new"), receipt(20))
     "turns" => state.turns.insert(("home", "new"), Turn { on: Day(20), duty: "cooking" })
+    "notices" => add_notice(edit state)
     else => panic("no such table")
   }
 }
 
 test "every change is an officer's, and is in the minutes" {
-  name = each("bylaws", "people", "memberships", "receipts", "turns")
+  name = each("bylaws", "people", "memberships", "receipts", "turns", "notices")
   expect is_allowed(state => change_table(edit state, name))
   expect not is_allowed(state => change_table(edit state, name), is_minuted: false)
   expect not is_allowed(state => change_table(edit state, name), user_id: "")

@@ -5,6 +5,7 @@ import server/http { Created, Reply, Request, Response, SignedIn }
 import server/saved_state { Tx }
 import server/verbs { Verbs }
 import ../rules/calendar { Day }
+import ../rules/lapses { rewrites_the_past }
 import ../rules/ledger { Charge, ChargeKind, Credit, CreditKind }
 import ../rules/money { Amount, Money }
 import ../state { database, Receipt, State }
@@ -39,6 +40,15 @@ fn add_credit(edit state: State, edit tx: Tx, id: Str, receipt: Receipt) -> Resp
   membership = find_membership(state, id)
   if credit.on < membership.opened_on {
     fail error.conflict("the membership opened on {membership.opened_on}", code: "too_soon")
+  }
+
+  today = day_at(tx.now)
+  account = state.account(id, membership, today)
+  if rewrites_the_past(account.ledger, account.warnings, credit, today) {
+    fail error.conflict(
+      "that date would cover days that have lapsed, so date it today and record an exception",
+      code: "would_cover_the_past",
+    )
   }
 
   credit_id = tx.new_id()

@@ -1,7 +1,8 @@
 // When arrears end a membership's coverage. Only a warning that runs out can do that.
+import json { Json }
 import ./bylaws { DayCount, Rulebook, WarningDays }
 import ./calendar { Day }
-import ./ledger { Ledger }
+import ./ledger { Credit, Ledger }
 import ./money { Money }
 
 // A family was told to pay its arrears. The warning keeps the terms that they were told, so that
@@ -49,6 +50,7 @@ pub fn Warning.cleared_on(self, ledger: Ledger) -> Day? {
 
 // Days without coverage. It has no `last_day` until the arrears are paid.
 pub data Lapse { first_day: Day, last_day: Day? }
+pub Lapse is Json { writes_null = true }
 
 pub fn Lapse.has(self, day: Day) -> Bool {
   @first_day <= day and not (@last_day is some(last) and last < day)
@@ -62,7 +64,7 @@ pub fn Warning.lapse(self, ledger: Ledger) -> Lapse? {
   Lapse { first_day, last_day: cleared + Day(@reinstatement_days) }
 }
 
-pub fn lapses(ledger: Ledger, warnings: [Warning]) -> List<Lapse> {
+pub fn find_lapses(ledger: Ledger, warnings: [Warning]) -> List<Lapse> {
   warnings.filter_map(warning => warning.lapse(ledger))
 }
 
@@ -75,17 +77,12 @@ pub fn open_warning(ledger: Ledger, warnings: [Warning], day: Day) -> Warning? {
   })
 }
 
-// Whether the two ledgers disagree about a lapse on any day from `first` through `last`.
-pub fn lapses_differ(
-  one: Ledger,
-  other: Ledger,
-  warnings: [Warning],
-  first: Day,
-  last: Day,
-) -> Bool {
-  (ones, others) = (lapses(one, warnings), lapses(other, warnings))
-  for day in first..=last {
-    if is_lapsed(ones, day) != is_lapsed(others, day) { return true }
+// Whether adding a backdated credit would change which days were lapsed, up to and including today.
+pub fn rewrites_the_past(ledger: Ledger, warnings: [Warning], credit: Credit, today: Day) -> Bool {
+  before = find_lapses(ledger, warnings)
+  after = find_lapses(Ledger { ..ledger, credits: ledger.credits + [credit] }, warnings)
+  for day in credit.on + 1..=today {
+    if is_lapsed(before, day) != is_lapsed(after, day) { return true }
   }
 
   false

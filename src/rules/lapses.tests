@@ -1,5 +1,5 @@
 import ./bylaws { Bylaws }
-import ./ledger { Credit, dues_between }
+import ./ledger { dues_between }
 import ./money { Amount }
 import ./samples { day, sample_bylaws }
 
@@ -23,7 +23,7 @@ fn lapse_after(credits: [Credit]) -> Lapse? { warning().lapse(ledger_with(credit
 
 fn lapse_through(last_day: Day?) -> Lapse { Lapse { first_day: day("2026-02-15"), last_day } }
 
-test "arrears alone never end coverage" { expect lapses(ledger_with([]), []).is_empty() }
+test "arrears alone never end coverage" { expect find_lapses(ledger_with([]), []).is_empty() }
 
 test "paying what the warning asked for, by its last day, prevents the lapse" {
   expect lapse_after([paid(20, "2026-02-14")]) is none

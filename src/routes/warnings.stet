@@ -1,0 +1,105 @@
+// Warning a family about its arrears, and a membership's standing.
+import error
+import json { Json }
+import server/http { Created, Reply, Request, Response, SignedIn }
+import server/verbs { Verbs }
+import ../rules/calendar { Day }
+import ../rules/lapses { is_lapsed, Lapse, new_warning, open_warning }
+import ../rules/money { Money }
+import ../rules/standing { Stage, Standing }
+import ../state { database, Notice }
+import ./common { add_minute, day_at, Note, OnDay }
+import ./memberships { find_membership }
+
+pub fn add_routes(edit router: http.Router<Text>) {
+  router.read("GET /memberships/:id/standing", show_standing)
+  router.write("POST /memberships/:id/warnings", warn)
+  router.write("POST /memberships/:id/warnings/:warning_id/withdrawal", withdraw)
+}
+
+data WarningView is Json { id: Text, given_on: Day, asked_for: Money, pay_by: Day, how: Text }
+
+fn view(id: Str, notice: Notice) -> WarningView {
+  Notice { warning, asked_for, how } = notice
+  WarningView { id, given_on: warning.given_on, asked_for, pay_by: warning.pay_by(), how }
+}
+
+// `warnings` and `lapses` are all that the records now have, whatever day is asked about.
+data StandingView {
+  on: Day,
+  is_lapsed: Bool,
+  dues: Standing,
+  message: Text,
+  warnings: List<WarningView>,
+  lapses: List<Lapse>,
+}
+
+StandingView is Json { writes_null = true }
+
+fn show_standing(_: SignedIn<Text>, request: Request, id: Str, asked: OnDay) -> StandingView {
+  today = day_at(Clock.now())
+  on = asked.on else today
+  database.read(request, state => {
+    account = state.account(id, find_membership(state, id), max(on, today))
+    dues = account.standing(state.rulebook(), on)
+    notices = state.notices.all().under(id).to_list()
+    StandingView {
+      on,
+      is_lapsed: is_lapsed(account.lapses, on),
+      dues,
+      message: dues.in_words(),
+      warnings: notices.map((((_, warning_id), notice)) => view(warning_id, notice)),
+      lapses: account.lapses,
+    }
+  })
+}
+
+// `how` says who was told, and how. There's no date, since backdating would shorten the period.
+data Telling is Json { how: Note }
+
+fn warn(caller: SignedIn<Text>, request: Request, id: Str, sent: Telling) -> Response {
+  database.write(request, caller, (state, tx) => {
+    today = day_at(tx.now)
+    membership = find_membership(state, id)
+    account = state.account(id, membership, today)
+    asked_for = account.ledger.arrears(today)
+    if membership.closed_on is not none { fail error.conflict("it's closed", code: "closed") }
+    if asked_for == 0 {
+      fail error.conflict("nothing is in arrears", code: "no_arrears")
+    }
+
+    if open_warning(account.ledger, account.warnings, today) is some(earlier) {
+      fail error.conflict("the warning of {earlier.given_on} still stands", code: "already_warned")
+    }
+
+    warning = new_warning(state.rulebook(), account.ledger, today)
+    (warning_id, notice) = (tx.new_id(), Notice { warning, asked_for, how: sent.how })
+    state.notices.insert((id, warning_id), notice)
+    text = "Warned {membership.name} to pay {asked_for} by {warning.pay_by()}: {sent.how}"
+    add_minute(edit state, edit tx, [Text(id)], text)
+    Created(view(warning_id, notice)).respond()
+  })
+}
+
+data Withdrawal is Json { reason: Note }
+
+// For a warning that never reached the family. Once it has run out, it takes an exception.
+fn withdraw(
+  caller: SignedIn<Text>,
+  request: Request,
+  id: Str,
+  warning_id: Str,
+  sent: Withdrawal,
+) -> Response {
+  database.write(request, caller, (state, tx) => {
+    warning = error.found(state.notices.get((id, warning_id))).warning
+    if day_at(tx.now) > warning.pay_by() {
+      fail error.conflict("the warning ran out on {warning.pay_by()}", code: "has_run")
+    }
+
+    state.notices.remove((id, warning_id))
+    text = "Withdrew the warning of {warning.given_on}: {sent.reason}"
+    add_minute(edit state, edit tx, [Text(id)], text)
+    http.empty(204)
+  })
+}

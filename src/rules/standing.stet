@@ -1,0 +1,67 @@
+// How far a membership has gone from being paid up toward a lapse, and what would mend that.
+import json { Json }
+import ./bylaws { Rulebook }
+import ./calendar { Day }
+import ./lapses { find_lapses, Lapse, new_warning, open_warning, Warning }
+import ./ledger { Ledger }
+import ./money { Money }
+
+pub data Account { ledger: Ledger, warnings: List<Warning>, lapses: List<Lapse> }
+
+pub fn Account.new(take ledger: Ledger, take warnings: List<Warning>) -> Account {
+  Account { lapses: find_lapses(ledger, warnings), ledger, warnings }
+}
+
+pub type Stage = paid_up | in_grace | needs_warning | warned | lapsed
+
+// As of the end of a day.
+// - `lapses_on`: until there's a warning, this is the earliest that it could be.
+// - `resumes_on`: a lapse has been paid off, but coverage isn't back until this day.
+pub data Standing { stage: Stage, to_pay: Money, lapses_on: Day?, resumes_on: Day? }
+pub Standing is Json { writes_null = true }
+
+pub fn Account.standing(self, rulebook: Rulebook, day: Day) -> Standing {
+  resumes_on = @lapses
+    .filter(lapse => lapse.has(day))
+    .filter_map(lapse => lapse.last_day)
+    .max()
+    .map(last => last + 1)
+
+  if open_warning(@ledger, @warnings, day) is some(warning) {
+    has_run = day > warning.pay_by()
+    return Standing {
+      stage: if has_run { :lapsed } else { :warned },
+      to_pay: warning.left_to_pay(@ledger, day),
+      lapses_on: warning.pay_by() + 1,
+      resumes_on: if has_run { none } else { resumes_on },
+    }
+  }
+
+  oldest_unpaid = @ledger.lines(day).first_where(line => line.settled < line.charge.amount)
+    else return Standing { stage: :paid_up, to_pay: 0, lapses_on: none, resumes_on }
+
+  late_on = oldest_unpaid.charge.late_on
+  lapses_on = new_warning(rulebook, @ledger, max(late_on, day)).pay_by() + 1
+  if late_on <= day {
+    Standing { stage: :needs_warning, to_pay: @ledger.arrears(day), lapses_on, resumes_on }
+  } else {
+    Standing { stage: :in_grace, to_pay: @ledger.owed(day), lapses_on, resumes_on }
+  }
+}
+
+pub fn Standing.in_words(self) -> Text {
+  dues = match (@stage, @lapses_on) {
+    (:paid_up, _) => "The dues are paid up."
+    (:in_grace, some(day)) =>
+      "{@to_pay} is due, and isn't late yet. After a warning, coverage could lapse on {day}."
+    (:needs_warning, some(day)) =>
+      "{@to_pay} is in arrears, and the family has to be warned. Coverage can't lapse before {day}."
+    (:warned, some(day)) => "Pay {@to_pay} by {day - 1}, or coverage lapses on {day}."
+    (:lapsed, some(day)) =>
+      "Coverage lapsed on {day}, after a warning. It takes {@to_pay} to clear the arrears."
+    (_, none) => panic("whoever owes has a day on which they could lapse")
+  }
+
+  resumes = @resumes_on else return dues
+  "{dues} A lapse has been paid off, and coverage resumes on {resumes}."
+}
