@@ -51,6 +51,10 @@ pub data Bylaws {
 
 pub Bylaws is Json
 
+pub fn Bylaws.terms_for(self, relation: Relation) -> Covered? {
+  @covers.first_where(covered => covered.relation == relation)
+}
+
 // Every version of the bylaws, oldest first.
 pub data Rulebook { versions: List<Bylaws> } where versions.size > 0
 

@@ -1,0 +1,91 @@
+// Whether a membership covered someone on a day, and their periods of coverage.
+import json { Json }
+import ./bylaws { Relation, Rulebook }
+import ./calendar { Day }
+import ./lapses { is_lapsed, Lapse }
+import ./lives { Life, Stay }
+import ./waiting { has_waited }
+
+// What can keep someone in a household from being covered. `eligibility` is their relation and age.
+pub type Obstacle = eligibility | waiting | lapse
+
+// The officers set some obstacles aside, for one person or else for the whole household.
+pub data Exception { person_id: Text?, first_day: Day, last_day: Day, waives: List<Obstacle> }
+
+pub fn Exception.applies(self, person_id: Str, day: Day) -> Bool {
+  @first_day <= day <= @last_day and (@person_id is not some(named) or named == person_id)
+}
+
+// All that one membership contributes to its household's coverage.
+pub data Terms { rulebook: Rulebook, lapses: List<Lapse>, exceptions: List<Exception> }
+
+// One person during one of their stays.
+pub data Relative { id: Text, life: Life, stay: Stay }
+
+pub table Status       | is_covered: Bool {
+  covered              | true
+  covered_by_exception | true
+  not_in_a_household   | false
+  not_eligible         | false
+  waiting              | false
+  lapsed               | false
+}
+
+pub fn is_eligible(rulebook: Rulebook, relative: Relative, day: Day) -> Bool {
+  if relative.stay.relation == :holder { return true }
+  covered = rulebook.on(day).terms_for(relative.stay.relation) else return false
+  covered.under_age is not some(limit) or relative.life.age_on(day) < limit
+}
+
+pub fn Terms.waives(self, obstacle: Obstacle, person_id: Str, day: Day) -> Bool {
+  @exceptions.any(exception => exception.applies(person_id, day) and exception.waives.has(obstacle))
+}
+
+// If several things stand in the way, this names the first.
+pub fn Terms.status(self, relative: Relative, day: Day) -> Status {
+  if not relative.stay.has(day) { return :not_in_a_household }
+
+  is_left_out = not is_eligible(@rulebook, relative, day)
+  is_waiting = not has_waited(@rulebook, relative.life, day)
+  has_lapsed = is_lapsed(@lapses, day)
+  if is_left_out and not @waives(:eligibility, relative.id, day) { return :not_eligible }
+  if is_waiting and not @waives(:waiting, relative.id, day) { return :waiting }
+  if has_lapsed and not @waives(:lapse, relative.id, day) { return :lapsed }
+  if is_left_out or is_waiting or has_lapsed { :covered_by_exception } else { :covered }
+}
+
+pub data Period {
+  first_day: Day,
+  last_day: Day,
+  is_covered: Bool,
+  status: Status,
+  membership_id: Text,
+  relation: Relation,
+}
+
+pub Period is Json
+
+// Splits the part of a stay from `first` through `last` into runs of days with one status. It asks
+// about every day, so that a new rule can't be left out of the periods.
+pub fn Terms.periods(self, relative: Relative, first: Day, last: Day) -> List<Period> {
+  Stay { membership_id, relation, first_day, last_day } = relative.stay
+  var periods = List<Period>()
+  for day in max(first, first_day)..=min(last, last_day else last) {
+    status = @status(relative, day)
+    if periods.last()?.status == status {
+      periods[periods.size - 1].last_day = day
+    } else {
+      is_covered = status.is_covered
+      periods.push(Period {
+        first_day: day,
+        last_day: day,
+        is_covered,
+        status,
+        membership_id,
+        relation,
+      })
+    }
+  }
+
+  periods
+}
