@@ -13,6 +13,7 @@ import server/members
 import server/saved_state
 import ./routes/amendments
 import ./routes/households
+import ./routes/inquiries
 import ./routes/memberships
 import ./routes/minutes
 import ./routes/officers
@@ -31,6 +32,7 @@ fn add_routes(edit router: http.Router<Text>) {
   payments.add_routes(edit router)
   turns.add_routes(edit router)
   warnings.add_routes(edit router)
+  inquiries.add_routes(edit router)
   minutes.add_routes(edit router)
   router.health("/healthz", () => true)
 }

@@ -502,3 +502,63 @@ test "when two officers warn a family at once, there's one warning" with scenari
     expect statuses.sorted() == [201, 409]
   })
 }
+
+// As in ["Bekele covered", "Almaz waiting"].
+fn coverage(officer: TestClient, membership_id: Str, on: Str) -> List<Text> {
+  reply = officer.get("/memberships/{membership_id}/coverage?on={on}")
+  List.filled_by(reply.int_at("relatives.size"), at => {
+    "{reply.text_at("relatives.{at}.name")} {reply.text_at("relatives.{at}.status")}"
+  })
+}
+
+// As in ["2026-01-01 child waiting"], with the first day of each.
+fn periods(officer: TestClient, person_id: Str, through: Str = "") -> List<Text> {
+  reply = officer.get("/people/{person_id}/coverage?through={through}")
+  List.filled_by(reply.int_at("periods.size"), at => {
+    ["first_day", "relation", "status"].map(name => reply.text_at("periods.{at}.{name}")).join(" ")
+  })
+}
+
+test "a grown child starts a household without waiting again, and their bride waits"
+    with scenarios {
+  with_family(family => {
+    Family { chair, home, dawit, .. } = family
+    own = open_membership(chair, dawit, "2027-02-01")
+    _ = chair.post(
+      "/marriages",
+      wedding(dawit, add_person(chair, "Hana", "2003-01-01"), "2027-02-07"),
+    )
+
+    expect periods(chair, dawit)
+      == ["2026-01-01 child waiting", "2026-04-01 child covered", "2027-02-01 holder covered"]
+    expect coverage(chair, home, "2027-01-31")
+      == ["Bekele covered", "Almaz covered", "Dawit covered"]
+    expect coverage(chair, home, "2027-02-01") == ["Bekele covered", "Almaz covered"]
+    expect coverage(chair, own, "2027-05-07") == ["Dawit covered", "Hana waiting"]
+    expect coverage(chair, own, "2027-05-08") == ["Dawit covered", "Hana covered"]
+  })
+}
+
+test "a widow who takes over keeps the days that she had earned" with scenarios {
+  with_family(family => {
+    Family { chair, home, bekele, almaz, .. } = family
+    _ = chair.post("/people/{bekele}/death", `{"on": "2026-02-01"}`)
+    _ = take_over(family, almaz, "2026-03-01")
+    expect periods(chair, almaz)
+      == ["2026-01-01 spouse waiting", "2026-03-01 holder waiting", "2026-04-01 holder covered"]
+    expect coverage(chair, home, "2026-04-01") == ["Almaz covered", "Dawit covered"]
+  })
+}
+
+test "paying after a death doesn't cover it" with scenarios {
+  with_family(family => {
+    Family { chair, home, bekele, almaz, .. } = family
+    _ = warn(family)
+    pass_days(20)
+    _ = chair.post("/people/{bekele}/death", "\{}")
+    _ = pay(family, 300)
+    expect coverage(chair, home, "2027-03-21") == ["Bekele lapsed", "Almaz lapsed", "Dawit lapsed"]
+    expect periods(chair, almaz, "2027-03-22").last_items(2)
+      == ["2027-03-16 spouse lapsed", "2027-03-22 spouse covered"]
+  })
+}

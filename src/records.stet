@@ -9,7 +9,9 @@ pub fn State.rulebook(self) -> Rulebook {
   Rulebook { versions }
 }
 
-pub data Resident { id: Text, person: Person, relation: Relation }
+pub data Resident { id: Text, person: Person, stay: Stay }
+
+pub fn Resident.relative(self) -> Relative { Relative { id: @id, life: @person.life, stay: @stay } }
 
 // Those who are in a household on a day, with its holder first.
 pub fn State.household(self, membership_id: Str, day: Day) -> List<Resident> {
@@ -17,11 +19,11 @@ pub fn State.household(self, membership_id: Str, day: Day) -> List<Resident> {
   for row in @people.all_with_key(it => it.membership, membership_id) {
     person = row.value()
     if person.life.stay_on(day) is some(stay) and stay.membership_id == membership_id {
-      residents.push(Resident { id: row.key(), person, relation: stay.relation })
+      residents.push(Resident { id: row.key(), person, stay })
     }
   }
 
-  residents.sorted_by(resident => Int(resident.relation))
+  residents.sorted_by(resident => Int(resident.stay.relation))
 }
 
 // Every stay that anyone has had in a household.
@@ -50,4 +52,8 @@ pub fn State.ledger(self, id: Str, membership: Membership, through: Day) -> Ledg
 pub fn State.account(self, id: Str, membership: Membership, through: Day) -> Account {
   warnings = @notices.all().under(id).values().map(notice => notice.warning)
   Account(@ledger(id, membership, through), warnings)
+}
+
+pub fn State.terms(self, _id: Str, account: Account) -> Terms {
+  Terms { rulebook: @rulebook(), lapses: account.lapses, exceptions: [] }
 }

@@ -4,8 +4,9 @@ part records
 import time
 import server/saved_state { Tx }
 import server/store
-import ./rules/bylaws { Bylaws, Relation, Rulebook }
+import ./rules/bylaws { Bylaws, Rulebook }
 import ./rules/calendar { Day, day_of }
+import ./rules/coverage { Relative, Terms }
 import ./rules/lapses { Warning }
 import ./rules/ledger { charge, Credit, dues_between, Ledger }
 import ./rules/lives { Life, Stay }

@@ -1,6 +1,6 @@
 // These tests break each rule in `State.rules` on purpose. The routes never do, so nothing else
 // would notice if a rule were weakened or removed.
-import ./rules/bylaws { WarningDays }
+import ./rules/bylaws { Relation, WarningDays }
 import ./rules/samples { sample_bylaws }
 
 fn add_minute(edit state: State) {

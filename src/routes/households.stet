@@ -99,11 +99,13 @@ fn marry(caller: SignedIn<Text>, request: Request, sent: Marriage) -> Response {
     stay = member.life.stay_on(day) else fail error_for(:not_in_a_household)
 
     household = state.household(stay.membership_id, day)
-    if stay.relation == :holder and household.any(resident => resident.relation == :spouse) {
+    if stay.relation == :holder and household.any(resident => resident.stay.relation == :spouse) {
       fail error.conflict("the holder has a spouse in the household", code: "already_married")
     }
 
-    if household.any(resident => resident.id == sent.newcomer_id and resident.relation == :holder) {
+    if household.any(
+      resident => resident.id == sent.newcomer_id and resident.stay.relation == :holder
+    ) {
       fail error.conflict("give the holder as the member, not the newcomer", code: "is_holder")
     }
 
@@ -129,7 +131,7 @@ fn take_over(caller: SignedIn<Text>, request: Request, id: Str, sent: Takeover) 
     household = state.household(id, day)
     successor = household.first_where(resident => resident.id == sent.successor_id)
       else fail not_in_the_household()
-    if successor.relation == :holder {
+    if successor.stay.relation == :holder {
       fail error.conflict("they already hold the membership", code: "is_holder")
     }
 
@@ -142,13 +144,13 @@ fn take_over(caller: SignedIn<Text>, request: Request, id: Str, sent: Takeover) 
       changes[change.person_id] = change.relation
     }
 
-    if household.first_where(resident => resident.relation == :holder) is some(holder) {
+    if household.first_where(resident => resident.stay.relation == :holder) is some(holder) {
       if holder.person.life.died_on is some(died) {
         fail error.conflict("the earliest takeover is on {died + 1}", code: "too_soon")
       }
 
       if not changes.has(holder.id) {
-        if successor.relation != :spouse {
+        if successor.stay.relation != :spouse {
           fail error.bad_request("`relations` has to say what the present holder becomes")
         }
 

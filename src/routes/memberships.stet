@@ -19,7 +19,7 @@ pub fn find_membership(state: State, id: Str) -> Membership {
   state.memberships.get(id) else fail error.not_found("there's no such membership")
 }
 
-data Relative is Json { person_id: Text, name: Text, relation: Relation }
+data ResidentView is Json { person_id: Text, name: Text, relation: Relation }
 
 // `household` is as it stands today.
 pub data MembershipView {
@@ -28,7 +28,7 @@ pub data MembershipView {
   opened_on: Day,
   dues_from: Day,
   closed_on: Day?,
-  household: List<Relative>,
+  household: List<ResidentView>,
 }
 
 pub MembershipView is Json { writes_null = true }
@@ -36,7 +36,11 @@ pub MembershipView is Json { writes_null = true }
 pub fn membership_view(state: State, id: Str, today: Day) -> MembershipView {
   Membership { name, opened_on, dues_from, closed_on } = find_membership(state, id)
   household = state.household(id, today).map(resident => {
-    Relative { person_id: resident.id, name: resident.person.name, relation: resident.relation }
+    ResidentView {
+      person_id: resident.id,
+      name: resident.person.name,
+      relation: resident.stay.relation,
+    }
   })
 
   MembershipView { id, name, opened_on, dues_from, closed_on, household }
