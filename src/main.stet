@@ -12,6 +12,7 @@ import server/http
 import server/members
 import server/saved_state
 import ./routes/amendments
+import ./routes/exceptions
 import ./routes/households
 import ./routes/inquiries
 import ./routes/memberships
@@ -33,6 +34,7 @@ fn add_routes(edit router: http.Router<Text>) {
   turns.add_routes(edit router)
   warnings.add_routes(edit router)
   inquiries.add_routes(edit router)
+  exceptions.add_routes(edit router)
   minutes.add_routes(edit router)
   router.health("/healthz", () => true)
 }

@@ -562,3 +562,44 @@ test "paying after a death doesn't cover it" with scenarios {
       == ["2027-03-16 spouse lapsed", "2027-03-22 spouse covered"]
   })
 }
+
+fn grant(family: Family, person_id: Str?, first_day: Str, last_day: Str) -> Reply {
+  var exception = json.object()
+    .put("first_day", first_day)
+    .put("last_day", last_day)
+    .put("waives", ["lapse"])
+    .put("reason", "he was in hospital")
+  if person_id is some(id) { exception = exception.put("person_id", id) }
+  family.chair.post("/memberships/{family.home}/exceptions", exception.finish())
+}
+
+test "an exception covers a day that had lapsed" with scenarios {
+  with_family(family => {
+    Family { chair, home, bekele, .. } = family
+    _ = warn(family)
+    pass_days(20)
+    expect grant(family, bekele, "2027-03-18", "2027-03-17").status() == 400
+    stranger = add_person(chair, "Hana", "2003-01-01")
+    expect grant(family, stranger, "2027-03-18", "2027-03-18").status() == 409
+    expect grant(family, bekele, "2027-03-18", "2027-03-18").text_at("officer") == "abebe"
+    expect coverage(chair, home, "2027-03-18")
+      == ["Bekele covered_by_exception", "Almaz lapsed", "Dawit lapsed"]
+    expect coverage(chair, home, "2027-03-19")[0] == "Bekele lapsed"
+  })
+}
+
+test "an exception that's ended early runs on for the warning period" with scenarios {
+  with_family(family => {
+    exceptions = "/memberships/{family.home}/exceptions"
+    running = grant(family, none, "2027-01-01", "2028-01-01").text_at("id")
+    distant = grant(family, none, "2027-03-16", "2028-01-01").text_at("id")
+    statuses = [running, distant, running].map(id => {
+      family.chair.post("{exceptions}/{id}/ending", `{"reason": "back at work"}`).status()
+    })
+
+    expect statuses == [204, 204, 409]
+    left = family.chair.get(exceptions)
+    expect left.int_at("exceptions.size") == 1
+      and left.text_at("exceptions.0.last_day") == "2027-03-15"
+  })
+}

@@ -54,6 +54,7 @@ pub fn State.account(self, id: Str, membership: Membership, through: Day) -> Acc
   Account(@ledger(id, membership, through), warnings)
 }
 
-pub fn State.terms(self, _id: Str, account: Account) -> Terms {
-  Terms { rulebook: @rulebook(), lapses: account.lapses, exceptions: [] }
+pub fn State.terms(self, id: Str, account: Account) -> Terms {
+  exceptions = @rulings.all().under(id).values().map(ruling => ruling.exception)
+  Terms { rulebook: @rulebook(), lapses: account.lapses, exceptions }
 }

@@ -6,7 +6,7 @@ import server/saved_state { Tx }
 import server/store
 import ./rules/bylaws { Bylaws, Rulebook }
 import ./rules/calendar { Day, day_of }
-import ./rules/coverage { Relative, Terms }
+import ./rules/coverage { Exception, Relative, Terms }
 import ./rules/lapses { Warning }
 import ./rules/ledger { charge, Credit, dues_between, Ledger }
 import ./rules/lives { Life, Stay }
@@ -30,6 +30,8 @@ pub data Membership { name: Text, opened_on: Day, dues_from: Day, closed_on: Day
 pub data Receipt { credit: Credit, note: Text? }
 
 pub data Notice { warning: Warning, asked_for: Money, how: Text }
+
+pub data Ruling { exception: Exception, reason: Text, officer: Text, recorded_on: Day }
 
 pub type Outcome = served | excused | missed
 pub data Fine { due_on: Day, amount: Amount }
@@ -55,6 +57,7 @@ pub type State {
   pub receipts: store.Table<(Text, Text), Receipt> = store.Table(),
   pub turns: store.Table<(Text, Text), Turn> = store.Table(),
   pub notices: store.Table<(Text, Text), Notice> = store.Table(),
+  pub rulings: store.Table<(Text, Text), Ruling> = store.Table(),
   pub minutes: store.Table<Text, Minute, store.InMemory, MinuteIndexes> = store.Table(),
 }
 
@@ -67,7 +70,7 @@ pub State is saved_state.Stored {
 
   fn rules(before: State, after: State, edit tx: Tx) {
     // A new table won't compile until it's listed here.
-    State { bylaws, people, memberships, receipts, turns, notices, minutes } = after
+    State { bylaws, people, memberships, receipts, turns, notices, rulings, minutes } = after
 
     never_edited = bylaws.all_changes(before.bylaws, (_, was, now) => was is none or now is none)
     tx.guard_rule("a version of the bylaws is never edited", never_edited)
@@ -107,6 +110,14 @@ pub State is saved_state.Stored {
 
     tx.guard_rule("a warning is never backdated or shortened", is_full_warning)
 
+    keeps_past_days = rulings.all_changes(before.rulings, (_, was, now) => {
+      earlier = (was else return true).exception
+      later = (now else return earlier.first_day > earliest_today).exception
+      later.last_day > earliest_today and later == Exception { ..earlier, last_day: later.last_day }
+    })
+
+    tx.guard_rule("an exception is never taken back for days that have passed", keeps_past_days)
+
     tx.guard_rule("the minutes are never altered", minutes.all_old_rows(before.minutes, _ => false))
 
     is_unchanged = bylaws.all_changes(before.bylaws, (_, _, _) => false)
@@ -115,6 +126,7 @@ pub State is saved_state.Stored {
       and receipts.all_changes(before.receipts, (_, _, _) => false)
       and turns.all_changes(before.turns, (_, _, _) => false)
       and notices.all_changes(before.notices, (_, _, _) => false)
+      and rulings.all_changes(before.rulings, (_, _, _) => false)
     is_minuted = minutes.size() > before.minutes.size() and tx.user_id != ""
     tx.guard_rule("every change is an officer's, and is in the minutes", is_unchanged or is_minuted)
   }

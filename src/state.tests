@@ -27,6 +27,11 @@ fn add_notice(edit state: State, given_on: Day = Day(0), warning_days: WarningDa
   state.notices.insert(("home", "new"), Notice { warning, asked_for: 20, how: "by phone" })
 }
 
+fn ruling(last_day: Day) -> Ruling {
+  exception = Exception { person_id: none, first_day: Day(-9), last_day, waives: [:lapse] }
+  Ruling { exception, reason: "hardship", officer: "abebe", recorded_on: Day(-9) }
+}
+
 // Returns whether the rules allow this edit of a State that has a row in each table.
 fn is_allowed(make_edit: fn(edit State), user_id: Str = "abebe", is_minuted: Bool = true) -> Bool {
   var before = State {}
@@ -36,6 +41,7 @@ fn is_allowed(make_edit: fn(edit State), user_id: Str = "abebe", is_minuted: Boo
   before.receipts.insert(("home", "good"), receipt(20))
   before.receipts.insert(("home", "bounced"), receipt(20, Day(11)))
   before.turns.insert(("home", "past"), Turn { on: Day(10), duty: "cooking", outcome: :served })
+  before.rulings.insert(("home", "running"), ruling(Day(99)))
   add_minute(edit before)
 
   var after = copy before, tx = saved_state.fake_tx(user_id, Moment.epoch())
@@ -77,6 +83,12 @@ test "a warning is never backdated or shortened" {
   expect not is_allowed(state => add_notice(edit state, warning_days: 13))
 }
 
+test "an exception is never taken back for days that have passed" {
+  expect is_allowed(state => state.rulings.put(("home", "running"), ruling(Day(14))))
+  expect not is_allowed(state => state.rulings.put(("home", "running"), ruling(Day(-2))))
+  expect not is_allowed(state => state.rulings.remove(("home", "running")))
+}
+
 test "the minutes are never altered" {
   expect not is_allowed(state => state.minutes.remove("0"))
   expect not is_allowed(state => {
@@ -92,12 +104,13 @@ fn change_table(edit state: State, table_name: Str) {
     "receipts" => state.receipts.insert(("home", "new"), receipt(20))
     "turns" => state.turns.insert(("home", "new"), Turn { on: Day(20), duty: "cooking" })
     "notices" => add_notice(edit state)
+    "rulings" => state.rulings.insert(("home", "new"), ruling(Day(0)))
     else => panic("no such table")
   }
 }
 
 test "every change is an officer's, and is in the minutes" {
-  name = each("bylaws", "people", "memberships", "receipts", "turns", "notices")
+  name = each("bylaws", "people", "memberships", "receipts", "turns", "notices", "rulings")
   expect is_allowed(state => change_table(edit state, name))
   expect not is_allowed(state => change_table(edit state, name), is_minuted: false)
   expect not is_allowed(state => change_table(edit state, name), user_id: "")

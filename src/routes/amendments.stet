@@ -29,7 +29,7 @@ fn adopt(caller: SignedIn<Text>, request: Request, version: Bylaws) -> Response 
 
     // Until there's a membership, officers are free to enter the versions of past years.
     if state.memberships.size() > 0 {
-      earliest = state.rulebook().earliest_amendment(day_at(tx.now))
+      earliest = state.rulebook().last_day_of_notice(day_at(tx.now)) + 1
       if version.effective_on < earliest {
         fail error.conflict("an amendment can't take effect before {earliest}", code: "too_soon")
       }

@@ -24,10 +24,13 @@ pub fn day_so_far(tx: Tx, given: Day?) -> Day {
   day
 }
 
+pub fn officer_name(tx: Tx) -> Text {
+  tx.members.get(tx.user_id)?.name else panic("a change is made by an officer")
+}
+
 // Every change to the records has to call this, or `State.rules` refuses it.
 pub fn add_minute(edit state: State, edit tx: Tx, about: [Text], text: Str) {
-  officer = tx.members.get(tx.user_id) else panic("a change is made by an officer")
-  minute = Minute { recorded_on: day_at(tx.now), officer: officer.name, about, text }
+  minute = Minute { recorded_on: day_at(tx.now), officer: officer_name(tx), about, text }
   state.minutes.insert(tx.new_id(), minute)
 }
 

@@ -63,8 +63,5 @@ pub fn Rulebook.on(self, day: Day) -> Bylaws {
   @versions.last_where(version => version.effective_on <= day) else @versions[0]
 }
 
-// An amendment can leave a relative out or shorten the warning period, so it waits as long as a
-// lapse would.
-pub fn Rulebook.earliest_amendment(self, today: Day) -> Day {
-  today + Day(@on(today).warning_days) + 1
-}
+// A decision that could take coverage away, such as an amendment, waits as long as a lapse would.
+pub fn Rulebook.last_day_of_notice(self, today: Day) -> Day { today + Day(@on(today).warning_days) }
