@@ -11,6 +11,7 @@ import server/config
 import server/http
 import server/members
 import server/saved_state
+import ./routes/alerts
 import ./routes/amendments
 import ./routes/exceptions
 import ./routes/households
@@ -35,6 +36,7 @@ fn add_routes(edit router: http.Router<Text>) {
   warnings.add_routes(edit router)
   inquiries.add_routes(edit router)
   exceptions.add_routes(edit router)
+  alerts.add_routes(edit router)
   minutes.add_routes(edit router)
   router.health("/healthz", () => true)
 }

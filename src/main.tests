@@ -603,3 +603,39 @@ test "an exception that's ended early runs on for the warning period" with scena
       and left.text_at("exceptions.0.last_day") == "2027-03-15"
   })
 }
+
+test "alerts follow a family from arrears until it has paid" with scenarios {
+  with_family(family => {
+    chair = family.chair
+    expect chair.get("/alerts").text_at("items.0.dues.stage") == "needs_warning"
+    expect chair.get("/alerts").int_at("items.0.losing_coverage.size") == 0
+
+    _ = warn(family)
+    alerts = chair.get("/alerts")
+    expect alerts.int_at("items.0.losing_coverage.size") == 3
+    expect alerts.text_at("items.0.losing_coverage.0.uncovered_on") == "2027-03-16"
+    expect chair.get("/alerts?stage=needs_warning").int_at("items.size") == 0
+
+    _ = pay(family, 280)
+    expect chair.get("/alerts").int_at("items.size") == 0
+    expect chair.get("/alerts?stage=in_grace").text_at("items.0.dues.lapses_on") == "2027-03-27"
+  })
+}
+
+test "alerts show a child near the age limit, and a membership with no holder" with scenarios {
+  with_family(family => {
+    Family { chair, home, bekele, .. } = family
+    _ = pay(family, 300)
+    expect chair.get("/alerts?within_days=105").int_at("items.size") == 0
+    loss = "items.0.losing_coverage.0"
+    alerts = chair.get("/alerts?within_days=106")
+    expect ["name", "uncovered_on", "status"].map(name => alerts.text_at("{loss}.{name}"))
+      == ["Dawit", "2027-06-15", "not_eligible"]
+
+    _ = chair.post("/people/{bekele}/death", "\{}")
+    expect chair.get("/alerts").json_at("items.0.has_holder") == "false"
+    pass_days(1)
+    expect chair.post("/memberships/{home}/closing", `{"reason": "moved away"}`).status() == 200
+    expect chair.get("/alerts").int_at("items.size") == 0
+  })
+}
