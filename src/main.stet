@@ -14,6 +14,7 @@ import server/saved_state
 import ./routes/alerts
 import ./routes/amendments
 import ./routes/exceptions
+import ./routes/explanations
 import ./routes/households
 import ./routes/inquiries
 import ./routes/memberships
@@ -37,6 +38,7 @@ fn add_routes(edit router: http.Router<Text>) {
   inquiries.add_routes(edit router)
   exceptions.add_routes(edit router)
   alerts.add_routes(edit router)
+  explanations.add_routes(edit router)
   minutes.add_routes(edit router)
   router.health("/healthz", () => true)
 }

@@ -639,3 +639,67 @@ test "alerts show a child near the age limit, and a membership with no holder" w
     expect chair.get("/alerts").int_at("items.size") == 0
   })
 }
+
+// The summary, followed by the reasons.
+fn explanation(officer: TestClient, person_id: Str, on: Str = "") -> List<Text> {
+  reply = officer.get("/people/{person_id}/explanation?on={on}")
+  reasons = List.filled_by(reply.int_at("reasons.size"), at => reply.text_at("reasons.{at}"))
+  [reply.text_at("summary")] + reasons
+}
+
+test "a death during a lapse is explained, before and after an exception" with scenarios {
+  with_family(family => {
+    Family { chair, bekele, .. } = family
+    _ = warn(family)
+    pass_days(20)
+    _ = chair.post("/people/{bekele}/death", `{"on": "2027-03-19"}`)
+    expect explanation(chair, bekele).last() == "The arrears haven't been cleared."
+
+    _ = pay(family, 300)
+    expect explanation(chair, bekele) == [
+      "Bekele was not covered on 2027-03-19, because of a lapse for arrears.",
+      "Bekele is recorded in the household as holder from 2026-01-01.",
+      "The bylaws of 2020-01-01 cover the holder.",
+      "The waiting period had been served by 2026-04-01.",
+      "On 2027-03-01 the family was warned (phoned Almaz) to pay 280.00 by 2027-03-15. That wasn't paid in time, so coverage lapsed on 2027-03-16.",
+      "The arrears were cleared on 2027-03-21, which ends the lapse after 2027-03-21. Paying late doesn't cover earlier days, and only an exception can.",
+    ]
+
+    _ = grant(family, bekele, "2027-03-19", "2027-03-19")
+    excepted = explanation(chair, bekele)
+    expect excepted[0] == "Bekele was covered on 2027-03-19, by the officers' exception."
+    expect excepted.last()
+      == "On 2027-03-21, abebe recorded an exception (lapse) for 2027-03-19 through 2027-03-19: he was in hospital"
+
+    history = chair.get("/people/{bekele}/explanation")
+    expect history.int_at("history.size") == 8
+    expect history.text_at("history.6.text")
+      == "the household had a payment of 300.00 on 2027-03-21."
+  })
+}
+
+test "waiting, age limits and absences are explained" with scenarios {
+  with_family(family => {
+    Family { chair, dawit, .. } = family
+    waiting = explanation(chair, dawit, "2026-02-01")
+    expect waiting[0] == "Dawit was not covered on 2026-02-01, because of the waiting period."
+    expect waiting[3]
+      == "By that day, 31 of the 90 waiting days had been served. The first day after the wait is 2026-04-01."
+
+    grown = explanation(chair, dawit, "2027-06-15")
+    expect grown[0].starts_with("Dawit will not be covered on 2027-06-15, because the bylaws")
+    expect grown[2]
+      == "The bylaws of 2020-01-01 cover any child under 25, and on that day Dawit is 25."
+
+    _ = chair.post("/people/{dawit}/departure", `{"on": "2027-01-01"}`)
+    _ = open_membership(chair, dawit, "2027-03-01")
+    expect explanation(chair, dawit, "2025-12-31")[1]
+      == "Dawit first joined a member household on 2026-01-01."
+    expect explanation(chair, dawit, "2027-01-01")[1]
+      == "Dawit was last in a member household on 2026-12-31."
+    settled = explanation(chair, dawit)
+    expect settled[0] == "Dawit is covered on 2027-03-01."
+    expect settled[3]
+      == "The waiting period had been served by 2026-04-01, counting all their stays."
+  })
+}

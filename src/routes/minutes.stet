@@ -9,9 +9,11 @@ import ./common { Page, PageSize }
 pub fn add_routes(edit router: http.Router<Text>) { router.read("GET /minutes", list) }
 
 data Wanted is http.Query { about: Text?, from: Text = "", limit: PageSize = 50 }
-data MinuteView is Json { recorded_on: Day, officer: Text, text: Text }
 
-fn view(minute: Minute) -> MinuteView {
+pub data MinuteView { recorded_on: Day, officer: Text, text: Text }
+pub MinuteView is Json
+
+pub fn minute_view(minute: Minute) -> MinuteView {
   MinuteView { recorded_on: minute.recorded_on, officer: minute.officer, text: minute.text }
 }
 
@@ -20,9 +22,11 @@ fn list(_: SignedIn<Text>, request: Request, wanted: Wanted) -> Page<MinuteView>
   database.read(request, state => {
     page = if wanted.about is some(id) {
       rows = state.minutes.all_with_key(it => it.about, id)
-      rows.reversed().page(wanted.from, wanted.limit, (_, minute) => view(minute))
+      rows.reversed().page(wanted.from, wanted.limit, (_, minute) => minute_view(minute))
     } else {
-      state.minutes.all().reversed().page(wanted.from, wanted.limit, (_, minute) => view(minute))
+      state.minutes.all()
+        .reversed()
+        .page(wanted.from, wanted.limit, (_, minute) => minute_view(minute))
     }
 
     Page { items: page.items, next: page.next }

@@ -32,3 +32,15 @@ fn wait_under(version: Bylaws, is_newborn: Bool) -> DayCount {
 pub fn has_waited(rulebook: Rulebook, life: Life, day: Day) -> Bool {
   life.stays.size > 0 and days_earned(life, day) >= days_required(rulebook, life, day)
 }
+
+// The first day on which they have waited, if their stays as recorded ever get that far.
+pub fn completed_on(rulebook: Rulebook, life: Life) -> Day? {
+  first = try life.stays.first()
+  latest = try life.stays.last()
+  for day in first.first_day
+      ..=latest.first_day + Day(days_required(rulebook, life, first.first_day)) {
+    if has_waited(rulebook, life, day) { return day }
+  }
+
+  none
+}

@@ -1,0 +1,196 @@
+// A dated explanation, which an officer can read out to a family, of why someone was or wasn't
+// covered on a day.
+import json { Json }
+import server/http { Request, SignedIn }
+import server/verbs { Verbs }
+import ../rules/bylaws { Rulebook }
+import ../rules/calendar { Day }
+import ../rules/coverage { Exception, Relative, Status }
+import ../rules/lives { Life }
+import ../rules/standing { Account }
+import ../rules/waiting { completed_on, days_earned, days_required }
+import ../state { database, Notice, Ruling, State }
+import ./common { day_at, OnDay }
+import ./memberships { find_membership }
+import ./minutes { minute_view, MinuteView }
+import ./people { find_person }
+
+pub fn add_routes(edit router: http.Router<Text>) {
+  router.read("GET /people/:id/explanation", show)
+}
+
+data Explanation {
+  on: Day,
+  prepared_on: Day,
+  is_covered: Bool,
+  status: Status,
+  membership_id: Text?,
+  summary: Text,
+  reasons: List<Text>,
+  history: List<MinuteView>,
+}
+
+Explanation is Json { writes_null = true }
+
+// Unless a day is given, it's about the day that the person died, or else today.
+fn show(_: SignedIn<Text>, request: Request, id: Str, asked: OnDay) -> Explanation {
+  today = day_at(Clock.now())
+  database.read(request, state => {
+    person = find_person(state, id)
+    on = asked.on else person.life.died_on else today
+    stay = person.life.stay_on(on)
+    (status, reasons) = if stay is some(found) {
+      reasons_in_household(
+        state,
+        person.name,
+        Relative { id, life: person.life, stay: found },
+        on,
+        today,
+      )
+    } else {
+      (Status.not_in_a_household, [absence(person.name, person.life, on)])
+    }
+
+    Explanation {
+      on,
+      prepared_on: today,
+      is_covered: status.is_covered,
+      status,
+      membership_id: stay?.membership_id,
+      summary: summary(person.name, status, on, today),
+      reasons,
+      history: history(state, id, stay?.membership_id, on),
+    }
+  })
+}
+
+table cause(status: Status) -> Str {
+  :covered              => ""
+  :covered_by_exception => ", by the officers' exception"
+  :not_in_a_household   => ", being in no member household"
+  :not_eligible         => ", because the bylaws leave them out"
+  :waiting              => ", because of the waiting period"
+  :lapsed               => ", because of a lapse for arrears"
+}
+
+fn summary(name: Str, status: Status, day: Day, today: Day) -> Text {
+  (yes, no) = if day < today {
+    ("was", "was not")
+  } else if day == today {
+    ("is", "is not")
+  } else {
+    ("will be", "will not be")
+  }
+
+  caveat = if day > today { " That supposes that nothing more is paid or recorded." } else { "" }
+  "{name} {if status.is_covered { yes } else { no }} covered on {day}{cause(status)}.{caveat}"
+}
+
+fn absence(name: Str, life: Life, day: Day) -> Text {
+  if day < life.born_on { return "{name} was born on {life.born_on}." }
+  if life.died_on is some(died) and died < day { return "{name} died on {died}." }
+  if life.stays.last_where(stay => stay.ends_before(day))?.last_day is some(last) {
+    return "{name} was last in a member household on {last}."
+  }
+
+  first = life.stays.first() else return "{name} has never been in a member household."
+  "{name} first joined a member household on {first.first_day}."
+}
+
+// Goes through every condition, and not just the first that fails, so that officers can see all
+// that an exception would have to waive.
+fn reasons_in_household(
+  state: State,
+  name: Str,
+  relative: Relative,
+  day: Day,
+  today: Day,
+) -> (Status, List<Text>) {
+  stay = relative.stay
+  membership = find_membership(state, stay.membership_id)
+  account = state.account(stay.membership_id, membership, max(day, today))
+  terms = state.terms(stay.membership_id, account)
+  notices = state.notices.all().under(stay.membership_id).values()
+  rulings = state.rulings.all().under(stay.membership_id).values()
+
+  var reasons: List<Text> = [
+    "{name} is recorded in {membership.name} as {stay.relation.words} from {stay.first_day}.",
+    eligibility(terms.rulebook, name, relative, day),
+    waiting_time(terms.rulebook, relative.life, day),
+  ]
+
+  reasons += dues(terms.rulebook, account, notices, day)
+  reasons += rulings.filter(ruling => ruling.exception.applies(relative.id, day)).map(exception)
+  (terms.status(relative, day), reasons)
+}
+
+fn eligibility(rulebook: Rulebook, name: Str, relative: Relative, day: Day) -> Text {
+  (version, relation) = (rulebook.on(day), relative.stay.relation)
+  source = "The bylaws of {version.effective_on}"
+  if relation == :holder { return "{source} cover the holder." }
+  covered = version.terms_for(relation) else return "{source} cover no {relation.words}."
+  limit = covered.under_age else return "{source} cover any {relation.words}."
+  age = relative.life.age_on(day)
+  "{source} cover any {relation.words} under {limit}, and on that day {name} is {age}."
+}
+
+fn waiting_time(rulebook: Rulebook, life: Life, day: Day) -> Text {
+  required = days_required(rulebook, life, day)
+  if required == 0 { return "There is no waiting period." }
+
+  completed = completed_on(rulebook, life)
+  if completed is some(end) and end <= day {
+    carried = if life.stays[0].has(day) { "" } else { ", counting all their stays" }
+    return "The waiting period had been served by {end}{carried}."
+  }
+
+  earned = "By that day, {days_earned(life, day)} of the {required} waiting days had been served."
+  if completed is some(end) { "{earned} The first day after the wait is {end}." } else { earned }
+}
+
+fn dues(rulebook: Rulebook, account: Account, notices: [Notice], day: Day) -> List<Text> {
+  var sentences = List<Text>()
+  for notice in notices {
+    warning = notice.warning
+    lapse = warning.lapse(account.ledger) else continue
+    if not lapse.has(day) { continue }
+
+    sentences.push(
+      "On {warning.given_on} the family was warned ({notice.how}) to pay {notice.asked_for} by {warning.pay_by()}."
+        + " That wasn't paid in time, so coverage lapsed on {lapse.first_day}."
+    )
+
+    if (warning.cleared_on(account.ledger), lapse.last_day) is (some(cleared), some(last)) {
+      sentences.push(
+        "The arrears were cleared on {cleared}, which ends the lapse after {last}."
+          + " Paying late doesn't cover earlier days, and only an exception can."
+      )
+    } else {
+      sentences.push("The arrears haven't been cleared.")
+    }
+  }
+
+  if not sentences.is_empty() { return sentences }
+  standing = account.standing(rulebook, day).in_words()
+  ["The membership hadn't lapsed. Its standing at the end of that day: {standing}"]
+}
+
+fn exception(ruling: Ruling) -> Text {
+  Exception { first_day, last_day, waives, .. } = ruling.exception
+  waived = waives.map(obstacle => obstacle.name).join(", ")
+  "On {ruling.recorded_on}, {ruling.officer} recorded an exception ({waived})"
+    + " for {first_day} through {last_day}: {ruling.reason}"
+}
+
+// All the minutes about the person, and their household's from a year before the day, oldest first.
+fn history(state: State, person_id: Str, membership_id: Text?, day: Day) -> List<MinuteView> {
+  var found = state.minutes.all_with_key(it => it.about, person_id).to_list()
+  if membership_id is some(id) {
+    found += state.minutes
+      .all_with_key(it => it.about, id)
+      .to_list()
+      .filter(((_, minute)) => minute.recorded_on >= day - 365 and not minute.about.has(person_id))
+  }
+
+  found.sorted_by(((id, _)) => id).map(((_, minute)) => minute_view(minute))
+}
