@@ -118,9 +118,11 @@ test "a withdrawn invitation's code doesn't work" with scenarios {
   })
 }
 
-test "a new chair can take over and change their password" with scenarios {
+test "a new chair removes the old one and their invitations, and changes password" with scenarios {
   with_server(() => {
-    old_id = log_in("abebe").get("/officers").text_at("officers.0.id")
+    old_chair = log_in("abebe")
+    old_id = old_chair.get("/officers").text_at("officers.0.id")
+    expect old_chair.post("/officers", `{"name": "spare"}`).status() == 201
     kill()
     start(["CHAIR_NAME=marta", "CHAIR_PASSWORD=marta password"])
     chair = log_in("marta")

@@ -103,6 +103,15 @@ fn remove(chair: Staff<Text>, request: Request, id: Str) -> Response {
 
     members.remove_account(edit tx, id, members.allowed_by_app(), database)
     add_minute(edit state, edit tx, [], "Removed the officer {member.name}.")
+
+    // A chair who kept an invitation's code could otherwise use it to get back in.
+    if member.role >= chair_role {
+      for invitee in tx.members.list().items.filter(other => other.invited) {
+        members.remove_account(edit tx, invitee.id, members.as_staff(chair), database)
+        add_minute(edit state, edit tx, [], "Withdrew the invitation to {invitee.name}.")
+      }
+    }
+
     http.empty(204)
   })
 }
