@@ -80,7 +80,7 @@ pub fn open_warning(ledger: Ledger, warnings: [Warning], day: Day) -> Warning? {
 // Whether adding a backdated credit would change which days were lapsed, up to and including today.
 pub fn rewrites_the_past(ledger: Ledger, warnings: [Warning], credit: Credit, today: Day) -> Bool {
   before = find_lapses(ledger, warnings)
-  after = find_lapses(Ledger { ..ledger, credits: ledger.credits + [credit] }, warnings)
+  after = find_lapses(ledger.with_credit(credit), warnings)
   for day in credit.on + 1..=today {
     if is_lapsed(before, day) != is_lapsed(after, day) { return true }
   }

@@ -14,8 +14,15 @@ pub type CreditKind = payment | waiver
 // Otherwise a family could turn out to have lapsed while they believed that they were paid up.
 pub data Credit { kind: CreditKind, on: Day, amount: Amount, reversed_on: Day? = none }
 
-// `charges` is oldest first, and `credits` may be in any order.
-pub data Ledger { charges: List<Charge>, credits: List<Credit> }
+// `credits` may be in any order.
+pub type Ledger { pub readonly charges: List<Charge>, pub readonly credits: List<Credit> }
+  claim are_oldest_first(@charges)
+
+spec fn are_oldest_first(charges: [Charge]) -> Bool {
+  every later in 0..charges.size {
+    every earlier in 0..later { charges[earlier].due_on <= charges[later].due_on }
+  }
+}
 
 pub fn charge(rulebook: Rulebook, kind: ChargeKind, due_on: Day, amount: Amount) -> Charge {
   Charge { kind, due_on, late_on: due_on + Day(rulebook.on(due_on).grace_days) + 1, amount }
@@ -41,10 +48,16 @@ pub fn dues_between(rulebook: Rulebook, first: Day, last: Day) -> List<Charge> {
 pub fn Ledger.new(take charges: List<Charge>, take credits: List<Credit>) -> Ledger {
   charges.sort_by(charge => charge.due_on)
   for at in 1..charges.size {
+    invariant are_oldest_first(charges)
+
     charges[at].late_on = max(charges[at].late_on, charges[at - 1].late_on)
   }
 
   Ledger { charges, credits }
+}
+
+pub fn Ledger.with_credit(self, credit: Credit) -> Ledger {
+  Ledger { charges: @charges, credits: @credits + [credit] }
 }
 
 pub fn Credit.counts_on(self, day: Day) -> Bool {
@@ -72,14 +85,47 @@ pub data Line { charge: Charge, settled: Amount }
 
 // The charges that have fallen due by `day`, each with how much of it was settled by then.
 pub fn Ledger.lines(self, day: Day) -> List<Line> {
+  // Nothing goes to a charge while an older one is unpaid.
+  claim every newer in result {
+    every older in result {
+      if older.charge.due_on < newer.charge.due_on and newer.settled > 0 {
+        older.settled == older.charge.amount
+      }
+    }
+  }
+
+  // Every charge that's due is listed.
+  claim result.map(line => line.charge) == @charges.filter(charge => charge.due_on <= day)
+
+  // No charge is overpaid, and no money is held back while one is unpaid.
+  claim every line in result { line.settled <= line.charge.amount }
+  claim result.sum(line => Money(line.settled)) == min(@total_paid(day), @total_due(day))
+
   settle(@charges.filter(charge => charge.due_on <= day), @total_paid(day))
 }
 
 fn settle(charges: [Charge], paid: Money) -> List<Line> {
   require paid >= 0
+  claim result.size == charges.size
+  claim every at, line in result {
+    line.charge == charges[at] and line.settled <= line.charge.amount
+  }
+
+  claim every later in 0..result.size {
+    every earlier in 0..later {
+      result[later].settled == 0 or result[earlier].settled == charges[earlier].amount
+    }
+  }
+
+  claim result.sum(line => Money(line.settled))
+    == min(paid, charges.sum(charge => Money(charge.amount)))
 
   var lines = List<Line>(), left = paid
-  for charge in charges {
+  for at, charge in charges {
+    invariant left == paid - lines.sum(line => Money(line.settled))
+    invariant left == max(paid - charges[..at].sum(done => Money(done.amount)), 0)
+    invariant left == 0 or every line in lines { line.settled == line.charge.amount }
+
     settled = min(left, charge.amount)
     lines.push(Line { charge, settled })
     left -= settled
