@@ -34,13 +34,52 @@ pub fn Warning.left_to_pay(self, ledger: Ledger, day: Day) -> Money {
   max(needed - ledger.total_paid(day), 0)
 }
 
+spec fn paid_by(ledger: Ledger, day: Day) -> Money {
+  ledger.credits.sum(credit => {
+    is_reversed = credit.reversed_on is some(reversed) and reversed <= day
+    if credit.on <= day and not is_reversed { Money(credit.amount) } else { 0 }
+  })
+}
+
+spec fn late_by(ledger: Ledger, day: Day) -> Money {
+  ledger.charges.sum(charge => if charge.late_on <= day { Money(charge.amount) } else { 0 })
+}
+
+spec fn is_cleared_on(warning: Warning, ledger: Ledger, day: Day) -> Bool {
+  day >= warning.given_on
+    and (day == warning.given_on or any credit in ledger.credits { credit.on == day })
+    and paid_by(ledger, day) >= warning.total_late
+    and (day <= warning.given_on + Day(warning.warning_days)
+      or paid_by(ledger, day) >= late_by(ledger, day))
+}
+
+// What it means for a warning to have ended coverage on a day.
+spec fn bites_on(warning: Warning, ledger: Ledger, day: Day) -> Bool {
+  last_chance = warning.given_on + Day(warning.warning_days)
+  last_chance < day and every cleared: Day {
+    if is_cleared_on(warning, ledger, cleared) {
+      last_chance < cleared and day <= cleared + Day(warning.reinstatement_days)
+    }
+  }
+}
+
 // The first day by the end of which it was cleared. That's the day that it was given, if a payment
 // from before then was recorded afterward.
 pub fn Warning.cleared_on(self, ledger: Ledger) -> Day? {
+  claim if result is some(day) { is_cleared_on(self, ledger, day) }
+  claim every day: Day {
+    if is_cleared_on(self, ledger, day) { result is some(first) and first <= day }
+  }
+
   if @left_to_pay(ledger, @given_on) == 0 { return @given_on }
 
   var earliest: Day? = none
-  for credit in ledger.credits {
+  for at, credit in ledger.credits {
+    invariant if earliest is some(day) { is_cleared_on(self, ledger, day) }
+    invariant every done in ledger.credits[..at] {
+      if is_cleared_on(self, ledger, done.on) { earliest is some(first) and first <= done.on }
+    }
+
     if credit.on <= @given_on or (earliest is some(found) and found <= credit.on) { continue }
     if @left_to_pay(ledger, credit.on) == 0 { earliest = credit.on }
   }
@@ -58,6 +97,10 @@ pub fn Lapse.has(self, day: Day) -> Bool {
 
 // A lapse includes the day on which it's paid off, so a payment can't cover a death that morning.
 pub fn Warning.lapse(self, ledger: Ledger) -> Lapse? {
+  claim every day: Day {
+    (result is some(found) and found.has(day)) == bites_on(self, ledger, day)
+  }
+
   first_day = @pay_by() + 1
   cleared = @cleared_on(ledger) else return Lapse { first_day, last_day: none }
   if cleared < first_day { return none }
@@ -65,6 +108,10 @@ pub fn Warning.lapse(self, ledger: Ledger) -> Lapse? {
 }
 
 pub fn find_lapses(ledger: Ledger, warnings: [Warning]) -> List<Lapse> {
+  claim every day: Day {
+    is_lapsed(result, day) == any warning in warnings { bites_on(warning, ledger, day) }
+  }
+
   warnings.filter_map(warning => warning.lapse(ledger))
 }
 
@@ -79,11 +126,99 @@ pub fn open_warning(ledger: Ledger, warnings: [Warning], day: Day) -> Warning? {
 
 // Whether adding a backdated credit would change which days were lapsed, up to and including today.
 pub fn rewrites_the_past(ledger: Ledger, warnings: [Warning], credit: Credit, today: Day) -> Bool {
-  before = find_lapses(ledger, warnings)
-  after = find_lapses(ledger.with_credit(credit), warnings)
+  // A credit that gets past this leaves today, and every day before it, lapsed or not as it was.
+  claim result or every day: Day {
+    if day <= today {
+      is_lapsed(find_lapses(ledger.with_credit(credit), warnings), day)
+        == is_lapsed(find_lapses(ledger, warnings), day)
+    }
+  }
+
+  // A credit that's dated today is always accepted.
+  claim if credit.on >= today { not result }
+
+  credited = ledger.with_credit(credit)
+  prove every warning in warnings {
+    every day: Day {
+      if day <= credit.on {
+        bites_on(warning, credited, day) == bites_on(warning, ledger, day)
+      }
+    }
+  } by {
+    later_credit_changes_nothing(warning, ledger, credited, credit)
+  }
+
+  (before, after) = (find_lapses(ledger, warnings), find_lapses(credited, warnings))
   for day in credit.on + 1..=today {
     if is_lapsed(before, day) != is_lapsed(after, day) { return true }
   }
 
   false
+}
+
+proof fn later_credit_changes_nothing(
+  warning: Warning,
+  before: Ledger,
+  after: Ledger,
+  credit: Credit,
+) {
+  require after.charges == before.charges, after.credits == before.credits + [credit]
+  claim every day: Day {
+    if day <= credit.on {
+      bites_on(warning, after, day) == bites_on(warning, before, day)
+    }
+  }
+
+  prove every earlier: Day {
+    if earlier < credit.on {
+      is_cleared_on(warning, after, earlier) == is_cleared_on(warning, before, earlier)
+    }
+  }
+}
+
+// Nobody lapses without a warning whose whole period has passed, with its demand unpaid on every
+// day of it.
+pub proof fn lapse_follows_a_full_warning(ledger: Ledger, warnings: [Warning], day: Day) {
+  require is_lapsed(find_lapses(ledger, warnings), day)
+
+  claim any warning in warnings {
+    warning.given_on + Day(warning.warning_days) < day and every chance: Day {
+      if warning.given_on <= chance <= warning.given_on + Day(warning.warning_days) {
+        paid_by(ledger, chance) < warning.total_late
+      }
+    }
+  }
+
+  prove every warning in warnings {
+    every chance: Day {
+      if bites_on(warning, ledger, day)
+          and warning.given_on <= chance <= warning.given_on + Day(warning.warning_days) {
+        paid_by(ledger, chance) < warning.total_late
+      }
+    }
+  } by {
+    stays_unpaid(warning, ledger, day, chance)
+  }
+}
+
+// The total paid only rises on a day that has a credit.
+proof fn stays_unpaid(warning: Warning, ledger: Ledger, day: Day, chance: Day) {
+  claim if bites_on(warning, ledger, day)
+      and warning.given_on <= chance <= warning.given_on + Day(warning.warning_days) {
+    paid_by(ledger, chance) < warning.total_late
+  }
+
+  decreases max(Int(chance - warning.given_on), 0)
+
+  if chance > warning.given_on {
+    stays_unpaid(warning, ledger, day, chance - 1)
+    prove if not any credit in ledger.credits { credit.on == chance } {
+      paid_by(ledger, chance) <= paid_by(ledger, chance - 1)
+    }
+  }
+
+  prove if bites_on(warning, ledger, day)
+      and chance <= warning.given_on + Day(warning.warning_days) {
+    not is_cleared_on(warning, ledger, chance)
+  }
 }
