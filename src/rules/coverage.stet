@@ -41,8 +41,30 @@ pub fn Terms.waives(self, obstacle: Obstacle, person_id: Str, day: Day) -> Bool 
   @exceptions.any(exception => exception.applies(person_id, day) and exception.waives.has(obstacle))
 }
 
+spec fn is_excepted(terms: Terms, obstacle: Obstacle, person_id: Str, day: Day) -> Bool {
+  any exception in terms.exceptions {
+    exception.first_day <= day <= exception.last_day
+      and exception.waives.has(obstacle)
+      and (exception.person_id is none
+        or (exception.person_id is some(named) and named == person_id))
+  }
+}
+
 // If several things stand in the way, this names the first.
 pub fn Terms.status(self, relative: Relative, day: Day) -> Status {
+  claim result.is_covered
+    == (relative.stay.has(day)
+      and (is_eligible(@rulebook, relative, day)
+        or is_excepted(self, :eligibility, relative.id, day))
+      and (has_waited(@rulebook, relative.life, day)
+        or is_excepted(self, :waiting, relative.id, day))
+      and (not is_lapsed(@lapses, day) or is_excepted(self, :lapse, relative.id, day)))
+
+  // Nobody is given a reason that isn't so.
+  claim if result == :lapsed { is_lapsed(@lapses, day) }
+  claim if result == :waiting { not has_waited(@rulebook, relative.life, day) }
+  claim if result == :not_eligible { not is_eligible(@rulebook, relative, day) }
+
   if not relative.stay.has(day) { return :not_in_a_household }
 
   is_left_out = not is_eligible(@rulebook, relative, day)
@@ -68,9 +90,24 @@ pub Period is Json
 // Splits the part of a stay from `first` through `last` into runs of days with one status. It asks
 // about every day, so that a new rule can't be left out of the periods.
 pub fn Terms.periods(self, relative: Relative, first: Day, last: Day) -> List<Period> {
+  claim every period in result { period.is_covered == period.status.is_covered }
+  claim every period in result {
+    every day: Day {
+      if period.first_day <= day <= period.last_day { period.status == @status(relative, day) }
+    }
+  }
+
   Stay { membership_id, relation, first_day, last_day } = relative.stay
   var periods = List<Period>()
   for day in max(first, first_day)..=min(last, last_day else last) {
+    invariant periods.last() is not some(latest) or latest.last_day == day - 1
+    invariant every period in periods { period.is_covered == period.status.is_covered }
+    invariant every period in periods {
+      every done: Day {
+        if period.first_day <= done <= period.last_day { period.status == @status(relative, done) }
+      }
+    }
+
     status = @status(relative, day)
     if periods.last()?.status == status {
       periods[periods.size - 1].last_day = day

@@ -27,6 +27,14 @@ fn are_in_order(stays: [Stay]) -> Bool {
   }
 }
 
+// How many days before `until` are in these stays.
+pub spec fn days_within(stays: [Stay], until: Day) -> Int {
+  stays.sum(stay => {
+    last = min(stay.last_day else until - 1, until - 1)
+    if last < stay.first_day { 0 } else { Int(last - stay.first_day) + 1 }
+  })
+}
+
 pub type Refusal = before_birth | after_death | out_of_order | not_in_a_household
 
 pub fn Life.new(born_on: Day) -> Life { Life { born_on } }
@@ -51,6 +59,16 @@ pub fn Life.age_on(self, day: Day) -> Int { @born_on.date().months_until(day.dat
 // From `day` on, they're in this household as this kind of relative. A second move on one day
 // replaces the first.
 pub fn Life.move(edit self, day: Day, membership_id: Str, relation: Relation) {
+  claim succeeds
+    == (old @died_on is none
+      and day >= @born_on
+      and every stay in old @stays { stay.first_day <= day })
+
+  // It takes away none of the days that they had spent in member households.
+  claim every until: Day { days_within(@stays, until) >= days_within(old @stays, until) }
+  claim @born_on == old @born_on
+  claim if (old @stays).first() is some(first) { @stays.first()?.first_day == first.first_day }
+
   @check_change_on(day)
   @end_stay_before(day)
   @stays.push(Stay { membership_id, relation, first_day: day })

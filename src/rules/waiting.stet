@@ -1,18 +1,38 @@
 // The waiting period. It belongs to the person and not to a membership, so it goes where they go.
-import ./bylaws { Bylaws, DayCount, Rulebook }
+import ./bylaws { Bylaws, DayCount, Relation, Rulebook }
 import ./calendar { Day }
-import ./lives { Life, Stay }
+import ./lives { days_within, Life, Stay }
 
 // The days before `day` that they spent in any member household, as any kind of relative.
-pub fn days_earned(life: Life, day: Day) -> Int { life.stays.sum(stay => days_before(stay, day)) }
+pub fn days_earned(life: Life, day: Day) -> Int {
+  claim result == days_within(life.stays, day)
+
+  life.stays.sum(stay => days_before(stay, day))
+}
 
 fn days_before(stay: Stay, day: Day) -> Int {
   end = if stay.last_day is some(last) { min(last + 1, day) } else { day }
   max(Int(end - stay.first_day), 0)
 }
 
+spec fn is_enough(rulebook: Rulebook, born_on: Day, joined_on: Day, earned: Int, day: Day) -> Bool {
+  meets(rulebook.on(joined_on), born_on == joined_on, earned) or any version in rulebook.versions {
+    joined_on < version.effective_on <= day and meets(version, born_on == joined_on, earned)
+  }
+}
+
+spec fn meets(version: Bylaws, is_newborn: Bool, earned: Int) -> Bool {
+  earned >= version.waiting_days or (is_newborn and not version.newborns_wait and earned >= 0)
+}
+
 // The wait that applied when they first joined, or any shorter one that has applied since.
 pub fn days_required(rulebook: Rulebook, life: Life, day: Day) -> DayCount {
+  claim if life.stays.first() is some(first) {
+    every earned: Int {
+      (earned >= result) == is_enough(rulebook, life.born_on, first.first_day, earned, day)
+    }
+  }
+
   joined_on = life.stays.first()?.first_day else day
   is_newborn = joined_on == life.born_on
   var required = wait_under(rulebook.on(joined_on), is_newborn)
@@ -30,6 +50,10 @@ fn wait_under(version: Bylaws, is_newborn: Bool) -> DayCount {
 }
 
 pub fn has_waited(rulebook: Rulebook, life: Life, day: Day) -> Bool {
+  claim result
+    == (life.stays.first() is some(first)
+      and is_enough(rulebook, life.born_on, first.first_day, days_within(life.stays, day), day))
+
   life.stays.size > 0 and days_earned(life, day) >= days_required(rulebook, life, day)
 }
 
@@ -43,4 +67,24 @@ pub fn completed_on(rulebook: Rulebook, life: Life) -> Day? {
   }
 
   none
+}
+
+// Someone who had waited on one day has also waited on every later one, whichever amendments take
+// effect, and whenever and wherever they move. It's only here to be proved.
+pub fn moving_never_restarts_the_wait(
+  rulebook: Rulebook,
+  life: Life,
+  waited_on: Day,
+  later: Day,
+  moved_on: Day,
+  membership_id: Str,
+  relation: Relation,
+) -> Bool {
+  require waited_on <= later, has_waited(rulebook, life, waited_on)
+  claim if succeeds { result }
+
+  prove days_within(life.stays, waited_on) <= days_within(life.stays, later)
+  var moved = copy life
+  moved.move(moved_on, membership_id, relation)
+  has_waited(rulebook, life, later) and has_waited(rulebook, moved, later)
 }
