@@ -2,7 +2,9 @@
 // 2027-03-01.
 import json
 import tasks
+import time
 import server/scenarios { Reply, TestClient, anonymous, as_user, kill, move_clock, start }
+import ./model { Home, Society }
 
 fn with_server(scene: fn()) {
   scenarios.run(main, settings: ["CHAIR_NAME=abebe", "CHAIR_PASSWORD=abebe password"], scene)
@@ -704,4 +706,118 @@ test "waiting, age limits and absences are explained" with scenarios {
     expect settled[3]
       == "The waiting period had been served by 2026-04-01, counting all their stays."
   })
+}
+
+type Installment = Int where 1 <= it <= 8
+
+type Action =
+  | pay(Home, Installment)
+  | bounce_last_payment
+  | warn(Home)
+  | miss_turn(Home)
+  | make_exception(Home)
+  | move(who: Bool, to: Home, is_listed: Bool)
+  | leave(who: Bool)
+
+type Pause = Int where 0 <= it <= 5
+type Steps = List<(Action, Pause)> where it.size <= 20
+
+fn date_after(days: Int) -> Text {
+  "{time.Date.of(2027, 3, 1)?.plus_days(days) else panic("too far")}"
+}
+
+fn check_against_model(steps: [(Action, Pause)]) {
+  var chair = log_in("abebe"), society = Society(), payments = List<(Home, Int, Text)>()
+  bylaws = json.object()
+    .put("effective_on", "2027-01-01")
+    .put("waiting_days", model.waiting_days)
+    .put("grace_days", model.grace_days)
+    .put("warning_days", model.warning_days)
+    .put("reinstatement_days", model.reinstatement_days)
+    .put("monthly_dues", model.dues)
+    .put("missed_turn_fine", model.fine)
+    .put("covers", json.decode<json.Tree>(`[{"relation": "child"}]`))
+  expect chair.post("/bylaws", bylaws.finish()).status() == 201
+
+  people = List.filled_by(4, who => add_person(chair, "person {who}", "2000-01-01"))
+  homes = List.filled_by(2, home => open_membership(chair, people[home], date_after(0)))
+  _ = chair.post("/people/{people[2]}/moves", moving(homes[0], "child", date_after(0)))
+
+  for (action, pause) in steps {
+    today = date_after(society.today)
+    match action {
+      :pay(home, installment) => {
+        (path, amount) = ("/memberships/{homes[home]}", installment * 5)
+        id = chair.post("{path}/payments", json.object().put("amount", amount).finish())
+          .text_at("id")
+        payments.push((home, amount, "{path}/credits/{id}/reversal"))
+        society.pay(home, amount)
+      }
+      :bounce_last_payment => if payments.pop() is some((home, amount, path)) {
+        expect chair.post(path, `{"reason": "bounced"}`).status() == 200
+        society.pay(home, -amount)
+      }
+      :warn(home) => {
+        status = chair.post("/memberships/{homes[home]}/warnings", `{"how": "phoned"}`).status()
+        expect status == if society.warn(home) { 201 } else { 409 }
+      }
+      :miss_turn(home) => {
+        turns = "/memberships/{homes[home]}/turns"
+        id = chair.post(turns, body([("on", date_after(0)), ("duty", "cooking")])).text_at("id")
+        expect chair.post("{turns}/{id}/outcome", `{"outcome": "missed"}`).status() == 200
+        society.miss_turn(home)
+      }
+      :make_exception(home) => {
+        exception = json.object()
+          .put("first_day", today)
+          .put("last_day", today)
+          .put("waives", ["lapse"])
+          .put("reason", "hardship")
+        expect chair.post("/memberships/{homes[home]}/exceptions", exception.finish()).status()
+          == 201
+        society.except_today(home)
+      }
+      :move(is_last, home, is_listed) => {
+        who = if is_last { 3 } else { 2 }
+        move = moving(homes[home], if is_listed { "child" } else { "other" }, today)
+        expect chair.post("/people/{people[who]}/moves", move).status() == 200
+        society.move(who, home, is_listed)
+      }
+      :leave(is_last) => {
+        who = if is_last { 3 } else { 2 }
+        _ = chair.post("/people/{people[who]}/departure", "\{}")
+        society.move(who, none, true)
+      }
+    }
+
+    session = society.today / 20
+    for _ in 0..pause { society.end_day() }
+    pass_days(pause)
+    if society.today / 20 != session { chair = log_in("abebe") }
+  }
+
+  // The last days are a forecast.
+  for _ in 0..8 { society.end_day() }
+  for who, id in people {
+    reply = chair.get("/people/{id}/coverage?through={date_after(society.today - 1)}")
+    var statuses = List.filled(society.today, Text("none"))
+    for at in 0..reply.int_at("periods.size") {
+      (first, last) =
+        (reply.text_at("periods.{at}.first_day"), reply.text_at("periods.{at}.last_day"))
+      for day in 0..society.today {
+        if first <= date_after(day) <= last { statuses[day] = reply.text_at("periods.{at}.status") }
+      }
+    }
+
+    expect statuses == society.diary.map(entries => entries[who])
+  }
+}
+
+test "coverage agrees with a society that's lived through day by day" (steps: Steps)
+    with scenarios {
+  set_time_limit(120s)
+
+  // Start with one family under a warning, since few generated runs would get that far.
+  opening_steps: List<(Action, Pause)> = [(:miss_turn(1), 4), (:warn(0), 1)]
+  with_server(() => check_against_model(opening_steps + steps))
 }
