@@ -27,6 +27,12 @@ import ./routes/warnings
 import ./state { database }
 
 fn add_routes(edit router: http.Router<Text>) {
+  // No other route is open to someone who isn't signed in.
+  claim before http.Router.adds(_, route, _) {
+    route.entry is :credential | :staff
+      or route.text is "POST /login" | "POST /join" | "GET /healthz"
+  }
+
   officers.add_routes(edit router)
   amendments.add_routes(edit router)
   people.add_routes(edit router)

@@ -3,6 +3,8 @@
 import json
 import tasks
 import time
+import server/access_test { Customer }
+import server/request_search
 import server/scenarios { Reply, TestClient, anonymous, as_user, kill, move_clock, start }
 import ./model { Home, Society }
 
@@ -820,4 +822,60 @@ test "coverage agrees with a society that's lived through day by day" (steps: St
   // Start with one family under a warning, since few generated runs would get that far.
   opening_steps: List<(Action, Pause)> = [(:miss_turn(1), 4), (:warn(0), 1)]
   with_server(() => check_against_model(opening_steps + steps))
+}
+
+// Everything is shared among officers, so what this checks is that nobody else gets in.
+fn set_up_officers(name: Str) -> Customer {
+  chair = log_in("abebe")
+  passwords = body([("old_password", "{name} password"), ("new_password", "{name} new password")])
+  officer = as_user(name).with_login(appoint(chair, name).0.post("/password", passwords))
+  (former, former_id) = appoint(chair, "former{name}")
+  _ = chair.delete("/officers/{former_id}")
+  _ = log_in("abebe").post("/logout", "")
+  family = enroll_family(officer)
+  path = "/memberships/{family.home}"
+  amendment = bylaws_from(if name == access_test.names[0] { "2030-01-01" } else { "2031-01-01" })
+  options = `{"newborns_wait": false, "due_day": 5, "reinstatement_days": 3, "effective_on"`
+  _ = officer.post("/bylaws", amendment.replace(`{"effective_on"`, options))
+  _ = officer.post(assign_turn(family, "2027-01-10"), `{"outcome": "missed"}`)
+  _ = assign_turn(family, "2027-02-10")
+  _ = officer.post(
+    "{path}/credits/{pay(family, 20).text_at("id")}/reversal",
+    `{"reason": "bounced"}`,
+  )
+  _ = pay(family, 20, "2027-01-01")
+  _ = officer.post(
+    "{path}/warnings/{warn(family).text_at("id")}/withdrawal",
+    `{"reason": "no answer"}`,
+  )
+  _ = warn(family)
+  _ = grant(family, family.almaz, "2027-01-01", "2029-01-01")
+  _ = officer.post(
+    "/marriages",
+    wedding(family.dawit, add_person(officer, "Hana", "2003-01-01"), "2027-01-10"),
+  )
+  _ = take_over(family, family.almaz, "2027-02-01")
+  Customer {
+    people: [chair, officer],
+    refused: [(officer, "POST DELETE /officers/*"), (former, "/* except /login /join /healthz")],
+  }
+}
+
+fn with_society(scene: fn()) {
+  with_server(() => {
+    _ = found_society()
+    scene()
+  })
+}
+
+test "only officers can use the routes" with scenarios {
+  set_time_limit(5m)
+  access_test.run(with_society, set_up_officers, [:shared("/*")])
+}
+
+// This sends thousands of generated requests, and fails if one breaks a rule in state.stet, causes
+// a panic or gets a 500.
+test "no sequence of requests breaks a rule" (seed: request_search.Seed) with scenarios {
+  set_time_limit(5m)
+  request_search.run(with_society, seed, set_up_officers)
 }
