@@ -1,0 +1,107 @@
+// Runs the built server with a large parish and with the longest history that its dates allow, and
+// checks that the records are really on the disk.
+import exec
+import json { Json }
+import settings
+import unix
+import web
+
+const households = 300
+const relatives_each = 4
+const payments = 1_200
+
+data Made is Json { id: Text }
+data Session is Json { token: Text }
+data Answer is Json { is_covered: Bool }
+data Period is Json { status: Text }
+data Periods is Json { periods: List<Period> }
+data Alert is Json { membership_id: Text }
+data Alerts is Json { items: List<Alert>, next: Text? }
+data Statement is Json { owed: F64 }
+
+// Starts the server, and waits until it says that it's ready.
+fn start() -> exec.Child {
+  program = settings.program("PROGRAM") else panic("PROGRAM isn't set")
+  options = exec.Start {
+    output: :pipe,
+    error: :discard,
+    settings: [
+      exec.EnvVar { name: "CHAIR_NAME", value: "abebe" },
+      exec.EnvVar { name: "CHAIR_PASSWORD", value: "a long password" },
+    ],
+    overrides: exec.any_environment(),
+  }
+
+  :started(server) = exec.start(program, options) else panic("the server didn't start")
+  if Exec.stream(server, :output)?.next() is none { panic("the server didn't start") }
+  server
+}
+
+fn add(api: web.Client, path: Url, fields: [(Str, Str)]) -> Text {
+  var object = json.object()
+  for (name, value) in fields { object = object.put(name, value) }
+  api.post_json<Made>(path, object.finish()).id
+}
+
+// Returns the ids of the membership and of its holder.
+fn enroll(api: web.Client, since: Str) -> (Text, Text) {
+  holder = add(api, "/people", [("name", "holder"), ("born_on", "1850-01-01")])
+  home = add(api, "/memberships", [("name", "household"), ("holder_id", holder), ("on", since)])
+  for _ in 0..relatives_each {
+    child = add(api, "/people", [("name", "child"), ("born_on", since)])
+    move = json.object().put("membership_id", home).put("relation", "child").put("on", since)
+    _ = api.post_json<Made>("/people/{child}/moves", move.finish())
+  }
+
+  (home, holder)
+}
+
+fn count_alerts(api: web.Client) -> Int {
+  var count = 0, from = Text("")
+  loop {
+    page = api.get_json<Alerts>("/alerts?limit=200&within_days=3660&from={from}")
+    count += page.items.size
+    from = page.next else return count
+  }
+}
+
+const bylaws = `{"effective_on": "1850-01-01", "waiting_days": 90, "monthly_dues": 20,`
+  + `"grace_days": 10, "warning_days": 14, "covers": [{"relation": "child", "under_age": 25}]}`
+
+fn main() {
+  url = settings.url("URL") else panic("URL isn't set")
+  var api = web.Client { site: web.site(url) }, server = start()
+  login = `{"name": "abebe", "password": "a long password"}`
+  api.auth = web.bearer_from_secret(api.post_json<Session>("/login", login).token, url)
+  _ = api.post_json<json.Tree>("/bylaws", bylaws)
+
+  for _ in 0..households { _ = enroll(api, "2007-01-01") }
+  (oldest, holder) = enroll(api, "1850-01-01")
+  for _ in 0..payments {
+    _ = api.post_json<Made>("/memberships/{oldest}/payments", `{"amount": 20}`)
+  }
+
+  _ = api.post_json<Made>("/memberships/{oldest}/warnings", `{"how": "by letter"}`)
+
+  _ = exec.stop(server, :kill, 0s)
+  server = start()
+
+  if count_alerts(api) != households + 1 { panic("a household in arrears has no alert") }
+  periods = api.get_json<Periods>("/people/{holder}/coverage?through=2200-12-31").periods
+  if periods.map(period => period.status) != ["waiting", "covered", "lapsed"] {
+    panic("the periods are wrong")
+  }
+
+  if not api.get_json<Answer>("/people/{holder}/explanation").is_covered {
+    panic("coverage lapsed during the warning period")
+  }
+
+  owed = api.get_json<Statement>("/memberships/{oldest}/statement?on=2200-12-31").owed
+  if owed != F64((351 * 12 - payments) * 20) { panic("a payment is lost") }
+
+  // On Windows, :term is a kill.
+  stopped = exec.stop(server, :term, 10s)
+  if stopped is not :exited(0) and Process.system() is not :windows {
+    panic("the server didn't stop cleanly")
+  }
+}
