@@ -361,6 +361,8 @@ test "dues run from `dues_from` until the membership closes" with scenarios {
       .text_at("id")
     _ = chair.post("/memberships/{own}/closing", `{"reason": "moved away"}`)
     expect chair.get("/memberships/{own}/statement?on=2028-01-01").json_at("owed") == "40.00"
+    expect chair.get("/memberships/{own}/standing").text_at("message")
+      == "The membership is closed, and owes 40.00."
   })
 }
 

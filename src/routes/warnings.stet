@@ -40,12 +40,19 @@ fn show_standing(_: SignedIn<Text>, request: Request, id: Str, asked: OnDay) -> 
   today = day_at(Clock.now())
   on = asked.on else today
   database.read(request, state => {
-    account = state.account(id, find_membership(state, id), max(on, today))
-    dues = account.standing(state.rulebook(), on)
+    membership = find_membership(state, id)
+    account = state.account(id, membership, max(on, today))
+    is_closed = membership.closed_on is some(closed) and closed <= on
+    dues = if is_closed {
+      account.standing_once_closed(on)
+    } else {
+      account.standing(state.rulebook(), on)
+    }
+
     notices = state.notices.all().under(id).to_list()
     StandingView {
       on,
-      is_lapsed: is_lapsed(account.lapses, on),
+      is_lapsed: not is_closed and is_lapsed(account.lapses, on),
       dues,
       message: dues.in_words(),
       warnings: notices.map((((_, warning_id), notice)) => view(warning_id, notice)),

@@ -12,7 +12,7 @@ pub fn Account.new(take ledger: Ledger, take warnings: List<Warning>) -> Account
   Account { lapses: find_lapses(ledger, warnings), ledger, warnings }
 }
 
-pub type Stage = paid_up | in_grace | needs_warning | warned | lapsed
+pub type Stage = paid_up | in_grace | needs_warning | warned | lapsed | closed
 
 // As of the end of a day.
 // - `lapses_on`: until there's a warning, this is the earliest that it could be.
@@ -49,9 +49,15 @@ pub fn Account.standing(self, rulebook: Rulebook, day: Day) -> Standing {
   }
 }
 
+// A closed membership has nobody to cover, so it can't lapse, though it may still owe.
+pub fn Account.standing_once_closed(self, day: Day) -> Standing {
+  Standing { stage: :closed, to_pay: @ledger.owed(day), lapses_on: none, resumes_on: none }
+}
+
 pub fn Standing.in_words(self) -> Text {
   dues = match (@stage, @lapses_on) {
     (:paid_up, _) => "The dues are paid up."
+    (:closed, _) => "The membership is closed, and owes {@to_pay}."
     (:in_grace, some(day)) =>
       "{@to_pay} is due, and isn't late yet. After a warning, coverage could lapse on {day}."
     (:needs_warning, some(day)) =>
