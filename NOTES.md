@@ -13,10 +13,42 @@
 
 ## What must always hold
 1. A payment settles our oldest dues first, and none of our money goes missing.
-2. Paying late never covers a day that has already come. Only an officer's recorded exception can.
+2. Paying late never covers a day that has already come. Only a recorded exception can.
 3. Once I have served my waiting period, no move, marriage, takeover or amendment makes me wait
    again.
 4. Our coverage never lapses until we have been warned and the whole warning period has run.
 5. I am in one household at a time, and a membership has one holder at a time.
 6. Only officers see or change the records, and every change is in the minutes, which nobody can
    alter.
+
+## Other rules
+- A server keeps one society. Every officer may see and record everything, and families don't sign in.
+- Removing a chair withdraws all open invitations. An officer who forgets their password is removed
+  and invited again.
+- Once there's a membership, an amendment can't take effect until a warning period from today has
+  passed, and it can be withdrawn until it does. Enter past years' bylaws first.
+- A month's dues are those of the bylaws in force as it begins. Someone who joins after the due day
+  pays from the next month. A due day past the month's end is its last day.
+- Dues before `dues_from` are taken as settled. They go on during a lapse, and until the closing.
+- Fines and dues are settled together, oldest first. A waiver settles them as a payment does, and
+  money paid ahead settles later charges.
+- A fine falls due on the day that the missed turn is recorded. An outcome is final, so a mistaken
+  fine is waived.
+- A reversed payment counts until the day of its reversal, and the arrears then need a new warning.
+- A warning asks for the arrears of its day, and keeps the terms that it was given under. Part
+  payment doesn't extend it. It can be withdrawn until it runs out.
+- Warnings can't be backdated, so lapses from before these records can't be entered.
+- An exception that's ended early runs on for a warning period, and its past days can't be taken back.
+- Waiting days are earned in any member household, as any relative, and during a lapse. An amendment
+  can shorten the wait of someone who has joined, but not lengthen it.
+- Births, deaths, moves, marriages, takeovers and closings can be backdated, which changes past
+  coverage to fit the facts. They can't be dated ahead. A person's are entered in order, and anything
+  else takes a correction.
+- Someone is in their household on the day that they die, but not on the day that they leave.
+- A membership outlives its holder. Its debts and warnings stay with it through a takeover, and don't
+  follow anyone who moves out. Other relatives keep their relation unless the takeover restates it.
+- Whoever marries in is the holder's spouse, a child's or sibling's in-law, or else `other`.
+- An age limit ends coverage on the birthday, which for February 29 is March 1 in other years.
+- An answer about a future day supposes that nothing more is paid or recorded.
+- Alerts look 30 days past the warning period, and leave out a family that's only in its grace.
+- Dates run from 1850 to 2200, a period in the bylaws to 3,660 days, and an amount to 100,000,000.

@@ -1,4 +1,116 @@
 # Mutual Aid Membership
 
-An HTTP service for an iddir, a parish burial society. It works out which relatives each membership
-covered on a given day.
+An HTTP service for an iddir, a parish burial society. Officers enter the bylaws, dues, turns of
+service, marriages and moves. The service works out which relatives each membership covered on any
+day, lists the families that are heading for a lapse, and explains each answer with dates.
+
+## Running it
+Build it with `stet build`, and start it with the first chair's name and password:
+
+    CHAIR_NAME=abebe CHAIR_PASSWORD='a long password' TIME_ZONE=Africa/Addis_Ababa tmp/main
+
+It listens on `HOST` and `PORT` (127.0.0.1:8080), and keeps its records in the folder `DATA` (data).
+`TIME_ZONE` (UTC) decides when a day begins. To hand on the chair, start it with a new name and
+password, and have the new chair remove the old one.
+
+In another shell, enroll a member and ask about him:
+
+    api() { p=$1; shift; curl -s "127.0.0.1:8080$p" -H "Authorization: Bearer $TOKEN" "$@"; echo; }
+    field() { python3 -c "import json, sys; print(json.load(sys.stdin)['$1'])"; }
+    TOKEN=$(curl -s 127.0.0.1:8080/login --json '{"name": "abebe", "password": "a long password"}' | field token)
+
+    api /bylaws --json '{"effective_on": "2020-01-01", "monthly_dues": 20, "waiting_days": 90,
+      "grace_days": 10, "warning_days": 14,
+      "covers": [{"relation": "spouse"}, {"relation": "child", "under_age": 25}]}'
+    BEKELE=$(api /people --json '{"name": "Bekele", "born_on": "1960-05-01"}' | field id)
+    FAMILY=$(api /memberships --json '{"name": "the Bekele household", "holder_id": "'$BEKELE'",
+      "on": "2026-01-01"}' | field id)
+    api /memberships/$FAMILY/payments --json '{"amount": 100}'
+    api /alerts
+    api /memberships/$FAMILY/warnings --json '{"how": "told Bekele after the liturgy"}'
+    api /people/$BEKELE/explanation
+
+## How coverage works
+Someone is covered on a day if they're in a member household, the bylaws cover their relation and
+age, they have served the waiting period, and the membership hasn't lapsed. An exception can waive
+any of the last three.
+
+A charge that's unpaid after its grace is in arrears, and the family appears in `/alerts`. An officer
+tells them, and records the warning. If they haven't paid what it asked by the end of the warning
+period, coverage lapses. It comes back the day after all the arrears are paid.
+
+| Bylaw | Meaning |
+|-|-|
+| `effective_on` | When this version starts. An amendment is a whole new version |
+| `covers` | The relations covered besides the holder, each with an optional `under_age`: `spouse`, `child`, `child_in_law`, `grandchild`, `parent`, `parent_in_law`, `grandparent`, `sibling`, `sibling_in_law`, `other` |
+| `waiting_days` | Days to spend in member households before coverage starts |
+| `newborns_wait` | If false, a child who is enrolled from birth doesn't wait (true) |
+| `monthly_dues`, `due_day` | The dues, and their day of the month (1) |
+| `missed_turn_fine` | The fine for a missed turn of service (0) |
+| `grace_days`, `warning_days` | Days allowed after a due date, and after a warning |
+| `reinstatement_days` | Further days without coverage after a lapse is paid off (0) |
+
+## Routes
+Bodies are JSON, dates look like 2027-03-01, and amounts have up to two decimal places. A `?` marks
+an optional field, and an `on` that's left out is today. A list with `items` takes `limit`, and
+`from` set to the last page's `next`. Send an `Idempotency-Key` header to make a retry safe.
+
+| Route | Takes, or gives |
+|-|-|
+| **Answers** | |
+| `GET /memberships/:id/coverage?on=` | Each relative in the household, and whether they were covered |
+| `GET /people/:id/coverage?through=` | Their periods, covered or not, in every household |
+| `GET /people/:id/explanation?on=` | Why, in dated sentences. For someone who has died, `on` defaults to that day |
+| `GET /alerts?stage=&within_days=` | Who needs a warning, is warned or lapsed, will lose coverage, or has no holder |
+| `GET /memberships/:id/standing?on=` | Its stage (`paid_up`, `in_grace`, `needs_warning`, `warned`, `lapsed` or `closed`), warnings and lapses |
+| `GET /memberships/:id/statement?on=` | Its charges, how much of each is settled, and its credits |
+| `GET /minutes?about=` | Who recorded what, for everyone or for one person or membership |
+| **Bylaws and households** | |
+| `GET`, `POST /bylaws`, `DELETE /bylaws/:effective_on` | See above |
+| `GET /people?name=`, `GET /people/:id`, `POST /people` | `name`, `born_on`, `phone?` |
+| `PUT /people/:id` | A correction: those, and `died_on?`, `stays`, `reason` |
+| `GET /memberships`, `GET /memberships/:id`, `POST /memberships` | `name`, `holder_id`, `on?`, `dues_from?` |
+| `POST /people/:id/moves` | `membership_id`, `relation`, `on?`. Also for a birth or a first enrollment |
+| `POST /people/:id/departure`, `POST /people/:id/death` | `on?` |
+| `POST /marriages` | `member_id`, `newcomer_id`, `on?` |
+| `POST /memberships/:id/takeover` | `successor_id`, `on?`, `relations?` (each a `person_id` and a `relation`) |
+| `POST /memberships/:id/closing` | `reason`, `on?` |
+| **Under `/memberships/:id`** | |
+| `POST /payments` | `amount`, `on?`, `note?` |
+| `POST /waivers` | `amount`, `reason` |
+| `POST /credits/:id/reversal` | `reason` |
+| `GET`, `POST /turns` | `on`, `duty` |
+| `POST /turns/:id/outcome` | `outcome`: `served`, `excused` or `missed` |
+| `POST /warnings` | `how` the family was told |
+| `POST /warnings/:id/withdrawal` | `reason` |
+| `GET`, `POST /exceptions` | `first_day`, `last_day`, `waives` (any of `eligibility`, `waiting`, `lapse`), `reason`, `person_id?` |
+| `POST /exceptions/:id/ending` | `reason` |
+| **Officers** | |
+| `POST /login`, `POST /logout` | `name`, `password` |
+| `GET`, `POST /officers`, `DELETE /officers/:id` | A chair invites a `name`, and hands over the `code` in the reply |
+| `POST /join` | `code`, `password` |
+| `POST /password` | `old_password`, `new_password` |
+
+## What's proved, and what isn't
+These are proved of the calculations, for any charges, payments, warnings and stays:
+- No money goes to a charge while an older one is unpaid, and what's settled adds up to what was paid
+  or what's due, whichever is less.
+- A lapsed day always follows a warning whose whole period passed with its demand unpaid.
+- A payment never changes whether its own day, or an earlier one, was lapsed. For the days between a
+  backdated payment and today, that's checked on every call, and the payment is refused.
+- Someone who has served the waiting period has served it on every later day, whatever move is
+  recorded. That leaves out a correction or a backdated departure, which say that they weren't there.
+- Nobody is in two households on one day.
+- Someone is covered exactly when each condition is met or waived, and every day in a listed period
+  has that period's status.
+
+It's also proved that only `/login`, `/join` and `/healthz` are open without signing in.
+
+These are checked on every change: a membership has one holder at a time, a warning is neither
+backdated nor shorter than the bylaws say, and payments and minutes aren't edited. So is the rule that
+every change to the records is an officer's and is in the minutes.
+
+The rest is only tested, partly against a model that lives through one day at a time, and with
+crashes and officers acting at once. That includes the dues schedule, which bylaws apply on a day,
+relations and ages, gathering the stored records for the calculations, turning marriages and
+takeovers into moves, the alerts, and the explanations' wording.
