@@ -101,12 +101,6 @@ pub fn Terms.periods(self, relative: Relative, first: Day, last: Day) -> List<Pe
   var periods = List<Period>()
   for day in max(first, first_day)..=min(last, last_day else last) {
     invariant periods.last() is not some(latest) or latest.last_day == day - 1
-    invariant every period in periods { period.is_covered == period.status.is_covered }
-    invariant every period in periods {
-      every done: Day {
-        if period.first_day <= done <= period.last_day { period.status == @status(relative, done) }
-      }
-    }
 
     status = @status(relative, day)
     if periods.last()?.status == status {

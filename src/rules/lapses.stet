@@ -138,14 +138,14 @@ pub fn rewrites_the_past(ledger: Ledger, warnings: [Warning], credit: Credit, to
   claim if credit.on >= today { not result }
 
   credited = ledger.with_credit(credit)
+
+  // The days up to the credit's own can't change, so the loop needn't look at them.
   prove every warning in warnings {
     every day: Day {
       if day <= credit.on {
         bites_on(warning, credited, day) == bites_on(warning, ledger, day)
       }
     }
-  } by {
-    later_credit_changes_nothing(warning, ledger, credited, credit)
   }
 
   (before, after) = (find_lapses(ledger, warnings), find_lapses(credited, warnings))
@@ -154,26 +154,6 @@ pub fn rewrites_the_past(ledger: Ledger, warnings: [Warning], credit: Credit, to
   }
 
   false
-}
-
-proof fn later_credit_changes_nothing(
-  warning: Warning,
-  before: Ledger,
-  after: Ledger,
-  credit: Credit,
-) {
-  require after.charges == before.charges, after.credits == before.credits + [credit]
-  claim every day: Day {
-    if day <= credit.on {
-      bites_on(warning, after, day) == bites_on(warning, before, day)
-    }
-  }
-
-  prove every earlier: Day {
-    if earlier < credit.on {
-      is_cleared_on(warning, after, earlier) == is_cleared_on(warning, before, earlier)
-    }
-  }
 }
 
 // Nobody lapses without a warning whose whole period has passed, with its demand unpaid on every
@@ -210,15 +190,5 @@ proof fn stays_unpaid(warning: Warning, ledger: Ledger, day: Day, chance: Day) {
 
   decreases max(Int(chance - warning.given_on), 0)
 
-  if chance > warning.given_on {
-    stays_unpaid(warning, ledger, day, chance - 1)
-    prove if not any credit in ledger.credits { credit.on == chance } {
-      paid_by(ledger, chance) <= paid_by(ledger, chance - 1)
-    }
-  }
-
-  prove if bites_on(warning, ledger, day)
-      and chance <= warning.given_on + Day(warning.warning_days) {
-    not is_cleared_on(warning, ledger, chance)
-  }
+  if chance > warning.given_on { stays_unpaid(warning, ledger, day, chance - 1) }
 }

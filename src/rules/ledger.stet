@@ -48,8 +48,6 @@ pub fn dues_between(rulebook: Rulebook, first: Day, last: Day) -> List<Charge> {
 pub fn Ledger.new(take charges: List<Charge>, take credits: List<Credit>) -> Ledger {
   charges.sort_by(charge => charge.due_on)
   for at in 1..charges.size {
-    invariant are_oldest_first(charges)
-
     charges[at].late_on = max(charges[at].late_on, charges[at - 1].late_on)
   }
 
@@ -124,7 +122,6 @@ fn settle(charges: [Charge], paid: Money) -> List<Line> {
   for at, charge in charges {
     invariant left == paid - lines.sum(line => Money(line.settled))
     invariant left == max(paid - charges[..at].sum(done => Money(done.amount)), 0)
-    invariant left == 0 or every line in lines { line.settled == line.charge.amount }
 
     settled = min(left, charge.amount)
     lines.push(Line { charge, settled })

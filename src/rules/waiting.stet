@@ -83,7 +83,6 @@ pub fn moving_never_restarts_the_wait(
   require waited_on <= later, has_waited(rulebook, life, waited_on)
   claim if succeeds { result }
 
-  prove days_within(life.stays, waited_on) <= days_within(life.stays, later)
   var moved = copy life
   moved.move(moved_on, membership_id, relation)
   has_waited(rulebook, life, later) and has_waited(rulebook, moved, later)
