@@ -1,16 +1,5 @@
 # Notes
 
-## Open questions
-1. **When does the warning period start?** The service sends no mail. It lists the families to
-   warn, and the period starts on the day that an officer records having told the family. So a
-   family that nobody has told stays covered, however much it owes.
-2. **Is every end of coverage a lapse?** Only an end for arrears is taken as one. Someone who
-   outgrows an age limit, or whom an amendment leaves out, is listed ahead of time, but their
-   coverage ends on its date whether or not they were told.
-3. **Can earned waiting time be lost?** Here it never is: not in a lapse, and not in a gap between
-   two households, however long.
-4. **Which calendar?** Dates and monthly dues are Gregorian. The Ethiopian calendar isn't offered.
-
 ## What must always hold
 1. A payment settles our oldest dues first, and none of our money goes missing.
 2. Paying late never covers a day that has already come. Only a recorded exception can.
@@ -35,12 +24,17 @@
 - A fine falls due on the day that the missed turn is recorded. An outcome is final, so a mistaken
   fine is waived.
 - A reversed payment counts until the day of its reversal, and the arrears then need a new warning.
+- The service sends no mail. It lists the families to warn, and the warning period starts on the day
+  that an officer records having told the family. A family that nobody has told stays covered.
+- Only an end of coverage for arrears is a lapse. Someone who outgrows an age limit, or whom an
+  amendment leaves out, is listed ahead of time, but loses coverage on its date, told or not.
 - A warning asks for the arrears of its day, and keeps the terms that it was given under. Part
   payment doesn't extend it. It can be withdrawn until it runs out.
 - Warnings can't be backdated, so lapses from before these records can't be entered.
 - An exception that's ended early runs on for a warning period, and its past days can't be taken back.
 - Waiting days are earned in any member household, as any relative, and during a lapse. An amendment
   can shorten the wait of someone who has joined, but not lengthen it.
+- Earned waiting time is never lost, in a lapse or in a gap between households, however long.
 - Births, deaths, moves, marriages, takeovers and closings can be backdated, which changes past
   coverage to fit the facts. They can't be dated ahead. A person's are entered in order, and anything
   else takes a correction.
@@ -51,4 +45,5 @@
 - An age limit ends coverage on the birthday, which for February 29 is March 1 in other years.
 - An answer about a future day supposes that nothing more is paid or recorded.
 - Alerts look 30 days past the warning period, and leave out a family that's only in its grace.
+- Dates and monthly dues are Gregorian.
 - Dates run from 1850 to 2200, a period in the bylaws to 3,660 days, and an amount to 100,000,000.
