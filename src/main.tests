@@ -194,11 +194,15 @@ fn moving(membership_id: Str, relation: Str, on: Str) -> Text {
 // 2026-01-01.
 data Family { chair: TestClient, home: Text, bekele: Text, almaz: Text, dawit: Text }
 
-fn enroll_family(chair: TestClient) -> Family {
+fn enroll_family(chair: TestClient, dues_from: Str = "2026-01-01") -> Family {
   bekele = add_person(chair, "Bekele", "1960-05-01")
   almaz = add_person(chair, "Almaz", "1964-02-01")
   dawit = add_person(chair, "Dawit", "2002-06-15")
-  home = open_membership(chair, bekele, "2026-01-01")
+  dates = [("on", "2026-01-01"), ("dues_from", dues_from)]
+  home = chair.post(
+    "/memberships",
+    body(dates + [("name", "the household"), ("holder_id", bekele)]),
+  ).text_at("id")
   expect chair.post("/people/{almaz}/moves", moving(home, "spouse", "2026-01-01")).status() == 200
   expect chair.post("/people/{dawit}/moves", moving(home, "child", "2026-01-01")).status() == 200
   Family { chair, home, bekele, almaz, dawit }
@@ -709,6 +713,157 @@ test "waiting, age limits and absences are explained" with scenarios {
     expect settled[0] == "Dawit is covered on 2027-03-01."
     expect settled[3]
       == "The waiting period had been served by 2026-04-01, counting all their stays."
+  })
+}
+
+// Bekele has dues from 2026-10-01, and has paid one check for 40, whose id the scene is given. That
+// leaves 60 in arrears, and March's dues are late on the twelfth.
+fn with_check(scene: fn(Family, Str)) {
+  with_server(() => {
+    family = enroll_family(found_society(), dues_from: "2026-10-01")
+    scene(family, pay(family, 40, "2027-02-20").text_at("id"))
+  })
+}
+
+fn reverse_credit(family: Family, id: Str) {
+  path = "/memberships/{family.home}/credits/{id}/reversal"
+  expect family.chair.post(path, `{"reason": "bounced"}`).status() == 200
+}
+
+// Warns the family, and returns what it was told, as in "60.00 by 2027-03-15".
+fn told_to_pay(family: Family) -> Text {
+  reply = warn(family)
+  "{reply.json_at("asked_for")} by {reply.text_at("pay_by")}"
+}
+
+// Bekele's status today, with the stage and what's left to pay, as in "covered, warned, 60.00". The
+// coverage, the explanation, the standing and the alerts have to agree on those.
+fn position(family: Family) -> Text {
+  Family { chair, home, bekele, .. } = family
+  status = chair.get("/people/{bekele}/explanation").text_at("status")
+  expect coverage(chair, home, "")[0] == "Bekele {status}"
+
+  reply = standing(family)
+  stage = reply.text_at("dues.stage")
+  expect reply.json_at("is_lapsed") == "{status == "lapsed"}"
+  expect chair.get("/alerts?stage={stage}").json_at("items.0.dues") == reply.json_at("dues")
+  "{status}, {stage}, {reply.json_at("dues.to_pay")}"
+}
+
+test "an earlier check that bounces adds nothing to a warning, and needs a new one" with scenarios {
+  with_check((family, check_id) => {
+    expect told_to_pay(family) == "60.00 by 2027-03-15"
+    pass_days(13)
+    reverse_credit(family, check_id)
+    expect position(family) == "covered, warned, 60.00"
+    expect warn(family).text_at("error") == "already_warned"
+
+    pass_days(1)
+    _ = pay(family, 60)
+    pass_days(1)
+    expect position(family) == "covered, needs_warning, 60.00"
+    expect standing(family).json_at("lapses") == "[]"
+    expect explanation(family.chair, family.bekele)[4..] == [
+      "The membership hadn't lapsed. Its standing at the end of that day: 60.00 is in arrears, and the family has to be warned. Coverage can't lapse before 2027-03-31.",
+    ]
+
+    expect told_to_pay(family) == "60.00 by 2027-03-30"
+    signed_in_again = Family { ..family, chair: log_in("abebe") }
+    pass_days(14)
+    expect position(signed_in_again) == "covered, warned, 60.00"
+    pass_days(1)
+    expect position(signed_in_again) == "lapsed, lapsed, 60.00"
+  })
+}
+
+test "a warning stays met when an earlier check bounces later that day" with scenarios {
+  with_check((family, check_id) => {
+    _ = warn(family)
+    pass_days(14)
+    _ = pay(family, 60)
+    reverse_credit(family, check_id)
+    pass_days(1)
+    expect position(family) == "covered, needs_warning, 60.00"
+  })
+}
+
+test "a check that bounces just after a warning adds nothing to it" with scenarios {
+  with_check((family, check_id) => {
+    _ = warn(family)
+    reverse_credit(family, check_id)
+    expect position(family) == "covered, warned, 60.00"
+    pass_days(14)
+    _ = pay(family, 60)
+    pass_days(1)
+    expect position(family) == "covered, needs_warning, 60.00"
+  })
+}
+
+test "a check that bounces just before a warning is part of what it asks" with scenarios {
+  with_check((family, check_id) => {
+    reverse_credit(family, check_id)
+    expect told_to_pay(family) == "100.00 by 2027-03-15"
+    pass_days(14)
+    _ = pay(family, 60)
+    pass_days(1)
+    expect position(family) == "lapsed, lapsed, 60.00"
+  })
+}
+
+test "once a warning has run out unmet, the bounced check has to be paid too" with scenarios {
+  with_check((family, check_id) => {
+    _ = warn(family)
+    pass_days(13)
+    reverse_credit(family, check_id)
+    pass_days(1)
+    _ = family.chair.post("/memberships/{family.home}/payments", `{"amount": 59.99}`)
+    pass_days(1)
+    expect position(family) == "lapsed, lapsed, 60.01"
+  })
+}
+
+test "a payment toward a warning stops counting when it's reversed" with scenarios {
+  with_check((family, _) => {
+    _ = warn(family)
+    pass_days(4)
+    id = pay(family, 30).text_at("id")
+    pass_days(5)
+    reverse_credit(family, id)
+    expect position(family) == "covered, warned, 60.00"
+    pass_days(5)
+    _ = pay(family, 30)
+    pass_days(1)
+    expect position(family) == "lapsed, lapsed, 50.00"
+  })
+}
+
+test "what counts toward a warning goes by when it was recorded, and not by its date"
+    with scenarios {
+  with_check((family, _) => {
+    waiver = `{"amount": 10, "reason": "out of work"}`
+    waiver_id = family.chair.post("/memberships/{family.home}/waivers", waiver).text_at("id")
+    expect told_to_pay(family) == "50.00 by 2027-03-15"
+    expect position(family) == "covered, warned, 50.00"
+    reverse_credit(family, waiver_id)
+    expect position(family) == "covered, warned, 50.00"
+
+    kill()
+    start([])
+    _ = pay(family, 20, "2027-02-01")
+    expect position(family) == "covered, warned, 30.00"
+    _ = family.chair.post("/memberships/{family.home}/waivers", waiver.replace("10", "30"))
+    expect position(family) == "covered, needs_warning, 10.00"
+  })
+}
+
+test "after a check bounces, what a warning asked still can't be backdated into its period"
+    with scenarios {
+  with_check((family, check_id) => {
+    _ = warn(family)
+    reverse_credit(family, check_id)
+    pass_days(15)
+    expect pay(family, 60, "2027-03-15").text_at("error") == "would_cover_the_past"
+    expect position(family) == "lapsed, lapsed, 120.00"
   })
 }
 
