@@ -869,9 +869,14 @@ test "after a check bounces, what a warning asked still can't be backdated into 
 
 type Installment = Int where 1 <= it <= 8
 
+// How many unreversed credits to skip, going back from the last.
+type Skipped = Int where 0 <= it <= 2
+
 type Action =
   | pay(Home, Installment)
-  | bounce_last_payment
+  | waive(Home, Installment)
+  | pay_as_told(Home)
+  | bounce(Skipped)
   | warn(Home)
   | miss_turn(Home)
   | make_exception(Home)
@@ -885,8 +890,30 @@ fn date_after(days: Int) -> Text {
   "{time.Date.of(2027, 3, 1)?.plus_days(days) else panic("too far")}"
 }
 
+// Returns the new credit's id.
+fn add_credit(officer: TestClient, membership_id: Str, amount: Int, is_waiver: Bool) -> Text {
+  (path, credit) = ("/memberships/{membership_id}", json.object().put("amount", amount))
+  reply = if is_waiver {
+    officer.post("{path}/waivers", credit.put("reason", "hardship").finish())
+  } else {
+    officer.post("{path}/payments", credit.finish())
+  }
+
+  reply.text_at("id")
+}
+
+// What the standing says is left to pay on a warning, if one stands.
+fn left_on_warning(officer: TestClient, membership_id: Str) -> Text? {
+  reply = officer.get("/memberships/{membership_id}/standing")
+  if reply.text_at("dues.stage") is "warned" | "lapsed" {
+    reply.json_at("dues.to_pay")
+  } else {
+    none
+  }
+}
+
 fn check_against_model(steps: [(Action, Pause)]) {
-  var chair = log_in("abebe"), society = Society(), payments = List<(Home, Int, Text)>()
+  var chair = log_in("abebe"), society = Society(), credits = List<(Home, Text, Int)>()
   bylaws = json.object()
     .put("effective_on", "2027-01-01")
     .put("waiting_days", model.waiting_days)
@@ -905,16 +932,22 @@ fn check_against_model(steps: [(Action, Pause)]) {
   for (action, pause) in steps {
     today = date_after(society.today)
     match action {
-      :pay(home, installment) => {
-        (path, amount) = ("/memberships/{homes[home]}", installment * 5)
-        id = chair.post("{path}/payments", json.object().put("amount", amount).finish())
-          .text_at("id")
-        payments.push((home, amount, "{path}/credits/{id}/reversal"))
-        society.pay(home, amount)
+      :pay(home, installment) | :waive(home, installment) => {
+        amount = installment * 5
+        id = add_credit(chair, homes[home], amount, is_waiver: action is :waive(_, _))
+        credits.push((home, id, amount))
+        society.pay(home, id, amount)
       }
-      :bounce_last_payment => if payments.pop() is some((home, amount, path)) {
+      :pay_as_told(home) => if society.told_to_pay(home) is some(amount) {
+        id = add_credit(chair, homes[home], amount, is_waiver: false)
+        credits.push((home, id, amount))
+        society.pay(home, id, amount)
+      }
+      :bounce(skipped) => if skipped < credits.size {
+        (home, id, amount) = credits.remove(credits.size - 1 - skipped)
+        path = "/memberships/{homes[home]}/credits/{id}/reversal"
         expect chair.post(path, `{"reason": "bounced"}`).status() == 200
-        society.pay(home, -amount)
+        society.bounce(home, id, amount)
       }
       :warn(home) => {
         status = chair.post("/memberships/{homes[home]}/warnings", `{"how": "phoned"}`).status()
@@ -949,6 +982,10 @@ fn check_against_model(steps: [(Action, Pause)]) {
       }
     }
 
+    for home in 0..2 {
+      expect left_on_warning(chair, homes[home]) == society.told_to_pay(home).map(sum => "{sum}.00")
+    }
+
     session = society.today / 20
     for _ in 0..pause { society.end_day() }
     pass_days(pause)
@@ -979,6 +1016,20 @@ test "coverage agrees with a society that's lived through day by day" (steps: St
   // Start with one family under a warning, since few generated runs would get that far.
   opening_steps: List<(Action, Pause)> = [(:miss_turn(1), 4), (:warn(0), 1)]
   with_server(() => check_against_model(opening_steps + steps))
+}
+
+// The steps come close together, so that many fall within one warning's period, or on one day.
+test "a warning takes what the family was told, whatever is recorded around it" (steps: Steps)
+    with scenarios {
+  set_time_limit(120s)
+  opening_steps: List<(Action, Pause)> = [
+    (:pay(0, 1), 2),
+    (:waive(1, 1), 0),
+    (:warn(0), 0),
+    (:warn(1), 0),
+  ]
+  busy_steps: List<(Action, Pause)> = steps.map(((action, pause)) => (action, Pause(pause % 2)))
+  with_server(() => check_against_model(opening_steps + busy_steps))
 }
 
 // Everything is shared among officers, so what this checks is that nobody else gets in.

@@ -13,7 +13,8 @@ pub const dues = 20
 pub const fine = 15
 pub const dues_days = [0, 31, 61, 92, 122]  // the first of each month, counting from 2027-03-01
 
-data Warned { last_chance: Int, demand: Int }
+// `paid_since` has the amount of each payment and waiver that has come in since, by its receipt.
+data Warned { last_chance: Int, asked_for: Int, paid_since: Map<Text, Int> = Map() }
 
 data Books {
   charges: List<(Int, Int)> = [(0, dues)],  // the day and the amount
@@ -43,11 +44,29 @@ fn Books.late(self, today: Int) -> Int {
   @charges.sum(((day, amount)) => if today - day > grace_days { amount } else { 0 })
 }
 
-fn Books.has_cleared(self, warned: Warned, today: Int) -> Bool {
-  @paid >= if today <= warned.last_chance { warned.demand } else { @late(today) }
+fn Books.left_to_pay(self, warned: Warned, today: Int) -> Int {
+  if today > warned.last_chance { return @late(today) - @paid }
+  warned.asked_for - warned.paid_since.values().sum()
 }
 
-pub fn Society.pay(edit self, home: Home, amount: Int) { @books[home].paid += amount }
+fn Books.has_cleared(self, warned: Warned, today: Int) -> Bool { @left_to_pay(warned, today) <= 0 }
+
+// What's left to pay on the warning that stands, if one does.
+pub fn Society.told_to_pay(self, home: Home) -> Int? {
+  books = @books[home]
+  books.warnings.map(warned => books.left_to_pay(warned, @today)).first_where(left => left > 0)
+}
+
+pub fn Society.pay(edit self, home: Home, receipt: Str, amount: Int) {
+  @books[home].paid += amount
+  for edit warned in @books[home].warnings { warned.paid_since[receipt] = amount }
+}
+
+pub fn Society.bounce(edit self, home: Home, receipt: Str, amount: Int) {
+  @books[home].paid -= amount
+  for edit warned in @books[home].warnings { _ = warned.paid_since.swap_remove(receipt) }
+}
+
 pub fn Society.miss_turn(edit self, home: Home) { @books[home].charges.push((@today, fine)) }
 pub fn Society.except_today(edit self, home: Home) { @books[home].is_excepted_today = true }
 
@@ -57,7 +76,8 @@ pub fn Society.warn(edit self, home: Home) -> Bool {
   edit books = @books[home]
   if books.paid >= books.late(today) { return false }
   if books.warnings.any(warned => not books.has_cleared(warned, today)) { return false }
-  books.warnings.push(Warned { last_chance: today + warning_days, demand: books.late(today) })
+  asked_for = books.late(today) - books.paid
+  books.warnings.push(Warned { last_chance: today + warning_days, asked_for })
   true
 }
 
