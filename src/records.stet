@@ -48,10 +48,17 @@ pub fn State.ledger(self, id: Str, membership: Membership, through: Day) -> Ledg
   Ledger(charges, @receipts.all().under(id).values().map(receipt => receipt.credit))
 }
 
+// Ids sort in the order that they were made, so they tell which credits came before a warning.
+fn State.demand(self, id: Str, warning_id: Str, notice: Notice) -> Demand {
+  credits_before = @receipts.all().under(id).before((id, warning_id)).count()
+  Demand { warning: notice.warning, asked_for: notice.asked_for, credits_before }
+}
+
 // `through` mustn't be before today, or a lapse could seem to be paid off when it wasn't.
 pub fn State.account(self, id: Str, membership: Membership, through: Day) -> Account {
-  warnings = @notices.all().under(id).values().map(notice => notice.warning)
-  Account(@ledger(id, membership, through), warnings)
+  notices = @notices.all().under(id).to_list()
+  demands = notices.map((((_, warning_id), notice)) => @demand(id, warning_id, notice))
+  Account(@ledger(id, membership, through), demands)
 }
 
 pub fn State.terms(self, id: Str, account: Account) -> Terms {

@@ -7,7 +7,7 @@ import server/store
 import ./rules/bylaws { Bylaws, Rulebook }
 import ./rules/calendar { Day, day_of }
 import ./rules/coverage { Exception, Relative, Terms }
-import ./rules/lapses { Warning }
+import ./rules/lapses { Demand, Warning }
 import ./rules/ledger { charge, Credit, dues_between, Ledger }
 import ./rules/lives { Life, Stay }
 import ./rules/money { Amount, Money }

@@ -148,19 +148,20 @@ fn waiting_time(rulebook: Rulebook, life: Life, day: Day) -> Text {
   if completed is some(end) { "{earned} The first day after the wait is {end}." } else { earned }
 }
 
+// `notices` are the rows that the account's demands came from, in the same order.
 fn dues(rulebook: Rulebook, account: Account, notices: [Notice], day: Day) -> List<Text> {
   var sentences = List<Text>()
-  for notice in notices {
-    warning = notice.warning
-    lapse = warning.lapse(account.ledger) else continue
+  for at, demand in account.demands {
+    warning = demand.warning
+    lapse = demand.lapse(account.ledger) else continue
     if not lapse.has(day) { continue }
 
     sentences.push(
-      "On {warning.given_on} the family was warned ({notice.how}) to pay {notice.asked_for} by {warning.pay_by()}."
+      "On {warning.given_on} the family was warned ({notices[at].how}) to pay {demand.asked_for} by {warning.pay_by()}."
         + " That wasn't paid in time, so coverage lapsed on {lapse.first_day}."
     )
 
-    if (warning.cleared_on(account.ledger), lapse.last_day) is (some(cleared), some(last)) {
+    if (demand.cleared_on(account.ledger), lapse.last_day) is (some(cleared), some(last)) {
       sentences.push(
         "The arrears were cleared on {cleared}, which ends the lapse after {last}."
           + " Paying late doesn't cover earlier days, and only an exception can."

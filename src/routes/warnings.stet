@@ -4,7 +4,7 @@ import json { Json }
 import server/http { Created, Reply, Request, Response, SignedIn }
 import server/verbs { Verbs }
 import ../rules/calendar { Day }
-import ../rules/lapses { is_lapsed, Lapse, new_warning, open_warning }
+import ../rules/lapses { is_lapsed, Lapse, new_warning, open_demand }
 import ../rules/money { Money }
 import ../rules/standing { Stage, Standing }
 import ../state { database, Notice }
@@ -75,8 +75,9 @@ fn warn(caller: SignedIn<Text>, request: Request, id: Str, sent: Telling) -> Res
       fail error.conflict("nothing is in arrears", code: "no_arrears")
     }
 
-    if open_warning(account.ledger, account.warnings, today) is some(earlier) {
-      fail error.conflict("the warning of {earlier.given_on} still stands", code: "already_warned")
+    if open_demand(account.ledger, account.demands, today) is some(earlier) {
+      given_on = earlier.warning.given_on
+      fail error.conflict("the warning of {given_on} still stands", code: "already_warned")
     }
 
     warning = new_warning(state.rulebook(), account.ledger, today)

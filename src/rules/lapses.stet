@@ -27,10 +27,19 @@ pub fn new_warning(rulebook: Rulebook, ledger: Ledger, today: Day) -> Warning {
 // The day on which the warning is given isn't part of its period.
 pub fn Warning.pay_by(self) -> Day { @given_on + Day(@warning_days) }
 
+// A warning, with the sum that it asked for and its place in the records. The first
+// `credits_before` of the ledger's credits were recorded before it, whatever their dates are.
+pub data Demand { warning: Warning, asked_for: Money, credits_before: Size }
+
 // Within its period, a warning is cleared by paying what it asked for. Afterward it takes all the
 // arrears.
-pub fn Warning.left_to_pay(self, ledger: Ledger, day: Day) -> Money {
-  needed = if day <= @pay_by() { @total_late } else { max(@total_late, ledger.total_late(day)) }
+pub fn Demand.left_to_pay(self, ledger: Ledger, day: Day) -> Money {
+  needed = if day <= @warning.pay_by() {
+    @warning.total_late
+  } else {
+    max(@warning.total_late, ledger.total_late(day))
+  }
+
   max(needed - ledger.total_paid(day), 0)
 }
 
@@ -45,33 +54,35 @@ spec fn late_by(ledger: Ledger, day: Day) -> Money {
   ledger.charges.sum(charge => if charge.late_on <= day { Money(charge.amount) } else { 0 })
 }
 
-spec fn is_cleared_on(warning: Warning, ledger: Ledger, day: Day) -> Bool {
-  day >= warning.given_on
-    and (day == warning.given_on or any credit in ledger.credits { credit.on == day })
-    and paid_by(ledger, day) >= warning.total_late
-    and (day <= warning.given_on + Day(warning.warning_days)
-      or paid_by(ledger, day) >= late_by(ledger, day))
+spec fn last_chance(demand: Demand) -> Day {
+  demand.warning.given_on + Day(demand.warning.warning_days)
+}
+
+spec fn is_cleared_on(demand: Demand, ledger: Ledger, day: Day) -> Bool {
+  day >= demand.warning.given_on
+    and (day == demand.warning.given_on or any credit in ledger.credits { credit.on == day })
+    and paid_by(ledger, day) >= demand.warning.total_late
+    and (day <= last_chance(demand) or paid_by(ledger, day) >= late_by(ledger, day))
 }
 
 // What it means for a warning to have ended coverage on a day.
-spec fn bites_on(warning: Warning, ledger: Ledger, day: Day) -> Bool {
-  last_chance = warning.given_on + Day(warning.warning_days)
-  last_chance < day and every cleared: Day {
-    if is_cleared_on(warning, ledger, cleared) {
-      last_chance < cleared and day <= cleared + Day(warning.reinstatement_days)
+spec fn bites_on(demand: Demand, ledger: Ledger, day: Day) -> Bool {
+  last_chance(demand) < day and every cleared: Day {
+    if is_cleared_on(demand, ledger, cleared) {
+      last_chance(demand) < cleared and day <= cleared + Day(demand.warning.reinstatement_days)
     }
   }
 }
 
 // The first day by the end of which it was cleared. That's the day that it was given, if a payment
 // from before then was recorded afterward.
-pub fn Warning.cleared_on(self, ledger: Ledger) -> Day? {
+pub fn Demand.cleared_on(self, ledger: Ledger) -> Day? {
   claim if result is some(day) { is_cleared_on(self, ledger, day) }
   claim every day: Day {
     if is_cleared_on(self, ledger, day) { result is some(first) and first <= day }
   }
 
-  if @left_to_pay(ledger, @given_on) == 0 { return @given_on }
+  if @left_to_pay(ledger, @warning.given_on) == 0 { return @warning.given_on }
 
   var earliest: Day? = none
   for at, credit in ledger.credits {
@@ -80,7 +91,10 @@ pub fn Warning.cleared_on(self, ledger: Ledger) -> Day? {
       if is_cleared_on(self, ledger, done.on) { earliest is some(first) and first <= done.on }
     }
 
-    if credit.on <= @given_on or (earliest is some(found) and found <= credit.on) { continue }
+    if credit.on <= @warning.given_on or (earliest is some(found) and found <= credit.on) {
+      continue
+    }
+
     if @left_to_pay(ledger, credit.on) == 0 { earliest = credit.on }
   }
 
@@ -96,41 +110,42 @@ pub fn Lapse.has(self, day: Day) -> Bool {
 }
 
 // A lapse includes the day on which it's paid off, so a payment can't cover a death that morning.
-pub fn Warning.lapse(self, ledger: Ledger) -> Lapse? {
+pub fn Demand.lapse(self, ledger: Ledger) -> Lapse? {
   claim every day: Day {
     (result is some(found) and found.has(day)) == bites_on(self, ledger, day)
   }
 
-  first_day = @pay_by() + 1
+  first_day = @warning.pay_by() + 1
   cleared = @cleared_on(ledger) else return Lapse { first_day, last_day: none }
   if cleared < first_day { return none }
-  Lapse { first_day, last_day: cleared + Day(@reinstatement_days) }
+  Lapse { first_day, last_day: cleared + Day(@warning.reinstatement_days) }
 }
 
-pub fn find_lapses(ledger: Ledger, warnings: [Warning]) -> List<Lapse> {
+pub fn find_lapses(ledger: Ledger, demands: [Demand]) -> List<Lapse> {
   claim every day: Day {
-    is_lapsed(result, day) == any warning in warnings { bites_on(warning, ledger, day) }
+    is_lapsed(result, day) == any demand in demands { bites_on(demand, ledger, day) }
   }
 
-  warnings.filter_map(warning => warning.lapse(ledger))
+  demands.filter_map(demand => demand.lapse(ledger))
 }
 
 pub fn is_lapsed(found: [Lapse], day: Day) -> Bool { found.any(lapse => lapse.has(day)) }
 
 // The warning that had been given, and not cleared, by the end of `day`.
-pub fn open_warning(ledger: Ledger, warnings: [Warning], day: Day) -> Warning? {
-  warnings.first_where(warning => {
-    warning.given_on <= day and not (warning.cleared_on(ledger) is some(cleared) and cleared <= day)
+pub fn open_demand(ledger: Ledger, demands: [Demand], day: Day) -> Demand? {
+  demands.first_where(demand => {
+    demand.warning.given_on <= day
+      and not (demand.cleared_on(ledger) is some(cleared) and cleared <= day)
   })
 }
 
 // Whether adding a backdated credit would change which days were lapsed, up to and including today.
-pub fn rewrites_the_past(ledger: Ledger, warnings: [Warning], credit: Credit, today: Day) -> Bool {
+pub fn rewrites_the_past(ledger: Ledger, demands: [Demand], credit: Credit, today: Day) -> Bool {
   // A credit that gets past this leaves today, and every day before it, lapsed or not as it was.
   claim result or every day: Day {
     if day <= today {
-      is_lapsed(find_lapses(ledger.with_credit(credit), warnings), day)
-        == is_lapsed(find_lapses(ledger, warnings), day)
+      is_lapsed(find_lapses(ledger.with_credit(credit), demands), day)
+        == is_lapsed(find_lapses(ledger, demands), day)
     }
   }
 
@@ -140,15 +155,15 @@ pub fn rewrites_the_past(ledger: Ledger, warnings: [Warning], credit: Credit, to
   credited = ledger.with_credit(credit)
 
   // The days up to the credit's own can't change, so the loop needn't look at them.
-  prove every warning in warnings {
+  prove every demand in demands {
     every day: Day {
       if day <= credit.on {
-        bites_on(warning, credited, day) == bites_on(warning, ledger, day)
+        bites_on(demand, credited, day) == bites_on(demand, ledger, day)
       }
     }
   }
 
-  (before, after) = (find_lapses(ledger, warnings), find_lapses(credited, warnings))
+  (before, after) = (find_lapses(ledger, demands), find_lapses(credited, demands))
   for day in credit.on + 1..=today {
     if is_lapsed(before, day) != is_lapsed(after, day) { return true }
   }
@@ -158,37 +173,37 @@ pub fn rewrites_the_past(ledger: Ledger, warnings: [Warning], credit: Credit, to
 
 // Nobody lapses without a warning whose whole period has passed, with its demand unpaid on every
 // day of it.
-pub proof fn lapse_follows_a_full_warning(ledger: Ledger, warnings: [Warning], day: Day) {
-  require is_lapsed(find_lapses(ledger, warnings), day)
+pub proof fn lapse_follows_a_full_warning(ledger: Ledger, demands: [Demand], day: Day) {
+  require is_lapsed(find_lapses(ledger, demands), day)
 
-  claim any warning in warnings {
-    warning.given_on + Day(warning.warning_days) < day and every chance: Day {
-      if warning.given_on <= chance <= warning.given_on + Day(warning.warning_days) {
-        paid_by(ledger, chance) < warning.total_late
+  claim any demand in demands {
+    last_chance(demand) < day and every chance: Day {
+      if demand.warning.given_on <= chance <= last_chance(demand) {
+        paid_by(ledger, chance) < demand.warning.total_late
       }
     }
   }
 
-  prove every warning in warnings {
+  prove every demand in demands {
     every chance: Day {
-      if bites_on(warning, ledger, day)
-          and warning.given_on <= chance <= warning.given_on + Day(warning.warning_days) {
-        paid_by(ledger, chance) < warning.total_late
+      if bites_on(demand, ledger, day)
+          and demand.warning.given_on <= chance <= last_chance(demand) {
+        paid_by(ledger, chance) < demand.warning.total_late
       }
     }
   } by {
-    stays_unpaid(warning, ledger, day, chance)
+    stays_unpaid(demand, ledger, day, chance)
   }
 }
 
 // The total paid only rises on a day that has a credit.
-proof fn stays_unpaid(warning: Warning, ledger: Ledger, day: Day, chance: Day) {
-  claim if bites_on(warning, ledger, day)
-      and warning.given_on <= chance <= warning.given_on + Day(warning.warning_days) {
-    paid_by(ledger, chance) < warning.total_late
+proof fn stays_unpaid(demand: Demand, ledger: Ledger, day: Day, chance: Day) {
+  claim if bites_on(demand, ledger, day)
+      and demand.warning.given_on <= chance <= last_chance(demand) {
+    paid_by(ledger, chance) < demand.warning.total_late
   }
 
-  decreases max(Int(chance - warning.given_on), 0)
+  decreases max(Int(chance - demand.warning.given_on), 0)
 
-  if chance > warning.given_on { stays_unpaid(warning, ledger, day, chance - 1) }
+  if chance > demand.warning.given_on { stays_unpaid(demand, ledger, day, chance - 1) }
 }

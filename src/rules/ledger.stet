@@ -14,7 +14,7 @@ pub type CreditKind = payment | waiver
 // Otherwise a family could turn out to have lapsed while they believed that they were paid up.
 pub data Credit { kind: CreditKind, on: Day, amount: Amount, reversed_on: Day? = none }
 
-// `credits` may be in any order.
+// `credits` are in the order that they were recorded, which needn't be that of their dates.
 pub type Ledger { pub readonly charges: List<Charge>, pub readonly credits: List<Credit> }
   claim are_oldest_first(@charges)
 

@@ -2,14 +2,14 @@
 import json { Json }
 import ./bylaws { Rulebook }
 import ./calendar { Day }
-import ./lapses { find_lapses, Lapse, new_warning, open_warning, Warning }
+import ./lapses { Demand, find_lapses, Lapse, new_warning, open_demand }
 import ./ledger { Ledger }
 import ./money { Money }
 
-pub data Account { ledger: Ledger, warnings: List<Warning>, lapses: List<Lapse> }
+pub data Account { ledger: Ledger, demands: List<Demand>, lapses: List<Lapse> }
 
-pub fn Account.new(take ledger: Ledger, take warnings: List<Warning>) -> Account {
-  Account { lapses: find_lapses(ledger, warnings), ledger, warnings }
+pub fn Account.new(take ledger: Ledger, take demands: List<Demand>) -> Account {
+  Account { lapses: find_lapses(ledger, demands), ledger, demands }
 }
 
 pub type Stage = paid_up | in_grace | needs_warning | warned | lapsed | closed
@@ -27,12 +27,12 @@ pub fn Account.standing(self, rulebook: Rulebook, day: Day) -> Standing {
     .max()
     .map(last => last + 1)
 
-  if open_warning(@ledger, @warnings, day) is some(warning) {
-    has_run = day > warning.pay_by()
+  if open_demand(@ledger, @demands, day) is some(demand) {
+    has_run = day > demand.warning.pay_by()
     return Standing {
       stage: if has_run { :lapsed } else { :warned },
-      to_pay: warning.left_to_pay(@ledger, day),
-      lapses_on: warning.pay_by() + 1,
+      to_pay: demand.left_to_pay(@ledger, day),
+      lapses_on: demand.warning.pay_by() + 1,
       resumes_on: if has_run { none } else { resumes_on },
     }
   }
