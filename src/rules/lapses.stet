@@ -34,6 +34,9 @@ pub data Demand { warning: Warning, asked_for: Money, credits_before: Size }
 // Within its period, a warning is cleared by paying what it asked for. Afterward it takes all the
 // arrears.
 pub fn Demand.left_to_pay(self, ledger: Ledger, day: Day) -> Money {
+  // Nothing that was recorded before the warning, or befalls it later, changes what's left.
+  claim if day <= last_chance(self) { result == max(@asked_for - paid_since(self, ledger, day), 0) }
+
   needed = if day <= @warning.pay_by() {
     @warning.total_late
   } else {
@@ -43,11 +46,16 @@ pub fn Demand.left_to_pay(self, ledger: Ledger, day: Day) -> Money {
   max(needed - ledger.total_paid(day), 0)
 }
 
-spec fn paid_by(ledger: Ledger, day: Day) -> Money {
-  ledger.credits.sum(credit => {
+spec fn paid_by(credits: [Credit], day: Day) -> Money {
+  credits.sum(credit => {
     is_reversed = credit.reversed_on is some(reversed) and reversed <= day
     if credit.on <= day and not is_reversed { Money(credit.amount) } else { 0 }
   })
+}
+
+// What the payments and waivers that were recorded after a warning add up to, at the end of a day.
+spec fn paid_since(demand: Demand, ledger: Ledger, day: Day) -> Money {
+  paid_by(ledger.credits[demand.credits_before..], day)
 }
 
 spec fn late_by(ledger: Ledger, day: Day) -> Money {
@@ -61,8 +69,11 @@ spec fn last_chance(demand: Demand) -> Day {
 spec fn is_cleared_on(demand: Demand, ledger: Ledger, day: Day) -> Bool {
   day >= demand.warning.given_on
     and (day == demand.warning.given_on or any credit in ledger.credits { credit.on == day })
-    and paid_by(ledger, day) >= demand.warning.total_late
-    and (day <= last_chance(demand) or paid_by(ledger, day) >= late_by(ledger, day))
+    and if day <= last_chance(demand) {
+      paid_since(demand, ledger, day) >= demand.asked_for
+    } else {
+      paid_by(ledger.credits, day) >= max(demand.warning.total_late, late_by(ledger, day))
+    }
 }
 
 // What it means for a warning to have ended coverage on a day.
@@ -179,7 +190,7 @@ pub proof fn lapse_follows_a_full_warning(ledger: Ledger, demands: [Demand], day
   claim any demand in demands {
     last_chance(demand) < day and every chance: Day {
       if demand.warning.given_on <= chance <= last_chance(demand) {
-        paid_by(ledger, chance) < demand.warning.total_late
+        paid_since(demand, ledger, chance) < demand.asked_for
       }
     }
   }
@@ -188,7 +199,7 @@ pub proof fn lapse_follows_a_full_warning(ledger: Ledger, demands: [Demand], day
     every chance: Day {
       if bites_on(demand, ledger, day)
           and demand.warning.given_on <= chance <= last_chance(demand) {
-        paid_by(ledger, chance) < demand.warning.total_late
+        paid_since(demand, ledger, chance) < demand.asked_for
       }
     }
   } by {
@@ -196,11 +207,22 @@ pub proof fn lapse_follows_a_full_warning(ledger: Ledger, demands: [Demand], day
   }
 }
 
+// If we pay the sum that we were told, by the day that we were told, that warning never ends our
+// coverage. An explanation says that we didn't pay only of a warning that has a lapse.
+pub proof fn paying_as_told_prevents_a_lapse(ledger: Ledger, demand: Demand, paid_on: Day) {
+  require demand.warning.given_on <= paid_on <= demand.warning.pay_by()
+  require paid_since(demand, ledger, paid_on) >= demand.asked_for
+
+  claim demand.lapse(ledger) is none
+
+  stays_unpaid(demand, ledger, last_chance(demand) + 1, paid_on)
+}
+
 // The total paid only rises on a day that has a credit.
 proof fn stays_unpaid(demand: Demand, ledger: Ledger, day: Day, chance: Day) {
   claim if bites_on(demand, ledger, day)
       and demand.warning.given_on <= chance <= last_chance(demand) {
-    paid_by(ledger, chance) < demand.warning.total_late
+    paid_since(demand, ledger, chance) < demand.asked_for
   }
 
   decreases max(Int(chance - demand.warning.given_on), 0)
