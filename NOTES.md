@@ -1,5 +1,11 @@
 # Notes
 
+## Open questions
+1. **What if a family pays in time, but the officer only records it after the warning has run out?**
+   The records can't tell that from paying late, so rule 2 is put ahead of rules 7 and 8. The
+   backdated payment is refused. Dated today, it's explained as late, and it takes an exception to
+   cover the days between.
+
 ## What must always hold
 1. A payment settles our oldest dues first, and none of our money goes missing.
 2. Paying late never covers a day that has already come. Only a recorded exception can.
@@ -9,6 +15,9 @@
 5. I am in one household at a time, and a membership has one holder at a time.
 6. Only officers see or change the records, and every change is in the minutes, which nobody can
    alter.
+7. If we pay the sum that we were told, by the day that we were told, that warning never ends our
+   coverage.
+8. An explanation never says that we failed to pay a sum that we paid in time.
 
 ## Other rules
 - A server keeps one society. Every officer may see and record everything, and families don't sign in.
@@ -23,7 +32,11 @@
   money paid ahead settles later charges.
 - A fine falls due on the day that the missed turn is recorded. An outcome is final, so a mistaken
   fine is waived.
-- A reversed payment counts until the day of its reversal, and the arrears then need a new warning.
+- A reversed payment or waiver counts until the day of its reversal. If it was recorded before a
+  warning, even earlier that day, its reversal doesn't change what's left to pay on that warning. The
+  money is in arrears again, and needs a new warning once that one is met.
+- One that was recorded after a warning stops counting toward it when it's reversed. That doesn't
+  revive a warning that was met on an earlier day.
 - The service sends no mail. It lists the families to warn, and the warning period starts on the day
   that an officer records having told the family. A family that nobody has told stays covered.
 - Only an end of coverage for arrears is a lapse. Someone who outgrows an age limit, or whom an

@@ -36,8 +36,9 @@ age, they have served the waiting period, and the membership hasn't lapsed. An e
 any of the last three.
 
 A charge that's unpaid after its grace is in arrears, and the family appears in `/alerts`. An officer
-tells them, and records the warning. If they haven't paid what it asked by the end of the warning
-period, coverage lapses. It comes back the day after all the arrears are paid.
+tells them, and records the warning. It's met when the payments and waivers that are recorded after it
+add up to its `asked_for` by the end of `pay_by`, and it never takes more. If it runs out unmet,
+coverage lapses, and comes back the day after all the arrears are paid.
 
 | Bylaw | Meaning |
 |-|-|
@@ -95,7 +96,10 @@ an optional field, and an `on` that's left out is today. A list with `items` tak
 These are proved of the calculations, for any charges, payments, warnings and stays:
 - No money goes to a charge while an older one is unpaid, and what's settled adds up to what was paid
   or what's due, whichever is less.
-- A lapsed day always follows a warning whose whole period passed with its demand unpaid.
+- A lapsed day always follows a warning whose whole period passed with the sum that it asked unpaid.
+- Until a warning runs out, what's left to pay on it is that sum, less the payments and waivers
+  recorded after it that still count. If they reach the sum at the end of any day of its period, it
+  never causes a lapse. Telling which were recorded after it is only tested.
 - A payment never changes whether its own day, or an earlier one, was lapsed. For the days between a
   backdated payment and today, that's checked on every call, and the payment is refused.
 - Someone who has served the waiting period has served it on every later day, whatever move is

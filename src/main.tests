@@ -867,6 +867,24 @@ test "after a check bounces, what a warning asked still can't be backdated into 
   })
 }
 
+test "when officers warn, take a payment and reverse a check at once, each counts once"
+    with scenarios {
+  with_check((family, check_id) => {
+    _ = simulate(only: [], () => tasks.map_index(3, officer => match officer {
+      0 => { expect warn(family).status() == 201 }
+      1 => { expect pay(family, 25).status() == 201 }
+      else => reverse_credit(family, check_id)
+    }))
+
+    // The payment is off what was asked or off what's left, and the check is in both or neither.
+    reply = standing(family)
+    expect (reply.json_at("warnings.0.asked_for"), reply.json_at("dues.to_pay")) is (
+      "60.00" | "35.00",
+      "35.00",
+    ) | ("100.00" | "75.00", "75.00")
+  })
+}
+
 type Installment = Int where 1 <= it <= 8
 
 // How many unreversed credits to skip, going back from the last.

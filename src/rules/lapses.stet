@@ -34,16 +34,16 @@ pub data Demand { warning: Warning, asked_for: Money, credits_before: Size }
 // Within its period, a warning is cleared by paying what it asked for. Afterward it takes all the
 // arrears.
 pub fn Demand.left_to_pay(self, ledger: Ledger, day: Day) -> Money {
-  // Nothing that was recorded before the warning, or befalls it later, changes what's left.
-  claim if day <= last_chance(self) { result == max(@asked_for - paid_since(self, ledger, day), 0) }
+  // A credit from before the warning makes no difference to it, even if that's reversed.
+  claim if is_in_time(self, day) { result == max(@asked_for - paid_since(self, ledger, day), 0) }
 
-  needed = if day <= @warning.pay_by() {
-    @warning.total_late
+  left = if day <= @warning.pay_by() {
+    @asked_for - ledger.total_paid_after(@credits_before, day)
   } else {
-    max(@warning.total_late, ledger.total_late(day))
+    max(@warning.total_late, ledger.total_late(day)) - ledger.total_paid(day)
   }
 
-  max(needed - ledger.total_paid(day), 0)
+  max(left, 0)
 }
 
 spec fn paid_by(credits: [Credit], day: Day) -> Money {
@@ -55,21 +55,21 @@ spec fn paid_by(credits: [Credit], day: Day) -> Money {
 
 // What the payments and waivers that were recorded after a warning add up to, at the end of a day.
 spec fn paid_since(demand: Demand, ledger: Ledger, day: Day) -> Money {
-  paid_by(ledger.credits[demand.credits_before..], day)
+  paid_by(ledger.credits[min(demand.credits_before, ledger.credits.size)..], day)
 }
 
 spec fn late_by(ledger: Ledger, day: Day) -> Money {
   ledger.charges.sum(charge => if charge.late_on <= day { Money(charge.amount) } else { 0 })
 }
 
-spec fn last_chance(demand: Demand) -> Day {
-  demand.warning.given_on + Day(demand.warning.warning_days)
+spec fn is_in_time(demand: Demand, day: Day) -> Bool {
+  day <= demand.warning.given_on + Day(demand.warning.warning_days)
 }
 
 spec fn is_cleared_on(demand: Demand, ledger: Ledger, day: Day) -> Bool {
   day >= demand.warning.given_on
     and (day == demand.warning.given_on or any credit in ledger.credits { credit.on == day })
-    and if day <= last_chance(demand) {
+    and if is_in_time(demand, day) {
       paid_since(demand, ledger, day) >= demand.asked_for
     } else {
       paid_by(ledger.credits, day) >= max(demand.warning.total_late, late_by(ledger, day))
@@ -78,9 +78,9 @@ spec fn is_cleared_on(demand: Demand, ledger: Ledger, day: Day) -> Bool {
 
 // What it means for a warning to have ended coverage on a day.
 spec fn bites_on(demand: Demand, ledger: Ledger, day: Day) -> Bool {
-  last_chance(demand) < day and every cleared: Day {
+  not is_in_time(demand, day) and every cleared: Day {
     if is_cleared_on(demand, ledger, cleared) {
-      last_chance(demand) < cleared and day <= cleared + Day(demand.warning.reinstatement_days)
+      not is_in_time(demand, cleared) and day <= cleared + Day(demand.warning.reinstatement_days)
     }
   }
 }
@@ -188,8 +188,8 @@ pub proof fn lapse_follows_a_full_warning(ledger: Ledger, demands: [Demand], day
   require is_lapsed(find_lapses(ledger, demands), day)
 
   claim any demand in demands {
-    last_chance(demand) < day and every chance: Day {
-      if demand.warning.given_on <= chance <= last_chance(demand) {
+    not is_in_time(demand, day) and every chance: Day {
+      if demand.warning.given_on <= chance and is_in_time(demand, chance) {
         paid_since(demand, ledger, chance) < demand.asked_for
       }
     }
@@ -198,7 +198,8 @@ pub proof fn lapse_follows_a_full_warning(ledger: Ledger, demands: [Demand], day
   prove every demand in demands {
     every chance: Day {
       if bites_on(demand, ledger, day)
-          and demand.warning.given_on <= chance <= last_chance(demand) {
+          and demand.warning.given_on <= chance
+          and is_in_time(demand, chance) {
         paid_since(demand, ledger, chance) < demand.asked_for
       }
     }
@@ -215,13 +216,14 @@ pub proof fn paying_as_told_prevents_a_lapse(ledger: Ledger, demand: Demand, pai
 
   claim demand.lapse(ledger) is none
 
-  stays_unpaid(demand, ledger, last_chance(demand) + 1, paid_on)
+  if demand.lapse(ledger) is some(found) { stays_unpaid(demand, ledger, found.first_day, paid_on) }
 }
 
 // The total paid only rises on a day that has a credit.
 proof fn stays_unpaid(demand: Demand, ledger: Ledger, day: Day, chance: Day) {
   claim if bites_on(demand, ledger, day)
-      and demand.warning.given_on <= chance <= last_chance(demand) {
+      and demand.warning.given_on <= chance
+      and is_in_time(demand, chance) {
     paid_since(demand, ledger, chance) < demand.asked_for
   }
 

@@ -62,10 +62,17 @@ pub fn Credit.counts_on(self, day: Day) -> Bool {
   @on <= day and not (@reversed_on is some(reversed) and reversed <= day)
 }
 
-// These totals run from the start of the membership to the end of `day`.
-pub fn Ledger.total_paid(self, day: Day) -> Money {
-  @credits.sum(credit => if credit.counts_on(day) { Money(credit.amount) } else { 0 })
+// What counts at the end of `day`, leaving out the first `skipped` credits that were recorded.
+pub fn Ledger.total_paid_after(self, skipped: Size, day: Day) -> Money {
+  total_on(@credits[skipped..], day)
 }
+
+fn total_on(credits: [Credit], day: Day) -> Money {
+  credits.sum(credit => if credit.counts_on(day) { Money(credit.amount) } else { 0 })
+}
+
+// These totals run from the start of the membership to the end of `day`.
+pub fn Ledger.total_paid(self, day: Day) -> Money { total_on(@credits, day) }
 
 pub fn Ledger.total_due(self, day: Day) -> Money {
   @charges.sum(charge => if charge.due_on <= day { Money(charge.amount) } else { 0 })
