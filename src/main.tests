@@ -885,6 +885,42 @@ test "when officers warn, take a payment and reverse a check at once, each count
   })
 }
 
+test "of two warnings that stand, the standing follows the one that runs out first" with scenarios {
+  with_check((family, check_id) => {
+    amendment = bylaws_from("2027-03-16").replace(`"warning_days": 14`, `"warning_days": 3`)
+    expect family.chair.post("/bylaws", amendment).status() == 201
+    pass_days(14)
+    expect told_to_pay(family) == "80.00 by 2027-03-29"
+
+    // The first warning is met and then revived on one day, and a second is given in between.
+    pass_days(1)
+    payment_id = pay(family, 80).text_at("id")
+    reverse_credit(family, check_id)
+    expect told_to_pay(family) == "40.00 by 2027-03-19"
+    reverse_credit(family, payment_id)
+    expect standing(family).text_at("message")
+      == "Pay 40.00 by 2027-03-19, or coverage lapses on 2027-03-20."
+
+    pass_days(4)
+    expect position(family) == "lapsed, lapsed, 120.00"
+  })
+}
+
+test "of two warnings that run out together, the standing asks enough for both" with scenarios {
+  with_check((family, check_id) => {
+    _ = pay(family, 30)
+    expect told_to_pay(family) == "30.00 by 2027-03-15"
+    payment_id = pay(family, 30).text_at("id")
+    reverse_credit(family, check_id)
+    expect told_to_pay(family) == "40.00 by 2027-03-15"
+    reverse_credit(family, payment_id)
+    expect position(family) == "covered, warned, 40.00"
+
+    _ = pay(family, 40)
+    expect standing(family).json_at("lapses") == "[]"
+  })
+}
+
 type Installment = Int where 1 <= it <= 8
 
 // How many unreversed credits to skip, going back from the last.
