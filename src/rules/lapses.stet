@@ -142,12 +142,13 @@ pub fn find_lapses(ledger: Ledger, demands: [Demand]) -> List<Lapse> {
 
 pub fn is_lapsed(found: [Lapse], day: Day) -> Bool { found.any(lapse => lapse.has(day)) }
 
-// The warning that had been given, and not cleared, by the end of `day`.
+// Whether it had been given, and not cleared, by the end of `day`.
+pub fn Demand.stands_on(self, ledger: Ledger, day: Day) -> Bool {
+  @warning.given_on <= day and not (@cleared_on(ledger) is some(cleared) and cleared <= day)
+}
+
 pub fn open_demand(ledger: Ledger, demands: [Demand], day: Day) -> Demand? {
-  demands.first_where(demand => {
-    demand.warning.given_on <= day
-      and not (demand.cleared_on(ledger) is some(cleared) and cleared <= day)
-  })
+  demands.first_where(demand => demand.stands_on(ledger, day))
 }
 
 // Whether adding a backdated credit would change which days were lapsed, up to and including today.

@@ -21,6 +21,17 @@ pub data Standing { stage: Stage, to_pay: Money, lapses_on: Day?, resumes_on: Da
 pub Standing is Json { writes_null = true }
 
 pub fn Account.standing(self, rulebook: Rulebook, day: Day) -> Standing {
+  // No warning ends coverage before `lapses_on`, or takes more than `to_pay` to get past that day.
+  claim every demand in @demands {
+    if demand.stands_on(@ledger, day) {
+      pay_by = demand.warning.pay_by()
+      result.lapses_on is some(told)
+        and told <= pay_by + 1
+        and (told <= pay_by or result.to_pay >= demand.left_to_pay(@ledger, day))
+        and (day <= pay_by or result.stage == :lapsed)
+    }
+  }
+
   resumes_on = @lapses
     .filter(lapse => lapse.has(day))
     .filter_map(lapse => lapse.last_day)
