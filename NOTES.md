@@ -37,6 +37,8 @@
   money is in arrears again, and needs a new warning once that one is met.
 - One that was recorded after a warning stops counting toward it when it's reversed. That doesn't
   revive a warning that was met on an earlier day.
+- If a reversal revives a warning on the day that the next was given, both stand. The standing and
+  the alerts show the one that runs out first, or of two that run out together, the larger sum left.
 - The service sends no mail. It lists the families to warn, and the warning period starts on the day
   that an officer records having told the family. A family that nobody has told stays covered.
 - Only an end of coverage for arrears is a lapse. Someone who outgrows an age limit, or whom an

@@ -100,6 +100,8 @@ These are proved of the calculations, for any charges, payments, warnings and st
 - Until a warning runs out, what's left to pay on it is that sum, less the payments and waivers
   recorded after it that still count. If they reach the sum at the end of any day of its period, it
   never causes a lapse. Telling which were recorded after it is only tested.
+- While a warning stands, an open membership's standing gives a day for the lapse that's no later
+  than that warning's, and if it's the same day, a sum that's enough to meet it.
 - A payment never changes whether its own day, or an earlier one, was lapsed. For the days between a
   backdated payment and today, that's checked on every call, and the payment is refused.
 - Someone who has served the waiting period has served it on every later day, whatever move is

@@ -51,10 +51,13 @@ fn Books.left_to_pay(self, warned: Warned, today: Int) -> Int {
 
 fn Books.has_cleared(self, warned: Warned, today: Int) -> Bool { @left_to_pay(warned, today) <= 0 }
 
-// What's left to pay on the warning that stands, if one does.
+// What's left to pay on the warnings that stand and run out first, if there are any.
 pub fn Society.told_to_pay(self, home: Home) -> Int? {
   books = @books[home]
-  books.warnings.map(warned => books.left_to_pay(warned, @today)).first_where(left => left > 0)
+  unmet = books.warnings.filter(warned => not books.has_cleared(warned, @today))
+  soonest = try unmet.map(warned => warned.last_chance).min()
+  due_first = unmet.filter(warned => warned.last_chance == soonest)
+  due_first.map(warned => books.left_to_pay(warned, @today)).max()
 }
 
 pub fn Society.pay(edit self, home: Home, receipt: Str, amount: Int) {

@@ -147,8 +147,12 @@ pub fn Demand.stands_on(self, ledger: Ledger, day: Day) -> Bool {
   @warning.given_on <= day and not (@cleared_on(ledger) is some(cleared) and cleared <= day)
 }
 
+// The most pressing of the warnings that stand. There can be several, if one was met and then
+// revived on the day that the next was given.
 pub fn open_demand(ledger: Ledger, demands: [Demand], day: Day) -> Demand? {
-  demands.first_where(demand => demand.stands_on(ledger, day))
+  demands
+    .filter(demand => demand.stands_on(ledger, day))
+    .min_by(demand => (demand.warning.pay_by(), -demand.left_to_pay(ledger, day)))
 }
 
 // Whether adding a backdated credit would change which days were lapsed, up to and including today.
