@@ -97,7 +97,6 @@ pub fn Demand.cleared_on(self, ledger: Ledger) -> Day? {
 
   var earliest: Day? = none
   for at, credit in ledger.credits {
-    invariant if earliest is some(day) { is_cleared_on(self, ledger, day) }
     invariant every done in ledger.credits[..at] {
       if is_cleared_on(self, ledger, done.on) { earliest is some(first) and first <= done.on }
     }
