@@ -99,7 +99,8 @@ These are proved of the calculations, for any charges, payments, warnings and st
 - A lapsed day always follows a warning whose whole period passed with the sum that it asked unpaid.
 - Until a warning runs out, what's left to pay on it is that sum, less the payments and waivers
   recorded after it that still count. If they reach the sum at the end of any day of its period, it
-  never causes a lapse. Telling which were recorded after it is only tested.
+  never causes a lapse. It's only tested that the right ones are taken as recorded after it, that the
+  standing asks for no more, and that an explanation calls a sum unpaid only if its warning lapsed.
 - While a warning stands, an open membership's standing gives a day for the lapse that's no later
   than that warning's, and if it's the same day, a sum that's enough to meet it.
 - A payment never changes whether its own day, or an earlier one, was lapsed. For the days between a
