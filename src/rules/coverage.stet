@@ -87,20 +87,44 @@ pub data Period {
 
 pub Period is Json
 
+pub spec fn Period.has(self, day: Day) -> Bool { @first_day <= day <= @last_day }
+
 // Splits the part of a stay from `first` through `last` into runs of days with one status. It asks
 // about every day, so that a new rule can't be left out of the periods.
 pub fn Terms.periods(self, relative: Relative, first: Day, last: Day) -> List<Period> {
-  claim every period in result { period.is_covered == period.status.is_covered }
+  // Every day of the stay that was asked about is in a period, and no other day is.
+  claim every day: Day {
+    (any period in result { period.has(day) }) == (first <= day <= last and relative.stay.has(day))
+  }
+
+  // They're in order, with no day in two of them, and each runs for as long as its status does.
+  claim every period in result { period.first_day <= period.last_day }
+  claim every later in 0..result.size {
+    every earlier in 0..later { result[earlier].last_day < result[later].first_day }
+  }
+
+  claim every at in 1..result.size { result[at - 1].status != result[at].status }
+
+  claim every period in result {
+    period.is_covered == period.status.is_covered
+      and period.membership_id == relative.stay.membership_id
+      and period.relation == relative.stay.relation
+  }
+
   claim every period in result {
     every day: Day {
-      if period.first_day <= day <= period.last_day { period.status == @status(relative, day) }
+      if period.has(day) { period.status == @status(relative, day) }
     }
   }
 
   Stay { membership_id, relation, first_day, last_day } = relative.stay
+  start = max(first, first_day)
   var periods = List<Period>()
-  for day in max(first, first_day)..=min(last, last_day else last) {
-    invariant periods.last() is not some(latest) or latest.last_day == day - 1
+  for day in start..=min(last, last_day else last) {
+    invariant if periods.last() is some(latest) { latest.last_day == day - 1 } else { day == start }
+    invariant every done: Day {
+      (any period in periods { period.has(done) }) == (start <= done < day)
+    }
 
     status = @status(relative, day)
     if periods.last()?.status == status {
