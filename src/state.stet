@@ -1,7 +1,8 @@
 // The stored records, and the rules that every change to them follows.
 part records
 
-import time
+import settings
+import zone
 import server/saved_state { Tx }
 import server/store
 import ./rules/bylaws { Bylaws, Rulebook }
@@ -65,12 +66,18 @@ pub State is store.Tables
 
 pub const database = saved_state.Database<State>.new()
 
+// The date at the parish.
+pub fn day_at(moment: Moment) -> Day {
+  day_of(settings.Given<zone.Zone>.get().to_local(moment).date)
+}
+
 pub State is saved_state.Stored {
   keeps_members = true
 
   fn rules(before: State, after: State, edit tx: Tx) {
     // A new table won't compile until it's listed here.
     State { bylaws, people, memberships, receipts, turns, notices, rulings, minutes } = after
+    today = day_at(tx.now)
 
     never_edited = bylaws.all_changes(before.bylaws, (_, was, now) => was is none or now is none)
     tx.guard_rule("a version of the bylaws is never edited", never_edited)
@@ -94,29 +101,67 @@ pub State is saved_state.Stored {
       Credit { ..later.credit, reversed_on: none } == earlier.credit and later.note == earlier.note
     })
 
-    tx.guard_rule("a payment can be reversed once, and never edited or removed", only_reversed)
+    kept_only_reversed =
+      tx.keeps_rule("a payment can be reversed once, and never edited or removed", only_reversed)
+    proved require kept_only_reversed
+
+    none_ahead = receipts.all_new_values(before.receipts, it => it.credit.on, day => day <= today)
+    kept_none_ahead = tx.keeps_rule("a payment is never dated ahead", none_ahead)
+    proved require kept_none_ahead
+
+    reversed_today = receipts.all_changes(before.receipts, (_, _, now) => {
+      now?.credit.reversed_on is not some(day) or day == today
+    })
+
+    kept_reversed_today =
+      tx.keeps_rule("a reversal is dated the day that it's recorded", reversed_today)
+    proved require kept_reversed_today
 
     outcome_is_final = turns.all_old_rows(before.turns, turn => turn.outcome is none)
     tx.guard_rule("a turn's outcome is final", outcome_is_final)
 
-    // The parish's date is at most a day behind UTC's.
-    earliest_today = day_of(time.date(tx.now)) - 1
+    fined_today = turns.all_new_values(
+      before.turns,
+      turn => turn.fine,
+      given => { given is not some(fine) or fine.due_on == today },
+    )
+
+    kept_fined_today = tx.keeps_rule("a fine falls due on the day that it's recorded", fined_today)
+    proved require kept_fined_today
+
     is_full_warning = notices.all_changes(before.notices, (_, was, now) => {
-      Warning { given_on, warning_days, .. } = (now else return true).warning
+      warning = (now else return true).warning
+      version = after.rulebook().on(today)
       was is none
-        and given_on >= earliest_today
-        and warning_days == after.rulebook().on(given_on).warning_days
+        and warning.given_on == today
+        and warning.warning_days == version.warning_days
+        and warning.reinstatement_days == version.reinstatement_days
     })
 
-    tx.guard_rule("a warning is never backdated or shortened", is_full_warning)
+    kept_full_warning = tx.keeps_rule(
+      "a warning has the date and the terms of the day that it's recorded",
+      is_full_warning,
+    )
+    proved require kept_full_warning
 
-    keeps_past_days = rulings.all_changes(before.rulings, (_, was, now) => {
+    withdrawn_in_time = notices.all_old_rows(before.notices, notice => {
+      today <= notice.warning.given_on + Day(notice.warning.warning_days)
+    })
+
+    kept_withdrawn_in_time =
+      tx.keeps_rule("a warning is withdrawn only before it runs out", withdrawn_in_time)
+    proved require kept_withdrawn_in_time
+
+    runs_on = rulings.all_changes(before.rulings, (_, was, now) => {
       earlier = (was else return true).exception
-      later = (now else return earlier.first_day > earliest_today).exception
-      later.last_day > earliest_today and later == Exception { ..earlier, last_day: later.last_day }
+      notice_ends = today + Day(before.rulebook().on(today).warning_days)
+      later = (now else return earlier.first_day > notice_ends).exception
+      later.last_day >= notice_ends and later == Exception { ..earlier, last_day: later.last_day }
     })
 
-    tx.guard_rule("an exception is never taken back for days that have passed", keeps_past_days)
+    kept_runs_on =
+      tx.keeps_rule("an exception that's ended early runs on for a warning period", runs_on)
+    proved require kept_runs_on
 
     tx.guard_rule("the minutes are never altered", minutes.all_old_rows(before.minutes, _ => false))
 

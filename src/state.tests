@@ -1,7 +1,14 @@
 // These tests break each rule in `State.rules` on purpose. The routes never do, so nothing else
 // would notice if a rule were weakened or removed.
+import tzdata
 import ./rules/bylaws { Relation, WarningDays }
 import ./rules/samples { sample_bylaws }
+
+// The parish is ten hours behind UTC, so every change below is made on a day that UTC has left.
+with settings.Given = settings.give(tzdata.load("Pacific/Honolulu") else panic("no such zone"))
+
+const today = Day(100)
+const now = Moment.epoch() + 24h * 101
 
 fn add_minute(edit state: State) {
   minute = Minute { recorded_on: Day(0), officer: "abebe", about: [], text: "" }
@@ -18,18 +25,25 @@ fn home() -> Membership {
   Membership { name: "home", opened_on: Day(10), dues_from: Day(10) }
 }
 
-fn receipt(amount: Amount, reversed_on: Day? = none) -> Receipt {
-  Receipt { credit: Credit { kind: :payment, on: Day(10), amount, reversed_on }, note: none }
+fn receipt(amount: Amount, reversed_on: Day? = none, on: Day = Day(10)) -> Receipt {
+  Receipt { credit: Credit { kind: :payment, on, amount, reversed_on }, note: none }
 }
 
-fn add_notice(edit state: State, given_on: Day = Day(0), warning_days: WarningDays = 14) {
-  warning = Warning { given_on, warning_days, reinstatement_days: 0, total_late: 20 }
-  state.notices.insert(("home", "new"), Notice { warning, asked_for: 20, how: "by phone" })
+fn warning(given_on: Day = today) -> Warning {
+  Warning { given_on, warning_days: 14, reinstatement_days: 0, total_late: 20 }
 }
 
-fn ruling(last_day: Day) -> Ruling {
-  exception = Exception { person_id: none, first_day: Day(-9), last_day, waives: [:lapse] }
-  Ruling { exception, reason: "hardship", officer: "abebe", recorded_on: Day(-9) }
+fn add_notice(edit state: State, warning: Warning, id: Str = "new") {
+  state.notices.put(("home", id), Notice { warning, asked_for: 20, how: "by phone" })
+}
+
+fn ruling(last_day: Day, first_day: Day = Day(10)) -> Ruling {
+  exception = Exception { person_id: none, first_day, last_day, waives: [:lapse] }
+  Ruling { exception, reason: "hardship", officer: "abebe", recorded_on: Day(10) }
+}
+
+fn missed_turn(due_on: Day) -> Turn {
+  Turn { on: Day(10), duty: "cooking", outcome: :missed, fine: Fine { due_on, amount: 15 } }
 }
 
 // Returns whether the rules allow this edit of a State that has a row in each table.
@@ -41,10 +55,14 @@ fn is_allowed(make_edit: fn(edit State), user_id: Str = "abebe", is_minuted: Boo
   before.receipts.insert(("home", "good"), receipt(20))
   before.receipts.insert(("home", "bounced"), receipt(20, Day(11)))
   before.turns.insert(("home", "past"), Turn { on: Day(10), duty: "cooking", outcome: :served })
-  before.rulings.insert(("home", "running"), ruling(Day(99)))
+  before.rulings.insert(("home", "running"), ruling(today + 99))
+  before.rulings.insert(("home", "near"), ruling(today + 99, first_day: today + 14))
+  before.rulings.insert(("home", "distant"), ruling(today + 99, first_day: today + 15))
+  add_notice(edit before, warning(today - 15), "has run")
+  add_notice(edit before, warning(today - 14), "last chance")
   add_minute(edit before)
 
-  var after = copy before, tx = saved_state.fake_tx(user_id, Moment.epoch())
+  var after = copy before, tx = saved_state.fake_tx(user_id, now)
   if is_minuted { add_minute(edit after) }
   make_edit(edit after)
   saved_state.run_rules(before, after, edit tx)
@@ -68,25 +86,58 @@ test "a membership has one holder at a time" {
 }
 
 test "a payment can be reversed once, and never edited or removed" {
-  expect is_allowed(state => state.receipts.put(("home", "good"), receipt(20, Day(11))))
+  expect is_allowed(state => state.receipts.put(("home", "good"), receipt(20, today)))
   expect not is_allowed(state => state.receipts.put(("home", "good"), receipt(19)))
-  expect not is_allowed(state => state.receipts.put(("home", "bounced"), receipt(20, Day(10))))
+  expect not is_allowed(state => state.receipts.put(("home", "bounced"), receipt(20, today)))
   expect not is_allowed(state => state.receipts.remove(("home", "good")))
+}
+
+test "a payment is never dated ahead" {
+  on = each(today - 1, today, today + 1)
+  expect is_allowed(state => state.receipts.insert(("home", "new"), receipt(1, on: on)))
+    == (on <= today)
+}
+
+test "a reversal is dated the day that it's recorded" {
+  (id, on) = (each("good", "new"), each(today - 1, today, today + 1))
+  expect is_allowed(state => state.receipts.put(("home", id), receipt(20, reversed_on: on)))
+    == (on == today)
 }
 
 test "a turn's outcome is final" {
   expect not is_allowed(state => state.turns.remove(("home", "past")))
 }
 
-test "a warning is never backdated or shortened" {
-  expect not is_allowed(state => add_notice(edit state, given_on: Day(-2)))
-  expect not is_allowed(state => add_notice(edit state, warning_days: 13))
+test "a fine falls due on the day that it's recorded" {
+  on = each(today - 1, today, today + 1)
+  expect is_allowed(state => state.turns.insert(("home", "new"), missed_turn(on))) == (on == today)
 }
 
-test "an exception is never taken back for days that have passed" {
-  expect is_allowed(state => state.rulings.put(("home", "running"), ruling(Day(14))))
-  expect not is_allowed(state => state.rulings.put(("home", "running"), ruling(Day(-2))))
-  expect not is_allowed(state => state.rulings.remove(("home", "running")))
+test "a warning has the date and the terms of the day that it's recorded" {
+  expect is_allowed(state => add_notice(edit state, warning()))
+  expect not is_allowed(state => add_notice(edit state, warning(each(today - 1, today + 1))))
+  expect not is_allowed(state => add_notice(edit state, Warning { ..warning(), warning_days: 13 }))
+  expect not is_allowed(state => add_notice(edit state, Warning {
+    ..warning(),
+    reinstatement_days: 1,
+  }))
+
+  expect not is_allowed(state => add_notice(edit state, warning(), "last chance"))
+}
+
+test "a warning is withdrawn only before it runs out" {
+  expect is_allowed(state => state.notices.remove(("home", "last chance")))
+  expect not is_allowed(state => state.notices.remove(("home", "has run")))
+}
+
+test "an exception that's ended early runs on for a warning period" {
+  expect is_allowed(state => state.rulings.put(("home", "running"), ruling(today + 14)))
+  expect not is_allowed(state => state.rulings.put(("home", "running"), ruling(today + 13)))
+  expect not is_allowed(
+    state => state.rulings.put(("home", "running"), ruling(today + 14, Day(11)))
+  )
+  expect not is_allowed(state => state.rulings.remove(("home", each("running", "near"))))
+  expect is_allowed(state => state.rulings.remove(("home", "distant")))
 }
 
 test "the minutes are never altered" {
@@ -103,7 +154,7 @@ fn change_table(edit state: State, table_name: Str) {
     "memberships" => state.memberships.insert("other", home())
     "receipts" => state.receipts.insert(("home", "new"), receipt(20))
     "turns" => state.turns.insert(("home", "new"), Turn { on: Day(20), duty: "cooking" })
-    "notices" => add_notice(edit state)
+    "notices" => add_notice(edit state, warning())
     "rulings" => state.rulings.insert(("home", "new"), ruling(Day(0)))
     else => panic("no such table")
   }

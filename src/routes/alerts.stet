@@ -6,8 +6,8 @@ import ../rules/bylaws { DayCount }
 import ../rules/calendar { Day }
 import ../rules/coverage { Status }
 import ../rules/standing { Stage, Standing }
-import ../state { database, Membership, State }
-import ./common { day_at, Page, PageSize }
+import ../state { database, day_at, Membership, State }
+import ./common { Page, PageSize }
 
 pub fn add_routes(edit router: http.Router<Text>) { router.read("GET /alerts", list) }
 

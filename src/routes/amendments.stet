@@ -5,8 +5,8 @@ import server/http { Created, Reply, Request, Response, SignedIn }
 import server/verbs { Verbs }
 import ../rules/bylaws { Bylaws }
 import ../rules/calendar { Day }
-import ../state { database }
-import ./common { add_minute, day_at }
+import ../state { database, day_at }
+import ./common { add_minute }
 
 // allow(mass-assignment): officers write every field of the bylaws.
 pub fn add_routes(edit router: http.Router<Text>) {

@@ -1,17 +1,10 @@
 // What all the routes share: the date, the minutes, and the shapes of requests and lists.
 import error
 import json { Json }
-import settings
-import zone
 import server/http
 import server/saved_state { Tx }
-import ../rules/calendar { Day, day_of }
-import ../state { Minute, State }
-
-// The date at the parish.
-pub fn day_at(moment: Moment) -> Day {
-  day_of(settings.Given<zone.Zone>.get().to_local(moment).date)
-}
+import ../rules/calendar { Day }
+import ../state { day_at, Minute, State }
 
 // The day that something happened, which is today unless the officer gave an earlier one.
 pub fn day_so_far(tx: Tx, given: Day?) -> Day {

@@ -5,8 +5,8 @@ import server/http { Created, Reply, Request, Response, SignedIn }
 import server/verbs { Verbs }
 import ../rules/calendar { Day }
 import ../rules/coverage { Exception, Obstacle }
-import ../state { database, Ruling }
-import ./common { add_minute, day_at, Note, officer_name }
+import ../state { database, day_at, Ruling }
+import ./common { add_minute, Note, officer_name }
 import ./memberships { find_membership }
 import ./people { find_person }
 

@@ -9,8 +9,8 @@ import ../rules/coverage { Exception, Relative, Status }
 import ../rules/lives { Life }
 import ../rules/standing { Account }
 import ../rules/waiting { completed_on, days_earned, days_required }
-import ../state { database, Notice, Ruling, State }
-import ./common { day_at, OnDay }
+import ../state { database, day_at, Notice, Ruling, State }
+import ./common { OnDay }
 import ./memberships { find_membership }
 import ./minutes { minute_view, MinuteView }
 import ./people { find_person }

@@ -7,8 +7,8 @@ import server/saved_state { Tx }
 import server/verbs { Verbs }
 import ../rules/bylaws { Relation }
 import ../rules/calendar { Day }
-import ../state { database, Person, State }
-import ./common { add_minute, day_at, day_so_far, Note }
+import ../state { database, day_at, Person, State }
+import ./common { add_minute, day_so_far, Note }
 import ./memberships { find_membership, membership_view }
 import ./people { edit_life, error_for, find_person, person_view }
 

@@ -6,8 +6,8 @@ import server/verbs { Verbs }
 import ../rules/bylaws { Relation }
 import ../rules/calendar { Day }
 import ../rules/coverage { Period, Relative, Status }
-import ../state { database }
-import ./common { day_at, OnDay }
+import ../state { database, day_at }
+import ./common { OnDay }
 import ./memberships { find_membership }
 import ./people { find_person }
 

@@ -5,8 +5,8 @@ import server/http { Created, Reply, Request, Response, SignedIn }
 import server/verbs { Verbs }
 import ../rules/bylaws { Relation }
 import ../rules/calendar { Day }
-import ../state { database, Membership, State }
-import ./common { add_minute, day_at, day_so_far, Name, Note, Page, PageSize }
+import ../state { database, day_at, Membership, State }
+import ./common { add_minute, day_so_far, Name, Note, Page, PageSize }
 import ./people { edit_life }
 
 pub fn add_routes(edit router: http.Router<Text>) {

@@ -8,8 +8,8 @@ import ../rules/calendar { Day }
 import ../rules/lapses { rewrites_the_past }
 import ../rules/ledger { Charge, ChargeKind, Credit, CreditKind }
 import ../rules/money { Amount, Money }
-import ../state { database, Receipt, State }
-import ./common { add_minute, day_at, day_so_far, Note, OnDay }
+import ../state { database, day_at, Receipt, State }
+import ./common { add_minute, day_so_far, Note, OnDay }
 import ./memberships { find_membership }
 
 pub fn add_routes(edit router: http.Router<Text>) {

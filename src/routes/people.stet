@@ -6,8 +6,8 @@ import server/http { Created, Reply, Request, Response, SignedIn }
 import server/verbs { Verbs }
 import ../rules/calendar { Day }
 import ../rules/lives { Life, Refusal, Stay }
-import ../state { database, Person, State }
-import ./common { add_minute, day_at, day_so_far, Name, Note, Page, PageSize }
+import ../state { database, day_at, Person, State }
+import ./common { add_minute, day_so_far, Name, Note, Page, PageSize }
 import ./memberships { find_membership }
 
 // allow(mass-assignment): a correction sets every field of a stay.

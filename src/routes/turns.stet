@@ -4,8 +4,8 @@ import json { Json }
 import server/http { Created, Reply, Request, Response, SignedIn }
 import server/verbs { Verbs }
 import ../rules/calendar { Day }
-import ../state { database, Fine, Membership, Outcome, Turn }
-import ./common { add_minute, day_at, Name }
+import ../state { database, day_at, Fine, Membership, Outcome, Turn }
+import ./common { add_minute, Name }
 import ./memberships { find_membership }
 
 pub fn add_routes(edit router: http.Router<Text>) {

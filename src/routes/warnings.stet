@@ -7,8 +7,8 @@ import ../rules/calendar { Day }
 import ../rules/lapses { is_lapsed, Lapse, new_warning, open_demand }
 import ../rules/money { Money }
 import ../rules/standing { Stage, Standing }
-import ../state { database, Notice }
-import ./common { add_minute, day_at, Note, OnDay }
+import ../state { database, day_at, Notice }
+import ./common { add_minute, Note, OnDay }
 import ./memberships { find_membership }
 
 pub fn add_routes(edit router: http.Router<Text>) {
