@@ -80,7 +80,32 @@ pub State is saved_state.Stored {
     today = day_at(tx.now)
 
     never_edited = bylaws.all_changes(before.bylaws, (_, was, now) => was is none or now is none)
-    tx.guard_rule("a version of the bylaws is never edited", never_edited)
+    kept_never_edited = tx.keeps_rule("a version of the bylaws is never edited", never_edited)
+    proved require kept_never_edited
+
+    // Until there's a membership, officers are free to enter the versions of past years.
+    amended_with_notice = bylaws.all_changes(before.bylaws, (key, _, now) => {
+      if now is some(version) and Int(version.effective_on) != key { return false }
+      if before.memberships.size() == 0 { return true }
+      Day(key) > if now is none { today } else { before.end_of_notice(today) }
+    })
+
+    kept_amended_with_notice = tx.keeps_rule(
+      "an amendment waits out a warning period, and is withdrawn only before it takes effect",
+      amended_with_notice,
+    )
+    proved require kept_amended_with_notice
+
+    only_closed = memberships.all_changes(before.memberships, (_, was, now) => {
+      earlier = was else return true
+      later = now else return false
+      (later.opened_on, later.dues_from) == (earlier.opened_on, earlier.dues_from)
+        and (earlier.closed_on is none or later.closed_on == earlier.closed_on)
+    })
+
+    kept_only_closed =
+      tx.keeps_rule("a membership is never removed, redated or reopened", only_closed)
+    proved require kept_only_closed
 
     is_within_dates = all_changed_households(before, after, State.has_stays_within_dates)
     tx.guard_rule(
@@ -118,7 +143,8 @@ pub State is saved_state.Stored {
     proved require kept_reversed_today
 
     outcome_is_final = turns.all_old_rows(before.turns, turn => turn.outcome is none)
-    tx.guard_rule("a turn's outcome is final", outcome_is_final)
+    kept_outcome_is_final = tx.keeps_rule("a turn's outcome is final", outcome_is_final)
+    proved require kept_outcome_is_final
 
     fined_today = turns.all_new_values(
       before.turns,
@@ -154,7 +180,7 @@ pub State is saved_state.Stored {
 
     runs_on = rulings.all_changes(before.rulings, (_, was, now) => {
       earlier = (was else return true).exception
-      notice_ends = today + Day(before.rulebook().on(today).warning_days)
+      notice_ends = before.end_of_notice(today)
       later = (now else return earlier.first_day > notice_ends).exception
       later.last_day >= notice_ends and later == Exception { ..earlier, last_day: later.last_day }
     })
@@ -163,7 +189,15 @@ pub State is saved_state.Stored {
       tx.keeps_rule("an exception that's ended early runs on for a warning period", runs_on)
     proved require kept_runs_on
 
-    tx.guard_rule("the minutes are never altered", minutes.all_old_rows(before.minutes, _ => false))
+    never_altered = minutes.all_old_rows(before.minutes, _ => false)
+    kept_never_altered = tx.keeps_rule("the minutes are never altered", never_altered)
+    proved require kept_never_altered
+
+    minuted_today =
+      minutes.all_new_values(before.minutes, it => it.recorded_on, day => day == today)
+    kept_minuted_today =
+      tx.keeps_rule("a minute is dated the day that it's recorded", minuted_today)
+    proved require kept_minuted_today
 
     is_unchanged = bylaws.all_changes(before.bylaws, (_, _, _) => false)
       and people.all_changes(before.people, (_, _, _) => false)
@@ -176,6 +210,9 @@ pub State is saved_state.Stored {
     tx.guard_rule("every change is an officer's, and is in the minutes", is_unchanged or is_minuted)
   }
 }
+
+// The routes have `last_day_of_notice` for this. It's said again so that a slip there is caught.
+fn State.end_of_notice(self, today: Day) -> Day { today + Day(@rulebook().on(today).warning_days) }
 
 fn all_changed_households(before: State, after: State, holds: fn(State, Str) -> Bool) -> Bool {
   after.memberships.all_changes(before.memberships, (id, _, _) => holds(after, id))

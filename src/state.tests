@@ -10,8 +10,8 @@ with settings.Given = settings.give(tzdata.load("Pacific/Honolulu") else panic("
 const today = Day(100)
 const now = Moment.epoch() + 24h * 101
 
-fn add_minute(edit state: State) {
-  minute = Minute { recorded_on: Day(0), officer: "abebe", about: [], text: "" }
+fn add_minute(edit state: State, recorded_on: Day = today) {
+  minute = Minute { recorded_on, officer: "abebe", about: [], text: "" }
   state.minutes.insert("{state.minutes.size()}", minute)
 }
 
@@ -19,6 +19,12 @@ fn put_person(edit state: State, id: Str, membership_id: Str, relation: Relation
   var life = Life(Day(0))
   life.move(since, membership_id, relation)
   state.people.put(id, Person { name: id, phone: none, life })
+}
+
+fn bylaws_from(effective_on: Day) -> Bylaws { Bylaws { ..sample_bylaws(), effective_on } }
+
+fn add_bylaws(edit state: State, effective_on: Day) {
+  state.bylaws.insert(Int(effective_on), bylaws_from(effective_on))
 }
 
 fn home() -> Membership {
@@ -49,8 +55,13 @@ fn missed_turn(due_on: Day) -> Turn {
 // Returns whether the rules allow this edit of a State that has a row in each table.
 fn is_allowed(make_edit: fn(edit State), user_id: Str = "abebe", is_minuted: Bool = true) -> Bool {
   var before = State {}
-  before.bylaws.insert(0, sample_bylaws())
+  for effective_on in [Day(0), today, today + 1, today + 30] {
+    add_bylaws(edit before, effective_on)
+  }
+
   before.memberships.insert("home", home())
+  before.memberships.insert("empty", home())
+  before.memberships.insert("closed", Membership { ..home(), closed_on: Day(20) })
   put_person(edit before, "almaz", "home", :holder, Day(10))
   before.receipts.insert(("home", "good"), receipt(20))
   before.receipts.insert(("home", "bounced"), receipt(20, Day(11)))
@@ -70,7 +81,32 @@ fn is_allowed(make_edit: fn(edit State), user_id: Str = "abebe", is_minuted: Boo
 }
 
 test "a version of the bylaws is never edited" {
-  expect not is_allowed(state => state.bylaws.put(0, Bylaws { ..sample_bylaws(), grace_days: 0 }))
+  on = each(Day(0), today + 30)
+  expect not is_allowed(state => state.bylaws.put(Int(on), Bylaws {
+    ..bylaws_from(on),
+    grace_days: 0,
+  }))
+}
+
+test "an amendment waits out a warning period, and is withdrawn only before it takes effect" {
+  expect is_allowed(state => add_bylaws(edit state, today + 15))
+  expect not is_allowed(state => add_bylaws(edit state, each(today - 1, today + 14)))
+  expect not is_allowed(state => state.bylaws.insert(Int(today + 15), bylaws_from(today - 1)))
+  expect is_allowed(state => state.bylaws.remove(Int(today + 1)))
+  expect not is_allowed(state => state.bylaws.remove(Int(today)))
+}
+
+test "a membership is never removed, redated or reopened" {
+  expect is_allowed(state => state.memberships.put("empty", Membership {
+    ..home(),
+    closed_on: today,
+  }))
+
+  expect not is_allowed(state => state.memberships.remove("empty"))
+  redated =
+    each(Membership { ..home(), opened_on: Day(9) }, Membership { ..home(), dues_from: Day(11) })
+  expect not is_allowed(state => state.memberships.put("empty", redated))
+  expect not is_allowed(state => state.memberships.put("closed", home()))
 }
 
 test "a household exists only while its membership does" {
@@ -147,9 +183,14 @@ test "the minutes are never altered" {
   })
 }
 
+test "a minute is dated the day that it's recorded" {
+  on = each(today - 1, today, today + 1)
+  expect is_allowed(state => add_minute(edit state, on)) == (on == today)
+}
+
 fn change_table(edit state: State, table_name: Str) {
   match table_name {
-    "bylaws" => state.bylaws.insert(1, sample_bylaws())
+    "bylaws" => add_bylaws(edit state, today + 15)
     "people" => put_person(edit state, "dawit", "home", :child, Day(10))
     "memberships" => state.memberships.insert("other", home())
     "receipts" => state.receipts.insert(("home", "new"), receipt(20))

@@ -173,6 +173,10 @@ fn not_in_the_household() -> error.Error {
   error.conflict("that person wasn't in the household on that day", code: "not_in_the_household")
 }
 
+fn empty_household(edit state: State, edit tx: Tx, id: Str, day: Day) {
+  for resident in state.household(id, day) { move_out(edit state, edit tx, resident.id, day) }
+}
+
 data Closing is Json { on: Day? = none, reason: Note }
 
 // The family withdraws. Whoever is still in the household leaves it, and no more dues fall due.
@@ -188,7 +192,7 @@ fn close(caller: SignedIn<Text>, request: Request, id: Str, sent: Closing) -> Re
       fail error.conflict("it hadn't opened yet", code: "too_soon")
     }
 
-    for resident in state.household(id, day) { move_out(edit state, edit tx, resident.id, day) }
+    empty_household(edit state, edit tx, id, day)
     membership.closed_on = day
     state.memberships.put(id, membership)
     add_minute(edit state, edit tx, [Text(id)], "Closed {membership.name} on {day}: {sent.reason}")
