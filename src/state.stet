@@ -170,6 +170,18 @@ pub State is saved_state.Stored {
     )
     proved require kept_full_warning
 
+    asks_for_arrears = notices.all_changes(before.notices, ((id, _), _, now) => {
+      notice = now else return true
+      ledger = after.ledger(id, memberships.get(id) else return false, today)
+      notice.asked_for > 0
+        and notice.asked_for == ledger.arrears(today)
+        and notice.warning.total_late == ledger.total_late(today)
+    })
+
+    kept_asks_for_arrears =
+      tx.keeps_rule("a warning asks for the arrears of its day", asks_for_arrears)
+    proved require kept_asks_for_arrears
+
     withdrawn_in_time = notices.all_old_rows(before.notices, notice => {
       today <= notice.warning.given_on + Day(notice.warning.warning_days)
     })

@@ -35,12 +35,13 @@ fn receipt(amount: Amount, reversed_on: Day? = none, on: Day = Day(10)) -> Recei
   Receipt { credit: Credit { kind: :payment, on, amount, reversed_on }, note: none }
 }
 
+// Two months' dues are late today, and a third's are in their grace. One month's are paid.
 fn warning(given_on: Day = today) -> Warning {
-  Warning { given_on, warning_days: 14, reinstatement_days: 0, total_late: 20 }
+  Warning { given_on, warning_days: 14, reinstatement_days: 0, total_late: 40 }
 }
 
-fn add_notice(edit state: State, warning: Warning, id: Str = "new") {
-  state.notices.put(("home", id), Notice { warning, asked_for: 20, how: "by phone" })
+fn add_notice(edit state: State, warning: Warning, id: Str = "new", asked_for: Money = 20) {
+  state.notices.put(("home", id), Notice { warning, asked_for, how: "by phone" })
 }
 
 fn ruling(last_day: Day, first_day: Day = Day(10)) -> Ruling {
@@ -159,6 +160,20 @@ test "a warning has the date and the terms of the day that it's recorded" {
   }))
 
   expect not is_allowed(state => add_notice(edit state, warning(), "last chance"))
+}
+
+test "a warning asks for the arrears of its day" {
+  expect not is_allowed(
+    state => add_notice(edit state, warning(), asked_for: each(19.99, 20.01, 40))
+  )
+  expect not is_allowed(state => add_notice(edit state, Warning { ..warning(), total_late: 60 }))
+  expect not is_allowed(state => {
+    state.receipts.insert(("home", "in full"), receipt(20, on: today))
+    add_notice(edit state, warning(), asked_for: 0)
+  })
+
+  notice = Notice { warning: warning(), asked_for: 20, how: "by phone" }
+  expect not is_allowed(state => state.notices.insert(("nowhere", "new"), notice))
 }
 
 test "a warning is withdrawn only before it runs out" {
