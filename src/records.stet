@@ -34,8 +34,54 @@ fn State.stays_in(self, membership_id: Str) -> List<Stay> {
     .flat_map(person => person.life.stays.filter(stay => stay.membership_id == membership_id))
 }
 
+// One of a membership's rows, with its key: the membership's id and then its own.
+pub type Row<T> = ((Text, Text), T)
+
+// Whether `rows` are all that `table` has for a membership, each once, and nobody else's.
+spec fn are_rows_of<T: Copy + Owned>(
+  rows: [Row<T>],
+  table: store.Table<(Text, Text), T>,
+  id: Str,
+) -> Bool {
+  are_in_order(rows)
+    and every (key, value) in rows { key.0 == id and identical(table.row(key), some(value)) }
+    and every row_id: Text {
+      table.row((id, row_id)) is none or any (key, _) in rows { key.1 == row_id }
+    }
+}
+
+// The order of their ids is the order that they were recorded in, as `State.rules` checks.
+spec fn are_in_order<T: Copy + Owned>(rows: [Row<T>]) -> Bool {
+  every later in 0..rows.size {
+    every earlier in 0..later { rows[earlier].0.1 < rows[later].0.1 }
+  }
+}
+
+pub fn State.receipts_of(self, id: Str) -> List<Row<Receipt>> {
+  @receipts.all().under(id).to_list()
+}
+
+pub fn State.notices_of(self, id: Str) -> List<Row<Notice>> { @notices.all().under(id).to_list() }
+
+pub proof fn finds_every_row(state: State, id: Str) {
+  claim are_rows_of(state.receipts_of(id), state.receipts, id)
+  claim are_rows_of(state.notices_of(id), state.notices, id)
+}
+
+// This is quicker than `receipts_of`, since it doesn't copy the keys.
+fn State.credits(self, id: Str) -> List<Credit> {
+  claim result == @receipts_of(id).map(((_, receipt)) => receipt.credit)
+
+  receipts = @receipts.all().under(id).values()
+  prove if @receipts_of(id) returns rows { receipts == rows.map(row => row.1) }
+  receipts.map(receipt => receipt.credit)
+}
+
 // A membership's credits and fines, and its dues as far as the day `through`.
 pub fn State.ledger(self, id: Str, membership: Membership, through: Day) -> Ledger {
+  // No payment or waiver is left out, counted twice, or taken from another family.
+  claim result.credits == @receipts_of(id).map(((_, receipt)) => receipt.credit)
+
   last = if membership.closed_on is some(closed) { min(closed - 1, through) } else { through }
   rulebook = @rulebook()
   var charges = dues_between(rulebook, membership.dues_from, last)
@@ -45,20 +91,122 @@ pub fn State.ledger(self, id: Str, membership: Membership, through: Day) -> Ledg
     }
   }
 
-  Ledger(charges, @receipts.all().under(id).values().map(receipt => receipt.credit))
+  Ledger(charges, @credits(id))
 }
 
-// Ids sort in the order that they were made, so they tell which credits came before a warning.
+// How many of a membership's credits were recorded before a warning.
+fn State.credits_before(self, id: Str, warning_id: Str) -> Size {
+  claim result <= @receipts_of(id).size
+  claim every at, (key, _) in @receipts_of(id) { (at < result) == (key.1 < warning_id) }
+
+  earlier = @receipts.all().under(id).before((id, warning_id))
+  spec found = earlier.plan.rows
+  count = earlier.count()
+  prove every key in found.keys() {
+    key.0 == id and key.1 < warning_id and @receipts.row(key) is not none
+  }
+
+  proof {
+    if @receipts_of(id) returns rows {
+      prove every key in found.keys() {
+        any row in rows { row.0 == key }
+      }
+
+      prove every (key, _) in rows { key.1 >= warning_id or found.has(key) }
+      earlier_rows_come_first(rows, found.keys(), warning_id)
+    }
+  }
+
+  count
+}
+
+// `keys` are those of the rows that were recorded before a warning, in any order.
+proof fn earlier_rows_come_first(rows: [Row<Receipt>], keys: [(Text, Text)], warning_id: Str) {
+  require are_in_order(rows), keys.all_distinct(key => key)
+  require every key in keys {
+    key.1 < warning_id and any row in rows { row.0 == key }
+  }
+
+  require every (key, _) in rows { key.1 >= warning_id or keys.has(key) }
+  claim keys.size <= rows.size
+  claim every at, (key, _) in rows { (at < keys.size) == (key.1 < warning_id) }
+
+  split = rows.find_where(((key, _)) => key.1 >= warning_id) else rows.size
+  prove every at, (key, _) in rows { (at < split) == (key.1 < warning_id) }
+  pigeonhole(rows[..split], ((key, _)) => key, keys)
+  pigeonhole(keys, key => key, rows[..split].map(((key, _)) => key))
+}
+
+spec fn recorded_after(receipts: [Row<Receipt>], warning_id: Str) -> [Credit] {
+  receipts.filter(((key, _)) => key.1 >= warning_id).map(((_, receipt)) => receipt.credit)
+}
+
 fn State.demand(self, id: Str, warning_id: Str, notice: Notice) -> Demand {
-  credits_before = @receipts.all().under(id).before((id, warning_id)).count()
+  claim result.warning == notice.warning and result.asked_for == notice.asked_for
+  claim result.credits_before <= @receipts_of(id).size
+  claim @receipts_of(id).map(((_, receipt)) => receipt.credit)[result.credits_before..]
+    == recorded_after(@receipts_of(id), warning_id)
+
+  credits_before = @credits_before(id, warning_id)
+  proof {
+    if @receipts_of(id) returns rows {
+      filter_none(rows[..credits_before], ((key, _)) => key.1 >= warning_id)
+      filter_all(rows[credits_before..], ((key, _)) => key.1 >= warning_id)
+      filter_join(rows[..credits_before], rows[credits_before..], ((key, _)) => key.1 >= warning_id)
+    }
+  }
+
   Demand { warning: notice.warning, asked_for: notice.asked_for, credits_before }
 }
 
 // `through` mustn't be before today, or a lapse could seem to be paid off when it wasn't.
 pub fn State.account(self, id: Str, membership: Membership, through: Day) -> Account {
-  notices = @notices.all().under(id).to_list()
-  demands = notices.map((((_, warning_id), notice)) => @demand(id, warning_id, notice))
+  claim result.ledger == @ledger(id, membership, through)
+  claim result.lapses == find_lapses(result.ledger, result.demands)
+
+  // Each stored warning is a demand, and just the credits that were recorded after it count toward
+  // it.
+  claim result.demands.size == @notices_of(id).size
+  claim if @receipts_of(id) returns receipts {
+    every at, (key, notice) in @notices_of(id) {
+      Demand { warning, asked_for, credits_before } = result.demands[at]
+      warning == notice.warning
+        and asked_for == notice.asked_for
+        and credits_before <= result.ledger.credits.size
+        and result.ledger.credits[credits_before..] == recorded_after(receipts, key.1)
+    }
+  }
+
+  demands = @notices_of(id).map(((key, notice)) => @demand(id, key.1, notice))
   Account(@ledger(id, membership, through), demands)
+}
+
+// We're lapsed only if the records have a warning of ours that has run out, and on no day of its
+// period did the payments and waivers that were recorded after it reach the sum that we were told.
+pub proof fn stored_lapse_follows_an_unmet_warning(
+  state: State,
+  id: Str,
+  membership: Membership,
+  through: Day,
+  day: Day,
+) {
+  claim if state.account(id, membership, through) returns account
+      and state.receipts_of(id) returns receipts
+      and state.notices_of(id) returns notices
+      and is_lapsed(account.lapses, day) {
+    any (key, notice) in notices {
+      pay_by = notice.warning.given_on + Day(notice.warning.warning_days)
+      pay_by < day and every chance: Day {
+        if notice.warning.given_on <= chance <= pay_by {
+          paid_by(recorded_after(receipts, key.1), chance) < notice.asked_for
+        }
+      }
+    }
+  }
+
+  if state.account(id, membership, through) returns account and is_lapsed(account.lapses, day) {
+    lapse_follows_a_full_warning(account.ledger, account.demands, day)
+  }
 }
 
 pub fn State.terms(self, id: Str, account: Account) -> Terms {

@@ -8,7 +8,9 @@ import server/store
 import ./rules/bylaws { Bylaws, Rulebook }
 import ./rules/calendar { Day, day_of }
 import ./rules/coverage { Exception, Relative, Terms }
-import ./rules/lapses { Demand, Warning }
+import ./rules/lapses {
+  Demand, find_lapses, is_lapsed, lapse_follows_a_full_warning, paid_by, Warning,
+}
 import ./rules/ledger { charge, Credit, dues_between, Ledger }
 import ./rules/lives { Life, Stay }
 import ./rules/money { Amount, Money }
@@ -181,6 +183,19 @@ pub State is saved_state.Stored {
     kept_asks_for_arrears =
       tx.keeps_rule("a warning asks for the arrears of its day", asks_for_arrears)
     proved require kept_asks_for_arrears
+
+    // Ids are all that tells which credits count toward a warning.
+    is_in_order = receipts.all_changes(before.receipts, (key, was, _) => {
+      was is not none or before.notices.all().under(key.0).from(key).count() == 0
+    })
+      and notices.all_changes(before.notices, (key, _, now) => {
+        now is none or receipts.all().under(key.0).from(key).count() == 0
+      })
+
+    tx.guard_rule(
+      "payments and warnings have ids in the order that they were recorded",
+      is_in_order,
+    )
 
     withdrawn_in_time = notices.all_old_rows(before.notices, notice => {
       today <= notice.warning.given_on + Day(notice.warning.warning_days)

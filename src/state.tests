@@ -176,6 +176,15 @@ test "a warning asks for the arrears of its day" {
   expect not is_allowed(state => state.notices.insert(("nowhere", "new"), notice))
 }
 
+// The stored payments and warnings all have ids from "bounced" to "last chance".
+test "payments and warnings have ids in the order that they were recorded" {
+  id = each("earlier", "later")
+  expect is_allowed(state => state.receipts.insert(("home", id), receipt(1, on: today)))
+    == (id == "later")
+  expect is_allowed(state => add_notice(edit state, warning(), id)) == (id == "later")
+  expect is_allowed(state => state.receipts.insert(("empty", id), receipt(1, on: today)))
+}
+
 test "a warning is withdrawn only before it runs out" {
   expect is_allowed(state => state.notices.remove(("home", "last chance")))
   expect not is_allowed(state => state.notices.remove(("home", "has run")))

@@ -129,10 +129,8 @@ fn statement(_: SignedIn<Text>, request: Request, id: Str, asked: OnDay) -> Stat
       LineView { kind, due_on, late_on, amount, settled: line.settled }
     })
 
-    credits = state.receipts.all()
-      .under(id)
-      .to_list()
-      .map((((_, credit_id), receipt)) => credit_view(credit_id, receipt))
+    credits =
+      state.receipts_of(id).map((((_, credit_id), receipt)) => credit_view(credit_id, receipt))
 
     Statement {
       on,

@@ -49,7 +49,7 @@ fn show_standing(_: SignedIn<Text>, request: Request, id: Str, asked: OnDay) -> 
       account.standing(state.rulebook(), on)
     }
 
-    notices = state.notices.all().under(id).to_list()
+    notices = state.notices_of(id)
     StandingView {
       on,
       is_lapsed: not is_closed and is_lapsed(account.lapses, on),

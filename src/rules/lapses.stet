@@ -46,7 +46,7 @@ pub fn Demand.left_to_pay(self, ledger: Ledger, day: Day) -> Money {
   max(left, 0)
 }
 
-spec fn paid_by(credits: [Credit], day: Day) -> Money {
+pub spec fn paid_by(credits: [Credit], day: Day) -> Money {
   credits.sum(credit => {
     is_reversed = credit.reversed_on is some(reversed) and reversed <= day
     if credit.on <= day and not is_reversed { Money(credit.amount) } else { 0 }
