@@ -9,7 +9,8 @@ import ./rules/bylaws { Bylaws, Rulebook }
 import ./rules/calendar { Day, day_of }
 import ./rules/coverage { Exception, Relative, Terms }
 import ./rules/lapses {
-  Demand, find_lapses, is_lapsed, lapse_follows_a_full_warning, paid_by, Warning,
+  agree_through, Lapse, Demand, find_lapses, is_lapsed, lapse_follows_a_full_warning, paid_by,
+  rewrites_the_past, Warning,
 }
 import ./rules/ledger { charge, Credit, dues_between, Ledger }
 import ./rules/lives { Life, Stay }
@@ -205,6 +206,25 @@ pub State is saved_state.Stored {
       tx.keeps_rule("a warning is withdrawn only before it runs out", withdrawn_in_time)
     proved require kept_withdrawn_in_time
 
+    // `rewrites_the_past` is proved to be false of any credit that's dated today.
+    never_covers_the_past = receipts.all_changes(before.receipts, ((id, _), was, now) => {
+      credit = (now else return true).credit
+      if was is not none or credit.on == today { return true }
+      account = before.account(id, before.memberships.get(id) else return false, today)
+      not rewrites_the_past(account.ledger, account.demands, credit, today)
+    })
+
+    kept_never_covers_the_past =
+      tx.keeps_rule("a payment leaves past days lapsed", never_covers_the_past)
+    proved require kept_never_covers_the_past
+
+    // That rule takes one payment at a time. This one compares the outcome, so it also holds of
+    // several at once, and of a fine or a closing. The rule on amendments covers the bylaws.
+    tx.guard_rule(
+      "days that have come stay lapsed, or not, as they were",
+      all_changed_accounts(before, after, id => keeps_past_lapses(before, after, id, today)),
+    )
+
     runs_on = rulings.all_changes(before.rulings, (_, was, now) => {
       earlier = (was else return true).exception
       notice_ends = before.end_of_notice(today)
@@ -240,6 +260,30 @@ pub State is saved_state.Stored {
 
 // The routes have `last_day_of_notice` for this. It's said again so that a slip there is caught.
 fn State.end_of_notice(self, today: Day) -> Day { today + Day(@rulebook().on(today).warning_days) }
+
+fn all_changed_accounts(before: State, after: State, holds: fn(Str) -> Bool) -> Bool {
+  after.memberships.all_changes(before.memberships, (id, _, _) => holds(id))
+    and after.receipts.all_changes(before.receipts, ((id, _), _, _) => holds(id))
+    and after.turns.all_changes(before.turns, ((id, _), _, _) => holds(id))
+    and after.notices.all_changes(before.notices, ((id, _), _, _) => holds(id))
+}
+
+// From its closing on, a membership has nobody to cover, so those days don't matter.
+fn keeps_past_lapses(before: State, after: State, id: Str, today: Day) -> Bool {
+  last = if after.memberships.get(id)?.closed_on is some(closed) {
+    min(closed - 1, today)
+  } else {
+    today
+  }
+
+  agree_through(before.lapses(id, today), after.lapses(id, today), last)
+}
+
+// Few memberships have had a warning, and the rest needn't have their accounts worked out.
+fn State.lapses(self, id: Str, today: Day) -> List<Lapse> {
+  if @notices.count_under(id) == 0 { return [] }
+  @account(id, @memberships.get(id) else return [], today).lapses
+}
 
 fn all_changed_households(before: State, after: State, holds: fn(State, Str) -> Bool) -> Bool {
   after.memberships.all_changes(before.memberships, (id, _, _) => holds(after, id))

@@ -53,8 +53,17 @@ fn missed_turn(due_on: Day) -> Turn {
   Turn { on: Day(10), duty: "cooking", outcome: :missed, fine: Fine { due_on, amount: 15 } }
 }
 
-// Returns whether the rules allow this edit of a State that has a row in each table.
 fn is_allowed(make_edit: fn(edit State), user_id: Str = "abebe", is_minuted: Bool = true) -> Bool {
+  broken_rule(make_edit, user_id, is_minuted) is none
+}
+
+// The first rule that refuses this edit of a State that has a row in each table. Its one family
+// lapses today.
+fn broken_rule(
+  make_edit: fn(edit State),
+  user_id: Str = "abebe",
+  is_minuted: Bool = true,
+) -> Text? {
   var before = State {}
   for effective_on in [Day(0), today, today + 1, today + 30] {
     add_bylaws(edit before, effective_on)
@@ -78,7 +87,7 @@ fn is_allowed(make_edit: fn(edit State), user_id: Str = "abebe", is_minuted: Boo
   if is_minuted { add_minute(edit after) }
   make_edit(edit after)
   saved_state.run_rules(before, after, edit tx)
-  tx.broken_rule is none
+  (tx.broken_rule?.text()).map(line => copy Str(line))
 }
 
 test "a version of the bylaws is never edited" {
@@ -137,8 +146,8 @@ test "a payment is never dated ahead" {
 
 test "a reversal is dated the day that it's recorded" {
   (id, on) = (each("good", "new"), each(today - 1, today, today + 1))
-  expect is_allowed(state => state.receipts.put(("home", id), receipt(20, reversed_on: on)))
-    == (on == today)
+  reversed = receipt(if id == "good" { 20 } else { 1 }, reversed_on: on)
+  expect is_allowed(state => state.receipts.put(("home", id), reversed)) == (on == today)
 }
 
 test "a turn's outcome is final" {
@@ -187,7 +196,24 @@ test "payments and warnings have ids in the order that they were recorded" {
 
 test "a warning is withdrawn only before it runs out" {
   expect is_allowed(state => state.notices.remove(("home", "last chance")))
-  expect not is_allowed(state => state.notices.remove(("home", "has run")))
+  expect broken_rule(state => state.notices.remove(("home", "has run")))
+    == "a warning is withdrawn only before it runs out"
+}
+
+test "a payment leaves past days lapsed" {
+  expect is_allowed(state => state.receipts.insert(("home", "new"), receipt(20, on: today)))
+  expect is_allowed(state => state.receipts.insert(("home", "new"), receipt(10, on: today - 1)))
+  expect broken_rule(state => state.receipts.insert(("home", "new"), receipt(20, on: today - 1)))
+    == "a payment leaves past days lapsed"
+}
+
+test "days that have come stay lapsed, or not, as they were" {
+  // Either of these payments would be allowed by itself.
+  expect broken_rule(state => {
+    for id in ["new", "newer"] {
+      state.receipts.insert(("home", id), receipt(10, on: today - 1))
+    }
+  }) == "days that have come stay lapsed, or not, as they were"
 }
 
 test "an exception that's ended early runs on for a warning period" {
@@ -217,7 +243,7 @@ fn change_table(edit state: State, table_name: Str) {
     "bylaws" => add_bylaws(edit state, today + 15)
     "people" => put_person(edit state, "dawit", "home", :child, Day(10))
     "memberships" => state.memberships.insert("other", home())
-    "receipts" => state.receipts.insert(("home", "new"), receipt(20))
+    "receipts" => state.receipts.insert(("home", "new"), receipt(20, on: today))
     "turns" => state.turns.insert(("home", "new"), Turn { on: Day(20), duty: "cooking" })
     "notices" => add_notice(edit state, warning())
     "rulings" => state.rulings.insert(("home", "new"), ruling(Day(0)))

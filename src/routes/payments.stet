@@ -43,12 +43,14 @@ fn add_credit(edit state: State, edit tx: Tx, id: Str, receipt: Receipt) -> Resp
   }
 
   today = day_at(tx.now)
-  account = state.account(id, membership, today)
-  if rewrites_the_past(account.ledger, account.demands, credit, today) {
-    fail error.conflict(
-      "that date would cover days that have lapsed, so date it today and record an exception",
-      code: "would_cover_the_past",
-    )
+  if credit.on < today {
+    account = state.account(id, membership, today)
+    if rewrites_the_past(account.ledger, account.demands, credit, today) {
+      fail error.conflict(
+        "that date would cover days that have lapsed, so date it today and record an exception",
+        code: "would_cover_the_past",
+      )
+    }
   }
 
   credit_id = tx.new_id()

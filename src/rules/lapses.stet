@@ -141,6 +141,19 @@ pub fn find_lapses(ledger: Ledger, demands: [Demand]) -> List<Lapse> {
 
 pub fn is_lapsed(found: [Lapse], day: Day) -> Bool { found.any(lapse => lapse.has(day)) }
 
+// Whether the same days are lapsed in both, up to and including `last`.
+pub fn agree_through(these: [Lapse], those: [Lapse], last: Day) -> Bool {
+  claim result == every day: Day { day > last or is_lapsed(these, day) == is_lapsed(those, day) }
+
+  if these == those { return true }
+  first = (these + those).map(lapse => lapse.first_day).min() else return true
+  for day in first..=last {
+    if is_lapsed(these, day) != is_lapsed(those, day) { return false }
+  }
+
+  true
+}
+
 // Whether it had been given, and not cleared, by the end of `day`.
 pub fn Demand.stands_on(self, ledger: Ledger, day: Day) -> Bool {
   @warning.given_on <= day and not (@cleared_on(ledger) is some(cleared) and cleared <= day)
