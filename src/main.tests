@@ -922,52 +922,47 @@ test "of two warnings that run out together, the standing asks enough for both" 
 }
 
 type Installment = Int where 1 <= it <= 8
+type DaysAgo = Int where 1 <= it <= 6
 
-// How many unreversed credits to skip, going back from the last.
+// How many to skip, going back from the last.
 type Skipped = Int where 0 <= it <= 2
 
-type Action =
+type DuesAction =
   | pay(Home, Installment)
   | waive(Home, Installment)
   | pay_as_told(Home)
+  | backdate(Home, Installment, DaysAgo)
   | bounce(Skipped)
   | warn(Home)
+  | withdraw_warning(Skipped)
   | miss_turn(Home)
   | make_exception(Home)
-  | move(who: Bool, to: Home, is_listed: Bool)
-  | leave(who: Bool)
 
+type HouseholdAction = move(who: Bool, to: Home, is_listed: Bool) | leave(who: Bool)
+type Action = dues(DuesAction) | household(HouseholdAction)
 type Pause = Int where 0 <= it <= 5
 type Steps = List<(Action, Pause)> where it.size <= 20
+type DuesSteps = List<(DuesAction, Pause)> where it.size <= 20
 
 fn date_after(days: Int) -> Text {
   "{time.Date.of(2027, 3, 1)?.plus_days(days) else panic("too far")}"
 }
 
-// Returns the new credit's id.
-fn add_credit(officer: TestClient, membership_id: Str, amount: Int, is_waiver: Bool) -> Text {
-  (path, credit) = ("/memberships/{membership_id}", json.object().put("amount", amount))
-  reply = if is_waiver {
-    officer.post("{path}/waivers", credit.put("reason", "hardship").finish())
-  } else {
-    officer.post("{path}/payments", credit.finish())
-  }
+// A credit or a warning, with the server's path for it and its line in the model's journal.
+data Recorded { home: Home, path: Text, line: Int }
 
-  reply.text_at("id")
+// The server and the model, side by side.
+type Trial {
+  chair: TestClient,
+  society: Society,
+  people: List<Text>,
+  homes: List<Text>,
+  credits: List<Recorded> = [],   // that haven't been reversed
+  warnings: List<Recorded> = [],  // that haven't been withdrawn
 }
 
-// What the standing says is left to pay on a warning, if one stands.
-fn left_on_warning(officer: TestClient, membership_id: Str) -> Text? {
-  reply = officer.get("/memberships/{membership_id}/standing")
-  if reply.text_at("dues.stage") is "warned" | "lapsed" {
-    reply.json_at("dues.to_pay")
-  } else {
-    none
-  }
-}
-
-fn check_against_model(steps: [(Action, Pause)]) {
-  var chair = log_in("abebe"), society = Society(), credits = List<(Home, Text, Int)>()
+fn Trial.new() -> Trial {
+  chair = log_in("abebe")
   bylaws = json.object()
     .put("effective_on", "2027-01-01")
     .put("waiting_days", model.waiting_days)
@@ -982,108 +977,184 @@ fn check_against_model(steps: [(Action, Pause)]) {
   people = List.filled_by(4, who => add_person(chair, "person {who}", "2000-01-01"))
   homes = List.filled_by(2, home => open_membership(chair, people[home], date_after(0)))
   _ = chair.post("/people/{people[2]}/moves", moving(homes[0], "child", date_after(0)))
+  Trial { chair, society: Society(), people, homes }
+}
 
-  for (action, pause) in steps {
-    today = date_after(society.today)
-    match action {
-      :pay(home, installment) | :waive(home, installment) => {
-        amount = installment * 5
-        id = add_credit(chair, homes[home], amount, is_waiver: action is :waive(_, _))
-        credits.push((home, id, amount))
-        society.pay(home, id, amount)
-      }
-      :pay_as_told(home) => if society.told_to_pay(home) is some(amount) {
-        id = add_credit(chair, homes[home], amount, is_waiver: false)
-        credits.push((home, id, amount))
-        society.pay(home, id, amount)
-      }
-      :bounce(skipped) => if skipped < credits.size {
-        (home, id, amount) = credits.remove(credits.size - 1 - skipped)
-        path = "/memberships/{homes[home]}/credits/{id}/reversal"
-        expect chair.post(path, `{"reason": "bounced"}`).status() == 200
-        society.bounce(home, id, amount)
-      }
-      :warn(home) => {
-        status = chair.post("/memberships/{homes[home]}/warnings", `{"how": "phoned"}`).status()
-        expect status == if society.warn(home) { 201 } else { 409 }
-      }
-      :miss_turn(home) => {
-        turns = "/memberships/{homes[home]}/turns"
-        id = chair.post(turns, body([("on", date_after(0)), ("duty", "cooking")])).text_at("id")
-        expect chair.post("{turns}/{id}/outcome", `{"outcome": "missed"}`).status() == 200
-        society.miss_turn(home)
-      }
-      :make_exception(home) => {
-        exception = json.object()
-          .put("first_day", today)
-          .put("last_day", today)
-          .put("waives", ["lapse"])
-          .put("reason", "hardship")
-        expect chair.post("/memberships/{homes[home]}/exceptions", exception.finish()).status()
-          == 201
-        society.except_today(home)
-      }
-      :move(is_last, home, is_listed) => {
-        who = if is_last { 3 } else { 2 }
-        move = moving(homes[home], if is_listed { "child" } else { "other" }, today)
-        expect chair.post("/people/{people[who]}/moves", move).status() == 200
-        society.move(who, home, is_listed)
-      }
-      :leave(is_last) => {
-        who = if is_last { 3 } else { 2 }
-        _ = chair.post("/people/{people[who]}/departure", "\{}")
-        society.move(who, none, true)
-      }
-    }
+fn Trial.path(self, home: Home) -> Text { "/memberships/{@homes[home]}" }
 
-    for home in 0..2 {
-      expect left_on_warning(chair, homes[home]) == society.told_to_pay(home).map(sum => "{sum}.00")
-    }
-
-    session = society.today / 20
-    for _ in 0..pause { society.end_day() }
-    pass_days(pause)
-    if society.today / 20 != session { chair = log_in("abebe") }
+fn Trial.add_credit(
+  edit self,
+  home: Home,
+  amount: Int,
+  days_ago: Int = 0,
+  is_waiver: Bool = false,
+) {
+  (on, credit) = (max(@society.today - days_ago, 0), json.object().put("amount", amount))
+  reply = if is_waiver {
+    @chair.post("{@path(home)}/waivers", credit.put("reason", "hardship").finish())
+  } else {
+    @chair.post("{@path(home)}/payments", credit.put("on", date_after(on)).finish())
   }
 
-  // The last days are a forecast.
-  for _ in 0..8 { society.end_day() }
-  for who, id in people {
-    reply = chair.get("/people/{id}/coverage?through={date_after(society.today - 1)}")
-    var statuses = List.filled(society.today, Text("none"))
+  if @society.pay(home, amount, on) is some(line) {
+    @credits.push(Recorded { home, path: "{@path(home)}/credits/{reply.text_at("id")}", line })
+  } else {
+    expect reply.text_at("error") == "would_cover_the_past"
+  }
+}
+
+fn Trial.warn(edit self, home: Home) {
+  reply = @chair.post("{@path(home)}/warnings", `{"how": "phoned"}`)
+  if @society.warn(home) is some((line, warned)) {
+    expect reply.json_at("asked_for") == "{warned.asked_for}.00"
+    expect reply.text_at("pay_by") == date_after(warned.last_chance)
+    @warnings.push(Recorded { home, path: "{@path(home)}/warnings/{reply.text_at("id")}", line })
+  } else {
+    expect reply.status() == 409
+  }
+}
+
+fn Trial.record_dues(edit self, action: DuesAction) {
+  match action {
+    :pay(home, installment) => @add_credit(home, installment * 5)
+    :waive(home, installment) => @add_credit(home, installment * 5, is_waiver: true)
+    :backdate(home, installment, days_ago) => @add_credit(home, installment * 5, days_ago)
+    :pay_as_told(home) => if @society.told_to_pay(home) is some(warned) {
+      @add_credit(home, warned.asked_for)
+    }
+    :bounce(skipped) => if skipped < @credits.size {
+      Recorded { home, path, line } = @credits.remove(@credits.size - 1 - skipped)
+      expect @chair.post("{path}/reversal", `{"reason": "bounced"}`).status() == 200
+      @society.bounce(home, line)
+    }
+    :warn(home) => @warn(home)
+    :withdraw_warning(skipped) => if skipped < @warnings.size {
+      Recorded { home, path, line } = @warnings.remove(@warnings.size - 1 - skipped)
+      status = @chair.post("{path}/withdrawal", `{"reason": "wrong number"}`).status()
+      expect status == if @society.withdraw_warning(home, line) { 204 } else { 409 }
+    }
+    :miss_turn(home) => {
+      turns = "{@path(home)}/turns"
+      id = @chair.post(turns, body([("on", date_after(0)), ("duty", "cooking")])).text_at("id")
+      expect @chair.post("{turns}/{id}/outcome", `{"outcome": "missed"}`).status() == 200
+      @society.miss_turn(home)
+    }
+    :make_exception(home) => {
+      exception = json.object()
+        .put("first_day", date_after(@society.today))
+        .put("last_day", date_after(@society.today))
+        .put("waives", ["lapse"])
+        .put("reason", "hardship")
+      expect @chair.post("{@path(home)}/exceptions", exception.finish()).status() == 201
+      @society.except_today(home)
+    }
+  }
+}
+
+fn Trial.record_household(edit self, action: HouseholdAction) {
+  today = date_after(@society.today)
+  match action {
+    :move(is_last, home, is_listed) => {
+      who = if is_last { 3 } else { 2 }
+      move = moving(@homes[home], if is_listed { "child" } else { "other" }, today)
+      expect @chair.post("/people/{@people[who]}/moves", move).status() == 200
+      @society.move(who, home, is_listed)
+    }
+    :leave(is_last) => {
+      who = if is_last { 3 } else { 2 }
+      _ = @chair.post("/people/{@people[who]}/departure", "\{}")
+      @society.move(who, none, true)
+    }
+  }
+}
+
+fn Trial.compare_standings(self) {
+  for home in 0..2 {
+    reply = @chair.get("{@path(home)}/standing")
+    expect "{reply.text_at("dues.stage")} {reply.json_at("dues.to_pay")}" == @society.standing(home)
+  }
+}
+
+fn Trial.pass_days(edit self, days: Int) {
+  session = @society.today / 20
+  for _ in 0..days { @society.end_day() }
+  pass_days(days)
+  if @society.today / 20 != session { @chair = log_in("abebe") }
+}
+
+fn Trial.compare_diaries(self) {
+  days = @society.today
+  for who, id in @people {
+    reply = @chair.get("/people/{id}/coverage?through={date_after(days - 1)}")
+    var statuses = List.filled(days, Text("none"))
     for at in 0..reply.int_at("periods.size") {
       (first, last) =
         (reply.text_at("periods.{at}.first_day"), reply.text_at("periods.{at}.last_day"))
-      for day in 0..society.today {
+      for day in 0..days {
         if first <= date_after(day) <= last { statuses[day] = reply.text_at("periods.{at}.status") }
       }
     }
 
-    expect statuses == society.diary.map(entries => entries[who])
+    expect statuses == @society.diary.map(entries => entries[who])
   }
 }
+
+fn check_against_model(steps: [(Action, Pause)]) {
+  var trial = Trial()
+  for (action, pause) in steps {
+    match action {
+      :dues(recorded) => trial.record_dues(recorded)
+      :household(recorded) => trial.record_household(recorded)
+    }
+
+    trial.compare_standings()
+    trial.pass_days(pause)
+  }
+
+  // The last days are a forecast.
+  for _ in 0..8 { trial.society.end_day() }
+  trial.compare_diaries()
+}
+
+fn as_steps(steps: [(DuesAction, Pause)]) -> List<(Action, Pause)> {
+  steps.map(((action, pause)) => (Action.dues(action), pause))
+}
+
+// One family is under a warning, since few generated runs would get that far.
+fn warned_opening() -> List<(Action, Pause)> { as_steps([(:miss_turn(1), 4), (:warn(0), 1)]) }
 
 test "coverage agrees with a society that's lived through day by day" (steps: Steps)
     with scenarios {
   set_time_limit(120s)
-
-  // Start with one family under a warning, since few generated runs would get that far.
-  opening_steps: List<(Action, Pause)> = [(:miss_turn(1), 4), (:warn(0), 1)]
-  with_server(() => check_against_model(opening_steps + steps))
+  with_server(() => check_against_model(warned_opening() + steps))
 }
 
 // The steps come close together, so that many fall within one warning's period, or on one day.
-test "a warning takes what the family was told, whatever is recorded around it" (steps: Steps)
+test "a warning takes what the family was told, whatever is recorded around it" (steps: DuesSteps)
     with scenarios {
   set_time_limit(120s)
-  opening_steps: List<(Action, Pause)> = [
+  opening_steps: List<(DuesAction, Pause)> = [
     (:pay(0, 1), 2),
     (:waive(1, 1), 0),
     (:warn(0), 0),
     (:warn(1), 0),
   ]
-  busy_steps: List<(Action, Pause)> = steps.map(((action, pause)) => (action, Pause(pause % 2)))
-  with_server(() => check_against_model(opening_steps + busy_steps))
+  busy_steps: List<(DuesAction, Pause)> = steps.map(((action, pause)) => (action, Pause(pause % 2)))
+  with_server(() => check_against_model(as_steps(opening_steps + busy_steps)))
+}
+
+// One family has just lapsed, and the other is on the last day of its warning.
+test "a backdated payment is refused just when it would cover a lapsed day" (
+  payments: [(Home, Installment, DaysAgo, Pause); 4],
+  steps: DuesSteps,
+) with scenarios {
+  set_time_limit(120s)
+  var all: List<(DuesAction, Pause)> = [(:pay(0, 1), 2), (:warn(0), 1), (:warn(1), 3)]
+  for (home, installment, days_ago, pause) in payments {
+    all.push((:backdate(home, installment, days_ago), Pause(pause % 2)))
+  }
+
+  with_server(() => check_against_model(as_steps(all + steps)))
 }
 
 // Everything is shared among officers, so what this checks is that nobody else gets in.
