@@ -6,7 +6,7 @@ import time
 import server/access_test { Customer }
 import server/request_search
 import server/scenarios { Reply, TestClient, anonymous, as_user, kill, move_clock, start }
-import ./model { Home, Society }
+import ./model { Edition, Home, Society }
 
 fn with_server(scene: fn()) {
   scenarios.run(main, settings: ["CHAIR_NAME=abebe", "CHAIR_PASSWORD=abebe password"], scene)
@@ -939,7 +939,9 @@ type DuesAction =
   | make_exception(Home)
 
 type HouseholdAction = move(who: Bool, to: Home, is_listed: Bool) | leave(who: Bool)
-type Action = dues(DuesAction) | household(HouseholdAction)
+type DaysAhead = Int where 1 <= it <= 8
+type BylawsAction = amend(Edition, DaysAhead) | withdraw_amendment(Skipped)
+type Action = dues(DuesAction) | household(HouseholdAction) | bylaws(BylawsAction)
 type Pause = Int where 0 <= it <= 5
 type Steps = List<(Action, Pause)> where it.size <= 20
 type DuesSteps = List<(DuesAction, Pause)> where it.size <= 20
@@ -959,20 +961,27 @@ type Trial {
   homes: List<Text>,
   credits: List<Recorded> = [],   // that haven't been reversed
   warnings: List<Recorded> = [],  // that haven't been withdrawn
+  amendments: List<Int> = [],     // the days on which those that haven't been withdrawn start
+}
+
+fn edition_json(edition: Edition, effective_on: Str) -> Text {
+  covers = edition.covers.words().map(relation => body([("relation", relation)]))
+  json.object()
+    .put("effective_on", effective_on)
+    .put("waiting_days", edition.waiting_days)
+    .put("grace_days", edition.grace_days)
+    .put("warning_days", edition.warning_days)
+    .put("reinstatement_days", edition.reinstatement_days)
+    .put("monthly_dues", edition.dues)
+    .put("due_day", edition.due_day)
+    .put("missed_turn_fine", edition.fine)
+    .put("covers", json.decode<json.Tree>("[{covers.join(",")}]"))
+    .finish()
 }
 
 fn Trial.new() -> Trial {
   chair = log_in("abebe")
-  bylaws = json.object()
-    .put("effective_on", "2027-01-01")
-    .put("waiting_days", model.waiting_days)
-    .put("grace_days", model.grace_days)
-    .put("warning_days", model.warning_days)
-    .put("reinstatement_days", model.reinstatement_days)
-    .put("monthly_dues", model.dues)
-    .put("missed_turn_fine", model.fine)
-    .put("covers", json.decode<json.Tree>(`[{"relation": "child"}]`))
-  expect chair.post("/bylaws", bylaws.finish()).status() == 201
+  expect chair.post("/bylaws", edition_json(:first, "2027-01-01")).status() == 201
 
   people = List.filled_by(4, who => add_person(chair, "person {who}", "2000-01-01"))
   homes = List.filled_by(2, home => open_membership(chair, people[home], date_after(0)))
@@ -1034,10 +1043,10 @@ fn Trial.record_dues(edit self, action: DuesAction) {
       expect status == if @society.withdraw_warning(home, line) { 204 } else { 409 }
     }
     :miss_turn(home) => {
-      turns = "{@path(home)}/turns"
-      id = @chair.post(turns, body([("on", date_after(0)), ("duty", "cooking")])).text_at("id")
+      (turns, on) = ("{@path(home)}/turns", max(@society.today - 2, 0))
+      id = @chair.post(turns, body([("on", date_after(on)), ("duty", "cooking")])).text_at("id")
       expect @chair.post("{turns}/{id}/outcome", `{"outcome": "missed"}`).status() == 200
-      @society.miss_turn(home)
+      @society.miss_turn(home, on)
     }
     :make_exception(home) => {
       exception = json.object()
@@ -1056,14 +1065,31 @@ fn Trial.record_household(edit self, action: HouseholdAction) {
   match action {
     :move(is_last, home, is_listed) => {
       who = if is_last { 3 } else { 2 }
-      move = moving(@homes[home], if is_listed { "child" } else { "other" }, today)
+      relation = if is_listed { "child" } else { "other" }
+      move = moving(@homes[home], relation, today)
       expect @chair.post("/people/{@people[who]}/moves", move).status() == 200
-      @society.move(who, home, is_listed)
+      @society.move(who, home, relation)
     }
     :leave(is_last) => {
       who = if is_last { 3 } else { 2 }
       _ = @chair.post("/people/{@people[who]}/departure", "\{}")
-      @society.move(who, none, true)
+      @society.move(who, none, "other")
+    }
+  }
+}
+
+fn Trial.record_bylaws(edit self, action: BylawsAction) {
+  match action {
+    :amend(edition, days_ahead) => {
+      starts = @society.today + days_ahead
+      status = @chair.post("/bylaws", edition_json(edition, date_after(starts))).status()
+      expect status == if @society.amend(edition, starts) { 201 } else { 409 }
+      if status == 201 { @amendments.push(starts) }
+    }
+    :withdraw_amendment(skipped) => if skipped < @amendments.size {
+      starts = @amendments.remove(@amendments.size - 1 - skipped)
+      status = @chair.delete("/bylaws/{date_after(starts)}").status()
+      expect status == if @society.withdraw_amendment(starts) { 204 } else { 409 }
     }
   }
 }
@@ -1105,6 +1131,7 @@ fn check_against_model(steps: [(Action, Pause)]) {
     match action {
       :dues(recorded) => trial.record_dues(recorded)
       :household(recorded) => trial.record_household(recorded)
+      :bylaws(recorded) => trial.record_bylaws(recorded)
     }
 
     trial.compare_standings()
@@ -1155,6 +1182,20 @@ test "a backdated payment is refused just when it would cover a lapsed day" (
   }
 
   with_server(() => check_against_model(as_steps(all + steps)))
+}
+
+// Two amendments take effect around the turn of a month, while one family is under a warning and a
+// newcomer is waiting.
+test "an amendment changes only what it should, from its day on" (
+  amendments: [(Edition, DaysAhead); 2],
+  steps: Steps,
+) with scenarios {
+  set_time_limit(120s)
+  var all = as_steps(List.filled(5, (DuesAction.pay(1, 1), Pause(5))))
+  for (edition, days_ahead) in amendments { all.push((:bylaws(:amend(edition, days_ahead)), 1)) }
+  all.push((:household(:move(true, 1, true)), 0))
+  all += as_steps([(:warn(0), 2), (:miss_turn(1), 3), (:miss_turn(1), 1)])
+  with_server(() => check_against_model(all + steps))
 }
 
 // Everything is shared among officers, so what this checks is that nobody else gets in.

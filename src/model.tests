@@ -5,16 +5,18 @@
 pub type Home = Int where 0 <= it <= 1
 pub type Who = Int where 0 <= it <= 3  // The first two hold the two homes, and the others move.
 
-pub const waiting_days = 6
-pub const grace_days = 1
-pub const warning_days = 3
-pub const reinstatement_days = 2
-pub const dues = 20
-pub const fine = 15
-pub const dues_days = [0, 31, 61, 92, 122]  // the first of each month, counting from 2027-03-01
+// The versions of the bylaws that can be adopted. Any two differ in every column.
+pub table Edition | waiting_days: Int | grace_days: Int | warning_days: Int
+    | reinstatement_days: Int | dues: Int | due_day: Int | fine: Int | covers: Str {
+  first   | 6  | 1 | 3 | 2 | 20 | 1 | 15 | "child"
+  strict  | 12 | 0 | 1 | 4 | 30 | 3 | 25 | "spouse"
+  lenient | 2  | 7 | 5 | 0 | 10 | 6 | 5  | "child other"
+}
 
-data Charge { due_on: Int, late_on: Int, amount: Int }
-pub data Warned { last_chance: Int, asked_for: Int }
+const first_days_of_months = [0, 31, 61, 92, 122, 153]  // counting from 2027-03-01
+
+data Charge { late_on: Int, amount: Int }
+pub data Warned { last_chance: Int, asked_for: Int, reinstatement_days: Int }
 
 // A line of a family's journal. A payment or a warning goes by the number of its line.
 type Entry =
@@ -85,7 +87,7 @@ fn Books.end_day(edit self) {
   unmet = @unmet()
   for line, warned in @warnings {
     if warned.last_chance < @today and not unmet.has(line) {
-      @lapsed_through = @today + reinstatement_days
+      @lapsed_through = max(@lapsed_through, @today + warned.reinstatement_days)
     }
   }
 
@@ -119,16 +121,19 @@ fn Family.record(edit self, entry: Entry) -> Int {
   @journal.size - 1
 }
 
-data Member { home: Home?, is_listed: Bool = true, days_served: Int = 0 }
+// `wait` is the waiting period that applies to them, once they have joined.
+data Member { home: Home?, relation: Text = "other", days_served: Int = 0, wait: Int? = none }
 
 pub type Society {
   pub readonly today: Int = 0,
   pub readonly diary: List<List<Text>> = [],  // each past day's status of each person
+  editions: Map<Int, Edition> = Map.of_pairs([(0, Edition.first)]),  // by the day that each starts
+  months_dues: (Int, Int) = (0, 0),  // the day and the amount
   families: List<Family> = [Family {}, Family {}],
   members: List<Member> = [
-    Member { home: 0 },
-    Member { home: 1 },
-    Member { home: 0 },
+    Member { home: 0, relation: "holder" },
+    Member { home: 1, relation: "holder" },
+    Member { home: 0, relation: "child" },
     Member { home: none },
   ],
 }
@@ -139,8 +144,31 @@ pub fn Society.new() -> Society {
   society
 }
 
+fn Society.bylaws_on(self, day: Int) -> Edition {
+  for earlier in reverse 0..=day {
+    if @editions.get(earlier) is some(edition) { return edition }
+  }
+
+  panic("there are bylaws from the first day")
+}
+
+fn Society.bylaws(self) -> Edition { @bylaws_on(@today) }
+
+// These two return whether that's allowed.
+pub fn Society.amend(edit self, edition: Edition, starts: Int) -> Bool {
+  if starts <= @today + @bylaws().warning_days or @editions.has(starts) { return false }
+  @editions[starts] = edition
+  true
+}
+
+pub fn Society.withdraw_amendment(edit self, starts: Int) -> Bool {
+  starts > @today and @editions.swap_remove(starts) is not none
+}
+
+// A charge is never late before an older one is.
 fn Society.charge(edit self, home: Home, amount: Int) {
-  charge = Charge { due_on: @today, late_on: @today + grace_days + 1, amount }
+  older = @families[home].books.charges.last()?.late_on else 0
+  charge = Charge { late_on: max(@today + @bylaws().grace_days + 1, older), amount }
   _ = @families[home].record(:charged(charge))
 }
 
@@ -175,14 +203,20 @@ pub fn Society.bounce(edit self, home: Home, line: Int) {
   _ = @families[home].record(:bounced(line))
 }
 
-pub fn Society.miss_turn(edit self, home: Home) { @charge(home, fine) }
+pub fn Society.miss_turn(edit self, home: Home, on: Int) { @charge(home, @bylaws_on(on).fine) }
 pub fn Society.except_today(edit self, home: Home) { @families[home].is_excepted_today = true }
 
 // Returns the warning's line and what it tells them, if there was anything to warn them about.
 pub fn Society.warn(edit self, home: Home) -> (Int, Warned)? {
   asked_for = @families[home].books.arrears()
   if asked_for == 0 or @told_to_pay(home) is not none { return none }
-  warned = Warned { last_chance: @today + warning_days, asked_for }
+  bylaws = @bylaws()
+  warned = Warned {
+    last_chance: @today + bylaws.warning_days,
+    asked_for,
+    reinstatement_days: bylaws.reinstatement_days,
+  }
+
   (@families[home].record(:warned(warned)), warned)
 }
 
@@ -194,25 +228,40 @@ pub fn Society.withdraw_warning(edit self, home: Home, line: Int) -> Bool {
   true
 }
 
-pub fn Society.move(edit self, who: Who, home: Home?, is_listed: Bool) {
+pub fn Society.move(edit self, who: Who, home: Home?, relation: Str) {
   @members[who].home = home
-  @members[who].is_listed = is_listed
+  @members[who].relation = relation
 }
 
 fn Society.status(self, member: Member) -> Text {
   family = @families[member.home else return "none"]
-  if not member.is_listed { return "not_eligible" }
-  if member.days_served < waiting_days { return "waiting" }
+  is_eligible = member.relation == "holder" or @bylaws().covers.words().has(member.relation)
+  if not is_eligible { return "not_eligible" }
+  if member.days_served < (member.wait else panic("they have joined")) { return "waiting" }
   if not family.books.is_lapsed() { return "covered" }
   if family.is_excepted_today { "covered_by_exception" } else { "lapsed" }
 }
 
 fn Society.begin_day(edit self) {
-  if not dues_days.has(@today) { return }
-  for home in 0..2 { @charge(home, dues) }
+  if first_days_of_months.has(@today) {
+    @months_dues = (@today + @bylaws().due_day - 1, @bylaws().dues)
+  }
+
+  (due_on, amount) = @months_dues
+  if due_on != @today { return }
+  for home in 0..2 { @charge(home, amount) }
 }
 
 pub fn Society.end_day(edit self) {
+  waiting_days = @bylaws().waiting_days
+  for edit member in @members {
+    if member.wait is some(wait) {
+      member.wait = min(wait, waiting_days)
+    } else if member.home is not none {
+      member.wait = waiting_days
+    }
+  }
+
   @diary.push(@members.map(member => @status(member)))
   for edit member in @members {
     if member.home is not none { member.days_served += 1 }
