@@ -6,7 +6,7 @@ import time
 import server/access_test { Customer }
 import server/request_search
 import server/scenarios { Reply, TestClient, anonymous, as_user, kill, move_clock, start }
-import ./model { Edition, Home, Society }
+import ./model { Edition, Home, Society, Who }
 
 fn with_server(scene: fn()) {
   scenarios.run(main, settings: ["CHAIR_NAME=abebe", "CHAIR_PASSWORD=abebe password"], scene)
@@ -938,12 +938,22 @@ type DuesAction =
   | miss_turn(Home)
   | make_exception(Home)
 
-type HouseholdAction = move(who: Bool, to: Home, is_listed: Bool) | leave(who: Bool)
+type Kin = holder | spouse | child | sibling | other
+
+type HouseholdAction =
+  | move(Who, Home, Kin)
+  | leave(Who)
+  | die(Who)
+  | marry(member: Who, newcomer: Who)
+  | take_over(Home, Who)
+  | close(Home)
+
 type DaysAhead = Int where 1 <= it <= 8
 type BylawsAction = amend(Edition, DaysAhead) | withdraw_amendment(Skipped)
 type Action = dues(DuesAction) | household(HouseholdAction) | bylaws(BylawsAction)
 type Pause = Int where 0 <= it <= 5
 type Steps = List<(Action, Pause)> where it.size <= 20
+type HouseholdSteps = List<(HouseholdAction, Pause)> where it.size <= 20
 type DuesSteps = List<(DuesAction, Pause)> where it.size <= 20
 
 fn date_after(days: Int) -> Text {
@@ -983,9 +993,10 @@ fn Trial.new() -> Trial {
   chair = log_in("abebe")
   expect chair.post("/bylaws", edition_json(:first, "2027-01-01")).status() == 201
 
-  people = List.filled_by(4, who => add_person(chair, "person {who}", "2000-01-01"))
+  people = List.filled_by(5, who => add_person(chair, "person {who}", "2000-01-01"))
   homes = List.filled_by(2, home => open_membership(chair, people[home], date_after(0)))
   _ = chair.post("/people/{people[2]}/moves", moving(homes[0], "child", date_after(0)))
+  _ = chair.post("/people/{people[3]}/moves", moving(homes[0], "spouse", date_after(0)))
   Trial { chair, society: Society(), people, homes }
 }
 
@@ -1044,9 +1055,13 @@ fn Trial.record_dues(edit self, action: DuesAction) {
     }
     :miss_turn(home) => {
       (turns, on) = ("{@path(home)}/turns", max(@society.today - 2, 0))
-      id = @chair.post(turns, body([("on", date_after(on)), ("duty", "cooking")])).text_at("id")
-      expect @chair.post("{turns}/{id}/outcome", `{"outcome": "missed"}`).status() == 200
-      @society.miss_turn(home, on)
+      turn = @chair.post(turns, body([("on", date_after(on)), ("duty", "cooking")]))
+      if @society.miss_turn(home, on) {
+        outcome = "{turns}/{turn.text_at("id")}/outcome"
+        expect @chair.post(outcome, `{"outcome": "missed"}`).status() == 200
+      } else {
+        expect turn.text_at("error") == "not_open"
+      }
     }
     :make_exception(home) => {
       exception = json.object()
@@ -1060,22 +1075,38 @@ fn Trial.record_dues(edit self, action: DuesAction) {
   }
 }
 
+// Unless their spouse takes over, this has to say what the holder becomes.
+fn Trial.takeover(self, home: Home, who: Who) -> Text {
+  var relations = List<Text>()
+  if @society.find(home, "holder") is some(holder) and @society.relation(who) != "spouse" {
+    relations.push(body([("person_id", @people[holder]), ("relation", "parent")]))
+  }
+
+  "\{\"successor_id\": \"{@people[who]}\", \"relations\": [{relations.join(",")}]}"
+}
+
 fn Trial.record_household(edit self, action: HouseholdAction) {
   today = date_after(@society.today)
-  match action {
-    :move(is_last, home, is_listed) => {
-      who = if is_last { 3 } else { 2 }
-      relation = if is_listed { "child" } else { "other" }
-      move = moving(@homes[home], relation, today)
-      expect @chair.post("/people/{@people[who]}/moves", move).status() == 200
-      @society.move(who, home, relation)
+  (reply, is_allowed) = match action {
+    :move(who, home, kin) => (
+      @chair.post("/people/{@people[who]}/moves", moving(@homes[home], kin.name, today)),
+      @society.move(who, home, kin.name),
+    )
+    :leave(who) => (@chair.post("/people/{@people[who]}/departure", "\{}"), @society.leave(who))
+    :die(who) => (@chair.post("/people/{@people[who]}/death", "\{}"), @society.die(who))
+    :marry(who, newcomer) => {
+      reply = @chair.post("/marriages", wedding(@people[who], @people[newcomer], today))
+      expect reply.status()
+        == if who == newcomer { 400 } else if @society.marry(who, newcomer) { 201 } else { 409 }
+      return
     }
-    :leave(is_last) => {
-      who = if is_last { 3 } else { 2 }
-      _ = @chair.post("/people/{@people[who]}/departure", "\{}")
-      @society.move(who, none, "other")
-    }
+    :take_over(home, who) =>
+      (@chair.post("{@path(home)}/takeover", @takeover(home, who)), @society.take_over(home, who))
+    :close(home) =>
+      (@chair.post("{@path(home)}/closing", `{"reason": "moved away"}`), @society.close(home))
   }
+
+  expect reply.status() == if is_allowed { 200 } else { 409 }
 }
 
 fn Trial.record_bylaws(edit self, action: BylawsAction) {
@@ -1108,21 +1139,47 @@ fn Trial.pass_days(edit self, days: Int) {
   if @society.today / 20 != session { @chair = log_in("abebe") }
 }
 
-fn Trial.compare_diaries(self) {
-  days = @society.today
-  for who, id in @people {
-    reply = @chair.get("/people/{id}/coverage?through={date_after(days - 1)}")
-    var statuses = List.filled(days, Text("none"))
-    for at in 0..reply.int_at("periods.size") {
-      (first, last) =
-        (reply.text_at("periods.{at}.first_day"), reply.text_at("periods.{at}.last_day"))
-      for day in 0..days {
-        if first <= date_after(day) <= last { statuses[day] = reply.text_at("periods.{at}.status") }
-      }
-    }
+// Puts the period or the relative at `path` in the words of the model's diary.
+fn diary_entry(home: Int, reply: Reply, path: Str) -> Text {
+  "{home} {reply.text_at("{path}.relation")} {reply.text_at("{path}.status")}"
+}
 
-    expect statuses == @society.diary.map(entries => entries[who])
+// Each day's entry for someone, from their periods of coverage.
+fn Trial.days_of(self, who: Int) -> List<Text> {
+  days = @society.today
+  reply = @chair.get("/people/{@people[who]}/coverage?through={date_after(days - 1)}")
+  var entries = List.filled(days, Text("none"))
+  for at in 0..reply.int_at("periods.size") {
+    period = "periods.{at}"
+    (first, last) = (reply.text_at("{period}.first_day"), reply.text_at("{period}.last_day"))
+    home = @homes.find(reply.text_at("{period}.membership_id")) else panic("no such membership")
+    for day in 0..days {
+      if first <= date_after(day) <= last { entries[day] = diary_entry(home, reply, period) }
+    }
   }
+
+  entries
+}
+
+// Everyone's entry for one day, from each household's coverage.
+fn Trial.everyone_on(self, day: Int) -> List<Text> {
+  var entries = List.filled(@people.size, Text("none"))
+  for home in 0..2 {
+    reply = @chair.get("{@path(home)}/coverage?on={date_after(day)}")
+    for at in 0..reply.int_at("relatives.size") {
+      who = @people.find(reply.text_at("relatives.{at}.person_id")) else panic("no such person")
+      expect entries[who] == "none"
+      entries[who] = diary_entry(home, reply, "relatives.{at}")
+    }
+  }
+
+  entries
+}
+
+fn Trial.compare_diaries(self) {
+  diary = @society.diary
+  for who in 0..@people.size { expect @days_of(who) == diary.map(entries => entries[who]) }
+  for day in 0..diary.size by 4 { expect @everyone_on(day) == diary[day] }
 }
 
 fn check_against_model(steps: [(Action, Pause)]) {
@@ -1193,9 +1250,41 @@ test "an amendment changes only what it should, from its day on" (
   set_time_limit(120s)
   var all = as_steps(List.filled(5, (DuesAction.pay(1, 1), Pause(5))))
   for (edition, days_ahead) in amendments { all.push((:bylaws(:amend(edition, days_ahead)), 1)) }
-  all.push((:household(:move(true, 1, true)), 0))
+  all.push((:household(:move(4, 1, :child)), 0))
   all += as_steps([(:warn(0), 2), (:miss_turn(1), 3), (:miss_turn(1), 1)])
   with_server(() => check_against_model(all + steps))
+}
+
+// Everyone is partway through their wait, and the first family's warning is about to run out.
+test "coverage follows each person as a household changes hands" (
+  event: HouseholdAction,
+  successor: Who,
+  steps: HouseholdSteps,
+) with scenarios {
+  set_time_limit(120s)
+  events: List<(HouseholdAction, Pause)> = [(event, 1), (:take_over(0, successor), 0)]
+  changes = (events + steps).map(((action, pause)) => (Action.household(action), Pause(pause % 3)))
+  with_server(() => check_against_model(as_steps([(:pay(1, 4), 2), (:warn(0), 0)]) + changes))
+}
+
+test "a widow takes over a lapsed membership, remarries and closes it, as the model says"
+    with scenarios {
+  steps: List<(Action, Pause)> = [
+    (:household(:die(0)), 0),
+    (:household(:take_over(0, 3)), 0),
+    (:household(:close(0)), 1),
+    (:household(:take_over(0, 3)), 2),
+    (:household(:marry(3, 4)), 2),
+    (:dues(:pay_as_told(0)), 5),
+    (:household(:move(2, 1, :child)), 5),
+    (:household(:marry(2, 4)), 5),
+    (:dues(:miss_turn(0)), 5),
+    (:dues(:pay(0, 1)), 1),
+    (:household(:close(0)), 1),  // on the day that April's dues would fall due
+    (:dues(:warn(0)), 0),
+  ]
+
+  with_server(() => check_against_model(warned_opening() + steps))
 }
 
 // Everything is shared among officers, so what this checks is that nobody else gets in.

@@ -3,19 +3,20 @@
 // changed. It calls nothing of the server's.
 
 pub type Home = Int where 0 <= it <= 1
-pub type Who = Int where 0 <= it <= 3  // The first two hold the two homes, and the others move.
+pub type Who = Int where 0 <= it <= 4
 
 // The versions of the bylaws that can be adopted. Any two differ in every column.
 pub table Edition | waiting_days: Int | grace_days: Int | warning_days: Int
     | reinstatement_days: Int | dues: Int | due_day: Int | fine: Int | covers: Str {
-  first   | 6  | 1 | 3 | 2 | 20 | 1 | 15 | "child"
-  strict  | 12 | 0 | 1 | 4 | 30 | 3 | 25 | "spouse"
-  lenient | 2  | 7 | 5 | 0 | 10 | 6 | 5  | "child other"
+  first   | 6  | 1 | 3 | 2 | 20 | 1 | 15 | "spouse child"
+  strict  | 12 | 0 | 1 | 4 | 30 | 3 | 25 | "spouse sibling_in_law"
+  lenient | 2  | 7 | 5 | 0 | 10 | 6 | 5  | "child child_in_law sibling other"
 }
 
 const first_days_of_months = [0, 31, 61, 92, 122, 153]  // counting from 2027-03-01
 
-data Charge { late_on: Int, amount: Int }
+type Reason = dues | fine
+data Charge { reason: Reason, due_on: Int, late_on: Int, amount: Int }
 pub data Warned { last_chance: Int, asked_for: Int, reinstatement_days: Int }
 
 // A line of a family's journal. A payment or a warning goes by the number of its line.
@@ -25,6 +26,7 @@ type Entry =
   | bounced(line: Int)
   | warned(Warned)
   | withdrawn(line: Int)
+  | let_off_dues
 
 // A family's money and warnings at one moment.
 data Books {
@@ -41,6 +43,7 @@ fn Books.enter(edit self, line: Int, entry: Entry) {
     :charged(charge) => @charges.push(charge)
     :paid(amount) => @payments[line] = amount
     :bounced(payment) => { _ = @payments.swap_remove(payment) }
+    :let_off_dues => @charges.retain(charge => charge.reason != :dues or charge.due_on != @today)
     :warned(warned) => @warnings[line] = warned
     :withdrawn(warning) => { _ = @warnings.swap_remove(warning) }
   }
@@ -112,6 +115,7 @@ data Family {
   journal: List<(Int, Entry)> = [],
   books: Books = Books {},
   is_excepted_today: Bool = false,
+  closed_on: Int? = none,
 }
 
 // Returns the number of the new line.
@@ -121,12 +125,17 @@ fn Family.record(edit self, entry: Entry) -> Int {
   @journal.size - 1
 }
 
-// `wait` is the waiting period that applies to them, once they have joined.
-data Member { home: Home?, relation: Text = "other", days_served: Int = 0, wait: Int? = none }
+data Member {
+  home: Home?,
+  relation: Text = "other",
+  has_died: Bool = false,  // They're still at home on the day of their death.
+  days_served: Int = 0,
+  wait: Int? = none,  // the waiting period that applies to them, once they have joined
+}
 
 pub type Society {
   pub readonly today: Int = 0,
-  pub readonly diary: List<List<Text>> = [],  // each past day's status of each person
+  pub readonly diary: List<List<Text>> = [],  // each past day's `whereabouts` of each person
   editions: Map<Int, Edition> = Map.of_pairs([(0, Edition.first)]),  // by the day that each starts
   months_dues: (Int, Int) = (0, 0),  // the day and the amount
   families: List<Family> = [Family {}, Family {}],
@@ -134,6 +143,7 @@ pub type Society {
     Member { home: 0, relation: "holder" },
     Member { home: 1, relation: "holder" },
     Member { home: 0, relation: "child" },
+    Member { home: 0, relation: "spouse" },
     Member { home: none },
   ],
 }
@@ -166,11 +176,19 @@ pub fn Society.withdraw_amendment(edit self, starts: Int) -> Bool {
 }
 
 // A charge is never late before an older one is.
-fn Society.charge(edit self, home: Home, amount: Int) {
+fn Society.charge(edit self, home: Home, reason: Reason, amount: Int) {
   older = @families[home].books.charges.last()?.late_on else 0
-  charge = Charge { late_on: max(@today + @bylaws().grace_days + 1, older), amount }
+  charge = Charge {
+    reason,
+    due_on: @today,
+    late_on: max(@today + @bylaws().grace_days + 1, older),
+    amount,
+  }
+
   _ = @families[home].record(:charged(charge))
 }
+
+fn Society.is_closed(self, home: Home) -> Bool { @families[home].closed_on is not none }
 
 // Of the warnings that stand, the one that runs out first, or of several, the one with most left.
 pub fn Society.told_to_pay(self, home: Home) -> Warned? {
@@ -180,6 +198,7 @@ pub fn Society.told_to_pay(self, home: Home) -> Warned? {
 // The stage and what there is to pay, as in "warned 20.00".
 pub fn Society.standing(self, home: Home) -> Text {
   books = @families[home].books
+  if @is_closed(home) { return "closed {books.owed()}.00" }
   if @told_to_pay(home) is some(warned) {
     return "{if warned.last_chance < @today { "lapsed" } else { "warned" }} {warned.asked_for}.00"
   }
@@ -203,13 +222,19 @@ pub fn Society.bounce(edit self, home: Home, line: Int) {
   _ = @families[home].record(:bounced(line))
 }
 
-pub fn Society.miss_turn(edit self, home: Home, on: Int) { @charge(home, @bylaws_on(on).fine) }
+// Returns whether the membership was open on that day.
+pub fn Society.miss_turn(edit self, home: Home, on: Int) -> Bool {
+  if @families[home].closed_on is some(closed) and closed <= on { return false }
+  @charge(home, :fine, @bylaws_on(on).fine)
+  true
+}
+
 pub fn Society.except_today(edit self, home: Home) { @families[home].is_excepted_today = true }
 
 // Returns the warning's line and what it tells them, if there was anything to warn them about.
 pub fn Society.warn(edit self, home: Home) -> (Int, Warned)? {
   asked_for = @families[home].books.arrears()
-  if asked_for == 0 or @told_to_pay(home) is not none { return none }
+  if asked_for == 0 or @is_closed(home) or @told_to_pay(home) is not none { return none }
   bylaws = @bylaws()
   warned = Warned {
     last_chance: @today + bylaws.warning_days,
@@ -228,13 +253,77 @@ pub fn Society.withdraw_warning(edit self, home: Home, line: Int) -> Bool {
   true
 }
 
-pub fn Society.move(edit self, who: Who, home: Home?, relation: Str) {
-  @members[who].home = home
-  @members[who].relation = relation
+// Who is a household's holder, say, or their spouse.
+pub fn Society.find(self, home: Home, relation: Str) -> Who? {
+  Who(try @members.find_where(member => member.home == home and member.relation == relation))
 }
 
-fn Society.status(self, member: Member) -> Text {
-  family = @families[member.home else return "none"]
+// Each of these returns whether it's allowed, and changes nothing if it isn't.
+pub fn Society.move(edit self, who: Who, home: Home, relation: Str) -> Bool {
+  if @members[who].has_died or @is_closed(home) { return false }
+  if relation == "holder" and @find(home, "holder") is some(holder) and holder != who {
+    return false
+  }
+
+  @members[who].home = home
+  @members[who].relation = relation
+  true
+}
+
+pub fn Society.leave(edit self, who: Who) -> Bool {
+  if @members[who].has_died or @members[who].home is none { return false }
+  @members[who].home = none
+  true
+}
+
+pub fn Society.die(edit self, who: Who) -> Bool { not replace(edit @members[who].has_died, true) }
+
+pub fn Society.marry(edit self, who: Who, newcomer: Who) -> Bool {
+  member = @members[who]
+  home = member.home else return false
+  if @find(home, "holder") == newcomer { return false }
+  match member.relation {
+    "holder" => @find(home, "spouse") is none and @move(newcomer, home, "spouse")
+    "child" | "sibling" => @move(newcomer, home, "{member.relation}_in_law")
+    else => @move(newcomer, home, "other")
+  }
+}
+
+// A living holder becomes the spouse of a spouse who takes over, and anyone else's parent.
+pub fn Society.take_over(edit self, home: Home, who: Who) -> Bool {
+  successor = @members[who]
+  if successor.home != home or successor.relation == "holder" or successor.has_died { return false }
+  if @find(home, "holder") is some(holder) {
+    becomes = if successor.relation == "spouse" { "spouse" } else { "parent" }
+    if not @move(holder, home, becomes) { return false }
+  }
+
+  @move(who, home, "holder")
+}
+
+pub fn Society.close(edit self, home: Home) -> Bool {
+  if @is_closed(home) or @members.any(member => member.home == home and member.has_died) {
+    return false
+  }
+
+  for edit member in @members {
+    if member.home == home { member.home = none }
+  }
+
+  @families[home].closed_on = @today
+  _ = @families[home].record(:let_off_dues)
+  true
+}
+
+pub fn Society.relation(self, who: Who) -> Text { @members[who].relation }
+
+// As in "0 child covered", for the first household.
+fn Society.whereabouts(self, member: Member) -> Text {
+  home = member.home else return "none"
+  "{home} {member.relation} {@status(member, @families[home])}"
+}
+
+fn Society.status(self, member: Member, family: Family) -> Text {
   is_eligible = member.relation == "holder" or @bylaws().covers.words().has(member.relation)
   if not is_eligible { return "not_eligible" }
   if member.days_served < (member.wait else panic("they have joined")) { return "waiting" }
@@ -249,7 +338,9 @@ fn Society.begin_day(edit self) {
 
   (due_on, amount) = @months_dues
   if due_on != @today { return }
-  for home in 0..2 { @charge(home, amount) }
+  for home in 0..2 {
+    if not @is_closed(home) { @charge(home, :dues, amount) }
+  }
 }
 
 pub fn Society.end_day(edit self) {
@@ -262,9 +353,10 @@ pub fn Society.end_day(edit self) {
     }
   }
 
-  @diary.push(@members.map(member => @status(member)))
+  @diary.push(@members.map(member => @whereabouts(member)))
   for edit member in @members {
     if member.home is not none { member.days_served += 1 }
+    if member.has_died { member.home = none }
   }
 
   for edit family in @families {
