@@ -6,6 +6,7 @@ import server/verbs { Verbs }
 import ../rules/bylaws { Rulebook }
 import ../rules/calendar { Day }
 import ../rules/coverage { Exception, Relative, Status }
+import ../rules/lapses { Demand, lapse_means_unpaid, went_unpaid }
 import ../rules/lives { Life }
 import ../rules/standing { Account }
 import ../rules/waiting { completed_on, days_earned, days_required }
@@ -152,14 +153,11 @@ fn waiting_time(rulebook: Rulebook, life: Life, day: Day) -> Text {
 fn dues(rulebook: Rulebook, account: Account, notices: [Notice], day: Day) -> List<Text> {
   var sentences = List<Text>()
   for at, demand in account.demands {
-    warning = demand.warning
     lapse = demand.lapse(account.ledger) else continue
     if not lapse.has(day) { continue }
 
-    sentences.push(
-      "On {warning.given_on} the family was warned ({notices[at].how}) to pay {demand.asked_for} by {warning.pay_by()}."
-        + " That wasn't paid in time, so coverage lapsed on {lapse.first_day}."
-    )
+    proof lapse_means_unpaid(account.ledger, demand)
+    sentences.push(unmet_warning(account, demand, notices[at].how))
 
     if (demand.cleared_on(account.ledger), lapse.last_day) is (some(cleared), some(last)) {
       sentences.push(
@@ -174,6 +172,15 @@ fn dues(rulebook: Rulebook, account: Account, notices: [Notice], day: Day) -> Li
   if not sentences.is_empty() { return sentences }
   standing = account.standing(rulebook, day).in_words()
   ["The membership hadn't lapsed. Its standing at the end of that day: {standing}"]
+}
+
+fn unmet_warning(account: Account, demand: Demand, how: Str) -> Text {
+  // We're never told that we failed to pay a sum that we paid in time.
+  proved require went_unpaid(demand, account.ledger)
+
+  warning = demand.warning
+  "On {warning.given_on} the family was warned ({how}) to pay {demand.asked_for} by {warning.pay_by()}."
+    + " That wasn't paid in time, so coverage lapsed on {warning.pay_by() + 1}."
 }
 
 fn exception(ruling: Ruling) -> Text {

@@ -226,7 +226,7 @@ pub proof fn lapse_follows_a_full_warning(ledger: Ledger, demands: [Demand], day
 }
 
 // If we pay the sum that we were told, by the day that we were told, that warning never ends our
-// coverage. An explanation says that we didn't pay only of a warning that has a lapse.
+// coverage.
 pub proof fn paying_as_told_prevents_a_lapse(ledger: Ledger, demand: Demand, paid_on: Day) {
   require demand.warning.given_on <= paid_on <= demand.warning.pay_by()
   require paid_since(demand, ledger, paid_on) >= demand.asked_for
@@ -234,6 +234,29 @@ pub proof fn paying_as_told_prevents_a_lapse(ledger: Ledger, demand: Demand, pai
   claim demand.lapse(ledger) is none
 
   if demand.lapse(ledger) is some(found) { stays_unpaid(demand, ledger, found.first_day, paid_on) }
+}
+
+// On no day of a warning's period did what was recorded after it reach the sum that it asked for.
+pub spec fn went_unpaid(demand: Demand, ledger: Ledger) -> Bool {
+  every chance: Day {
+    if demand.warning.given_on <= chance and is_in_time(demand, chance) {
+      paid_since(demand, ledger, chance) < demand.asked_for
+    }
+  }
+}
+
+pub proof fn lapse_means_unpaid(ledger: Ledger, demand: Demand) {
+  claim if demand.lapse(ledger) is not none { went_unpaid(demand, ledger) }
+
+  if demand.lapse(ledger) is some(found) {
+    prove every chance: Day {
+      if demand.warning.given_on <= chance and is_in_time(demand, chance) {
+        paid_since(demand, ledger, chance) < demand.asked_for
+      }
+    } by {
+      stays_unpaid(demand, ledger, found.first_day, chance)
+    }
+  }
 }
 
 // The total paid only rises on a day that has a credit.
