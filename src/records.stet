@@ -13,10 +13,35 @@ pub data Resident { id: Text, person: Person, stay: Stay }
 
 pub fn Resident.relative(self) -> Relative { Relative { id: @id, life: @person.life, stay: @stay } }
 
+spec fn State.is_resident(self, id: Str, membership_id: Str, day: Day) -> Bool {
+  @people.row(id) is some(person)
+    and any stay in person.life.stays { stay.has(day) and stay.membership_id == membership_id }
+}
+
 // Those who are in a household on a day, with its holder first.
 pub fn State.household(self, membership_id: Str, day: Day) -> List<Resident> {
+  claim every resident in result {
+    @people.row(resident.id) == resident.person
+      and resident.person.life.stays.has(resident.stay)
+      and resident.stay.has(day)
+      and resident.stay.membership_id == membership_id
+  }
+
+  // Nobody who was there is left out.
+  claim every id: Text {
+    if @is_resident(id, membership_id, day) {
+      any resident in result { resident.id == id }
+    }
+  }
+
   var residents = List<Resident>()
   for row in @people.all_with_key(it => it.membership, membership_id) {
+    invariant every id: Text {
+      if @is_resident(id, membership_id, day) {
+        _rest.rows_left().has(id) or any resident in residents { resident.id == id }
+      }
+    }
+
     person = row.value()
     if person.life.stay_on(day) is some(stay) and stay.membership_id == membership_id {
       residents.push(Resident { id: row.key(), person, stay })

@@ -24,6 +24,11 @@ pub data PersonIndexes { membership: store.Index<Text> }
 
 pub PersonIndexes is store.Indexes<Text, Person> {
   fn add_keys(edit self, _id: Text, person: Person) {
+    claim every id: Text {
+      @membership.has(id)
+        == ((old @membership).has(id) or any stay in person.life.stays { stay.membership_id == id })
+    }
+
     for stay in person.life.stays { @membership.add(stay.membership_id) }
   }
 }

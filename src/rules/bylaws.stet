@@ -60,6 +60,13 @@ pub data Rulebook { versions: List<Bylaws> } where versions.size > 0
 
 // The first version also stands for the days before it, when there were no memberships.
 pub fn Rulebook.on(self, day: Day) -> Bylaws {
+  // The routes, the claims and `State.rules` all call this, so they'd share a slip in it.
+  claim any at, version in @versions {
+    version == result
+      and (version.effective_on <= day or at == 0)
+      and every later in @versions[at + 1..] { later.effective_on > day }
+  }
+
   @versions.last_where(version => version.effective_on <= day) else @versions[0]
 }
 

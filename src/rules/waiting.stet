@@ -87,3 +87,22 @@ pub fn moving_never_restarts_the_wait(
   moved.move(moved_on, membership_id, relation)
   has_waited(rulebook, life, later) and has_waited(rulebook, moved, later)
 }
+
+// Nor does adopting or withdrawing an amendment. `past` are the versions that have taken effect,
+// which `State.rules` keeps as they are, and `before` and `after` differ in those still to come.
+pub proof fn amending_never_restarts_the_wait(
+  before: Rulebook,
+  after: Rulebook,
+  past: Size,
+  life: Life,
+  today: Day,
+  later: Day,
+) {
+  require 0 < past <= min(before.versions.size, after.versions.size)
+  require before.versions[..past] == after.versions[..past]
+  require every version in before.versions[past..] { version.effective_on > today }
+  require every version in after.versions[past..] { version.effective_on > today }
+  require life.stays.first() is some(first) and first.first_day <= today <= later
+
+  claim if has_waited(before, life, today) { has_waited(after, life, later) }
+}
