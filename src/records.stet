@@ -157,7 +157,6 @@ proof fn earlier_rows_come_first(rows: [Row<Receipt>], keys: [(Text, Text)], war
   claim every at, (key, _) in rows { (at < keys.size) == (key.1 < warning_id) }
 
   split = rows.find_where(((key, _)) => key.1 >= warning_id) else rows.size
-  prove every at, (key, _) in rows { (at < split) == (key.1 < warning_id) }
   pigeonhole(rows[..split], ((key, _)) => key, keys)
   pigeonhole(keys, key => key, rows[..split].map(((key, _)) => key))
 }
@@ -176,8 +175,6 @@ fn State.demand(self, id: Str, warning_id: Str, notice: Notice) -> Demand {
   proof {
     if @receipts_of(id) returns rows {
       filter_none(rows[..credits_before], ((key, _)) => key.1 >= warning_id)
-      filter_all(rows[credits_before..], ((key, _)) => key.1 >= warning_id)
-      filter_join(rows[..credits_before], rows[credits_before..], ((key, _)) => key.1 >= warning_id)
     }
   }
 

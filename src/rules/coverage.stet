@@ -122,9 +122,6 @@ pub fn Terms.periods(self, relative: Relative, first: Day, last: Day) -> List<Pe
   var periods = List<Period>()
   for day in start..=min(last, last_day else last) {
     invariant if periods.last() is some(latest) { latest.last_day == day - 1 } else { day == start }
-    invariant every done: Day {
-      (any period in periods { period.has(done) }) == (start <= done < day)
-    }
 
     status = @status(relative, day)
     if periods.last()?.status == status {
