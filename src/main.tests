@@ -921,6 +921,23 @@ test "of two warnings that run out together, the standing asks enough for both" 
   })
 }
 
+// `State.rules` goes by the parish's date, so this checks that it refuses no honest change then.
+test "officers can go on recording when a new time zone sets the date back" with scenarios {
+  with_check((family, check_id) => {
+    withdrawal = "/memberships/{family.home}/warnings/{warn(family).text_at("id")}/withdrawal"
+    payment_id = pay(family, 10).text_at("id")
+    kill()
+    start(["TIME_ZONE=Pacific/Honolulu"])
+
+    expect pay(family, 5).text_at("on") == "2027-02-28"
+    for id in [payment_id, check_id] { reverse_credit(family, id) }
+    missed = family.chair.post(assign_turn(family, "2027-02-10"), `{"outcome": "missed"}`)
+    expect missed.text_at("fine.due_on") == "2027-02-28"
+    expect family.chair.post(withdrawal, `{"reason": "wrong number"}`).status() == 204
+    expect told_to_pay(family) == "95.00 by 2027-03-14"
+  })
+}
+
 type Installment = Int where 1 <= it <= 8
 type DaysAgo = Int where 1 <= it <= 6
 
