@@ -45,6 +45,8 @@
   amendment leaves out, is listed ahead of time, but loses coverage on its date, told or not.
 - A warning asks for the arrears of its day, and keeps the terms that it was given under. Part
   payment doesn't extend it. It can be withdrawn until it runs out.
+- A closing doesn't withdraw a warning. If that runs out afterward, the standing lists its lapse, which
+  affects nobody, and a payment still can't be backdated to undo it.
 - Warnings can't be backdated, so lapses from before these records can't be entered.
 - An exception that's ended early runs on for a warning period, and its past days can't be taken back.
 - Waiting days are earned in any member household, as any relative, and during a lapse. An amendment

@@ -93,31 +93,65 @@ an optional field, and an `on` that's left out is today. A list with `items` tak
 | `POST /password` | `old_password`, `new_password` |
 
 ## What's proved, and what isn't
-These are proved of the calculations, for any charges, payments, warnings and stays:
+The proofs take the store's word for reading and saving rows, and are about calls that finish.
+
+### Proved of the calculations
+These hold for any charges, payments, warnings and stays:
 - No money goes to a charge while an older one is unpaid, and what's settled adds up to what was paid
-  or what's due, whichever is less.
-- A lapsed day always follows a warning whose whole period passed with the sum that it asked unpaid.
+  or what's due, whichever is less. Each of a membership's stored payments and waivers is counted
+  once, and nobody else's is.
+- A lapsed day always follows a stored warning whose whole period passed with the sum that it asked
+  unpaid.
 - Until a warning runs out, what's left to pay on it is that sum, less the payments and waivers
   recorded after it that still count. If they reach the sum at the end of any day of its period, it
-  never causes a lapse. It's only tested that the right ones are taken as recorded after it, that the
-  standing asks for no more, and that an explanation calls a sum unpaid only if its warning lapsed.
+  never causes a lapse, and the explanation's sentence that it wasn't paid in time is never given.
+  "Recorded after" means having a later id, which is checked on every change.
 - While a warning stands, an open membership's standing gives a day for the lapse that's no later
-  than that warning's, and if it's the same day, a sum that's enough to meet it.
+  than that warning's, and if it's the same day, a sum that's enough to meet it. It's only tested that
+  it asks for no more.
 - A payment never changes whether its own day, or an earlier one, was lapsed. For the days between a
   backdated payment and today, that's checked on every call, and the payment is refused.
 - Someone who has served the waiting period has served it on every later day, whatever move is
-  recorded. That leaves out a correction or a backdated departure, which say that they weren't there.
-- Nobody is in two households on one day.
-- Someone is covered exactly when each condition is met or waived, and every day in a listed period
-  has that period's status.
+  recorded, and whatever future amendment is adopted or withdrawn. That leaves out a correction or a
+  backdated departure, which say that they weren't there.
+- Nobody is in two households on one day, and a household's list has just those who were in it.
+- Someone is covered exactly when each condition is met or waived.
+- Every day of a stay that's asked about is in exactly one of its periods, which has that day's
+  status, and no other day is in any. Joining the periods of a person's stays is only tested.
+
+### Proved of every route
+These are also checked on every change, and a route that's added later has to keep them:
+- No payment is saved that would change which days were lapsed, up to and including today.
+- A payment or a waiver is never dated ahead, edited or removed. It can be reversed once, and that's
+  dated the day that it's recorded.
+- A warning has the date and the bylaws' terms of the day that it's recorded, and asks for that day's
+  arrears. It's never edited, and is withdrawn only before it runs out. The proof uses the
+  statement's own figure for the arrears, and working that out is only tested.
+- A fine falls due on the day that it's recorded, and a turn's outcome is final.
+- A version of the bylaws is never edited. Once there's a membership, an amendment waits out a warning
+  period, and is withdrawn only before it takes effect.
+- A membership is never removed or reopened, and keeps the dates of its opening and its first dues.
+- An exception that's ended early runs on for a warning period.
+- A minute is dated the day that it's recorded, and is never altered.
+
+They say nothing of rows that an earlier version saved. It's only tested that a fair request is
+accepted, and that what's saved is what was sent.
 
 It's also proved that only `/login`, `/join` and `/healthz` are open without signing in.
 
-These are checked on every change: a membership has one holder at a time, a warning is neither
-backdated nor shorter than the bylaws say, and payments and minutes aren't edited. So is the rule that
-every change to the records is an officer's and is in the minutes.
+### Checked on every change, but not proved
+- Whatever mix of payments, reversals, fines, warnings and closings a change has, each day that has
+  come stays lapsed or not as it was. That leaves out the days from a closing on.
+- Payments and warnings have ids in the order that they were recorded.
+- A membership has one holder at a time, and has a household only while it's open.
+- Every change to the records is an officer's, and is in the minutes.
 
-The rest is only tested, partly against a model that lives through one day at a time, and with
-crashes and officers acting at once. That includes the dues schedule, which bylaws apply on a day,
-relations and ages, gathering the stored records for the calculations, turning marriages and
-takeovers into moves, the alerts, and the explanations' wording.
+### Only tested
+The rest is tested, partly with crashes and officers acting at once. That includes the parish's date,
+the dues schedule, gathering the stored bylaws, fines and exceptions, relations and ages, turning
+marriages and takeovers into moves, the alerts, and the explanations' wording.
+
+The server is also compared with a model that lives through one day at a time (src/model.tests). That
+has amendments, payments that are backdated or reversed, withdrawn warnings, fines, moves, marriages,
+deaths, takeovers and closings. It has no age limits, newborns, corrections or backdated changes to a
+household, and only one-day exceptions for a lapse. Those have example tests.
