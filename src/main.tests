@@ -327,6 +327,31 @@ test "closing a membership empties its household, but can't erase a death in it"
   })
 }
 
+test "nothing that's backdated brings back someone who has left" with scenarios {
+  with_family(family => {
+    Family { chair, home, bekele, almaz, .. } = family
+    _ = chair.post("/people/{bekele}/departure", `{"on": "2026-09-01"}`)
+    on = each("2026-06-01", "2026-08-31")
+    tesfaye = add_person(chair, "Tesfaye", "1990-01-01")
+    other = open_membership(chair, tesfaye, "2026-01-01")
+    reply = match each("move", "takeover", "marriage", "opening") {
+      "move" => chair.post("/people/{bekele}/moves", moving(other, "parent", on))
+      "takeover" => take_over(family, almaz, on)
+      "marriage" => chair.post("/marriages", wedding(tesfaye, bekele, on))
+      else => chair.post("/memberships", opening(bekele, on))
+    }
+
+    expect explanation(chair, bekele)[0]
+      == "Bekele is not covered on 2027-03-01, being in no member household."
+    expect reply.text_at("error") == "out_of_order"
+    expect household(chair, home) == ["Almaz spouse", "Dawit child"]
+
+    // He can come back from the day that he left.
+    expect chair.post("/people/{bekele}/moves", moving(home, "holder", "2026-09-01")).status()
+      == 200
+  })
+}
+
 fn pay(family: Family, amount: Int, on: Str? = none) -> Reply {
   var payment = json.object().put("amount", amount)
   if on is some(date) { payment = payment.put("on", date) }
