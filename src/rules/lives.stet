@@ -35,6 +35,19 @@ pub spec fn days_within(stays: [Stay], until: Day) -> Int {
   })
 }
 
+// Whether they had already been in a household on each day that they're now in it.
+spec fn adds_no_days(before: [Stay], after: [Stay]) -> Bool {
+  every stay in after {
+    every day: Day {
+      if stay.has(day) {
+        any earlier in before {
+          earlier.has(day) and earlier.membership_id == stay.membership_id
+        }
+      }
+    }
+  }
+}
+
 pub type Refusal = before_birth | after_death | out_of_order | not_in_a_household
 
 pub fn Life.new(born_on: Day) -> Life { Life { born_on } }
@@ -69,6 +82,9 @@ pub fn Life.move(edit self, day: Day, membership_id: Str, relation: Relation) {
   claim @born_on == old @born_on
   claim if (old @stays).first() is some(first) { @stays.first()?.first_day == first.first_day }
 
+  // A stay that has ended is left as it was, so a move never undoes a departure or a closing.
+  claim every stay in old @stays { stay.last_day is none or @stays.has(stay) }
+
   @check_change_on(day)
   @end_stay_before(day)
   @stays.push(Stay { membership_id, relation, first_day: day })
@@ -76,6 +92,8 @@ pub fn Life.move(edit self, day: Day, membership_id: Str, relation: Relation) {
 
 // From `day` on, they're in no member household.
 pub fn Life.leave(edit self, day: Day) {
+  claim adds_no_days(old @stays, @stays)
+
   @check_change_on(day)
   if @stay_on(day) is none { fail Refusal.not_in_a_household }
   @end_stay_before(day)
@@ -83,6 +101,8 @@ pub fn Life.leave(edit self, day: Day) {
 
 // They stay in their household through the day of their death, which is the day that matters most.
 pub fn Life.die(edit self, day: Day) {
+  claim adds_no_days(old @stays, @stays)
+
   @check_change_on(day)
   @end_stay_before(day + 1)
   @died_on = day
