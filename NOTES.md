@@ -54,7 +54,8 @@
 - Earned waiting time is never lost, in a lapse or in a gap between households, however long.
 - Births, deaths, moves, marriages, takeovers and closings can be backdated, which changes past
   coverage to fit the facts. They can't be dated ahead. A person's are entered in order, and anything
-  else takes a correction.
+  else takes a correction. But a death, a departure or a closing may cut short their last stay, even
+  if it had already ended.
 - Someone is in their household on the day that they die, but not on the day that they leave.
 - A membership outlives its holder. Its debts and warnings stay with it through a takeover, and don't
   follow anyone who moves out. Other relatives keep their relation unless the takeover restates it.

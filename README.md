@@ -114,6 +114,8 @@ These hold for any charges, payments, warnings and stays:
 - Someone who has served the waiting period has served it on every later day, whatever move is
   recorded, and whatever future amendment is adopted or withdrawn. That leaves out a correction or a
   backdated departure, which say that they weren't there.
+- A move never changes a stay that has ended, so backdating one can't undo a departure or a closing.
+  A departure or a death never adds a day to a stay.
 - Nobody is in two households on one day, and a household's list has just those who were in it.
 - Someone is covered exactly when each condition is met or waived.
 - Every day of a stay that's asked about is in exactly one of its periods, which has that day's

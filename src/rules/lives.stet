@@ -70,12 +70,12 @@ pub fn Life.stay_on(self, day: Day) -> Stay? { @stays.first_where(stay => stay.h
 pub fn Life.age_on(self, day: Day) -> Int { @born_on.date().months_until(day.date()) / 12 }
 
 // From `day` on, they're in this household as this kind of relative. A second move on one day
-// replaces the first.
+// replaces the first, but one that's dated before they left a household takes a correction.
 pub fn Life.move(edit self, day: Day, membership_id: Str, relation: Relation) {
   claim succeeds
-    == (old @died_on is none
-      and day >= @born_on
-      and every stay in old @stays { stay.first_day <= day })
+    == (old @died_on is none and day >= @born_on and every stay in old @stays {
+      stay.first_day <= day and (stay.last_day is none or stay.ends_before(day))
+    })
 
   // It takes away none of the days that they had spent in member households.
   claim every until: Day { days_within(@stays, until) >= days_within(old @stays, until) }
@@ -86,6 +86,7 @@ pub fn Life.move(edit self, day: Day, membership_id: Str, relation: Relation) {
   claim every stay in old @stays { stay.last_day is none or @stays.has(stay) }
 
   @check_change_on(day)
+  if @stays.last()?.last_day is some(last) and day <= last { fail Refusal.out_of_order }
   @end_stay_before(day)
   @stays.push(Stay { membership_id, relation, first_day: day })
 }
