@@ -509,6 +509,27 @@ test "a family goes from arrears to a warning to a lapse, and pays it off" with 
   })
 }
 
+test "the earliest lapse allows for an amendment that shortens the warning" with scenarios {
+  with_family(family => {
+    chair = family.chair
+    amendment = bylaws_from("2027-03-16").replace(`"warning_days": 14`, `"warning_days": 3`)
+    expect chair.post("/bylaws", amendment).status() == 201
+    in_grace = enroll_family(chair, dues_from: "2027-03-01")
+    expect standing(family).text_at("dues.lapses_on") == "2027-03-16"
+
+    pass_days(10)
+    expect standing(family).text_at("message")
+      == "280.00 is in arrears, and the family has to be warned. Coverage can't lapse before 2027-03-20."
+    expect standing(in_grace).text_at("message")
+      == "20.00 is due, and isn't late yet. After a warning, coverage could lapse on 2027-03-20."
+
+    pass_days(5)
+    _ = warn(family)
+    pass_days(4)
+    expect standing(family).json_at("lapses") == `[{"first_day":"2027-03-20","last_day":null}]`
+  })
+}
+
 test "a payment is backdated only if that leaves every lapsed day lapsed" with scenarios {
   with_family(family => {
     _ = warn(family)
