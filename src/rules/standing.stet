@@ -20,6 +20,11 @@ pub type Stage = paid_up | in_grace | needs_warning | warned | lapsed | closed
 pub data Standing { stage: Stage, to_pay: Money, lapses_on: Day?, resumes_on: Day? }
 pub Standing is Json { writes_null = true }
 
+// The number of the day that coverage lapses, if a warning is given on `warned_on` and isn't met.
+spec fn lapse_after(rulebook: Rulebook, warned_on: Day) -> Int {
+  Int(warned_on) + rulebook.on(warned_on).warning_days + 1
+}
+
 pub fn Account.standing(self, rulebook: Rulebook, day: Day) -> Standing {
   // No warning ends coverage before `lapses_on`, or takes more than `to_pay` to get past that day.
   claim every demand in @demands {
@@ -30,6 +35,18 @@ pub fn Account.standing(self, rulebook: Rulebook, day: Day) -> Standing {
         and (told <= pay_by or result.to_pay >= demand.left_to_pay(@ledger, day))
         and (day <= pay_by or result.stage == :lapsed)
     }
+  }
+
+  // If we're told that coverage can't lapse before a day, then no warning could end it sooner,
+  // whenever it's given and whichever bylaws apply by then. And one could end it on that day.
+  claim if result.stage == :needs_warning {
+    result.lapses_on is some(told)
+      and every warned_on: Day {
+        warned_on < day or Int(told) <= lapse_after(rulebook, warned_on)
+      }
+      and any warned_on: Day {
+        warned_on >= day and Int(told) == lapse_after(rulebook, warned_on)
+      }
   }
 
   resumes_on = @lapses
