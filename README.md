@@ -109,6 +109,8 @@ These hold for any charges, payments, warnings and stays:
 - While a warning stands, an open membership's standing gives a day for the lapse that's no later
   than that warning's, and if it's the same day, a sum that's enough to meet it. It's only tested that
   it asks for no more.
+- When a family that needs a warning is told that coverage can't lapse before a day, no warning could
+  end it sooner, whenever it's given and whichever adopted amendment applies by then.
 - A payment never changes whether its own day, or an earlier one, was lapsed. For the days between a
   backdated payment and today, that's checked on every call, and the payment is refused.
 - Someone who has served the waiting period has served it on every later day, whatever move is

@@ -2,7 +2,7 @@
 import json { Json }
 import ./bylaws { Rulebook }
 import ./calendar { Day }
-import ./lapses { Demand, find_lapses, Lapse, new_warning, open_demand }
+import ./lapses { Demand, find_lapses, Lapse, open_demand }
 import ./ledger { Ledger }
 import ./money { Money }
 
@@ -25,6 +25,48 @@ spec fn lapse_after(rulebook: Rulebook, warned_on: Day) -> Int {
   Int(warned_on) + rulebook.on(warned_on).warning_days + 1
 }
 
+// No warning from `first` on could end coverage before `told`, and one could end it on that day.
+spec fn is_earliest_lapse(rulebook: Rulebook, first: Day, told: Day) -> Bool {
+  every warned_on: Day {
+    warned_on < first or Int(told) <= lapse_after(rulebook, warned_on)
+  }
+    and any warned_on: Day {
+      warned_on >= first and Int(told) == lapse_after(rulebook, warned_on)
+    }
+}
+
+// For a family that can be warned from `first` on. A later warning can run out sooner, if an
+// amendment has shortened the period by then.
+fn earliest_lapse(rulebook: Rulebook, first: Day) -> Day {
+  claim is_earliest_lapse(rulebook, first, result)
+
+  var pay_by = rulebook.last_day_of_notice(first)
+  for at, version in rulebook.versions {
+    invariant Int(pay_by) < lapse_after(rulebook, first)
+    invariant every done in rulebook.versions[..at] {
+      done.effective_on <= first or Int(pay_by) < lapse_after(rulebook, done.effective_on)
+    }
+
+    invariant any warned_on: Day {
+      warned_on >= first and Int(pay_by) + 1 == lapse_after(rulebook, warned_on)
+    }
+
+    if version.effective_on > first {
+      pay_by = min(pay_by, rulebook.last_day_of_notice(version.effective_on))
+    }
+  }
+
+  prove every warned_on: Day {
+    warned_on < first or Int(pay_by) < lapse_after(rulebook, warned_on)
+  } by {
+    prove warned_on < first
+      or rulebook.on(warned_on)
+        == rulebook.on(min(warned_on, max(first, rulebook.on(warned_on).effective_on)))
+  }
+
+  pay_by + 1
+}
+
 pub fn Account.standing(self, rulebook: Rulebook, day: Day) -> Standing {
   // No warning ends coverage before `lapses_on`, or takes more than `to_pay` to get past that day.
   claim every demand in @demands {
@@ -37,16 +79,9 @@ pub fn Account.standing(self, rulebook: Rulebook, day: Day) -> Standing {
     }
   }
 
-  // If we're told that coverage can't lapse before a day, then no warning could end it sooner,
-  // whenever it's given and whichever bylaws apply by then. And one could end it on that day.
+  // If we're told that coverage can't lapse before a day, that's so whenever we're warned.
   claim if result.stage == :needs_warning {
-    result.lapses_on is some(told)
-      and every warned_on: Day {
-        warned_on < day or Int(told) <= lapse_after(rulebook, warned_on)
-      }
-      and any warned_on: Day {
-        warned_on >= day and Int(told) == lapse_after(rulebook, warned_on)
-      }
+    result.lapses_on is some(told) and is_earliest_lapse(rulebook, day, told)
   }
 
   resumes_on = @lapses
@@ -69,7 +104,7 @@ pub fn Account.standing(self, rulebook: Rulebook, day: Day) -> Standing {
     else return Standing { stage: :paid_up, to_pay: 0, lapses_on: none, resumes_on }
 
   late_on = oldest_unpaid.charge.late_on
-  lapses_on = new_warning(rulebook, @ledger, max(late_on, day)).pay_by() + 1
+  lapses_on = earliest_lapse(rulebook, max(late_on, day))
   if late_on <= day {
     Standing { stage: :needs_warning, to_pay: @ledger.arrears(day), lapses_on, resumes_on }
   } else {
