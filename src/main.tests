@@ -662,6 +662,40 @@ test "an exception that's ended early runs on for the warning period" with scena
   })
 }
 
+fn last_minute(officer: TestClient, about: Str) -> Text {
+  officer.get("/minutes?about={about}").text_at("items.0.text")
+}
+
+test "a household's minutes say how each relative left it" with scenarios {
+  with_family(family => {
+    Family { chair, home, dawit, .. } = family
+    _ = open_membership(chair, dawit, "2027-01-01")
+    expect last_minute(chair, home).starts_with("Dawit opened")
+
+    // Hana's stay is undone on its first day, so only the minutes show that she was ever in it.
+    hana = add_person(chair, "Hana", "2003-01-01")
+    other = open_membership(chair, add_person(chair, "Tesfaye", "1990-01-01"), "2026-01-01")
+    _ = chair.post("/people/{hana}/moves", moving(home, "child", "2027-03-01"))
+    if each(true, false) {
+      _ = chair.post("/people/{hana}/departure", "\{}")
+      expect last_minute(chair, home) == "Hana left their household on 2027-03-01."
+    } else {
+      _ = chair.post("/people/{hana}/moves", moving(other, "spouse", "2027-03-01"))
+      expect last_minute(chair, home) == "Hana is in the household as spouse from 2027-03-01."
+    }
+  })
+}
+
+test "a person's minutes and explanation say that their exception was ended" with scenarios {
+  with_family(family => {
+    Family { chair, home, dawit, .. } = family
+    id = grant(family, dawit, each("2027-01-01", "2028-01-01"), "2035-01-01").text_at("id")
+    _ = chair.post("/memberships/{home}/exceptions/{id}/ending", `{"reason": "back at work"}`)
+    expect last_minute(chair, dawit).ends_with("won't apply after 2027-03-15: back at work")
+    expect chair.get("/people/{dawit}/explanation?on=2030-01-01").contains("back at work")
+  })
+}
+
 test "alerts follow a family from arrears until it has paid" with scenarios {
   with_family(family => {
     chair = family.chair
