@@ -260,6 +260,11 @@ pub State is saved_state.Stored {
       and rulings.all_changes(before.rulings, (_, _, _) => false)
     is_minuted = minutes.size() > before.minutes.size() and tx.user_id != ""
     tx.guard_rule("every change is an officer's, and is in the minutes", is_unchanged or is_minuted)
+
+    tx.guard_rule(
+      "a change is in the minutes of each person and membership that it concerns",
+      all_concerned(before, after, id => after.minutes_about(id) > before.minutes_about(id)),
+    )
   }
 }
 
@@ -271,6 +276,25 @@ fn all_changed_accounts(before: State, after: State, holds: fn(Str) -> Bool) -> 
     and after.receipts.all_changes(before.receipts, ((id, _), _, _) => holds(id))
     and after.turns.all_changes(before.turns, ((id, _), _, _) => holds(id))
     and after.notices.all_changes(before.notices, ((id, _), _, _) => holds(id))
+}
+
+fn State.minutes_about(self, id: Str) -> Int { @minutes.count_by(it => it.about, id) }
+
+// Tests the id of each membership and person whose records, household or exceptions have changed.
+fn all_concerned(before: State, after: State, holds: fn(Str) -> Bool) -> Bool {
+  all_changed_accounts(before, after, holds)
+    and after.rulings.all_changes(before.rulings, ((id, _), was, now) => {
+      holds(id)
+        and [was, now].all(ruling => ruling?.exception.person_id is not some(named) or holds(named))
+    })
+    and after.people.all_changes(before.people, (id, was, now) => {
+      earlier = was?.life.stays else []
+      later = now?.life.stays else []
+      holds(id)
+        and (earlier + later).all(
+          stay => earlier.has(stay) == later.has(stay) or holds(stay.membership_id)
+        )
+    })
 }
 
 // From its closing on, a membership has nobody to cover, so those days don't matter.

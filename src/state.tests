@@ -10,8 +10,10 @@ with settings.Given = settings.give(tzdata.load("Pacific/Honolulu") else panic("
 const today = Day(100)
 const now = Moment.epoch() + 24h * 101
 
-fn add_minute(edit state: State, recorded_on: Day = today) {
-  minute = Minute { recorded_on, officer: "abebe", about: [], text: "" }
+const everyone: List<Text> = ["home", "empty", "other", "almaz", "dawit"]
+
+fn add_minute(edit state: State, recorded_on: Day = today, about: [Text] = everyone) {
+  minute = Minute { recorded_on, officer: "abebe", about, text: "" }
   state.minutes.insert("{state.minutes.size()}", minute)
 }
 
@@ -256,4 +258,37 @@ test "every change is an officer's, and is in the minutes" {
   expect is_allowed(state => change_table(edit state, name))
   expect not is_allowed(state => change_table(edit state, name), is_minuted: false)
   expect not is_allowed(state => change_table(edit state, name), user_id: "")
+}
+
+// Whether an edit needs a minute about each of `concerned`, and about nobody else.
+fn concerns(concerned: [Text], make_edit: fn(edit State)) -> Bool {
+  everyone.all(left_out => {
+    is_enough = is_allowed(state => {
+      make_edit(edit state)
+      add_minute(edit state, about: everyone.filter(id => id != left_out))
+    }, is_minuted: false)
+
+    is_enough != concerned.has(left_out)
+  })
+}
+
+test "a change is in the minutes of each person and membership that it concerns" {
+  for name in ["receipts", "turns", "notices", "rulings"] {
+    expect concerns(["home"], state => change_table(edit state, name))
+  }
+
+  expect concerns([], state => change_table(edit state, "bylaws"))
+  expect concerns(["other"], state => change_table(edit state, "memberships"))
+  expect concerns(["dawit", "home"], state => change_table(edit state, "people"))
+  expect concerns(
+    ["almaz", "home", "empty"],
+    state => put_person(edit state, "almaz", "empty", :holder, Day(10)),
+  )
+  expect concerns(["almaz"], state => {
+    _ = state.people.update("almaz", person => { person.phone = "0911" })
+  })
+
+  var personal = ruling(today)
+  personal.exception.person_id = "almaz"
+  expect concerns(["almaz", "home"], state => state.rulings.insert(("home", "new"), personal))
 }
