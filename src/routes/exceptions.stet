@@ -98,7 +98,7 @@ fn end_early(
 ) -> Response {
   database.write(request, caller, (state, tx) => {
     var ruling = error.found(state.rulings.get((id, exception_id)))
-    Exception { first_day, last_day, .. } = ruling.exception
+    Exception { person_id, first_day, last_day, .. } = ruling.exception
     new_last_day = state.rulebook().last_day_of_notice(day_at(tx.now))
     if last_day <= new_last_day {
       fail error.conflict("it can't be ended before {last_day}", code: "too_soon")
@@ -113,7 +113,9 @@ fn end_early(
 
     text =
       "The exception of {first_day} to {last_day} won't apply after {new_last_day}: {sent.reason}"
-    add_minute(edit state, edit tx, [Text(id)], text)
+    var about: List<Text> = [id]
+    if person_id is some(named) { about.push(named) }
+    add_minute(edit state, edit tx, about, text)
     http.empty(204)
   })
 }

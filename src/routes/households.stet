@@ -21,13 +21,6 @@ pub fn add_routes(edit router: http.Router<Text>) {
   router.write("POST /memberships/:id/closing", close)
 }
 
-// Minutes a change to someone's life, under them and the households on either side of `day`.
-fn minute_change(edit state: State, edit tx: Tx, id: Str, day: Day, text: Str) {
-  life = find_person(state, id).life
-  households = [day - 1, day].filter_map(near => life.stay_on(near)?.membership_id)
-  add_minute(edit state, edit tx, households + [Text(id)], text)
-}
-
 fn move_in(
   edit state: State,
   edit tx: Tx,
@@ -37,14 +30,12 @@ fn move_in(
   relation: Relation,
 ) {
   household = find_membership(state, membership_id).name
-  person = edit_life(edit state, id, life => life.move(day, membership_id, relation))
-  text = "{person.name} is in {household} as {relation.words} from {day}."
-  minute_change(edit state, edit tx, id, day, text)
+  text = "is in {household} as {relation.words} from {day}."
+  edit_life(edit state, edit tx, id, day, text, life => life.move(day, membership_id, relation))
 }
 
 fn move_out(edit state: State, edit tx: Tx, id: Str, day: Day) {
-  person = edit_life(edit state, id, life => life.leave(day))
-  minute_change(edit state, edit tx, id, day, "{person.name} left their household on {day}.")
+  edit_life(edit state, edit tx, id, day, "left their household on {day}.", life => life.leave(day))
 }
 
 fn person_response(state: State, id: Str) -> Response {
@@ -75,8 +66,7 @@ fn leave(caller: SignedIn<Text>, request: Request, id: Str, sent: Dated) -> Resp
 fn die(caller: SignedIn<Text>, request: Request, id: Str, sent: Dated) -> Response {
   database.write(request, caller, (state, tx) => {
     day = day_so_far(tx, sent.on)
-    person = edit_life(edit state, id, life => life.die(day))
-    minute_change(edit state, edit tx, id, day, "{person.name} died on {day}.")
+    edit_life(edit state, edit tx, id, day, "died on {day}.", life => life.die(day))
     person_response(state, id)
   })
 }

@@ -6,7 +6,7 @@ import server/verbs { Verbs }
 import ../rules/bylaws { Relation }
 import ../rules/calendar { Day }
 import ../state { database, day_at, Membership, State }
-import ./common { add_minute, day_so_far, Name, Note, Page, PageSize }
+import ./common { day_so_far, Name, Note, Page, PageSize }
 import ./people { edit_life }
 
 pub fn add_routes(edit router: http.Router<Text>) {
@@ -80,9 +80,11 @@ fn open(caller: SignedIn<Text>, request: Request, opening: Opening) -> Response 
 
     id = tx.new_id()
     state.memberships.insert(id, Membership { name: opening.name, opened_on, dues_from })
-    holder = edit_life(edit state, opening.holder_id, life => life.move(opened_on, id, :holder))
-    text = "{holder.name} opened {opening.name} on {opened_on}, with dues from {dues_from}."
-    add_minute(edit state, edit tx, [id, opening.holder_id], text)
+    text = "opened {opening.name} on {opened_on}, with dues from {dues_from}."
+    edit_life(edit state, edit tx, opening.holder_id, opened_on, text, life => {
+      life.move(opened_on, id, :holder)
+    })
+
     Created(membership_view(state, id, day_at(tx.now))).respond()
   })
 }

@@ -3,6 +3,7 @@ import error
 import json { Json }
 import unicode
 import server/http { Created, Reply, Request, Response, SignedIn }
+import server/saved_state { Tx }
 import server/verbs { Verbs }
 import ../rules/calendar { Day }
 import ../rules/lives { Life, Refusal, Stay }
@@ -33,12 +34,24 @@ pub fn error_for(refusal: Refusal) -> error.Error {
   }
 }
 
-// Changes someone's history, and returns them as they now are.
-pub fn edit_life(edit state: State, id: Str, change: fn(edit Life) fails Refusal) -> Person {
+// Changes someone's history from `day` on. The minute is their name followed by `what_happened`,
+// and is listed under them and the households that they came from and went to.
+pub fn edit_life(
+  edit state: State,
+  edit tx: Tx,
+  id: Str,
+  day: Day,
+  what_happened: Str,
+  change: fn(edit Life) fails Refusal,
+) {
   var person = find_person(state, id)
+  replaced = person.life.stay_on(day)
   change(edit person.life) catch refusal { fail error_for(refusal) }
   state.people.put(id, person)
-  person
+
+  stays = [person.life.stay_on(day - 1), replaced, person.life.stay_on(day)]
+  households = stays.filter_map(stay => stay?.membership_id)
+  add_minute(edit state, edit tx, households + [Text(id)], "{person.name} {what_happened}")
 }
 
 pub data PersonView {
