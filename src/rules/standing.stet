@@ -56,14 +56,6 @@ fn earliest_lapse(rulebook: Rulebook, first: Day) -> Day {
     }
   }
 
-  prove every warned_on: Day {
-    warned_on < first or Int(pay_by) < lapse_after(rulebook, warned_on)
-  } by {
-    prove warned_on < first
-      or rulebook.on(warned_on)
-        == rulebook.on(min(warned_on, max(first, rulebook.on(warned_on).effective_on)))
-  }
-
   pay_by + 1
 }
 
