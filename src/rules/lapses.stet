@@ -156,6 +156,11 @@ pub fn agree_through(these: [Lapse], those: [Lapse], last: Day) -> Bool {
 
 // Whether it had been given, and not cleared, by the end of `day`.
 pub fn Demand.stands_on(self, ledger: Ledger, day: Day) -> Bool {
+  // The standing and its claim both call this, so they'd share a slip in it.
+  claim result
+    == (@warning.given_on <= day
+      and every earlier: Day { earlier > day or not is_cleared_on(self, ledger, earlier) })
+
   @warning.given_on <= day and not (@cleared_on(ledger) is some(cleared) and cleared <= day)
 }
 
