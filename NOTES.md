@@ -5,6 +5,22 @@
    The records can't tell that from paying late, so rule 2 is put ahead of rules 7 and 8. The
    backdated payment is refused. Dated today, it's explained as late, and it takes an exception to
    cover the days between.
+2. **Should backdating a move or an opening be able to cover days that had lapsed?** It does. If a
+   lapsed family is given a new membership that's dated before the lapse, those days are covered,
+   with nothing paid and no exception. Their debt stays with the old membership. It could instead be
+   refused, as a backdated payment is, at the cost of refusing some true moves that are entered late.
+3. **Should someone who moves or marries into a lapsed household get a warning period of their own?**
+   They don't. They're lapsed from the day that they arrive, even if they were covered the day before.
+   Nor does anyone who outgrows an age limit, or whom an amendment leaves out, have to be told first.
+4. **May a household have two spouses?** A marriage is refused if the holder has a spouse on its day,
+   but a move, or a marriage that's dated before the other, is accepted, and both are covered.
+   Refusing that would mean that a son who takes over has to restate his mother's relation before his
+   wife can be his spouse.
+5. **Should a correction keep what it doesn't mention?** It saves just what's sent. Leaving out
+   `died_on` erases a death, and making `died_on` later without extending the last stay leaves the
+   person in no household, and so not covered, on the day that they died.
+6. **Should a closing withdraw a warning?** It doesn't. If the warning runs out afterward, the standing
+   lists a lapse that affects nobody, and a payment can't be backdated to undo it.
 
 ## What must always hold
 1. A payment settles our oldest dues first, and none of our money goes missing.
@@ -23,6 +39,8 @@
 - A server keeps one society. Every officer may see and record everything, and families don't sign in.
 - Removing a chair withdraws all open invitations. An officer who forgets their password is removed
   and invited again.
+- Invitations and removals are in the minutes. Joining, a new password and a chair who's added at
+  startup aren't.
 - Once there's a membership, an amendment can't take effect until a warning period from today has
   passed, and it can be withdrawn until it does. Enter past years' bylaws first.
 - A month's dues are those of the bylaws in force as it begins. Someone who joins after the due day
@@ -45,8 +63,6 @@
   amendment leaves out, is listed ahead of time, but loses coverage on its date, told or not.
 - A warning asks for the arrears of its day, and keeps the terms that it was given under. Part
   payment doesn't extend it. It can be withdrawn until it runs out.
-- A closing doesn't withdraw a warning. If that runs out afterward, the standing lists its lapse, which
-  affects nobody, and a payment still can't be backdated to undo it.
 - Warnings can't be backdated, so lapses from before these records can't be entered.
 - An exception that's ended early runs on for a warning period, and its past days can't be taken back.
 - Waiting days are earned in any member household, as any relative, and during a lapse. An amendment
@@ -62,6 +78,7 @@
 - Whoever marries in is the holder's spouse, a child's or sibling's in-law, or else `other`.
 - An age limit ends coverage on the birthday, which for February 29 is March 1 in other years.
 - An answer about a future day supposes that nothing more is paid or recorded.
-- Alerts look 30 days past the warning period, and leave out a family that's only in its grace.
+- Alerts look 30 days past the warning period, and leave out a family that's only in its grace, or
+  that has paid off a lapse and is waiting for coverage to resume.
 - Dates and monthly dues are Gregorian.
 - Dates run from 1850 to 2200, a period in the bylaws to 3,660 days, and an amount to 100,000,000.

@@ -11,7 +11,8 @@ Build it with `stet build`, and start it with the first chair's name and passwor
 
 It listens on `HOST` and `PORT` (127.0.0.1:8080), and keeps its records in the folder `DATA` (data).
 `TIME_ZONE` (UTC) decides when a day begins. To hand on the chair, start it with a new name and
-password, and have the new chair remove the old one.
+password, and have the new chair remove the old one. The name can't be an officer's or an earlier
+chair's.
 
 In another shell, enroll a member and ask about him:
 
@@ -95,6 +96,9 @@ an optional field, and an `on` that's left out is today. A list with `items` tak
 ## What's proved, and what isn't
 The proofs take the store's word for reading and saving rows, and are about calls that finish.
 
+The rules on lapses are about a membership's days. Backdating a move or an opening, or making a
+correction, changes which membership someone was in, and so can change whether they were covered.
+
 ### Proved of the calculations
 These hold for any charges, payments, warnings and stays:
 - No money goes to a charge while an older one is unpaid, and what's settled adds up to what was paid
@@ -114,8 +118,8 @@ These hold for any charges, payments, warnings and stays:
 - A payment never changes whether its own day, or an earlier one, was lapsed. For the days between a
   backdated payment and today, that's checked on every call, and the payment is refused.
 - Someone who has served the waiting period has served it on every later day, whatever move is
-  recorded, and whatever future amendment is adopted or withdrawn. That leaves out a correction or a
-  backdated departure, which say that they weren't there.
+  recorded, and whatever future amendment is adopted or withdrawn. That leaves out a correction, and
+  a backdated departure or closing, which say that they weren't there.
 - A move never changes a stay that has ended, so backdating one can't undo a departure or a closing.
   A departure or a death never adds a day to a stay.
 - Nobody is in two households on one day, and a household's list has just those who were in it.
