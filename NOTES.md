@@ -9,18 +9,9 @@
    lapsed family is given a new membership that's dated before the lapse, those days are covered,
    with nothing paid and no exception. Their debt stays with the old membership. It could instead be
    refused, as a backdated payment is, at the cost of refusing some true moves that are entered late.
-3. **Should someone who moves or marries into a lapsed household get a warning period of their own?**
-   They don't. They're lapsed from the day that they arrive, even if they were covered the day before.
-   Nor does anyone who outgrows an age limit, or whom an amendment leaves out, have to be told first.
-4. **May a household have two spouses?** A marriage is refused if the holder has a spouse on its day,
-   but a move, or a marriage that's dated before the other, is accepted, and both are covered.
-   Refusing that would mean that a son who takes over has to restate his mother's relation before his
-   wife can be his spouse.
-5. **Should a correction keep what it doesn't mention?** It saves just what's sent. Leaving out
+3. **Should a correction keep what it doesn't mention?** It saves just what's sent. Leaving out
    `died_on` erases a death, and making `died_on` later without extending the last stay leaves the
    person in no household, and so not covered, on the day that they died.
-6. **Should a closing withdraw a warning?** It doesn't. If the warning runs out afterward, the standing
-   lists a lapse that affects nobody, and a payment can't be backdated to undo it.
 
 ## What must always hold
 1. A payment settles our oldest dues first, and none of our money goes missing.
@@ -59,10 +50,14 @@
   the alerts show the one that runs out first, or of two that run out together, the larger sum left.
 - The service sends no mail. It lists the families to warn, and the warning period starts on the day
   that an officer records having told the family. A family that nobody has told stays covered.
-- Only an end of coverage for arrears is a lapse. Someone who outgrows an age limit, or whom an
-  amendment leaves out, is listed ahead of time, but loses coverage on its date, told or not.
+- A lapse is the membership's. Whoever moves or marries into a lapsed household is lapsed from the
+  day that they arrive, with no warning of their own.
+- Only an end of coverage for arrears is a lapse. Age limits and amendments need no warning: whoever
+  they leave out is listed ahead of time, but loses coverage on the date, told or not.
 - A warning asks for the arrears of its day, and keeps the terms that it was given under. Part
   payment doesn't extend it. It can be withdrawn until it runs out.
+- A closing doesn't withdraw a warning. If that runs out afterward, the standing lists a lapse that
+  affects nobody.
 - Warnings can't be backdated, so lapses from before these records can't be entered.
 - An exception that's ended early runs on for a warning period, and its past days can't be taken back.
 - Waiting days are earned in any member household, as any relative, and during a lapse. An amendment
@@ -75,6 +70,8 @@
 - Someone is in their household on the day that they die, but not on the day that they leave.
 - A membership outlives its holder. Its debts and warnings stay with it through a takeover, and don't
   follow anyone who moves out. Other relatives keep their relation unless the takeover restates it.
+- A household's relations are what officers record, even two spouses. Only a marriage is refused if
+  the holder has a spouse on its day.
 - Whoever marries in is the holder's spouse, a child's or sibling's in-law, or else `other`.
 - An age limit ends coverage on the birthday, which for February 29 is March 1 in other years.
 - An answer about a future day supposes that nothing more is paid or recorded.
