@@ -1018,6 +1018,123 @@ test "officers can go on recording when a new time zone sets the date back" with
   })
 }
 
+// Bekele holds `home`, with his daughter Almaz. On March 1, they're warned to pay 60.00 by
+// March 15.
+data Warned { chair: TestClient, home: Text, bekele: Text, almaz: Text, warning: Text }
+
+fn with_warning(scene: fn(Warned)) {
+  with_server(() => {
+    chair = found_society()
+    fields = [("name", "Bekele"), ("born_on", "1960-05-01"), ("phone", "555-0101")]
+    bekele = chair.post("/people", body(fields)).text_at("id")
+    almaz = add_person(chair, "Almaz", "2006-02-01")
+    dates = [("on", "2026-01-01"), ("dues_from", "2026-12-01")]
+    named = body(dates + [("name", "the Bekele household"), ("holder_id", bekele)])
+    home = chair.post("/memberships", named).text_at("id")
+    expect chair.post("/people/{almaz}/moves", moving(home, "child", "2026-01-01")).status() == 200
+    told = chair.post("/memberships/{home}/warnings", `{"how": "phoned Bekele"}`)
+    expect (told.json_at("asked_for"), told.text_at("pay_by")) == ("60.00", "2027-03-15")
+    scene(Warned { chair, home, bekele, almaz, warning: told.text_at("id") })
+  })
+}
+
+// Adds a reason, if there is one, to a request's body.
+fn giving(reason: Str?, request: Str) -> Text {
+  why = reason else return request
+  "{request.trim_suffix("}")}, \"reason\": {json.quote(why)}}"
+}
+
+fn Warned.pay(self, amount: Str, on: Str, reason: Str? = none) -> Reply {
+  payment = "\{\"amount\": {amount}, \"on\": \"{on}\"}"
+  @chair.post("/memberships/{@home}/payments", giving(reason, payment))
+}
+
+// As in "lapsed 20.01", with what there is to pay.
+fn Warned.standing(self) -> Text {
+  reply = @chair.get("/memberships/{@home}/standing")
+  "{reply.text_at("dues.stage")} {reply.json_at("dues.to_pay")}"
+}
+
+fn status_on(officer: TestClient, person_id: Str, on: Str) -> Text {
+  officer.get("/people/{person_id}/explanation?on={on}").text_at("status")
+}
+
+// A membership's exceptions, as in ["2027-03-16 2027-03-17 hardship"]. Each has to be for the whole
+// household, and waive just a lapse.
+fn exceptions_of(officer: TestClient, membership_id: Str) -> List<Text> {
+  reply = officer.get("/memberships/{membership_id}/exceptions")
+  List.filled_by(reply.int_at("exceptions.size"), at => {
+    expect reply.json_at("exceptions.{at}.person_id") == "null"
+    expect reply.json_at("exceptions.{at}.waives") == `["lapse"]`
+    fields = ["first_day", "last_day", "reason"]
+    fields.map(name => reply.text_at("exceptions.{at}.{name}")).join(" ")
+  })
+}
+
+test "a payment that was made in time and recorded late prevents the lapse, given a reason"
+    with scenarios {
+  with_warning(family => {
+    Warned { chair, home, bekele, .. } = family
+    pass_days(16)
+    refused = family.pay("60.00", "2027-03-14")
+    expect (refused.status(), refused.text_at("error")) == (409, "would_cover_the_past")
+    expect family.pay("60.00", "2027-03-14", "the receipt book came late").status() == 201
+    expect refused.text_at("message").contains("reason")
+
+    expect exceptions_of(chair, home) == ["2027-03-16 2027-03-17 the receipt book came late"]
+    expect last_minute(chair, home)
+      == "Made an exception (lapse) for the Bekele household from 2027-03-16 through 2027-03-17: the receipt book came late"
+    expect status_on(chair, bekele, "2027-03-16") == "covered"
+    explained = explanation(chair, bekele, "2027-03-16")
+    expect explained.last()
+      == "On 2027-03-17, abebe recorded an exception (lapse) for 2027-03-16 through 2027-03-17: the receipt book came late"
+    expect not explained.any(sentence => sentence.contains("paid in time"))
+    expect chair.get("/memberships/{home}/standing").json_at("lapses") == "[]"
+    expect family.standing() == "needs_warning 20.00"
+
+    pass_days(13)
+    expect status_on(chair, bekele, "2027-03-30") == "covered"
+  })
+}
+
+test "a payment that was made during a lapse and recorded late ends it on its own date"
+    with scenarios {
+  with_warning(family => {
+    Warned { chair, home, bekele, .. } = family
+    pass_days(24)
+    expect family.pay("80.00", "2027-03-20", "left in a drawer").status() == 201
+    expect exceptions_of(chair, home) == ["2027-03-21 2027-03-25 left in a drawer"]
+    expect [16, 20, 21].map(day => status_on(chair, bekele, "2027-03-{day}"))
+      == ["lapsed", "lapsed", "covered"]
+  })
+}
+
+test "a payment's reason is minuted even if no day changes, and can't be blank" with scenarios {
+  with_warning(family => {
+    Warned { chair, home, .. } = family
+    pass_days(16)
+    expect family.pay("59.99", "2027-03-14", each(" ", "")).status() == 400
+    expect family.pay("59.99", "2027-03-14", "found in the box").status() == 201
+    expect last_minute(chair, home)
+      == "the Bekele household had a payment of 59.99 on 2027-03-14. Reason: found in the box"
+    expect exceptions_of(chair, home).is_empty()
+    expect family.standing() == "lapsed 20.01"
+  })
+}
+
+test "when two officers enter late payments at once, the lapsed days get one exception"
+    with scenarios {
+  with_warning(family => {
+    pass_days(16)
+    statuses = simulate(only: [], () => {
+      tasks.map_index(2, _ => family.pay("60.00", "2027-03-14", "came late").status())
+    })
+
+    expect statuses == [201, 201]
+    expect exceptions_of(family.chair, family.home) == ["2027-03-16 2027-03-17 came late"]
+  })
+}
+
 type Installment = Int where 1 <= it <= 8
 type DaysAgo = Int where 1 <= it <= 6
 
