@@ -1109,6 +1109,22 @@ test "a payment that was made during a lapse and recorded late ends it on its ow
   })
 }
 
+test "a late payment that undoes two lapses has an exception for each" with scenarios {
+  with_warning(family => {
+    Warned { chair, home, .. } = family
+    pass_days(17)
+    check_id = family.pay("80.00", "2027-03-18").text_at("id")
+    pass_days(1)
+    _ = chair.post("/memberships/{home}/credits/{check_id}/reversal", `{"reason": "bounced"}`)
+    _ = chair.post("/memberships/{home}/warnings", `{"how": "phoned again"}`)
+    pass_days(16)
+    later = Warned { ..family, chair: log_in("abebe") }
+    expect later.pay("80.00", "2027-03-14", "mislaid").status() == 201
+    expect exceptions_of(later.chair, home)
+      == ["2027-03-16 2027-03-18 mislaid", "2027-04-03 2027-04-04 mislaid"]
+  })
+}
+
 test "a payment's reason is minuted even if no day changes, and can't be blank" with scenarios {
   with_warning(family => {
     Warned { chair, home, .. } = family
@@ -1146,6 +1162,7 @@ type DuesAction =
   | waive(Home, Installment)
   | pay_as_told(Home)
   | backdate(Home, Installment, DaysAgo)
+  | backdate_with_reason(Home, Installment, DaysAgo)
   | bounce(Skipped)
   | warn(Home)
   | withdraw_warning(Skipped)
@@ -1222,15 +1239,16 @@ fn Trial.add_credit(
   amount: Int,
   days_ago: Int = 0,
   is_waiver: Bool = false,
+  reason: Str? = none,
 ) {
   (on, credit) = (max(@society.today - days_ago, 0), json.object().put("amount", amount))
   reply = if is_waiver {
     @chair.post("{@path(home)}/waivers", credit.put("reason", "hardship").finish())
   } else {
-    @chair.post("{@path(home)}/payments", credit.put("on", date_after(on)).finish())
+    @chair.post("{@path(home)}/payments", giving(reason, credit.put("on", date_after(on)).finish()))
   }
 
-  if @society.pay(home, amount, on) is some(line) {
+  if @society.pay(home, amount, on, has_reason: reason is not none) is some(line) {
     @credits.push(Recorded { home, path: "{@path(home)}/credits/{reply.text_at("id")}", line })
   } else {
     expect reply.text_at("error") == "would_cover_the_past"
@@ -1253,6 +1271,8 @@ fn Trial.record_dues(edit self, action: DuesAction) {
     :pay(home, installment) => @add_credit(home, installment * 5)
     :waive(home, installment) => @add_credit(home, installment * 5, is_waiver: true)
     :backdate(home, installment, days_ago) => @add_credit(home, installment * 5, days_ago)
+    :backdate_with_reason(home, installment, days_ago) =>
+      @add_credit(home, installment * 5, days_ago, reason: "hardship")
     :pay_as_told(home) => if @society.told_to_pay(home) is some(warned) {
       @add_credit(home, warned.asked_for)
     }
@@ -1396,6 +1416,13 @@ fn Trial.compare_diaries(self) {
   for day in 0..diary.size by 4 { expect @everyone_on(day) == diary[day] }
 }
 
+fn Trial.compare_exceptions(self) {
+  for home in 0..2 {
+    expect exceptions_of(@chair, @homes[home]) == @society.exceptions(home)
+      .map(((first, last)) => "{date_after(first)} {date_after(last)} hardship")
+  }
+}
+
 fn check_against_model(steps: [(Action, Pause)]) {
   var trial = Trial()
   for (action, pause) in steps {
@@ -1412,6 +1439,7 @@ fn check_against_model(steps: [(Action, Pause)]) {
   // The last days are a forecast.
   for _ in 0..8 { trial.society.end_day() }
   trial.compare_diaries()
+  trial.compare_exceptions()
 }
 
 fn as_steps(steps: [(DuesAction, Pause)]) -> List<(Action, Pause)> {
@@ -1450,6 +1478,20 @@ test "a backdated payment is refused just when it would cover a lapsed day" (
   var all: List<(DuesAction, Pause)> = [(:pay(0, 1), 2), (:warn(0), 1), (:warn(1), 3)]
   for (home, installment, days_ago, pause) in payments {
     all.push((:backdate(home, installment, days_ago), Pause(pause % 2)))
+  }
+
+  with_server(() => check_against_model(as_steps(all + steps)))
+}
+
+// Both families have lapsed, two days apart.
+test "with a reason, a payment counts from its date, and exceptions name just the days that change" (
+  payments: [(Home, Installment, DaysAgo, Pause); 4],
+  steps: DuesSteps,
+) with scenarios {
+  set_time_limit(120s)
+  var all: List<(DuesAction, Pause)> = [(:pay(0, 1), 2), (:warn(0), 2), (:warn(1), 4)]
+  for (home, installment, days_ago, pause) in payments {
+    all.push((:backdate_with_reason(home, installment, days_ago), Pause(pause % 3)))
   }
 
   with_server(() => check_against_model(as_steps(all + steps)))

@@ -1,6 +1,6 @@
 // A plain society that lives through one day at a time, and writes down each day's coverage at
-// midnight. It never edits that diary, so if the server agrees with it, the server's past hasn't
-// changed. It calls nothing of the server's.
+// midnight. It edits that diary only for a backdated payment with a reason, so if the server agrees
+// with it, nothing else has changed the server's past. It calls nothing of the server's.
 
 pub type Home = Int where 0 <= it <= 1
 pub type Who = Int where 0 <= it <= 4
@@ -85,6 +85,9 @@ fn Books.is_lapsed(self) -> Bool {
   @today <= @lapsed_through or @warnings.any((_, warned) => warned.last_chance < @today)
 }
 
+// Whether each day was lapsed, up to and including today.
+fn Books.lapsed_days(self) -> List<Bool> { @was_lapsed + [@is_lapsed()] }
+
 fn Books.end_day(edit self) {
   @was_lapsed.push(@is_lapsed())
   unmet = @unmet()
@@ -114,7 +117,7 @@ fn relive(journal: [(Int, Entry)], today: Int) -> Books {
 data Family {
   journal: List<(Int, Entry)> = [],
   books: Books = Books {},
-  is_excepted_today: Bool = false,
+  exceptions: List<(Int, Int)> = [],  // the first and last day of each
   closed_on: Int? = none,
 }
 
@@ -207,15 +210,35 @@ pub fn Society.standing(self, home: Home) -> Text {
   if books.owed() > 0 { "in_grace {books.owed()}.00" } else { "paid_up 0.00" }
 }
 
-// Returns the payment's line, or none if its date would cover a day that has lapsed.
-pub fn Society.pay(edit self, home: Home, amount: Int, on: Int) -> Int? {
+// Returns the payment's line, or none if its date would cover a day that has lapsed and there's no
+// reason for that.
+pub fn Society.pay(edit self, home: Home, amount: Int, on: Int, has_reason: Bool) -> Int? {
+  journal = @families[home].journal + [(on, Entry.paid(amount))]
+  books = relive(journal, @today)
+  (was, now) = (@families[home].books.lapsed_days(), books.lapsed_days())
+  if was != now and not has_reason { return none }
+
+  var runs = List<(Int, Int)>()
+  for day in 0..=@today {
+    if was[day] == now[day] { continue }
+    first = if runs.last()?.1 == day - 1 { runs.remove(runs.size - 1).0 } else { day }
+    runs.push((first, day))
+    if day < @today { @strike_out_lapse(home, day) }
+  }
+
   edit family = @families[home]
-  journal = family.journal + [(on, Entry.paid(amount))]
-  (was, now) = (family.books, relive(journal, family.books.today))
-  if (was.was_lapsed, was.is_lapsed()) != (now.was_lapsed, now.is_lapsed()) { return none }
+  family.exceptions += runs
   family.journal = journal
-  family.books = now
+  family.books = books
   family.journal.size - 1
+}
+
+fn Society.strike_out_lapse(edit self, home: Home, day: Int) {
+  for edit entry in @diary[day] {
+    if entry.starts_with("{home} ") {
+      entry = entry.replace("lapsed", "covered").replace("covered_by_exception", "covered")
+    }
+  }
 }
 
 pub fn Society.bounce(edit self, home: Home, line: Int) {
@@ -229,7 +252,11 @@ pub fn Society.miss_turn(edit self, home: Home, on: Int) -> Bool {
   true
 }
 
-pub fn Society.except_today(edit self, home: Home) { @families[home].is_excepted_today = true }
+pub fn Society.except_today(edit self, home: Home) {
+  @families[home].exceptions.push((@today, @today))
+}
+
+pub fn Society.exceptions(self, home: Home) -> List<(Int, Int)> { @families[home].exceptions }
 
 // Returns the warning's line and what it tells them, if there was anything to warn them about.
 pub fn Society.warn(edit self, home: Home) -> (Int, Warned)? {
@@ -328,7 +355,8 @@ fn Society.status(self, member: Member, family: Family) -> Text {
   if not is_eligible { return "not_eligible" }
   if member.days_served < (member.wait else panic("they have joined")) { return "waiting" }
   if not family.books.is_lapsed() { return "covered" }
-  if family.is_excepted_today { "covered_by_exception" } else { "lapsed" }
+  is_excepted = family.exceptions.any(((first, last)) => first <= @today <= last)
+  if is_excepted { "covered_by_exception" } else { "lapsed" }
 }
 
 fn Society.begin_day(edit self) {
@@ -359,10 +387,7 @@ pub fn Society.end_day(edit self) {
     if member.has_died { member.home = none }
   }
 
-  for edit family in @families {
-    family.books.end_day()
-    family.is_excepted_today = false
-  }
+  for edit family in @families { family.books.end_day() }
 
   @today += 1
   @begin_day()
