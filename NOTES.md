@@ -1,21 +1,18 @@
 # Notes
 
 ## Open questions
-1. **What if a family pays in time, but the officer only records it after the warning has run out?**
-   The records can't tell that from paying late, so rule 2 is put ahead of rules 7 and 8. The
-   backdated payment is refused. Dated today, it's explained as late, and it takes an exception to
-   cover the days between.
-2. **Should backdating a move or an opening be able to cover days that had lapsed?** It does. If a
+1. **Should backdating a move or an opening be able to cover days that had lapsed?** It does. If a
    lapsed family is given a new membership that's dated before the lapse, those days are covered,
    with nothing paid and no exception. Their debt stays with the old membership. It could instead be
    refused, as a backdated payment is, at the cost of refusing some true moves that are entered late.
-3. **Should a correction keep what it doesn't mention?** It saves just what's sent. Leaving out
+2. **Should a correction keep what it doesn't mention?** It saves just what's sent. Leaving out
    `died_on` erases a death, and making `died_on` later without extending the last stay leaves the
    person in no household, and so not covered, on the day that they died.
 
 ## What must always hold
 1. A payment settles our oldest dues first, and none of our money goes missing.
-2. Paying late never covers a day that has already come. Only a recorded exception can.
+2. A payment never takes a day that has come out of a lapse, unless a recorded exception names that
+   day.
 3. Once I have served my waiting period, no move, marriage, takeover or amendment makes me wait
    again.
 4. Our coverage never lapses until we have been warned and the whole warning period has run.
@@ -41,6 +38,8 @@
   money paid ahead settles later charges.
 - A fine falls due on the day that the missed turn is recorded. An outcome is final, so a mistaken
   fine is waived.
+- A backdated payment's exceptions stay if it's reversed. Any lapse that the standing lists counts,
+  even one after a closing.
 - A reversed payment or waiver counts until the day of its reversal. If it was recorded before a
   warning, even earlier that day, its reversal doesn't change what's left to pay on that warning. The
   money is in arrears again, and needs a new warning once that one is met.

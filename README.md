@@ -41,6 +41,10 @@ tells them, and records the warning. It's met when the payments and waivers that
 add up to its `asked_for` by the end of `pay_by`, and it never takes more. If it runs out unmet,
 coverage lapses, and comes back the day after all the arrears are paid.
 
+A payment counts from its date. If that would take days through today out of a lapse, it needs a
+`reason`, or it gets 409 `would_cover_the_past`. With one, each run of those days is recorded as an
+exception for the household. A reason is minuted whether it was needed or not, and can't be blank.
+
 | Bylaw | Meaning |
 |-|-|
 | `effective_on` | When this version starts. An amendment is a whole new version |
@@ -78,7 +82,7 @@ an optional field, and an `on` that's left out is today. A list with `items` tak
 | `POST /memberships/:id/takeover` | `successor_id`, `on?`, `relations?` (each a `person_id` and a `relation`) |
 | `POST /memberships/:id/closing` | `reason`, `on?` |
 | **Under `/memberships/:id`** | |
-| `POST /payments` | `amount`, `on?`, `note?` |
+| `POST /payments` | `amount`, `on?`, `note?`, `reason?` |
 | `POST /waivers` | `amount`, `reason` |
 | `POST /credits/:id/reversal` | `reason` |
 | `GET`, `POST /turns` | `on`, `duty` |
@@ -115,8 +119,9 @@ These hold for any charges, payments, warnings and stays:
   it asks for no more.
 - When a family that needs a warning is told that coverage can't lapse before a day, no warning could
   end it sooner, whenever it's given and whichever adopted amendment applies by then.
-- A payment never changes whether its own day, or an earlier one, was lapsed. For the days between a
-  backdated payment and today, that's checked on every call, and the payment is refused.
+- A payment never puts a day that has come into a lapse, and never takes its own day, or an earlier
+  one, out of one. The days that are found for a backdated payment's exceptions are exactly those that
+  it takes out, through today.
 - Someone who has served the waiting period has served it on every later day, whatever move is
   recorded, and whatever future amendment is adopted or withdrawn. That leaves out a correction, and
   a backdated departure or closing, which say that they weren't there.
@@ -129,7 +134,9 @@ These hold for any charges, payments, warnings and stays:
 
 ### Proved of every route
 These are also checked on every change, and a route that's added later has to keep them:
-- No payment is saved that would change which days were lapsed, up to and including today.
+- No payment is saved that would take a day out of a lapse, up to and including today, unless the same
+  change records an exception for the whole household on just that run of days. No waiver does so at
+  all. It's only tested that the exception has the officer's reason.
 - A payment or a waiver is never dated ahead, edited or removed. It can be reversed once, and that's
   dated the day that it's recorded.
 - A warning has the date and the bylaws' terms of the day that it's recorded, and asks for that day's
@@ -149,7 +156,8 @@ It's also proved that only `/login`, `/join` and `/healthz` are open without sig
 
 ### Checked on every change, but not proved
 - Whatever mix of payments, reversals, fines, warnings and closings a change has, each day that has
-  come stays lapsed or not as it was. That leaves out the days from a closing on.
+  come stays lapsed or not as it was. That leaves out the days from a closing on, and those that come
+  out of a lapse in a change with a payment and exceptions for them.
 - Payments and warnings have ids in the order that they were recorded.
 - A membership has one holder at a time, and has a household only while it's open.
 - Every change to the records is an officer's, and is in the minutes of each person and membership
@@ -161,6 +169,7 @@ the dues schedule, gathering the stored bylaws, fines and exceptions, relations 
 marriages and takeovers into moves, the alerts, and the explanations' wording.
 
 The server is also compared with a model that lives through one day at a time (src/model.tests). That
-has amendments, payments that are backdated or reversed, withdrawn warnings, fines, moves, marriages,
-deaths, takeovers and closings. It has no age limits, newborns, corrections or backdated changes to a
-household, and only one-day exceptions for a lapse. Those have example tests.
+has amendments, payments that are reversed or backdated, with a reason or without, withdrawn warnings,
+fines, moves, marriages, deaths, takeovers and closings. It has no age limits, newborns, corrections
+or backdated changes to a household, and officers grant only one-day exceptions for a lapse. Those
+have example tests.

@@ -6,11 +6,11 @@ import zone
 import server/saved_state { Tx }
 import server/store
 import ./rules/bylaws { Bylaws, Rulebook }
-import ./rules/calendar { Day, day_of }
+import ./rules/calendar { Day, day_of, Run }
 import ./rules/coverage { Exception, Relative, Terms }
 import ./rules/lapses {
   agree_through, Lapse, Demand, find_lapses, is_lapsed, lapse_follows_a_full_warning, paid_by,
-  rewrites_the_past, Warning,
+  lapsed_runs, lifted_by, Warning,
 }
 import ./rules/ledger { charge, Credit, dues_between, Ledger }
 import ./rules/lives { Life, Stay }
@@ -211,16 +211,20 @@ pub State is saved_state.Stored {
       tx.keeps_rule("a warning is withdrawn only before it runs out", withdrawn_in_time)
     proved require kept_withdrawn_in_time
 
-    // `rewrites_the_past` is proved to be false of any credit that's dated today.
+    // `lifted_by` is proved to find no days for a credit that's dated today.
     never_covers_the_past = receipts.all_changes(before.receipts, ((id, _), was, now) => {
       credit = (now else return true).credit
       if was is not none or credit.on == today { return true }
       account = before.account(id, before.memberships.get(id) else return false, today)
-      not rewrites_the_past(account.ledger, account.demands, credit, today)
+      lifted_by(account.ledger, account.demands, credit, today).all(run => {
+        credit.kind == :payment and adds_exception(before, after, id, run)
+      })
     })
 
-    kept_never_covers_the_past =
-      tx.keeps_rule("a payment leaves past days lapsed", never_covers_the_past)
+    kept_never_covers_the_past = tx.keeps_rule(
+      "a payment leaves past days lapsed, unless it comes with an exception for them",
+      never_covers_the_past,
+    )
     proved require kept_never_covers_the_past
 
     // That rule takes one payment at a time. This one compares the outcome, so it also holds of
@@ -297,6 +301,34 @@ fn all_concerned(before: State, after: State, holds: fn(Str) -> Bool) -> Bool {
     })
 }
 
+// Whether there's a new exception that waives a lapse for a whole household, on just these days.
+pub spec fn has_new_exception(before: State, after: State, id: Str, run: Run) -> Bool {
+  any key: Text {
+    before.rulings.row((id, key)) is none
+      and after.rulings.row((id, key))?.exception is some(exception)
+      and (exception.first_day, exception.last_day) == (run.first_day, run.last_day)
+      and exception.person_id is none
+      and exception.waives == [:lapse]
+  }
+}
+
+fn adds_exception(before: State, after: State, id: Str, run: Run) -> Bool {
+  claim result == has_new_exception(before, after, id, run)
+
+  Run { first_day, last_day } = run
+  wanted = Exception { person_id: none, first_day, last_day, waives: [:lapse] }
+  after.rulings.all()
+    .under(id)
+    .to_list()
+    .any(((key, ruling)) => { ruling.exception == wanted and not before.rulings.has(key) })
+}
+
+fn adds_payment(before: State, after: State, id: Str) -> Bool {
+  not after.receipts.all_changes(before.receipts, (key, was, now) => {
+    not (key.0 == id and was is none and now?.credit.kind == :payment)
+  })
+}
+
 // From its closing on, a membership has nobody to cover, so those days don't matter.
 fn keeps_past_lapses(before: State, after: State, id: Str, today: Day) -> Bool {
   last = if after.memberships.get(id)?.closed_on is some(closed) {
@@ -305,7 +337,16 @@ fn keeps_past_lapses(before: State, after: State, id: Str, today: Day) -> Bool {
     today
   }
 
-  agree_through(before.lapses(id, today), after.lapses(id, today), last)
+  (was, now) = (before.lapses(id, today), after.lapses(id, today))
+  if agree_through(was, now, last) { return true }
+
+  // A payment may take days out of a lapse, if exceptions name them all, even after a closing.
+  // Nothing may put a day into one.
+  first = was.map(lapse => lapse.first_day).min() else return false
+  adds_payment(before, after, id)
+    and agree_through(was, was + now, last)
+    and lapsed_runs(was, first, today, except: now)
+      .all(run => adds_exception(before, after, id, run))
 }
 
 // Few memberships have had a warning, and the rest needn't have their accounts worked out.

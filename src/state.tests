@@ -2,6 +2,7 @@
 // would notice if a rule were weakened or removed.
 import tzdata
 import ./rules/bylaws { Relation, WarningDays }
+import ./rules/ledger { CreditKind }
 import ./rules/samples { sample_bylaws }
 
 // The parish is ten hours behind UTC, so every change below is made on a day that UTC has left.
@@ -202,11 +203,33 @@ test "a warning is withdrawn only before it runs out" {
     == "a warning is withdrawn only before it runs out"
 }
 
+const unexcepted_payment =
+  "a payment leaves past days lapsed, unless it comes with an exception for them"
+
 test "a payment leaves past days lapsed" {
   expect is_allowed(state => state.receipts.insert(("home", "new"), receipt(20, on: today)))
   expect is_allowed(state => state.receipts.insert(("home", "new"), receipt(10, on: today - 1)))
   expect broken_rule(state => state.receipts.insert(("home", "new"), receipt(20, on: today - 1)))
-    == "a payment leaves past days lapsed"
+    == unexcepted_payment
+}
+
+test "only a new exception for just those days lets a payment take them out of a lapse" {
+  (fault, home_id) =
+    (each("none", "early", "long", "personal", "waiting", "waiver"), each("home", "empty"))
+  var excepted = ruling(today, first_day: today), paid = receipt(20, on: today - 1)
+  match fault {
+    "early" => excepted.exception.first_day = today - 1
+    "long" => excepted.exception.last_day = today + 1
+    "personal" => excepted.exception.person_id = "almaz"
+    "waiting" => excepted.exception.waives = [:waiting]
+    "waiver" => paid.credit.kind = :waiver
+    else => {}
+  }
+
+  expect broken_rule(state => {
+    state.receipts.insert(("home", "new"), paid)
+    state.rulings.insert((home_id, "new"), excepted)
+  }) == if fault == "none" and home_id == "home" { none } else { some(unexcepted_payment) }
 }
 
 test "days that have come stay lapsed, or not, as they were" {
@@ -216,6 +239,16 @@ test "days that have come stay lapsed, or not, as they were" {
       state.receipts.insert(("home", id), receipt(10, on: today - 1))
     }
   }) == "days that have come stay lapsed, or not, as they were"
+}
+
+test "credits that lift a day only together have to be payments, and come with an exception" {
+  kind = each(CreditKind.all)
+  expect is_allowed(state => {
+    var paid = receipt(10, on: today - 1)
+    paid.credit.kind = kind
+    for id in ["new", "newer"] { state.receipts.insert(("home", id), paid) }
+    state.rulings.insert(("home", "new"), ruling(today, first_day: today))
+  }) == (kind == :payment)
 }
 
 test "an exception that's ended early runs on for a warning period" {

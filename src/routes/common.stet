@@ -27,6 +27,11 @@ pub fn add_minute(edit state: State, edit tx: Tx, about: [Text], text: Str) {
   state.minutes.insert(tx.new_id(), minute)
 }
 
+// A minute's text, followed by the officer's reason if they gave one.
+pub fn with_reason(text: Str, reason: Str?) -> Text {
+  if reason is some(given) { "{text} Reason: {given}" } else { text }
+}
+
 pub type Name = Text where not it.is_blank() and it.size <= 500, "must be 1 to 500 bytes of text"
 pub type Note = Text where not it.is_blank() and it.size <= 4_000, "must be 1 to 4000 bytes of text"
 

@@ -2,10 +2,11 @@
 import error
 import json { Json }
 import server/http { Created, Reply, Request, Response, SignedIn }
+import server/saved_state { Tx }
 import server/verbs { Verbs }
 import ../rules/calendar { Day }
 import ../rules/coverage { Exception, Obstacle }
-import ../state { database, day_at, Ruling }
+import ../state { database, day_at, Ruling, State }
 import ./common { add_minute, Note, officer_name }
 import ./memberships { find_membership }
 import ./people { find_person }
@@ -63,26 +64,39 @@ fn grant(caller: SignedIn<Text>, request: Request, id: Str, sent: Grant) -> Resp
   if last_day < first_day { fail error.bad_request("the last day is before the first") }
 
   database.write(request, caller, (state, tx) => {
-    var whom = find_membership(state, id).name, about: List<Text> = [id]
-    if person_id is some(named) {
-      person = find_person(state, named)
-      if not person.life.stays.any(stay => stay.membership_id == id) {
-        fail error.conflict("they've never been in that household", code: "not_in_the_household")
-      }
-
-      whom = person.name
-      about.push(named)
-    }
-
     exception = Exception { person_id, first_day, last_day, waives }
-    ruling = Ruling { exception, reason, officer: officer_name(tx), recorded_on: day_at(tx.now) }
-    exception_id = tx.new_id()
-    state.rulings.insert((id, exception_id), ruling)
-    waived = waives.map(obstacle => obstacle.name).join(", ")
-    text = "Made an exception ({waived}) for {whom} from {first_day} through {last_day}: {reason}"
-    add_minute(edit state, edit tx, about, text)
+    (exception_id, ruling) = add_exception(edit state, edit tx, id, exception, reason)
     Created(view(exception_id, ruling)).respond()
   })
+}
+
+// Saves and minutes an exception, and returns its id and its row.
+pub fn add_exception(
+  edit state: State,
+  edit tx: Tx,
+  id: Str,
+  exception: Exception,
+  reason: Str,
+) -> (Text, Ruling) {
+  Exception { person_id, first_day, last_day, waives } = exception
+  var whom = find_membership(state, id).name, about: List<Text> = [id]
+  if person_id is some(named) {
+    person = find_person(state, named)
+    if not person.life.stays.any(stay => stay.membership_id == id) {
+      fail error.conflict("they've never been in that household", code: "not_in_the_household")
+    }
+
+    whom = person.name
+    about.push(named)
+  }
+
+  ruling = Ruling { exception, reason, officer: officer_name(tx), recorded_on: day_at(tx.now) }
+  exception_id = tx.new_id()
+  state.rulings.insert((id, exception_id), ruling)
+  waived = waives.map(obstacle => obstacle.name).join(", ")
+  text = "Made an exception ({waived}) for {whom} from {first_day} through {last_day}: {reason}"
+  add_minute(edit state, edit tx, about, text)
+  (exception_id, ruling)
 }
 
 data Ending is Json { reason: Note }

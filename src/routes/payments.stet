@@ -4,12 +4,14 @@ import json { Json }
 import server/http { Created, Reply, Request, Response, SignedIn }
 import server/saved_state { Tx }
 import server/verbs { Verbs }
-import ../rules/calendar { Day }
-import ../rules/lapses { rewrites_the_past }
+import ../rules/calendar { Day, Run }
+import ../rules/coverage { Exception }
+import ../rules/lapses { lifted_by }
 import ../rules/ledger { Charge, ChargeKind, Credit, CreditKind }
 import ../rules/money { Amount, Money }
-import ../state { database, day_at, Receipt, State }
-import ./common { add_minute, day_so_far, Note, OnDay }
+import ../state { database, day_at, has_new_exception, Receipt, State }
+import ./common { add_minute, day_so_far, Note, OnDay, with_reason }
+import ./exceptions { add_exception }
 import ./memberships { find_membership }
 
 pub fn add_routes(edit router: http.Router<Text>) {
@@ -35,7 +37,14 @@ fn credit_view(id: Str, receipt: Receipt) -> CreditView {
   CreditView { id, kind, on, amount, note: receipt.note, reversed_on }
 }
 
-fn add_credit(edit state: State, edit tx: Tx, id: Str, receipt: Receipt) -> Response {
+// If its date takes days out of a lapse, it needs a `reason`, and exceptions record those days.
+fn add_credit(
+  edit state: State,
+  edit tx: Tx,
+  id: Str,
+  receipt: Receipt,
+  reason: Str? = none,
+) -> Response {
   credit = receipt.credit
   membership = find_membership(state, id)
   if credit.on < membership.opened_on {
@@ -43,30 +52,55 @@ fn add_credit(edit state: State, edit tx: Tx, id: Str, receipt: Receipt) -> Resp
   }
 
   today = day_at(tx.now)
+  var lifted = List<Run>()
   if credit.on < today {
     account = state.account(id, membership, today)
-    if rewrites_the_past(account.ledger, account.demands, credit, today) {
-      fail error.conflict(
-        "that date would cover days that have lapsed, so date it today and record an exception",
-        code: "would_cover_the_past",
-      )
-    }
+    lifted = lifted_by(account.ledger, account.demands, credit, today)
   }
 
   credit_id = tx.new_id()
   state.receipts.insert((id, credit_id), receipt)
   text = "{membership.name} had a {credit.kind.name} of {credit.amount} on {credit.on}."
-  add_minute(edit state, edit tx, [Text(id)], text)
+  add_minute(edit state, edit tx, [Text(id)], with_reason(text, reason))
+
+  if not lifted.is_empty() {
+    why = reason else fail error.conflict(
+      "that date would cover days that have lapsed, so give a `reason` for it",
+      code: "would_cover_the_past",
+    )
+
+    waive_lapses(edit state, edit tx, id, lifted, why)
+  }
+
   Created(credit_view(credit_id, receipt)).respond()
 }
 
+fn waive_lapses(edit state: State, edit tx: Tx, id: Str, runs: [Run], reason: Str) {
+  for at, run in runs {
+    invariant every done in runs[..at] { has_new_exception(old state, state, id, done) }
+    invariant every key: Text {
+      (old state).rulings.row((id, key)) is none or state.rulings.row((id, key)) is not none
+    }
+
+    Run { first_day, last_day } = run
+    exception = Exception { person_id: none, first_day, last_day, waives: [:lapse] }
+    _ = add_exception(edit state, edit tx, id, exception, reason)
+  }
+}
+
 type PositiveAmount = Amount where it > 0
-data Payment is Json { amount: PositiveAmount, on: Day? = none, note: Note? = none }
+
+data Payment is Json {
+  amount: PositiveAmount,
+  on: Day? = none,
+  note: Note? = none,
+  reason: Note? = none,
+}
 
 fn pay(caller: SignedIn<Text>, request: Request, id: Str, sent: Payment) -> Response {
   database.write(request, caller, (state, tx) => {
     credit = Credit { kind: :payment, on: day_so_far(tx, sent.on), amount: sent.amount }
-    add_credit(edit state, edit tx, id, Receipt { credit, note: sent.note })
+    add_credit(edit state, edit tx, id, Receipt { credit, note: sent.note }, sent.reason)
   })
 }
 

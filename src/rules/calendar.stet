@@ -26,6 +26,11 @@ pub Day is FromText {
 pub fn day_of(date: time.Date) -> Day { Day(date.day_number()) }
 pub fn Day.date(self) -> time.Date { time.Date.from_day_number(Int(self)) }
 
+// Days in a row, including both ends.
+pub data Run { first_day: Day, last_day: Day }
+
+pub spec fn Run.has(self, day: Day) -> Bool { @first_day <= day <= @last_day }
+
 expect Day.read("1970-01-02") == Day(1)
 expect "{Day(-1)}" == "1969-12-31"
 expect Day.read("2027-02-29") is none

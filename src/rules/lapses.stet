@@ -1,7 +1,7 @@
 // When arrears end a membership's coverage. Only a warning that runs out can do that.
 import json { Json }
 import ./bylaws { DayCount, Rulebook, WarningDays }
-import ./calendar { Day }
+import ./calendar { Day, Run }
 import ./ledger { Credit, Ledger }
 import ./money { Money }
 
@@ -154,6 +154,30 @@ pub fn agree_through(these: [Lapse], those: [Lapse], last: Day) -> Bool {
   true
 }
 
+// The days from `first` through `last` that are lapsed in `these`, and not in `except`.
+pub fn lapsed_runs(these: [Lapse], first: Day, last: Day, except: [Lapse] = []) -> List<Run> {
+  claim every day: Day {
+    (any run in result { run.has(day) })
+      == (first <= day <= last and is_lapsed(these, day) and not is_lapsed(except, day))
+  }
+
+  // They're in order, and each is as long as it can be.
+  claim every run in result { first <= run.first_day <= run.last_day <= last }
+  claim every at in 1..result.size { result[at - 1].last_day < result[at].first_day - 1 }
+
+  var runs = List<Run>()
+  for day in first..=last {
+    if not is_lapsed(these, day) or is_lapsed(except, day) { continue }
+    if runs.last()?.last_day == day - 1 {
+      runs[runs.size - 1].last_day = day
+    } else {
+      runs.push(Run { first_day: day, last_day: day })
+    }
+  }
+
+  runs
+}
+
 // Whether it had been given, and not cleared, by the end of `day`.
 pub fn Demand.stands_on(self, ledger: Ledger, day: Day) -> Bool {
   // The standing and its claim both call this, so they'd share a slip in it.
@@ -172,18 +196,22 @@ pub fn open_demand(ledger: Ledger, demands: [Demand], day: Day) -> Demand? {
     .min_by(demand => (demand.warning.pay_by(), -demand.left_to_pay(ledger, day)))
 }
 
-// Whether adding a backdated credit would change which days were lapsed, up to and including today.
-pub fn rewrites_the_past(ledger: Ledger, demands: [Demand], credit: Credit, today: Day) -> Bool {
-  // A credit that gets past this leaves today, and every day before it, lapsed or not as it was.
-  claim result or every day: Day {
+// The days that adding a credit would take out of a lapse, up to and including today.
+pub fn lifted_by(ledger: Ledger, demands: [Demand], credit: Credit, today: Day) -> List<Run> {
+  // It leaves today, and every other day before it, lapsed or not as it was.
+  claim every day: Day {
     if day <= today {
-      is_lapsed(find_lapses(ledger.with_credit(credit), demands), day)
-        == is_lapsed(find_lapses(ledger, demands), day)
+      (was_lapsed, is_lifted) =
+        (is_lapsed(find_lapses(ledger, demands), day), any run in result { run.has(day) })
+      (was_lapsed or not is_lifted)
+        and is_lapsed(find_lapses(ledger.with_credit(credit), demands), day)
+          == (was_lapsed and not is_lifted)
     }
   }
 
-  // A credit that's dated today is always accepted.
-  claim if credit.on >= today { not result }
+  // It never lifts its own day or an earlier one, so a credit that's dated today lifts none.
+  claim every run in result { credit.on < run.first_day <= run.last_day <= today }
+  claim if credit.on >= today { result.is_empty() }
 
   credited = ledger.with_credit(credit)
 
@@ -196,12 +224,23 @@ pub fn rewrites_the_past(ledger: Ledger, demands: [Demand], credit: Credit, toda
     }
   }
 
-  (before, after) = (find_lapses(ledger, demands), find_lapses(credited, demands))
-  for day in credit.on + 1..=today {
-    if is_lapsed(before, day) != is_lapsed(after, day) { return true }
+  prove every demand in demands {
+    every day: Day {
+      if bites_on(demand, credited, day) { bites_on(demand, ledger, day) }
+    }
+  } by {
+    stays_cleared(demand, ledger, credit)
   }
 
-  false
+  (before, after) = (find_lapses(ledger, demands), find_lapses(credited, demands))
+  lapsed_runs(before, credit.on + 1, today, except: after)
+}
+
+// So a credit never puts a day into a lapse.
+proof fn stays_cleared(demand: Demand, ledger: Ledger, credit: Credit) {
+  claim every day: Day {
+    if is_cleared_on(demand, ledger, day) { is_cleared_on(demand, ledger.with_credit(credit), day) }
+  }
 }
 
 // Nobody lapses without a warning whose whole period has passed, with its demand unpaid on every
