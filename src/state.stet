@@ -47,7 +47,15 @@ pub data Fine { due_on: Day, amount: Amount }
 pub data Turn { on: Day, duty: Text, outcome: Outcome? = none, fine: Fine? = none }
 
 // What an officer recorded, and when. `about` has the ids of the people and memberships concerned.
-pub data Minute { recorded_on: Day, officer: Text, about: List<Text>, text: Text }
+// If they said why they changed someone's stays, `reason` repeats that part of `text` for the
+// rules.
+pub data Minute {
+  recorded_on: Day,
+  officer: Text,
+  about: List<Text>,
+  text: Text,
+  reason: Text? = none,
+}
 
 pub data MinuteIndexes { about: store.Index<Text> }
 
@@ -234,6 +242,16 @@ pub State is saved_state.Stored {
       all_changed_accounts(before, after, id => keeps_past_lapses(before, after, id, today)),
     )
 
+    tx.guard_rule(
+      "nobody is taken out of a lapsed household for a past day, unless they had died or there's a reason",
+      people.all_changes(before.people, (_, was, now) => {
+        (was?.life.stays else []).all(stay => {
+          adds_reason(before, after, stay.membership_id)
+            or before.keeps_lapsed_days(stay, now?.life, today)
+        })
+      }),
+    )
+
     runs_on = rulings.all_changes(before.rulings, (_, was, now) => {
       earlier = (was else return true).exception
       notice_ends = before.end_of_notice(today)
@@ -347,6 +365,30 @@ fn keeps_past_lapses(before: State, after: State, id: Str, today: Day) -> Bool {
     and agree_through(was, was + now, last)
     and lapsed_runs(was, first, today, except: now)
       .all(run => adds_exception(before, after, id, run))
+}
+
+// Whether a membership's minutes gain one that gives a reason.
+fn adds_reason(before: State, after: State, id: Str) -> Bool {
+  not after.minutes.all_changes(before.minutes, (_, _, now) => {
+    minute = now else return true
+    not (minute.about.has(id) and minute.reason is some(reason) and minute.text.contains(reason))
+  })
+}
+
+// Whether `life` still has them in that household, or dead, on each lapsed day of `stay` before
+// today.
+fn State.keeps_lapsed_days(self, stay: Stay, life: Life?, today: Day) -> Bool {
+  if life is some(kept) and kept.stays.has(stay) { return true }
+  lapses = @lapses(stay.membership_id, today)
+  first = lapses.map(lapse => lapse.first_day).min() else return true
+  for day in first..today {
+    if not stay.has(day) or not is_lapsed(lapses, day) { continue }
+    later = life else return false
+    has_died = later.died_on is some(died) and died < day
+    if not has_died and later.stay_on(day)?.membership_id != stay.membership_id { return false }
+  }
+
+  true
 }
 
 // Few memberships have had a warning, and the rest needn't have their accounts worked out.

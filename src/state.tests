@@ -3,6 +3,7 @@
 import tzdata
 import ./rules/bylaws { Relation, WarningDays }
 import ./rules/ledger { CreditKind }
+import ./rules/lives { Refusal }
 import ./rules/samples { sample_bylaws }
 
 // The parish is ten hours behind UTC, so every change below is made on a day that UTC has left.
@@ -61,11 +62,12 @@ fn is_allowed(make_edit: fn(edit State), user_id: Str = "abebe", is_minuted: Boo
 }
 
 // The first rule that refuses this edit of a State that has a row in each table. Its one family
-// lapses today.
+// lapses today, unless it was warned earlier than the usual `warned_on`.
 fn broken_rule(
   make_edit: fn(edit State),
   user_id: Str = "abebe",
   is_minuted: Bool = true,
+  warned_on: Day = today - 15,
 ) -> Text? {
   var before = State {}
   for effective_on in [Day(0), today, today + 1, today + 30] {
@@ -82,7 +84,7 @@ fn broken_rule(
   before.rulings.insert(("home", "running"), ruling(today + 99))
   before.rulings.insert(("home", "near"), ruling(today + 99, first_day: today + 14))
   before.rulings.insert(("home", "distant"), ruling(today + 99, first_day: today + 15))
-  add_notice(edit before, warning(today - 15), "has run")
+  add_notice(edit before, warning(warned_on), "has run")
   add_notice(edit before, warning(today - 14), "last chance")
   add_minute(edit before)
 
@@ -249,6 +251,45 @@ test "credits that lift a day only together have to be payments, and come with a
     for id in ["new", "newer"] { state.receipts.insert(("home", id), paid) }
     state.rulings.insert(("home", "new"), ruling(today, first_day: today))
   }) == (kind == :payment)
+}
+
+// Whether an edit is allowed when Almaz's household has been lapsed for the two days before today.
+fn is_allowed_in_a_lapse(make_edit: fn(edit State)) -> Bool {
+  broken_rule(make_edit, warned_on: today - 17) is none
+}
+
+fn edit_almaz(edit state: State, change: fn(edit Life) fails Refusal) {
+  var almaz = state.people.get("almaz") else panic("she's in the records")
+  change(edit almaz.life) catch _ { panic("her life can't be changed so") }
+  state.people.put("almaz", almaz)
+}
+
+test "nobody is taken out of a lapsed household for a past day, unless they had died" {
+  on = each(Day(10), today - 2, today - 1, today)
+  expect is_allowed_in_a_lapse(state => edit_almaz(edit state, life => life.leave(on)))
+    == (on == today)
+  expect is_allowed_in_a_lapse(
+    state => edit_almaz(edit state, life => life.move(on, "empty", :holder))
+  ) == (on == today)
+  expect is_allowed_in_a_lapse(
+    state => edit_almaz(edit state, life => life.move(on, "home", :spouse))
+  )
+  expect is_allowed_in_a_lapse(state => edit_almaz(edit state, life => life.die(on)))
+  expect not is_allowed_in_a_lapse(state => state.people.remove("almaz"))
+  expect not is_allowed_in_a_lapse(state => edit_almaz(edit state, life => {
+    life.leave(today - 2)
+    life.die(today - 2)
+  }))
+}
+
+test "a reason for that has to be in the text of one of that household's new minutes" {
+  (about, text) = (each("home", "empty"), each("She left: told late", "She left."))
+  reason: Text? = each(none, some(Text("told late")))
+  expect is_allowed_in_a_lapse(state => {
+    edit_almaz(edit state, life => life.leave(today - 1))
+    minute = Minute { recorded_on: today, officer: "abebe", about: [about], text, reason }
+    state.minutes.insert("new", minute)
+  }) == (about == "home" and text.ends_with("told late") and reason is not none)
 }
 
 test "an exception that's ended early runs on for a warning period" {

@@ -22,8 +22,8 @@ pub fn officer_name(tx: Tx) -> Text {
 }
 
 // Every change to the records has to call this, or `State.rules` refuses it.
-pub fn add_minute(edit state: State, edit tx: Tx, about: [Text], text: Str) {
-  minute = Minute { recorded_on: day_at(tx.now), officer: officer_name(tx), about, text }
+pub fn add_minute(edit state: State, edit tx: Tx, about: [Text], text: Str, reason: Str? = none) {
+  minute = Minute { recorded_on: day_at(tx.now), officer: officer_name(tx), about, text, reason }
   state.minutes.insert(tx.new_id(), minute)
 }
 

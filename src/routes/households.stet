@@ -185,7 +185,8 @@ fn close(caller: SignedIn<Text>, request: Request, id: Str, sent: Closing) -> Re
     empty_household(edit state, edit tx, id, day)
     membership.closed_on = day
     state.memberships.put(id, membership)
-    add_minute(edit state, edit tx, [Text(id)], "Closed {membership.name} on {day}: {sent.reason}")
+    text = "Closed {membership.name} on {day}: {sent.reason}"
+    add_minute(edit state, edit tx, [Text(id)], text, sent.reason)
     Reply.respond(membership_view(state, id, day_at(tx.now)))
   })
 }

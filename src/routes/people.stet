@@ -132,7 +132,7 @@ fn correct(caller: SignedIn<Text>, request: Request, id: Str, sent: Correction) 
     households = (was.life.stays + sent.stays).map(stay => stay.membership_id)
     earlier = json.encode(person_view(id, was))
     text = "Corrected the record of {person.name}: {sent.reason} (it was {earlier})"
-    add_minute(edit state, edit tx, households + [Text(id)], text)
+    add_minute(edit state, edit tx, households + [Text(id)], text, sent.reason)
     Reply.respond(person_view(id, person))
   })
 }
