@@ -1,11 +1,7 @@
 # Notes
 
 ## Open questions
-1. **Should backdating a move or an opening be able to cover days that had lapsed?** It does. If a
-   lapsed family is given a new membership that's dated before the lapse, those days are covered,
-   with nothing paid and no exception. Their debt stays with the old membership. It could instead be
-   refused, as a backdated payment is, at the cost of refusing some true moves that are entered late.
-2. **Should a correction keep what it doesn't mention?** It saves just what's sent. Leaving out
+1. **Should a correction keep what it doesn't mention?** It saves just what's sent. Leaving out
    `died_on` erases a death, and making `died_on` later without extending the last stay leaves the
    person in no household, and so not covered, on the day that they died.
 
@@ -22,6 +18,8 @@
 7. If we pay the sum that we were told, by the day that we were told, that warning never ends our
    coverage.
 8. An explanation never says that we failed to pay a sum that we paid in time.
+9. I am never moved out of a lapsed household for a past day, unless I had died or an officer has
+   recorded why.
 
 ## Other rules
 - A server keeps one society. Every officer may see and record everything, and families don't sign in.

@@ -43,7 +43,12 @@ coverage lapses, and comes back the day after all the arrears are paid.
 
 A payment counts from its date. If that would take days through today out of a lapse, it needs a
 `reason`, or it gets 409 `would_cover_the_past`. With one, each run of those days is recorded as an
-exception for the household. A reason is minuted whether it was needed or not, and can't be blank.
+exception for the household.
+
+A move, marriage, opening or departure needs a `reason` in the same way if it takes someone out of a
+household for a day before today on which that membership was lapsed, wherever they go and whatever
+exceptions there are. Its minute gives those days. A reason is minuted whether it was needed or not,
+and can't be blank.
 
 | Bylaw | Meaning |
 |-|-|
@@ -75,10 +80,11 @@ an optional field, and an `on` that's left out is today. A list with `items` tak
 | `GET`, `POST /bylaws`, `DELETE /bylaws/:effective_on` | See above |
 | `GET /people?name=`, `GET /people/:id`, `POST /people` | `name`, `born_on`, `phone?` |
 | `PUT /people/:id` | A correction: those, and `died_on?`, `stays`, `reason` |
-| `GET /memberships`, `GET /memberships/:id`, `POST /memberships` | `name`, `holder_id`, `on?`, `dues_from?` |
-| `POST /people/:id/moves` | `membership_id`, `relation`, `on?`. Also for a birth or a first enrollment |
-| `POST /people/:id/departure`, `POST /people/:id/death` | `on?` |
-| `POST /marriages` | `member_id`, `newcomer_id`, `on?` |
+| `GET /memberships`, `GET /memberships/:id`, `POST /memberships` | `name`, `holder_id`, `on?`, `dues_from?`, `reason?` |
+| `POST /people/:id/moves` | `membership_id`, `relation`, `on?`, `reason?`. Also for a birth or a first enrollment |
+| `POST /people/:id/departure` | `on?`, `reason?` |
+| `POST /people/:id/death` | `on?` |
+| `POST /marriages` | `member_id`, `newcomer_id`, `on?`, `reason?` |
 | `POST /memberships/:id/takeover` | `successor_id`, `on?`, `relations?` (each a `person_id` and a `relation`) |
 | `POST /memberships/:id/closing` | `reason`, `on?` |
 | **Under `/memberships/:id`** | |
@@ -101,7 +107,8 @@ an optional field, and an `on` that's left out is today. A list with `items` tak
 The proofs take the store's word for reading and saving rows, and are about calls that finish.
 
 The rules on lapses are about a membership's days. Backdating a move or an opening, or making a
-correction, changes which membership someone was in, and so can change whether they were covered.
+correction, changes which membership someone was in, and so can change whether they were covered. That
+it takes a reason to leave lapsed days is checked on every change, and isn't proved.
 
 ### Proved of the calculations
 These hold for any charges, payments, warnings and stays:
@@ -158,6 +165,8 @@ It's also proved that only `/login`, `/join` and `/healthz` are open without sig
 - Whatever mix of payments, reversals, fines, warnings and closings a change has, each day that has
   come stays lapsed or not as it was. That leaves out the days from a closing on, and those that come
   out of a lapse in a change with a payment and exceptions for them.
+- Nobody is taken out of a household for a day before today on which it was lapsed, unless they had
+  died by then or the household's minutes gain a reason.
 - Payments and warnings have ids in the order that they were recorded.
 - A membership has one holder at a time, and has a household only while it's open.
 - Every change to the records is an officer's, and is in the minutes of each person and membership

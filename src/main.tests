@@ -1685,9 +1685,12 @@ fn set_up_officers(name: Str) -> Customer {
   )
   _ = warn(family)
   _ = grant(family, family.almaz, "2027-01-01", "2029-01-01")
+  hana = add_person(officer, "Hana", "2003-01-01")
+  _ = officer.post("/marriages", wedding(family.dawit, hana, "2027-01-10"))
+  _ = officer.post("/people/{hana}/departure", `{"on": "2027-02-20", "reason": "told late"}`)
   _ = officer.post(
-    "/marriages",
-    wedding(family.dawit, add_person(officer, "Hana", "2003-01-01"), "2027-01-10"),
+    "/people/{add_person(officer, "Tesfaye", "1930-01-01")}/death",
+    `{"on": "2027-02-20"}`,
   )
   _ = take_over(family, family.almaz, "2027-02-01")
   Customer {

@@ -392,7 +392,7 @@ fn State.keeps_lapsed_days(self, stay: Stay, life: Life?, today: Day) -> Bool {
 }
 
 // Few memberships have had a warning, and the rest needn't have their accounts worked out.
-fn State.lapses(self, id: Str, today: Day) -> List<Lapse> {
+pub fn State.lapses(self, id: Str, today: Day) -> List<Lapse> {
   if @notices.count_under(id) == 0 { return [] }
   @account(id, @memberships.get(id) else return [], today).lapses
 }

@@ -28,51 +28,63 @@ fn move_in(
   day: Day,
   membership_id: Str,
   relation: Relation,
+  reason: Str? = none,
 ) {
   household = find_membership(state, membership_id).name
   text = "is in {household} as {relation.words} from {day}."
-  edit_life(edit state, edit tx, id, day, text, life => life.move(day, membership_id, relation))
+  edit_life(
+    edit state,
+    edit tx,
+    id,
+    day,
+    text,
+    reason,
+    life => life.move(day, membership_id, relation),
+  )
 }
 
-fn move_out(edit state: State, edit tx: Tx, id: Str, day: Day) {
-  edit_life(edit state, edit tx, id, day, "left their household on {day}.", life => life.leave(day))
+fn move_out(edit state: State, edit tx: Tx, id: Str, day: Day, reason: Str? = none) {
+  text = "left their household on {day}."
+  edit_life(edit state, edit tx, id, day, text, reason, life => life.leave(day))
 }
 
 fn person_response(state: State, id: Str) -> Response {
   Reply.respond(person_view(id, find_person(state, id)))
 }
 
-data Move is Json { membership_id: Text, relation: Relation, on: Day? = none }
+data Move is Json { membership_id: Text, relation: Relation, on: Day? = none, reason: Note? = none }
 
 // This also records a birth, a first enrollment, or a new relation in the same household.
 fn move(caller: SignedIn<Text>, request: Request, id: Str, sent: Move) -> Response {
   database.write(request, caller, (state, tx) => {
     day = day_so_far(tx, sent.on)
-    move_in(edit state, edit tx, id, day, sent.membership_id, sent.relation)
+    move_in(edit state, edit tx, id, day, sent.membership_id, sent.relation, sent.reason)
     person_response(state, id)
   })
 }
 
-data Dated is Json { on: Day? = none }
+data Departure is Json { on: Day? = none, reason: Note? = none }
 
-fn leave(caller: SignedIn<Text>, request: Request, id: Str, sent: Dated) -> Response {
+fn leave(caller: SignedIn<Text>, request: Request, id: Str, sent: Departure) -> Response {
   database.write(request, caller, (state, tx) => {
-    move_out(edit state, edit tx, id, day_so_far(tx, sent.on))
+    move_out(edit state, edit tx, id, day_so_far(tx, sent.on), sent.reason)
     person_response(state, id)
   })
 }
+
+data Death is Json { on: Day? = none }
 
 // A membership outlives its holder. The rest of the household stays covered, and dues go on.
-fn die(caller: SignedIn<Text>, request: Request, id: Str, sent: Dated) -> Response {
+fn die(caller: SignedIn<Text>, request: Request, id: Str, sent: Death) -> Response {
   database.write(request, caller, (state, tx) => {
     day = day_so_far(tx, sent.on)
-    edit_life(edit state, edit tx, id, day, "died on {day}.", life => life.die(day))
+    edit_life(edit state, edit tx, id, day, "died on {day}.", none, life => life.die(day))
     person_response(state, id)
   })
 }
 
 // `newcomer_id` marries `member_id`, and joins the household that they're in.
-data Marriage is Json { member_id: Text, newcomer_id: Text, on: Day? = none }
+data Marriage is Json { member_id: Text, newcomer_id: Text, on: Day? = none, reason: Note? = none }
 
 table relation_by_marriage(to: Relation) -> Relation {
   :holder  => :spouse
@@ -102,7 +114,7 @@ fn marry(caller: SignedIn<Text>, request: Request, sent: Marriage) -> Response {
     text = "{member.name} married {newcomer.name} on {day}."
     add_minute(edit state, edit tx, [stay.membership_id, sent.member_id, sent.newcomer_id], text)
     relation = relation_by_marriage(stay.relation)
-    move_in(edit state, edit tx, sent.newcomer_id, day, stay.membership_id, relation)
+    move_in(edit state, edit tx, sent.newcomer_id, day, stay.membership_id, relation, sent.reason)
     Created(membership_view(state, stay.membership_id, day_at(tx.now))).respond()
   })
 }
@@ -182,9 +194,10 @@ fn close(caller: SignedIn<Text>, request: Request, id: Str, sent: Closing) -> Re
       fail error.conflict("it hadn't opened yet", code: "too_soon")
     }
 
-    empty_household(edit state, edit tx, id, day)
+    // It closes first, so that those who leave with it need no reason of their own.
     membership.closed_on = day
     state.memberships.put(id, membership)
+    empty_household(edit state, edit tx, id, day)
     text = "Closed {membership.name} on {day}: {sent.reason}"
     add_minute(edit state, edit tx, [Text(id)], text, sent.reason)
     Reply.respond(membership_view(state, id, day_at(tx.now)))

@@ -63,7 +63,13 @@ fn show(_: SignedIn<Text>, request: Request, id: Str) -> MembershipView {
 }
 
 // `dues_from` is for a membership that's older than these records, whose earlier dues are settled.
-data Opening is Json { name: Name, holder_id: Text, on: Day? = none, dues_from: Day? = none }
+data Opening is Json {
+  name: Name,
+  holder_id: Text,
+  on: Day? = none,
+  dues_from: Day? = none,
+  reason: Note? = none,
+}
 
 // The holder moves in from wherever they were, as a grown child does from their parents' household.
 fn open(caller: SignedIn<Text>, request: Request, opening: Opening) -> Response {
@@ -81,7 +87,7 @@ fn open(caller: SignedIn<Text>, request: Request, opening: Opening) -> Response 
     id = tx.new_id()
     state.memberships.insert(id, Membership { name: opening.name, opened_on, dues_from })
     text = "opened {opening.name} on {opened_on}, with dues from {dues_from}."
-    edit_life(edit state, edit tx, opening.holder_id, opened_on, text, life => {
+    edit_life(edit state, edit tx, opening.holder_id, opened_on, text, opening.reason, life => {
       life.move(opened_on, id, :holder)
     })
 

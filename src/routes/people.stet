@@ -5,10 +5,11 @@ import unicode
 import server/http { Created, Reply, Request, Response, SignedIn }
 import server/saved_state { Tx }
 import server/verbs { Verbs }
-import ../rules/calendar { Day }
+import ../rules/calendar { Day, Run }
+import ../rules/lapses { lapsed_runs }
 import ../rules/lives { Life, Refusal, Stay }
 import ../state { database, day_at, Person, State }
-import ./common { add_minute, day_so_far, Name, Note, Page, PageSize }
+import ./common { add_minute, day_so_far, Name, Note, Page, PageSize, with_reason }
 import ./memberships { find_membership }
 
 // allow(mass-assignment): a correction sets every field of a stay.
@@ -35,13 +36,15 @@ pub fn error_for(refusal: Refusal) -> error.Error {
 }
 
 // Changes someone's history from `day` on. The minute is their name followed by `what_happened`,
-// and is listed under them and the households that they came from and went to.
+// and is listed under them and the households that they came from and went to. It takes a `reason`
+// to move them out of a household for past days on which that was lapsed.
 pub fn edit_life(
   edit state: State,
   edit tx: Tx,
   id: Str,
   day: Day,
   what_happened: Str,
+  reason: Str?,
   change: fn(edit Life) fails Refusal,
 ) {
   var person = find_person(state, id)
@@ -49,9 +52,34 @@ pub fn edit_life(
   change(edit person.life) catch refusal { fail error_for(refusal) }
   state.people.put(id, person)
 
+  var text = "{person.name} {what_happened}"
+  if replaced is some(left) and person.life.stay_on(day)?.membership_id != left.membership_id {
+    runs = lapsed_days_from(state, left, day, day_at(tx.now))
+    if not runs.is_empty() {
+      if reason is none {
+        fail error.conflict(
+          "that date takes them out of a household while it was lapsed, so give a `reason` for it",
+          code: "would_cover_the_past",
+        )
+      }
+
+      household = find_membership(state, left.membership_id).name
+      days = runs.map(run => "{run.first_day} through {run.last_day}").join(" and ")
+      text.add(" That takes them out of {household} while it was lapsed, {days}.")
+    }
+  }
+
   stays = [person.life.stay_on(day - 1), replaced, person.life.stay_on(day)]
   households = stays.filter_map(stay => stay?.membership_id)
-  add_minute(edit state, edit tx, households + [Text(id)], "{person.name} {what_happened}")
+  add_minute(edit state, edit tx, households + [Text(id)], with_reason(text, reason), reason)
+}
+
+// The days of a stay, from `first` until yesterday, on which its membership was open and lapsed.
+fn lapsed_days_from(state: State, stay: Stay, first: Day, today: Day) -> List<Run> {
+  closed_on = find_membership(state, stay.membership_id).closed_on
+  last = min(stay.last_day else today, min(closed_on else today, today) - 1)
+  if last < first { return [] }
+  lapsed_runs(state.lapses(stay.membership_id, today), first, last)
 }
 
 pub data PersonView {
