@@ -181,4 +181,4 @@ The server is also compared with a model that lives through one day at a time (s
 has amendments, payments that are reversed or backdated, with a reason or without, withdrawn warnings,
 fines, moves, marriages, deaths, takeovers and closings. It has no age limits, newborns, corrections
 or backdated changes to a household, and officers grant only one-day exceptions for a lapse. Those
-have example tests.
+have example tests. It does say whether a backdated move needs a reason, and for which days.

@@ -1539,7 +1539,7 @@ fn Trial.compare_exceptions(self) {
   }
 }
 
-fn check_against_model(steps: [(Action, Pause)]) {
+fn live_through(steps: [(Action, Pause)]) -> Trial {
   var trial = Trial()
   for (action, pause) in steps {
     match action {
@@ -1551,6 +1551,12 @@ fn check_against_model(steps: [(Action, Pause)]) {
     trial.compare_standings()
     trial.pass_days(pause)
   }
+
+  trial
+}
+
+fn check_against_model(steps: [(Action, Pause)]) {
+  var trial = live_through(steps)
 
   // The last days are a forecast.
   for _ in 0..8 { trial.society.end_day() }
@@ -1637,6 +1643,62 @@ test "coverage follows each person as a household changes hands" (
   events: List<(HouseholdAction, Pause)> = [(event, 1), (:take_over(0, successor), 0)]
   changes = (events + steps).map(((action, pause)) => (Action.household(action), Pause(pause % 3)))
   with_server(() => check_against_model(as_steps([(:pay(1, 4), 2), (:warn(0), 0)]) + changes))
+}
+
+type LateMove = departure | opening | move(Home) | marriage(holder: Home)
+
+// Returns the path and the body, and the household that they'd go to if it's one of the model's.
+fn Trial.late_move(self, late: LateMove, who: Who, on: Str) -> (Text, Text, Home?) {
+  id = @people[who]
+  match late {
+    :departure => ("/people/{id}/departure", body([("on", on)]), none)
+    :opening => ("/memberships", opening(id, on), none)
+    :move(home) => ("/people/{id}/moves", moving(@homes[home], "other", on), home)
+    :marriage(home) => ("/marriages", wedding(@people[home], id, on), home)
+  }
+}
+
+// The days that a minute gives as lapsed, as in "2027-03-20 through 2027-03-24".
+fn days_named(minute: Str, today: Int) -> List<Int> {
+  var days = List<Int>()
+  for first in 0..=today {
+    for last in first..=today {
+      if not minute.contains("{date_after(first)} through {date_after(last)}") { continue }
+      for day in first..=last { days.push(day) }
+    }
+  }
+
+  days
+}
+
+// The first family lapses on day 6 and the second on day 8, unless the steps prevent it. The model
+// can't live through a backdated move, so that comes last.
+test "a backdated move needs a reason just when it leaves lapsed days, and its minute has them" (
+  steps: [(DuesAction, Pause); 4],
+  late: LateMove,
+  who: Who,
+  days_ago: DaysAgo,
+) with scenarios {
+  set_time_limit(120s)
+  first_steps: List<(DuesAction, Pause)> = [(:pay(0, 1), 2), (:warn(0), 2), (:warn(1), 1)]
+  with_server(() => {
+    trial = live_through(as_steps(first_steps + steps))
+    (chair, today) = (trial.chair, trial.society.today)
+    on = max(today - days_ago, 0)
+    (path, request, to) = trial.late_move(late, who, date_after(on))
+    lapsed_days = trial.society.lapsed_days_away(who, to, on)
+
+    var reply = chair.post(path, request)
+    needed_reason = reply.contains("would_cover_the_past")
+    if needed_reason { reply = chair.post(path, giving("told late", request)) }
+    if reply.status() is 200 | 201 {
+      expect needed_reason == not lapsed_days.is_empty()
+      expect days_named(last_minute(chair, trial.people[who]), today) == lapsed_days
+    } else {
+      expect not needed_reason
+      expect reply.text_at("error") is "not_in_a_household" | "already_married" | "bad_request"
+    }
+  })
 }
 
 test "a widow takes over a lapsed membership, remarries and closes it, as the model says"

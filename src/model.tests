@@ -344,6 +344,19 @@ pub fn Society.close(edit self, home: Home) -> Bool {
 
 pub fn Society.relation(self, who: Who) -> Text { @members[who].relation }
 
+// The lapsed days, from `on` until yesterday, that someone spent in a household other than `to`.
+pub fn Society.lapsed_days_away(self, who: Who, to: Home?, on: Int) -> List<Int> {
+  var days = List<Int>()
+  for day in on..@today {
+    for home in 0..2 {
+      was_there = @diary[day][who].starts_with("{home} ")
+      if was_there and to != Home(home) and @families[home].books.was_lapsed[day] { days.push(day) }
+    }
+  }
+
+  days
+}
+
 // As in "0 child covered", for the first household.
 fn Society.whereabouts(self, member: Member) -> Text {
   home = member.home else return "none"
