@@ -1267,6 +1267,70 @@ test "of a late payment and a backdated departure at once, each sees what the ot
   })
 }
 
+// Corrects Bekele's record, sending his stays as they are. `fields` has the other fields to send,
+// each followed by a comma.
+fn Warned.correct_bekele(self, fields: Str) -> Reply {
+  stays = @chair.get("/people/{@bekele}").json_at("stays")
+  always_sent = `"name": "Bekele", "born_on": "1960-05-01", "reason": "misheard", "stays": `
+  @chair.put("/people/{@bekele}", "\{{fields}{always_sent}{stays}}")
+}
+
+// The day of death, the last day of the first stay and the phone, as JSON.
+fn death_and_phone(person: Reply) -> Text {
+  ["died_on", "stays.0.last_day", "phone"].map(path => person.json_at(path)).join(" ")
+}
+
+// It's March 10, and Bekele's death has been entered as March 5.
+fn with_death(scene: fn(Warned)) {
+  with_warning(family => {
+    pass_days(9)
+    expect family.chair.post("/people/{family.bekele}/death", `{"on": "2027-03-05"}`).status()
+      == 200
+    scene(family)
+  })
+}
+
+test "a correction that moves a death moves the end of the stay with it" with scenarios {
+  with_death(family => {
+    expect family.correct_bekele(`"died_on": "2027-03-06",`).status() == 200
+    expect explanation(family.chair, family.bekele)[0] == "Bekele was covered on 2027-03-06."
+    expect death_and_phone(family.chair.get("/people/{family.bekele}"))
+      == `"2027-03-06" "2027-03-06" "555-0101"`
+    expect death_and_phone(family.correct_bekele(`"died_on": "2027-03-04",`))
+      == `"2027-03-04" "2027-03-04" "555-0101"`
+    expect death_and_phone(family.correct_bekele("")) == `"2027-03-04" "2027-03-04" "555-0101"`
+    expect death_and_phone(family.correct_bekele(`"died_on": null, "phone": null,`))
+      == "null null null"
+  })
+}
+
+test "a correction keeps a death and a phone number that it doesn't mention" with scenarios {
+  with_death(family => {
+    expect death_and_phone(family.correct_bekele("")) == `"2027-03-05" "2027-03-05" "555-0101"`
+    expect death_and_phone(family.correct_bekele(`"phone": "555-0102",`))
+      == `"2027-03-05" "2027-03-05" "555-0102"`
+  })
+}
+
+test "a death isn't corrected if the stay that follows it would break another rule" with scenarios {
+  with_death(family => {
+    Warned { chair, home, bekele, almaz, .. } = family
+    (path, request) = each(
+      ("/memberships/{home}/takeover", body([("successor_id", almaz), ("on", "2027-03-06")])),
+      ("/memberships/{home}/closing", body([("reason", "none left"), ("on", "2027-03-06")])),
+    )
+
+    expect chair.post(path, request).status() == 200
+    record = chair.get("/people/{bekele}").body
+    for died_on in [`"2027-03-06"`, "null", `"2025-12-31"`] {
+      expect family.correct_bekele("\"died_on\": {died_on},").status() == 409
+    }
+
+    expect family.correct_bekele(`"died_on": "2027-03-11",`).text_at("error") == "in_the_future"
+    expect chair.get("/people/{bekele}").body == record
+  })
+}
+
 type Installment = Int where 1 <= it <= 8
 type DaysAgo = Int where 1 <= it <= 6
 
