@@ -133,28 +133,37 @@ fn add(caller: SignedIn<Text>, request: Request, new: NewPerson) -> Response {
   })
 }
 
-// `stays` has no default, so that leaving it out can't erase them.
+// `stays` has no default, so that leaving it out can't erase them. `phone` and `died_on` are none
+// if they're left out, and `some(none)` if they're null.
 data Correction is Json {
   name: Name,
-  phone: Name? = none,
+  phone: Name?? = none,
   born_on: Day,
-  died_on: Day? = none,
+  died_on: Day?? = none,
   stays: List<Stay>,
   reason: Note,
+}
+
+fn Correction.applied_to(self, was: Person) -> Person {
+  // Nothing that a correction leaves out is lost.
+  claim if succeeds and @phone is none { result.phone == was.phone }
+  claim if succeeds and @died_on is none { result.life.died_on == was.life.died_on }
+
+  life = was.life.corrected(@born_on, @died_on, @stays) catch refusal { fail error_for(refusal) }
+  Person { name: @name, phone: @phone else none, life }
 }
 
 // Replaces a record that was entered wrongly. The minutes keep what it said before.
 fn correct(caller: SignedIn<Text>, request: Request, id: Str, sent: Correction) -> Response {
   database.write(request, caller, (state, tx) => {
     was = find_person(state, id)
-    for day in [some(sent.born_on), sent.died_on] { _ = day_so_far(tx, day) }
+    for day in [some(sent.born_on), sent.died_on else none] { _ = day_so_far(tx, day) }
     for stay in sent.stays {
       for day in [some(stay.first_day), stay.last_day] { _ = day_so_far(tx, day) }
       _ = find_membership(state, stay.membership_id)
     }
 
-    life = Life.of(sent.born_on, sent.died_on, sent.stays) catch refusal { fail error_for(refusal) }
-    person = Person { name: sent.name, phone: sent.phone, life }
+    person = sent.applied_to(was)
     state.people.put(id, person)
 
     households = (was.life.stays + sent.stays).map(stay => stay.membership_id)

@@ -52,8 +52,39 @@ pub type Refusal = before_birth | after_death | out_of_order | not_in_a_househol
 
 pub fn Life.new(born_on: Day) -> Life { Life { born_on } }
 
-// Makes a whole history at once, to correct a mistake.
-pub fn Life.of(born_on: Day, died_on: Day?, take stays: List<Stay>) -> Life {
+// Replaces a history that was entered wrongly. `died_on` is none if the correction doesn't mention
+// it, and `some(none)` to erase it.
+pub fn Life.corrected(self, born_on: Day, died_on: Day??, take stays: List<Stay>) -> Life {
+  // A death is erased or moved only by a correction that says so.
+  claim if succeeds {
+    result.born_on == born_on and result.died_on == (died_on else @died_on)
+  }
+
+  // If I'm sent as being in a household until I died, then I'm still in it on the day that I really
+  // died, or for good if I didn't.
+  claim if succeeds and ends_with_death(old stays, @died_on) and (old stays).last() is some(sent) {
+    result.stays.last() == Stay { ..sent, last_day: result.died_on }
+      and (result.died_on is not some(died)
+        or result.stay_on(died)?.membership_id == sent.membership_id)
+  }
+
+  // All else about the stays is as it was sent.
+  claim if succeeds {
+    result.stays.size == (old stays).size and every at, sent in old stays {
+      result.stays[at] == sent
+        or (at == (old stays).size - 1 and ends_with_death(old stays, @died_on))
+    }
+  }
+
+  Life.of(born_on, died_on else none, stays)
+}
+
+spec fn ends_with_death(stays: [Stay], died_on: Day?) -> Bool {
+  died_on is some(died) and stays.last()?.last_day == died
+}
+
+// Makes a whole history at once.
+fn Life.of(born_on: Day, died_on: Day?, take stays: List<Stay>) -> Life {
   if not are_in_order(stays) { fail Refusal.out_of_order }
   if stays.any(stay => stay.first_day < born_on) { fail Refusal.before_birth }
   if died_on is some(died) {
