@@ -1,9 +1,7 @@
 # Notes
 
 ## Open questions
-1. **Should a correction keep what it doesn't mention?** It saves just what's sent. Leaving out
-   `died_on` erases a death, and making `died_on` later without extending the last stay leaves the
-   person in no household, and so not covered, on the day that they died.
+None.
 
 ## What must always hold
 1. A payment settles our oldest dues first, and none of our money goes missing.
@@ -20,6 +18,7 @@
 8. An explanation never says that we failed to pay a sum that we paid in time.
 9. I am never moved out of a lapsed household for a past day, unless I had died or an officer has
    recorded why.
+10. A correction never erases a death that it doesn't mention.
 
 ## Other rules
 - A server keeps one society. Every officer may see and record everything, and families don't sign in.

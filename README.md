@@ -50,6 +50,10 @@ household for a day before today on which that membership was lapsed, wherever t
 exceptions there are. Its minute gives those days. A reason is minuted whether it was needed or not,
 and can't be blank.
 
+A correction keeps `died_on` and `phone` if they're left out, and `null` erases them. If it changes a
+death, and the last stay is sent still ending on the old day, that stay ends on the new day, or goes on
+if the death is erased. If that would break another rule, the correction is refused.
+
 | Bylaw | Meaning |
 |-|-|
 | `effective_on` | When this version starts. An amendment is a whole new version |
@@ -134,6 +138,9 @@ These hold for any charges, payments, warnings and stays:
   a backdated departure or closing, which say that they weren't there.
 - A move never changes a stay that has ended, so backdating one can't undo a departure or a closing.
   A departure or a death never adds a day to a stay.
+- A correction that's accepted keeps a death and a phone number that it leaves out. A last stay that's
+  sent ending on the recorded day of death ends on the corrected one, or goes on if there's none. The
+  other stays are as they were sent. Telling `null` from a field that's left out is only tested.
 - Nobody is in two households on one day, and a household's list has just those who were in it.
 - Someone is covered exactly when each condition is met or waived.
 - Every day of a stay that's asked about is in exactly one of its periods, which has that day's

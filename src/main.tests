@@ -244,11 +244,14 @@ test "a death that was recorded by mistake can be corrected" with scenarios {
     stays = chair.get("/people/{almaz}").json_at("stays")
     _ = chair.post("/people/{almaz}/death", `{"on": "2027-02-01"}`)
     correction =
-      `{"name": "Almaz", "born_on": "1964-02-01", "reason": "another Almaz", "stays": ` + "{stays}}"
+      `{"name": "Almaz", "born_on": "1964-02-01", "died_on": null, "reason": "another Almaz", `
+        + "\"stays\": {stays}}"
 
     expect chair.put("/people/{almaz}", correction.replace("spouse", "holder")).status() == 409
     expect chair.put("/people/{almaz}", correction.replace("2026", "2028")).status() == 400
     expect chair.put("/people/{almaz}", correction.replace(home, "nowhere")).status() == 404
+    unmentioned = chair.put("/people/{almaz}", correction.replace(`"died_on": null,`, ""))
+    expect unmentioned.text_at("error") == "after_death"
     expect chair.put("/people/{almaz}", correction).status() == 200
     expect household(chair, home).has("Almaz spouse")
     expect chair.get("/minutes?about={home}").text_at("items.0.text").contains("2027-02-01")

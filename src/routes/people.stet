@@ -150,7 +150,7 @@ fn Correction.applied_to(self, was: Person) -> Person {
   claim if succeeds and @died_on is none { result.life.died_on == was.life.died_on }
 
   life = was.life.corrected(@born_on, @died_on, @stays) catch refusal { fail error_for(refusal) }
-  Person { name: @name, phone: @phone else none, life }
+  Person { name: @name, phone: @phone else was.phone, life }
 }
 
 // Replaces a record that was entered wrongly. The minutes keep what it said before.

@@ -76,7 +76,12 @@ pub fn Life.corrected(self, born_on: Day, died_on: Day??, take stays: List<Stay>
     }
   }
 
-  Life.of(born_on, died_on else none, stays)
+  death = died_on else @died_on
+  if @died_on is some(recorded) and stays.last()?.last_day == recorded {
+    stays[stays.size - 1].last_day = death
+  }
+
+  Life.of(born_on, death, stays)
 }
 
 spec fn ends_with_death(stays: [Stay], died_on: Day?) -> Bool {
