@@ -1334,6 +1334,37 @@ test "a death isn't corrected if the stay that follows it would break another ru
   })
 }
 
+test "the minutes of a reversal, a withdrawal and an ending name the membership" with scenarios {
+  with_warning(family => {
+    Warned { chair, home, almaz, warning, .. } = family
+    pass_days(9)
+    path = "/memberships/{home}"
+    payment = family.pay("5.00", "2027-03-10").text_at("id")
+    granted = json.object()
+      .put("first_day", "2027-03-10")
+      .put("last_day", "2027-12-31")
+      .put("waives", ["lapse"])
+      .put("reason", "hardship")
+    whole_or_one = each(granted.finish(), granted.put("person_id", almaz).finish())
+    exception = chair.post("{path}/exceptions", whole_or_one).text_at("id")
+    undoings = [
+      "credits/{payment}/reversal",
+      "warnings/{warning}/withdrawal",
+      "exceptions/{exception}/ending",
+    ]
+    minutes = undoings.map(undoing => {
+      _ = chair.post("{path}/{undoing}", `{"reason": "a mistake"}`)
+      chair.get("/minutes").text_at("items.0.text")
+    })
+
+    expect minutes == [
+      "Reversed the payment of 5.00 on 2027-03-10 for the Bekele household: a mistake",
+      "Withdrew the warning of 2027-03-01 to the Bekele household: a mistake",
+      "The exception of 2027-03-10 to 2027-12-31 in the Bekele household won't apply after 2027-03-24: a mistake",
+    ]
+  })
+}
+
 type Installment = Int where 1 <= it <= 8
 type DaysAgo = Int where 1 <= it <= 6
 
