@@ -287,6 +287,15 @@ pub State is saved_state.Stored {
       "a change is in the minutes of each person and membership that it concerns",
       all_concerned(before, after, id => after.minutes_about(id) > before.minutes_about(id)),
     )
+
+    // The society's own list shows nothing else of whom a minute concerns.
+    tx.guard_rule(
+      "a minute about people or memberships names one of them",
+      minutes.all_changes(before.minutes, (_, _, now) => {
+        minute = now else return true
+        minute.about.is_empty() or minute.about.any(id => after.is_named_in(minute.text, id))
+      }),
+    )
   }
 }
 
@@ -301,6 +310,11 @@ fn all_changed_accounts(before: State, after: State, holds: fn(Str) -> Bool) -> 
 }
 
 fn State.minutes_about(self, id: Str) -> Int { @minutes.count_by(it => it.about, id) }
+
+fn State.is_named_in(self, text: Str, id: Str) -> Bool {
+  name = @memberships.get(id)?.name else @people.get(id)?.name else return false
+  text.contains(name)
+}
 
 // Tests the id of each membership and person whose records, household or exceptions have changed.
 fn all_concerned(before: State, after: State, holds: fn(Str) -> Bool) -> Bool {

@@ -14,8 +14,13 @@ const now = Moment.epoch() + 24h * 101
 
 const everyone: List<Text> = ["home", "empty", "other", "almaz", "dawit"]
 
-fn add_minute(edit state: State, recorded_on: Day = today, about: [Text] = everyone) {
-  minute = Minute { recorded_on, officer: "abebe", about, text: "" }
+fn add_minute(
+  edit state: State,
+  recorded_on: Day = today,
+  about: [Text] = everyone,
+  text: Str = "almaz at home",
+) {
+  minute = Minute { recorded_on, officer: "abebe", about, text }
   state.minutes.insert("{state.minutes.size()}", minute)
 }
 
@@ -283,7 +288,7 @@ test "nobody is taken out of a lapsed household for a past day, unless they had 
 }
 
 test "a reason for that has to be in the text of one of that household's new minutes" {
-  (about, text) = (each("home", "empty"), each("She left: told late", "She left."))
+  (about, text) = (each("home", "empty"), each("She left home: told late", "She left home."))
   reason: Text? = each(none, some(Text("told late")))
   expect is_allowed_in_a_lapse(state => {
     edit_almaz(edit state, life => life.leave(today - 1))
@@ -312,6 +317,15 @@ test "the minutes are never altered" {
 test "a minute is dated the day that it's recorded" {
   on = each(today - 1, today, today + 1)
   expect is_allowed(state => add_minute(edit state, on)) == (on == today)
+}
+
+test "a minute about people or memberships names one of them" {
+  expect is_allowed(state => add_minute(edit state, about: [], text: "Adopted bylaws"))
+  text = each("home paid", "almaz paid", "Somebody paid")
+  expect is_allowed(state => add_minute(edit state, about: ["home", "almaz"], text: text))
+    == (text != "Somebody paid")
+  expect is_allowed(state => add_minute(edit state, about: ["home"], text: text))
+    == (text == "home paid")
 }
 
 fn change_table(edit state: State, table_name: Str) {
