@@ -26,6 +26,8 @@ None.
   and invited again.
 - Invitations and removals are in the minutes. Joining, a new password and a chair who's added at
   startup aren't.
+- The minute of a reversal, a withdrawn warning or an exception's ending names the membership. Those
+  that an earlier version saved may not.
 - Once there's a membership, an amendment can't take effect until a warning period from today has
   passed, and it can be withdrawn until it does. Enter past years' bylaws first.
 - A month's dues are those of the bylaws in force as it begins. Someone who joins after the due day

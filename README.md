@@ -177,7 +177,7 @@ It's also proved that only `/login`, `/join` and `/healthz` are open without sig
 - Payments and warnings have ids in the order that they were recorded.
 - A membership has one holder at a time, and has a household only while it's open.
 - Every change to the records is an officer's, and is in the minutes of each person and membership
-  that it concerns.
+  that it concerns. A minute that's listed under any of them names at least one.
 
 ### Only tested
 The rest is tested, partly with crashes and officers acting at once. That includes the parish's date,

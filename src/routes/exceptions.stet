@@ -125,8 +125,9 @@ fn end_early(
       state.rulings.put((id, exception_id), ruling)
     }
 
-    text =
-      "The exception of {first_day} to {last_day} won't apply after {new_last_day}: {sent.reason}"
+    name = find_membership(state, id).name
+    text = "The exception of {first_day} to {last_day} in {name}"
+      + " won't apply after {new_last_day}: {sent.reason}"
     var about: List<Text> = [id]
     if person_id is some(named) { about.push(named) }
     add_minute(edit state, edit tx, about, text)

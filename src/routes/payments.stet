@@ -132,7 +132,9 @@ fn reverse_credit(
 
     receipt.credit.reversed_on = day_at(tx.now)
     state.receipts.put((id, credit_id), receipt)
-    text = "Reversed the {credit.kind.name} of {credit.amount} on {credit.on}: {sent.reason}"
+    name = find_membership(state, id).name
+    text =
+      "Reversed the {credit.kind.name} of {credit.amount} on {credit.on} for {name}: {sent.reason}"
     add_minute(edit state, edit tx, [Text(id)], text)
     Reply.respond(credit_view(credit_id, receipt))
   })

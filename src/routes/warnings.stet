@@ -106,7 +106,8 @@ fn withdraw(
     }
 
     state.notices.remove((id, warning_id))
-    text = "Withdrew the warning of {warning.given_on}: {sent.reason}"
+    name = find_membership(state, id).name
+    text = "Withdrew the warning of {warning.given_on} to {name}: {sent.reason}"
     add_minute(edit state, edit tx, [Text(id)], text)
     http.empty(204)
   })
