@@ -215,7 +215,7 @@ pub fn lifted_by(ledger: Ledger, demands: [Demand], credit: Credit, today: Day) 
 
   credited = ledger.with_credit(credit)
 
-  // The days up to the credit's own can't change, so the loop needn't look at them.
+  // The days up to the credit's own can't change, so they needn't be looked at.
   prove every demand in demands {
     every day: Day {
       if day <= credit.on {
@@ -224,23 +224,15 @@ pub fn lifted_by(ledger: Ledger, demands: [Demand], credit: Credit, today: Day) 
     }
   }
 
+  // Nor does it ever put a day into a lapse.
   prove every demand in demands {
     every day: Day {
       if bites_on(demand, credited, day) { bites_on(demand, ledger, day) }
     }
-  } by {
-    stays_cleared(demand, ledger, credit)
   }
 
   (before, after) = (find_lapses(ledger, demands), find_lapses(credited, demands))
   lapsed_runs(before, credit.on + 1, today, except: after)
-}
-
-// So a credit never puts a day into a lapse.
-proof fn stays_cleared(demand: Demand, ledger: Ledger, credit: Credit) {
-  claim every day: Day {
-    if is_cleared_on(demand, ledger, day) { is_cleared_on(demand, ledger.with_credit(credit), day) }
-  }
 }
 
 // Nobody lapses without a warning whose whole period has passed, with its demand unpaid on every
