@@ -26,6 +26,8 @@ None.
   and invited again.
 - Invitations and removals are in the minutes. Joining, a new password and a chair who's added at
   startup aren't.
+- A marriage's reason and lapsed days are in the minute of the newcomer's move, which is listed under
+  them and both households.
 - The minute of a reversal, a withdrawn warning or an exception's ending names the membership. Those
   that an earlier version saved may not.
 - Once there's a membership, an amendment can't take effect until a warning period from today has
@@ -37,8 +39,8 @@ None.
   money paid ahead settles later charges.
 - A fine falls due on the day that the missed turn is recorded. An outcome is final, so a mistaken
   fine is waived.
-- A backdated payment's exceptions stay if it's reversed. Any lapse that the standing lists counts,
-  even one after a closing.
+- A backdated payment's exceptions stay if it's reversed, and the days that it took out of a lapse
+  stay out.
 - A reversed payment or waiver counts until the day of its reversal. If it was recorded before a
   warning, even earlier that day, its reversal doesn't change what's left to pay on that warning. The
   money is in arrears again, and needs a new warning once that one is met.
@@ -55,7 +57,7 @@ None.
 - A warning asks for the arrears of its day, and keeps the terms that it was given under. Part
   payment doesn't extend it. It can be withdrawn until it runs out.
 - A closing doesn't withdraw a warning. If that runs out afterward, the standing lists a lapse that
-  affects nobody.
+  affects nobody. A payment that's backdated to change that lapse still needs a reason.
 - Warnings can't be backdated, so lapses from before these records can't be entered.
 - An exception that's ended early runs on for a warning period, and its past days can't be taken back.
 - Waiting days are earned in any member household, as any relative, and during a lapse. An amendment
