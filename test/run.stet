@@ -99,6 +99,18 @@ fn main() {
   owed = api.get_json<Statement>("/memberships/{oldest}/statement?on=2200-12-31").owed
   if owed != F64((351 * 12 - payments) * 20) { panic("a payment is lost") }
 
+  // These are backdated as far as they can be, with the longest reason.
+  reason = "r".repeat(4_000)
+  late = json.object().put("amount", 20).put("on", "1850-01-01").put("reason", reason)
+  _ = api.post_json<Made>("/memberships/{oldest}/payments", late.finish())
+  opening = [
+    ("name", "another"),
+    ("holder_id", holder[..]),
+    ("on", "1850-01-01"),
+    ("reason", reason[..]),
+  ]
+  _ = add(api, "/memberships", opening)
+
   // On Windows, :term is a kill.
   stopped = exec.stop(server, :term, 10s)
   if stopped is not :exited(0) and Process.system() is not :windows {
