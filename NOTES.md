@@ -1,12 +1,18 @@
 # Notes
 
 ## Open questions
-None.
+1. Should a reversed deduction stop counting from its own date? It's reversed as a payment is, so it
+   counts until the day of its reversal. If the death is then paid again with the first date, both
+   deductions count on the days between. Two of 50.00 then meet a warning for 60.00, though only one
+   stands, and the other 10.00 needs a new warning.
+2. Should a backdated payout allow for credits that are dated after it? It doesn't, as the owner
+   asked. So arrears that were paid or deducted since its day are deducted again, and the family has
+   that money as paid ahead.
 
 ## What must always hold
 1. A payment settles our oldest dues first, and none of our money goes missing.
-2. A payment never takes a day that has come out of a lapse, unless a recorded exception names that
-   day.
+2. A payment or a deduction never takes a day that has come out of a lapse, unless a recorded
+   exception names that day.
 3. Once I have served my waiting period, no move, marriage, takeover or amendment makes me wait
    again.
 4. Our coverage never lapses until we have been warned and the whole warning period has run.
@@ -19,6 +25,11 @@ None.
 9. I am never moved out of a lapsed household for a past day, unless I had died or an officer has
    recorded why.
 10. A correction never erases a death that it doesn't mention.
+11. A death never has two payouts that stand, and is paid only if the records then show that it was
+    covered.
+12. What we're paid and what's deducted add up to the benefit, and the deduction is credited to us
+    exactly once while the payout stands.
+13. A payout never changes, except to be reversed once.
 
 ## Other rules
 - A server keeps one society. Every officer may see and record everything, and families don't sign in.
@@ -74,6 +85,14 @@ None.
   the holder has a spouse on its day.
 - Whoever marries in is the holder's spouse, a child's or sibling's in-law, or else `other`.
 - An age limit ends coverage on the birthday, which for February 29 is March 1 in other years.
+- A deduction counts as a payment wherever these notes speak of one, but is reversed only with its
+  payout.
+- A payout's summary and reasons are the explanation's from just before it, so they don't allow for
+  its own deduction.
+- A payout stands even if the death is erased. Reading the person's benefit still gives it, and
+  another payout gets `no_death`.
+- Each line of the unpaid list has the sums for that payout alone, made today. Two deaths in one
+  household may both show the same arrears, which only the first payout takes.
 - An answer about a future day supposes that nothing more is paid or recorded.
 - Alerts look 30 days past the warning period, and leave out a family that's only in its grace, or
   that has paid off a lapse and is waiting for coverage to resume.
