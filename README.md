@@ -64,6 +64,8 @@ if the death is erased. If that would break another rule, the correction is refu
 | `missed_turn_fine` | The fine for a missed turn of service (0) |
 | `grace_days`, `warning_days` | Days allowed after a due date, and after a warning |
 | `reinstatement_days` | Further days without coverage after a lapse is paid off (0) |
+| `benefits` | What's paid for a death, each a `relation` and an `amount` above 0. The relation may be `holder`, or one that isn't covered (none) |
+| `deducts_arrears` | If true, arrears are taken out of a benefit (false) |
 
 ## Routes
 Bodies are JSON, dates look like 2027-03-01, and amounts have up to two decimal places. A `?` marks

@@ -1365,6 +1365,31 @@ test "the minutes of a reversal, a withdrawal and an ending name the membership"
   })
 }
 
+const benefit_bylaws = """
+  \{"effective_on": "2020-01-01", "waiting_days": 90, "monthly_dues": 20, "grace_days": 10,
+  "warning_days": 14, "covers": [\{"relation": "spouse"}, \{"relation": "child"}],
+  "deducts_arrears": true, "benefits": [\{"relation": "holder", "amount": 3000},
+  \{"relation": "spouse", "amount": 2000}, \{"relation": "child", "amount": 50}]}
+  """
+
+test "bylaws set no benefits unless they say so, and at most one for any relation" with scenarios {
+  with_server(() => {
+    chair = log_in("abebe")
+    plain = chair.post("/bylaws", bylaws_from("2010-01-01"))
+    expect (plain.json_at("benefits"), plain.json_at("deducts_arrears")) == ("[]", "false")
+
+    for bad in [`"holder", "amount": 50`, `"child", "amount": 0`, `"child", "amount": -1`] {
+      expect chair.post("/bylaws", benefit_bylaws.replace(`"child", "amount": 50`, bad)).status()
+        == 400
+    }
+
+    uncovered = benefit_bylaws.replace(`"child", "amount"`, `"parent", "amount"`)
+    expect chair.post("/bylaws", uncovered).status() == 201
+    expect chair.get("/bylaws").json_at("versions.1.benefits.2")
+      == `{"relation":"parent","amount":50.00}`
+  })
+}
+
 type Installment = Int where 1 <= it <= 8
 type DaysAgo = Int where 1 <= it <= 6
 
@@ -1830,7 +1855,8 @@ fn set_up_officers(name: Str) -> Customer {
   family = enroll_family(officer)
   path = "/memberships/{family.home}"
   amendment = bylaws_from(if name == access_test.names[0] { "2030-01-01" } else { "2031-01-01" })
-  options = `{"newborns_wait": false, "due_day": 5, "reinstatement_days": 3, "effective_on"`
+  options = `{"newborns_wait": false, "due_day": 5, "reinstatement_days": 3, `
+    + `"benefits": [{"relation": "child", "amount": 50}], "deducts_arrears": true, "effective_on"`
   _ = officer.post("/bylaws", amendment.replace(`{"effective_on"`, options))
   _ = officer.post(assign_turn(family, "2027-01-10"), `{"outcome": "missed"}`)
   _ = assign_turn(family, "2027-02-10")

@@ -8,7 +8,7 @@ import ../rules/calendar { Day, Run }
 import ../rules/coverage { Exception }
 import ../rules/lapses { lifted_by }
 import ../rules/ledger { Charge, ChargeKind, Credit, CreditKind }
-import ../rules/money { Amount, Money }
+import ../rules/money { Amount, Money, PositiveAmount }
 import ../state { database, day_at, has_new_exception, Receipt, State }
 import ./common { add_minute, day_so_far, Note, OnDay, with_reason }
 import ./exceptions { add_exception }
@@ -87,8 +87,6 @@ fn waive_lapses(edit state: State, edit tx: Tx, id: Str, runs: [Run], reason: St
     _ = add_exception(edit state, edit tx, id, exception, reason)
   }
 }
-
-type PositiveAmount = Amount where it > 0
 
 data Payment is Json {
   amount: PositiveAmount,

@@ -1,7 +1,7 @@
 // The bylaws that officers enter.
 import json { Json }
 import ./calendar { Day }
-import ./money { Amount }
+import ./money { Amount, PositiveAmount }
 
 // What someone is to the holder of the membership that they live under.
 pub table Relation | words: Str {
@@ -35,6 +35,15 @@ fn names_each_once(covers: [Covered]) -> Bool {
     and covers.all(covered => covered.relation != :holder)
 }
 
+// What's paid for the death of a kind of relative. One who isn't covered would need an exception.
+pub data Benefit { relation: Relation, amount: PositiveAmount }
+
+pub type BenefitList = List<Benefit> where has_one_for_each(it), "must name each relation once"
+
+fn has_one_for_each(benefits: [Benefit]) -> Bool {
+  Relation.all.all(relation => benefits.count(benefit => benefit.relation == relation) <= 1)
+}
+
 // One version of the bylaws. It's in force from `effective_on` until the next version is.
 pub data Bylaws {
   effective_on: Day,
@@ -47,6 +56,8 @@ pub data Bylaws {
   grace_days: DayCount,
   warning_days: WarningDays,
   reinstatement_days: DayCount = 0,
+  benefits: BenefitList = [],
+  deducts_arrears: Bool = false,
 }
 
 pub Bylaws is Json
