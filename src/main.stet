@@ -13,6 +13,7 @@ import server/members
 import server/saved_state
 import ./routes/alerts
 import ./routes/amendments
+import ./routes/benefits
 import ./routes/exceptions
 import ./routes/explanations
 import ./routes/households
@@ -45,6 +46,7 @@ fn add_routes(edit router: http.Router<Text>) {
   exceptions.add_routes(edit router)
   alerts.add_routes(edit router)
   explanations.add_routes(edit router)
+  benefits.add_routes(edit router)
   minutes.add_routes(edit router)
   router.health("/healthz", () => true)
 }

@@ -1390,6 +1390,90 @@ test "bylaws set no benefits unless they say so, and at most one for any relatio
   })
 }
 
+// Bekele holds `home`, with his wife Tsehay, his daughter Almaz and his mother Wubit. On March 1,
+// they're warned to pay 60.00 by March 15.
+data Bereaved {
+  chair: TestClient,
+  home: Text,
+  bekele: Text,
+  tsehay: Text,
+  almaz: Text,
+  wubit: Text,
+}
+
+fn with_benefits(scene: fn(Bereaved)) {
+  with_server(() => {
+    chair = log_in("abebe")
+    expect chair.post("/bylaws", benefit_bylaws).status() == 201
+    bekele = add_person(chair, "Bekele", "1960-05-01")
+    dates = [("on", "2026-01-01"), ("dues_from", "2026-12-01")]
+    named = body(dates + [("name", "the Bekele household"), ("holder_id", bekele)])
+    home = chair.post("/memberships", named).text_at("id")
+    ids = [("Tsehay", "spouse"), ("Almaz", "child"), ("Wubit", "parent")].map(
+      ((name, relation)) => {
+        id = add_person(chair, name, "1960-05-01")
+        expect chair.post("/people/{id}/moves", moving(home, relation, "2026-01-01")).status()
+          == 200
+        id
+      }
+    )
+
+    told = chair.post("/memberships/{home}/warnings", `{"how": "phoned Bekele"}`)
+    expect (told.json_at("asked_for"), told.text_at("pay_by")) == ("60.00", "2027-03-15")
+    scene(Bereaved { chair, home, bekele, tsehay: ids[0], almaz: ids[1], wubit: ids[2] })
+  })
+}
+
+fn march(day: Int) -> Text { "2027-03-{day.zero_pad(2)}" }
+
+fn Bereaved.die(self, id: Str, day: Int) {
+  expect @chair.post("/people/{id}/death", body([("on", march(day))])).status() == 200
+}
+
+fn Bereaved.benefit(self, id: Str) -> Reply { @chair.get("/people/{id}/benefit") }
+
+// Waives an obstacle for one person, on one day.
+fn Bereaved.except(self, id: Str, obstacle: Str, day: Int) {
+  exception = json.object()
+    .put("person_id", id)
+    .put("first_day", march(day))
+    .put("last_day", march(day))
+    .put("waives", [obstacle])
+    .put("reason", "agreed at the meeting")
+  expect @chair.post("/memberships/{@home}/exceptions", exception.finish()).status() == 201
+}
+
+// The status, and then the three sums or the error, as in "200 50.00 50.00 0.00" or "409 no_death".
+fn outcome(reply: Reply) -> Text {
+  "{reply.status()} {if reply.status() < 400 { sums(reply) } else { reply.text_at("error") }}"
+}
+
+fn sums(reply: Reply, prefix: Str = "") -> Text {
+  ["benefit", "deducted", "paid"].map(name => reply.json_at("{prefix}{name}")).join(" ")
+}
+
+test "reading a benefit gives today's sums or refusal, and saves nothing" with scenarios {
+  with_benefits(family => {
+    Bereaved { chair, bekele, tsehay, wubit, .. } = family
+    pass_days(9)
+    expect family.benefit("nobody").status() == 404
+    expect outcome(family.benefit(bekele)) == "409 no_death"
+    family.die(bekele, 5)
+    minutes = chair.get("/minutes").body
+    expect outcome(family.benefit(bekele)) == "200 3000.00 60.00 2940.00"
+    expect chair.get("/minutes").body == minutes
+
+    family.die(wubit, 5)
+    expect outcome(family.benefit(wubit)) == "409 not_covered"
+    family.except(wubit, "eligibility", 5)
+    expect outcome(family.benefit(wubit)) == "409 no_benefit"
+
+    expect chair.post("/people/{tsehay}/departure", body([("on", march(5))])).status() == 200
+    family.die(tsehay, 5)
+    expect outcome(family.benefit(tsehay)) == "409 not_covered"
+  })
+}
+
 type Installment = Int where 1 <= it <= 8
 type DaysAgo = Int where 1 <= it <= 6
 

@@ -235,3 +235,26 @@ pub fn State.terms(self, id: Str, account: Account) -> Terms {
   exceptions = @rulings.all().under(id).values().map(ruling => ruling.exception)
   Terms { rulebook: @rulebook(), lapses: account.lapses, exceptions }
 }
+
+// Someone's death and their status on that day, if the records now show that it was covered.
+pub fn State.covered_death(self, id: Str, today: Day) -> (Death, Status)? {
+  life = (try @people.get(id)).life
+  died_on = try life.died_on
+  stay = try life.stay_on(died_on)
+  Stay { membership_id, relation, .. } = stay
+  account = @account(membership_id, @membership(membership_id), today)
+  status = @terms(membership_id, account).status(Relative { id, life, stay }, died_on)
+  if not status.is_covered { return none }
+  (Death { died_on, membership_id, relation }, status)
+}
+
+fn State.membership(self, id: Str) -> Membership {
+  @memberships.get(id) else panic("a stay is in a membership, and none is ever removed")
+}
+
+// How a benefit is divided, if it's paid on the day `on`.
+pub fn State.sums_for(self, death: Death, benefit: Amount, on: Day) -> Sums {
+  Death { died_on, membership_id, .. } = death
+  ledger = @ledger(membership_id, @membership(membership_id), died_on)
+  Sums(benefit, @rulebook().on(died_on), ledger, died_on, on)
+}

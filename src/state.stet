@@ -5,9 +5,10 @@ import settings
 import zone
 import server/saved_state { Tx }
 import server/store
-import ./rules/bylaws { Bylaws, Rulebook }
+import ./rules/benefits { Sums }
+import ./rules/bylaws { Bylaws, Relation, Rulebook }
 import ./rules/calendar { Day, day_of, Run }
-import ./rules/coverage { Exception, Relative, Terms }
+import ./rules/coverage { Exception, Relative, Status, Terms }
 import ./rules/lapses {
   agree_through, Lapse, Demand, find_lapses, is_lapsed, lapse_follows_a_full_warning, paid_by,
   lapsed_runs, lifted_by, Warning,
@@ -45,6 +46,9 @@ pub data Ruling { exception: Exception, reason: Text, officer: Text, recorded_on
 pub type Outcome = served | excused | missed
 pub data Fine { due_on: Day, amount: Amount }
 pub data Turn { on: Day, duty: Text, outcome: Outcome? = none, fine: Fine? = none }
+
+// The day that someone died, and where they belonged on it.
+pub data Death { died_on: Day, membership_id: Text, relation: Relation }
 
 // What an officer recorded, and when. `about` has the ids of the people and memberships concerned.
 // If they said why they changed someone's stays, `reason` repeats that part of `text` for the

@@ -66,6 +66,13 @@ pub fn Bylaws.terms_for(self, relation: Relation) -> Covered? {
   @covers.first_where(covered => covered.relation == relation)
 }
 
+pub fn Bylaws.benefit_for(self, relation: Relation) -> PositiveAmount? {
+  claim every benefit in @benefits { benefit.relation != relation or result is not none }
+  claim if result is some(amount) { @benefits.has(Benefit { relation, amount }) }
+
+  @benefits.first_where(benefit => benefit.relation == relation)?.amount
+}
+
 // Every version of the bylaws, oldest first.
 pub data Rulebook { versions: List<Bylaws> } where versions.size > 0
 

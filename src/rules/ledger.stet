@@ -74,6 +74,12 @@ fn total_on(credits: [Credit], day: Day) -> Money {
 // These totals run from the start of the membership to the end of `day`.
 pub fn Ledger.total_paid(self, day: Day) -> Money { total_on(@credits, day) }
 
+pub fn Ledger.total_unreversed(self, day: Day) -> Money {
+  @credits.sum(credit => {
+    if credit.on <= day and credit.reversed_on is none { Money(credit.amount) } else { 0 }
+  })
+}
+
 pub fn Ledger.total_due(self, day: Day) -> Money {
   @charges.sum(charge => if charge.due_on <= day { Money(charge.amount) } else { 0 })
 }
