@@ -7,6 +7,7 @@ import server/access_test { Customer }
 import server/request_search
 import server/scenarios { Reply, TestClient, anonymous, as_user, kill, move_clock, start }
 import ./model { Edition, Home, Society, Who }
+import ./rules/bylaws { Relation }
 
 fn with_server(scene: fn()) {
   scenarios.run(main, settings: ["CHAIR_NAME=abebe", "CHAIR_PASSWORD=abebe password"], scene)
@@ -1053,10 +1054,12 @@ fn Warned.pay(self, amount: Str, on: Str, reason: Str? = none) -> Reply {
 }
 
 // As in "lapsed 20.01", with what there is to pay.
-fn Warned.standing(self) -> Text {
-  reply = @chair.get("/memberships/{@home}/standing")
+fn stage_and_sum(officer: TestClient, membership_id: Str) -> Text {
+  reply = officer.get("/memberships/{membership_id}/standing")
   "{reply.text_at("dues.stage")} {reply.json_at("dues.to_pay")}"
 }
+
+fn Warned.standing(self) -> Text { stage_and_sum(@chair, @home) }
 
 fn status_on(officer: TestClient, person_id: Str, on: Str) -> Text {
   officer.get("/people/{person_id}/explanation?on={on}").text_at("status")
@@ -1471,6 +1474,186 @@ test "reading a benefit gives today's sums or refusal, and saves nothing" with s
     expect chair.post("/people/{tsehay}/departure", body([("on", march(5))])).status() == 200
     family.die(tsehay, 5)
     expect outcome(family.benefit(tsehay)) == "409 not_covered"
+  })
+}
+
+// `fields` are JSON, each followed by a comma.
+fn Bereaved.pay_out(self, id: Str, fields: Str = "", paid_to: Str = "Tsehay") -> Reply {
+  @chair.post("/people/{id}/benefit", "\{{fields}\"paid_to\": \"{paid_to}\"}")
+}
+
+fn dated(day: Int) -> Text { "\"on\": \"{march(day)}\"," }
+
+fn Bereaved.pay(self, amount: Int) {
+  payment = json.object().put("amount", amount).finish()
+  expect @chair.post("/memberships/{@home}/payments", payment).status() == 201
+}
+
+fn Bereaved.standing(self) -> Text { stage_and_sum(@chair, @home) }
+fn Bereaved.statement(self) -> Reply { @chair.get("/memberships/{@home}/statement") }
+
+// The statement's credits, as in ["deduction 60.00 2027-03-10"], without those that are reversed.
+fn Bereaved.credits(self) -> List<Text> {
+  reply = @statement()
+  List
+    .filled_by(reply.int_at("credits.size"), at => "credits.{at}")
+    .filter(path => reply.json_at("{path}.reversed_on") == "null")
+    .map(path => {
+      "{reply.text_at("{path}.kind")} {reply.json_at("{path}.amount")} {reply.text_at("{path}.on")}"
+    })
+}
+
+// It's March 10. Bekele died on March 5, and the scene is given his payout.
+fn with_payout(scene: fn(Bereaved, Reply)) {
+  with_benefits(family => {
+    pass_days(9)
+    family.die(family.bekele, 5)
+    payout = family.pay_out(family.bekele)
+    expect outcome(payout) == "201 3000.00 60.00 2940.00"
+    scene(family, payout)
+  })
+}
+
+test "a death is paid once, and its deduction meets the warning" with scenarios {
+  with_payout((family, payout) => {
+    Bereaved { chair, home, bekele, tsehay, .. } = family
+    expect outcome(family.pay_out(bekele)) == "409 already_paid"
+    expect family.benefit(bekele).body == payout.body
+    expect family.credits() == ["deduction 60.00 2027-03-10"]
+    expect family.statement().json_at("owed") == "20.00"
+    for about in [bekele, home] {
+      expect last_minute(chair, about)
+        == "Recorded the benefit of 3000.00 for Bekele of the Bekele household, with a deduction of 60.00 and 2940.00 paid to Tsehay on 2027-03-10."
+    }
+
+    pass_days(6)
+    expect status_on(chair, tsehay, march(16)) == "covered"
+  })
+}
+
+test "a payout keeps the death, and the explanation as it read before the deduction"
+    with scenarios {
+  with_benefits(family => {
+    Bereaved { chair, home, bekele, .. } = family
+    pass_days(9)
+    family.die(bekele, 10)
+    explained = chair.get("/people/{bekele}/explanation")
+    payout = family.pay_out(bekele, `"reason": "in cash",`)
+    for name in ["summary", "reasons"] { expect payout.json_at(name) == explained.json_at(name) }
+    expect chair.get("/people/{bekele}/explanation").json_at("reasons") != payout.json_at("reasons")
+
+    expect (payout.text_at("person_id"), payout.text_at("membership_id")) == (bekele, home)
+    expect ["died_on", "relation", "status", "paid_to", "on", "reason", "officer"]
+        .map(name => payout.text_at(name))
+        .join(", ")
+      == "2027-03-10, holder, covered, Tsehay, 2027-03-10, in cash, abebe"
+    expect last_minute(chair, bekele).ends_with("Reason: in cash")
+  })
+}
+
+test "each of two deaths has deducted what was late by then, and is still unpaid" with scenarios {
+  with_benefits(family => {
+    pass_days(13)
+    family.pay(25)
+    family.die(family.bekele, 11)
+    family.die(family.tsehay, 12)
+    expect outcome(family.pay_out(family.bekele)) == "201 3000.00 35.00 2965.00"
+    expect outcome(family.pay_out(family.tsehay)) == "201 2000.00 20.00 1980.00"
+    expect family.standing() == "paid_up 0.00"
+  })
+}
+
+test "a payout whose date takes days out of a lapse needs a reason, and records them"
+    with scenarios {
+  with_benefits(family => {
+    Bereaved { chair, home, bekele, tsehay, .. } = family
+    pass_days(19)
+    family.die(bekele, 5)
+    minutes = chair.get("/minutes").body
+    expect [4, 21, 7].map(day => outcome(family.pay_out(bekele, dated(day))))
+      == ["409 too_soon", "400 in_the_future", "409 would_cover_the_past"]
+    expect chair.get("/minutes").body == minutes and family.credits().is_empty()
+
+    if each(true, false) {
+      payout = family.pay_out(bekele, dated(7) + `"reason": "handed over at the funeral",`)
+      expect outcome(payout) == "201 3000.00 60.00 2940.00"
+      expect exceptions_of(chair, home) == ["2027-03-16 2027-03-20 handed over at the funeral"]
+      expect status_on(chair, tsehay, march(16)) == "covered"
+    } else {
+      expect outcome(family.pay_out(bekele, dated(20))) == "201 3000.00 60.00 2940.00"
+      expect exceptions_of(chair, home).is_empty()
+      expect family.standing() == "lapsed 20.00"
+    }
+  })
+}
+
+test "a death in a lapse is paid only after an exception, and its deduction ends the lapse"
+    with scenarios {
+  with_benefits(family => {
+    Bereaved { chair, tsehay, almaz, .. } = family
+    pass_days(19)
+    family.die(tsehay, 16)
+    expect outcome(family.pay_out(tsehay)) == "409 not_covered"
+    family.except(tsehay, "lapse", 16)
+    payout = family.pay_out(tsehay)
+    expect outcome(payout) == "201 2000.00 80.00 1920.00"
+    expect payout.text_at("status") == "covered_by_exception"
+    expect [20, 21].map(day => status_on(chair, almaz, march(day))) == ["lapsed", "covered"]
+  })
+}
+
+test "an officer gives an amount, with a reason, just when the bylaws set none" with scenarios {
+  with_benefits(family => {
+    Bereaved { bekele, almaz, wubit, .. } = family
+    pass_days(9)
+    for id in [almaz, wubit] { family.die(id, 5) }
+    (amount, reason) = (`"amount": 500.00,`, `"reason": "agreed at the meeting",`)
+    expect outcome(family.pay_out(bekele, amount + reason)) == "409 no_death"
+    expect outcome(family.pay_out(almaz, amount + reason)) == "409 benefit_is_set"
+    expect outcome(family.pay_out(almaz)) == "201 50.00 50.00 0.00"
+    expect outcome(family.pay_out(almaz, amount + reason)) == "409 already_paid"
+    expect family.standing() == "warned 10.00"
+
+    expect outcome(family.pay_out(wubit, each("", amount + reason))) == "409 not_covered"
+    family.except(wubit, "eligibility", 5)
+    for part in ["", amount, reason] {
+      expect outcome(family.pay_out(wubit, part)) == "409 no_benefit"
+    }
+
+    expect family.pay_out(wubit, `"amount": 0,` + reason).status() == 400
+    expect family.pay_out(wubit, amount + reason, paid_to: " ").status() == 400
+    expect outcome(family.pay_out(wubit, amount + reason)) == "201 500.00 10.00 490.00"
+  })
+}
+
+test "a payout follows the bylaws of the day of death, even after a closing" with scenarios {
+  with_benefits(family => {
+    Bereaved { chair, home, bekele, .. } = family
+    amendment = benefit_bylaws.replace("2020-01-01", march(16)).replace("3000", "4000")
+    expect chair.post("/bylaws", amendment.replace("true", "false")).status() == 201
+    pass_days(1)
+    family.pay(60)
+    pass_days(18)
+    (died_on, expected, deductions) =
+      each((15, "201 3000.00 20.00 2980.00", 1), (16, "201 4000.00 0.00 4000.00", 0))
+
+    family.die(bekele, died_on)
+    expect chair.post("/memberships/{home}/closing", `{"reason": "moved away"}`).status() == 200
+    expect outcome(family.pay_out(bekele)) == expected
+    expect family.credits().count(credit => credit.starts_with("deduction")) == deductions
+  })
+}
+
+test "when two officers pay at once, a death is paid once and arrears are deducted once"
+    with scenarios {
+  with_benefits(family => {
+    pass_days(9)
+    dead = [family.bekele, family.tsehay]
+    for id in dead { family.die(id, 5) }
+    replies = simulate(only: [], () => tasks.map_index(4, at => family.pay_out(dead[at % 2])))
+    expect replies.count(reply => reply.status() == 201) == 2
+    expect replies.count(reply => outcome(reply) == "409 already_paid") == 2
+    expect family.credits() == ["deduction 60.00 2027-03-10"]
   })
 }
 
@@ -1939,8 +2122,10 @@ fn set_up_officers(name: Str) -> Customer {
   family = enroll_family(officer)
   path = "/memberships/{family.home}"
   amendment = bylaws_from(if name == access_test.names[0] { "2030-01-01" } else { "2031-01-01" })
+  benefits =
+    Relation.all.map(it => json.object().put("relation", it.name).put("amount", 50).finish())
   options = `{"newborns_wait": false, "due_day": 5, "reinstatement_days": 3, `
-    + `"benefits": [{"relation": "child", "amount": 50}], "deducts_arrears": true, "effective_on"`
+    + "\"benefits\": [{benefits.join(",")}], \"deducts_arrears\": false, \"effective_on\""
   _ = officer.post("/bylaws", amendment.replace(`{"effective_on"`, options))
   _ = officer.post(assign_turn(family, "2027-01-10"), `{"outcome": "missed"}`)
   _ = assign_turn(family, "2027-02-10")
@@ -1963,6 +2148,10 @@ fn set_up_officers(name: Str) -> Customer {
     `{"on": "2027-02-20"}`,
   )
   _ = take_over(family, family.almaz, "2027-02-01")
+  _ = officer.post("/people/{family.bekele}/death", `{"on": "2027-02-20"}`)
+  benefit = "/people/{family.bekele}/benefit"
+  payout = `{"paid_to": "Almaz", "on": "2027-02-22", "amount": 100, "reason": "agreed"}`
+  _ = officer.post(benefit, payout)
   Customer {
     people: [chair, officer],
     refused: [(officer, "POST DELETE /officers/*"), (former, "/* except /login /join /healthz")],
@@ -1971,7 +2160,8 @@ fn set_up_officers(name: Str) -> Customer {
 
 fn with_society(scene: fn()) {
   with_server(() => {
-    _ = found_society()
+    deducting = first_bylaws.replace(`"covers"`, `"deducts_arrears": true, "covers"`)
+    expect log_in("abebe").post("/bylaws", deducting).status() == 201
     scene()
   })
 }

@@ -252,6 +252,11 @@ fn State.membership(self, id: Str) -> Membership {
   @memberships.get(id) else panic("a stay is in a membership, and none is ever removed")
 }
 
+// The payout that stands for someone, and its id.
+pub fn State.payout_for(self, id: Str) -> (Text, Payout)? {
+  @payouts.find(it => it.standing_for, id)
+}
+
 // How a benefit is divided, if it's paid on the day `on`.
 pub fn State.sums_for(self, death: Death, benefit: Amount, on: Day) -> Sums {
   Death { died_on, membership_id, .. } = death

@@ -50,6 +50,36 @@ pub data Turn { on: Day, duty: Text, outcome: Outcome? = none, fine: Fine? = non
 // The day that someone died, and where they belonged on it.
 pub data Death { died_on: Day, membership_id: Text, relation: Relation }
 
+// A benefit that was paid, with what the records said at the time.
+pub data Payout {
+  person_id: Text,
+  death: Death,
+  status: Status,
+  summary: Text,
+  reasons: List<Text>,
+  sums: Sums,
+  paid_to: Text,
+  on: Day,
+  reason: Text?,
+  officer: Text,
+  reversed_on: Day? = none,
+}
+
+// What it credits to the membership. That's saved as a receipt, whose id is the payout's.
+pub fn Payout.deduction(self) -> Credit? {
+  if @sums.deducted == 0 { return none }
+  Credit { kind: :deduction, on: @on, amount: @sums.deducted, reversed_on: @reversed_on }
+}
+
+// `standing_for` has the person's id, until the payout is reversed.
+pub data PayoutIndexes { standing_for: store.Index<Text> }
+
+pub PayoutIndexes is store.Indexes<Text, Payout> {
+  fn add_keys(edit self, _id: Text, payout: Payout) {
+    if payout.reversed_on is none { @standing_for.add_unique(payout.person_id) }
+  }
+}
+
 // What an officer recorded, and when. `about` has the ids of the people and memberships concerned.
 // If they said why they changed someone's stays, `reason` repeats that part of `text` for the
 // rules.
@@ -79,6 +109,7 @@ pub type State {
   pub turns: store.Table<(Text, Text), Turn> = store.Table(),
   pub notices: store.Table<(Text, Text), Notice> = store.Table(),
   pub rulings: store.Table<(Text, Text), Ruling> = store.Table(),
+  pub payouts: store.Table<Text, Payout, store.InMemory, PayoutIndexes> = store.Table(),
   pub minutes: store.Table<Text, Minute, store.InMemory, MinuteIndexes> = store.Table(),
 }
 
@@ -96,7 +127,8 @@ pub State is saved_state.Stored {
 
   fn rules(before: State, after: State, edit tx: Tx) {
     // A new table won't compile until it's listed here.
-    State { bylaws, people, memberships, receipts, turns, notices, rulings, minutes } = after
+    State { bylaws, people, memberships, receipts, turns, notices, rulings, payouts, minutes } =
+      after
     today = day_at(tx.now)
 
     never_edited = bylaws.all_changes(before.bylaws, (_, was, now) => was is none or now is none)
@@ -229,7 +261,7 @@ pub State is saved_state.Stored {
       if was is not none or credit.on == today { return true }
       account = before.account(id, before.memberships.get(id) else return false, today)
       lifted_by(account.ledger, account.demands, credit, today).all(run => {
-        credit.kind == :payment and adds_exception(before, after, id, run)
+        credit.kind.counts_as_payment and adds_exception(before, after, id, run)
       })
     })
 
@@ -284,6 +316,7 @@ pub State is saved_state.Stored {
       and turns.all_changes(before.turns, (_, _, _) => false)
       and notices.all_changes(before.notices, (_, _, _) => false)
       and rulings.all_changes(before.rulings, (_, _, _) => false)
+      and payouts.all_changes(before.payouts, (_, _, _) => false)
     is_minuted = minutes.size() > before.minutes.size() and tx.user_id != ""
     tx.guard_rule("every change is an officer's, and is in the minutes", is_unchanged or is_minuted)
 
@@ -320,12 +353,17 @@ fn State.is_named_in(self, text: Str, id: Str) -> Bool {
   text.contains(name)
 }
 
-// Tests the id of each membership and person whose records, household or exceptions have changed.
+// Tests the id of each membership and person whose records, household, exceptions or payouts have
+// changed.
 fn all_concerned(before: State, after: State, holds: fn(Str) -> Bool) -> Bool {
   all_changed_accounts(before, after, holds)
     and after.rulings.all_changes(before.rulings, ((id, _), was, now) => {
       holds(id)
         and [was, now].all(ruling => ruling?.exception.person_id is not some(named) or holds(named))
+    })
+    and after.payouts.all_changes(before.payouts, (_, _, now) => {
+      payout = now else return true
+      holds(payout.person_id) and holds(payout.death.membership_id)
     })
     and after.people.all_changes(before.people, (id, was, now) => {
       earlier = was?.life.stays else []
@@ -361,7 +399,7 @@ fn adds_exception(before: State, after: State, id: Str, run: Run) -> Bool {
 
 fn adds_payment(before: State, after: State, id: Str) -> Bool {
   not after.receipts.all_changes(before.receipts, (key, was, now) => {
-    not (key.0 == id and was is none and now?.credit.kind == :payment)
+    not (key.0 == id and was is none and now?.credit.kind.counts_as_payment == true)
   })
 }
 

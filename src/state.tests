@@ -255,7 +255,7 @@ test "credits that lift a day only together have to be payments, and come with a
     paid.credit.kind = kind
     for id in ["new", "newer"] { state.receipts.insert(("home", id), paid) }
     state.rulings.insert(("home", "new"), ruling(today, first_day: today))
-  }) == (kind == :payment)
+  }) == (kind != :waiver)
 }
 
 // Whether an edit is allowed when Almaz's household has been lapsed for the two days before today.

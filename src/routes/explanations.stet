@@ -74,7 +74,7 @@ table cause(status: Status) -> Str {
   :lapsed               => ", because of a lapse for arrears"
 }
 
-fn summary(name: Str, status: Status, day: Day, today: Day) -> Text {
+pub fn summary(name: Str, status: Status, day: Day, today: Day) -> Text {
   (yes, no) = if day < today {
     ("was", "was not")
   } else if day == today {
@@ -100,7 +100,7 @@ fn absence(name: Str, life: Life, day: Day) -> Text {
 
 // Goes through every condition, and not just the first that fails, so that officers can see all
 // that an exception would have to waive.
-fn reasons_in_household(
+pub fn reasons_in_household(
   state: State,
   name: Str,
   relative: Relative,

@@ -37,7 +37,6 @@ fn credit_view(id: Str, receipt: Receipt) -> CreditView {
   CreditView { id, kind, on, amount, note: receipt.note, reversed_on }
 }
 
-// If its date takes days out of a lapse, it needs a `reason`, and exceptions record those days.
 fn add_credit(
   edit state: State,
   edit tx: Tx,
@@ -51,18 +50,30 @@ fn add_credit(
     fail error.conflict("the membership opened on {membership.opened_on}", code: "too_soon")
   }
 
-  today = day_at(tx.now)
+  credit_id = tx.new_id()
+  text = "{membership.name} had a {credit.kind.name} of {credit.amount} on {credit.on}."
+  add_minute(edit state, edit tx, [Text(id)], with_reason(text, reason))
+  save_credit(edit state, edit tx, id, credit_id, receipt, reason)
+  Created(credit_view(credit_id, receipt)).respond()
+}
+
+// If its date takes days out of a lapse, it needs a `reason`, and exceptions record those days.
+pub fn save_credit(
+  edit state: State,
+  edit tx: Tx,
+  id: Str,
+  credit_id: Str,
+  receipt: Receipt,
+  reason: Str?,
+) {
+  (credit, today) = (receipt.credit, day_at(tx.now))
   var lifted = List<Run>()
   if credit.on < today {
-    account = state.account(id, membership, today)
+    account = state.account(id, find_membership(state, id), today)
     lifted = lifted_by(account.ledger, account.demands, credit, today)
   }
 
-  credit_id = tx.new_id()
   state.receipts.insert((id, credit_id), receipt)
-  text = "{membership.name} had a {credit.kind.name} of {credit.amount} on {credit.on}."
-  add_minute(edit state, edit tx, [Text(id)], with_reason(text, reason))
-
   if not lifted.is_empty() {
     why = reason else fail error.conflict(
       "that date would cover days that have lapsed, so give a `reason` for it",
@@ -71,8 +82,6 @@ fn add_credit(
 
     waive_lapses(edit state, edit tx, id, lifted, why)
   }
-
-  Created(credit_view(credit_id, receipt)).respond()
 }
 
 fn waive_lapses(edit state: State, edit tx: Tx, id: Str, runs: [Run], reason: Str) {
@@ -124,6 +133,10 @@ fn reverse_credit(
   database.write(request, caller, (state, tx) => {
     var receipt = error.found(state.receipts.get((id, credit_id)))
     credit = receipt.credit
+    if credit.kind == :deduction {
+      fail error.conflict("a deduction is reversed only with its payout", code: "is_deduction")
+    }
+
     if credit.reversed_on is not none {
       fail error.conflict("it's reversed already", code: "reversed")
     }

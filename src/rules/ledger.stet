@@ -8,7 +8,12 @@ pub type ChargeKind = dues | fine
 // A charge that's still unpaid on `late_on` is in arrears.
 pub data Charge { kind: ChargeKind, due_on: Day, late_on: Day, amount: Amount }
 
-pub type CreditKind = payment | waiver
+// A deduction is arrears that were taken out of a funeral benefit.
+pub table CreditKind | counts_as_payment: Bool {
+  payment            | true
+  waiver             | false
+  deduction          | true
+}
 
 // A reversed credit, such as a check that bounced, still counts on the days before its reversal.
 // Otherwise a family could turn out to have lapsed while they believed that they were paid up.
