@@ -1657,6 +1657,74 @@ test "when two officers pay at once, a death is paid once and arrears are deduct
   })
 }
 
+fn Bereaved.reverse_payout(self, payout: Reply) -> Reply {
+  @chair.post("/benefits/{payout.text_at("id")}/reversal", `{"reason": "paid to the wrong person"}`)
+}
+
+test "a payout is reversed once, with its deduction, and the death can be paid again"
+    with scenarios {
+  with_payout((family, payout) => {
+    Bereaved { chair, home, bekele, .. } = family
+    pass_days(2)
+    deduction = "/memberships/{home}/credits/{family.statement().text_at("credits.0.id")}/reversal"
+    expect outcome(chair.post(deduction, `{"reason": "a mistake"}`)) == "409 is_deduction"
+    expect chair.post("/benefits/nothing/reversal", `{"reason": "a mistake"}`).status() == 404
+    expect chair.post("/benefits/{payout.text_at("id")}/reversal", "\{}").status() == 400
+
+    reversed = family.reverse_payout(payout)
+    expect reversed.status() == 200
+    expect reversed.body == payout.body.replace(`"reversed_on":null`, `"reversed_on":"2027-03-12"`)
+    expect outcome(family.reverse_payout(payout)) == "409 reversed"
+    expect family.statement().text_at("credits.0.reversed_on") == march(12)
+    expect family.standing() == "needs_warning 80.00"
+    for about in [bekele, home] {
+      expect last_minute(chair, about)
+        == "Reversed the benefit of 3000.00 for Bekele of the Bekele household, with a deduction of 60.00 and 2940.00 paid to Tsehay on 2027-03-10. Reason: paid to the wrong person"
+    }
+
+    again = family.pay_out(bekele, dated(10), paid_to: "Almaz")
+    expect outcome(again) == "201 3000.00 60.00 2940.00"
+    expect family.benefit(bekele).body == again.body
+    expect family.credits() == ["deduction 60.00 2027-03-10"]
+  })
+}
+
+test "when officers reverse a payout and pay it again at once, at most one stands" with scenarios {
+  with_payout((family, payout) => {
+    statuses = simulate(only: [], () => tasks.map_index(4, at => {
+      (if at % 2 == 0 {
+        family.reverse_payout(payout)
+      } else {
+        family.pay_out(family.bekele)
+      }).status()
+    }))
+
+    expect statuses.count(status => status == 200) == 1
+    expect statuses.all(status => status is 200 | 201 | 409)
+    paid_again = statuses.count(status => status == 201)
+    expect paid_again <= 1 and family.credits().size == paid_again
+  })
+}
+
+// Each run has a different fault: a crash, a power loss, a full disk or a failed sync.
+test "whatever fails, a payout and its deduction are saved together, and only once" with scenarios {
+  set_time_limit(120s)
+  with_benefits(family => {
+    pass_days(9)
+    family.die(family.bekele, 5)
+    replies = simulate(() => tasks.map_index(2, _ => family.pay_out(family.bekele)))
+    saved = family.benefit(family.bekele)
+    for reply in replies {
+      if reply.end is :status(201) { expect saved.body == reply.body }
+    }
+
+    was_saved = saved.contains("paid_to")
+    expect family.credits().size == if was_saved { 1 } else { 0 }
+    expect family.pay_out(family.bekele).status() == if was_saved { 409 } else { 201 }
+    expect family.credits() == ["deduction 60.00 2027-03-10"]
+  })
+}
+
 type Installment = Int where 1 <= it <= 8
 type DaysAgo = Int where 1 <= it <= 6
 
@@ -2151,6 +2219,8 @@ fn set_up_officers(name: Str) -> Customer {
   _ = officer.post("/people/{family.bekele}/death", `{"on": "2027-02-20"}`)
   benefit = "/people/{family.bekele}/benefit"
   payout = `{"paid_to": "Almaz", "on": "2027-02-22", "amount": 100, "reason": "agreed"}`
+  mistaken = officer.post(benefit, payout).text_at("id")
+  _ = officer.post("/benefits/{mistaken}/reversal", `{"reason": "a mistake"}`)
   _ = officer.post(benefit, payout)
   Customer {
     people: [chair, officer],

@@ -18,6 +18,7 @@ import ./people { find_person }
 pub fn add_routes(edit router: http.Router<Text>) {
   router.read("GET /people/:id/benefit", show)
   router.write("POST /people/:id/benefit", pay)
+  router.write("POST /benefits/:id/reversal", reverse_payout)
 }
 
 data PayoutView {
@@ -189,5 +190,30 @@ fn pay(caller: SignedIn<Text>, request: Request, id: Str, sent: NewPayout) -> Re
     text = with_reason("Recorded {in_words(state, payout)}.", sent.reason)
     add_minute(edit state, edit tx, [Text(id), death.membership_id], text)
     Created(view(state, payout_id, payout, today)).respond()
+  })
+}
+
+data Reversal is Json { reason: Note }
+
+fn reverse_payout(caller: SignedIn<Text>, request: Request, id: Str, sent: Reversal) -> Response {
+  database.write(request, caller, (state, tx) => {
+    var payout = error.found(state.payouts.get(id))
+    if payout.reversed_on is not none {
+      fail error.conflict("it's reversed already", code: "reversed")
+    }
+
+    (membership_id, today) = (copy payout.death.membership_id, day_at(tx.now))
+    if payout.deduction() is some(credit) {
+      var receipt = state.receipts.get((membership_id, id)) else panic("a deduction is credited")
+      if receipt.credit != credit { panic("a deduction changes only with its payout") }
+      receipt.credit.reversed_on = today
+      state.receipts.put((membership_id, id), receipt)
+    }
+
+    payout.reversed_on = today
+    state.payouts.put(id, payout)
+    text = with_reason("Reversed {in_words(state, payout)}.", sent.reason)
+    add_minute(edit state, edit tx, [payout.person_id, membership_id], text)
+    Reply.respond(view(state, id, payout, today))
   })
 }
