@@ -1725,6 +1725,68 @@ test "whatever fails, a payout and its deduction are saved together, and only on
   })
 }
 
+// Sends Bekele's record back as a correction, with each `was` in it replaced by `now`.
+fn Bereaved.correct_bekele(self, was: Str, now: Str) {
+  person = @chair.get("/people/{@bekele}")
+  fields = ["name", "born_on", "died_on", "stays"].map(name => "\"{name}\": {person.json_at(name)}")
+  correction = giving("misheard", "\{{fields.join(", ")}}".replace(was, now))
+  expect @chair.put("/people/{@bekele}", correction).status() == 200
+}
+
+fn with_changed_records(payout: Reply) -> Text {
+  payout.body.replace(`"records_changed":false`, `"records_changed":true`)
+}
+
+test "a corrected death leaves its payout as it was, and flags it meanwhile" with scenarios {
+  with_payout((family, payout) => {
+    pass_days(2)
+    expect payout.json_at("records_changed") == "false"
+    family.correct_bekele(march(5), march(6))
+    expect family.benefit(family.bekele).body == with_changed_records(payout)
+    expect outcome(family.pay_out(family.bekele)) == "409 already_paid"
+    family.correct_bekele(march(6), march(5))
+    expect family.benefit(family.bekele).body == payout.body
+  })
+}
+
+test "a payout is flagged by no death, another relation or household, or no coverage"
+    with scenarios {
+  with_payout((family, payout) => {
+    Bereaved { chair, home, bekele, .. } = family
+    family.correct_bekele("Bekele", "Bekele Tadesse")
+    expect family.benefit(bekele).body == payout.body
+
+    (other, dawit) = other_household(chair)
+    expect chair.post("/people/{dawit}/departure", `{"on": "2026-01-01"}`).status() == 200
+    (was, now, refusal) = each(
+      (`"2027-03-05"`, Text("null"), "409 no_death"),
+      ("holder", "spouse", "409 already_paid"),
+      (home[..], other, "409 already_paid"),
+      ("2026-01-01", "2027-02-01", "409 already_paid"),
+    )
+
+    family.correct_bekele(was, now)
+    expect family.benefit(bekele).body == with_changed_records(payout)
+    expect outcome(family.pay_out(bekele)) == refusal
+    expect family.reverse_payout(payout).status() == 200
+    expect family.credits().is_empty()
+  })
+}
+
+test "a payout isn't flagged when a late payment covers what an exception had" with scenarios {
+  with_benefits(family => {
+    Bereaved { chair, home, tsehay, .. } = family
+    pass_days(19)
+    family.die(tsehay, 16)
+    family.except(tsehay, "lapse", 16)
+    payout = family.pay_out(tsehay)
+    late = `{"amount": 60, "on": "2027-03-14", "reason": "mislaid"}`
+    expect chair.post("/memberships/{home}/payments", late).status() == 201
+    expect status_on(chair, tsehay, march(16)) == "covered"
+    expect family.benefit(tsehay).body == payout.body
+  })
+}
+
 type Installment = Int where 1 <= it <= 8
 type DaysAgo = Int where 1 <= it <= 6
 
