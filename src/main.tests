@@ -1463,6 +1463,7 @@ test "reading a benefit gives today's sums or refusal, and saves nothing" with s
     expect outcome(family.benefit(bekele)) == "409 no_death"
     family.die(bekele, 5)
     minutes = chair.get("/minutes").body
+    expect family.unpaid() == ["Bekele 3000.00 60.00 2940.00"]
     expect outcome(family.benefit(bekele)) == "200 3000.00 60.00 2940.00"
     expect chair.get("/minutes").body == minutes
 
@@ -1519,6 +1520,7 @@ test "a death is paid once, and its deduction meets the warning" with scenarios 
     Bereaved { chair, home, bekele, tsehay, .. } = family
     expect outcome(family.pay_out(bekele)) == "409 already_paid"
     expect family.benefit(bekele).body == payout.body
+    expect family.unpaid().is_empty()
     expect family.credits() == ["deduction 60.00 2027-03-10"]
     expect family.statement().json_at("owed") == "20.00"
     for about in [bekele, home] {
@@ -1557,6 +1559,7 @@ test "each of two deaths has deducted what was late by then, and is still unpaid
     family.pay(25)
     family.die(family.bekele, 11)
     family.die(family.tsehay, 12)
+    expect family.unpaid() == ["Bekele 3000.00 35.00 2965.00", "Tsehay 2000.00 55.00 1945.00"]
     expect outcome(family.pay_out(family.bekele)) == "201 3000.00 35.00 2965.00"
     expect outcome(family.pay_out(family.tsehay)) == "201 2000.00 20.00 1980.00"
     expect family.standing() == "paid_up 0.00"
@@ -1594,6 +1597,7 @@ test "a death in a lapse is paid only after an exception, and its deduction ends
     pass_days(19)
     family.die(tsehay, 16)
     expect outcome(family.pay_out(tsehay)) == "409 not_covered"
+    expect family.unpaid().is_empty()
     family.except(tsehay, "lapse", 16)
     payout = family.pay_out(tsehay)
     expect outcome(payout) == "201 2000.00 80.00 1920.00"
@@ -1677,6 +1681,7 @@ test "a payout is reversed once, with its deduction, and the death can be paid a
     expect outcome(family.reverse_payout(payout)) == "409 reversed"
     expect family.statement().text_at("credits.0.reversed_on") == march(12)
     expect family.standing() == "needs_warning 80.00"
+    expect family.unpaid() == ["Bekele 3000.00 60.00 2940.00"]
     for about in [bekele, home] {
       expect last_minute(chair, about)
         == "Reversed the benefit of 3000.00 for Bekele of the Bekele household, with a deduction of 60.00 and 2940.00 paid to Tsehay on 2027-03-10. Reason: paid to the wrong person"
@@ -1685,6 +1690,9 @@ test "a payout is reversed once, with its deduction, and the death can be paid a
     again = family.pay_out(bekele, dated(10), paid_to: "Almaz")
     expect outcome(again) == "201 3000.00 60.00 2940.00"
     expect family.benefit(bekele).body == again.body
+    expect family.payouts("first_day={march(10)}&last_day={march(10)}")
+      == ["Tsehay 2940.00 60.00", "Almaz 2940.00 60.00"]
+    expect chair.get("/benefits").json_at("items.0") == reversed.body
     expect family.credits() == ["deduction 60.00 2027-03-10"]
   })
 }
@@ -1784,6 +1792,65 @@ test "a payout isn't flagged when a late payment covers what an exception had" w
     expect chair.post("/memberships/{home}/payments", late).status() == 201
     expect status_on(chair, tsehay, march(16)) == "covered"
     expect family.benefit(tsehay).body == payout.body
+  })
+}
+
+// Follows a list's pages, one item at a time.
+fn each_item(officer: TestClient, path: Str, describe: fn(Reply) -> Text) -> List<Text> {
+  var items = List<Text>(), from = Text("")
+  loop {
+    page = officer.get("{path}limit=1&from={from}")
+    if page.int_at("items.size") > 0 { items.push(describe(page)) }
+    if page.json_at("next") == "null" { return items }
+    from = page.text_at("next")
+  }
+}
+
+// As in ["Bekele 3000.00 60.00 2940.00"].
+fn Bereaved.unpaid(self) -> List<Text> {
+  each_item(@chair, "/benefits/unpaid?", page => {
+    "{page.text_at("items.0.name")} {sums(page, "items.0.")}"
+  })
+}
+
+// Whom each payout went to, and the totals on its page, as in ["Tsehay 2940.00 60.00"].
+fn Bereaved.payouts(self, range: Str) -> List<Text> {
+  each_item(@chair, "/benefits?{range}&", page => {
+    "{page.text_at("items.0.paid_to")} {page.json_at("total_paid")} {page.json_at("total_deducted")}"
+  })
+}
+
+test "the unpaid list has the oldest death first, and then goes by id" with scenarios {
+  with_benefits(family => {
+    Bereaved { chair, home, bekele, tsehay, almaz, wubit } = family
+    pass_days(9)
+    for (id, day) in [(tsehay, 6), (bekele, 6), (almaz, 5), (wubit, 5)] { family.die(id, day) }
+    family.except(wubit, "eligibility", 5)
+    expect family.unpaid()
+      == ["Almaz 50.00 50.00 0.00", "Bekele 3000.00 60.00 2940.00", "Tsehay 2000.00 60.00 1940.00"]
+
+    first = chair.get("/benefits/unpaid")
+    expect ["person_id", "membership_id", "household", "died_on"].map(
+      name => first.text_at("items.0.{name}")
+    ) == [almaz, home, "the Bekele household", march(5)]
+  })
+}
+
+test "payouts are listed by their day, and then as recorded, with the range's totals"
+    with scenarios {
+  with_benefits(family => {
+    Bereaved { chair, bekele, tsehay, almaz, .. } = family
+    pass_days(9)
+    for id in [bekele, tsehay, almaz] { family.die(id, 5) }
+    expect outcome(family.pay_out(almaz, dated(8), "first")) == "201 50.00 50.00 0.00"
+    expect outcome(family.pay_out(bekele, dated(8), "second")) == "201 3000.00 10.00 2990.00"
+    expect outcome(family.pay_out(tsehay, dated(7), "earlier")) == "201 2000.00 60.00 1940.00"
+
+    expect family.payouts("") == ["earlier", "first", "second"].map(to => "{to} 4930.00 120.00")
+    expect family.payouts("first_day={march(8)}") == ["first 2990.00 60.00", "second 2990.00 60.00"]
+    expect family.payouts("last_day={march(7)}") == ["earlier 1940.00 60.00"]
+    expect chair.get("/benefits?first_day={march(9)}&last_day={march(7)}").body
+      == `{"items":[],"next":null,"total_paid":0.00,"total_deducted":0.00}`
   })
 }
 

@@ -257,6 +257,10 @@ pub fn State.payout_for(self, id: Str) -> (Text, Payout)? {
   @payouts.find(it => it.standing_for, id)
 }
 
+pub fn State.benefit_for(self, death: Death) -> PositiveAmount? {
+  @rulebook().on(death.died_on).benefit_for(death.relation)
+}
+
 // How a benefit is divided, if it's paid on the day `on`.
 pub fn State.sums_for(self, death: Death, benefit: Amount, on: Day) -> Sums {
   Death { died_on, membership_id, .. } = death

@@ -15,13 +15,13 @@ import ./rules/lapses {
 }
 import ./rules/ledger { charge, Credit, dues_between, Ledger }
 import ./rules/lives { Life, Stay }
-import ./rules/money { Amount, Money }
+import ./rules/money { Amount, Money, PositiveAmount }
 import ./rules/standing { Account }
 
 pub data Person { name: Text, phone: Text?, life: Life }
 
-// Finds everyone who has ever been in a household.
-pub data PersonIndexes { membership: store.Index<Text> }
+// Finds everyone who has ever been in a household, and the dead by the number of their last day.
+pub data PersonIndexes { membership: store.Index<Text>, died_on: store.Index<Int> }
 
 pub PersonIndexes is store.Indexes<Text, Person> {
   fn add_keys(edit self, _id: Text, person: Person) {
@@ -31,6 +31,7 @@ pub PersonIndexes is store.Indexes<Text, Person> {
     }
 
     for stay in person.life.stays { @membership.add(stay.membership_id) }
+    if person.life.died_on is some(day) { @died_on.add(Int(day)) }
   }
 }
 
@@ -72,11 +73,12 @@ pub fn Payout.deduction(self) -> Credit? {
 }
 
 // `standing_for` has the person's id, until the payout is reversed.
-pub data PayoutIndexes { standing_for: store.Index<Text> }
+pub data PayoutIndexes { standing_for: store.Index<Text>, on: store.Index<Int> }
 
 pub PayoutIndexes is store.Indexes<Text, Payout> {
   fn add_keys(edit self, _id: Text, payout: Payout) {
     if payout.reversed_on is none { @standing_for.add_unique(payout.person_id) }
+    @on.add(Int(payout.on))
   }
 }
 

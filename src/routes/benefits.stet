@@ -7,9 +7,9 @@ import ../rules/benefits { Sums }
 import ../rules/bylaws { Relation }
 import ../rules/calendar { Day }
 import ../rules/coverage { Relative, Status }
-import ../rules/money { Amount, PositiveAmount }
+import ../rules/money { Amount, Money, PositiveAmount }
 import ../state { database, day_at, Death, Payout, Receipt, State }
-import ./common { add_minute, day_so_far, Name, Note, officer_name, with_reason }
+import ./common { add_minute, day_so_far, Name, Note, officer_name, Page, PageSize, with_reason }
 import ./explanations { reasons_in_household, summary }
 import ./memberships { find_membership }
 import ./payments { save_credit }
@@ -19,6 +19,8 @@ pub fn add_routes(edit router: http.Router<Text>) {
   router.read("GET /people/:id/benefit", show)
   router.write("POST /people/:id/benefit", pay)
   router.write("POST /benefits/:id/reversal", reverse_payout)
+  router.read("GET /benefits", list)
+  router.read("GET /benefits/unpaid", list_unpaid)
 }
 
 data PayoutView {
@@ -104,7 +106,7 @@ fn assess(
     code: "not_covered",
   )
 
-  benefit = match (state.rulebook().on(death.died_on).benefit_for(death.relation), amount) {
+  benefit = match (state.benefit_for(death), amount) {
     (some(set), none) => Amount(set)
     (some(set), some(_)) =>
       fail error.conflict("the bylaws set the benefit at {set}", code: "benefit_is_set")
@@ -215,5 +217,76 @@ fn reverse_payout(caller: SignedIn<Text>, request: Request, id: Str, sent: Rever
     text = with_reason("Reversed {in_words(state, payout)}.", sent.reason)
     add_minute(edit state, edit tx, [payout.person_id, membership_id], text)
     Reply.respond(view(state, id, payout, today))
+  })
+}
+
+data Wanted is http.Query { first_day: Day?, last_day: Day?, from: Text = "", limit: PageSize = 50 }
+
+// The totals are of the payouts that stand, on every page.
+data Payouts { items: List<PayoutView>, next: Text?, total_paid: Money, total_deducted: Money }
+Payouts is Json { writes_null = true }
+
+fn list(_: SignedIn<Text>, request: Request, wanted: Wanted) -> Payouts {
+  today = day_at(Clock.now())
+  first = wanted.first_day.map(day => Int(day)) else Int.min_value()
+  last = wanted.last_day.map(day => Int(day)) else Int.max_value()
+  database.read(request, state => {
+    var total_paid: Money = 0, total_deducted: Money = 0
+    for row in state.payouts.all_by(it => it.on).from(first).through(last) {
+      payout = row.value()
+      if payout.reversed_on is not none { continue }
+      total_paid += payout.sums.paid
+      total_deducted += payout.sums.deducted
+    }
+
+    rows = state.payouts.all_by(it => it.on).from(first).through(last)
+    page = rows.page(wanted.from, wanted.limit, (id, payout) => view(state, id, payout, today))
+    Payouts { items: page.items, next: page.next, total_paid, total_deducted }
+  })
+}
+
+// `household` is the membership's name. The sums are for a payout that's made today.
+data Unpaid is Json {
+  person_id: Text,
+  name: Text,
+  membership_id: Text,
+  household: Text,
+  died_on: Day,
+  relation: Relation,
+  benefit: Amount,
+  deducted: Amount,
+  paid: Amount,
+}
+
+fn unpaid(state: State, id: Str, name: Str, today: Day) -> Unpaid? {
+  if state.payout_for(id) is not none { return none }
+  (death, _) = try state.covered_death(id, today)
+  Death { died_on, membership_id, relation } = death
+  Sums { benefit, deducted, paid } = state.sums_for(death, try state.benefit_for(death), today)
+  household = find_membership(state, membership_id).name
+  Unpaid {
+    person_id: id,
+    name,
+    membership_id,
+    household,
+    died_on,
+    relation,
+    benefit,
+    deducted,
+    paid,
+  }
+}
+
+data Paging is http.Query { from: Text = "", limit: PageSize = 50 }
+
+fn list_unpaid(_: SignedIn<Text>, request: Request, paging: Paging) -> Page<Unpaid> {
+  today = day_at(Clock.now())
+  database.read(request, state => {
+    page = state.people
+      .all_by(it => it.died_on).page<Unpaid>(paging.from, paging.limit, (id, person) => {
+        unpaid(state, id, person.name, today)
+      })
+
+    Page { items: page.items, next: page.next }
   })
 }
