@@ -301,6 +301,67 @@ pub State is saved_state.Stored {
       tx.keeps_rule("an exception that's ended early runs on for a warning period", runs_on)
     proved require kept_runs_on
 
+    payout_is_fixed = payouts.all_changes(before.payouts, (_, was, now) => {
+      later = now else return false
+      earlier = was else return later.reversed_on is none
+      later.reversed_on == today and Payout { ..later, reversed_on: none } == earlier
+    })
+
+    kept_payout_is_fixed =
+      tx.keeps_rule("a payout never changes, except to be reversed once", payout_is_fixed)
+    proved require kept_payout_is_fixed
+
+    paid_once = payouts.all_changes(before.payouts, (_, _, now) => {
+      payout = now else return true
+      payout.reversed_on is not none
+        or payouts.count_by(it => it.standing_for, payout.person_id) <= 1
+    })
+
+    kept_paid_once = tx.keeps_rule("a death never has two payouts that stand", paid_once)
+    proved require kept_paid_once
+
+    was_covered = all_new_payouts(before, after, payout => {
+      before.covered_death(payout.person_id, today) == (payout.death, payout.status)
+        and payout.death.died_on <= payout.on <= today
+    })
+
+    kept_was_covered = tx.keeps_rule(
+      "a payout is for a covered death, and is dated from then through today",
+      was_covered,
+    )
+    proved require kept_was_covered
+
+    follows_bylaws = all_new_payouts(before, after, payout => {
+      Payout { death, sums, on, reason, .. } = payout
+      sums == before.sums_for(death, sums.benefit, on)
+        and if before.benefit_for(death) is some(set) {
+          sums.benefit == set
+        } else {
+          reason is not none
+        }
+    })
+
+    kept_follows_bylaws =
+      tx.keeps_rule("a payout's sums follow the bylaws of the day of death", follows_bylaws)
+    proved require kept_follows_bylaws
+
+    // Either table could change without the other, so this looks from both sides.
+    credited_once = payouts.all_changes(before.payouts, (id, _, now) => {
+      payout = now else return true
+      payout.deduction() is not some(credit)
+        or receipts.get((payout.death.membership_id, id))?.credit == credit
+    })
+      and receipts.all_changes(before.receipts, ((membership_id, id), _, now) => {
+        credit = (now else return true).credit
+        if credit.kind != :deduction { return true }
+        payout = payouts.get(id) else return false
+        payout.death.membership_id == membership_id and payout.deduction() == credit
+      })
+
+    kept_credited_once =
+      tx.keeps_rule("a deduction is credited once, for as long as its payout stands", credited_once)
+    proved require kept_credited_once
+
     never_altered = minutes.all_old_rows(before.minutes, _ => false)
     kept_never_altered = tx.keeps_rule("the minutes are never altered", never_altered)
     proved require kept_never_altered
@@ -346,6 +407,12 @@ fn all_changed_accounts(before: State, after: State, holds: fn(Str) -> Bool) -> 
     and after.receipts.all_changes(before.receipts, ((id, _), _, _) => holds(id))
     and after.turns.all_changes(before.turns, ((id, _), _, _) => holds(id))
     and after.notices.all_changes(before.notices, ((id, _), _, _) => holds(id))
+}
+
+fn all_new_payouts(before: State, after: State, holds: fn(Payout) -> Bool) -> Bool {
+  after.payouts.all_changes(before.payouts, (_, was, now) => {
+    was is not none or holds(now else return true)
+  })
 }
 
 fn State.minutes_about(self, id: Str) -> Int { @minutes.count_by(it => it.about, id) }

@@ -1,7 +1,7 @@
 // These tests break each rule in `State.rules` on purpose. The routes never do, so nothing else
 // would notice if a rule were weakened or removed.
 import tzdata
-import ./rules/bylaws { Relation, WarningDays }
+import ./rules/bylaws { Benefit, Relation, WarningDays }
 import ./rules/ledger { CreditKind }
 import ./rules/lives { Refusal }
 import ./rules/samples { sample_bylaws }
@@ -92,7 +92,15 @@ fn broken_rule(
   add_notice(edit before, warning(warned_on), "has run")
   add_notice(edit before, warning(today - 14), "last chance")
   add_minute(edit before)
+  rule_broken_from(before, make_edit, user_id, is_minuted)
+}
 
+fn rule_broken_from(
+  before: State,
+  make_edit: fn(edit State),
+  user_id: Str = "abebe",
+  is_minuted: Bool = true,
+) -> Text? {
   var after = copy before, tx = saved_state.fake_tx(user_id, now)
   if is_minuted { add_minute(edit after) }
   make_edit(edit after)
@@ -255,7 +263,7 @@ test "credits that lift a day only together have to be payments, and come with a
     paid.credit.kind = kind
     for id in ["new", "newer"] { state.receipts.insert(("home", id), paid) }
     state.rulings.insert(("home", "new"), ruling(today, first_day: today))
-  }) == (kind != :waiver)
+  }) == (kind == :payment)
 }
 
 // Whether an edit is allowed when Almaz's household has been lapsed for the two days before today.
@@ -379,4 +387,150 @@ test "a change is in the minutes of each person and membership that it concerns"
   var personal = ruling(today)
   personal.exception.person_id = "almaz"
   expect concerns(["almaz", "home"], state => state.rulings.insert(("home", "new"), personal))
+}
+
+// Almaz died on day 90, when two months' dues were late. The bylaws set a benefit for her, and none
+// for her son Dawit, who died with her.
+fn bereaved() -> State {
+  var state = State {}
+  benefits = [Benefit { relation: :holder, amount: 100 }]
+  version = Bylaws { ..bylaws_from(Day(0)), waiting_days: 10, benefits, deducts_arrears: true }
+  state.bylaws.insert(0, version)
+  for id in ["home", "empty"] { state.memberships.insert(id, home()) }
+  for (id, relation) in [("almaz", Relation.holder), ("dawit", :child)] {
+    var life = Life(Day(0))
+    life.move(Day(10), "home", relation)
+    life.die(Day(90))
+    state.people.put(id, Person { name: id, phone: none, life })
+  }
+
+  state
+}
+
+fn fair_payout(state: State, id: Str = "almaz", benefit: Amount = 100, on: Day = today) -> Payout {
+  (death, status) = state.covered_death(id, today) else panic("they were covered")
+  Payout {
+    person_id: id,
+    death,
+    status,
+    summary: "They were covered.",
+    reasons: [],
+    sums: state.sums_for(death, benefit, on),
+    paid_to: "Tsehay",
+    on,
+    reason: none,
+    officer: "abebe",
+  }
+}
+
+fn put_payout(edit state: State, payout: Payout, id: Str = "paid") {
+  state.payouts.put(id, payout)
+  if payout.deduction() is some(credit) {
+    state.receipts.put((payout.death.membership_id, id), Receipt { credit, note: none })
+  }
+}
+
+fn rule_broken_by(payout: Payout) -> Text? {
+  rule_broken_from(bereaved(), state => put_payout(edit state, payout))
+}
+
+// Almaz's benefit has been paid.
+fn paid_out(reversed_on: Day? = none) -> State {
+  var state = bereaved()
+  put_payout(edit state, Payout { ..fair_payout(state), reversed_on })
+  state
+}
+
+test "a payout never changes, except to be reversed once" {
+  rule = "a payout never changes, except to be reversed once"
+  reversed = Payout { ..fair_payout(bereaved()), reversed_on: today }
+  expect rule_broken_from(paid_out(), state => put_payout(edit state, reversed)) is none
+
+  edited = each(
+    Payout { ..reversed, paid_to: "Dawit" },
+    Payout { ..reversed, reversed_on: none, summary: "" },
+    Payout { ..reversed, reversed_on: today - 1 },
+  )
+
+  expect rule_broken_from(paid_out(), state => state.payouts.put("paid", edited)) == rule
+  expect rule_broken_from(paid_out(), state => state.payouts.remove("paid")) == rule
+  again = Payout { ..reversed, reversed_on: each(none, some(today)) }
+  expect rule_broken_from(paid_out(today - 1), state => state.payouts.put("paid", again)) == rule
+}
+
+test "a death never has two payouts that stand" {
+  pay_again = each(false, true)
+  before = paid_out(if pay_again { today } else { none })
+  expect rule_broken_from(before, state => put_payout(edit state, fair_payout(before), "second"))
+    == if pay_again { none } else { some("a death never has two payouts that stand") }
+}
+
+test "a payout is for a covered death, and is dated from then through today" {
+  rule = "a payout is for a covered death, and is dated from then through today"
+  fair = fair_payout(bereaved())
+  expect rule_broken_by(Payout { ..fair, on: each(Day(90), today) }) is none
+  for unfair in [
+    Payout { ..fair, on: Day(89) },
+    Payout { ..fair, person_id: "nobody" },
+    Payout { ..fair, status: :covered_by_exception },
+    Payout { ..fair, death: Death { ..fair.death, died_on: Day(91) } },
+    Payout { ..fair, death: Death { ..fair.death, membership_id: "empty" } },
+    Payout { ..fair, death: Death { ..fair.death, relation: :spouse } },
+  ] {
+    expect rule_broken_by(unfair) == rule
+  }
+
+  ahead = Payout { ..fair, on: today + 1 }
+  expect rule_broken_from(bereaved(), state => state.payouts.put("paid", ahead)) == rule
+
+  var waiting = bereaved()
+  _ = waiting.bylaws.update(0, version => { version.waiting_days = 81 })
+  expect rule_broken_from(waiting, state => put_payout(edit state, fair)) == rule
+}
+
+test "a payout's sums follow the bylaws of the day of death" {
+  rule = "a payout's sums follow the bylaws of the day of death"
+  expect rule_broken_by(Payout { ..fair_payout(bereaved(), benefit: 101), reason: "agreed" })
+    == rule
+  expect rule_broken_by(Payout { ..fair_payout(bereaved()), sums: fair_payout(paid_out()).sums })
+    == rule
+
+  unset = fair_payout(bereaved(), "dawit")
+  expect rule_broken_by(unset) == rule
+  expect rule_broken_by(Payout { ..unset, reason: "agreed" }) is none
+}
+
+test "a deduction is credited once, for as long as its payout stands" {
+  rule = "a deduction is credited once, for as long as its payout stands"
+  fair = fair_payout(bereaved())
+  credited = Receipt { credit: fair.deduction() else panic("there were arrears"), note: none }
+  expect rule_broken_from(bereaved(), state => state.payouts.put("paid", fair)) == rule
+  expect rule_broken_from(bereaved(), state => {
+    state.payouts.put("paid", fair)
+    state.receipts.put(("home", "paid"), Receipt {
+      ..credited,
+      credit: Credit { ..credited.credit, amount: 39 },
+    })
+  }) == rule
+
+  key = each(("home", "twice"), ("empty", "paid"))
+  expect rule_broken_from(paid_out(), state => state.receipts.put(key, credited)) == rule
+
+  reversed = Payout { ..fair, reversed_on: today }
+  expect rule_broken_from(paid_out(), state => state.payouts.put("paid", reversed)) == rule
+  expect rule_broken_from(paid_out(), state => {
+    _ = state.receipts.update(("home", "paid"), it => { it.credit.reversed_on = today })
+  }) == rule
+}
+
+test "a payout is an officer's, and is in the minutes of the person and the membership" {
+  // Nothing is left to deduct, so only the payout changes.
+  payout = Payout { ..fair_payout(paid_out(), "dawit"), reason: "agreed" }
+  (left_out, user_id) = (each("nobody", "dawit", "home"), each("abebe", ""))
+  broken = rule_broken_from(paid_out(), state => {
+    put_payout(edit state, payout, "second")
+    add_minute(edit state, about: everyone.filter(id => id != left_out))
+  }, user_id, is_minuted: false)
+
+  expect (broken is none) == (left_out == "nobody" and user_id != "")
 }
