@@ -6,7 +6,7 @@ import time
 import server/access_test { Customer }
 import server/request_search
 import server/scenarios { Reply, TestClient, anonymous, as_user, kill, move_clock, start }
-import ./model { Edition, Home, Society, Who }
+import ./model { benefit_in, Edition, Home, Society, Who }
 import ./rules/bylaws { Relation }
 
 fn with_server(scene: fn()) {
@@ -1807,8 +1807,10 @@ fn each_item(officer: TestClient, path: Str, describe: fn(Reply) -> Text) -> Lis
 }
 
 // As in ["Bekele 3000.00 60.00 2940.00"].
-fn Bereaved.unpaid(self) -> List<Text> {
-  each_item(@chair, "/benefits/unpaid?", page => {
+fn Bereaved.unpaid(self) -> List<Text> { unpaid_deaths(@chair) }
+
+fn unpaid_deaths(officer: TestClient) -> List<Text> {
+  each_item(officer, "/benefits/unpaid?", page => {
     "{page.text_at("items.0.name")} {sums(page, "items.0.")}"
   })
 }
@@ -1906,10 +1908,15 @@ type Trial {
   credits: List<Recorded> = [],   // that haven't been reversed
   warnings: List<Recorded> = [],  // that haven't been withdrawn
   amendments: List<Int> = [],     // the days on which those that haven't been withdrawn start
+  payouts: List<Text> = [],       // the ids of the model's
 }
 
 fn edition_json(edition: Edition, effective_on: Str) -> Text {
   covers = edition.covers.words().map(relation => body([("relation", relation)]))
+  benefits = Relation.all.filter_map(it => {
+    json.object().put("relation", it.name).put("amount", try benefit_in(edition, it.name)).finish()
+  })
+
   json.object()
     .put("effective_on", effective_on)
     .put("waiting_days", edition.waiting_days)
@@ -1920,6 +1927,8 @@ fn edition_json(edition: Edition, effective_on: Str) -> Text {
     .put("due_day", edition.due_day)
     .put("missed_turn_fine", edition.fine)
     .put("covers", json.decode<json.Tree>("[{covers.join(",")}]"))
+    .put("benefits", json.decode<json.Tree>("[{benefits.join(",")}]"))
+    .put("deducts_arrears", edition.deducts_arrears())
     .finish()
 }
 
@@ -2062,6 +2071,14 @@ fn Trial.record_bylaws(edit self, action: BylawsAction) {
   }
 }
 
+fn Trial.record(edit self, action: Action) {
+  match action {
+    :dues(recorded) => @record_dues(recorded)
+    :household(recorded) => @record_household(recorded)
+    :bylaws(recorded) => @record_bylaws(recorded)
+  }
+}
+
 fn Trial.compare_standings(self) {
   for home in 0..2 {
     reply = @chair.get("{@path(home)}/standing")
@@ -2129,12 +2146,7 @@ fn Trial.compare_exceptions(self) {
 fn live_through(steps: [(Action, Pause)]) -> Trial {
   var trial = Trial()
   for (action, pause) in steps {
-    match action {
-      :dues(recorded) => trial.record_dues(recorded)
-      :household(recorded) => trial.record_household(recorded)
-      :bylaws(recorded) => trial.record_bylaws(recorded)
-    }
-
+    trial.record(action)
     trial.compare_standings()
     trial.pass_days(pause)
   }
@@ -2142,13 +2154,16 @@ fn live_through(steps: [(Action, Pause)]) -> Trial {
   trial
 }
 
+// The last days are a forecast.
+fn Trial.compare_days(edit self) {
+  for _ in 0..8 { @society.end_day() }
+  @compare_diaries()
+  @compare_exceptions()
+}
+
 fn check_against_model(steps: [(Action, Pause)]) {
   var trial = live_through(steps)
-
-  // The last days are a forecast.
-  for _ in 0..8 { trial.society.end_day() }
-  trial.compare_diaries()
-  trial.compare_exceptions()
+  trial.compare_days()
 }
 
 fn as_steps(steps: [(DuesAction, Pause)]) -> List<(Action, Pause)> {
@@ -2306,6 +2321,94 @@ test "a widow takes over a lapsed membership, remarries and closes it, as the mo
   ]
 
   with_server(() => check_against_model(warned_opening() + steps))
+}
+
+type PayoutAge = Int where 0 <= it <= 6
+data Claim { who: Who, days_ago: PayoutAge, has_reason: Bool }
+
+type FuneralAction =
+  | die(Who)
+  | pay_out(Claim)
+  | reverse_payout(Skipped)
+  | dues(DuesAction)
+  | other(Action)
+
+type FuneralSteps = List<(FuneralAction, Pause)> where it.size <= 12
+
+// It's sent without an amount and then with one, so that one or the other suits the bylaws.
+fn Trial.pay_out(edit self, claimed: Claim) {
+  Claim { who, days_ago, has_reason } = claimed
+  on = max(@society.today - days_ago, 0)
+  for amount in [none, some(40)] {
+    var request = json.object().put("paid_to", "the family").put("on", date_after(on))
+    if amount is some(given) { request = request.put("amount", given) }
+    if has_reason { request = request.put("reason", "hardship") }
+    reply = @chair.post("/people/{@people[who]}/benefit", request.finish())
+    expect outcome(reply) == @society.pay_benefit(who, on, amount, has_reason)
+    if reply.status() == 201 { @payouts.push(reply.text_at("id")) }
+  }
+}
+
+fn Trial.record_funeral(edit self, action: FuneralAction) {
+  match action {
+    :die(who) => @record_household(:die(who))
+    :pay_out(claimed) => @pay_out(claimed)
+    :reverse_payout(skipped) => if skipped < @payouts.size {
+      at = @payouts.size - 1 - skipped
+      status = @chair.post("/benefits/{@payouts[at]}/reversal", `{"reason": "a mistake"}`).status()
+      expect status == if @society.reverse_payout(at) { 200 } else { 409 }
+    }
+    :dues(recorded) => @record_dues(recorded)
+    :other(recorded) => @record(recorded)
+  }
+}
+
+// The model has no corrections, so nothing should ever flag a payout.
+fn Trial.compare_payouts(self) {
+  reply = @chair.get("/benefits")
+  payouts = @society.payouts
+  expected = List.filled_by(payouts.size, at => (payouts[at].on, at)).sorted()
+  expect List.filled_by(reply.int_at("items.size"), at => reply.text_at("items.{at}.id"))
+    == expected.map(((_, at)) => @payouts[at])
+  expect not reply.contains(`"records_changed":true`)
+
+  that_stand = payouts.filter(payout => payout.stands)
+  expect reply.json_at("total_paid") == "{that_stand.sum(payout => payout.paid)}.00"
+  expect reply.json_at("total_deducted") == "{that_stand.sum(payout => payout.deducted)}.00"
+}
+
+// Everyone's wait ends as the first family is warned. Up to three people then die, and are paid
+// for, around the days on which it lapses and an amendment takes effect.
+test "benefits and their deductions agree with the model" (
+  amendment: (Edition, DaysAhead),
+  deaths: [(Who, Pause); 3],
+  claims: [(PayoutAge, Bool, Pause); 3],
+  steps: FuneralSteps,
+) with scenarios {
+  set_time_limit(120s)
+  var all: List<(FuneralAction, Pause)> = [
+    (:dues(:miss_turn(0)), 5),
+    (:other(:bylaws(:amend(amendment.0, amendment.1))), 1),
+    (:dues(:warn(0)), 0),
+  ]
+
+  for (who, pause) in deaths { all.push((:die(who), Pause(pause % 3))) }
+  for at, (days_ago, has_reason, pause) in claims {
+    all.push((:pay_out(Claim { who: deaths[at].0, days_ago, has_reason }), Pause(pause % 3)))
+  }
+
+  with_server(() => {
+    var trial = Trial()
+    for (action, pause) in all + steps {
+      trial.record_funeral(action)
+      trial.compare_standings()
+      expect unpaid_deaths(trial.chair) == trial.society.unpaid()
+      trial.pass_days(pause)
+    }
+
+    trial.compare_payouts()
+    trial.compare_days()
+  })
 }
 
 // Everything is shared among officers, so what this checks is that nobody else gets in.

@@ -1,6 +1,7 @@
 // A plain society that lives through one day at a time, and writes down each day's coverage at
-// midnight. It edits that diary only for a backdated payment with a reason, so if the server agrees
-// with it, nothing else has changed the server's past. It calls nothing of the server's.
+// midnight. It edits that diary only for a backdated payment or deduction with a reason, so if the
+// server agrees with it, nothing else has changed the server's past. It calls nothing of the
+// server's.
 
 pub type Home = Int where 0 <= it <= 1
 pub type Who = Int where 0 <= it <= 4
@@ -12,6 +13,19 @@ pub table Edition | waiting_days: Int | grace_days: Int | warning_days: Int
   strict  | 12 | 0 | 1 | 4 | 30 | 3 | 25 | "spouse sibling_in_law"
   lenient | 2  | 7 | 5 | 0 | 10 | 6 | 5  | "child child_in_law sibling other"
 }
+
+// In the first version, a child's benefit is less than a month's dues.
+pub table benefit_in(edition: Edition, relation: Str) -> Int? {
+  :first   | "holder" => 300
+  :first   | "child"  => 15
+  :strict  | "holder" => 400
+  :strict  | "spouse" => 25
+  :lenient | "spouse" => 200
+  :lenient | "child"  => 100
+  _        | _        => none
+}
+
+pub fn Edition.deducts_arrears(self) -> Bool { self != :lenient }
 
 const first_days_of_months = [0, 31, 61, 92, 122, 153]  // counting from 2027-03-01
 
@@ -131,16 +145,30 @@ fn Family.record(edit self, entry: Entry) -> Int {
 data Member {
   home: Home?,
   relation: Text = "other",
-  has_died: Bool = false,  // They're still at home on the day of their death.
+  died_on: Int? = none,  // They're still at home on the day of their death.
   days_served: Int = 0,
   wait: Int? = none,  // the waiting period that applies to them, once they have joined
+}
+
+fn Member.has_died(self) -> Bool { @died_on is not none }
+
+// `line` is the deduction's, in the family's journal.
+pub data Payout {
+  who: Who,
+  home: Home,
+  on: Int,
+  paid: Int,
+  deducted: Int,
+  line: Int?,
+  stands: Bool = true,
 }
 
 pub type Society {
   pub readonly today: Int = 0,
   pub readonly diary: List<List<Text>> = [],  // each past day's `whereabouts` of each person
+  pub readonly payouts: List<Payout> = [],
   editions: Map<Int, Edition> = Map.of_pairs([(0, Edition.first)]),  // by the day that each starts
-  months_dues: (Int, Int) = (0, 0),  // the day and the amount
+  months_dues: (Int, Int) = (0, 0),                                  // the day and the amount
   families: List<Family> = [Family {}, Family {}],
   members: List<Member> = [
     Member { home: 0, relation: "holder" },
@@ -287,7 +315,7 @@ pub fn Society.find(self, home: Home, relation: Str) -> Who? {
 
 // Each of these returns whether it's allowed, and changes nothing if it isn't.
 pub fn Society.move(edit self, who: Who, home: Home, relation: Str) -> Bool {
-  if @members[who].has_died or @is_closed(home) { return false }
+  if @members[who].has_died() or @is_closed(home) { return false }
   if relation == "holder" and @find(home, "holder") is some(holder) and holder != who {
     return false
   }
@@ -298,12 +326,16 @@ pub fn Society.move(edit self, who: Who, home: Home, relation: Str) -> Bool {
 }
 
 pub fn Society.leave(edit self, who: Who) -> Bool {
-  if @members[who].has_died or @members[who].home is none { return false }
+  if @members[who].has_died() or @members[who].home is none { return false }
   @members[who].home = none
   true
 }
 
-pub fn Society.die(edit self, who: Who) -> Bool { not replace(edit @members[who].has_died, true) }
+pub fn Society.die(edit self, who: Who) -> Bool {
+  if @members[who].has_died() { return false }
+  @members[who].died_on = @today
+  true
+}
 
 pub fn Society.marry(edit self, who: Who, newcomer: Who) -> Bool {
   member = @members[who]
@@ -319,7 +351,10 @@ pub fn Society.marry(edit self, who: Who, newcomer: Who) -> Bool {
 // A living holder becomes the spouse of a spouse who takes over, and anyone else's parent.
 pub fn Society.take_over(edit self, home: Home, who: Who) -> Bool {
   successor = @members[who]
-  if successor.home != home or successor.relation == "holder" or successor.has_died { return false }
+  if successor.home != home or successor.relation == "holder" or successor.has_died() {
+    return false
+  }
+
   if @find(home, "holder") is some(holder) {
     becomes = if successor.relation == "spouse" { "spouse" } else { "parent" }
     if not @move(holder, home, becomes) { return false }
@@ -329,7 +364,7 @@ pub fn Society.take_over(edit self, home: Home, who: Who) -> Bool {
 }
 
 pub fn Society.close(edit self, home: Home) -> Bool {
-  if @is_closed(home) or @members.any(member => member.home == home and member.has_died) {
+  if @is_closed(home) or @members.any(member => member.home == home and member.has_died()) {
     return false
   }
 
@@ -343,6 +378,71 @@ pub fn Society.close(edit self, home: Home) -> Bool {
 }
 
 pub fn Society.relation(self, who: Who) -> Text { @members[who].relation }
+
+// Returns the status, and then the three sums or the refusal.
+pub fn Society.pay_benefit(edit self, who: Who, on: Int, amount: Int?, has_reason: Bool) -> Text {
+  died_on = @members[who].died_on else return "409 no_death"
+  if @payouts.any(payout => payout.who == who and payout.stands) { return "409 already_paid" }
+
+  var at_midnight = copy self
+  at_midnight.end_day()
+  [home_text, relation, "covered" | "covered_by_exception"] =
+    at_midnight.diary[died_on][who].words().list() else return "409 not_covered"
+  home = Home(home_text.to_int() else panic("an entry begins with the household"))
+
+  bylaws = @bylaws_on(died_on)
+  set = benefit_in(bylaws, relation)
+  if set is none and (amount is none or not has_reason) { return "409 no_benefit" }
+  if set is not none and amount is not none { return "409 benefit_is_set" }
+  if on < died_on { return "409 too_soon" }
+
+  benefit = set else amount else panic("one of them is given")
+  deducted = if bylaws.deducts_arrears() {
+    @families[home].behind(died_on, on).clamp(0, benefit)
+  } else {
+    0
+  }
+
+  var line: Int? = none
+  if deducted > 0 {
+    line = @pay(home, deducted, on, has_reason) else return "409 would_cover_the_past"
+  }
+
+  @payouts.push(Payout { who, home, on, paid: benefit - deducted, deducted, line })
+  "201 {benefit}.00 {deducted}.00 {benefit - deducted}.00"
+}
+
+// What was late by one day, less what was paid by another and hasn't bounced.
+fn Family.behind(self, late_by: Int, paid_by: Int) -> Int {
+  var behind =
+    @books.charges.filter(charge => charge.late_on <= late_by).sum(charge => charge.amount)
+  for line, amount in @books.payments {
+    if @journal[line].0 <= paid_by { behind -= amount }
+  }
+
+  behind
+}
+
+// Returns whether it stood.
+pub fn Society.reverse_payout(edit self, at: Size) -> Bool {
+  if not replace(edit @payouts[at].stands, false) { return false }
+  if @payouts[at].line is some(line) { @bounce(@payouts[at].home, line) }
+  true
+}
+
+// Whoever could be paid for today without an amount, as in "person 2 15.00 15.00 0.00".
+pub fn Society.unpaid(self) -> List<Text> {
+  var found = List<(Int, Text)>()
+  for who, member in @members {
+    var supposed = copy self
+    outcome = supposed.pay_benefit(Who(who), @today, none, has_reason: false)
+    if (member.died_on, outcome.strip_prefix("201 ")) is (some(died_on), some(sums)) {
+      found.push((died_on, "person {who} {sums}"))
+    }
+  }
+
+  found.sorted().map(((_, text)) => text)
+}
 
 // The lapsed days, from `on` until yesterday, that someone spent in a household other than `to`.
 pub fn Society.lapsed_days_away(self, who: Who, to: Home?, on: Int) -> List<Int> {
@@ -397,7 +497,7 @@ pub fn Society.end_day(edit self) {
   @diary.push(@members.map(member => @whereabouts(member)))
   for edit member in @members {
     if member.home is not none { member.days_served += 1 }
-    if member.has_died { member.home = none }
+    if member.has_died() { member.home = none }
   }
 
   for edit family in @families { family.books.end_day() }
