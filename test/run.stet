@@ -18,6 +18,9 @@ data Periods is Json { periods: List<Period> }
 data Alert is Json { membership_id: Text }
 data Alerts is Json { items: List<Alert>, next: Text? }
 data Statement is Json { owed: F64 }
+data Unpaid is Json { person_id: Text }
+data UnpaidPage is Json { items: List<Unpaid>, next: Text? }
+data Payouts is Json { items: List<Made>, total_paid: F64, total_deducted: F64 }
 
 // Starts the server, and waits until it says that it's ready.
 fn start() -> exec.Child {
@@ -66,7 +69,38 @@ fn count_alerts(api: web.Client) -> Int {
 }
 
 const bylaws = `{"effective_on": "1850-01-01", "waiting_days": 90, "monthly_dues": 20,`
-  + `"grace_days": 10, "warning_days": 14, "covers": [{"relation": "child", "under_age": 25}]}`
+  + `"grace_days": 10, "warning_days": 14, "covers": [{"relation": "child", "under_age": 25}],`
+  + `"benefits": [{"relation": "holder", "amount": 100000000}], "deducts_arrears": true}`
+
+// Every holder dies when 12 months' dues are late, and is paid for from the unpaid list.
+fn pay_for_funerals(api: web.Client, holders: [Text]) {
+  for id in holders { _ = add(api, "/people/{id}/death", [("on", "2007-12-31")]) }
+
+  var from = Text("")
+  loop {
+    page = api.get_json<UnpaidPage>("/benefits/unpaid?limit=200&from={from}")
+    for death in page.items {
+      _ = add(api, "/people/{death.person_id}/benefit", [("paid_to", "the widow")])
+    }
+
+    from = page.next else return
+  }
+}
+
+// The earliest covered death, with the longest texts and the largest amount.
+fn pay_and_reverse_earliest(api: web.Client, home: Str, reason: Str) {
+  child = add(api, "/people", [("name", "c".repeat(500)), ("born_on", "1850-01-01")])
+  move = [("membership_id", home), ("relation", "child"), ("on", "1850-01-01")]
+  _ = add(api, "/people/{child}/moves", move)
+  _ = add(api, "/people/{child}/death", [("on", "1850-04-01")])
+  request = json.object()
+    .put("paid_to", "p".repeat(500))
+    .put("on", "1850-04-01")
+    .put("amount", 100_000_000)
+    .put("reason", reason)
+  payout = api.post_json<Made>("/people/{child}/benefit", request.finish()).id
+  _ = add(api, "/benefits/{payout}/reversal", [("reason", reason)])
+}
 
 fn main() {
   url = settings.url("URL") else panic("URL isn't set")
@@ -75,7 +109,7 @@ fn main() {
   api.auth = web.bearer_from_secret(api.post_json<Session>("/login", login).token, url)
   _ = api.post_json<json.Tree>("/bylaws", bylaws)
 
-  for _ in 0..households { _ = enroll(api, "2007-01-01") }
+  holders = List.filled_by(households, _ => enroll(api, "2007-01-01").1)
   (oldest, holder) = enroll(api, "1850-01-01")
   for _ in 0..payments {
     _ = api.post_json<Made>("/memberships/{oldest}/payments", `{"amount": 20}`)
@@ -110,6 +144,18 @@ fn main() {
     ("reason", reason[..]),
   ]
   _ = add(api, "/memberships", opening)
+
+  pay_for_funerals(api, holders)
+  pay_and_reverse_earliest(api, oldest, reason)
+  _ = exec.stop(server, :kill, 0s)
+  server = start()
+
+  listed = api.get_json<Payouts>("/benefits?limit=200")
+  if listed.items.size != 200
+      or listed.total_deducted != F64(households * 240)
+      or listed.total_paid != F64(households * (100_000_000 - 240)) {
+    panic("a payout is lost")
+  }
 
   // On Windows, :term is a kill.
   stopped = exec.stop(server, :term, 10s)
