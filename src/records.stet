@@ -238,6 +238,19 @@ pub fn State.terms(self, id: Str, account: Account) -> Terms {
 
 // Someone's death and their status on that day, if the records now show that it was covered.
 pub fn State.covered_death(self, id: Str, today: Day) -> (Death, Status)? {
+  // The routes and `State.rules` both call this, so they'd share a slip in it.
+  claim if result is some((death, status)) {
+    status.is_covered
+      and @people.row(id)?.life is some(life)
+      and life.died_on == death.died_on
+      and life.stay_on(death.died_on) is some(stay)
+      and (stay.membership_id, stay.relation) == (death.membership_id, death.relation)
+      and @memberships.row(stay.membership_id) is some(membership)
+      and status
+        == @terms(stay.membership_id, @account(stay.membership_id, membership, today))
+          .status(Relative { id, life, stay }, death.died_on)
+  }
+
   life = (try @people.get(id)).life
   died_on = try life.died_on
   stay = try life.stay_on(died_on)

@@ -183,14 +183,15 @@ fn pay(caller: SignedIn<Text>, request: Request, id: Str, sent: NewPayout) -> Re
     }
 
     payout_id = tx.new_id()
+    state.payouts.insert(payout_id, payout)
+    text = with_reason("Recorded {in_words(state, payout)}.", sent.reason)
+    add_minute(edit state, edit tx, [Text(id), death.membership_id], text)
+
     if payout.deduction() is some(credit) {
       receipt = Receipt { credit, note: "From the benefit for {find_person(state, id).name}" }
       save_credit(edit state, edit tx, death.membership_id, payout_id, receipt, sent.reason)
     }
 
-    state.payouts.insert(payout_id, payout)
-    text = with_reason("Recorded {in_words(state, payout)}.", sent.reason)
-    add_minute(edit state, edit tx, [Text(id), death.membership_id], text)
     Created(view(state, payout_id, payout, today)).respond()
   })
 }

@@ -2,7 +2,7 @@
 import server/store
 import ./bylaws { Bylaws }
 import ./calendar { Day }
-import ./ledger { Ledger }
+import ./ledger { Credit, Ledger }
 import ./money { Amount, Money }
 
 pub type Sums {
@@ -45,4 +45,24 @@ pub fn Sums.new(
   arrears = max(ledger.total_late(died_on) - ledger.total_unreversed(paid_on), 0)
   deducted = min(arrears, benefit)
   Sums { benefit, deducted, paid: benefit - deducted }
+}
+
+// Once our arrears have come out of one benefit in full, they don't come out of another that's paid
+// that day or later, unless more fell late between the deaths.
+pub proof fn arrears_are_deducted_once(
+  version: Bylaws,
+  ledger: Ledger,
+  benefit: Amount,
+  died_on: Day,
+  paid_on: Day,
+  next_benefit: Amount,
+  next_died_on: Day,
+  next_paid_on: Day,
+) {
+  require next_died_on <= died_on, next_paid_on >= paid_on
+
+  claim if Sums(benefit, version, ledger, died_on, paid_on) returns first and first.paid > 0 {
+    credited = ledger.with_credit(Credit { kind: :deduction, on: paid_on, amount: first.deducted })
+    Sums(next_benefit, version, credited, next_died_on, next_paid_on).deducted == 0
+  }
 }
