@@ -1697,6 +1697,35 @@ test "a payout is reversed once, with its deduction, and the death can be paid a
   })
 }
 
+// NOTES.md asks the owner about this.
+test "a reversed deduction counts until its reversal, beside the one that replaces it"
+    with scenarios {
+  with_benefits(family => {
+    pass_days(9)
+    family.die(family.almaz, 5)
+    payout = family.pay_out(family.almaz)
+    pass_days(2)
+    expect family.reverse_payout(payout).status() == 200
+    expect family.standing() == "warned 60.00"
+    expect outcome(family.pay_out(family.almaz, dated(10))) == "201 50.00 50.00 0.00"
+    expect family.standing() == "needs_warning 30.00"
+  })
+}
+
+test "a payout isn't dated before its death when a new time zone sets the date back"
+    with scenarios {
+  with_benefits(family => {
+    for id in [family.bekele, family.tsehay] { family.die(id, 1) }
+    payout = family.pay_out(family.bekele)
+    kill()
+    start(["TIME_ZONE=Pacific/Honolulu"])
+    expect outcome(family.pay_out(family.tsehay)) == "409 too_soon"
+    expect family.benefit(family.bekele).body == payout.body
+    expect family.reverse_payout(payout).text_at("reversed_on") == "2027-02-28"
+    expect family.unpaid() == ["Bekele 3000.00 60.00 2940.00", "Tsehay 2000.00 60.00 1940.00"]
+  })
+}
+
 test "when officers reverse a payout and pay it again at once, at most one stands" with scenarios {
   with_payout((family, payout) => {
     statuses = simulate(only: [], () => tasks.map_index(4, at => {
