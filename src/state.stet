@@ -68,6 +68,14 @@ pub data Payout {
 
 // What it credits to the membership. That's saved as a receipt, whose id is the payout's.
 pub fn Payout.deduction(self) -> Credit? {
+  // The routes and `State.rules` both call this, so they'd share a slip in it.
+  claim (result?.amount else 0) == @sums.deducted
+  claim if result is some(credit) {
+    credit.amount > 0
+      and credit.kind == :deduction
+      and (credit.on, credit.reversed_on) == (@on, @reversed_on)
+  }
+
   if @sums.deducted == 0 { return none }
   Credit { kind: :deduction, on: @on, amount: @sums.deducted, reversed_on: @reversed_on }
 }
@@ -77,6 +85,11 @@ pub data PayoutIndexes { standing_for: store.Index<Text>, on: store.Index<Int> }
 
 pub PayoutIndexes is store.Indexes<Text, Payout> {
   fn add_keys(edit self, _id: Text, payout: Payout) {
+    claim every id: Text {
+      @standing_for.has(id)
+        == ((old @standing_for).has(id) or (payout.person_id == id and payout.reversed_on is none))
+    }
+
     if payout.reversed_on is none { @standing_for.add_unique(payout.person_id) }
     @on.add(Int(payout.on))
   }
