@@ -2,7 +2,8 @@
 
 An HTTP service for an iddir, a parish burial society. Officers enter the bylaws, dues, turns of
 service, marriages and moves. The service works out which relatives each membership covered on any
-day, lists the families that are heading for a lapse, and explains each answer with dates.
+day, lists the families that are heading for a lapse, and explains each answer with dates. It
+also works out and records funeral benefits.
 
 ## Running it
 Build it with `stet build`, and start it with the first chair's name and password:
@@ -67,6 +68,30 @@ if the death is erased. If that would break another rule, the correction is refu
 | `benefits` | What's paid for a death, each a `relation` and an `amount` above 0. The relation may be `holder`, or one that isn't covered (none) |
 | `deducts_arrears` | If true, arrears are taken out of a benefit (false) |
 
+## How benefits work
+A payout goes by the household, relation, coverage and bylaws of the day of death, even if the
+membership has since lapsed, closed or changed hands. These refusals get 409, in this order:
+
+| Error | Meaning |
+|-|-|
+| `no_death` | None is recorded |
+| `already_paid` | The person has a payout that stands, meaning that it hasn't been reversed |
+| `not_covered` | To pay anyway, record an exception first |
+| `no_benefit` | The bylaws set none for the relation, so it takes both `amount` and `reason` |
+| `benefit_is_set` | They do set one, and `amount` was sent |
+| `too_soon` | `on` is before the death. A day after today gets 400, ahead of all these |
+
+If those bylaws deduct arrears, `deducted` is the charges that were late by the day of death, less the
+unreversed credits that are dated by the payout's day. It's never below 0 or above the `benefit`, and
+the family is `paid` the rest. A deduction is a credit on the statement, with the payout's id and day.
+It counts as a payment, so it needs the `reason` if its date takes days out of a lapse. Reversing the
+payout reverses it, and reversing it alone gets 409 `is_deduction`.
+
+A payout has its `id`, `person_id`, `membership_id`, `died_on`, `relation`, `status`, the explanation's
+`summary` and `reasons`, the three sums, `paid_to`, `on`, `reason`, `officer` and `reversed_on`.
+Corrections never alter it. Its `records_changed` is true while the records give another day of death
+or none, another household or relation on that day, or no coverage on it.
+
 ## Routes
 Bodies are JSON, dates look like 2027-03-01, and amounts have up to two decimal places. A `?` marks
 an optional field, and an `on` that's left out is today. A list with `items` takes `limit`, and
@@ -103,6 +128,12 @@ an optional field, and an `on` that's left out is today. A list with `items` tak
 | `POST /warnings/:id/withdrawal` | `reason` |
 | `GET`, `POST /exceptions` | `first_day`, `last_day`, `waives` (any of `eligibility`, `waiting`, `lapse`), `reason`, `person_id?` |
 | `POST /exceptions/:id/ending` | `reason` |
+| **Benefits** | |
+| `POST /people/:id/benefit` | `paid_to`, `on?`, `amount?`, `reason?` |
+| `GET /people/:id/benefit` | The payout that stands, or else the three sums or the refusal for one made today |
+| `POST /benefits/:id/reversal` | `reason` |
+| `GET /benefits?first_day=&last_day=` | Payouts by their day, even reversed ones. `total_paid` and `total_deducted` add up all those in the range that stand |
+| `GET /benefits/unpaid` | Covered deaths with a benefit in the bylaws and no payout that stands, oldest first. Each has `person_id`, `name`, `membership_id`, `household`, `died_on`, `relation` and the three sums |
 | **Officers** | |
 | `POST /login`, `POST /logout` | `name`, `password` |
 | `GET`, `POST /officers`, `DELETE /officers/:id` | A chair invites a `name`, and hands over the `code` in the reply |
@@ -111,6 +142,8 @@ an optional field, and an `on` that's left out is today. A list with `items` tak
 
 ## What's proved, and what isn't
 The proofs take the store's word for reading and saving rows, and are about calls that finish.
+
+Below, a deduction counts as a payment.
 
 The rules on lapses are about a membership's days. Backdating a move or an opening, or making a
 correction, changes which membership someone was in, and so can change whether they were covered. That
@@ -147,6 +180,9 @@ These hold for any charges, payments, warnings and stays:
 - Someone is covered exactly when each condition is met or waived.
 - Every day of a stay that's asked about is in exactly one of its periods, which has that day's
   status, and no other day is in any. Joining the periods of a person's stays is only tested.
+- What's paid and what's deducted add up to the benefit, and the deduction is the sum that's described
+  above. Arrears that came out of one benefit in full don't come out of another that's dated that day
+  or later, for a death on the same day or earlier.
 
 ### Proved of every route
 These are also checked on every change, and a route that's added later has to keep them:
@@ -163,6 +199,15 @@ These are also checked on every change, and a route that's added later has to ke
   period, and is withdrawn only before it takes effect.
 - A membership is never removed or reopened, and keeps the dates of its opening and its first dues.
 - An exception that's ended early runs on for a warning period.
+- A person never has two payouts that stand. A payout is never edited or removed. It can be reversed
+  once, and that's dated the day that it's recorded.
+- A payout is saved only if the records then show a covered death. It has that day, household,
+  relation and status, and is dated from the death through today.
+- Its benefit is the one in the bylaws of the day of death, or if they set none, it has a reason. It
+  deducts what's worked out above. The route and the proof share the code that fetches that day's
+  bylaws and the membership's charges, and that code is only tested.
+- A deduction above 0 is saved with its payout, as one credit of that sum and day to that membership,
+  and is reversed just when the payout is. No other credit is a deduction.
 - A minute is dated the day that it's recorded, and is never altered.
 
 They say nothing of rows that an earlier version saved. It's only tested that a fair request is
@@ -184,10 +229,12 @@ It's also proved that only `/login`, `/join` and `/healthz` are open without sig
 ### Only tested
 The rest is tested, partly with crashes and officers acting at once. That includes the parish's date,
 the dues schedule, gathering the stored bylaws, fines and exceptions, relations and ages, turning
-marriages and takeovers into moves, the alerts, and the explanations' wording.
+marriages and takeovers into moves, the alerts, the explanations' wording, the order of a payout's
+refusals, `records_changed`, and both lists of benefits with their totals.
 
 The server is also compared with a model that lives through one day at a time (src/model.tests). That
 has amendments, payments that are reversed or backdated, with a reason or without, withdrawn warnings,
-fines, moves, marriages, deaths, takeovers and closings. It has no age limits, newborns, corrections
-or backdated changes to a household, and officers grant only one-day exceptions for a lapse. Those
-have example tests. It does say whether a backdated move needs a reason, and for which days.
+fines, moves, marriages, deaths, takeovers, closings, and payouts and their reversals. It has no age
+limits, newborns, corrections or backdated changes to a household, and officers grant only one-day
+exceptions for a lapse. Those have example tests. It does say whether a backdated move needs a reason,
+and for which days.
