@@ -2477,6 +2477,10 @@ fn set_up_officers(name: Str) -> Customer {
     `{"on": "2027-02-20"}`,
   )
   _ = take_over(family, family.almaz, "2027-02-01")
+  stays = officer.get("/people/{hana}").json_at("stays")
+  corrected =
+    `"name": "Hanna", "born_on": "2003-01-01", "phone": "555-0103", "died_on": "2027-02-25"`
+  _ = officer.put("/people/{hana}", giving("misheard", "\{{corrected}, \"stays\": {stays}}"))
   _ = officer.post("/people/{family.bekele}/death", `{"on": "2027-02-20"}`)
   benefit = "/people/{family.bekele}/benefit"
   payout = `{"paid_to": "Almaz", "on": "2027-02-22", "amount": 100, "reason": "agreed"}`
