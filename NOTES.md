@@ -1,13 +1,13 @@
 # Notes
 
 ## Open questions
-1. Should a reversed deduction stop counting from its own date? It's reversed as a payment is, so it
-   counts until the day of its reversal. If the death is then paid again with the first date, both
-   deductions count on the days between. Two of 50.00 then meet a warning for 60.00, though only one
-   stands, and the other 10.00 needs a new warning.
-2. Should a backdated payout allow for credits that are dated after it? It doesn't, as the owner
-   asked. So arrears that were paid or deducted since its day are deducted again, and the family has
-   that money as paid ahead.
+1. Should moving a payment ever make the wrong family lapse for days that have come? It doesn't,
+   though the owner asked that it be as if it had never been posted. If it met their warning or ended
+   their lapse, the records told them that they were covered, and they'd lose that with no time to pay,
+   against rules 4 and 7. So just such a warning stays cleared. They owe the money, and need a new one.
+2. Should a warning that's still running start again when a payment that met it is moved away? It
+   doesn't. It stands again with its old last day, even if that's today, or if the family had paid what
+   the standing said was left. Officers can withdraw it and give a new one.
 
 ## What must always hold
 1. A payment settles our oldest dues first, and none of our money goes missing.
@@ -30,6 +30,9 @@
 12. What we're paid and what's deducted add up to the benefit, and the deduction is credited to us
     exactly once while the payout stands.
 13. A payout never changes, except to be reversed once.
+14. From the day that a payment is moved, it counts once at most, for one family, however often it's
+    moved.
+15. Moving a payment never changes its amount or its date.
 
 ## Other rules
 - A server keeps one society. Every officer may see and record everything, and families don't sign in.
@@ -50,8 +53,8 @@
   money paid ahead settles later charges.
 - A fine falls due on the day that the missed turn is recorded. An outcome is final, so a mistaken
   fine is waived.
-- A backdated payment's exceptions stay if it's reversed, and the days that it took out of a lapse
-  stay out.
+- A backdated payment's exceptions stay if it's reversed or moved, and the days that it took out of a
+  lapse stay out.
 - A reversed payment or waiver counts until the day of its reversal. If it was recorded before a
   warning, even earlier that day, its reversal doesn't change what's left to pay on that warning. The
   money is in arrears again, and needs a new warning once that one is met.
@@ -59,6 +62,8 @@
   revive a warning that was met on an earlier day.
 - If a reversal revives a warning on the day that the next was given, both stand. The standing and
   the alerts show the one that runs out first, or of two that run out together, the larger sum left.
+- A warning's sum stays as it was told, even if it allowed for a payment that's since been moved away.
+  If that payment is moved back, it counts toward the warning, as any that's moved in does.
 - The service sends no mail. It lists the families to warn, and the warning period starts on the day
   that an officer records having told the family. A family that nobody has told stays covered.
 - A lapse is the membership's. Whoever moves or marries into a lapsed household is lapsed from the
@@ -85,8 +90,14 @@
   the holder has a spouse on its day.
 - Whoever marries in is the holder's spouse, a child's or sibling's in-law, or else `other`.
 - An age limit ends coverage on the birthday, which for February 29 is March 1 in other years.
-- A deduction counts as a payment wherever these notes speak of one, but is reversed only with its
-  payout.
+- A deduction counts as a payment wherever these notes speak of one, but is never moved, and is
+  reversed only with its payout.
+- A reversed deduction counts until its reversal. If the death is paid again with the first date, both
+  deductions count on the days between.
+- A backdated payout ignores credits that are dated after it. Arrears that were paid or deducted since
+  its day are deducted again, and the family has that money as paid ahead.
+- Moving a payment changes no payout. If the right family's arrears were deducted, the payment goes to
+  their later charges.
 - A payout's summary and reasons are the explanation's from just before it, so they don't allow for
   its own deduction.
 - A payout stands even if the death is erased. Reading the person's benefit still gives it, and

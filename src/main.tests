@@ -1697,7 +1697,6 @@ test "a payout is reversed once, with its deduction, and the death can be paid a
   })
 }
 
-// NOTES.md asks the owner about this.
 test "a reversed deduction counts until its reversal, beside the one that replaces it"
     with scenarios {
   with_benefits(family => {
