@@ -1884,6 +1884,216 @@ test "payouts are listed by their day, and then as recorded, with the range's to
   })
 }
 
+// Bekele holds `bekeles` and Dawit holds `dawits`. Each owes 60.00 in arrears on March 1.
+data Neighbors { chair: TestClient, bekeles: Text, dawits: Text, bekele: Text, dawit: Text }
+
+fn with_neighbors(scene: fn(Neighbors), bylaws: Str = benefit_bylaws) {
+  with_server(() => {
+    chair = log_in("abebe")
+    expect chair.post("/bylaws", bylaws).status() == 201
+    ids = ["Bekele", "Dawit"].map(name => {
+      holder = add_person(chair, name, "1960-05-01")
+      dates = [("on", "2026-01-01"), ("dues_from", "2026-12-01")]
+      named = body(dates + [("name", "the {name} household"), ("holder_id", holder)])
+      (chair.post("/memberships", named).text_at("id"), holder)
+    })
+
+    scene(Neighbors {
+      chair,
+      bekeles: ids[0].0,
+      dawits: ids[1].0,
+      bekele: ids[0].1,
+      dawit: ids[1].1,
+    })
+  })
+}
+
+// Returns the credit's id.
+fn Neighbors.pay(self, home: Str, amount: Int, on: Str? = none) -> Text {
+  var payment = json.object().put("amount", amount).put("note", "receipt 41")
+  if on is some(date) { payment = payment.put("on", date) }
+  @chair.post("/memberships/{home}/payments", payment.finish()).text_at("id")
+}
+
+// It's March 10. The scene is given the Bekeles' 60.00, which was posted to the Dawits on March 2.
+fn with_mistake(scene: fn(Neighbors, Str)) {
+  with_neighbors(parish => {
+    pass_days(1)
+    id = parish.pay(parish.dawits, 60)
+    pass_days(8)
+    scene(parish, id)
+  })
+}
+
+fn Neighbors.transfer(self, from: Str, id: Str, to: Str, reason: Str = "wrong account") -> Reply {
+  request = body([("membership_id", to), ("reason", reason)])
+  @chair.post("/memberships/{from}/credits/{id}/transfer", request)
+}
+
+// Moves a credit from the Dawits to the Bekeles, and returns its new id.
+fn Neighbors.mend(self, id: Str) -> Text {
+  reply = @transfer(@dawits, id, @bekeles)
+  expect reply.status() == 201
+  reply.text_at("id")
+}
+
+fn Neighbors.reverse_credit(self, home: Str, id: Str) -> Reply {
+  @chair.post("/memberships/{home}/credits/{id}/reversal", `{"reason": "bounced"}`)
+}
+
+fn Neighbors.warn(self, home: Str) -> Text {
+  told = @chair.post("/memberships/{home}/warnings", `{"how": "phoned"}`)
+  "{told.json_at("asked_for")} by {told.text_at("pay_by")}"
+}
+
+fn Neighbors.statement(self, home: Str, on: Str = "") -> Reply {
+  @chair.get("/memberships/{home}/statement?on={on}")
+}
+
+// What the Bekeles owe, and then what the Dawits do.
+fn Neighbors.owed(self, on: Str = "") -> Text {
+  [@bekeles, @dawits].map(home => @statement(home, on).json_at("owed")).join(" ")
+}
+
+fn Neighbors.standing(self, home: Str) -> Text { stage_and_sum(@chair, home) }
+
+fn refusal(reply: Reply) -> Text { "{reply.status()} {reply.text_at("error")}" }
+
+test "a moved payment is the right family's from its date, and never was the other's"
+    with scenarios {
+  with_mistake((parish, id) => {
+    Neighbors { chair, bekeles, dawits, .. } = parish
+    credit =
+      `"kind":"payment","on":"2027-03-02","amount":60.00,"note":"receipt 41","reversed_on":null`
+    minutes = chair.get("/minutes").int_at("items.size")
+    moved = parish.transfer(dawits, id, bekeles)
+    expect moved.status() == 201 and moved.text_at("id") != id
+    expect moved.body.ends_with("{credit},\"moved_from\":\"{dawits}\",\"moved_to\":null}")
+    expect parish.statement(bekeles).json_at("credits") == "[{moved.body}]"
+    expect parish.statement(dawits).json_at("credits")
+      == "[\{\"id\":\"{id}\",{credit},\"moved_from\":null,\"moved_to\":\"{bekeles}\"}]"
+
+    expect parish.owed() == "20.00 80.00"
+    expect parish.standing(bekeles) == "in_grace 20.00"
+    expect parish.standing(dawits) == "needs_warning 60.00"
+    expect chair.get("/minutes").int_at("items.size") == minutes + 1
+    for about in [bekeles, dawits] {
+      expect last_minute(chair, about)
+        == "Moved the payment of 60.00 on 2027-03-02 from the Dawit household to the Bekele household: wrong account"
+    }
+
+    expect parish.owed(march(5)) == "20.00 80.00" and parish.owed(march(1)) == "80.00 80.00"
+    earlier = parish.statement(dawits, march(5))
+    expect [0, 1, 2, 3].all(at => earlier.json_at("charges.{at}.settled") == "0.00")
+  })
+}
+
+test "a moved payment counts toward a warning, even one that was given after its date"
+    with scenarios {
+  with_neighbors(parish => {
+    Neighbors { chair, bekeles, dawits, bekele, .. } = parish
+    (amount, is_early) = (each(60, 25), each(false, true))
+    var id = if is_early { parish.pay(dawits, amount, "2027-02-20") } else { "" }
+    expect parish.warn(bekeles) == "60.00 by 2027-03-15"
+    pass_days(1)
+    if not is_early { id = parish.pay(dawits, amount) }
+    pass_days(13)
+    _ = parish.mend(id)
+    expect parish.standing(bekeles)
+      == if amount == 60 { "needs_warning 20.00" } else { "warned 35.00" }
+
+    pass_days(1)
+    expect (status_on(chair, bekele, march(16)), parish.standing(bekeles))
+      == if amount == 60 { ("covered", "needs_warning 20.00") } else { ("lapsed", "lapsed 55.00") }
+  })
+}
+
+test "a payment that has moved can't be moved or reversed, but the new credit can move back"
+    with scenarios {
+  with_mistake((parish, id) => {
+    Neighbors { bekeles, dawits, .. } = parish
+    new_id = parish.mend(id)
+    pass_days(1)
+    expect refusal(parish.transfer(dawits, id, each(bekeles, dawits))) == "409 moved"
+    expect refusal(parish.reverse_credit(dawits, id)) == "409 moved"
+    expect parish.transfer(bekeles, new_id, dawits).text_at("moved_from") == bekeles
+
+    expect parish.owed() == "80.00 20.00" and parish.owed(march(5)) == "80.00 20.00"
+    (twice, once) = (parish.statement(dawits), parish.statement(bekeles))
+    expect (twice.int_at("credits.size"), once.int_at("credits.size")) == (2, 1)
+    expect [0, 1].all(at => twice.json_at("credits.{at}.amount") == "60.00")
+    expect ["from", "to"].all(way => once.text_at("credits.0.moved_{way}") == dawits)
+  })
+}
+
+test "a moved payment is reversed as any other is, and then can't be moved" with scenarios {
+  with_mistake((parish, id) => {
+    Neighbors { bekeles, dawits, .. } = parish
+    new_id = parish.mend(id)
+    pass_days(2)
+    expect parish.reverse_credit(bekeles, new_id).text_at("moved_from") == dawits
+    expect parish.owed() == "80.00 80.00" and parish.owed(march(11)) == "20.00 80.00"
+    expect refusal(parish.transfer(bekeles, new_id, each(dawits, bekeles))) == "409 reversed"
+  })
+}
+
+test "a move that's refused saves nothing" with scenarios {
+  with_mistake((parish, id) => {
+    Neighbors { chair, bekeles, dawits, .. } = parish
+    opened =
+      [2, 3].map(day => open_membership(chair, add_person(chair, "Hana", "1990-01-01"), march(day)))
+    waiver = `{"amount": 5, "reason": "out of work"}`
+    waiver_id = chair.post("/memberships/{dawits}/waivers", waiver).text_at("id")
+    expect parish.reverse_credit(dawits, waiver_id).status() == 200
+    minutes = chair.get("/minutes").body
+
+    expect refusal(parish.transfer(dawits, id, dawits)) == "409 same_membership"
+    expect refusal(parish.transfer(dawits, id, opened[1])) == "409 too_soon"
+    expect refusal(parish.transfer(dawits, waiver_id, dawits)) == "409 not_a_payment"
+    for (from, credit_id, to) in [
+      (dawits[..], id, "nowhere"),
+      (dawits, waiver_id, "nowhere"),
+      ("nowhere", id, bekeles),
+      (dawits, "nothing", bekeles),
+      (bekeles, id, dawits),
+    ] {
+      expect parish.transfer(from, credit_id, to).status() == 404
+    }
+
+    expect parish.transfer(dawits, id, bekeles, reason: " ").status() == 400
+    unexplained = body([("membership_id", bekeles)])
+    expect chair.post("/memberships/{dawits}/credits/{id}/transfer", unexplained).status() == 400
+    expect chair.get("/minutes").body == minutes and parish.owed() == "80.00 20.00"
+    expect parish.transfer(dawits, id, opened[0]).status() == 201
+  })
+}
+
+test "a closed membership gives and receives a payment" with scenarios {
+  with_mistake((parish, id) => {
+    closing = body([("on", march(5)), ("reason", "moved away")])
+    for home in [parish.bekeles, parish.dawits] {
+      expect parish.chair.post("/memberships/{home}/closing", closing).status() == 200
+    }
+
+    _ = parish.mend(id)
+    expect parish.owed() == "20.00 80.00"
+  })
+}
+
+test "a later benefit goes by the family's own money, and its deduction can't be moved"
+    with scenarios {
+  with_mistake((parish, id) => {
+    Neighbors { chair, bekeles, dawits, dawit, .. } = parish
+    expect chair.post("/people/{dawit}/death", body([("on", march(5))])).status() == 200
+    expect outcome(chair.get("/people/{dawit}/benefit")) == "200 3000.00 0.00 3000.00"
+    _ = parish.mend(id)
+    expect outcome(chair.get("/people/{dawit}/benefit")) == "200 3000.00 60.00 2940.00"
+
+    payout_id = chair.post("/people/{dawit}/benefit", `{"paid_to": "Hana"}`).text_at("id")
+    expect refusal(parish.transfer(dawits, payout_id, bekeles)) == "409 not_a_payment"
+  })
+}
+
 type Installment = Int where 1 <= it <= 8
 type DaysAgo = Int where 1 <= it <= 6
 
@@ -2462,6 +2672,11 @@ fn set_up_officers(name: Str) -> Customer {
     `{"reason": "bounced"}`,
   )
   _ = pay(family, 20, "2027-01-01")
+  neighbor = open_membership(officer, add_person(officer, "Girma", "1970-01-01"), "2026-01-01")
+  _ = officer.post("{path}/credits/{pay(family, 20).text_at("id")}/transfer", body([
+    ("membership_id", neighbor),
+    ("reason", "wrong account"),
+  ]))
   _ = officer.post(
     "{path}/warnings/{warn(family).text_at("id")}/withdrawal",
     `{"reason": "no answer"}`,

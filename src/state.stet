@@ -38,7 +38,19 @@ pub PersonIndexes is store.Indexes<Text, Person> {
 // `closed_on` is the first day on which it no longer exists.
 pub data Membership { name: Text, opened_on: Day, dues_from: Day, closed_on: Day? = none }
 
-pub data Receipt { credit: Credit, note: Text? }
+// A membership's id, and then the id of one of its rows.
+pub type RowKey = (Text, Text)
+
+// A payment that was moved has a receipt under each membership, and each has the other's key.
+pub data Receipt {
+  credit: Credit,
+  note: Text?,
+  moved_from: RowKey? = none,
+  moved_to: RowKey? = none,
+}
+
+// One that was moved away is still listed, but is in no ledger.
+pub fn Receipt.is_own(self) -> Bool { @moved_to is none }
 
 pub data Notice { warning: Warning, asked_for: Money, how: Text }
 
@@ -187,15 +199,19 @@ pub State is saved_state.Stored {
       message: "A membership would have two holders on one day. A holder is one through the day of their death.",
     )
 
-    only_reversed = receipts.all_changes(before.receipts, (_, was, now) => {
+    only_reversed_or_moved = receipts.all_changes(before.receipts, (_, was, now) => {
       earlier = was else return true
       later = now else return false
-      Credit { ..later.credit, reversed_on: none } == earlier.credit and later.note == earlier.note
+      unreversed = Credit { ..later.credit, reversed_on: none }
+      Receipt { ..later, credit: unreversed, moved_to: none } == earlier
+        and (later.credit.reversed_on is none or later.moved_to is none)
     })
 
-    kept_only_reversed =
-      tx.keeps_rule("a payment can be reversed once, and never edited or removed", only_reversed)
-    proved require kept_only_reversed
+    kept_only_reversed_or_moved = tx.keeps_rule(
+      "a payment can be reversed or moved once, and never edited or removed",
+      only_reversed_or_moved,
+    )
+    proved require kept_only_reversed_or_moved
 
     none_ahead = receipts.all_new_values(before.receipts, it => it.credit.on, day => day <= today)
     kept_none_ahead = tx.keeps_rule("a payment is never dated ahead", none_ahead)

@@ -149,7 +149,7 @@ test "a membership has one holder at a time" {
   expect not is_allowed(state => put_person(edit state, "dawit", "home", :holder, Day(20)))
 }
 
-test "a payment can be reversed once, and never edited or removed" {
+test "a payment can be reversed or moved once, and never edited or removed" {
   expect is_allowed(state => state.receipts.put(("home", "good"), receipt(20, today)))
   expect not is_allowed(state => state.receipts.put(("home", "good"), receipt(19)))
   expect not is_allowed(state => state.receipts.put(("home", "bounced"), receipt(20, today)))

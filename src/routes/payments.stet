@@ -9,7 +9,7 @@ import ../rules/coverage { Exception }
 import ../rules/lapses { lifted_by }
 import ../rules/ledger { Charge, ChargeKind, Credit, CreditKind }
 import ../rules/money { Amount, Money, PositiveAmount }
-import ../state { database, day_at, has_new_exception, Receipt, State }
+import ../state { database, day_at, has_new_exception, Membership, Receipt, State }
 import ./common { add_minute, day_so_far, Note, OnDay, with_reason }
 import ./exceptions { add_exception }
 import ./memberships { find_membership }
@@ -18,6 +18,7 @@ pub fn add_routes(edit router: http.Router<Text>) {
   router.write("POST /memberships/:id/payments", pay)
   router.write("POST /memberships/:id/waivers", waive)
   router.write("POST /memberships/:id/credits/:credit_id/reversal", reverse_credit)
+  router.write("POST /memberships/:id/credits/:credit_id/transfer", transfer)
   router.read("GET /memberships/:id/statement", statement)
 }
 
@@ -28,13 +29,22 @@ data CreditView {
   amount: Amount,
   note: Text?,
   reversed_on: Day?,
+  moved_from: Text?,
+  moved_to: Text?,
 }
 
 CreditView is Json { writes_null = true }
 
 fn credit_view(id: Str, receipt: Receipt) -> CreditView {
   Credit { kind, on, amount, reversed_on } = receipt.credit
-  CreditView { id, kind, on, amount, note: receipt.note, reversed_on }
+  (moved_from, moved_to) = (receipt.moved_from?.0, receipt.moved_to?.0)
+  CreditView { id, kind, on, amount, note: receipt.note, reversed_on, moved_from, moved_to }
+}
+
+fn check_opened_by(membership: Membership, day: Day) {
+  if day < membership.opened_on {
+    fail error.conflict("the membership opened on {membership.opened_on}", code: "too_soon")
+  }
 }
 
 fn add_credit(
@@ -46,9 +56,7 @@ fn add_credit(
 ) -> Response {
   credit = receipt.credit
   membership = find_membership(state, id)
-  if credit.on < membership.opened_on {
-    fail error.conflict("the membership opened on {membership.opened_on}", code: "too_soon")
-  }
+  check_opened_by(membership, credit.on)
 
   credit_id = tx.new_id()
   text = "{membership.name} had a {credit.kind.name} of {credit.amount} on {credit.on}."
@@ -121,6 +129,16 @@ fn waive(caller: SignedIn<Text>, request: Request, id: Str, sent: Waiver) -> Res
   })
 }
 
+fn check_stands(receipt: Receipt) {
+  if not receipt.is_own() {
+    fail error.conflict("it was moved to another membership", code: "moved")
+  }
+
+  if receipt.credit.reversed_on is not none {
+    fail error.conflict("it's reversed already", code: "reversed")
+  }
+}
+
 data Reversal is Json { reason: Note }
 
 fn reverse_credit(
@@ -137,10 +155,7 @@ fn reverse_credit(
       fail error.conflict("a deduction is reversed only with its payout", code: "is_deduction")
     }
 
-    if credit.reversed_on is not none {
-      fail error.conflict("it's reversed already", code: "reversed")
-    }
-
+    check_stands(receipt)
     receipt.credit.reversed_on = day_at(tx.now)
     state.receipts.put((id, credit_id), receipt)
     name = find_membership(state, id).name
@@ -148,6 +163,48 @@ fn reverse_credit(
       "Reversed the {credit.kind.name} of {credit.amount} on {credit.on} for {name}: {sent.reason}"
     add_minute(edit state, edit tx, [Text(id)], text)
     Reply.respond(credit_view(credit_id, receipt))
+  })
+}
+
+data Transfer is Json { membership_id: Text, reason: Note }
+
+// Moves a payment to the family that paid it. The order of the refusals is part of the API.
+fn transfer(
+  caller: SignedIn<Text>,
+  request: Request,
+  id: Str,
+  credit_id: Str,
+  sent: Transfer,
+) -> Response {
+  database.write(request, caller, (state, tx) => {
+    (payer_id, today) = (sent.membership_id, day_at(tx.now))
+    receipt = error.found(state.receipts.get((id, credit_id)))
+    credit = receipt.credit
+    (mistaken, payer) = (find_membership(state, id), find_membership(state, payer_id))
+    if credit.kind != :payment {
+      fail error.conflict("only a payment can be moved", code: "not_a_payment")
+    }
+
+    check_stands(receipt)
+    if payer_id == id {
+      fail error.conflict("it's theirs already", code: "same_membership")
+    }
+
+    check_opened_by(payer, credit.on)
+
+    // A new time zone can set the date back, and no credit is saved ahead of its day.
+    if credit.on > today {
+      fail error.conflict("it can't be moved before {credit.on}", code: "too_soon")
+    }
+
+    text = "Moved the payment of {credit.amount} on {credit.on}"
+      + " from {mistaken.name} to {payer.name}: {sent.reason}"
+    add_minute(edit state, edit tx, [Text(id), payer_id], text)
+
+    (new_id, moved) = (tx.new_id(), Receipt { ..receipt, moved_from: (Text(id), Text(credit_id)) })
+    save_credit(edit state, edit tx, payer_id, new_id, moved, sent.reason)
+    state.receipts.put((id, credit_id), Receipt { ..receipt, moved_to: (payer_id, new_id) })
+    Created(credit_view(new_id, moved)).respond()
   })
 }
 
