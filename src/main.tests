@@ -2094,6 +2094,65 @@ test "a later benefit goes by the family's own money, and its deduction can't be
   })
 }
 
+test "a move that takes the right family's days out of a lapse records them" with scenarios {
+  with_neighbors(parish => {
+    Neighbors { chair, bekeles, dawits, bekele, .. } = parish
+    _ = parish.warn(bekeles)
+    id = parish.pay(dawits, 60)
+    pass_days(17)
+    expect status_on(chair, bekele, march(16)) == "lapsed"
+    _ = parish.mend(id)
+    expect exceptions_of(chair, bekeles) == ["2027-03-16 2027-03-18 wrong account"]
+    expect exceptions_of(chair, dawits).is_empty()
+    expect status_on(chair, bekele, march(16)) == "covered"
+    expect parish.standing(bekeles) == "needs_warning 20.00"
+  })
+}
+
+test "a payment isn't moved ahead of its day when a new time zone sets the date back"
+    with scenarios {
+  with_neighbors(parish => {
+    Neighbors { bekeles, dawits, .. } = parish
+    id = parish.pay(dawits, 60)
+    kill()
+    start(["TIME_ZONE=Pacific/Honolulu"])
+    expect refusal(parish.transfer(dawits, id, bekeles)) == "409 too_soon"
+    pass_days(1)
+    expect parish.transfer(dawits, id, bekeles).text_at("on") == march(1)
+  })
+}
+
+test "when officers move and reverse one payment at once, only one succeeds" with scenarios {
+  with_mistake((parish, id) => {
+    Neighbors { bekeles, dawits, .. } = parish
+    statuses = simulate(only: [], () => tasks.map_index(3, officer => match officer {
+      0 => parish.reverse_credit(dawits, id).status()
+      else => parish.transfer(dawits, id, bekeles).status()
+    }))
+
+    expect (statuses.sorted()[..], parish.owed()[..]) is ([200, 409, 409], "80.00 80.00")
+      | ([201, 409, 409], "20.00 80.00")
+  })
+}
+
+// Each run has a different fault: a crash, a power loss, a full disk or a failed sync.
+test "whatever fails, a payment that's being moved counts for just one family" with scenarios {
+  set_time_limit(120s)
+  with_mistake((parish, id) => {
+    Neighbors { bekeles, dawits, .. } = parish
+    replies = simulate(() => tasks.map_index(2, _ => parish.transfer(dawits, id, bekeles)))
+    saved = parish.statement(bekeles)
+    for reply in replies {
+      if reply.end is :status(201) { expect saved.json_at("credits") == "[{reply.body}]" }
+    }
+
+    was_saved = saved.int_at("credits.size") > 0
+    expect parish.owed() == if was_saved { "20.00 80.00" } else { "80.00 20.00" }
+    expect parish.transfer(dawits, id, bekeles).status() == if was_saved { 409 } else { 201 }
+    expect parish.owed() == "20.00 80.00"
+  })
+}
+
 type Installment = Int where 1 <= it <= 8
 type DaysAgo = Int where 1 <= it <= 6
 
