@@ -1979,7 +1979,7 @@ test "a moved payment is the right family's from its date, and never was the oth
     expect chair.get("/minutes").int_at("items.size") == minutes + 1
     for about in [bekeles, dawits] {
       expect last_minute(chair, about)
-        == "Moved the payment of 60.00 on 2027-03-02 from the Dawit household to the Bekele household: wrong account"
+        == "Moved the payment of 60.00 on 2027-03-02 from the Dawit household to the Bekele household. Reason: wrong account"
     }
 
     expect parish.owed(march(5)) == "20.00 80.00" and parish.owed(march(1)) == "80.00 80.00"
@@ -2106,6 +2106,123 @@ test "a move that takes the right family's days out of a lapse records them" wit
     expect exceptions_of(chair, dawits).is_empty()
     expect status_on(chair, bekele, march(16)) == "covered"
     expect parish.standing(bekeles) == "needs_warning 20.00"
+  })
+}
+
+// The Dawits are warned on March 1, and the Bekeles' 60.00 is posted to them the next day.
+fn with_mistake_in_warning(scene: fn(Neighbors, Str)) {
+  with_neighbors(parish => {
+    expect parish.warn(parish.dawits) == "60.00 by 2027-03-15"
+    pass_days(1)
+    scene(parish, parish.pay(parish.dawits, 60))
+  })
+}
+
+fn Neighbors.lapses(self, home: Str) -> Text {
+  @chair.get("/memberships/{home}/standing").json_at("lapses")
+}
+
+test "a warning that's still running stands again when the payment that met it is moved"
+    with scenarios {
+  with_mistake_in_warning((parish, id) => {
+    pass_days(each(0, 8, 13))
+    _ = parish.mend(id)
+    expect parish.standing(parish.dawits) == "warned 60.00"
+    expect status_on(parish.chair, parish.dawit, march(16)) == "lapsed"
+  })
+}
+
+test "a warning that has run out stays met when the payment that met it is moved" with scenarios {
+  with_mistake_in_warning((parish, id) => {
+    Neighbors { chair, dawits, dawit, .. } = parish
+    days_late = each(1, 5)
+    pass_days(13 + days_late)
+    _ = parish.mend(id)
+    expect last_minute(chair, dawits)
+      == "Moved the payment of 60.00 on 2027-03-02 from the Dawit household to the Bekele household."
+        + " The warning of 2027-03-01 to the Dawit household stays cleared. Reason: wrong account"
+
+    kill()
+    start([])
+    expect parish.lapses(dawits) == "[]" and exceptions_of(chair, dawits).is_empty()
+    expect parish.standing(dawits) == "needs_warning 80.00"
+    expect parish.owed(march(5)) == "20.00 80.00"
+
+    pay_by = 29 + days_late
+    expect parish.warn(dawits) == "80.00 by {date_after(pay_by - 1)}"
+    expect [16, pay_by, pay_by + 1].map(day => status_on(chair, dawit, date_after(day - 1)))
+      == ["covered", "covered", "lapsed"]
+  })
+}
+
+test "paying what the standing said was left is enough, though the rest is moved afterward"
+    with scenarios {
+  with_neighbors(parish => {
+    Neighbors { chair, dawits, dawit, .. } = parish
+    _ = parish.warn(dawits)
+    ids = [10, 15].map(amount => parish.pay(dawits, amount))
+    expect parish.standing(dawits) == "warned 35.00"
+    _ = parish.pay(dawits, 35)
+    pass_days(17)
+    expect chair.post("/people/{dawit}/death", body([("on", march(17))])).status() == 200
+    for id in ids { _ = parish.mend(id) }
+    expect parish.lapses(dawits) == "[]"
+    expect outcome(chair.get("/people/{dawit}/benefit")) == "200 3000.00 45.00 2955.00"
+  })
+}
+
+test "moving a payment that a warning allowed for adds nothing to what it asks" with scenarios {
+  with_neighbors(parish => {
+    dawits = parish.dawits
+    id = parish.pay(dawits, 25)
+    expect parish.warn(dawits) == "35.00 by 2027-03-15"
+    _ = parish.pay(dawits, 5)
+    _ = parish.mend(id)
+    expect parish.standing(dawits) == "warned 30.00"
+    _ = parish.pay(dawits, 30)
+    expect parish.standing(dawits) == "needs_warning 25.00" and parish.lapses(dawits) == "[]"
+  })
+}
+
+test "a lapse that a moved payment paid off goes on, unless coverage has resumed" with scenarios {
+  with_neighbors(
+    parish => {
+      dawits = parish.dawits
+      _ = parish.warn(dawits)
+      pass_days(17)
+      id = parish.pay(dawits, 80)
+      days_later = each(0, 2, 3)
+      pass_days(days_later)
+      _ = parish.mend(id)
+      (stage, last_day) = if days_later > 2 {
+        ("needs_warning", `"2027-03-20"`)
+      } else {
+        ("lapsed", "null")
+      }
+
+      expect parish.standing(dawits) == "{stage} 80.00"
+      expect parish.lapses(dawits) == "[\{\"first_day\":\"2027-03-16\",\"last_day\":{last_day}}]"
+    },
+    bylaws: benefit_bylaws.replace(`"covers"`, `"reinstatement_days": 2, "covers"`),
+  )
+}
+
+test "a warning isn't kept cleared if the family paid it too, or had closed by its end"
+    with scenarios {
+  with_mistake_in_warning((parish, id) => {
+    Neighbors { chair, dawits, .. } = parish
+    pass_days(13)
+    if each(false, true) {
+      _ = parish.pay(dawits, 60)
+    } else {
+      _ = chair.post("/memberships/{dawits}/closing", `{"reason": "moved away"}`)
+    }
+
+    pass_days(5)
+    _ = parish.mend(id)
+    expect not last_minute(chair, dawits).contains("stays cleared")
+    expect chair.get("/memberships/{dawits}/standing?on={march(5)}").text_at("dues.stage")
+      == "warned"
   })
 }
 

@@ -114,9 +114,8 @@ pub fn State.ledger(self, id: Str, membership: Membership, through: Day) -> Ledg
   // No payment or waiver of ours is left out or counted twice, and none is another family's.
   claim result.credits == @own_receipts(id).map(((_, receipt)) => receipt.credit)
 
-  last = if membership.closed_on is some(closed) { min(closed - 1, through) } else { through }
   rulebook = @rulebook()
-  var charges = dues_between(rulebook, membership.dues_from, last)
+  var charges = dues_between(rulebook, membership.dues_from, membership.last_day(through))
   for turn in @turns.all().under(id).values() {
     if turn.fine is some(fine) {
       charges.push(charge(rulebook, :fine, fine.due_on, fine.amount))
@@ -150,6 +149,7 @@ fn State.demands(self, id: Str) -> List<Demand> {
     warning: notice.warning,
     asked_for: notice.asked_for,
     credits_before: credits_before(receipts, key.1),
+    reprieved_on: @reprieves.get(key)?.cleared_on,
   })
 }
 
@@ -163,9 +163,10 @@ pub fn State.account(self, id: Str, membership: Membership, through: Day) -> Acc
   claim result.demands.size == @notices_of(id).size
   claim if @own_receipts(id) returns receipts {
     every at, (key, notice) in @notices_of(id) {
-      Demand { warning, asked_for, credits_before } = result.demands[at]
+      Demand { warning, asked_for, credits_before, reprieved_on } = result.demands[at]
       warning == notice.warning
         and asked_for == notice.asked_for
+        and reprieved_on == @reprieves.row(key)?.cleared_on
         and credits_before <= result.ledger.credits.size
         and result.ledger.credits[credits_before..] == recorded_after(receipts, key.1)
     }

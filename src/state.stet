@@ -38,6 +38,10 @@ pub PersonIndexes is store.Indexes<Text, Person> {
 // `closed_on` is the first day on which it no longer exists.
 pub data Membership { name: Text, opened_on: Day, dues_from: Day, closed_on: Day? = none }
 
+pub fn Membership.last_day(self, through: Day) -> Day {
+  if @closed_on is some(closed) { min(closed - 1, through) } else { through }
+}
+
 // A membership's id, and then the id of one of its rows.
 pub type RowKey = (Text, Text)
 
@@ -53,6 +57,9 @@ pub data Receipt {
 pub fn Receipt.is_own(self) -> Bool { @moved_to is none }
 
 pub data Notice { warning: Warning, asked_for: Money, how: Text }
+
+// A warning stays cleared, though a payment that cleared it has been moved away.
+pub data Reprieve { cleared_on: Day }
 
 pub data Ruling { exception: Exception, reason: Text, officer: Text, recorded_on: Day }
 
@@ -135,6 +142,7 @@ pub type State {
   pub receipts: store.Table<(Text, Text), Receipt> = store.Table(),
   pub turns: store.Table<(Text, Text), Turn> = store.Table(),
   pub notices: store.Table<(Text, Text), Notice> = store.Table(),
+  pub reprieves: store.Table<(Text, Text), Reprieve> = store.Table(),  // by the warning's key
   pub rulings: store.Table<(Text, Text), Ruling> = store.Table(),
   pub payouts: store.Table<Text, Payout, store.InMemory, PayoutIndexes> = store.Table(),
   pub minutes: store.Table<Text, Minute, store.InMemory, MinuteIndexes> = store.Table(),
@@ -154,8 +162,19 @@ pub State is saved_state.Stored {
 
   fn rules(before: State, after: State, edit tx: Tx) {
     // A new table won't compile until it's listed here.
-    State { bylaws, people, memberships, receipts, turns, notices, rulings, payouts, minutes } =
-      after
+    State {
+      bylaws,
+      people,
+      memberships,
+      receipts,
+      turns,
+      notices,
+      reprieves,
+      rulings,
+      payouts,
+      minutes,
+    } = after
+
     today = day_at(tx.now)
 
     never_edited = bylaws.all_changes(before.bylaws, (_, was, now) => was is none or now is none)
@@ -303,7 +322,8 @@ pub State is saved_state.Stored {
     proved require kept_never_covers_the_past
 
     // That rule takes one payment at a time. This one compares the outcome, so it also holds of
-    // several at once, and of a fine or a closing. The rule on amendments covers the bylaws.
+    // several at once, and of a fine, a closing or a move. The rule on amendments covers the
+    // bylaws.
     tx.guard_rule(
       "days that have come stay lapsed, or not, as they were",
       all_changed_accounts(before, after, id => keeps_past_lapses(before, after, id, today)),
@@ -407,6 +427,7 @@ pub State is saved_state.Stored {
       and receipts.all_changes(before.receipts, (_, _, _) => false)
       and turns.all_changes(before.turns, (_, _, _) => false)
       and notices.all_changes(before.notices, (_, _, _) => false)
+      and reprieves.all_changes(before.reprieves, (_, _, _) => false)
       and rulings.all_changes(before.rulings, (_, _, _) => false)
       and payouts.all_changes(before.payouts, (_, _, _) => false)
     is_minuted = minutes.size() > before.minutes.size() and tx.user_id != ""
@@ -436,6 +457,7 @@ fn all_changed_accounts(before: State, after: State, holds: fn(Str) -> Bool) -> 
     and after.receipts.all_changes(before.receipts, ((id, _), _, _) => holds(id))
     and after.turns.all_changes(before.turns, ((id, _), _, _) => holds(id))
     and after.notices.all_changes(before.notices, ((id, _), _, _) => holds(id))
+    and after.reprieves.all_changes(before.reprieves, ((id, _), _, _) => holds(id))
 }
 
 fn all_new_payouts(before: State, after: State, holds: fn(Payout) -> Bool) -> Bool {

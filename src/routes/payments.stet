@@ -9,7 +9,8 @@ import ../rules/coverage { Exception }
 import ../rules/lapses { lifted_by }
 import ../rules/ledger { Charge, ChargeKind, Credit, CreditKind }
 import ../rules/money { Amount, Money, PositiveAmount }
-import ../state { database, day_at, has_new_exception, Membership, Receipt, State }
+import ../rules/standing { Account }
+import ../state { database, day_at, has_new_exception, Membership, Receipt, Reprieve, State }
 import ./common { add_minute, day_so_far, Note, OnDay, with_reason }
 import ./exceptions { add_exception }
 import ./memberships { find_membership }
@@ -197,15 +198,40 @@ fn transfer(
       fail error.conflict("it can't be moved before {credit.on}", code: "too_soon")
     }
 
-    text = "Moved the payment of {credit.amount} on {credit.on}"
-      + " from {mistaken.name} to {payer.name}: {sent.reason}"
-    add_minute(edit state, edit tx, [Text(id), payer_id], text)
-
     (new_id, moved) = (tx.new_id(), Receipt { ..receipt, moved_from: (Text(id), Text(credit_id)) })
     save_credit(edit state, edit tx, payer_id, new_id, moved, sent.reason)
+
+    before = state.account(id, mistaken, today)
     state.receipts.put((id, credit_id), Receipt { ..receipt, moved_to: (payer_id, new_id) })
+    var text = "Moved the payment of {credit.amount} on {credit.on}"
+      + " from {mistaken.name} to {payer.name}."
+    for given_on in save_reprieves(edit state, id, mistaken, before, today) {
+      text += " The warning of {given_on} to {mistaken.name} stays cleared."
+    }
+
+    add_minute(edit state, edit tx, [Text(id), payer_id], with_reason(text, sent.reason))
     Created(credit_view(new_id, moved)).respond()
   })
+}
+
+// Keeps a family's days out of a lapse, through today, now that a payment has left the account that
+// it had `before`. Returns the dates of the warnings that stay cleared.
+fn save_reprieves(
+  edit state: State,
+  id: Str,
+  membership: Membership,
+  before: Account,
+  today: Day,
+) -> List<Day> {
+  Account { ledger, demands, .. } = state.account(id, membership, today)
+  var dates = List<Day>()
+  for at, (key, notice) in state.notices_of(id) {
+    cleared_on = before.reprieve(at, demands[at], ledger, membership.last_day(today)) else continue
+    state.reprieves.put(key, Reprieve { cleared_on })
+    dates.push(notice.warning.given_on)
+  }
+
+  dates
 }
 
 data LineView is Json {

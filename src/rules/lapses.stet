@@ -29,7 +29,13 @@ pub fn Warning.pay_by(self) -> Day { @given_on + Day(@warning_days) }
 
 // A warning, with the sum that it asked for and its place in the records. The first
 // `credits_before` of the ledger's credits were recorded before it, whatever their dates are.
-pub data Demand { warning: Warning, asked_for: Money, credits_before: Size }
+// With a reprieve, it's cleared on the day `reprieved_on`, whatever the ledger says.
+pub data Demand {
+  warning: Warning,
+  asked_for: Money,
+  credits_before: Size,
+  reprieved_on: Day? = none,
+}
 
 // Within its period, a warning is cleared by paying what it asked for. Afterward it takes all the
 // arrears.
@@ -67,6 +73,10 @@ spec fn is_in_time(demand: Demand, day: Day) -> Bool {
 }
 
 spec fn is_cleared_on(demand: Demand, ledger: Ledger, day: Day) -> Bool {
+  demand.reprieved_on == day or is_paid_on(demand, ledger, day)
+}
+
+spec fn is_paid_on(demand: Demand, ledger: Ledger, day: Day) -> Bool {
   day >= demand.warning.given_on
     and (day == demand.warning.given_on or any credit in ledger.credits { credit.on == day })
     and if is_in_time(demand, day) {
@@ -93,9 +103,11 @@ pub fn Demand.cleared_on(self, ledger: Ledger) -> Day? {
     if is_cleared_on(self, ledger, day) { result is some(first) and first <= day }
   }
 
-  if @left_to_pay(ledger, @warning.given_on) == 0 { return @warning.given_on }
+  var earliest = @reprieved_on
+  if @left_to_pay(ledger, @warning.given_on) == 0 {
+    return min(@warning.given_on, earliest else @warning.given_on)
+  }
 
-  var earliest: Day? = none
   for at, credit in ledger.credits {
     invariant every done in ledger.credits[..at] {
       if is_cleared_on(self, ledger, done.on) { earliest is some(first) and first <= done.on }

@@ -2,7 +2,7 @@
 import json { Json }
 import ./bylaws { Rulebook }
 import ./calendar { Day }
-import ./lapses { Demand, find_lapses, Lapse, open_demand }
+import ./lapses { agree_through, Demand, find_lapses, Lapse, open_demand }
 import ./ledger { Ledger }
 import ./money { Money }
 
@@ -10,6 +10,15 @@ pub data Account { ledger: Ledger, demands: List<Demand>, lapses: List<Lapse> }
 
 pub fn Account.new(take ledger: Ledger, take demands: List<Demand>) -> Account {
   Account { lapses: find_lapses(ledger, demands), ledger, demands }
+}
+
+// Moving a payment away leaves `demand` and `ledger` in place of this account's demand `at` and its
+// ledger. If that would put a day through `last` into a lapse, it's too late for the family to pay
+// for it, so this gives the day on which the warning was cleared, for it to stay so.
+pub fn Account.reprieve(self, at: Size, demand: Demand, ledger: Ledger, last: Day) -> Day? {
+  lapse = try demand.lapse(ledger)
+  if agree_through(@lapses, @lapses + [lapse], last) { return none }
+  @demands[at].cleared_on(@ledger)
 }
 
 pub type Stage = paid_up | in_grace | needs_warning | warned | lapsed | closed
