@@ -232,6 +232,21 @@ pub State is saved_state.Stored {
     )
     proved require kept_only_reversed_or_moved
 
+    // Either receipt could be saved without the other, so this looks from both sides.
+    moved_whole = receipts.all_changes(before.receipts, (key, was, now) => {
+      receipt = now else return true
+      (receipt.moved_to is not some(to) or moves_payment(before, after, key, to))
+        and (was is not none
+          or receipt.moved_from is not some(from)
+          or moves_payment(before, after, from, key))
+    })
+
+    kept_moved_whole = tx.keeps_rule(
+      "a payment that's moved leaves one family and reaches one other, with its amount and date",
+      moved_whole,
+    )
+    proved require kept_moved_whole
+
     none_ahead = receipts.all_new_values(before.receipts, it => it.credit.on, day => day <= today)
     kept_none_ahead = tx.keeps_rule("a payment is never dated ahead", none_ahead)
     proved require kept_none_ahead
@@ -304,6 +319,14 @@ pub State is saved_state.Stored {
     kept_withdrawn_in_time =
       tx.keeps_rule("a warning is withdrawn only before it runs out", withdrawn_in_time)
     proved require kept_withdrawn_in_time
+
+    tx.guard_rule(
+      "a reprieve comes with a move, and keeps a warning cleared on the day that it was",
+      reprieves.all_changes(before.reprieves, (key, _, now) => {
+        reprieve = now else return false
+        moves_away(before, after, key.0) and before.cleared_on(key, today) == reprieve.cleared_on
+      }),
+    )
 
     // `lifted_by` is proved to find no days for a credit that's dated today.
     never_covers_the_past = receipts.all_changes(before.receipts, ((id, _), was, now) => {
@@ -521,6 +544,31 @@ fn adds_payment(before: State, after: State, id: Str) -> Bool {
   not after.receipts.all_changes(before.receipts, (key, was, now) => {
     not (key.0 == id and was is none and now?.credit.kind.counts_as_payment == true)
   })
+}
+
+// Whether a payment that stood at `from` has left it, and is new at `to`, in another membership.
+fn moves_payment(before: State, after: State, from: RowKey, to: RowKey) -> Bool {
+  source = before.receipts.get(from) else return false
+  source.credit.kind == :payment
+    and source.credit.reversed_on is none
+    and source.moved_to is none
+    and from.0 != to.0
+    and not before.receipts.has(to)
+    and after.receipts.get(from) == Receipt { ..source, moved_to: to }
+    and after.receipts.get(to) == Receipt { ..source, moved_from: from }
+}
+
+fn moves_away(before: State, after: State, id: Str) -> Bool {
+  not after.receipts.all_changes(before.receipts, (key, _, now) => {
+    not (key.0 == id and now?.moved_to is not none)
+  })
+}
+
+fn State.cleared_on(self, warning_key: RowKey, today: Day) -> Day? {
+  id = warning_key.0
+  account = @account(id, try @memberships.get(id), today)
+  at = try @notices.all().under(id).keys().find(warning_key)
+  account.demands[at].cleared_on(account.ledger)
 }
 
 // From its closing on, a membership has nobody to cover, so those days don't matter.

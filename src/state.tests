@@ -156,6 +156,115 @@ test "a payment can be reversed or moved once, and never edited or removed" {
   expect not is_allowed(state => state.receipts.remove(("home", "good")))
 }
 
+const from: RowKey = ("home", "good")
+const to: RowKey = ("empty", "moved")
+
+fn give_up(edit state: State, key: RowKey = from, moved_to: RowKey = to) {
+  _ = state.receipts.update(key, it => { it.moved_to = moved_to })
+}
+
+fn take_in(
+  edit state: State,
+  moved: Receipt = receipt(20),
+  key: RowKey = to,
+  moved_from: RowKey = from,
+) {
+  state.receipts.put(key, Receipt { ..moved, moved_from })
+}
+
+fn move_payment(edit state: State) {
+  give_up(edit state)
+  take_in(edit state)
+}
+
+// Its one payment met a warning that has run out.
+fn paid_in_time() -> State {
+  var state = State {}
+  add_bylaws(edit state, Day(0))
+  for id in ["home", "empty", "other"] { state.memberships.insert(id, home()) }
+  add_notice(edit state, warning(today - 20), "first")
+  state.receipts.insert(from, receipt(20))
+  state
+}
+
+fn reprieve(edit state: State, cleared_on: Day = today - 20, warning_id: Str = "first") {
+  state.reprieves.put(("home", warning_id), Reprieve { cleared_on })
+}
+
+fn moved_away() -> State {
+  var state = paid_in_time()
+  move_payment(edit state)
+  reprieve(edit state)
+  state
+}
+
+const partial_move =
+  "a payment that's moved leaves one family and reaches one other, with its amount and date"
+
+test "a payment that's moved leaves one family and reaches one other" {
+  expect is_allowed(move_payment)
+  expect broken_rule(state => give_up(edit state)) == partial_move
+  expect broken_rule(state => take_in(edit state)) == partial_move
+  expect broken_rule(state => {
+    move_payment(edit state)
+    take_in(edit state, key: ("empty", "twice"))
+  }) == partial_move
+
+  expect broken_rule(state => {
+    give_up(edit state, moved_to: ("home", "moved"))
+    take_in(edit state, key: ("home", "moved"))
+  }) == partial_move
+
+  expect rule_broken_from(moved_away(), state => take_in(edit state, key: ("other", "again")))
+    == partial_move
+}
+
+test "a payment that's moved keeps its amount, date and note" {
+  edited = each(receipt(19), receipt(20, on: Day(11)), Receipt { ..receipt(20), note: "new" })
+  expect broken_rule(state => {
+    give_up(edit state)
+    take_in(edit state, edited)
+  }) == partial_move
+}
+
+test "only a payment that stands is moved, and it's left as it is from then on" {
+  var before = paid_in_time(), credit = receipt(20)
+  credit.credit.kind = each(CreditKind.waiver, :deduction)
+  before.receipts.put(from, credit)
+  expect rule_broken_from(before, state => {
+    give_up(edit state)
+    take_in(edit state, credit)
+  }) == partial_move
+
+  rule = "a payment can be reversed or moved once, and never edited or removed"
+  expect broken_rule(state => give_up(edit state, ("home", "bounced"))) == rule
+  for edited in [
+    receipt(20),
+    Receipt { ..receipt(20), moved_to: ("other", "again") },
+    Receipt { ..receipt(20, today), moved_to: to },
+  ] {
+    expect rule_broken_from(moved_away(), state => state.receipts.put(from, edited)) == rule
+  }
+
+  expect rule_broken_from(moved_away(), state => state.receipts.put(to, receipt(20, today))) == rule
+}
+
+test "a move puts no day that has come into a lapse" {
+  expect rule_broken_from(paid_in_time(), move_payment)
+    == "days that have come stay lapsed, or not, as they were"
+}
+
+test "a reprieve comes with a move, and keeps a warning cleared on the day that it was" {
+  rule = "a reprieve comes with a move, and keeps a warning cleared on the day that it was"
+  (on, id, is_moved) = (each(today - 20, today - 19), each("first", "unknown"), each(false, true))
+  expect rule_broken_from(paid_in_time(), state => {
+    if is_moved { move_payment(edit state) }
+    reprieve(edit state, on, id)
+  }) == if is_moved and (on, id) == (today - 20, "first") { none } else { some(rule) }
+
+  expect rule_broken_from(moved_away(), state => state.reprieves.remove(("home", "first"))) == rule
+}
+
 test "a payment is never dated ahead" {
   on = each(today - 1, today, today + 1)
   expect is_allowed(state => state.receipts.insert(("home", "new"), receipt(1, on: on)))
