@@ -2283,6 +2283,7 @@ type DuesAction =
   | backdate(Home, Installment, DaysAgo)
   | backdate_with_reason(Home, Installment, DaysAgo)
   | bounce(Skipped)
+  | transfer(Skipped)
   | warn(Home)
   | withdraw_warning(Skipped)
   | miss_turn(Home)
@@ -2311,7 +2312,7 @@ fn date_after(days: Int) -> Text {
 }
 
 // A credit or a warning, with the server's path for it and its line in the model's journal.
-data Recorded { home: Home, path: Text, line: Int }
+data Recorded { home: Home, path: Text, line: Int, is_waiver: Bool = false }
 
 // The server and the model, side by side.
 type Trial {
@@ -2319,7 +2320,7 @@ type Trial {
   society: Society,
   people: List<Text>,
   homes: List<Text>,
-  credits: List<Recorded> = [],   // that haven't been reversed
+  credits: List<Recorded> = [],   // that haven't been reversed or moved
   warnings: List<Recorded> = [],  // that haven't been withdrawn
   amendments: List<Int> = [],     // the days on which those that haven't been withdrawn start
   payouts: List<Text> = [],       // the ids of the model's
@@ -2375,9 +2376,28 @@ fn Trial.add_credit(
   }
 
   if @society.pay(home, amount, on, has_reason: reason is not none) is some(line) {
-    @credits.push(Recorded { home, path: "{@path(home)}/credits/{reply.text_at("id")}", line })
+    path = "{@path(home)}/credits/{reply.text_at("id")}"
+    @credits.push(Recorded { home, path, line, is_waiver })
   } else {
     expect reply.text_at("error") == "would_cover_the_past"
+  }
+}
+
+fn Trial.transfer(edit self, at: Int) {
+  Recorded { home, path, line, is_waiver } = @credits[at]
+  to = Home(1 - home)
+  reply =
+    @chair.post("{path}/transfer", body([("membership_id", @homes[to]), ("reason", "hardship")]))
+  if is_waiver {
+    expect refusal(reply) == "409 not_a_payment"
+    return
+  }
+
+  new_line = @society.move_payment(home, line)
+  @credits[at] = Recorded {
+    home: to,
+    path: "{@path(to)}/credits/{reply.text_at("id")}",
+    line: new_line,
   }
 }
 
@@ -2403,13 +2423,14 @@ fn Trial.record_dues(edit self, action: DuesAction) {
       @add_credit(home, warned.asked_for)
     }
     :bounce(skipped) => if skipped < @credits.size {
-      Recorded { home, path, line } = @credits.remove(@credits.size - 1 - skipped)
+      Recorded { home, path, line, .. } = @credits.remove(@credits.size - 1 - skipped)
       expect @chair.post("{path}/reversal", `{"reason": "bounced"}`).status() == 200
       @society.bounce(home, line)
     }
+    :transfer(skipped) => if skipped < @credits.size { @transfer(@credits.size - 1 - skipped) }
     :warn(home) => @warn(home)
     :withdraw_warning(skipped) => if skipped < @warnings.size {
-      Recorded { home, path, line } = @warnings.remove(@warnings.size - 1 - skipped)
+      Recorded { home, path, line, .. } = @warnings.remove(@warnings.size - 1 - skipped)
       status = @chair.post("{path}/withdrawal", `{"reason": "wrong number"}`).status()
       expect status == if @society.withdraw_warning(home, line) { 204 } else { 409 }
     }
@@ -2630,6 +2651,22 @@ test "with a reason, a payment counts from its date, and exceptions name just th
   var all: List<(DuesAction, Pause)> = [(:pay(0, 1), 2), (:warn(0), 2), (:warn(1), 4)]
   for (home, installment, days_ago, pause) in payments {
     all.push((:backdate_with_reason(home, installment, days_ago), Pause(pause % 3)))
+  }
+
+  with_server(() => check_against_model(as_steps(all + steps)))
+}
+
+// Both families are warned, and payments are made and moved between them as the warnings run out.
+test "moved payments agree with the model, and put no day that has come into a lapse" (
+  payments: [(Home, Installment, Pause); 3],
+  moves: [(Skipped, DuesAction, Pause); 4],
+  steps: DuesSteps,
+) with scenarios {
+  set_time_limit(120s)
+  var all: List<(DuesAction, Pause)> = [(:pay(0, 1), 2), (:warn(0), 1), (:warn(1), 0)]
+  for (home, installment, pause) in payments { all.push((:pay(home, installment), pause)) }
+  for (skipped, action, pause) in moves {
+    all += [(:transfer(skipped), Pause(pause % 2)), (action, Pause(pause / 2))]
   }
 
   with_server(() => check_against_model(as_steps(all + steps)))

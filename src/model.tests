@@ -1,7 +1,7 @@
 // A plain society that lives through one day at a time, and writes down each day's coverage at
-// midnight. It edits that diary only for a backdated payment or deduction with a reason, so if the
-// server agrees with it, nothing else has changed the server's past. It calls nothing of the
-// server's.
+// midnight. It edits that diary only for a family that gains a backdated payment or deduction with
+// a reason, so if the server agrees with it, nothing else has changed the server's past. It calls
+// nothing of the server's.
 
 pub type Home = Int where 0 <= it <= 1
 pub type Who = Int where 0 <= it <= 4
@@ -40,7 +40,9 @@ type Entry =
   | bounced(line: Int)
   | warned(Warned)
   | withdrawn(line: Int)
+  | let_off_warning(line: Int)
   | let_off_dues
+  | erased
 
 // A family's money and warnings at one moment.
 data Books {
@@ -48,6 +50,8 @@ data Books {
   charges: List<Charge> = [],
   payments: Map<Int, Int> = Map(),
   warnings: Map<Int, Warned> = Map(),
+  let_off: Set<Int> = Set(),
+  cleared_on: Map<Int, Int> = Map(),  // by the warning's line
   lapsed_through: Int = -1,
   was_lapsed: List<Bool> = [],  // on each day before today
 }
@@ -60,6 +64,8 @@ fn Books.enter(edit self, line: Int, entry: Entry) {
     :let_off_dues => @charges.retain(charge => charge.reason != :dues or charge.due_on != @today)
     :warned(warned) => @warnings[line] = warned
     :withdrawn(warning) => { _ = @warnings.swap_remove(warning) }
+    :let_off_warning(warning) => { @let_off.add(warning) }
+    :erased => {}
   }
 }
 
@@ -89,7 +95,7 @@ fn Books.unmet(self) -> Map<Int, Warned> {
   for line, warned in @warnings {
     paid_since = @payments.filter_map((at, amount) => if at > line { amount } else { none }).sum()
     left = if @today > warned.last_chance { @arrears() } else { warned.asked_for - paid_since }
-    if left > 0 { unmet[line] = Warned { ..warned, asked_for: left } }
+    if left > 0 and not @let_off.has(line) { unmet[line] = Warned { ..warned, asked_for: left } }
   }
 
   unmet
@@ -106,7 +112,9 @@ fn Books.end_day(edit self) {
   @was_lapsed.push(@is_lapsed())
   unmet = @unmet()
   for line, warned in @warnings {
-    if warned.last_chance < @today and not unmet.has(line) {
+    if unmet.has(line) { continue }
+    @cleared_on[line] = @today
+    if warned.last_chance < @today {
       @lapsed_through = max(@lapsed_through, @today + warned.reinstatement_days)
     }
   }
@@ -271,6 +279,31 @@ fn Society.strike_out_lapse(edit self, home: Home, day: Int) {
 
 pub fn Society.bounce(edit self, home: Home, line: Int) {
   _ = @families[home].record(:bounced(line))
+}
+
+// Moves a payment to the other family, and returns its line there. It's erased from this one's
+// journal, and they're let off any warning that would then lapse a day that has come.
+pub fn Society.move_payment(edit self, home: Home, line: Int) -> Int {
+  edit family = @families[home]
+  (on, :paid(amount)) = copy family.journal[line] else panic("that line isn't a payment")
+  family.journal[line].1 = :erased
+
+  was = family.books.lapsed_days()
+  open_days = family.closed_on else @today + 1
+  for warning, day in family.books.cleared_on {
+    var alone = copy family.journal
+    for at, (_, entry) in family.journal {
+      if entry is :warned(_) and at != warning { alone[at].1 = :erased }
+    }
+
+    now = relive(alone, @today).lapsed_days()
+    if any past in 0..open_days { now[past] and not was[past] } {
+      family.journal.push((day, :let_off_warning(warning)))
+    }
+  }
+
+  family.books = relive(family.journal, @today)
+  @pay(1 - home, amount, on, has_reason: true) else panic("a move has a reason")
 }
 
 // Returns whether the membership was open on that day.
