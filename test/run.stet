@@ -9,6 +9,7 @@ import web
 const households = 300
 const relatives_each = 4
 const payments = 1_200
+const moves = 101
 
 data Made is Json { id: Text }
 data Session is Json { token: Text }
@@ -102,6 +103,19 @@ fn pay_and_reverse_earliest(api: web.Client, home: Str, reason: Str) {
   _ = add(api, "/benefits/{payout}/reversal", [("reason", reason)])
 }
 
+// Sends a payment back and forth between two memberships, an odd number of times.
+fn move_around(api: web.Client, first_id: Str, homes: [Text; 2], reason: Str) {
+  var id = Text(first_id)
+  for turn in 0..moves {
+    fields = [("membership_id", homes[(turn + 1) % 2][..]), ("reason", reason)]
+    id = add(api, "/memberships/{homes[turn % 2]}/credits/{id}/transfer", fields)
+  }
+}
+
+fn owed_in_the_end(api: web.Client, home: Str) -> F64 {
+  api.get_json<Statement>("/memberships/{home}/statement?on=2200-12-31").owed
+}
+
 fn main() {
   url = settings.url("URL") else panic("URL isn't set")
   var api = web.Client { site: web.site(url) }, server = start()
@@ -130,25 +144,31 @@ fn main() {
     panic("coverage lapsed during the warning period")
   }
 
-  owed = api.get_json<Statement>("/memberships/{oldest}/statement?on=2200-12-31").owed
+  owed = owed_in_the_end(api, oldest)
   if owed != F64((351 * 12 - payments) * 20) { panic("a payment is lost") }
 
   // These are backdated as far as they can be, with the longest reason.
   reason = "r".repeat(4_000)
   late = json.object().put("amount", 20).put("on", "1850-01-01").put("reason", reason)
-  _ = api.post_json<Made>("/memberships/{oldest}/payments", late.finish())
+  late_id = api.post_json<Made>("/memberships/{oldest}/payments", late.finish()).id
   opening = [
     ("name", "another"),
     ("holder_id", holder[..]),
     ("on", "1850-01-01"),
     ("reason", reason[..]),
   ]
-  _ = add(api, "/memberships", opening)
+  another = add(api, "/memberships", opening)
+  move_around(api, late_id, [oldest, another], reason)
 
   pay_for_funerals(api, holders)
   pay_and_reverse_earliest(api, oldest, reason)
   _ = exec.stop(server, :kill, 0s)
   server = start()
+
+  if owed_in_the_end(api, oldest) != owed
+      or owed_in_the_end(api, another) != F64((351 * 12 - 1) * 20) {
+    panic("a moved payment doesn't count once")
+  }
 
   listed = api.get_json<Payouts>("/benefits?limit=200")
   if listed.items.size != 200
