@@ -2656,18 +2656,18 @@ test "with a reason, a payment counts from its date, and exceptions name just th
   with_server(() => check_against_model(as_steps(all + steps)))
 }
 
-// Both families are warned, and payments are made and moved between them as the warnings run out.
+// Both families are warned and pay something, and then a payment is moved on each day as the
+// warnings run out.
 test "moved payments agree with the model, and put no day that has come into a lapse" (
-  payments: [(Home, Installment, Pause); 3],
-  moves: [(Skipped, DuesAction, Pause); 4],
+  paid: [Installment; 2],
+  wait: Pause,
+  moves: [(Skipped, DuesAction); 6],
   steps: DuesSteps,
 ) with scenarios {
   set_time_limit(120s)
   var all: List<(DuesAction, Pause)> = [(:pay(0, 1), 2), (:warn(0), 1), (:warn(1), 0)]
-  for (home, installment, pause) in payments { all.push((:pay(home, installment), pause)) }
-  for (skipped, action, pause) in moves {
-    all += [(:transfer(skipped), Pause(pause % 2)), (action, Pause(pause / 2))]
-  }
+  all += [(:pay(1, paid[1]), 0), (:pay(0, paid[0]), wait)]
+  for (skipped, action) in moves { all += [(:transfer(skipped), 0), (action, 1)] }
 
   with_server(() => check_against_model(as_steps(all + steps)))
 }
