@@ -93,26 +93,19 @@ pub proof fn finds_every_row(state: State, id: Str) {
   claim are_rows_of(state.notices_of(id), state.notices, id)
 }
 
-// Those that count for a membership: all but the ones that were moved to another.
-pub fn State.own_receipts(self, id: Str) -> List<Row<Receipt>> {
-  claim result == @receipts_of(id).filter(((_, receipt)) => receipt.moved_to is none)
-
-  @receipts_of(id).filter(((_, receipt)) => receipt.is_own())
-}
-
-// This is quicker than `own_receipts`, since it doesn't copy the keys.
+// This is quicker than `receipts_of`, since it doesn't copy the keys.
 fn State.credits(self, id: Str) -> List<Credit> {
-  claim result == @own_receipts(id).map(((_, receipt)) => receipt.credit)
+  claim result == @receipts_of(id).map(((_, receipt)) => receipt.counted())
 
   receipts = @receipts.all().under(id).values()
   prove if @receipts_of(id) returns rows { receipts == rows.map(row => row.1) }
-  receipts.filter_map(receipt => if receipt.is_own() { receipt.credit } else { none })
+  receipts.map(receipt => receipt.counted())
 }
 
 // A membership's credits and fines, and its dues as far as the day `through`.
 pub fn State.ledger(self, id: Str, membership: Membership, through: Day) -> Ledger {
-  // No payment or waiver of ours is left out or counted twice, and none is another family's.
-  claim result.credits == @own_receipts(id).map(((_, receipt)) => receipt.credit)
+  // No payment or waiver is left out, counted twice, or taken from another family.
+  claim result.credits == @receipts_of(id).map(((_, receipt)) => receipt.counted())
 
   rulebook = @rulebook()
   var charges = dues_between(rulebook, membership.dues_from, membership.last_day(through))
@@ -125,32 +118,68 @@ pub fn State.ledger(self, id: Str, membership: Membership, through: Day) -> Ledg
   Ledger(charges, @credits(id))
 }
 
-spec fn recorded_after(receipts: [Row<Receipt>], warning_id: Str) -> [Credit] {
-  receipts.filter(((key, _)) => key.1 >= warning_id).map(((_, receipt)) => receipt.credit)
-}
-
 // How many of a membership's credits were recorded before a warning.
-fn credits_before(receipts: [Row<Receipt>], warning_id: Str) -> Size {
-  proved require are_in_order(receipts)
-  claim result <= receipts.size
-  claim receipts.map(((_, receipt)) => receipt.credit)[result..]
-    == recorded_after(receipts, warning_id)
+fn State.credits_before(self, id: Str, warning_id: Str) -> Size {
+  claim result <= @receipts_of(id).size
+  claim every at, (key, _) in @receipts_of(id) { (at < result) == (key.1 < warning_id) }
 
-  count = receipts.partition_point(((key, _)) => key.1 < warning_id)
-  proof filter_none(receipts[..count], ((key, _)) => key.1 >= warning_id)
+  earlier = @receipts.all().under(id).before((id, warning_id))
+  spec found = earlier.plan.rows
+  count = earlier.count()
+  prove every key in found.keys() {
+    key.0 == id and key.1 < warning_id and @receipts.row(key) is not none
+  }
+
+  proof {
+    if @receipts_of(id) returns rows {
+      prove every key in found.keys() {
+        any row in rows { row.0 == key }
+      }
+
+      prove every (key, _) in rows { key.1 >= warning_id or found.has(key) }
+      earlier_rows_come_first(rows, found.keys(), warning_id)
+    }
+  }
+
   count
 }
 
-fn State.demands(self, id: Str) -> List<Demand> {
-  notices = @notices_of(id)
-  if notices.is_empty() { return [] }
-  receipts = @own_receipts(id)
-  notices.map(((key, notice)) => Demand {
-    warning: notice.warning,
-    asked_for: notice.asked_for,
-    credits_before: credits_before(receipts, key.1),
-    reprieved_on: @reprieves.get(key)?.cleared_on,
-  })
+// `keys` are those of the rows that were recorded before a warning, in any order.
+proof fn earlier_rows_come_first(rows: [Row<Receipt>], keys: [(Text, Text)], warning_id: Str) {
+  require are_in_order(rows), keys.all_distinct(key => key)
+  require every key in keys {
+    key.1 < warning_id and any row in rows { row.0 == key }
+  }
+
+  require every (key, _) in rows { key.1 >= warning_id or keys.has(key) }
+  claim keys.size <= rows.size
+  claim every at, (key, _) in rows { (at < keys.size) == (key.1 < warning_id) }
+
+  split = rows.find_where(((key, _)) => key.1 >= warning_id) else rows.size
+  pigeonhole(rows[..split], ((key, _)) => key, keys)
+  pigeonhole(keys, key => key, rows[..split].map(((key, _)) => key))
+}
+
+spec fn recorded_after(receipts: [Row<Receipt>], warning_id: Str) -> [Credit] {
+  receipts.filter(((key, _)) => key.1 >= warning_id).map(((_, receipt)) => receipt.counted())
+}
+
+fn State.demand(self, id: Str, warning_id: Str, notice: Notice) -> Demand {
+  claim result.warning == notice.warning and result.asked_for == notice.asked_for
+  claim result.reprieved_on == @reprieves.row((id, warning_id))?.cleared_on
+  claim result.credits_before <= @receipts_of(id).size
+  claim @receipts_of(id).map(((_, receipt)) => receipt.counted())[result.credits_before..]
+    == recorded_after(@receipts_of(id), warning_id)
+
+  credits_before = @credits_before(id, warning_id)
+  proof {
+    if @receipts_of(id) returns rows {
+      filter_none(rows[..credits_before], ((key, _)) => key.1 >= warning_id)
+    }
+  }
+
+  reprieved_on = @reprieves.get((id, warning_id))?.cleared_on
+  Demand { warning: notice.warning, asked_for: notice.asked_for, credits_before, reprieved_on }
 }
 
 // `through` mustn't be before today, or a lapse could seem to be paid off when it wasn't.
@@ -161,7 +190,7 @@ pub fn State.account(self, id: Str, membership: Membership, through: Day) -> Acc
   // Each stored warning is a demand, and just the credits that were recorded after it count toward
   // it.
   claim result.demands.size == @notices_of(id).size
-  claim if @own_receipts(id) returns receipts {
+  claim if @receipts_of(id) returns receipts {
     every at, (key, notice) in @notices_of(id) {
       Demand { warning, asked_for, credits_before, reprieved_on } = result.demands[at]
       warning == notice.warning
@@ -172,7 +201,8 @@ pub fn State.account(self, id: Str, membership: Membership, through: Day) -> Acc
     }
   }
 
-  Account(@ledger(id, membership, through), @demands(id))
+  demands = @notices_of(id).map(((key, notice)) => @demand(id, key.1, notice))
+  Account(@ledger(id, membership, through), demands)
 }
 
 // We're lapsed only if the records have a warning of ours that has run out, and on no day of its
@@ -185,7 +215,7 @@ pub proof fn stored_lapse_follows_an_unmet_warning(
   day: Day,
 ) {
   claim if state.account(id, membership, through) returns account
-      and state.own_receipts(id) returns receipts
+      and state.receipts_of(id) returns receipts
       and state.notices_of(id) returns notices
       and is_lapsed(account.lapses, day) {
     any (key, notice) in notices {

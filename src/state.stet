@@ -53,8 +53,14 @@ pub data Receipt {
   moved_to: RowKey? = none,
 }
 
-// One that was moved away is still listed, but is in no ledger.
-pub fn Receipt.is_own(self) -> Bool { @moved_to is none }
+// What goes in the ledger. One that was moved away keeps its place there, and settles nothing.
+fn Receipt.counted(self) -> Credit {
+  // The ledger and its claims both call this, so they'd share a slip in it.
+  claim result.amount == if @moved_to is none { @credit.amount } else { 0 }
+  claim Credit { ..result, amount: @credit.amount } == @credit
+
+  if @moved_to is none { @credit } else { Credit { ..@credit, amount: 0 } }
+}
 
 pub data Notice { warning: Warning, asked_for: Money, how: Text }
 

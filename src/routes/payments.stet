@@ -131,7 +131,7 @@ fn waive(caller: SignedIn<Text>, request: Request, id: Str, sent: Waiver) -> Res
 }
 
 fn check_stands(receipt: Receipt) {
-  if not receipt.is_own() {
+  if receipt.moved_to is not none {
     fail error.conflict("it was moved to another membership", code: "moved")
   }
 
