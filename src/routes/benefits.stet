@@ -208,7 +208,10 @@ fn reverse_payout(caller: SignedIn<Text>, request: Request, id: Str, sent: Rever
     (membership_id, today) = (copy payout.death.membership_id, day_at(tx.now))
     if payout.deduction() is some(credit) {
       var receipt = state.receipts.get((membership_id, id)) else panic("a deduction is credited")
-      if receipt.credit != credit { panic("a deduction changes only with its payout") }
+      if receipt.credit != credit or receipt.moved_to is not none {
+        panic("a deduction changes only with its payout")
+      }
+
       receipt.credit.reversed_on = today
       state.receipts.put((membership_id, id), receipt)
     }

@@ -109,6 +109,7 @@ pub fn Demand.cleared_on(self, ledger: Ledger) -> Day? {
   }
 
   for at, credit in ledger.credits {
+    invariant if @reprieved_on is some(kept) { earliest is some(first) and first <= kept }
     invariant every done in ledger.credits[..at] {
       if is_cleared_on(self, ledger, done.on) { earliest is some(first) and first <= done.on }
     }
@@ -304,6 +305,20 @@ pub proof fn lapse_means_unpaid(ledger: Ledger, demand: Demand) {
     } by {
       stays_unpaid(demand, ledger, found.first_day, chance)
     }
+  }
+}
+
+// A warning that's kept cleared on the day that it `was` ends coverage on no more days than it did.
+pub proof fn reprieve_keeps_a_clearing(
+  was: Demand,
+  was_ledger: Ledger,
+  now: Demand,
+  ledger: Ledger,
+  day: Day,
+) {
+  claim if now.warning == was.warning and was.cleared_on(was_ledger) returns cleared {
+    kept = Demand { ..now, reprieved_on: cleared else now.reprieved_on }
+    not bites_on(kept, ledger, day) or bites_on(was, was_ledger, day)
   }
 }
 

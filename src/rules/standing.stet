@@ -2,7 +2,9 @@
 import json { Json }
 import ./bylaws { Rulebook }
 import ./calendar { Day }
-import ./lapses { agree_through, Demand, find_lapses, Lapse, open_demand }
+import ./lapses {
+  agree_through, Demand, find_lapses, is_lapsed, reprieve_keeps_a_clearing, Lapse, open_demand,
+}
 import ./ledger { Ledger }
 import ./money { Money }
 
@@ -16,9 +18,38 @@ pub fn Account.new(take ledger: Ledger, take demands: List<Demand>) -> Account {
 // ledger. If that would put a day through `last` into a lapse, it's too late for the family to pay
 // for it, so this gives the day on which the warning was cleared, for it to stay so.
 pub fn Account.reprieve(self, at: Size, demand: Demand, ledger: Ledger, last: Day) -> Day? {
+  // It's given only if a day would be lost without it.
+  claim if result is not none {
+    demand.lapse(ledger) is some(lost) and any day: Day {
+      day <= last and lost.has(day) and not is_lapsed(@lapses, day)
+    }
+  }
+
   lapse = try demand.lapse(ledger)
   if agree_through(@lapses, @lapses + [lapse], last) { return none }
   @demands[at].cleared_on(@ledger)
+}
+
+// However much money leaves our ledger, no warning then ends our coverage for a day through `last`
+// that wasn't lapsed already.
+pub proof fn no_day_is_lost_to_a_move(
+  before: Account,
+  at: Size,
+  demand: Demand,
+  ledger: Ledger,
+  last: Day,
+  day: Day,
+) {
+  require at < before.demands.size, demand.warning == before.demands[at].warning, day <= last
+
+  claim if find_lapses(before.ledger, before.demands) returns found and before.lapses == found {
+    reprieved_on = before.reprieve(at, demand, ledger, last) else demand.reprieved_on
+    Demand { ..demand, reprieved_on }.lapse(ledger) is not some(lapse)
+      or not lapse.has(day)
+      or is_lapsed(before.lapses, day)
+  }
+
+  reprieve_keeps_a_clearing(before.demands[at], before.ledger, demand, ledger, day)
 }
 
 pub type Stage = paid_up | in_grace | needs_warning | warned | lapsed | closed
