@@ -68,6 +68,26 @@ if the death is erased. If that would break another rule, the correction is refu
 | `benefits` | What's paid for a death, each a `relation` and an `amount` above 0. The relation may be `holder`, or one that isn't covered (none) |
 | `deducts_arrears` | If true, arrears are taken out of a benefit (false) |
 
+## Moving a payment
+A payment that went on the wrong account is moved to the family that paid it, even if either
+membership is closed. They gain a new credit with its amount, date and note, and `moved_from`. That
+counts as a payment that's recorded now, so it goes toward a warning that they have. If its date takes
+days out of a lapse, they're recorded as exceptions with the move's `reason`.
+
+The wrong family's statement still lists the old credit, with `moved_to`, but it settles nothing on any
+day. A warning that it met stands again, and a lapse that it paid off goes on, unless that would put a
+day through today into a lapse. Then the warning gets a reprieve: it stays cleared on the day that it
+was, the minute says so, and the money that they owe takes a new warning.
+
+These refusals get 409, in this order:
+
+| Error | Meaning |
+|-|-|
+| `not_a_payment` | It's a waiver or a deduction |
+| `moved`, `reversed` | That has already happened to it. Reversing a credit that was moved gets `moved` too |
+| `same_membership` | It's already theirs |
+| `too_soon` | It's dated before their membership opened, or after today, as when a new time zone sets the date back |
+
 ## How benefits work
 A payout goes by the household, relation, coverage and bylaws of the day of death, even if the
 membership has since lapsed, closed or changed hands. These refusals get 409, in this order:
@@ -122,6 +142,7 @@ an optional field, and an `on` that's left out is today. A list with `items` tak
 | `POST /payments` | `amount`, `on?`, `note?`, `reason?` |
 | `POST /waivers` | `amount`, `reason` |
 | `POST /credits/:id/reversal` | `reason` |
+| `POST /credits/:id/transfer` | `membership_id` of the family that paid, `reason` |
 | `GET`, `POST /turns` | `on`, `duty` |
 | `POST /turns/:id/outcome` | `outcome`: `served`, `excused` or `missed` |
 | `POST /warnings` | `how` the family was told |
@@ -143,7 +164,7 @@ an optional field, and an `on` that's left out is today. A list with `items` tak
 ## What's proved, and what isn't
 The proofs take the store's word for reading and saving rows, and are about calls that finish.
 
-Below, a deduction counts as a payment.
+Below, a deduction counts as a payment, and a payment that was moved away counts as 0.
 
 The rules on lapses are about a membership's days. Backdating a move or an opening, or making a
 correction, changes which membership someone was in, and so can change whether they were covered. That
@@ -168,6 +189,9 @@ These hold for any charges, payments, warnings and stays:
 - A payment never puts a day that has come into a lapse, and never takes its own day, or an earlier
   one, out of one. The days that are found for a backdated payment's exceptions are exactly those that
   it takes out, through today.
+- Once the reprieves are worked out, a payment that's moved away puts no day through today into a
+  lapse, unless the membership had closed by then. A warning gets one only if a day would be lost
+  without it. That the route saves them is checked on every change.
 - Someone who has served the waiting period has served it on every later day, whatever move is
   recorded, and whatever future amendment is adopted or withdrawn. That leaves out a correction, and
   a backdated departure or closing, which say that they weren't there.
@@ -189,8 +213,11 @@ These are also checked on every change, and a route that's added later has to ke
 - No payment is saved that would take a day out of a lapse, up to and including today, unless the same
   change records an exception for the whole household on just that run of days. No waiver does so at
   all. It's only tested that the exception has the officer's reason.
-- A payment or a waiver is never dated ahead, edited or removed. It can be reversed once, and that's
-  dated the day that it's recorded.
+- A payment or a waiver is never dated ahead, edited or removed. It can be reversed or moved once, but
+  not both, and a reversal is dated the day that it's recorded.
+- A payment that's moved leaves one membership in the same change that gives one other membership one
+  new credit, with the same amount, date and note. So it counts once, however often it's moved. A
+  waiver or a deduction is never moved.
 - A warning has the date and the bylaws' terms of the day that it's recorded, and asks for that day's
   arrears. It's never edited, and is withdrawn only before it runs out. The proof uses the
   statement's own figure for the arrears, and working that out is only tested.
@@ -216,9 +243,11 @@ accepted, and that what's saved is what was sent.
 It's also proved that only `/login`, `/join` and `/healthz` are open without signing in.
 
 ### Checked on every change, but not proved
-- Whatever mix of payments, reversals, fines, warnings and closings a change has, each day that has
-  come stays lapsed or not as it was. That leaves out the days from a closing on, and those that come
-  out of a lapse in a change with a payment and exceptions for them.
+- Whatever mix of payments, reversals, moved payments, fines, warnings and closings a change has, each
+  day that has come stays lapsed or not as it was. That leaves out the days from a closing on, and
+  those that come out of a lapse in a change with a payment and exceptions for them.
+- A reprieve is saved only as a payment is moved from that membership, has the day on which the
+  warning had been cleared, and is never removed.
 - Nobody is taken out of a household for a day before today on which it was lapsed, unless they had
   died by then or the household's minutes gain a reason.
 - Payments and warnings have ids in the order that they were recorded.
@@ -229,12 +258,12 @@ It's also proved that only `/login`, `/join` and `/healthz` are open without sig
 ### Only tested
 The rest is tested, partly with crashes and officers acting at once. That includes the parish's date,
 the dues schedule, gathering the stored bylaws, fines and exceptions, relations and ages, turning
-marriages and takeovers into moves, the alerts, the explanations' wording, the order of a payout's
-refusals, `records_changed`, and both lists of benefits with their totals.
+marriages and takeovers into moves, the alerts, the explanations' wording, the order of refusals for
+a payout or a moved payment, `records_changed`, and both lists of benefits with their totals.
 
 The server is also compared with a model that lives through one day at a time (src/model.tests). That
-has amendments, payments that are reversed or backdated, with a reason or without, withdrawn warnings,
-fines, moves, marriages, deaths, takeovers, closings, and payouts and their reversals. It has no age
-limits, newborns, corrections or backdated changes to a household, and officers grant only one-day
-exceptions for a lapse. Those have example tests. It does say whether a backdated move needs a reason,
-and for which days.
+has amendments, payments that are reversed, moved or backdated, with a reason or without, withdrawn
+warnings, fines, moves, marriages, deaths, takeovers, closings, and payouts and their reversals. It
+has no age limits, newborns, corrections or backdated changes to a household, and officers grant only
+one-day exceptions for a lapse. Those have example tests. It does say whether a backdated move needs a
+reason, and for which days.
