@@ -164,7 +164,11 @@ an optional field, and an `on` that's left out is today. A list with `items` tak
 ## What's proved, and what isn't
 The proofs take the store's word for reading and saving rows, and are about calls that finish.
 
-Below, a deduction counts as a payment, and a payment that was moved away counts as 0.
+Below, a deduction counts as a payment, and a day "has come" if it's today or earlier.
+
+A payment that was moved away counts as 0, even for the days before it was moved. So a warning that it
+met can stand again, and end coverage sooner than the family was last told. Reversing a payment on the
+day that it met a warning can do that too.
 
 The rules on lapses are about a membership's days. Backdating a move or an opening, or making a
 correction, changes which membership someone was in, and so can change whether they were covered. That
@@ -177,36 +181,39 @@ These hold for any charges, payments, warnings and stays:
   once, and nobody else's is.
 - A lapsed day always follows a stored warning whose whole period passed with the sum that it asked
   unpaid.
-- Until a warning runs out, what's left to pay on it is that sum, less the payments and waivers
-  recorded after it that still count. If they reach the sum at the end of any day of its period, it
-  never causes a lapse, and the explanation's sentence that it wasn't paid in time is never given.
-  "Recorded after" means having a later id, which is checked on every change.
-- While a warning stands, an open membership's standing gives a day for the lapse that's no later
-  than that warning's, and if it's the same day, a sum that's enough to meet it. It's only tested that
+- Until a warning runs out, what's left to pay on it is the sum that it asked, less the payments and
+  waivers recorded after it that still count. If they reach that sum at the end of any day of its
+  period, it causes no lapse, and no explanation says that it wasn't paid in time. The order in which
+  they were recorded is checked on every change.
+- No warning that stands ends coverage sooner than an open membership's standing says. The sum that the
+  standing asks for is enough to meet each warning that would end it on that day. It's only tested that
   it asks for no more.
-- When a family that needs a warning is told that coverage can't lapse before a day, no warning could
-  end it sooner, whenever it's given and whichever adopted amendment applies by then.
+- When a family that needs a warning is told that coverage can't lapse before a day, no new warning
+  could end it sooner, even under an amendment that has been adopted.
 - A payment never puts a day that has come into a lapse, and never takes its own day, or an earlier
   one, out of one. The days that are found for a backdated payment's exceptions are exactly those that
   it takes out, through today.
-- Once the reprieves are worked out, a payment that's moved away puts no day through today into a
-  lapse, unless the membership had closed by then. A warning gets one only if a day would be lost
-  without it. That the route saves them is checked on every change.
-- Someone who has served the waiting period has served it on every later day, whatever move is
-  recorded, and whatever future amendment is adopted or withdrawn. That leaves out a correction, and
-  a backdated departure or closing, which say that they weren't there.
-- A move never changes a stay that has ended, so backdating one can't undo a departure or a closing.
-  A departure or a death never adds a day to a stay.
+- Moving a payment away never puts a day that has come into a lapse, apart from days after the
+  membership closed. A warning gets a reprieve just when that takes one. Saving those reprieves is
+  checked on every change. It's only tested that no others are saved.
+- Someone who has served the waiting period never waits again because they move to another household,
+  or because an amendment is adopted or withdrawn. It's only tested that they keep their earned days
+  when they leave. A correction, or a backdated departure or closing, can take days away, since it says
+  that they weren't there.
+- Moving to another household never changes a stay that has ended, so backdating that can't undo a
+  departure or a closing. A departure or a death never adds a day to a stay.
 - A correction that's accepted keeps a death and a phone number that it leaves out. A last stay that's
-  sent ending on the recorded day of death ends on the corrected one, or goes on if there's none. The
-  other stays are as they were sent. Telling `null` from a field that's left out is only tested.
+  sent ending on the recorded day of death ends on the corrected one, or goes on if there's none, even
+  past a departure. The other stays are as they were sent. Telling `null` from a field that's left out
+  is only tested.
 - Nobody is in two households on one day, and a household's list has just those who were in it.
 - Someone is covered exactly when each condition is met or waived.
 - Every day of a stay that's asked about is in exactly one of its periods, which has that day's
   status, and no other day is in any. Joining the periods of a person's stays is only tested.
-- What's paid and what's deducted add up to the benefit, and the deduction is the sum that's described
-  above. Arrears that came out of one benefit in full don't come out of another that's dated that day
-  or later, for a death on the same day or earlier.
+- What's paid and what's deducted add up to the benefit, and the deduction is as "How benefits work"
+  says. If one benefit covered the arrears with money to spare, the next payout deducts nothing,
+  provided that it's dated no earlier, its death was no later, and no credit has been reversed or moved
+  away since.
 
 ### Proved of every route
 These are also checked on every change, and a route that's added later has to keep them:
@@ -216,11 +223,12 @@ These are also checked on every change, and a route that's added later has to ke
 - A payment or a waiver is never dated ahead, edited or removed. It can be reversed or moved once, but
   not both, and a reversal is dated the day that it's recorded.
 - A payment that's moved leaves one membership in the same change that gives one other membership one
-  new credit, with the same amount, date and note. So it counts once, however often it's moved. A
-  waiver or a deduction is never moved.
-- A warning has the date and the bylaws' terms of the day that it's recorded, and asks for that day's
-  arrears. It's never edited, and is withdrawn only before it runs out. The proof uses the
-  statement's own figure for the arrears, and working that out is only tested.
+  new credit, with the same amount, date and note. So it settles just one family's charges, however
+  often it's moved. A waiver or a deduction is never moved. This doesn't limit its effect on coverage:
+  a reprieve can keep the first family's warning met while it meets the second's, and if it's moved
+  back, it counts toward a warning that had already allowed for it.
+- A warning has the date and the bylaws' terms of the day that it's recorded, and asks for the
+  arrears on that day's statement. It's never edited, and is withdrawn only before it runs out.
 - A fine falls due on the day that it's recorded, and a turn's outcome is final.
 - A version of the bylaws is never edited. Once there's a membership, an amendment waits out a warning
   period, and is withdrawn only before it takes effect.
@@ -231,14 +239,14 @@ These are also checked on every change, and a route that's added later has to ke
 - A payout is saved only if the records then show a covered death. It has that day, household,
   relation and status, and is dated from the death through today.
 - Its benefit is the one in the bylaws of the day of death, or if they set none, it has a reason. It
-  deducts what's worked out above. The route and the proof share the code that fetches that day's
-  bylaws and the membership's charges, and that code is only tested.
+  deducts what "How benefits work" says. Fetching that day's bylaws and the membership's charges is
+  only tested.
 - A deduction above 0 is saved with its payout, as one credit of that sum and day to that membership,
   and is reversed just when the payout is. No other credit is a deduction.
 - A minute is dated the day that it's recorded, and is never altered.
 
-They say nothing of rows that an earlier version saved. It's only tested that a fair request is
-accepted, and that what's saved is what was sent.
+These rules say nothing of records that an earlier version saved. It's only tested that a fair request
+is accepted, and that what's saved is what was sent.
 
 It's also proved that only `/login`, `/join` and `/healthz` are open without signing in.
 
@@ -257,9 +265,10 @@ It's also proved that only `/login`, `/join` and `/healthz` are open without sig
 
 ### Only tested
 The rest is tested, partly with crashes and officers acting at once. That includes the parish's date,
-the dues schedule, gathering the stored bylaws, fines and exceptions, relations and ages, turning
-marriages and takeovers into moves, the alerts, the explanations' wording, the order of refusals for
-a payout or a moved payment, `records_changed`, and both lists of benefits with their totals.
+the dues schedule, a statement's `owed`, `arrears` and `paid_ahead`, gathering the stored bylaws, fines
+and exceptions, relations and ages, turning marriages and takeovers into moves, the alerts, the
+explanations' wording, the order of refusals for a payout or a moved payment, `records_changed`, and
+both lists of benefits with their totals.
 
 The server is also compared with a model that lives through one day at a time (src/model.tests). That
 has amendments, payments that are reversed, moved or backdated, with a reason or without, withdrawn
