@@ -66,3 +66,76 @@ Each follows from something that README.md or NOTES.md says, and each could hurt
 - **A family that lapses every month,** in that copy. Reads stay under 10 ms, but moving one of their
   payments away takes 0.1 s after 10 years and 0.9 s after 20, and gets 422 `over_cpu` after 30. No real
   family has that history, so I don't count it as a bug.
+
+## 2027-01-09, at 8ade508
+This second review has the same code, and looked where the first didn't: households, bylaws, officers,
+upgrades and a date that goes back. I found two bugs. Both need the date to go back a day, as README.md
+says a new time zone can make it, so they're rare. There are five more questions for the owner.
+
+The bylaws are as above, and Bekele holds a membership from 2026-01-01. I saw each case in the program as
+it's committed: those in March in scenario tests, and the others in the built server.
+
+### Bug 1: a family that has paid ahead lapses, and its death is refused
+- **Input:** Bekele's dues run from 2026-12-01. On March 1 at 09:00 UTC, record his payment of 120.00.
+  Restart with `TIME_ZONE=Pacific/Honolulu`, where it's February 28. `/alerts` now says that 60.00 is in
+  arrears and the family has to be warned, so warn them. On March 20, enter his death.
+- **Right answer:** He's covered, and the benefit is 3000.00. The family had paid twice the sum that it
+  was told, two weeks before its last day. Rules 7 and 8 in NOTES.md rule out both the lapse and the
+  explanation, though README.md counts only the payments that are recorded after a warning.
+- **What it did:** His benefit got 409 `not_covered`. The standing said "Coverage lapsed on 2027-03-15,
+  after a warning. It takes 0.00 to clear the arrears", while the statement had nothing owed and 40.00
+  paid ahead. The explanation said "That wasn't paid in time" and "The arrears haven't been cleared".
+
+### Bug 2: the only bylaws can be withdrawn from under a membership, and then the server panics for good
+- **Input:** Start a new society in UTC, at 08:00 on January 9. Adopt bylaws that take effect that day,
+  open a membership and record a payment. Restart with `TIME_ZONE=Pacific/Honolulu`, where it's
+  January 8. To enter the bylaws again with that date, send `DELETE /bylaws/2027-01-09`.
+- **Right answer:** It's refused, as it is before the restart, or else new bylaws can be entered. An
+  officer who sets the zone late on the first evening shouldn't lose what they've entered.
+- **What it did:** It answered 204. Then `/alerts`, the statement, the standing, the household's coverage
+  and the explanation all got 500, with the panic "bylaws come before any membership". So did
+  `POST /bylaws`, for January 8, January 9 and 2028. Going back to UTC didn't help, nor did closing the
+  membership, and a new one gets `no_bylaws`. I found no request that makes the records usable again.
+
+### For the owner to decide
+These go on from the six above. Each follows from README.md or NOTES.md.
+
+7. **Should a correction undo what another officer has just recorded?** It does, with no warning, and
+   it's the only way to change a phone number. One officer reads the record of Almaz, Bekele's daughter,
+   who's 25. Another records her marriage to Dawit, and she's covered as his spouse. The first sends her
+   new phone number with the stays that they read, and gets 200. She's back in her father's household,
+   and isn't covered. The minute gives the reason "new phone" and her old record, and doesn't say that
+   her household changed.
+8. **Should a lapsed holder be able to start afresh on the day of a death?** He can, with no reason.
+   Bekele has been lapsed since March 16 and owes 80.00, and `reinstatement_days` is 30. On March 20 an
+   officer opens a new membership for him, and then enters his death. The payout is 3000.00 with nothing
+   deducted, and the opening's minute doesn't mention the lapse. Paying the 80.00 wouldn't have covered
+   that day.
+9. **Should waiving a mistaken fine meet a warning?** It does, and NOTES.md gives no other way to undo
+   one. On March 1 the Bekeles are warned to pay 60.00. On March 5 they're fined 60.00 by mistake, and
+   that's waived. They pay nothing, never lapse, and get 2920.00 for a death on March 20. Without the
+   mistake it gets `not_covered`.
+10. **Should an exception for one person follow them when they move?** It doesn't, and nothing says so
+    at the move. Hana joins on January 1, and officers waive her waiting period for the year. On
+    January 9 she opens her own membership. She was covered, and now waits until April 1. She isn't in
+    `/alerts`.
+11. **Should a mistaken closing be undone?** It can't be, though many families share a name. A family
+    that has paid 220.00 ahead is closed by mistake, and gets a new membership that day. Moving their
+    payment of January 2 to it gets `too_soon`, so the money stays on the closed account.
+
+### What else I tried, and found right
+- **Upgrades:** random records that were saved by the releases before benefits and before moved
+  payments, with about 20 lapsed families each. About 970 answers from each were unchanged in this one.
+  Once it has written to them, the older releases refuse to start, and say what they'd lose.
+- **60 random histories** of moves, marriages, takeovers, deaths, closings and corrections, mostly
+  backdated, with age limits, newborns and amendments. Each day's status and the alerts' dates agreed
+  with a separate calculation from the saved stays, and no request got a 500.
+- **Officers:** two chairs who remove each other at once, a restart with a removed chair's name, an
+  invitation that's retried or used twice, and Amharic names and passwords.
+- **Input:** misspelt and repeated fields, one idempotency key for different requests, control
+  characters in names and reasons, reversed ranges, and paging through the minutes. A query parameter
+  with the wrong name is ignored, so `?date=` gets today's answer, which does give its date.
+- **The data folder:** copied while in use, reached through a link, and replaced while in use, when a
+  write gets 503.
+- **Size:** with 6,000 households of six and 27 years of dues, `/alerts` takes 0.1 s, or 2.2 s when it
+  looks ten years ahead. A takeover and a closing of a household of 500 take 0.3 s together.
