@@ -2132,6 +2132,59 @@ test "a warning that's still running stands again when the payment that met it i
   })
 }
 
+const stays_cleared = " The warning of 2027-03-01 to the Dawit household stays cleared. "
+
+test "a warning that was met on an earlier day stays met, and the debt takes a new one"
+    with scenarios {
+  with_neighbors(parish => {
+    Neighbors { chair, dawits, dawit, .. } = parish
+    expect parish.warn(dawits) == "60.00 by 2027-03-15"
+    pass_days(1)
+    id = parish.pay(dawits, 25)
+    pass_days(3)
+    _ = parish.pay(dawits, 35)
+    pass_days(10)
+    _ = parish.mend(id)
+    expect last_minute(chair, dawits).contains(stays_cleared)
+
+    pass_days(1)
+    expect status_on(chair, dawit, march(16)) == "covered"
+    expect parish.standing(dawits) == "needs_warning 45.00"
+    expect parish.warn(dawits) == "45.00 by 2027-03-30"
+    expect [30, 31].map(day => status_on(chair, dawit, march(day))) == ["covered", "lapsed"]
+  })
+}
+
+test "a warning that was met stays met after the family has met the next" with scenarios {
+  with_mistake_in_warning((parish, id) => {
+    Neighbors { chair, dawits, dawit, .. } = parish
+    pass_days(10)
+    expect parish.warn(dawits) == "20.00 by 2027-03-26"
+    _ = parish.pay(dawits, 20)
+    pass_days(3)
+    _ = parish.mend(id)
+    pass_days(1)
+    expect status_on(chair, dawit, march(16)) == "covered"
+    expect parish.standing(dawits) == "needs_warning 60.00"
+  })
+}
+
+test "a warning that wasn't met, or was only today, stands when a payment toward it is moved"
+    with scenarios {
+  with_neighbors(parish => {
+    Neighbors { chair, dawits, dawit, .. } = parish
+    (amount, days) = each((60, 0), (25, 8))
+    _ = parish.warn(dawits)
+    pass_days(1)
+    id = parish.pay(dawits, amount)
+    pass_days(days)
+    _ = parish.mend(id)
+    expect not last_minute(chair, dawits).contains(stays_cleared)
+    expect parish.standing(dawits) == "warned 60.00"
+    expect status_on(chair, dawit, march(16)) == "lapsed"
+  })
+}
+
 test "a warning that has run out stays met when the payment that met it is moved" with scenarios {
   with_mistake_in_warning((parish, id) => {
     Neighbors { chair, dawits, dawit, .. } = parish
