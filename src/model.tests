@@ -282,7 +282,8 @@ pub fn Society.bounce(edit self, home: Home, line: Int) {
 }
 
 // Moves a payment to the other family, and returns its line there. It's erased from this one's
-// journal, and they're let off any warning that would then lapse a day that has come.
+// journal. They're let off any warning that they met on an earlier day, and any that would then
+// lapse a day that has come.
 pub fn Society.move_payment(edit self, home: Home, line: Int) -> Int {
   edit family = @families[home]
   (on, :paid(amount)) = copy family.journal[line] else panic("that line isn't a payment")
@@ -297,7 +298,8 @@ pub fn Society.move_payment(edit self, home: Home, line: Int) -> Int {
     }
 
     now = relive(alone, @today).lapsed_days()
-    if any past in 0..open_days { now[past] and not was[past] } {
+    was_met = family.journal[warning].1 is :warned(warned) and day <= warned.last_chance
+    if was_met or any past in 0..open_days { now[past] and not was[past] } {
       family.journal.push((day, :let_off_warning(warning)))
     }
   }

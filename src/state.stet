@@ -359,6 +359,15 @@ pub State is saved_state.Stored {
     )
 
     tx.guard_rule(
+      "a warning that was met on an earlier day stays met when a payment is moved",
+      receipts.all_changes(before.receipts, ((id, _), _, now) => {
+        if now?.moved_to is none { return true }
+        kept = after.warnings_met_before(id, today)
+        before.warnings_met_before(id, today).all(key => kept.has(key))
+      }),
+    )
+
+    tx.guard_rule(
       "nobody is taken out of a lapsed household for a past day, unless they had died or there's a reason",
       people.all_changes(before.people, (_, was, now) => {
         (was?.life.stays else []).all(stay => {
@@ -575,6 +584,16 @@ fn State.cleared_on(self, warning_key: RowKey, today: Day) -> Day? {
   account = @account(id, try @memberships.get(id), today)
   at = try @notices.all().under(id).keys().find(warning_key)
   account.demands[at].cleared_on(account.ledger)
+}
+
+fn State.warnings_met_before(self, id: Str, day: Day) -> List<RowKey> {
+  account = @account(id, @memberships.get(id) else return [], day)
+  var keys = List<RowKey>()
+  for at, (key, _) in @notices_of(id) {
+    if account.demands[at].met_on(account.ledger) is some(met) and met < day { keys.push(key) }
+  }
+
+  keys
 }
 
 // From its closing on, a membership has nobody to cover, so those days don't matter.

@@ -177,12 +177,12 @@ fn move_payment(edit state: State) {
   take_in(edit state)
 }
 
-// Its one payment met a warning that has run out.
-fn paid_in_time() -> State {
+// Its one payment met a warning on the day that it was given.
+fn paid_in_time(warned_on: Day = today - 20) -> State {
   var state = State {}
   add_bylaws(edit state, Day(0))
   for id in ["home", "empty", "other"] { state.memberships.insert(id, home()) }
-  add_notice(edit state, warning(today - 20), "first")
+  add_notice(edit state, warning(warned_on), "first")
   state.receipts.insert(from, receipt(20))
   state
 }
@@ -252,6 +252,18 @@ test "only a payment that stands is moved, and it's left as it is from then on" 
 test "a move puts no day that has come into a lapse" {
   expect rule_broken_from(paid_in_time(), move_payment)
     == "days that have come stay lapsed, or not, as they were"
+}
+
+test "a warning that was met on an earlier day stays met when a payment is moved" {
+  expect rule_broken_from(paid_in_time(today), move_payment) is none
+
+  met_on = each(today - 1, today - 14)
+  expect rule_broken_from(paid_in_time(met_on), move_payment)
+    == "a warning that was met on an earlier day stays met when a payment is moved"
+  expect rule_broken_from(paid_in_time(met_on), state => {
+    move_payment(edit state)
+    reprieve(edit state, met_on)
+  }) is none
 }
 
 test "a reprieve comes with a move, and keeps a warning cleared on the day that it was" {

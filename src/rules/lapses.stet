@@ -86,6 +86,13 @@ spec fn is_paid_on(demand: Demand, ledger: Ledger, day: Day) -> Bool {
     }
 }
 
+// On a day of its period, what has been paid toward it reaches the sum that it asked for.
+pub spec fn is_paid_in_time(demand: Demand, ledger: Ledger, day: Day) -> Bool {
+  demand.warning.given_on <= day
+    and is_in_time(demand, day)
+    and paid_since(demand, ledger, day) >= demand.asked_for
+}
+
 // What it means for a warning to have ended coverage on a day.
 spec fn bites_on(demand: Demand, ledger: Ledger, day: Day) -> Bool {
   not is_in_time(demand, day) and every cleared: Day {
@@ -122,6 +129,25 @@ pub fn Demand.cleared_on(self, ledger: Ledger) -> Day? {
   }
 
   earliest
+}
+
+// The day on which it was met, which is to say cleared within its period.
+pub fn Demand.met_on(self, ledger: Ledger) -> Day? {
+  claim if result is some(day) { is_in_time(self, day) and is_cleared_on(self, ledger, day) }
+  claim every day: Day {
+    if is_paid_in_time(self, ledger, day) { result is some(first) and first <= day }
+  }
+
+  prove every day: Day {
+    if is_paid_in_time(self, ledger, day) {
+      any earlier: Day { earlier <= day and is_cleared_on(self, ledger, earlier) }
+    }
+  } by {
+    paying_clears(self, ledger, day)
+  }
+
+  cleared = try @cleared_on(ledger)
+  if cleared <= @warning.pay_by() { cleared } else { none }
 }
 
 // Days without coverage. It has no `last_day` until the arrears are paid.
@@ -333,4 +359,14 @@ proof fn stays_unpaid(demand: Demand, ledger: Ledger, day: Day, chance: Day) {
   decreases max(Int(chance - demand.warning.given_on), 0)
 
   if chance > demand.warning.given_on { stays_unpaid(demand, ledger, day, chance - 1) }
+}
+
+proof fn paying_clears(demand: Demand, ledger: Ledger, day: Day) {
+  claim if is_paid_in_time(demand, ledger, day) {
+    any earlier: Day { earlier <= day and is_cleared_on(demand, ledger, earlier) }
+  }
+
+  decreases max(Int(day - demand.warning.given_on), 0)
+
+  if day > demand.warning.given_on { paying_clears(demand, ledger, day - 1) }
 }

@@ -3,7 +3,8 @@ import json { Json }
 import ./bylaws { Rulebook }
 import ./calendar { Day }
 import ./lapses {
-  agree_through, Demand, find_lapses, is_lapsed, reprieve_keeps_a_clearing, Lapse, open_demand,
+  agree_through, Demand, find_lapses, is_lapsed, is_paid_in_time, reprieve_keeps_a_clearing, Lapse,
+  open_demand,
 }
 import ./ledger { Ledger }
 import ./money { Money }
@@ -50,6 +51,24 @@ pub proof fn no_day_is_lost_to_a_move(
   }
 
   reprieve_keeps_a_clearing(before.demands[at], before.ledger, demand, ledger, day)
+}
+
+// Once the day on which we met a warning is over, it never ends our coverage, however much money
+// leaves our ledger.
+pub proof fn met_warning_outlasts_a_move(
+  before: Account,
+  at: Size,
+  demand: Demand,
+  ledger: Ledger,
+  today: Day,
+  met_on: Day,
+) {
+  require at < before.demands.size, demand.warning == before.demands[at].warning
+  require is_paid_in_time(before.demands[at], before.ledger, met_on), met_on < today
+
+  claim if before.reprieve(at, demand, ledger, today) returns kept {
+    Demand { ..demand, reprieved_on: kept else demand.reprieved_on }.lapse(ledger) is none
+  }
 }
 
 pub type Stage = paid_up | in_grace | needs_warning | warned | lapsed | closed
