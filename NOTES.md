@@ -1,13 +1,7 @@
 # Notes
 
 ## Open questions
-1. Should moving a payment ever make the wrong family lapse for days that have come? It doesn't,
-   though the owner asked that it be as if it had never been posted. If it met their warning or ended
-   their lapse, the records told them that they were covered, and they'd lose that with no time to pay,
-   against rules 4 and 7. So just such a warning stays cleared. They owe the money, and need a new one.
-2. Should a warning that's still running start again when a payment that met it is moved away? It
-   doesn't. It stands again with its old last day, even if that's today, or if the family had paid what
-   the standing said was left. Officers can withdraw it and give a new one.
+None.
 
 ## What must always hold
 1. A payment settles our oldest dues first, and none of our money goes missing.
@@ -33,6 +27,8 @@
 14. From the day that a payment is moved, it counts once at most, for one family, however often it's
     moved.
 15. Moving a payment never changes its amount or its date.
+16. Once the day on which we met a warning is over, no moved payment makes that warning end our
+    coverage.
 
 ## Other rules
 - A server keeps one society. Every officer may see and record everything, and families don't sign in.
@@ -62,6 +58,8 @@
   revive a warning that was met on an earlier day.
 - If a reversal revives a warning on the day that the next was given, both stand. The standing and
   the alerts show the one that runs out first, or of two that run out together, the larger sum left.
+- A warning is met on the date of the credit that completes it, or on its own day if that's later,
+  even if the credit was entered or moved in afterward.
 - A warning's sum stays as it was told, even if it allowed for a payment that's since been moved away.
   If that payment is moved back, it counts toward the warning, as any that's moved in does.
 - The service sends no mail. It lists the families to warn, and the warning period starts on the day

@@ -75,9 +75,10 @@ counts as a payment that's recorded now, so it goes toward a warning that they h
 days out of a lapse, they're recorded as exceptions with the move's `reason`.
 
 The wrong family's statement still lists the old credit, with `moved_to`, but it settles nothing on any
-day. A warning that it met stands again, and a lapse that it paid off goes on, unless that would put a
-day through today into a lapse. Then the warning gets a reprieve: it stays cleared on the day that it
-was, the minute says so, and the money that they owe takes a new warning.
+day. If it helped to meet a warning on a day before the move, that warning gets a reprieve: it stays
+cleared on the day that it was, the minute says so, and the money that they owe takes a new warning. One
+that was met only on the day of the move stands again. A lapse that it paid off goes on, unless that
+would put a day through today into a lapse, and then its warning gets a reprieve too.
 
 These refusals get 409, in this order:
 
@@ -166,9 +167,9 @@ The proofs take the store's word for reading and saving rows, and are about call
 
 Below, a deduction counts as a payment, and a day "has come" if it's today or earlier.
 
-A payment that was moved away counts as 0, even for the days before it was moved. So a warning that it
-met can stand again, and end coverage sooner than the family was last told. Reversing a payment on the
-day that it met a warning can do that too.
+A payment that was moved away counts as 0, even for the days before it was moved. So a warning can
+take more than the family was last told was left, or stand again if it was met only that day. Reversing
+a payment can do that too.
 
 The rules on lapses are about a membership's days. Backdating a move or an opening, or making a
 correction, changes which membership someone was in, and so can change whether they were covered. That
@@ -194,8 +195,9 @@ These hold for any charges, payments, warnings and stays:
   one, out of one. The days that are found for a backdated payment's exceptions are exactly those that
   it takes out, through today.
 - Moving a payment away never puts a day that has come into a lapse, apart from days after the
-  membership closed. A warning gets a reprieve just when that takes one. Saving those reprieves is
-  checked on every change. It's only tested that no others are saved.
+  membership closed. Nor does a warning that was met on an earlier day ever end coverage because of it.
+  A warning gets a reprieve only if it would otherwise lapse such a day, or lose the day on which it was
+  met. Saving those reprieves is checked on every change. It's only tested that no others are saved.
 - Someone who has served the waiting period never waits again because they move to another household,
   or because an amendment is adopted or withdrawn. It's only tested that they keep their earned days
   when they leave. A correction, or a backdated departure or closing, can take days away, since it says
@@ -254,6 +256,7 @@ It's also proved that only `/login`, `/join` and `/healthz` are open without sig
 - Whatever mix of payments, reversals, moved payments, fines, warnings and closings a change has, each
   day that has come stays lapsed or not as it was. That leaves out the days from a closing on, and
   those that come out of a lapse in a change with a payment and exceptions for them.
+- A warning that was met on an earlier day stays met when a payment is moved away.
 - A reprieve is saved only as a payment is moved from that membership, has the day on which the
   warning had been cleared, and is never removed.
 - Nobody is taken out of a household for a day before today on which it was lapsed, unless they had

@@ -2122,13 +2122,18 @@ fn Neighbors.lapses(self, home: Str) -> Text {
   @chair.get("/memberships/{home}/standing").json_at("lapses")
 }
 
-test "a warning that's still running stands again when the payment that met it is moved"
+test "a warning that's still running stands again only on the day that a moved payment met it"
     with scenarios {
   with_mistake_in_warning((parish, id) => {
-    pass_days(each(0, 8, 13))
+    days = each(0, 1, 8, 13)
+    pass_days(days)
     _ = parish.mend(id)
-    expect parish.standing(parish.dawits) == "warned 60.00"
-    expect status_on(parish.chair, parish.dawit, march(16)) == "lapsed"
+    expect (parish.standing(parish.dawits), status_on(parish.chair, parish.dawit, march(16)))
+      == match days {
+        0 => ("warned 60.00", "lapsed")
+        13 => ("needs_warning 80.00", "covered")
+        else => ("needs_warning 60.00", "covered")
+      }
   })
 }
 
@@ -2260,7 +2265,7 @@ test "a lapse that a moved payment paid off goes on, unless coverage has resumed
   )
 }
 
-test "a warning isn't kept cleared if the family paid it too, or had closed by its end"
+test "a warning stays met from its day, though the family has since paid it too, or closed"
     with scenarios {
   with_mistake_in_warning((parish, id) => {
     Neighbors { chair, dawits, .. } = parish
@@ -2273,9 +2278,48 @@ test "a warning isn't kept cleared if the family paid it too, or had closed by i
 
     pass_days(5)
     _ = parish.mend(id)
-    expect not last_minute(chair, dawits).contains("stays cleared")
+    expect last_minute(chair, dawits).contains(stays_cleared)
     expect chair.get("/memberships/{dawits}/standing?on={march(5)}").text_at("dues.stage")
-      == "warned"
+      == "needs_warning"
+  })
+}
+
+test "a warning gets no reprieve if it was met without the payment that's moved" with scenarios {
+  with_mistake_in_warning((parish, _) => {
+    pass_days(each(0, 1))
+    id = parish.pay(parish.dawits, 60)
+    pass_days(each(1, 20))
+    _ = parish.mend(id)
+    expect not last_minute(parish.chair, parish.dawits).contains(stays_cleared)
+    expect parish.lapses(parish.dawits) == "[]"
+  })
+}
+
+test "a lapse that a moved payment paid off goes on, if the family closed before it ended"
+    with scenarios {
+  with_neighbors(parish => {
+    Neighbors { chair, dawits, .. } = parish
+    _ = parish.warn(dawits)
+    pass_days(17)
+    id = parish.pay(dawits, 80)
+    _ = chair.post("/memberships/{dawits}/closing", `{"reason": "moved away"}`)
+    pass_days(5)
+    _ = parish.mend(id)
+    expect not last_minute(chair, dawits).contains(stays_cleared)
+    expect parish.lapses(dawits) == `[{"first_day":"2027-03-16","last_day":null}]`
+  })
+}
+
+test "a warning that stays met can still be withdrawn" with scenarios {
+  with_neighbors(parish => {
+    Neighbors { chair, bekeles, dawits, .. } = parish
+    warning = chair.post("/memberships/{bekeles}/warnings", `{"how": "phoned"}`).text_at("id")
+    id = parish.pay(bekeles, 60)
+    pass_days(1)
+    expect parish.transfer(bekeles, id, dawits).status() == 201
+    withdrawal = "/memberships/{bekeles}/warnings/{warning}/withdrawal"
+    expect chair.post(withdrawal, `{"reason": "wrong number"}`).status() == 204
+    expect parish.standing(bekeles) == "needs_warning 60.00"
   })
 }
 

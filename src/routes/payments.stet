@@ -214,8 +214,9 @@ fn transfer(
   })
 }
 
-// Keeps a family's days out of a lapse, through today, now that a payment has left the account that
-// it had `before`. Returns the dates of the warnings that stay cleared.
+// Keeps a family's earlier warnings met, and its days through today out of a lapse, now that a
+// payment has left the account that it had `before`. Returns the dates of the warnings that stay
+// cleared.
 fn save_reprieves(
   edit state: State,
   id: Str,
@@ -224,9 +225,10 @@ fn save_reprieves(
   today: Day,
 ) -> List<Day> {
   Account { ledger, demands, .. } = state.account(id, membership, today)
+  last = membership.last_day(today)
   var dates = List<Day>()
   for at, (key, notice) in state.notices_of(id) {
-    cleared_on = before.reprieve(at, demands[at], ledger, membership.last_day(today)) else continue
+    cleared_on = before.reprieve(at, demands[at], ledger, today, last) else continue
     state.reprieves.put(key, Reprieve { cleared_on })
     dates.push(notice.warning.given_on)
   }

@@ -164,6 +164,8 @@ pub fn Demand.lapse(self, ledger: Ledger) -> Lapse? {
     (result is some(found) and found.has(day)) == bites_on(self, ledger, day)
   }
 
+  claim if @reprieved_on is some(kept) and is_in_time(self, kept) { result is none }
+
   first_day = @warning.pay_by() + 1
   cleared = @cleared_on(ledger) else return Lapse { first_day, last_day: none }
   if cleared < first_day { return none }

@@ -16,14 +16,26 @@ pub fn Account.new(take ledger: Ledger, take demands: List<Demand>) -> Account {
 }
 
 // Moving a payment away leaves `demand` and `ledger` in place of this account's demand `at` and its
-// ledger. If that would put a day through `last` into a lapse, it's too late for the family to pay
-// for it, so this gives the day on which the warning was cleared, for it to stay so.
-pub fn Account.reprieve(self, at: Size, demand: Demand, ledger: Ledger, last: Day) -> Day? {
-  // It's given only if a day would be lost without it.
+// ledger. That mustn't undo a warning that was met before `today`, or put a day through `last` into
+// a lapse. If it would, this gives the day on which the warning was cleared, for it to stay so.
+pub fn Account.reprieve(
+  self,
+  at: Size,
+  demand: Demand,
+  ledger: Ledger,
+  today: Day,
+  last: Day,
+) -> Day? {
+  // It's given only if one of those would happen without it.
   claim if result is not none {
-    demand.lapse(ledger) is some(lost) and any day: Day {
-      day <= last and lost.has(day) and not is_lapsed(@lapses, day)
-    }
+    (@demands[at].met_on(@ledger) is some(met) and met < today and demand.met_on(ledger) != met)
+      or (demand.lapse(ledger) is some(lost) and any day: Day {
+        day <= last and lost.has(day) and not is_lapsed(@lapses, day)
+      })
+  }
+
+  if @demands[at].met_on(@ledger) is some(met) and met < today {
+    return if demand.met_on(ledger) == met { none } else { met }
   }
 
   lapse = try demand.lapse(ledger)
@@ -38,13 +50,14 @@ pub proof fn no_day_is_lost_to_a_move(
   at: Size,
   demand: Demand,
   ledger: Ledger,
+  today: Day,
   last: Day,
   day: Day,
 ) {
   require at < before.demands.size, demand.warning == before.demands[at].warning, day <= last
 
   claim if find_lapses(before.ledger, before.demands) returns found and before.lapses == found {
-    reprieved_on = before.reprieve(at, demand, ledger, last) else demand.reprieved_on
+    reprieved_on = before.reprieve(at, demand, ledger, today, last) else demand.reprieved_on
     Demand { ..demand, reprieved_on }.lapse(ledger) is not some(lapse)
       or not lapse.has(day)
       or is_lapsed(before.lapses, day)
@@ -61,12 +74,13 @@ pub proof fn met_warning_outlasts_a_move(
   demand: Demand,
   ledger: Ledger,
   today: Day,
+  last: Day,
   met_on: Day,
 ) {
   require at < before.demands.size, demand.warning == before.demands[at].warning
   require is_paid_in_time(before.demands[at], before.ledger, met_on), met_on < today
 
-  claim if before.reprieve(at, demand, ledger, today) returns kept {
+  claim if before.reprieve(at, demand, ledger, today, last) returns kept {
     Demand { ..demand, reprieved_on: kept else demand.reprieved_on }.lapse(ledger) is none
   }
 }
