@@ -80,10 +80,15 @@ test "an amendment waits out the warning period, and can be withdrawn until then
   })
 }
 
+// Scenes run at 09:00 UTC, when it's still the day before in Honolulu.
+fn set_date_back() {
+  kill()
+  start(["TIME_ZONE=Pacific/Honolulu"])
+}
+
 test "today is the date in the parish's time zone" with scenarios {
   with_server(() => {
-    kill()
-    start(["TIME_ZONE=Pacific/Honolulu"])
+    set_date_back()
     expect found_society().get("/minutes").text_at("items.0.recorded_on") == "2027-02-28"
   })
 }
@@ -1010,8 +1015,7 @@ test "officers can go on recording when a new time zone sets the date back" with
   with_check((family, check_id) => {
     withdrawal = "/memberships/{family.home}/warnings/{warn(family).text_at("id")}/withdrawal"
     payment_id = pay(family, 10).text_at("id")
-    kill()
-    start(["TIME_ZONE=Pacific/Honolulu"])
+    set_date_back()
 
     expect pay(family, 5).text_at("on") == "2027-02-28"
     for id in [payment_id, check_id] { reverse_credit(family, id) }
@@ -1716,8 +1720,7 @@ test "a payout isn't dated before its death when a new time zone sets the date b
   with_benefits(family => {
     for id in [family.bekele, family.tsehay] { family.die(id, 1) }
     payout = family.pay_out(family.bekele)
-    kill()
-    start(["TIME_ZONE=Pacific/Honolulu"])
+    set_date_back()
     expect outcome(family.pay_out(family.tsehay)) == "409 too_soon"
     expect family.benefit(family.bekele).body == payout.body
     expect family.reverse_payout(payout).text_at("reversed_on") == "2027-02-28"
@@ -1941,8 +1944,12 @@ fn Neighbors.reverse_credit(self, home: Str, id: Str) -> Reply {
   @chair.post("/memberships/{home}/credits/{id}/reversal", `{"reason": "bounced"}`)
 }
 
+fn Neighbors.try_to_warn(self, home: Str) -> Reply {
+  @chair.post("/memberships/{home}/warnings", `{"how": "phoned"}`)
+}
+
 fn Neighbors.warn(self, home: Str) -> Text {
-  told = @chair.post("/memberships/{home}/warnings", `{"how": "phoned"}`)
+  told = @try_to_warn(home)
   "{told.json_at("asked_for")} by {told.text_at("pay_by")}"
 }
 
@@ -2328,11 +2335,51 @@ test "a payment isn't moved ahead of its day when a new time zone sets the date 
   with_neighbors(parish => {
     Neighbors { bekeles, dawits, .. } = parish
     id = parish.pay(dawits, 60)
-    kill()
-    start(["TIME_ZONE=Pacific/Honolulu"])
+    set_date_back()
     expect refusal(parish.transfer(dawits, id, bekeles)) == "409 too_soon"
     pass_days(1)
     expect parish.transfer(dawits, id, bekeles).text_at("on") == march(1)
+  })
+}
+
+test "a family isn't warned while it has a credit or a warning that's dated after today"
+    with scenarios {
+  with_neighbors(parish => {
+    Neighbors { chair, bekeles, dawits, bekele, .. } = parish
+    _ = parish.pay(bekeles, 120)
+    _ = parish.warn(dawits)
+    set_date_back()
+    minutes = chair.get("/minutes").body
+    for home in [bekeles, dawits] { expect refusal(parish.try_to_warn(home)) == "409 too_soon" }
+    expect chair.get("/minutes").body == minutes
+
+    pass_days(20)
+    expect chair.post("/people/{bekele}/death", body([("on", march(20))])).status() == 200
+    expect outcome(chair.get("/people/{bekele}/benefit")) == "200 3000.00 0.00 3000.00"
+  })
+}
+
+test "a warning's other refusals come before too_soon, which ends on the credit's day"
+    with scenarios {
+  with_neighbors(parish => {
+    Neighbors { chair, dawits, .. } = parish
+    code = each("closed", "no_arrears", "already_warned", "too_soon")
+    match code {
+      "closed" => {
+        _ = chair.post("/memberships/{dawits}/closing", `{"reason": "moved away"}`)
+      }
+      "no_arrears" => { _ = parish.pay(dawits, 60) }
+      "already_warned" => { _ = parish.warn(dawits) }
+      else => {}
+    }
+
+    pass_days(1)
+    _ = chair.post("/memberships/{dawits}/waivers", `{"amount": 5, "reason": "out of work"}`)
+    set_date_back()
+    expect refusal(parish.try_to_warn(dawits)) == "409 {code}"
+
+    pass_days(1)
+    if code == "too_soon" { expect parish.warn(dawits) == "55.00 by 2027-03-16" }
   })
 }
 
