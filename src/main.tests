@@ -2414,6 +2414,54 @@ test "whatever fails, a payment that's being moved counts for just one family" w
   })
 }
 
+type Months = Int where 1 <= it <= 6
+type DayShift = Int where -2 <= it <= 2
+type Errand = pay(Months) | waive(Months) | warn | reverse_last | move_last_away | move_in(Months)
+
+// Any of these may be refused, as too soon or otherwise, but none may panic or break a rule.
+fn Neighbors.run_errand(self, errand: Errand) {
+  Neighbors { chair, bekeles, dawits, .. } = self
+  listed = @statement(dawits, "2027-12-31")
+  count = listed.int_at("credits.size")
+  last_id = if count > 0 { listed.text_at("credits.{count - 1}.id") } else { "none" }
+  reply = match errand {
+    :pay(months) => chair.post("/memberships/{dawits}/payments", "\{\"amount\": {months * 20}}")
+    :waive(months) => chair.post(
+      "/memberships/{dawits}/waivers",
+      giving("out of work", "\{\"amount\": {months * 20}}"),
+    )
+    :warn => @try_to_warn(dawits)
+    :reverse_last => @reverse_credit(dawits, last_id)
+    :move_last_away => @transfer(dawits, last_id, bekeles)
+    :move_in(months) => @transfer(bekeles, @pay(bekeles, months * 20), dawits)
+  }
+
+  expect reply.status() is 200 | 201 | 404 | 409
+}
+
+// Officers try to warn the family whenever the date has changed.
+test "however the date goes back and forth, a lapse begins only with dues unpaid" (
+  steps: [(Errand, DayShift); 5],
+) with scenarios {
+  set_time_limit(120s)
+  with_neighbors(parish => {
+    for (errand, days) in steps {
+      parish.run_errand(errand)
+      pass_days(days)
+      parish.run_errand(:warn)
+    }
+
+    reply = parish.chair.get("/memberships/{parish.dawits}/standing?on={march(31)}")
+    for at in 0..reply.int_at("lapses.size") {
+      first_day = time.Date.parse(reply.text_at("lapses.{at}.first_day"))
+      last_chance = first_day?.plus_days(-1) else panic("that isn't a date")
+      expect parish.statement(parish.dawits, "{last_chance}").json_at("arrears") != "0.00"
+    }
+
+    expect (reply.text_at("dues.stage"), reply.json_at("dues.to_pay")) != ("lapsed", "0.00")
+  })
+}
+
 type Installment = Int where 1 <= it <= 8
 type DaysAgo = Int where 1 <= it <= 6
 

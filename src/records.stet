@@ -93,6 +93,12 @@ pub proof fn finds_every_row(state: State, id: Str) {
   claim are_rows_of(state.notices_of(id), state.notices, id)
 }
 
+// Whether a membership has a credit or a warning that's dated after `day`.
+pub fn State.has_entry_after(self, id: Str, day: Day) -> Bool {
+  @receipts_of(id).any(((_, receipt)) => receipt.credit.on > day)
+    or @notices_of(id).any(((_, notice)) => notice.warning.given_on > day)
+}
+
 // This is quicker than `receipts_of`, since it doesn't copy the keys.
 fn State.credits(self, id: Str) -> List<Credit> {
   claim result == @receipts_of(id).map(((_, receipt)) => receipt.counted())

@@ -305,6 +305,18 @@ pub State is saved_state.Stored {
       tx.keeps_rule("a warning asks for the arrears of its day", asks_for_arrears)
     proved require kept_asks_for_arrears
 
+    // A credit from before a warning doesn't count toward it, so it has to be off the sum.
+    is_latest = notices.all_changes(before.notices, ((id, _), _, now) => {
+      notice = now else return true
+      not before.has_entry_after(id, notice.warning.given_on)
+    })
+
+    kept_is_latest = tx.keeps_rule(
+      "a warning is dated no earlier than the family's credits and warnings",
+      is_latest,
+    )
+    proved require kept_is_latest
+
     // Ids are all that tells which credits count toward a warning.
     is_in_order = receipts.all_changes(before.receipts, (key, was, _) => {
       was is not none or before.notices.all().under(key.0).from(key).count() == 0

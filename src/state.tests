@@ -324,6 +324,23 @@ test "a warning asks for the arrears of its day" {
   expect not is_allowed(state => state.notices.insert(("nowhere", "new"), notice))
 }
 
+test "a warning is dated no earlier than the family's credits and warnings" {
+  (on, id) = (each(today, today + 1), each("home", "empty"))
+  var before = State {}
+  add_bylaws(edit before, Day(0))
+  for known in ["home", "empty"] { before.memberships.insert(known, home()) }
+  if each(false, true) {
+    before.receipts.insert((id, "earlier"), receipt(20, on: on))
+  } else {
+    before.notices.insert((id, "earlier"), Notice { warning: warning(on), asked_for: 40, how: "" })
+  }
+
+  asked_for = before.ledger("home", home(), today).arrears(today)
+  rule = "a warning is dated no earlier than the family's credits and warnings"
+  expect rule_broken_from(before, state => add_notice(edit state, warning(), asked_for: asked_for))
+    == if on > today and id == "home" { some(rule) } else { none }
+}
+
 // The stored payments and warnings all have ids from "bounced" to "last chance".
 test "payments and warnings have ids in the order that they were recorded" {
   id = each("earlier", "later")
