@@ -29,6 +29,7 @@ None.
 15. Moving a payment never changes its amount or its date.
 16. Once the day on which we met a warning is over, no moved payment makes that warning end our
     coverage.
+17. A date that goes back never makes us lapse with our dues paid.
 
 ## Other rules
 - A server keeps one society. Every officer may see and record everything, and families don't sign in.
@@ -72,6 +73,7 @@ None.
   payment doesn't extend it. It can be withdrawn until it runs out.
 - A closing doesn't withdraw a warning. If that runs out afterward, the standing lists a lapse that
   affects nobody. A payment that's backdated to change that lapse still needs a reason.
+- A credit that's dated after today holds up a new warning even if it was reversed or moved away.
 - Warnings can't be backdated, so lapses from before these records can't be entered.
 - An exception that's ended early runs on for a warning period, and its past days can't be taken back.
 - Waiting days are earned in any member household, as any relative, and during a lapse. An amendment

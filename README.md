@@ -42,6 +42,9 @@ tells them, and records the warning. It's met when the payments and waivers that
 add up to its `asked_for` by the end of `pay_by`, and it never takes more. If it runs out unmet,
 coverage lapses, and comes back the day after all the arrears are paid.
 
+A new time zone can set the date back. While a family has a credit or a warning that's dated after
+today, a new warning gets 409 `too_soon`, unless it gets `closed`, `no_arrears` or `already_warned`.
+
 A payment counts from its date. If that would take days through today out of a lapse, it needs a
 `reason`, or it gets 409 `would_cover_the_past`. With one, each run of those days is recorded as an
 exception for the household.
@@ -230,7 +233,8 @@ These are also checked on every change, and a route that's added later has to ke
   a reprieve can keep the first family's warning met while it meets the second's, and if it's moved
   back, it counts toward a warning that had already allowed for it.
 - A warning has the date and the bylaws' terms of the day that it's recorded, and asks for the
-  arrears on that day's statement. It's never edited, and is withdrawn only before it runs out.
+  arrears on that day's statement. None of the family's credits or warnings is then dated later. It's
+  never edited, and is withdrawn only before it runs out.
 - A fine falls due on the day that it's recorded, and a turn's outcome is final.
 - A version of the bylaws is never edited. Once there's a membership, an amendment waits out a warning
   period, and is withdrawn only before it takes effect.

@@ -1022,7 +1022,9 @@ test "officers can go on recording when a new time zone sets the date back" with
     missed = family.chair.post(assign_turn(family, "2027-02-10"), `{"outcome": "missed"}`)
     expect missed.text_at("fine.due_on") == "2027-02-28"
     expect family.chair.post(withdrawal, `{"reason": "wrong number"}`).status() == 204
-    expect told_to_pay(family) == "95.00 by 2027-03-14"
+    expect warn(family).text_at("error") == "too_soon"
+    pass_days(1)
+    expect told_to_pay(family) == "95.00 by 2027-03-15"
   })
 }
 

@@ -95,6 +95,14 @@ pub proof fn finds_every_row(state: State, id: Str) {
 
 // Whether a membership has a credit or a warning that's dated after `day`.
 pub fn State.has_entry_after(self, id: Str, day: Day) -> Bool {
+  // The routes and `State.rules` both call this, so they'd share a slip in it.
+  claim result == any key: RowKey {
+    key.0 == id
+      and ((@receipts.row(key) is some(receipt) and receipt.credit.on > day)
+        or (@notices.row(key) is some(notice) and notice.warning.given_on > day))
+  }
+
+  proof finds_every_row(self, id)
   @receipts_of(id).any(((_, receipt)) => receipt.credit.on > day)
     or @notices_of(id).any(((_, notice)) => notice.warning.given_on > day)
 }

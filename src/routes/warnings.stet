@@ -80,6 +80,11 @@ fn warn(caller: SignedIn<Text>, request: Request, id: Str, sent: Telling) -> Res
       fail error.conflict("the warning of {given_on} still stands", code: "already_warned")
     }
 
+    // A new time zone can set the date back, and then `asked_for` leaves out what's dated ahead.
+    if state.has_entry_after(id, today) {
+      fail error.conflict("they have a credit or a warning dated after today", code: "too_soon")
+    }
+
     warning = new_warning(state.rulebook(), account.ledger, today)
     (warning_id, notice) = (tx.new_id(), Notice { warning, asked_for, how: sent.how })
     state.notices.insert((id, warning_id), notice)
