@@ -2385,6 +2385,34 @@ test "a warning's other refusals come before too_soon, which ends on the credit'
   })
 }
 
+test "a society's only bylaws aren't withdrawn when the date goes back before them" with scenarios {
+  with_server(() => {
+    chair = log_in("abebe")
+    expect chair.post("/bylaws", bylaws_from(march(1))).status() == 201
+    home = open_membership(chair, add_person(chair, "Bekele", "1960-05-01"), march(1))
+    set_date_back()
+    expect refusal(chair.delete("/bylaws/{march(1)}")) == "409 in_force"
+    for path in ["/alerts", "/memberships/{home}/statement", "/memberships/{home}/coverage"] {
+      expect chair.get(path).status() == 200
+    }
+  })
+}
+
+test "an amendment isn't withdrawn once something was recorded on its day" with scenarios {
+  with_neighbors(parish => {
+    chair = parish.chair
+    for day in [16, 17] {
+      expect chair.post("/bylaws", bylaws_from(march(day))).status() == 201
+    }
+
+    pass_days(15)
+    _ = parish.pay(parish.bekeles, 20)
+    set_date_back()
+    expect chair.delete("/bylaws/{march(17)}").status() == 204
+    expect refusal(chair.delete("/bylaws/{march(16)}")) == "409 in_force"
+  })
+}
+
 test "when officers move and reverse one payment at once, only one succeeds" with scenarios {
   with_mistake((parish, id) => {
     Neighbors { bekeles, dawits, .. } = parish
