@@ -9,6 +9,13 @@ pub fn State.rulebook(self) -> Rulebook {
   Rulebook { versions }
 }
 
+// The latest day that's known to have come. That's `today`, unless something was recorded on a
+// later one before the date was set back.
+pub fn State.day_reached(self, today: Day) -> Day {
+  ahead = @minutes.all_by(it => it.recorded_on).after(Int(today))
+  ahead.reversed().limit(1).values().first()?.recorded_on else today
+}
+
 pub data Resident { id: Text, person: Person, stay: Stay }
 
 pub fn Resident.relative(self) -> Relative { Relative { id: @id, life: @person.life, stay: @stay } }

@@ -131,11 +131,12 @@ pub data Minute {
   reason: Text? = none,
 }
 
-pub data MinuteIndexes { about: store.Index<Text> }
+pub data MinuteIndexes { about: store.Index<Text>, recorded_on: store.Index<Int> }
 
 pub MinuteIndexes is store.Indexes<Text, Minute> {
   fn add_keys(edit self, _id: Text, minute: Minute) {
     for id in minute.about { @about.add(id) }
+    @recorded_on.add(Int(minute.recorded_on))
   }
 }
 
@@ -191,7 +192,7 @@ pub State is saved_state.Stored {
     amended_with_notice = bylaws.all_changes(before.bylaws, (key, _, now) => {
       if now is some(version) and Int(version.effective_on) != key { return false }
       if before.memberships.size() == 0 { return true }
-      Day(key) > if now is none { today } else { before.end_of_notice(today) }
+      Day(key) > if now is none { before.day_reached(today) } else { before.end_of_notice(today) }
     })
 
     kept_amended_with_notice = tx.keeps_rule(
@@ -199,6 +200,12 @@ pub State is saved_state.Stored {
       amended_with_notice,
     )
     proved require kept_amended_with_notice
+
+    has_bylaws_left =
+      bylaws.all_old_rows(before.bylaws, _ => memberships.size() == 0 or bylaws.size() > 0)
+    kept_has_bylaws_left =
+      tx.keeps_rule("a society with a membership never loses its last bylaws", has_bylaws_left)
+    proved require kept_has_bylaws_left
 
     only_closed = memberships.all_changes(before.memberships, (_, was, now) => {
       earlier = was else return true

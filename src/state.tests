@@ -124,6 +124,41 @@ test "an amendment waits out a warning period, and is withdrawn only before it t
   expect not is_allowed(state => state.bylaws.remove(Int(today)))
 }
 
+fn society_with_bylaws(effective_days: [Day]) -> State {
+  var state = State {}
+  for effective_on in effective_days { add_bylaws(edit state, effective_on) }
+  state.memberships.insert("home", home())
+  state
+}
+
+type DaysOff = Int where -3 <= it <= 3
+
+test "a version has taken effect if anything was recorded on its day or later, in any order" (
+  recorded: [DaysOff; 3],
+  starts: DaysOff,
+) {
+  effective_on = today + Day(starts)
+  var before = society_with_bylaws([Day(0), effective_on])
+  for days in recorded { add_minute(edit before, today + Day(days)) }
+
+  rule = "an amendment waits out a warning period, and is withdrawn only before it takes effect"
+  expect rule_broken_from(before, state => state.bylaws.remove(Int(effective_on)))
+    == if starts > 0 and recorded.all(days => days < starts) { none } else { some(rule) }
+}
+
+test "a society with a membership never loses its last bylaws" {
+  var before = society_with_bylaws([today + 1])
+  has_membership = each(true, false)
+  if not has_membership { before.memberships.remove("home") }
+  broken = rule_broken_from(before, state => {
+    state.bylaws.remove(Int(today + 1))
+    add_minute(edit state, about: [])
+  }, is_minuted: false)
+
+  rule = "a society with a membership never loses its last bylaws"
+  expect broken == if has_membership { some(rule) } else { none }
+}
+
 test "a membership is never removed, redated or reopened" {
   expect is_allowed(state => state.memberships.put("empty", Membership {
     ..home(),
