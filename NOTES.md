@@ -29,7 +29,8 @@ None.
 15. Moving a payment never changes its amount or its date.
 16. Once the day on which we met a warning is over, no moved payment makes that warning end our
     coverage.
-17. A date that goes back never makes us lapse with our dues paid.
+17. A date that goes back never makes us lapse with our dues paid, or leaves the society without
+    bylaws.
 
 ## Other rules
 - A server keeps one society. Every officer may see and record everything, and families don't sign in.

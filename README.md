@@ -44,6 +44,8 @@ coverage lapses, and comes back the day after all the arrears are paid.
 
 A new time zone can set the date back. While a family has a credit or a warning that's dated after
 today, a new warning gets 409 `too_soon`, unless it gets `closed`, `no_arrears` or `already_warned`.
+Once there's a membership, withdrawing a version of the bylaws gets 409 `in_force` if it's the only one,
+if its day has come, or if anything was minuted on or after that day.
 
 A payment counts from its date. If that would take days through today out of a lapse, it needs a
 `reason`, or it gets 409 `would_cover_the_past`. With one, each run of those days is recorded as an
@@ -237,7 +239,8 @@ These are also checked on every change, and a route that's added later has to ke
   never edited, and is withdrawn only before it runs out.
 - A fine falls due on the day that it's recorded, and a turn's outcome is final.
 - A version of the bylaws is never edited. Once there's a membership, an amendment waits out a warning
-  period, and is withdrawn only before it takes effect.
+  period, and is withdrawn only if it starts after today and after the latest minute. Finding that
+  minute is only tested. The last version is never withdrawn from under a membership.
 - A membership is never removed or reopened, and keeps the dates of its opening and its first dues.
 - An exception that's ended early runs on for a warning period.
 - A person never has two payouts that stand. A payout is never edited or removed. It can be reversed

@@ -44,7 +44,8 @@ fn adopt(caller: SignedIn<Text>, request: Request, version: Bylaws) -> Response 
 fn withdraw(caller: SignedIn<Text>, request: Request, effective_on: Day) -> Response {
   database.write(request, caller, (state, tx) => {
     if not state.bylaws.has(Int(effective_on)) { fail error.not_found() }
-    if effective_on <= day_at(tx.now) and state.memberships.size() > 0 {
+    is_in_force = effective_on <= state.day_reached(day_at(tx.now)) or state.bylaws.size() == 1
+    if is_in_force and state.memberships.size() > 0 {
       fail error.conflict("that version has already taken effect", code: "in_force")
     }
 
