@@ -2344,6 +2344,19 @@ test "a payment isn't moved ahead of its day when a new time zone sets the date 
   })
 }
 
+test "a met warning stays met if the date goes back to its day, once a later one has records"
+    with scenarios {
+  with_mistake_in_warning((parish, id) => {
+    pass_days(1)
+    has_records = each(true, false)
+    if has_records { _ = parish.pay(parish.bekeles, 5) }
+    set_date_back()
+    _ = parish.mend(id)
+    expect status_on(parish.chair, parish.dawit, march(16))
+      == if has_records { "covered" } else { "lapsed" }
+  })
+}
+
 test "a family isn't warned while it has a credit or a warning that's dated after today"
     with scenarios {
   with_neighbors(parish => {
