@@ -381,8 +381,9 @@ pub State is saved_state.Stored {
       "a warning that was met on an earlier day stays met when a payment is moved",
       receipts.all_changes(before.receipts, ((id, _), _, now) => {
         if now?.moved_to is none { return true }
-        kept = after.warnings_met_before(id, today)
-        before.warnings_met_before(id, today).all(key => kept.has(key))
+        reached = before.day_reached(today)
+        kept = after.warnings_met_before(id, reached)
+        before.warnings_met_before(id, reached).all(key => kept.has(key))
       }),
     )
 

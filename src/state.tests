@@ -290,11 +290,14 @@ test "a move puts no day that has come into a lapse" {
 }
 
 test "a warning that was met on an earlier day stays met when a payment is moved" {
-  expect rule_broken_from(paid_in_time(today), move_payment) is none
+  rule = "a warning that was met on an earlier day stays met when a payment is moved"
+  var met_today = paid_in_time(today)
+  expect rule_broken_from(met_today, move_payment) is none
+  add_minute(edit met_today, today + 1)
+  expect rule_broken_from(met_today, move_payment) == rule
 
   met_on = each(today - 1, today - 14)
-  expect rule_broken_from(paid_in_time(met_on), move_payment)
-    == "a warning that was met on an earlier day stays met when a payment is moved"
+  expect rule_broken_from(paid_in_time(met_on), move_payment) == rule
   expect rule_broken_from(paid_in_time(met_on), state => {
     move_payment(edit state)
     reprieve(edit state, met_on)
