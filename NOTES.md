@@ -61,7 +61,8 @@ None.
 - If a reversal revives a warning on the day that the next was given, both stand. The standing and
   the alerts show the one that runs out first, or of two that run out together, the larger sum left.
 - A warning is met on the date of the credit that completes it, or on its own day if that's later,
-  even if the credit was entered or moved in afterward.
+  even if the credit was entered or moved in afterward. That day is over once anything has been
+  recorded on a later one, even if the date then goes back.
 - A warning's sum stays as it was told, even if it allowed for a payment that's since been moved away.
   If that payment is moved back, it counts toward the warning, as any that's moved in does.
 - The service sends no mail. It lists the families to warn, and the warning period starts on the day

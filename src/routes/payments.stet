@@ -225,10 +225,10 @@ fn save_reprieves(
   today: Day,
 ) -> List<Day> {
   Account { ledger, demands, .. } = state.account(id, membership, today)
-  last = membership.last_day(today)
+  (reached, last) = (state.day_reached(today), membership.last_day(today))
   var dates = List<Day>()
   for at, (key, notice) in state.notices_of(id) {
-    cleared_on = before.reprieve(at, demands[at], ledger, today, last) else continue
+    cleared_on = before.reprieve(at, demands[at], ledger, reached, last) else continue
     state.reprieves.put(key, Reprieve { cleared_on })
     dates.push(notice.warning.given_on)
   }
