@@ -44,6 +44,7 @@ None.
   that an earlier version saved may not.
 - Once there's a membership, an amendment can't take effect until a warning period from today has
   passed, and it can be withdrawn until it does. Enter past years' bylaws first.
+- Records that have a membership and no bylaws take one version of any date, and then work again.
 - A month's dues are those of the bylaws in force as it begins. Someone who joins after the due day
   pays from the next month. A due day past the month's end is its last day.
 - Dues before `dues_from` are taken as settled. They go on during a lapse, and until the closing.

@@ -238,9 +238,10 @@ These are also checked on every change, and a route that's added later has to ke
   arrears on that day's statement. None of the family's credits or warnings is then dated later. It's
   never edited, and is withdrawn only before it runs out.
 - A fine falls due on the day that it's recorded, and a turn's outcome is final.
-- A version of the bylaws is never edited. Once there's a membership, an amendment waits out a warning
-  period, and is withdrawn only if it starts after today and after the latest minute. Finding that
-  minute is only tested. The last version is never withdrawn from under a membership.
+- A version of the bylaws is never edited. Once there are bylaws and a membership, an amendment waits
+  out a warning period, and is withdrawn only if it starts after today and after every minute's date.
+  Finding the latest of those is only tested. The last version is never withdrawn from under a
+  membership.
 - A membership is never removed or reopened, and keeps the dates of its opening and its first dues.
 - An exception that's ended early runs on for a warning period.
 - A person never has two payouts that stand. A payout is never edited or removed. It can be reversed

@@ -188,10 +188,11 @@ pub State is saved_state.Stored {
     kept_never_edited = tx.keeps_rule("a version of the bylaws is never edited", never_edited)
     proved require kept_never_edited
 
-    // Until there's a membership, officers are free to enter the versions of past years.
+    // Until there are both a membership and bylaws, officers are free to enter past years'
+    // versions.
     amended_with_notice = bylaws.all_changes(before.bylaws, (key, _, now) => {
       if now is some(version) and Int(version.effective_on) != key { return false }
-      if before.memberships.size() == 0 { return true }
+      if before.memberships.size() == 0 or before.bylaws.size() == 0 { return true }
       Day(key) > if now is none { before.day_reached(today) } else { before.end_of_notice(today) }
     })
 

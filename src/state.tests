@@ -159,6 +159,10 @@ test "a society with a membership never loses its last bylaws" {
   expect broken == if has_membership { some(rule) } else { none }
 }
 
+test "a society that has lost its bylaws can enter them again" {
+  expect rule_broken_from(society_with_bylaws([]), state => add_bylaws(edit state, Day(0))) is none
+}
+
 test "a membership is never removed, redated or reopened" {
   expect is_allowed(state => state.memberships.put("empty", Membership {
     ..home(),

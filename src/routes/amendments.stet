@@ -27,8 +27,9 @@ fn adopt(caller: SignedIn<Text>, request: Request, version: Bylaws) -> Response 
       fail error.conflict("another version takes effect on that day", code: "day_taken")
     }
 
-    // Until there's a membership, officers are free to enter the versions of past years.
-    if state.memberships.size() > 0 {
+    // Until there's a membership, officers are free to enter the versions of past years. Records
+    // from an earlier release may have a membership and no bylaws to amend.
+    if state.memberships.size() > 0 and state.bylaws.size() > 0 {
       earliest = state.rulebook().last_day_of_notice(day_at(tx.now)) + 1
       if version.effective_on < earliest {
         fail error.conflict("an amendment can't take effect before {earliest}", code: "too_soon")
