@@ -2251,6 +2251,78 @@ test "moving a payment that a warning allowed for adds nothing to what it asks" 
   })
 }
 
+// The Dawits paid 40.00 on February 20, and are warned on March 1 to pay the other 20.00.
+fn with_part_paid(scene: fn(Neighbors, Str)) {
+  with_neighbors(parish => {
+    id = parish.pay(parish.dawits, 40, "2027-02-20")
+    expect parish.warn(parish.dawits) == "20.00 by 2027-03-15"
+    scene(parish, id)
+  })
+}
+
+// Moves a payment from the first of `homes` to each of the others in turn, and returns its last id.
+fn Neighbors.pass_along(self, first_id: Str, homes: [Text]) -> Text {
+  var id = Text(first_id)
+  for at in 1..homes.size { id = @transfer(homes[at - 1], id, homes[at]).text_at("id") }
+  id
+}
+
+test "a payment that a warning allowed for doesn't count toward it when it's moved back"
+    with scenarios {
+  with_part_paid((parish, id) => {
+    Neighbors { chair, bekeles, dawits, dawit, .. } = parish
+    pass_days(2)
+    _ = parish.pass_along(id, [dawits, bekeles, dawits, bekeles, dawits][..each(3, 5)])
+    kill()
+    start([])
+    expect parish.standing(dawits) == "warned 20.00"
+
+    pass_days(12)
+    _ = parish.pay(dawits, 20)
+    pass_days(1)
+    expect status_on(chair, dawit, march(16)) == "covered"
+  })
+}
+
+test "a lapse stays when the family's payment is moved away and back, by any route" with scenarios {
+  with_part_paid((parish, id) => {
+    Neighbors { chair, bekeles, dawits, dawit, .. } = parish
+    third = open_membership(chair, add_person(chair, "Hana", "1990-01-01"), "2026-01-01")
+    pass_days(19)
+    expect chair.post("/people/{dawit}/death", body([("on", march(20))])).status() == 200
+    pass_days(5)
+    _ = parish.pass_along(id, [dawits, bekeles, third, dawits])
+    expect parish.standing(dawits) == "lapsed 40.00" and exceptions_of(chair, dawits).is_empty()
+    expect outcome(chair.get("/people/{dawit}/benefit")) == "409 not_covered"
+  })
+}
+
+test "a payment that was elsewhere when the family was warned counts when it's moved back"
+    with scenarios {
+  with_neighbors(parish => {
+    Neighbors { bekeles, dawits, .. } = parish
+    id = parish.mend(parish.pay(dawits, 40, "2027-02-20"))
+    expect parish.warn(dawits) == "60.00 by 2027-03-15"
+    pass_days(2)
+    _ = parish.pass_along(id, [bekeles, dawits, bekeles, dawits][..each(2, 4)])
+    expect parish.standing(dawits) == "warned 20.00"
+  })
+}
+
+test "a payment that's moved back pays off a lapse, with what was paid while it was away"
+    with scenarios {
+  with_part_paid((parish, id) => {
+    Neighbors { chair, bekeles, dawits, .. } = parish
+    pass_days(17)
+    away = parish.mend(id)
+    _ = parish.pay(dawits, 40)
+    pass_days(2)
+    _ = parish.pass_along(away, [bekeles, dawits])
+    expect parish.lapses(dawits) == `[{"first_day":"2027-03-16","last_day":"2027-03-18"}]`
+    expect exceptions_of(chair, dawits) == ["2027-03-19 2027-03-20 wrong account"]
+  })
+}
+
 test "a lapse that a moved payment paid off goes on, unless coverage has resumed" with scenarios {
   with_neighbors(
     parish => {
