@@ -2591,6 +2591,7 @@ type DuesAction =
   | backdate_with_reason(Home, Installment, DaysAgo)
   | bounce(Skipped)
   | transfer(Skipped)
+  | transfer_by_detour(Skipped, to: Home)
   | warn(Home)
   | withdraw_warning(Skipped)
   | miss_turn(Home)
@@ -2627,6 +2628,7 @@ type Trial {
   society: Society,
   people: List<Text>,
   homes: List<Text>,
+  detour: Text,                   // a third membership, which payments only pass through
   credits: List<Recorded> = [],   // that haven't been reversed or moved
   warnings: List<Recorded> = [],  // that haven't been withdrawn
   amendments: List<Int> = [],     // the days on which those that haven't been withdrawn start
@@ -2662,7 +2664,8 @@ fn Trial.new() -> Trial {
   homes = List.filled_by(2, home => open_membership(chair, people[home], date_after(0)))
   _ = chair.post("/people/{people[2]}/moves", moving(homes[0], "child", date_after(0)))
   _ = chair.post("/people/{people[3]}/moves", moving(homes[0], "spouse", date_after(0)))
-  Trial { chair, society: Society(), people, homes }
+  detour = open_membership(chair, add_person(chair, "Hana", "2000-01-01"), date_after(0))
+  Trial { chair, society: Society(), people, homes, detour }
 }
 
 fn Trial.path(self, home: Home) -> Text { "/memberships/{@homes[home]}" }
@@ -2690,17 +2693,27 @@ fn Trial.add_credit(
   }
 }
 
-fn Trial.transfer(edit self, at: Int) {
+fn Trial.post_transfer(self, path: Str, membership_id: Str) -> Reply {
+  @chair.post("{path}/transfer", body([("membership_id", membership_id), ("reason", "hardship")]))
+}
+
+// Moves a credit straight to the other family, or else by the detour to either one.
+fn Trial.transfer(edit self, skipped: Skipped, by_detour_to: Home? = none) {
+  if skipped >= @credits.size { return }
+  at = @credits.size - 1 - skipped
   Recorded { home, path, line, is_waiver } = @credits[at]
-  to = Home(1 - home)
-  reply =
-    @chair.post("{path}/transfer", body([("membership_id", @homes[to]), ("reason", "hardship")]))
+  to = by_detour_to else Home(1 - home)
+  var reply = @post_transfer(path, if by_detour_to is none { @homes[to] } else { @detour })
   if is_waiver {
     expect refusal(reply) == "409 not_a_payment"
     return
   }
 
-  new_line = @society.move_payment(home, line)
+  if by_detour_to is not none {
+    reply = @post_transfer("/memberships/{@detour}/credits/{reply.text_at("id")}", @homes[to])
+  }
+
+  new_line = @society.move_payment(home, line, to)
   @credits[at] = Recorded {
     home: to,
     path: "{@path(to)}/credits/{reply.text_at("id")}",
@@ -2734,7 +2747,8 @@ fn Trial.record_dues(edit self, action: DuesAction) {
       expect @chair.post("{path}/reversal", `{"reason": "bounced"}`).status() == 200
       @society.bounce(home, line)
     }
-    :transfer(skipped) => if skipped < @credits.size { @transfer(@credits.size - 1 - skipped) }
+    :transfer(skipped) => @transfer(skipped)
+    :transfer_by_detour(skipped, to) => @transfer(skipped, by_detour_to: to)
     :warn(home) => @warn(home)
     :withdraw_warning(skipped) => if skipped < @warnings.size {
       Recorded { home, path, line, .. } = @warnings.remove(@warnings.size - 1 - skipped)
@@ -2977,6 +2991,20 @@ test "moved payments agree with the model, and put no day that has come into a l
   for (skipped, action) in moves { all += [(:transfer(skipped), 0), (action, 1)] }
 
   with_server(() => check_against_model(as_steps(all + steps)))
+}
+
+// Each family has paid part of its dues. Those payments then wander, and a family is warned between
+// moves whenever it can be.
+test "wherever a payment goes, it counts toward just the warnings that didn't allow for it" (
+  moves: [(Skipped, Home, Home, DuesAction, Pause); 6],
+) with scenarios {
+  set_time_limit(120s)
+  var all: List<(DuesAction, Pause)> = [(:pay(0, 1), 0), (:pay(1, 2), 2)]
+  for (skipped, to, warned, action, pause) in moves {
+    all += [(:warn(warned), 0), (:transfer_by_detour(skipped, to), 0), (action, Pause(pause % 3))]
+  }
+
+  with_server(() => check_against_model(as_steps(all)))
 }
 
 // Two amendments take effect around the turn of a month, while one family is under a warning and a

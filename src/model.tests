@@ -31,12 +31,22 @@ const first_days_of_months = [0, 31, 61, 92, 122, 153]  // counting from 2027-03
 
 type Reason = dues | fine
 data Charge { reason: Reason, due_on: Int, late_on: Int, amount: Int }
-pub data Warned { last_chance: Int, asked_for: Int, reinstatement_days: Int }
+
+// A payment keeps its `serial` wherever it's moved.
+data Payment { serial: Int, amount: Int }
+
+// `allowed_for` has the serials of the payments that the family had when it was warned.
+pub data Warned {
+  last_chance: Int,
+  asked_for: Int,
+  reinstatement_days: Int,
+  allowed_for: List<Int>,
+}
 
 // A line of a family's journal. A payment or a warning goes by the number of its line.
 type Entry =
   | charged(Charge)
-  | paid(Int)
+  | paid(Payment)
   | bounced(line: Int)
   | warned(Warned)
   | withdrawn(line: Int)
@@ -48,7 +58,7 @@ type Entry =
 data Books {
   today: Int = 0,
   charges: List<Charge> = [],
-  payments: Map<Int, Int> = Map(),
+  payments: Map<Int, Payment> = Map(),
   warnings: Map<Int, Warned> = Map(),
   let_off: Set<Int> = Set(),
   cleared_on: Map<Int, Int> = Map(),  // by the warning's line
@@ -59,7 +69,7 @@ data Books {
 fn Books.enter(edit self, line: Int, entry: Entry) {
   match entry {
     :charged(charge) => @charges.push(charge)
-    :paid(amount) => @payments[line] = amount
+    :paid(payment) => @payments[line] = payment
     :bounced(payment) => { _ = @payments.swap_remove(payment) }
     :let_off_dues => @charges.retain(charge => charge.reason != :dues or charge.due_on != @today)
     :warned(warned) => @warnings[line] = warned
@@ -71,7 +81,7 @@ fn Books.enter(edit self, line: Int, entry: Entry) {
 
 // The charges that are left once the payments have gone to the oldest.
 fn Books.unpaid(self) -> List<Charge> {
-  var cash = @payments.values().sum(), unpaid = List<Charge>()
+  var cash = @payments.values().sum(payment => payment.amount), unpaid = List<Charge>()
   for charge in @charges {
     if charge.amount > cash {
       unpaid.push(Charge { ..charge, amount: charge.amount - cash })
@@ -93,7 +103,8 @@ fn Books.arrears(self) -> Int {
 fn Books.unmet(self) -> Map<Int, Warned> {
   var unmet = Map<Int, Warned>()
   for line, warned in @warnings {
-    paid_since = @payments.filter_map((at, amount) => if at > line { amount } else { none }).sum()
+    toward = @payments.values().filter(payment => not warned.allowed_for.has(payment.serial))
+    paid_since = toward.sum(payment => payment.amount)
     left = if @today > warned.last_chance { @arrears() } else { warned.asked_for - paid_since }
     if left > 0 and not @let_off.has(line) { unmet[line] = Warned { ..warned, asked_for: left } }
   }
@@ -177,6 +188,7 @@ pub type Society {
   pub readonly payouts: List<Payout> = [],
   editions: Map<Int, Edition> = Map.of_pairs([(0, Edition.first)]),  // by the day that each starts
   months_dues: (Int, Int) = (0, 0),                                  // the day and the amount
+  last_serial: Int = 0,
   families: List<Family> = [Family {}, Family {}],
   members: List<Member> = [
     Member { home: 0, relation: "holder" },
@@ -249,7 +261,12 @@ pub fn Society.standing(self, home: Home) -> Text {
 // Returns the payment's line, or none if its date would cover a day that has lapsed and there's no
 // reason for that.
 pub fn Society.pay(edit self, home: Home, amount: Int, on: Int, has_reason: Bool) -> Int? {
-  journal = @families[home].journal + [(on, Entry.paid(amount))]
+  @last_serial += 1
+  @credit(home, Payment { serial: @last_serial, amount }, on, has_reason)
+}
+
+fn Society.credit(edit self, home: Home, payment: Payment, on: Int, has_reason: Bool) -> Int? {
+  journal = @families[home].journal + [(on, Entry.paid(payment))]
   books = relive(journal, @today)
   (was, now) = (@families[home].books.lapsed_days(), books.lapsed_days())
   if was != now and not has_reason { return none }
@@ -281,12 +298,12 @@ pub fn Society.bounce(edit self, home: Home, line: Int) {
   _ = @families[home].record(:bounced(line))
 }
 
-// Moves a payment to the other family, and returns its line there. It's erased from this one's
+// Moves a payment to the family `to`, and returns its line there. It's erased from this one's
 // journal. They're let off any warning that they met on an earlier day, and any that would then
 // lapse a day that has come.
-pub fn Society.move_payment(edit self, home: Home, line: Int) -> Int {
+pub fn Society.move_payment(edit self, home: Home, line: Int, to: Home) -> Int {
   edit family = @families[home]
-  (on, :paid(amount)) = copy family.journal[line] else panic("that line isn't a payment")
+  (on, :paid(payment)) = copy family.journal[line] else panic("that line isn't a payment")
   family.journal[line].1 = :erased
 
   was = family.books.lapsed_days()
@@ -305,7 +322,7 @@ pub fn Society.move_payment(edit self, home: Home, line: Int) -> Int {
   }
 
   family.books = relive(family.journal, @today)
-  @pay(1 - home, amount, on, has_reason: true) else panic("a move has a reason")
+  @credit(to, payment, on, has_reason: true) else panic("a move has a reason")
 }
 
 // Returns whether the membership was open on that day.
@@ -330,6 +347,7 @@ pub fn Society.warn(edit self, home: Home) -> (Int, Warned)? {
     last_chance: @today + bylaws.warning_days,
     asked_for,
     reinstatement_days: bylaws.reinstatement_days,
+    allowed_for: @families[home].books.payments.map((_, payment) => payment.serial),
   }
 
   (@families[home].record(:warned(warned)), warned)
@@ -451,8 +469,8 @@ pub fn Society.pay_benefit(edit self, who: Who, on: Int, amount: Int?, has_reaso
 fn Family.behind(self, late_by: Int, paid_by: Int) -> Int {
   var behind =
     @books.charges.filter(charge => charge.late_on <= late_by).sum(charge => charge.amount)
-  for line, amount in @books.payments {
-    if @journal[line].0 <= paid_by { behind -= amount }
+  for line, payment in @books.payments {
+    if @journal[line].0 <= paid_by { behind -= payment.amount }
   }
 
   behind
