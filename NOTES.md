@@ -29,7 +29,8 @@ None.
 15. Moving a payment never changes its amount or its date.
 16. Once the day on which we met a warning is over, no moved payment makes that warning end our
     coverage.
-17. A date that goes back never makes us lapse with our dues paid, or leaves the society without
+17. Moving a payment never makes it count toward a warning that had already allowed for it.
+18. A date that goes back never makes us lapse with our dues paid, or leaves the society without
     bylaws.
 
 ## Other rules
@@ -65,7 +66,8 @@ None.
   even if the credit was entered or moved in afterward. That day is over once anything has been
   recorded on a later one, even if the date then goes back.
 - A warning's sum stays as it was told, even if it allowed for a payment that's since been moved away.
-  If that payment is moved back, it counts toward the warning, as any that's moved in does.
+- A payment that an earlier version moved back still counts toward a warning that had allowed for it,
+  until it's moved again.
 - The service sends no mail. It lists the families to warn, and the warning period starts on the day
   that an officer records having told the family. A family that nobody has told stays covered.
 - A lapse is the membership's. Whoever moves or marries into a lapsed household is lapsed from the

@@ -76,8 +76,10 @@ if the death is erased. If that would break another rule, the correction is refu
 ## Moving a payment
 A payment that went on the wrong account is moved to the family that paid it, even if either
 membership is closed. They gain a new credit with its amount, date and note, and `moved_from`. That
-counts as a payment that's recorded now, so it goes toward a warning that they have. If its date takes
-days out of a lapse, they're recorded as exceptions with the move's `reason`.
+counts as a payment that's recorded now, so it goes toward a warning that they have. But if it was on
+their account when they were warned, it never counts toward that warning's sum, however it comes back,
+though it settles their charges. If its date takes days out of a lapse, they're recorded as exceptions
+with the move's `reason`.
 
 The wrong family's statement still lists the old credit, with `moved_to`, but it settles nothing on any
 day. If it helped to meet a warning on a day before the move, that warning gets a reprieve: it stays
@@ -188,9 +190,10 @@ These hold for any charges, payments, warnings and stays:
 - A lapsed day always follows a stored warning whose whole period passed with the sum that it asked
   unpaid.
 - Until a warning runs out, what's left to pay on it is the sum that it asked, less the payments and
-  waivers recorded after it that still count. If they reach that sum at the end of any day of its
-  period, it causes no lapse, and no explanation says that it wasn't paid in time. The order in which
-  they were recorded is checked on every change.
+  waivers recorded after it that still count. That leaves out a payment that's marked as one that it had
+  allowed for. If they reach that sum at the end of any day of its period, it causes no lapse, and no
+  explanation says that it wasn't paid in time. The order in which they were recorded is checked on
+  every change.
 - No warning that stands ends coverage sooner than an open membership's standing says. The sum that the
   standing asks for is enough to meet each warning that would end it on that day. It's only tested that
   it asks for no more.
@@ -232,8 +235,9 @@ These are also checked on every change, and a route that's added later has to ke
 - A payment that's moved leaves one membership in the same change that gives one other membership one
   new credit, with the same amount, date and note. So it settles just one family's charges, however
   often it's moved. A waiver or a deduction is never moved. This doesn't limit its effect on coverage:
-  a reprieve can keep the first family's warning met while it meets the second's, and if it's moved
-  back, it counts toward a warning that had already allowed for it.
+  a reprieve can keep the first family's warning met while it meets the second's.
+- A payment that's moved in is marked with the warnings that are found to have allowed for it, and no
+  other credit is marked. Finding those warnings, by following its moves, is only tested.
 - A warning has the date and the bylaws' terms of the day that it's recorded, and asks for the
   arrears on that day's statement. None of the family's credits or warnings is then dated later. It's
   never edited, and is withdrawn only before it runs out.

@@ -114,6 +114,24 @@ pub fn State.has_entry_after(self, id: Str, day: Day) -> Bool {
     or @notices_of(id).any(((_, notice)) => notice.warning.given_on > day)
 }
 
+// The warnings that a membership was given while it had a payment, which has since been moved on
+// and is now `receipt`. Ids are in the order that they were made, whichever membership they're in.
+pub fn State.warnings_allowing_for(self, receipt: Receipt, id: Str) -> List<Text> {
+  var warning_ids = List<Text>(), from = copy receipt.moved_from
+  while from is some(key) {
+    earlier = @receipts.get(key) else panic("a receipt is never removed")
+    if key.0 == id {
+      (_, next_id) = earlier.moved_to else panic("a move is saved on both sides")
+      given = @notices.all().under(id).after(key).before((id, next_id))
+      warning_ids += given.keys().map(((_, warning_id)) => warning_id)
+    }
+
+    from = earlier.moved_from
+  }
+
+  warning_ids.sorted()
+}
+
 // This is quicker than `receipts_of`, since it doesn't copy the keys.
 fn State.credits(self, id: Str) -> List<Credit> {
   claim result == @receipts_of(id).map(((_, receipt)) => receipt.counted())
@@ -186,6 +204,7 @@ spec fn recorded_after(receipts: [Row<Receipt>], warning_id: Str) -> [Credit] {
 }
 
 fn State.demand(self, id: Str, warning_id: Str, notice: Notice) -> Demand {
+  claim result.id == warning_id
   claim result.warning == notice.warning and result.asked_for == notice.asked_for
   claim result.reprieved_on == @reprieves.row((id, warning_id))?.cleared_on
   claim result.credits_before <= @receipts_of(id).size
@@ -200,7 +219,8 @@ fn State.demand(self, id: Str, warning_id: Str, notice: Notice) -> Demand {
   }
 
   reprieved_on = @reprieves.get((id, warning_id))?.cleared_on
-  Demand { warning: notice.warning, asked_for: notice.asked_for, credits_before, reprieved_on }
+  Notice { warning, asked_for, .. } = notice
+  Demand { id: warning_id, warning, asked_for, credits_before, reprieved_on }
 }
 
 // `through` mustn't be before today, or a lapse could seem to be paid off when it wasn't.
@@ -208,13 +228,15 @@ pub fn State.account(self, id: Str, membership: Membership, through: Day) -> Acc
   claim result.ledger == @ledger(id, membership, through)
   claim result.lapses == find_lapses(result.ledger, result.demands)
 
-  // Each stored warning is a demand, and just the credits that were recorded after it count toward
-  // it.
+  // Each stored warning is a demand, and just the credits that were recorded after it can count
+  // toward it.
   claim result.demands.size == @notices_of(id).size
   claim if @receipts_of(id) returns receipts {
     every at, (key, notice) in @notices_of(id) {
-      Demand { warning, asked_for, credits_before, reprieved_on } = result.demands[at]
-      warning == notice.warning
+      Demand { id: warning_id, warning, asked_for, credits_before, reprieved_on } =
+        result.demands[at]
+      warning_id == key.1
+        and warning == notice.warning
         and asked_for == notice.asked_for
         and reprieved_on == @reprieves.row(key)?.cleared_on
         and credits_before <= result.ledger.credits.size
@@ -228,6 +250,7 @@ pub fn State.account(self, id: Str, membership: Membership, through: Day) -> Acc
 
 // We're lapsed only if the records have a warning of ours that has run out, and on no day of its
 // period did the payments and waivers that were recorded after it reach the sum that we were told.
+// That leaves out a payment that it had allowed for, and that was moved away and back.
 pub proof fn stored_lapse_follows_an_unmet_warning(
   state: State,
   id: Str,
@@ -243,7 +266,7 @@ pub proof fn stored_lapse_follows_an_unmet_warning(
       pay_by = notice.warning.given_on + Day(notice.warning.warning_days)
       pay_by < day and every chance: Day {
         if notice.warning.given_on <= chance <= pay_by {
-          paid_by(recorded_after(receipts, key.1), chance) < notice.asked_for
+          paid_toward(key.1, recorded_after(receipts, key.1), chance) < notice.asked_for
         }
       }
     }

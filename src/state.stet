@@ -10,7 +10,7 @@ import ./rules/bylaws { Bylaws, Relation, Rulebook }
 import ./rules/calendar { Day, day_of, Run }
 import ./rules/coverage { Exception, Relative, Status, Terms }
 import ./rules/lapses {
-  agree_through, Lapse, Demand, find_lapses, is_lapsed, lapse_follows_a_full_warning, paid_by,
+  agree_through, Lapse, Demand, find_lapses, is_lapsed, lapse_follows_a_full_warning, paid_toward,
   lapsed_runs, lifted_by, Warning,
 }
 import ./rules/ledger { charge, Credit, dues_between, Ledger }
@@ -261,6 +261,17 @@ pub State is saved_state.Stored {
     )
     proved require kept_moved_whole
 
+    new_money_counts = receipts.all_changes(before.receipts, (_, was, now) => {
+      receipt = now else return true
+      was is not none or receipt.moved_from is not none or receipt.credit.allowed_for_by.is_empty()
+    })
+
+    kept_new_money_counts = tx.keeps_rule(
+      "a credit that wasn't moved in counts toward every earlier warning",
+      new_money_counts,
+    )
+    proved require kept_new_money_counts
+
     none_ahead = receipts.all_new_values(before.receipts, it => it.credit.on, day => day <= today)
     kept_none_ahead = tx.keeps_rule("a payment is never dated ahead", none_ahead)
     proved require kept_none_ahead
@@ -325,7 +336,7 @@ pub State is saved_state.Stored {
     )
     proved require kept_is_latest
 
-    // Ids are all that tells which credits count toward a warning.
+    // Ids are all that tells which credits came after a warning.
     is_in_order = receipts.all_changes(before.receipts, (key, was, _) => {
       was is not none or before.notices.all().under(key.0).from(key).count() == 0
     })
@@ -384,7 +395,7 @@ pub State is saved_state.Stored {
         if now?.moved_to is none { return true }
         reached = before.day_reached(today)
         kept = after.warnings_met_before(id, reached)
-        before.warnings_met_before(id, reached).all(key => kept.has(key))
+        before.warnings_met_before(id, reached).all(met => kept.has(met))
       }),
     )
 
@@ -583,15 +594,17 @@ fn adds_payment(before: State, after: State, id: Str) -> Bool {
 }
 
 // Whether a payment that stood at `from` has left it, and is new at `to`, in another membership.
+// There it names just the warnings that had allowed for it.
 fn moves_payment(before: State, after: State, from: RowKey, to: RowKey) -> Bool {
   source = before.receipts.get(from) else return false
+  credit = Credit { ..source.credit, allowed_for_by: before.warnings_allowing_for(source, to.0) }
   source.credit.kind == :payment
     and source.credit.reversed_on is none
     and source.moved_to is none
     and from.0 != to.0
     and not before.receipts.has(to)
     and after.receipts.get(from) == Receipt { ..source, moved_to: to }
-    and after.receipts.get(to) == Receipt { ..source, moved_from: from }
+    and after.receipts.get(to) == Receipt { ..source, credit, moved_from: from }
 }
 
 fn moves_away(before: State, after: State, id: Str) -> Bool {
@@ -607,14 +620,10 @@ fn State.cleared_on(self, warning_key: RowKey, today: Day) -> Day? {
   account.demands[at].cleared_on(account.ledger)
 }
 
-fn State.warnings_met_before(self, id: Str, day: Day) -> List<RowKey> {
-  account = @account(id, @memberships.get(id) else return [], day)
-  var keys = List<RowKey>()
-  for at, (key, _) in @notices_of(id) {
-    if account.demands[at].met_on(account.ledger) is some(met) and met < day { keys.push(key) }
-  }
-
-  keys
+fn State.warnings_met_before(self, id: Str, day: Day) -> List<Text> {
+  if @notices.count_under(id) == 0 { return [] }
+  Account { ledger, demands, .. } = @account(id, @memberships.get(id) else return [], day)
+  demands.filter(demand => demand.met_on(ledger) is some(met) and met < day).map(it => it.id)
 }
 
 // From its closing on, a membership has nobody to cover, so those days don't matter.

@@ -288,6 +288,34 @@ test "only a payment that stands is moved, and it's left as it is from then on" 
   expect rule_broken_from(moved_away(), state => state.receipts.put(to, receipt(20, today))) == rule
 }
 
+test "a payment that's moved back names just the warnings that it was there for" {
+  // It was at home from 2 to 4 and from 6 to 8. The odd ids are warnings.
+  keys: List<RowKey> = [("home", "2"), ("other", "4"), ("home", "6"), ("empty", "8")]
+  var before = State {}
+  add_bylaws(edit before, Day(0))
+  for id in ["home", "empty", "other"] { before.memberships.insert(id, home()) }
+  for id in ["1", "3", "5", "7", "9"] { add_notice(edit before, warning(), id) }
+  for at, key in keys {
+    (moved_from, moved_to) = (keys.get(at - 1), keys.get(at + 1))
+    before.receipts.insert(key, Receipt { ..receipt(5), moved_from, moved_to })
+  }
+
+  named = each("3 7", "", "7", "3 5 7")
+  var moved = receipt(5)
+  moved.credit.allowed_for_by = named.words().map(id => Text(id))
+  expect rule_broken_from(before, state => {
+    give_up(edit state, keys[3], ("home", "back"))
+    take_in(edit state, moved, ("home", "back"), keys[3])
+  }) == if named == "3 7" { none } else { some(partial_move) }
+}
+
+test "a credit that wasn't moved in counts toward every earlier warning" {
+  var paid = receipt(20, on: today)
+  paid.credit.allowed_for_by = ["last chance"]
+  expect broken_rule(state => state.receipts.insert(("home", "new"), paid))
+    == "a credit that wasn't moved in counts toward every earlier warning"
+}
+
 test "a move puts no day that has come into a lapse" {
   expect rule_broken_from(paid_in_time(), move_payment)
     == "days that have come stay lapsed, or not, as they were"

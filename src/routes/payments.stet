@@ -37,7 +37,7 @@ data CreditView {
 CreditView is Json { writes_null = true }
 
 fn credit_view(id: Str, receipt: Receipt) -> CreditView {
-  Credit { kind, on, amount, reversed_on } = receipt.credit
+  Credit { kind, on, amount, reversed_on, .. } = receipt.credit
   (moved_from, moved_to) = (receipt.moved_from?.0, receipt.moved_to?.0)
   CreditView { id, kind, on, amount, note: receipt.note, reversed_on, moved_from, moved_to }
 }
@@ -98,6 +98,12 @@ fn waive_lapses(edit state: State, edit tx: Tx, id: Str, runs: [Run], reason: St
     invariant every done in runs[..at] { has_new_exception(old state, state, id, done) }
     invariant every key: Text {
       (old state).rulings.row((id, key)) is none or state.rulings.row((id, key)) is not none
+    }
+
+    invariant tx.now == (old tx).now
+    invariant every key: Text {
+      (old state).minutes.row(key) is none
+        or identical(state.minutes.row(key), (old state).minutes.row(key))
     }
 
     Run { first_day, last_day } = run
@@ -198,7 +204,9 @@ fn transfer(
       fail error.conflict("it can't be moved before {credit.on}", code: "too_soon")
     }
 
-    (new_id, moved) = (tx.new_id(), Receipt { ..receipt, moved_from: (Text(id), Text(credit_id)) })
+    var moved = Receipt { ..receipt, moved_from: (Text(id), Text(credit_id)) }
+    moved.credit.allowed_for_by = state.warnings_allowing_for(receipt, payer_id)
+    new_id = tx.new_id()
     save_credit(edit state, edit tx, payer_id, new_id, moved, sent.reason)
 
     before = state.account(id, mistaken, today)

@@ -31,6 +31,7 @@ pub fn Warning.pay_by(self) -> Day { @given_on + Day(@warning_days) }
 // `credits_before` of the ledger's credits were recorded before it, whatever their dates are.
 // With a reprieve, it's cleared on the day `reprieved_on`, whatever the ledger says.
 pub data Demand {
+  id: Text,
   warning: Warning,
   asked_for: Money,
   credits_before: Size,
@@ -40,11 +41,11 @@ pub data Demand {
 // Within its period, a warning is cleared by paying what it asked for. Afterward it takes all the
 // arrears.
 pub fn Demand.left_to_pay(self, ledger: Ledger, day: Day) -> Money {
-  // A credit from before the warning makes no difference to it, even if that's reversed.
+  // A credit from before the warning makes no difference to it, even if that's reversed or moved.
   claim if is_in_time(self, day) { result == max(@asked_for - paid_since(self, ledger, day), 0) }
 
   left = if day <= @warning.pay_by() {
-    @asked_for - ledger.total_paid_after(@credits_before, day)
+    @asked_for - ledger.total_toward(@id, @credits_before, day)
   } else {
     max(@warning.total_late, ledger.total_late(day)) - ledger.total_paid(day)
   }
@@ -52,16 +53,21 @@ pub fn Demand.left_to_pay(self, ledger: Ledger, day: Day) -> Money {
   max(left, 0)
 }
 
-pub spec fn paid_by(credits: [Credit], day: Day) -> Money {
+spec fn paid_by(credits: [Credit], day: Day) -> Money {
   credits.sum(credit => {
     is_reversed = credit.reversed_on is some(reversed) and reversed <= day
     if credit.on <= day and not is_reversed { Money(credit.amount) } else { 0 }
   })
 }
 
-// What the payments and waivers that were recorded after a warning add up to, at the end of a day.
+pub spec fn paid_toward(warning_id: Str, credits: [Credit], day: Day) -> Money {
+  paid_by(credits.filter(credit => not credit.allowed_for_by.has(warning_id)), day)
+}
+
+// What the payments and waivers that were recorded after a warning add up to, at the end of a day,
+// apart from those that it had allowed for.
 spec fn paid_since(demand: Demand, ledger: Ledger, day: Day) -> Money {
-  paid_by(ledger.credits[min(demand.credits_before, ledger.credits.size)..], day)
+  paid_toward(demand.id, ledger.credits[min(demand.credits_before, ledger.credits.size)..], day)
 }
 
 spec fn late_by(ledger: Ledger, day: Day) -> Money {

@@ -17,7 +17,7 @@ fn ledger_with(credits: [Credit]) -> Ledger {
 // This asks for January's dues by February 14, by when February's are late too.
 fn demand(reinstatement_days: DayCount = 0) -> Demand {
   warning = new_warning(rulebook(reinstatement_days), ledger_with([]), day("2026-01-31"))
-  Demand { warning, asked_for: 20, credits_before: 0 }
+  Demand { id: "first", warning, asked_for: 20, credits_before: 0 }
 }
 
 fn lapse_after(credits: [Credit]) -> Lapse? { demand().lapse(ledger_with(credits)) }

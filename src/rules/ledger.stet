@@ -17,7 +17,15 @@ pub table CreditKind | counts_as_payment: Bool {
 
 // A reversed credit, such as a check that bounced, still counts on the days before its reversal.
 // Otherwise a family could turn out to have lapsed while they believed that they were paid up.
-pub data Credit { kind: CreditKind, on: Day, amount: Amount, reversed_on: Day? = none }
+// A payment that has been moved back has in `allowed_for_by` the ids of the warnings that the
+// family was given while it had the payment before.
+pub data Credit {
+  kind: CreditKind,
+  on: Day,
+  amount: Amount,
+  reversed_on: Day? = none,
+  allowed_for_by: List<Text> = [],
+}
 
 // `credits` are in the order that they were recorded, which needn't be that of their dates.
 pub type Ledger { pub readonly charges: List<Charge>, pub readonly credits: List<Credit> }
@@ -67,17 +75,19 @@ pub fn Credit.counts_on(self, day: Day) -> Bool {
   @on <= day and not (@reversed_on is some(reversed) and reversed <= day)
 }
 
-// What counts at the end of `day`, leaving out the first `skipped` credits that were recorded.
-pub fn Ledger.total_paid_after(self, skipped: Size, day: Day) -> Money {
-  total_on(@credits[skipped..], day)
-}
-
-fn total_on(credits: [Credit], day: Day) -> Money {
-  credits.sum(credit => if credit.counts_on(day) { Money(credit.amount) } else { 0 })
+// What counts toward a warning at the end of `day`. That leaves out the first `skipped` credits
+// that were recorded, and any of them that has been moved away and back.
+pub fn Ledger.total_toward(self, warning_id: Str, skipped: Size, day: Day) -> Money {
+  @credits[skipped..].sum(credit => {
+    is_counted = credit.counts_on(day) and not credit.allowed_for_by.has(warning_id)
+    if is_counted { Money(credit.amount) } else { 0 }
+  })
 }
 
 // These totals run from the start of the membership to the end of `day`.
-pub fn Ledger.total_paid(self, day: Day) -> Money { total_on(@credits, day) }
+pub fn Ledger.total_paid(self, day: Day) -> Money {
+  @credits.sum(credit => if credit.counts_on(day) { Money(credit.amount) } else { 0 })
+}
 
 pub fn Ledger.total_unreversed(self, day: Day) -> Money {
   @credits.sum(credit => {

@@ -80,8 +80,11 @@ pub proof fn met_warning_outlasts_a_move(
   require at < before.demands.size, demand.warning == before.demands[at].warning
   require is_paid_in_time(before.demands[at], before.ledger, met_on), met_on < today
 
-  claim if before.reprieve(at, demand, ledger, today, last) returns kept {
-    Demand { ..demand, reprieved_on: kept else demand.reprieved_on }.lapse(ledger) is none
+  claim if before.reprieve(at, demand, ledger, today, last) returns kept
+      and Demand { ..demand, reprieved_on: kept else demand.reprieved_on }.lapse(
+        ledger
+      ) returns lapse {
+    lapse is none
   }
 }
 
