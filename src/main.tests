@@ -2346,6 +2346,31 @@ test "a lapse that a moved payment paid off goes on, unless coverage has resumed
   )
 }
 
+test "an explanation says when a lapse was ended by a payment that has since been moved away"
+    with scenarios {
+  with_neighbors(parish => {
+    Neighbors { chair, bekeles, dawits, dawit, .. } = parish
+    _ = parish.warn(dawits)
+    pass_days(19)
+    own = each(0, 50)
+    id = parish.pay(dawits, 80 - own)
+    if own > 0 { _ = parish.pay(dawits, own) }
+    pass_days(5)
+    away = parish.mend(id)
+    expect [20, 21].map(day => status_on(chair, dawit, march(day))) == ["lapsed", "covered"]
+
+    // Paying now doesn't make it true that they had paid then.
+    if each(false, true) { _ = parish.pay(dawits, 80) }
+    late = " Paying late doesn't cover earlier days, and only an exception can."
+    expect explanation(chair, dawit, march(18))[5..]
+      == ["The lapse was ended after 2027-03-20 by a payment that has since been moved away.{late}"]
+
+    _ = parish.pass_along(away, [bekeles, dawits])
+    expect explanation(chair, dawit, march(18))[5..]
+      == ["The arrears were cleared on 2027-03-20, which ends the lapse after 2027-03-20.{late}"]
+  })
+}
+
 test "a warning stays met from its day, though the family has since paid it too, or closed"
     with scenarios {
   with_mistake_in_warning((parish, id) => {
