@@ -6,7 +6,7 @@ import server/verbs { Verbs }
 import ../rules/bylaws { Rulebook }
 import ../rules/calendar { Day }
 import ../rules/coverage { Exception, Relative, Status }
-import ../rules/lapses { Demand, lapse_means_unpaid, went_unpaid }
+import ../rules/lapses { Demand, has_no_arrears, lapse_means_unpaid, went_unpaid }
 import ../rules/lives { Life }
 import ../rules/standing { Account }
 import ../rules/waiting { completed_on, days_earned, days_required }
@@ -161,7 +161,7 @@ fn dues(rulebook: Rulebook, account: Account, notices: [Notice], day: Day) -> Li
 
     if (demand.cleared_on(account.ledger), lapse.last_day) is (some(cleared), some(last)) {
       sentences.push(
-        "The arrears were cleared on {cleared}, which ends the lapse after {last}."
+        arrears_cleared(account, cleared, last)
           + " Paying late doesn't cover earlier days, and only an exception can."
       )
     } else {
@@ -181,6 +181,13 @@ fn unmet_warning(account: Account, demand: Demand, how: Str) -> Text {
   warning = demand.warning
   "On {warning.given_on} the family was warned ({how}) to pay {demand.asked_for} by {warning.pay_by()}."
     + " That wasn't paid in time, so coverage lapsed on {warning.pay_by() + 1}."
+}
+
+fn arrears_cleared(account: Account, cleared: Day, last: Day) -> Text {
+  // We're never told that we cleared our arrears unless the money that's still ours did.
+  proved require has_no_arrears(account.ledger, cleared)
+
+  "The arrears were cleared on {cleared}, which ends the lapse after {last}."
 }
 
 fn exception(ruling: Ruling) -> Text {

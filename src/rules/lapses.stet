@@ -74,6 +74,10 @@ spec fn late_by(ledger: Ledger, day: Day) -> Money {
   ledger.charges.sum(charge => if charge.late_on <= day { Money(charge.amount) } else { 0 })
 }
 
+pub spec fn has_no_arrears(ledger: Ledger, day: Day) -> Bool {
+  paid_by(ledger.credits, day) >= late_by(ledger, day)
+}
+
 spec fn is_in_time(demand: Demand, day: Day) -> Bool {
   day <= demand.warning.given_on + Day(demand.warning.warning_days)
 }
