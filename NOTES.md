@@ -1,7 +1,12 @@
 # Notes
 
 ## Open questions
-None.
+1. Should the standing also say when a moved payment ended a lapse? It doesn't, since the owner asked
+   that only the explanation's wording change. Asked about that lapse's last days, it gives the arrears
+   and still adds "A lapse has been paid off".
+2. Should a payment that's backdated or moved in, and then moved away on the same day, leave a warning
+   met? It does if its date is earlier, since it counts from its date, as it would if it were reversed.
+   So a mistaken move that's undone at once can let the wrong family off a warning.
 
 ## What must always hold
 1. A payment settles our oldest dues first, and none of our money goes missing.
@@ -15,7 +20,8 @@ None.
    alter.
 7. If we pay the sum that we were told, by the day that we were told, that warning never ends our
    coverage.
-8. An explanation never says that we failed to pay a sum that we paid in time.
+8. An explanation never says that we failed to pay a sum that we paid in time, or that we cleared
+   arrears with a payment that has been moved away.
 9. I am never moved out of a lapsed household for a past day, unless I had died or an officer has
    recorded why.
 10. A correction never erases a death that it doesn't mention.

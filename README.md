@@ -85,7 +85,8 @@ The wrong family's statement still lists the old credit, with `moved_to`, but it
 day. If it helped to meet a warning on a day before the move, that warning gets a reprieve: it stays
 cleared on the day that it was, the minute says so, and the money that they owe takes a new warning. One
 that was met only on the day of the move stands again. A lapse that it paid off goes on, unless that
-would put a day through today into a lapse, and then its warning gets a reprieve too.
+would put a day through today into a lapse, and then its warning gets a reprieve too. The explanation
+then says that the lapse was ended by a payment that has since been moved away.
 
 These refusals get 409, in this order:
 
@@ -194,6 +195,8 @@ These hold for any charges, payments, warnings and stays:
   allowed for. If they reach that sum at the end of any day of its period, it causes no lapse, and no
   explanation says that it wasn't paid in time. The order in which they were recorded is checked on
   every change.
+- An explanation says that arrears were cleared on a day only if the credits that still count for that
+  day cover all that was late.
 - No warning that stands ends coverage sooner than an open membership's standing says. The sum that the
   standing asks for is enough to meet each warning that would end it on that day. It's only tested that
   it asks for no more.

@@ -160,10 +160,14 @@ fn dues(rulebook: Rulebook, account: Account, notices: [Notice], day: Day) -> Li
     sentences.push(unmet_warning(account, demand, notices[at].how))
 
     if (demand.cleared_on(account.ledger), lapse.last_day) is (some(cleared), some(last)) {
-      sentences.push(
+      ending = if demand.left_to_pay(account.ledger, cleared) == 0 {
         arrears_cleared(account, cleared, last)
-          + " Paying late doesn't cover earlier days, and only an exception can."
-      )
+      } else {
+        // Only a reprieve clears a warning with something left to pay.
+        "The lapse was ended after {last} by a payment that has since been moved away."
+      }
+
+      sentences.push("{ending} Paying late doesn't cover earlier days, and only an exception can.")
     } else {
       sentences.push("The arrears haven't been cleared.")
     }
