@@ -293,4 +293,5 @@ has amendments, payments that are reversed, moved or backdated, with a reason or
 warnings, fines, moves, marriages, deaths, takeovers, closings, and payouts and their reversals. It
 has no age limits, newborns, corrections or backdated changes to a household, and officers grant only
 one-day exceptions for a lapse. Those have example tests. It does say whether a backdated move needs a
-reason, and for which days.
+reason, and for which days. Its date only goes forward, so another test draws dates that go back, and
+expects no lapse to begin with the dues paid.

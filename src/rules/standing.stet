@@ -63,6 +63,7 @@ pub proof fn no_day_is_lost_to_a_move(
       or is_lapsed(before.lapses, day)
   }
 
+  // A reprieve keeps the day on which the warning was cleared, so it lapses no more than it did.
   reprieve_keeps_a_clearing(before.demands[at], before.ledger, demand, ledger, day)
 }
 
