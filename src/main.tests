@@ -5,24 +5,19 @@ import tasks
 import time
 import server/access_test { Customer }
 import server/request_search
-import server/scenarios { Reply, TestClient, anonymous, as_user, kill, move_clock, start }
+import server/scenarios { Reply, TestClient, anonymous, as_user, kill, start }
 import ./model { benefit_in, Edition, Home, Society, Who }
 import ./rules/bylaws { Relation }
+import ./scenes/requests {
+  add_person, appoint, benefit_bylaws, body, bylaws_from, coverage, date_after, each_item,
+  exceptions_of, explanation, first_bylaws, found_society, giving, household, last_minute, log_in,
+  march, moving, open_membership, opening, outcome, pass_days, periods, refusal, set_date_back,
+  status_on, unpaid_deaths, wedding,
+}
 
-fn with_server(scene: fn()) {
+pub fn with_server(scene: fn()) {
   scenarios.run(main, settings: ["CHAIR_NAME=abebe", "CHAIR_PASSWORD=abebe password"], scene)
 }
-
-fn log_in(name: Str) -> TestClient {
-  as_user(name)
-    .with_login(anonymous().post("/login", "name={name}&password={name}+password", :form))
-}
-
-const first_bylaws = """
-  \{"effective_on": "2020-01-01", "waiting_days": 90, "monthly_dues": 20, "missed_turn_fine": 15,
-  "grace_days": 10, "warning_days": 14, "covers": [\{"relation": "spouse"},
-  \{"relation": "child", "under_age": 25}, \{"relation": "parent"}]}
-  """
 
 test "only an officer enters bylaws, and they survive a crash" with scenarios {
   with_server(() => {
@@ -51,15 +46,6 @@ test "bylaws that make no sense are refused" with scenarios {
   })
 }
 
-// Returns the chair of a society that has its first bylaws.
-fn found_society() -> TestClient {
-  chair = log_in("abebe")
-  expect chair.post("/bylaws", first_bylaws).status() == 201
-  chair
-}
-
-fn bylaws_from(date: Str) -> Text { first_bylaws.replace("2020-01-01", date) }
-
 test "an amendment waits out the warning period, and can be withdrawn until then" with scenarios {
   with_server(() => {
     chair = found_society()
@@ -80,25 +66,11 @@ test "an amendment waits out the warning period, and can be withdrawn until then
   })
 }
 
-// Scenes run at 09:00 UTC, when it's still the day before in Honolulu.
-fn set_date_back() {
-  kill()
-  start(["TIME_ZONE=Pacific/Honolulu"])
-}
-
 test "today is the date in the parish's time zone" with scenarios {
   with_server(() => {
     set_date_back()
     expect found_society().get("/minutes").text_at("items.0.recorded_on") == "2027-02-28"
   })
-}
-
-// Returns the new officer, signed in, and their id.
-fn appoint(chair: TestClient, name: Str) -> (TestClient, Text) {
-  invited = chair.post("/officers", json.object().put("name", name).finish())
-  joining = json.object().put("code", invited.text_at("code")).put("password", "{name} password")
-  expect anonymous().post("/join", joining.finish()).status() == 204
-  (log_in(name), invited.text_at("id"))
 }
 
 test "the chair alone appoints and removes officers" with scenarios {
@@ -145,25 +117,6 @@ test "a new chair removes the old one and their invitations, and changes passwor
   })
 }
 
-// Makes a JSON object whose values are all text.
-fn body(fields: [(Str, Str)]) -> Text {
-  var object = json.object()
-  for (name, value) in fields { object = object.put(name, value) }
-  object.finish()
-}
-
-fn add_person(officer: TestClient, name: Str, born_on: Str) -> Text {
-  officer.post("/people", body([("name", name), ("born_on", born_on)])).text_at("id")
-}
-
-fn opening(holder_id: Str, on: Str) -> Text {
-  body([("name", "the household"), ("holder_id", holder_id), ("on", on)])
-}
-
-fn open_membership(officer: TestClient, holder_id: Str, on: Str) -> Text {
-  officer.post("/memberships", opening(holder_id, on)).text_at("id")
-}
-
 test "people are found by name, and a membership opens with its holder in it" with scenarios {
   with_server(() => {
     chair = found_society()
@@ -192,10 +145,6 @@ test "past years' bylaws can be entered until there's a membership" with scenari
   })
 }
 
-fn moving(membership_id: Str, relation: Str, on: Str) -> Text {
-  body([("membership_id", membership_id), ("relation", relation), ("on", on)])
-}
-
 // Bekele holds `home`, with his wife Almaz and their son Dawit. All have been there since
 // 2026-01-01.
 data Family { chair: TestClient, home: Text, bekele: Text, almaz: Text, dawit: Text }
@@ -215,14 +164,6 @@ fn enroll_family(chair: TestClient, dues_from: Str = "2026-01-01") -> Family {
 }
 
 fn with_family(scene: fn(Family)) { with_server(() => scene(enroll_family(found_society()))) }
-
-// Today's household, as in ["Bekele holder", "Almaz spouse"].
-fn household(officer: TestClient, id: Str) -> List<Text> {
-  reply = officer.get("/memberships/{id}")
-  List.filled_by(reply.int_at("household.size"), at => {
-    "{reply.text_at("household.{at}.name")} {reply.text_at("household.{at}.relation")}"
-  })
-}
 
 test "people move, leave and die" with scenarios {
   with_family(family => {
@@ -262,10 +203,6 @@ test "a death that was recorded by mistake can be corrected" with scenarios {
     expect household(chair, home).has("Almaz spouse")
     expect chair.get("/minutes?about={home}").text_at("items.0.text").contains("2027-02-01")
   })
-}
-
-fn wedding(member_id: Str, newcomer_id: Str, on: Str) -> Text {
-  body([("member_id", member_id), ("newcomer_id", newcomer_id), ("on", on)])
 }
 
 test "a marriage brings the newcomer in as a spouse or an in-law" with scenarios {
@@ -488,9 +425,6 @@ fn standing(family: Family, on: Str = "") -> Reply {
   family.chair.get("/memberships/{family.home}/standing?on={on}")
 }
 
-// A session lasts 30 days, so keep a scene's total below that.
-fn pass_days(days: Int) { move_clock(24h * days) }
-
 test "a family goes from arrears to a warning to a lapse, and pays it off" with scenarios {
   with_family(family => {
     expect standing(family, "2026-01-11").text_at("message")
@@ -567,22 +501,6 @@ test "when two officers warn a family at once, there's one warning" with scenari
   with_family(family => {
     statuses = simulate(only: [], () => tasks.map_index(2, _ => warn(family).status()))
     expect statuses.sorted() == [201, 409]
-  })
-}
-
-// As in ["Bekele covered", "Almaz waiting"].
-fn coverage(officer: TestClient, membership_id: Str, on: Str) -> List<Text> {
-  reply = officer.get("/memberships/{membership_id}/coverage?on={on}")
-  List.filled_by(reply.int_at("relatives.size"), at => {
-    "{reply.text_at("relatives.{at}.name")} {reply.text_at("relatives.{at}.status")}"
-  })
-}
-
-// As in ["2026-01-01 child waiting"], with the first day of each.
-fn periods(officer: TestClient, person_id: Str, through: Str = "") -> List<Text> {
-  reply = officer.get("/people/{person_id}/coverage?through={through}")
-  List.filled_by(reply.int_at("periods.size"), at => {
-    ["first_day", "relation", "status"].map(name => reply.text_at("periods.{at}.{name}")).join(" ")
   })
 }
 
@@ -671,10 +589,6 @@ test "an exception that's ended early runs on for the warning period" with scena
   })
 }
 
-fn last_minute(officer: TestClient, about: Str) -> Text {
-  officer.get("/minutes?about={about}").text_at("items.0.text")
-}
-
 test "a household's minutes say how each relative left it" with scenarios {
   with_family(family => {
     Family { chair, home, dawit, .. } = family
@@ -739,13 +653,6 @@ test "alerts show a child near the age limit, and a membership with no holder" w
     expect chair.post("/memberships/{home}/closing", `{"reason": "moved away"}`).status() == 200
     expect chair.get("/alerts").int_at("items.size") == 0
   })
-}
-
-// The summary, followed by the reasons.
-fn explanation(officer: TestClient, person_id: Str, on: Str = "") -> List<Text> {
-  reply = officer.get("/people/{person_id}/explanation?on={on}")
-  reasons = List.filled_by(reply.int_at("reasons.size"), at => reply.text_at("reasons.{at}"))
-  [reply.text_at("summary")] + reasons
 }
 
 test "a death during a lapse is explained, before and after an exception" with scenarios {
@@ -1048,12 +955,6 @@ fn with_warning(scene: fn(Warned)) {
   })
 }
 
-// Adds a reason, if there is one, to a request's body.
-fn giving(reason: Str?, request: Str) -> Text {
-  why = reason else return request
-  "{request.trim_suffix("}")}, \"reason\": {json.quote(why)}}"
-}
-
 fn Warned.pay(self, amount: Str, on: Str, reason: Str? = none) -> Reply {
   payment = "\{\"amount\": {amount}, \"on\": \"{on}\"}"
   @chair.post("/memberships/{@home}/payments", giving(reason, payment))
@@ -1066,22 +967,6 @@ fn stage_and_sum(officer: TestClient, membership_id: Str) -> Text {
 }
 
 fn Warned.standing(self) -> Text { stage_and_sum(@chair, @home) }
-
-fn status_on(officer: TestClient, person_id: Str, on: Str) -> Text {
-  officer.get("/people/{person_id}/explanation?on={on}").text_at("status")
-}
-
-// A membership's exceptions, as in ["2027-03-16 2027-03-17 hardship"]. Each has to be for the whole
-// household, and waive just a lapse.
-fn exceptions_of(officer: TestClient, membership_id: Str) -> List<Text> {
-  reply = officer.get("/memberships/{membership_id}/exceptions")
-  List.filled_by(reply.int_at("exceptions.size"), at => {
-    expect reply.json_at("exceptions.{at}.person_id") == "null"
-    expect reply.json_at("exceptions.{at}.waives") == `["lapse"]`
-    fields = ["first_day", "last_day", "reason"]
-    fields.map(name => reply.text_at("exceptions.{at}.{name}")).join(" ")
-  })
-}
 
 test "a payment that was made in time and recorded late prevents the lapse, given a reason"
     with scenarios {
@@ -1374,13 +1259,6 @@ test "the minutes of a reversal, a withdrawal and an ending name the membership"
   })
 }
 
-const benefit_bylaws = """
-  \{"effective_on": "2020-01-01", "waiting_days": 90, "monthly_dues": 20, "grace_days": 10,
-  "warning_days": 14, "covers": [\{"relation": "spouse"}, \{"relation": "child"}],
-  "deducts_arrears": true, "benefits": [\{"relation": "holder", "amount": 3000},
-  \{"relation": "spouse", "amount": 2000}, \{"relation": "child", "amount": 50}]}
-  """
-
 test "bylaws set no benefits unless they say so, and at most one for any relation" with scenarios {
   with_server(() => {
     chair = log_in("abebe")
@@ -1433,8 +1311,6 @@ fn with_benefits(scene: fn(Bereaved)) {
   })
 }
 
-fn march(day: Int) -> Text { "2027-03-{day.zero_pad(2)}" }
-
 fn Bereaved.die(self, id: Str, day: Int) {
   expect @chair.post("/people/{id}/death", body([("on", march(day))])).status() == 200
 }
@@ -1450,15 +1326,6 @@ fn Bereaved.except(self, id: Str, obstacle: Str, day: Int) {
     .put("waives", [obstacle])
     .put("reason", "agreed at the meeting")
   expect @chair.post("/memberships/{@home}/exceptions", exception.finish()).status() == 201
-}
-
-// The status, and then the three sums or the error, as in "200 50.00 50.00 0.00" or "409 no_death".
-fn outcome(reply: Reply) -> Text {
-  "{reply.status()} {if reply.status() < 400 { sums(reply) } else { reply.text_at("error") }}"
-}
-
-fn sums(reply: Reply, prefix: Str = "") -> Text {
-  ["benefit", "deducted", "paid"].map(name => reply.json_at("{prefix}{name}")).join(" ")
 }
 
 test "reading a benefit gives today's sums or refusal, and saves nothing" with scenarios {
@@ -1828,25 +1695,8 @@ test "a payout isn't flagged when a late payment covers what an exception had" w
   })
 }
 
-// Follows a list's pages, one item at a time.
-fn each_item(officer: TestClient, path: Str, describe: fn(Reply) -> Text) -> List<Text> {
-  var items = List<Text>(), from = Text("")
-  loop {
-    page = officer.get("{path}limit=1&from={from}")
-    if page.int_at("items.size") > 0 { items.push(describe(page)) }
-    if page.json_at("next") == "null" { return items }
-    from = page.text_at("next")
-  }
-}
-
 // As in ["Bekele 3000.00 60.00 2940.00"].
 fn Bereaved.unpaid(self) -> List<Text> { unpaid_deaths(@chair) }
-
-fn unpaid_deaths(officer: TestClient) -> List<Text> {
-  each_item(officer, "/benefits/unpaid?", page => {
-    "{page.text_at("items.0.name")} {sums(page, "items.0.")}"
-  })
-}
 
 // Whom each payout went to, and the totals on its page, as in ["Tsehay 2940.00 60.00"].
 fn Bereaved.payouts(self, range: Str) -> List<Text> {
@@ -1965,8 +1815,6 @@ fn Neighbors.owed(self, on: Str = "") -> Text {
 }
 
 fn Neighbors.standing(self, home: Str) -> Text { stage_and_sum(@chair, home) }
-
-fn refusal(reply: Reply) -> Text { "{reply.status()} {reply.text_at("error")}" }
 
 test "a moved payment is the right family's from its date, and never was the other's"
     with scenarios {
@@ -2639,10 +2487,6 @@ type Pause = Int where 0 <= it <= 5
 type Steps = List<(Action, Pause)> where it.size <= 20
 type HouseholdSteps = List<(HouseholdAction, Pause)> where it.size <= 20
 type DuesSteps = List<(DuesAction, Pause)> where it.size <= 20
-
-fn date_after(days: Int) -> Text {
-  "{time.Date.of(2027, 3, 1)?.plus_days(days) else panic("too far")}"
-}
 
 // A credit or a warning, with the server's path for it and its line in the model's journal.
 data Recorded { home: Home, path: Text, line: Int, is_waiver: Bool = false }
