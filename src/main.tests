@@ -8,6 +8,7 @@ import server/request_search
 import server/scenarios { Reply, TestClient, anonymous, as_user, kill, start }
 import ./model { benefit_in, Edition, Home, Society, Who }
 import ./rules/bylaws { Relation }
+import ./scenes/parish { enroll, enroll_parish, Family, Parish, with_long_arrears, with_parish }
 import ./scenes/requests {
   add_person, appoint, benefit_bylaws, body, bylaws_from, coverage, date_after, each_item,
   exceptions_of, explanation, first_bylaws, found_society, giving, household, last_minute, log_in,
@@ -121,11 +122,11 @@ test "people are found by name, and a membership opens with its holder in it" wi
   with_server(() => {
     chair = found_society()
     bekele = add_person(chair, "Bekele በቀለ", "1960-05-01")
-    _ = add_person(chair, "Almaz", "1964-02-01")
+    _ = add_person(chair, "Tsehay", "1964-02-01")
     found = chair.get("/people?name=bek")
     expect found.int_at("items.size") == 1 and found.text_at("items.0.name") == "Bekele በቀለ"
     next = chair.get("/people?limit=1").text_at("next")
-    expect chair.get("/people?from={next}").text_at("items.0.name") == "Almaz"
+    expect chair.get("/people?from={next}").text_at("items.0.name") == "Tsehay"
 
     expect chair.post("/memberships", opening(bekele, "2019-12-31")).text_at("error") == "no_bylaws"
     expect chair.post("/memberships", opening(bekele, "2027-03-02")).status() == 400
@@ -145,194 +146,160 @@ test "past years' bylaws can be entered until there's a membership" with scenari
   })
 }
 
-// Bekele holds `home`, with his wife Almaz and their son Dawit. All have been there since
-// 2026-01-01.
-data Family { chair: TestClient, home: Text, bekele: Text, almaz: Text, dawit: Text }
-
-fn enroll_family(chair: TestClient, dues_from: Str = "2026-01-01") -> Family {
-  bekele = add_person(chair, "Bekele", "1960-05-01")
-  almaz = add_person(chair, "Almaz", "1964-02-01")
-  dawit = add_person(chair, "Dawit", "2002-06-15")
-  dates = [("on", "2026-01-01"), ("dues_from", dues_from)]
-  home = chair.post(
-    "/memberships",
-    body(dates + [("name", "the household"), ("holder_id", bekele)]),
-  ).text_at("id")
-  expect chair.post("/people/{almaz}/moves", moving(home, "spouse", "2026-01-01")).status() == 200
-  expect chair.post("/people/{dawit}/moves", moving(home, "child", "2026-01-01")).status() == 200
-  Family { chair, home, bekele, almaz, dawit }
-}
-
-fn with_family(scene: fn(Family)) { with_server(() => scene(enroll_family(found_society()))) }
-
 test "people move, leave and die" with scenarios {
-  with_family(family => {
-    Family { chair, home, bekele, almaz, dawit } = family
-    expect household(chair, home) == ["Bekele holder", "Almaz spouse", "Dawit child"]
+  with_parish(parish => {
+    Parish { chair, bekeles, bekele, tsehay, almaz, .. } = parish
+    expect household(chair, bekeles.id) == ["Bekele holder", "Tsehay spouse", "Almaz child"]
 
-    expect chair.post("/people/{dawit}/moves", moving(home, "holder", "2027-01-01")).status() == 409
-    own = open_membership(chair, dawit, "2027-01-01")
-    expect chair.post("/people/{almaz}/moves", moving(own, "parent", "2026-12-31")).status() == 409
-    early = chair.post("/people/{dawit}/moves", moving(home, "child", "2026-12-31"))
+    expect chair.post("/people/{almaz}/moves", moving(bekeles.id, "holder", "2027-01-01")).status()
+      == 409
+    own = open_membership(chair, almaz, "2027-01-01")
+    expect chair.post("/people/{tsehay}/moves", moving(own, "parent", "2026-12-31")).status() == 409
+    early = chair.post("/people/{almaz}/moves", moving(bekeles.id, "child", "2026-12-31"))
     expect early.text_at("error") == "out_of_order"
 
-    expect chair.post("/people/{almaz}/departure", "\{}").text_at("stays.0.last_day")
+    expect chair.post("/people/{tsehay}/departure", "\{}").text_at("stays.0.last_day")
       == "2027-02-28"
     expect chair.post("/people/{bekele}/death", "\{}").text_at("stays.0.last_day") == "2027-03-01"
     expect chair.post("/people/{bekele}/death", "\{}").text_at("error") == "after_death"
-    expect household(chair, home) == ["Bekele holder"]
-    expect household(chair, own) == ["Dawit holder"]
+    expect household(chair, bekeles.id) == ["Bekele holder"]
+    expect household(chair, own) == ["Almaz holder"]
   })
 }
 
 test "a death that was recorded by mistake can be corrected" with scenarios {
-  with_family(family => {
-    Family { chair, home, almaz, .. } = family
-    stays = chair.get("/people/{almaz}").json_at("stays")
-    _ = chair.post("/people/{almaz}/death", `{"on": "2027-02-01"}`)
+  with_parish(parish => {
+    Parish { chair, bekeles, tsehay, .. } = parish
+    stays = chair.get("/people/{tsehay}").json_at("stays")
+    _ = chair.post("/people/{tsehay}/death", `{"on": "2027-02-01"}`)
     correction =
-      `{"name": "Almaz", "born_on": "1964-02-01", "died_on": null, "reason": "another Almaz", `
+      `{"name": "Tsehay", "born_on": "1964-02-01", "died_on": null, "reason": "another Tsehay", `
         + "\"stays\": {stays}}"
 
-    expect chair.put("/people/{almaz}", correction.replace("spouse", "holder")).status() == 409
-    expect chair.put("/people/{almaz}", correction.replace("2026", "2028")).status() == 400
-    expect chair.put("/people/{almaz}", correction.replace(home, "nowhere")).status() == 404
-    unmentioned = chair.put("/people/{almaz}", correction.replace(`"died_on": null,`, ""))
+    expect chair.put("/people/{tsehay}", correction.replace("spouse", "holder")).status() == 409
+    expect chair.put("/people/{tsehay}", correction.replace("2026", "2028")).status() == 400
+    expect chair.put("/people/{tsehay}", correction.replace(bekeles.id, "nowhere")).status() == 404
+    unmentioned = chair.put("/people/{tsehay}", correction.replace(`"died_on": null,`, ""))
     expect unmentioned.text_at("error") == "after_death"
-    expect chair.put("/people/{almaz}", correction).status() == 200
-    expect household(chair, home).has("Almaz spouse")
-    expect chair.get("/minutes?about={home}").text_at("items.0.text").contains("2027-02-01")
+    expect chair.put("/people/{tsehay}", correction).status() == 200
+    expect household(chair, bekeles.id).has("Tsehay spouse")
+    expect chair.get("/minutes?about={bekeles.id}").text_at("items.0.text").contains("2027-02-01")
   })
 }
 
 test "a marriage brings the newcomer in as a spouse or an in-law" with scenarios {
-  with_family(family => {
-    Family { chair, home, bekele, dawit, .. } = family
-    hana = add_person(chair, "Hana", "2003-01-01")
+  with_parish(parish => {
+    Parish { chair, bekeles, bekele, almaz, .. } = parish
+    yonas = add_person(chair, "Yonas", "2003-01-01")
     for (member, newcomer, refusal) in [
-      (bekele, hana, "already_married"),
-      (hana, dawit, "not_in_a_household"),
-      (dawit, bekele, "is_holder"),
+      (bekele, yonas, "already_married"),
+      (yonas, almaz, "not_in_a_household"),
+      (almaz, bekele, "is_holder"),
     ] {
       expect chair.post("/marriages", wedding(member, newcomer, "2027-01-10")).text_at("error")
         == refusal
     }
 
-    expect chair.post("/marriages", wedding(dawit, dawit, "2027-01-10")).status() == 400
+    expect chair.post("/marriages", wedding(almaz, almaz, "2027-01-10")).status() == 400
     if each(true, false) {
-      own = open_membership(chair, dawit, "2027-01-01")
-      expect chair.post("/marriages", wedding(dawit, hana, "2027-01-10")).status() == 201
-      expect household(chair, own) == ["Dawit holder", "Hana spouse"]
+      own = open_membership(chair, almaz, "2027-01-01")
+      expect chair.post("/marriages", wedding(almaz, yonas, "2027-01-10")).status() == 201
+      expect household(chair, own) == ["Almaz holder", "Yonas spouse"]
     } else {
-      expect chair.post("/marriages", wedding(dawit, hana, "2027-01-10")).status() == 201
-      expect household(chair, home).last() == "Hana child_in_law"
+      expect chair.post("/marriages", wedding(almaz, yonas, "2027-01-10")).status() == 201
+      expect household(chair, bekeles.id).last() == "Yonas child_in_law"
     }
   })
 }
 
-fn take_over(family: Family, successor_id: Str, on: Str) -> Reply {
-  takeover = body([("successor_id", successor_id), ("on", on)])
-  family.chair.post("/memberships/{family.home}/takeover", takeover)
-}
-
 test "a widow takes over from the day after the death" with scenarios {
-  with_family(family => {
-    Family { chair, home, bekele, almaz, .. } = family
+  with_parish(parish => {
+    Parish { chair, bekeles, bekele, tsehay, .. } = parish
     _ = chair.post("/people/{bekele}/death", `{"on": "2027-02-01"}`)
-    expect take_over(family, almaz, "2027-02-01").contains("the earliest takeover is on 2027-02-02")
-    expect take_over(family, bekele, "2027-02-02").text_at("error") == "not_in_the_household"
-    expect take_over(family, almaz, "2027-02-02").status() == 200
-    expect household(chair, home) == ["Almaz holder", "Dawit child"]
+    expect bekeles.take_over(tsehay, "2027-02-01")
+      .contains("the earliest takeover is on 2027-02-02")
+    expect bekeles.take_over(bekele, "2027-02-02").text_at("error") == "not_in_the_household"
+    expect bekeles.take_over(tsehay, "2027-02-02").status() == 200
+    expect household(chair, bekeles.id) == ["Tsehay holder", "Almaz child"]
   })
 }
 
 test "a living holder hands over, and stays in the household" with scenarios {
-  with_family(family => {
-    Family { chair, home, bekele, almaz, dawit } = family
-    expect take_over(family, almaz, "2027-01-01").status() == 200
-    expect household(chair, home) == ["Almaz holder", "Bekele spouse", "Dawit child"]
+  with_parish(parish => {
+    Parish { chair, bekeles, bekele, tsehay, almaz, .. } = parish
+    expect bekeles.take_over(tsehay, "2027-01-01").status() == 200
+    expect household(chair, bekeles.id) == ["Tsehay holder", "Bekele spouse", "Almaz child"]
 
-    expect take_over(family, dawit, "2027-02-01").status() == 400
-    parents = [bekele, almaz].map(id => body([("person_id", id), ("relation", "parent")]))
-    takeover = "\{\"successor_id\": \"{dawit}\", \"relations\": [{parents.join(",")}]}"
-    expect chair.post("/memberships/{home}/takeover", takeover).status() == 200
-    expect household(chair, home) == ["Dawit holder", "Bekele parent", "Almaz parent"]
+    expect bekeles.take_over(almaz, "2027-02-01").status() == 400
+    parents = [bekele, tsehay].map(id => body([("person_id", id), ("relation", "parent")]))
+    takeover = "\{\"successor_id\": \"{almaz}\", \"relations\": [{parents.join(",")}]}"
+    expect chair.post("/memberships/{bekeles.id}/takeover", takeover).status() == 200
+    expect household(chair, bekeles.id) == ["Almaz holder", "Bekele parent", "Tsehay parent"]
   })
 }
 
 test "closing a membership empties its household, but can't erase a death in it" with scenarios {
-  with_family(family => {
-    Family { chair, home, almaz, dawit, .. } = family
-    _ = chair.post("/people/{almaz}/death", `{"on": "2027-02-01"}`)
-    path = "/memberships/{home}/closing"
+  with_parish(parish => {
+    Parish { chair, bekeles, tsehay, almaz, .. } = parish
+    _ = chair.post("/people/{tsehay}/death", `{"on": "2027-02-01"}`)
+    path = "/memberships/{bekeles.id}/closing"
     expect chair.post(path, `{"on": "2027-02-01", "reason": "moved away"}`).status() == 409
     expect chair.post(path, `{"reason": "moved away"}`).text_at("closed_on") == "2027-03-01"
-    expect household(chair, home).is_empty()
+    expect household(chair, bekeles.id).is_empty()
     expect chair.post(path, `{"reason": "moved away"}`).text_at("error") == "closed"
-    expect chair.post("/people/{dawit}/moves", moving(home, "child", "2027-03-01")).status() == 409
+    expect chair.post("/people/{almaz}/moves", moving(bekeles.id, "child", "2027-03-01")).status()
+      == 409
   })
 }
 
 test "nothing that's backdated brings back someone who has left" with scenarios {
-  with_family(family => {
-    Family { chair, home, bekele, almaz, .. } = family
+  with_parish(parish => {
+    Parish { chair, bekeles, dawits, bekele, tsehay, dawit, .. } = parish
     _ = chair.post("/people/{bekele}/departure", `{"on": "2026-09-01"}`)
     on = each("2026-06-01", "2026-08-31")
-    tesfaye = add_person(chair, "Tesfaye", "1990-01-01")
-    other = open_membership(chair, tesfaye, "2026-01-01")
     reply = match each("move", "takeover", "marriage", "opening") {
-      "move" => chair.post("/people/{bekele}/moves", moving(other, "parent", on))
-      "takeover" => take_over(family, almaz, on)
-      "marriage" => chair.post("/marriages", wedding(tesfaye, bekele, on))
+      "move" => chair.post("/people/{bekele}/moves", moving(dawits.id, "parent", on))
+      "takeover" => bekeles.take_over(tsehay, on)
+      "marriage" => chair.post("/marriages", wedding(dawit, bekele, on))
       else => chair.post("/memberships", opening(bekele, on))
     }
 
     expect explanation(chair, bekele)[0]
       == "Bekele is not covered on 2027-03-01, being in no member household."
     expect reply.text_at("error") == "out_of_order"
-    expect household(chair, home) == ["Almaz spouse", "Dawit child"]
+    expect household(chair, bekeles.id) == ["Tsehay spouse", "Almaz child"]
 
     // He can come back from the day that he left.
-    expect chair.post("/people/{bekele}/moves", moving(home, "holder", "2026-09-01")).status()
+    expect chair.post("/people/{bekele}/moves", moving(bekeles.id, "holder", "2026-09-01")).status()
       == 200
   })
 }
 
-fn pay(family: Family, amount: Int, on: Str? = none) -> Reply {
-  var payment = json.object().put("amount", amount)
-  if on is some(date) { payment = payment.put("on", date) }
-  family.chair.post("/memberships/{family.home}/payments", payment.finish())
-}
-
-fn statement(family: Family, on: Str = "") -> Reply {
-  family.chair.get("/memberships/{family.home}/statement?on={on}")
-}
-
 test "a statement shows the oldest dues settled first, as of any day" with scenarios {
-  with_family(family => {
-    expect statement(family).json_at("owed") == "300.00"
-    expect pay(family, 30, "2026-02-10").status() == 201
-    waiver = `{"amount": 250, "reason": "out of work"}`
-    expect family.chair.post("/memberships/{family.home}/waivers", waiver).status() == 201
+  with_long_arrears(parish => {
+    bekeles = parish.bekeles
+    expect bekeles.statement().json_at("owed") == "300.00"
+    expect bekeles.try_to_pay(30, "2026-02-10").status() == 201
+    _ = bekeles.waive(250)
 
-    earlier = statement(family, "2026-03-31")
+    earlier = bekeles.statement("2026-03-31")
     expect [0, 1, 2].map(at => earlier.json_at("charges.{at}.settled"))
       == ["20.00", "10.00", "0.00"]
     expect earlier.int_at("credits.size") == 1
-    expect statement(family).json_at("owed") == "20.00"
-    expect statement(family).json_at("arrears") == "0.00"
+    expect bekeles.statement().json_at("owed") == "20.00"
+    expect bekeles.statement().json_at("arrears") == "0.00"
 
-    expect pay(family, 0).status() == 400
-    expect pay(family, 20, "2027-03-02").text_at("error") == "in_the_future"
-    expect pay(family, 20, "2025-12-31").text_at("error") == "too_soon"
+    expect bekeles.try_to_pay(0).status() == 400
+    expect bekeles.try_to_pay(20, "2027-03-02").text_at("error") == "in_the_future"
+    expect bekeles.try_to_pay(20, "2025-12-31").text_at("error") == "too_soon"
   })
 }
 
 test "dues run from `dues_from` until the membership closes" with scenarios {
-  with_family(family => {
-    Family { chair, dawit, .. } = family
+  with_parish(parish => {
+    Parish { chair, almaz, .. } = parish
     dates = [("on", "2026-06-01"), ("dues_from", "2027-01-01")]
-    own = chair.post("/memberships", body(dates + [("name", "own"), ("holder_id", dawit)]))
+    own = chair.post("/memberships", body(dates + [("name", "own"), ("holder_id", almaz)]))
       .text_at("id")
     _ = chair.post("/memberships/{own}/closing", `{"reason": "moved away"}`)
     expect chair.get("/memberships/{own}/statement?on=2028-01-01").json_at("owed") == "40.00"
@@ -343,337 +310,319 @@ test "dues run from `dues_from` until the membership closes" with scenarios {
 
 // `simulate` runs this many times, with the server's tasks in different orders.
 test "when two officers reverse one payment, only one succeeds" with scenarios {
-  with_family(family => {
-    id = pay(family, 300, "2027-02-01").text_at("id")
-    path = "/memberships/{family.home}/credits/{id}/reversal"
-    statuses = simulate(only: [], () => {
-      tasks.map_index(2, _ => family.chair.post(path, `{"reason": "bounced"}`).status())
-    })
-
+  with_long_arrears(parish => {
+    bekeles = parish.bekeles
+    id = bekeles.pay(300, "2027-02-01")
+    statuses =
+      simulate(only: [], () => tasks.map_index(2, _ => bekeles.try_to_reverse(id).status()))
     expect statuses.sorted() == [200, 409]
-    expect statement(family).json_at("owed") == "300.00"
-    expect statement(family, "2027-02-28").json_at("paid_ahead") == "20.00"
+    expect bekeles.statement().json_at("owed") == "300.00"
+    expect bekeles.statement("2027-02-28").json_at("paid_ahead") == "20.00"
   })
 }
 
 fn pay_with_key(family: Family, key: Int) -> Reply {
   family.chair.with_header("idempotency-key", "key-{key}")
-    .post("/memberships/{family.home}/payments", `{"amount": 20}`)
+    .post("/memberships/{family.id}/payments", `{"amount": 20}`)
 }
 
 // Each run has a different fault: a crash, a power loss, a full disk or a failed sync.
 test "whatever fails, a payment with a receipt is kept, and a retry doesn't count it twice"
     with scenarios {
   set_time_limit(120s)
-  with_family(family => {
-    replies = simulate(() => tasks.map_index(3, key => pay_with_key(family, key)))
-    saved = statement(family)
+  with_long_arrears(parish => {
+    bekeles = parish.bekeles
+    replies = simulate(() => tasks.map_index(3, key => pay_with_key(bekeles, key)))
+    saved = bekeles.statement()
     for reply in replies {
       if reply.end is :status(201) { expect saved.contains(reply.text_at("id")) }
     }
 
-    expect tasks.map_index(3, key => pay_with_key(family, key).status()) == [201, 201, 201]
-    expect statement(family).json_at("owed") == "240.00"
+    expect tasks.map_index(3, key => pay_with_key(bekeles, key).status()) == [201, 201, 201]
+    expect bekeles.statement().json_at("owed") == "240.00"
   })
 }
 
-// Returns the path at which the new turn's outcome is recorded.
-fn assign_turn(family: Family, on: Str) -> Text {
-  turns = "/memberships/{family.home}/turns"
-  id = family.chair.post(turns, body([("on", on), ("duty", "cooking")])).text_at("id")
-  "{turns}/{id}/outcome"
-}
-
 test "only a missed turn is fined, and the fine is due when it's recorded" with scenarios {
-  with_family(family => {
-    chair = family.chair
+  with_long_arrears(parish => {
+    Parish { chair, bekeles, .. } = parish
     outcome = each("served", "excused", "missed")
-    path = assign_turn(family, "2027-01-10")
+    path = bekeles.assign_turn("2027-01-10")
     expect chair.post(path, body([("outcome", outcome)])).text_at("outcome") == outcome
     expect chair.post(path, `{"outcome": "missed"}`).text_at("error") == "recorded"
-    expect statement(family).json_at("owed")
+    expect bekeles.statement().json_at("owed")
       == if outcome == "missed" { "315.00" } else { "300.00" }
-    expect statement(family, "2027-02-28").json_at("owed") == "280.00"
-    expect chair.get("/memberships/{family.home}/turns").text_at("turns.0.outcome") == outcome
+    expect bekeles.statement("2027-02-28").json_at("owed") == "280.00"
+    expect chair.get("/memberships/{bekeles.id}/turns").text_at("turns.0.outcome") == outcome
   })
 }
 
 test "a turn can be excused ahead of time, but not missed" with scenarios {
-  with_family(family => {
-    path = assign_turn(family, "2027-03-02")
-    expect family.chair.post(path, `{"outcome": "missed"}`).text_at("error") == "too_soon"
-    expect family.chair.post(path, `{"outcome": "excused"}`).status() == 200
+  with_parish(parish => {
+    Parish { chair, bekeles, .. } = parish
+    path = bekeles.assign_turn("2027-03-02")
+    expect chair.post(path, `{"outcome": "missed"}`).text_at("error") == "too_soon"
+    expect chair.post(path, `{"outcome": "excused"}`).status() == 200
   })
 }
 
 test "nobody is fined for a turn that came after their membership closed" with scenarios {
-  with_family(family => {
-    path = assign_turn(family, "2027-02-10")
-    _ = family.chair.post(
-      "/memberships/{family.home}/closing",
-      `{"on": "2027-02-10", "reason": "left"}`,
-    )
-    expect family.chair.post(path, `{"outcome": "missed"}`).text_at("error") == "not_open"
+  with_parish(parish => {
+    Parish { chair, bekeles, .. } = parish
+    path = bekeles.assign_turn("2027-02-10")
+    _ = chair.post("/memberships/{bekeles.id}/closing", `{"on": "2027-02-10", "reason": "left"}`)
+    expect chair.post(path, `{"outcome": "missed"}`).text_at("error") == "not_open"
   })
 }
 
-fn warn(family: Family) -> Reply {
-  family.chair.post("/memberships/{family.home}/warnings", `{"how": "phoned Almaz"}`)
-}
-
-fn standing(family: Family, on: Str = "") -> Reply {
-  family.chair.get("/memberships/{family.home}/standing?on={on}")
-}
-
 test "a family goes from arrears to a warning to a lapse, and pays it off" with scenarios {
-  with_family(family => {
-    expect standing(family, "2026-01-11").text_at("message")
+  with_long_arrears(parish => {
+    bekeles = parish.bekeles
+    expect bekeles.standing("2026-01-11").text_at("message")
       == "20.00 is due, and isn't late yet. After a warning, coverage could lapse on 2026-01-27."
-    expect standing(family).text_at("message")
+    expect bekeles.standing().text_at("message")
       == "280.00 is in arrears, and the family has to be warned. Coverage can't lapse before 2027-03-16."
-    expect standing(family, "2040-01-01").json_at("is_lapsed") == "false"
+    expect bekeles.standing("2040-01-01").json_at("is_lapsed") == "false"
 
-    expect warn(family).text_at("pay_by") == "2027-03-15"
-    expect warn(family).text_at("error") == "already_warned"
-    _ = pay(family, 80)
+    expect bekeles.try_to_warn().text_at("pay_by") == "2027-03-15"
+    expect bekeles.try_to_warn().text_at("error") == "already_warned"
+    _ = bekeles.pay(80)
     pass_days(14)
-    expect standing(family).text_at("message")
+    expect bekeles.standing().text_at("message")
       == "Pay 200.00 by 2027-03-15, or coverage lapses on 2027-03-16."
 
     pass_days(1)
-    expect standing(family).text_at("message")
+    expect bekeles.standing().text_at("message")
       == "Coverage lapsed on 2027-03-16, after a warning. It takes 220.00 to clear the arrears."
-    _ = pay(family, 220)
-    expect standing(family).text_at("message")
+    _ = bekeles.pay(220)
+    expect bekeles.standing().text_at("message")
       == "The dues are paid up. A lapse has been paid off, and coverage resumes on 2027-03-17."
-    expect standing(family).json_at("lapses")
+    expect bekeles.standing().json_at("lapses")
       == `[{"first_day":"2027-03-16","last_day":"2027-03-16"}]`
-    expect warn(family).text_at("error") == "no_arrears"
+    expect bekeles.try_to_warn().text_at("error") == "no_arrears"
   })
 }
 
 test "the earliest lapse allows for an amendment that shortens the warning" with scenarios {
-  with_family(family => {
-    chair = family.chair
+  with_long_arrears(parish => {
+    Parish { chair, bekeles, .. } = parish
     amendment = bylaws_from("2027-03-16").replace(`"warning_days": 14`, `"warning_days": 3`)
     expect chair.post("/bylaws", amendment).status() == 201
-    in_grace = enroll_family(chair, dues_from: "2027-03-01")
-    expect standing(family).text_at("dues.lapses_on") == "2027-03-16"
+    in_grace = enroll(chair, "Girma", dues_from: "2027-03-01")
+    expect bekeles.standing().text_at("dues.lapses_on") == "2027-03-16"
 
     pass_days(10)
-    expect standing(family).text_at("message")
+    expect bekeles.standing().text_at("message")
       == "280.00 is in arrears, and the family has to be warned. Coverage can't lapse before 2027-03-20."
-    expect standing(in_grace).text_at("message")
+    expect in_grace.standing().text_at("message")
       == "20.00 is due, and isn't late yet. After a warning, coverage could lapse on 2027-03-20."
 
     pass_days(5)
-    _ = warn(family)
+    _ = bekeles.warn()
     pass_days(4)
-    expect standing(family).json_at("lapses") == `[{"first_day":"2027-03-20","last_day":null}]`
+    expect bekeles.standing().json_at("lapses") == `[{"first_day":"2027-03-20","last_day":null}]`
   })
 }
 
 test "a payment is backdated only if that leaves every lapsed day lapsed" with scenarios {
-  with_family(family => {
-    _ = warn(family)
+  with_long_arrears(parish => {
+    bekeles = parish.bekeles
+    _ = bekeles.warn()
     pass_days(17)
-    expect pay(family, 300, each("2027-02-01", "2027-03-15", "2027-03-17")).text_at("error")
+    expect bekeles.try_to_pay(300, each("2027-02-01", "2027-03-15", "2027-03-17")).text_at("error")
       == "would_cover_the_past"
-    expect pay(family, 100, "2027-03-10").status() == 201
-    expect pay(family, 200).status() == 201
-    expect standing(family).json_at("lapses")
+    expect bekeles.try_to_pay(100, "2027-03-10").status() == 201
+    expect bekeles.try_to_pay(200).status() == 201
+    expect bekeles.standing().json_at("lapses")
       == `[{"first_day":"2027-03-16","last_day":"2027-03-18"}]`
   })
 }
 
 test "a warning can be withdrawn until it has run out" with scenarios {
-  with_family(family => {
-    path = "/memberships/{family.home}/warnings/{warn(family).text_at("id")}/withdrawal"
+  with_long_arrears(parish => {
+    Parish { chair, bekeles, .. } = parish
+    path = "/memberships/{bekeles.id}/warnings/{bekeles.try_to_warn().text_at("id")}/withdrawal"
     days = each(14, 15)
     pass_days(days)
-    status = family.chair.post(path, `{"reason": "wrong number"}`).status()
-    expect (status, standing(family).int_at("lapses.size"))
+    status = chair.post(path, `{"reason": "wrong number"}`).status()
+    expect (status, bekeles.standing().int_at("lapses.size"))
       == if days == 14 { (204, 0) } else { (409, 1) }
   })
 }
 
 test "when two officers warn a family at once, there's one warning" with scenarios {
-  with_family(family => {
-    statuses = simulate(only: [], () => tasks.map_index(2, _ => warn(family).status()))
+  with_long_arrears(parish => {
+    bekeles = parish.bekeles
+    statuses = simulate(only: [], () => tasks.map_index(2, _ => bekeles.try_to_warn().status()))
     expect statuses.sorted() == [201, 409]
   })
 }
 
-test "a grown child starts a household without waiting again, and their bride waits"
+test "a grown child starts a household without waiting again, and their spouse waits"
     with scenarios {
-  with_family(family => {
-    Family { chair, home, dawit, .. } = family
-    own = open_membership(chair, dawit, "2027-02-01")
+  with_parish(parish => {
+    Parish { chair, bekeles, almaz, .. } = parish
+    own = open_membership(chair, almaz, "2027-02-01")
     _ = chair.post(
       "/marriages",
-      wedding(dawit, add_person(chair, "Hana", "2003-01-01"), "2027-02-07"),
+      wedding(almaz, add_person(chair, "Yonas", "2003-01-01"), "2027-02-07"),
     )
 
-    expect periods(chair, dawit)
+    expect periods(chair, almaz)
       == ["2026-01-01 child waiting", "2026-04-01 child covered", "2027-02-01 holder covered"]
-    expect coverage(chair, home, "2027-01-31")
-      == ["Bekele covered", "Almaz covered", "Dawit covered"]
-    expect coverage(chair, home, "2027-02-01") == ["Bekele covered", "Almaz covered"]
-    expect coverage(chair, own, "2027-05-07") == ["Dawit covered", "Hana waiting"]
-    expect coverage(chair, own, "2027-05-08") == ["Dawit covered", "Hana covered"]
+    expect coverage(chair, bekeles.id, "2027-01-31")
+      == ["Bekele covered", "Tsehay covered", "Almaz covered"]
+    expect coverage(chair, bekeles.id, "2027-02-01") == ["Bekele covered", "Tsehay covered"]
+    expect coverage(chair, own, "2027-05-07") == ["Almaz covered", "Yonas waiting"]
+    expect coverage(chair, own, "2027-05-08") == ["Almaz covered", "Yonas covered"]
   })
 }
 
 test "a widow who takes over keeps the days that she had earned" with scenarios {
-  with_family(family => {
-    Family { chair, home, bekele, almaz, .. } = family
+  with_parish(parish => {
+    Parish { chair, bekeles, bekele, tsehay, .. } = parish
     _ = chair.post("/people/{bekele}/death", `{"on": "2026-02-01"}`)
-    _ = take_over(family, almaz, "2026-03-01")
-    expect periods(chair, almaz)
+    _ = bekeles.take_over(tsehay, "2026-03-01")
+    expect periods(chair, tsehay)
       == ["2026-01-01 spouse waiting", "2026-03-01 holder waiting", "2026-04-01 holder covered"]
-    expect coverage(chair, home, "2026-04-01") == ["Almaz covered", "Dawit covered"]
+    expect coverage(chair, bekeles.id, "2026-04-01") == ["Tsehay covered", "Almaz covered"]
   })
 }
 
 test "paying after a death doesn't cover it" with scenarios {
-  with_family(family => {
-    Family { chair, home, bekele, almaz, .. } = family
-    _ = warn(family)
+  with_long_arrears(parish => {
+    Parish { chair, bekeles, bekele, tsehay, .. } = parish
+    _ = bekeles.warn()
     pass_days(20)
     _ = chair.post("/people/{bekele}/death", "\{}")
-    _ = pay(family, 300)
-    expect coverage(chair, home, "2027-03-21") == ["Bekele lapsed", "Almaz lapsed", "Dawit lapsed"]
-    expect periods(chair, almaz, "2027-03-22").last_items(2)
+    _ = bekeles.pay(300)
+    expect coverage(chair, bekeles.id, "2027-03-21")
+      == ["Bekele lapsed", "Tsehay lapsed", "Almaz lapsed"]
+    expect periods(chair, tsehay, "2027-03-22").last_items(2)
       == ["2027-03-16 spouse lapsed", "2027-03-22 spouse covered"]
   })
 }
 
-fn grant(family: Family, person_id: Str?, first_day: Str, last_day: Str) -> Reply {
-  var exception = json.object()
-    .put("first_day", first_day)
-    .put("last_day", last_day)
-    .put("waives", ["lapse"])
-    .put("reason", "he was in hospital")
-  if person_id is some(id) { exception = exception.put("person_id", id) }
-  family.chair.post("/memberships/{family.home}/exceptions", exception.finish())
-}
-
 test "an exception covers a day that had lapsed" with scenarios {
-  with_family(family => {
-    Family { chair, home, bekele, .. } = family
-    _ = warn(family)
+  with_long_arrears(parish => {
+    Parish { chair, bekeles, bekele, .. } = parish
+    _ = bekeles.warn()
     pass_days(20)
-    expect grant(family, bekele, "2027-03-18", "2027-03-17").status() == 400
+    expect bekeles.grant(bekele, "2027-03-18", "2027-03-17").status() == 400
     stranger = add_person(chair, "Hana", "2003-01-01")
-    expect grant(family, stranger, "2027-03-18", "2027-03-18").status() == 409
-    expect grant(family, bekele, "2027-03-18", "2027-03-18").text_at("officer") == "abebe"
-    expect coverage(chair, home, "2027-03-18")
-      == ["Bekele covered_by_exception", "Almaz lapsed", "Dawit lapsed"]
-    expect coverage(chair, home, "2027-03-19")[0] == "Bekele lapsed"
+    expect bekeles.grant(stranger, "2027-03-18", "2027-03-18").status() == 409
+    expect bekeles.grant(bekele, "2027-03-18", "2027-03-18").text_at("officer") == "abebe"
+    expect coverage(chair, bekeles.id, "2027-03-18")
+      == ["Bekele covered_by_exception", "Tsehay lapsed", "Almaz lapsed"]
+    expect coverage(chair, bekeles.id, "2027-03-19")[0] == "Bekele lapsed"
   })
 }
 
 test "an exception that's ended early runs on for the warning period" with scenarios {
-  with_family(family => {
-    exceptions = "/memberships/{family.home}/exceptions"
-    running = grant(family, none, "2027-01-01", "2028-01-01").text_at("id")
-    distant = grant(family, none, "2027-03-16", "2028-01-01").text_at("id")
+  with_parish(parish => {
+    Parish { chair, bekeles, .. } = parish
+    exceptions = "/memberships/{bekeles.id}/exceptions"
+    running = bekeles.grant(none, "2027-01-01", "2028-01-01").text_at("id")
+    distant = bekeles.grant(none, "2027-03-16", "2028-01-01").text_at("id")
     statuses = [running, distant, running].map(id => {
-      family.chair.post("{exceptions}/{id}/ending", `{"reason": "back at work"}`).status()
+      chair.post("{exceptions}/{id}/ending", `{"reason": "back at work"}`).status()
     })
 
     expect statuses == [204, 204, 409]
-    left = family.chair.get(exceptions)
+    left = chair.get(exceptions)
     expect left.int_at("exceptions.size") == 1
       and left.text_at("exceptions.0.last_day") == "2027-03-15"
   })
 }
 
 test "a household's minutes say how each relative left it" with scenarios {
-  with_family(family => {
-    Family { chair, home, dawit, .. } = family
-    _ = open_membership(chair, dawit, "2027-01-01")
-    expect last_minute(chair, home).starts_with("Dawit opened")
+  with_parish(parish => {
+    Parish { chair, bekeles, dawits, almaz, .. } = parish
+    _ = open_membership(chair, almaz, "2027-01-01")
+    expect last_minute(chair, bekeles.id).starts_with("Almaz opened")
 
     // Hana's stay is undone on its first day, so only the minutes show that she was ever in it.
     hana = add_person(chair, "Hana", "2003-01-01")
-    other = open_membership(chair, add_person(chair, "Tesfaye", "1990-01-01"), "2026-01-01")
-    _ = chair.post("/people/{hana}/moves", moving(home, "child", "2027-03-01"))
+    _ = chair.post("/people/{hana}/moves", moving(bekeles.id, "child", "2027-03-01"))
     if each(true, false) {
       _ = chair.post("/people/{hana}/departure", "\{}")
-      expect last_minute(chair, home) == "Hana left their household on 2027-03-01."
+      expect last_minute(chair, bekeles.id) == "Hana left their household on 2027-03-01."
     } else {
-      _ = chair.post("/people/{hana}/moves", moving(other, "spouse", "2027-03-01"))
-      expect last_minute(chair, home) == "Hana is in the household as spouse from 2027-03-01."
+      _ = chair.post("/people/{hana}/moves", moving(dawits.id, "spouse", "2027-03-01"))
+      expect last_minute(chair, bekeles.id)
+        == "Hana is in the Dawit household as spouse from 2027-03-01."
     }
   })
 }
 
 test "a person's minutes and explanation say that their exception was ended" with scenarios {
-  with_family(family => {
-    Family { chair, home, dawit, .. } = family
-    id = grant(family, dawit, each("2027-01-01", "2028-01-01"), "2035-01-01").text_at("id")
-    _ = chair.post("/memberships/{home}/exceptions/{id}/ending", `{"reason": "back at work"}`)
-    expect last_minute(chair, dawit).ends_with("won't apply after 2027-03-15: back at work")
-    expect chair.get("/people/{dawit}/explanation?on=2030-01-01").contains("back at work")
+  with_parish(parish => {
+    Parish { chair, bekeles, almaz, .. } = parish
+    id = bekeles.grant(almaz, each("2027-01-01", "2028-01-01"), "2035-01-01").text_at("id")
+    _ = chair.post("/memberships/{bekeles.id}/exceptions/{id}/ending", `{"reason": "back at work"}`)
+    expect last_minute(chair, almaz).ends_with("won't apply after 2027-03-15: back at work")
+    expect chair.get("/people/{almaz}/explanation?on=2030-01-01").contains("back at work")
   })
 }
 
 test "alerts follow a family from arrears until it has paid" with scenarios {
-  with_family(family => {
-    chair = family.chair
+  with_long_arrears(parish => {
+    Parish { chair, bekeles, dawits, .. } = parish
+    _ = dawits.pay(300)
     expect chair.get("/alerts").text_at("items.0.dues.stage") == "needs_warning"
     expect chair.get("/alerts").int_at("items.0.losing_coverage.size") == 0
 
-    _ = warn(family)
+    _ = bekeles.warn()
     alerts = chair.get("/alerts")
     expect alerts.int_at("items.0.losing_coverage.size") == 3
     expect alerts.text_at("items.0.losing_coverage.0.uncovered_on") == "2027-03-16"
     expect chair.get("/alerts?stage=needs_warning").int_at("items.size") == 0
 
-    _ = pay(family, 280)
+    _ = bekeles.pay(280)
     expect chair.get("/alerts").int_at("items.size") == 0
     expect chair.get("/alerts?stage=in_grace").text_at("items.0.dues.lapses_on") == "2027-03-27"
   })
 }
 
 test "alerts show a child near the age limit, and a membership with no holder" with scenarios {
-  with_family(family => {
-    Family { chair, home, bekele, .. } = family
-    _ = pay(family, 300)
+  with_long_arrears(parish => {
+    Parish { chair, bekeles, dawits, bekele, .. } = parish
+    _ = dawits.pay(300)
+    _ = bekeles.pay(300)
     expect chair.get("/alerts?within_days=105").int_at("items.size") == 0
     loss = "items.0.losing_coverage.0"
     alerts = chair.get("/alerts?within_days=106")
     expect ["name", "uncovered_on", "status"].map(name => alerts.text_at("{loss}.{name}"))
-      == ["Dawit", "2027-06-15", "not_eligible"]
+      == ["Almaz", "2027-06-15", "not_eligible"]
 
     _ = chair.post("/people/{bekele}/death", "\{}")
     expect chair.get("/alerts").json_at("items.0.has_holder") == "false"
     pass_days(1)
-    expect chair.post("/memberships/{home}/closing", `{"reason": "moved away"}`).status() == 200
+    expect chair.post("/memberships/{bekeles.id}/closing", `{"reason": "moved away"}`).status()
+      == 200
     expect chair.get("/alerts").int_at("items.size") == 0
   })
 }
 
 test "a death during a lapse is explained, before and after an exception" with scenarios {
-  with_family(family => {
-    Family { chair, bekele, .. } = family
-    _ = warn(family)
+  with_long_arrears(parish => {
+    Parish { chair, bekeles, bekele, .. } = parish
+    _ = bekeles.warn()
     pass_days(20)
     _ = chair.post("/people/{bekele}/death", `{"on": "2027-03-19"}`)
     expect explanation(chair, bekele).last() == "The arrears haven't been cleared."
 
-    _ = pay(family, 300)
+    _ = bekeles.pay(300)
     expect explanation(chair, bekele) == [
       "Bekele was not covered on 2027-03-19, because of a lapse for arrears.",
-      "Bekele is recorded in the household as holder from 2026-01-01.",
+      "Bekele is recorded in the Bekele household as holder from 2026-01-01.",
       "The bylaws of 2020-01-01 cover the holder.",
       "The waiting period had been served by 2026-04-01.",
-      "On 2027-03-01 the family was warned (phoned Almaz) to pay 280.00 by 2027-03-15. That wasn't paid in time, so coverage lapsed on 2027-03-16.",
+      "On 2027-03-01 the family was warned (phoned) to pay 280.00 by 2027-03-15. That wasn't paid in time, so coverage lapsed on 2027-03-16.",
       "The arrears were cleared on 2027-03-21, which ends the lapse after 2027-03-21. Paying late doesn't cover earlier days, and only an exception can.",
     ]
 
-    _ = grant(family, bekele, "2027-03-19", "2027-03-19")
+    _ = bekeles.grant(bekele, "2027-03-19", "2027-03-19")
     excepted = explanation(chair, bekele)
     expect excepted[0] == "Bekele was covered on 2027-03-19, by the officers' exception."
     expect excepted.last()
@@ -682,31 +631,31 @@ test "a death during a lapse is explained, before and after an exception" with s
     history = chair.get("/people/{bekele}/explanation")
     expect history.int_at("history.size") == 8
     expect history.text_at("history.6.text")
-      == "the household had a payment of 300.00 on 2027-03-21."
+      == "the Bekele household had a payment of 300.00 on 2027-03-21."
   })
 }
 
 test "waiting, age limits and absences are explained" with scenarios {
-  with_family(family => {
-    Family { chair, dawit, .. } = family
-    waiting = explanation(chair, dawit, "2026-02-01")
-    expect waiting[0] == "Dawit was not covered on 2026-02-01, because of the waiting period."
+  with_parish(parish => {
+    Parish { chair, almaz, .. } = parish
+    waiting = explanation(chair, almaz, "2026-02-01")
+    expect waiting[0] == "Almaz was not covered on 2026-02-01, because of the waiting period."
     expect waiting[3]
       == "By that day, 31 of the 90 waiting days had been served. The first day after the wait is 2026-04-01."
 
-    grown = explanation(chair, dawit, "2027-06-15")
-    expect grown[0].starts_with("Dawit will not be covered on 2027-06-15, because the bylaws")
+    grown = explanation(chair, almaz, "2027-06-15")
+    expect grown[0].starts_with("Almaz will not be covered on 2027-06-15, because the bylaws")
     expect grown[2]
-      == "The bylaws of 2020-01-01 cover any child under 25, and on that day Dawit is 25."
+      == "The bylaws of 2020-01-01 cover any child under 25, and on that day Almaz is 25."
 
-    _ = chair.post("/people/{dawit}/departure", `{"on": "2027-01-01"}`)
-    _ = open_membership(chair, dawit, "2027-03-01")
-    expect explanation(chair, dawit, "2025-12-31")[1]
-      == "Dawit first joined a member household on 2026-01-01."
-    expect explanation(chair, dawit, "2027-01-01")[1]
-      == "Dawit was last in a member household on 2026-12-31."
-    settled = explanation(chair, dawit)
-    expect settled[0] == "Dawit is covered on 2027-03-01."
+    _ = chair.post("/people/{almaz}/departure", `{"on": "2027-01-01"}`)
+    _ = open_membership(chair, almaz, "2027-03-01")
+    expect explanation(chair, almaz, "2025-12-31")[1]
+      == "Almaz first joined a member household on 2026-01-01."
+    expect explanation(chair, almaz, "2027-01-01")[1]
+      == "Almaz was last in a member household on 2026-12-31."
+    settled = explanation(chair, almaz)
+    expect settled[0] == "Almaz is covered on 2027-03-01."
     expect settled[3]
       == "The waiting period had been served by 2026-04-01, counting all their stays."
   })
@@ -714,32 +663,21 @@ test "waiting, age limits and absences are explained" with scenarios {
 
 // Bekele has dues from 2026-10-01, and has paid one check for 40, whose id the scene is given. That
 // leaves 60 in arrears, and March's dues are late on the twelfth.
-fn with_check(scene: fn(Family, Str)) {
-  with_server(() => {
-    family = enroll_family(found_society(), dues_from: "2026-10-01")
-    scene(family, pay(family, 40, "2027-02-20").text_at("id"))
-  })
-}
-
-fn reverse_credit(family: Family, id: Str) {
-  path = "/memberships/{family.home}/credits/{id}/reversal"
-  expect family.chair.post(path, `{"reason": "bounced"}`).status() == 200
-}
-
-// Warns the family, and returns what it was told, as in "60.00 by 2027-03-15".
-fn told_to_pay(family: Family) -> Text {
-  reply = warn(family)
-  "{reply.json_at("asked_for")} by {reply.text_at("pay_by")}"
+fn with_check(scene: fn(Parish, Str)) {
+  with_parish(
+    parish => scene(parish, parish.bekeles.pay(40, "2027-02-20")),
+    dues_from: "2026-10-01",
+  )
 }
 
 // Bekele's status today, with the stage and what's left to pay, as in "covered, warned, 60.00". The
 // coverage, the explanation, the standing and the alerts have to agree on those.
-fn position(family: Family) -> Text {
-  Family { chair, home, bekele, .. } = family
-  status = chair.get("/people/{bekele}/explanation").text_at("status")
-  expect coverage(chair, home, "")[0] == "Bekele {status}"
+fn position(bekeles: Family) -> Text {
+  Family { chair, id, holder } = bekeles
+  status = chair.get("/people/{holder}/explanation").text_at("status")
+  expect coverage(chair, id, "")[0] == "Bekele {status}"
 
-  reply = standing(family)
+  reply = bekeles.standing()
   stage = reply.text_at("dues.stage")
   expect reply.json_at("is_lapsed") == "{status == "lapsed"}"
   expect chair.get("/alerts?stage={stage}").json_at("items.0.dues") == reply.json_at("dues")
@@ -747,24 +685,25 @@ fn position(family: Family) -> Text {
 }
 
 test "an earlier check that bounces adds nothing to a warning, and needs a new one" with scenarios {
-  with_check((family, check_id) => {
-    expect told_to_pay(family) == "60.00 by 2027-03-15"
+  with_check((parish, check_id) => {
+    Parish { chair, bekeles, bekele, .. } = parish
+    expect bekeles.warn() == "60.00 by 2027-03-15"
     pass_days(13)
-    reverse_credit(family, check_id)
-    expect position(family) == "covered, warned, 60.00"
-    expect warn(family).text_at("error") == "already_warned"
+    bekeles.reverse_credit(check_id)
+    expect position(bekeles) == "covered, warned, 60.00"
+    expect bekeles.try_to_warn().text_at("error") == "already_warned"
 
     pass_days(1)
-    _ = pay(family, 60)
+    _ = bekeles.pay(60)
     pass_days(1)
-    expect position(family) == "covered, needs_warning, 60.00"
-    expect standing(family).json_at("lapses") == "[]"
-    expect explanation(family.chair, family.bekele)[4..] == [
+    expect position(bekeles) == "covered, needs_warning, 60.00"
+    expect bekeles.standing().json_at("lapses") == "[]"
+    expect explanation(chair, bekele)[4..] == [
       "The membership hadn't lapsed. Its standing at the end of that day: 60.00 is in arrears, and the family has to be warned. Coverage can't lapse before 2027-03-31.",
     ]
 
-    expect told_to_pay(family) == "60.00 by 2027-03-30"
-    signed_in_again = Family { ..family, chair: log_in("abebe") }
+    expect bekeles.warn() == "60.00 by 2027-03-30"
+    signed_in_again = Family { ..bekeles, chair: log_in("abebe") }
     pass_days(14)
     expect position(signed_in_again) == "covered, warned, 60.00"
     pass_days(1)
@@ -773,107 +712,114 @@ test "an earlier check that bounces adds nothing to a warning, and needs a new o
 }
 
 test "a warning stays met when an earlier check bounces later that day" with scenarios {
-  with_check((family, check_id) => {
-    _ = warn(family)
+  with_check((parish, check_id) => {
+    bekeles = parish.bekeles
+    _ = bekeles.warn()
     pass_days(14)
-    _ = pay(family, 60)
-    reverse_credit(family, check_id)
+    _ = bekeles.pay(60)
+    bekeles.reverse_credit(check_id)
     pass_days(1)
-    expect position(family) == "covered, needs_warning, 60.00"
+    expect position(bekeles) == "covered, needs_warning, 60.00"
   })
 }
 
 test "a check that bounces just after a warning adds nothing to it" with scenarios {
-  with_check((family, check_id) => {
-    _ = warn(family)
-    reverse_credit(family, check_id)
-    expect position(family) == "covered, warned, 60.00"
+  with_check((parish, check_id) => {
+    bekeles = parish.bekeles
+    _ = bekeles.warn()
+    bekeles.reverse_credit(check_id)
+    expect position(bekeles) == "covered, warned, 60.00"
     pass_days(14)
-    _ = pay(family, 60)
+    _ = bekeles.pay(60)
     pass_days(1)
-    expect position(family) == "covered, needs_warning, 60.00"
+    expect position(bekeles) == "covered, needs_warning, 60.00"
   })
 }
 
 test "a check that bounces just before a warning is part of what it asks" with scenarios {
-  with_check((family, check_id) => {
-    reverse_credit(family, check_id)
-    expect told_to_pay(family) == "100.00 by 2027-03-15"
+  with_check((parish, check_id) => {
+    bekeles = parish.bekeles
+    bekeles.reverse_credit(check_id)
+    expect bekeles.warn() == "100.00 by 2027-03-15"
     pass_days(14)
-    _ = pay(family, 60)
+    _ = bekeles.pay(60)
     pass_days(1)
-    expect position(family) == "lapsed, lapsed, 60.00"
+    expect position(bekeles) == "lapsed, lapsed, 60.00"
   })
 }
 
 test "once a warning has run out unmet, the bounced check has to be paid too" with scenarios {
-  with_check((family, check_id) => {
-    _ = warn(family)
+  with_check((parish, check_id) => {
+    bekeles = parish.bekeles
+    _ = bekeles.warn()
     pass_days(13)
-    reverse_credit(family, check_id)
+    bekeles.reverse_credit(check_id)
     pass_days(1)
-    _ = family.chair.post("/memberships/{family.home}/payments", `{"amount": 59.99}`)
+    _ = bekeles.pay(59.99)
     pass_days(1)
-    expect position(family) == "lapsed, lapsed, 60.01"
+    expect position(bekeles) == "lapsed, lapsed, 60.01"
   })
 }
 
 test "a payment toward a warning stops counting when it's reversed" with scenarios {
-  with_check((family, _) => {
-    _ = warn(family)
+  with_check((parish, _) => {
+    bekeles = parish.bekeles
+    _ = bekeles.warn()
     pass_days(4)
-    id = pay(family, 30).text_at("id")
+    id = bekeles.pay(30)
     pass_days(5)
-    reverse_credit(family, id)
-    expect position(family) == "covered, warned, 60.00"
+    bekeles.reverse_credit(id)
+    expect position(bekeles) == "covered, warned, 60.00"
     pass_days(5)
-    _ = pay(family, 30)
+    _ = bekeles.pay(30)
     pass_days(1)
-    expect position(family) == "lapsed, lapsed, 50.00"
+    expect position(bekeles) == "lapsed, lapsed, 50.00"
   })
 }
 
 test "what counts toward a warning goes by when it was recorded, and not by its date"
     with scenarios {
-  with_check((family, _) => {
-    waiver = `{"amount": 10, "reason": "out of work"}`
-    waiver_id = family.chair.post("/memberships/{family.home}/waivers", waiver).text_at("id")
-    expect told_to_pay(family) == "50.00 by 2027-03-15"
-    expect position(family) == "covered, warned, 50.00"
-    reverse_credit(family, waiver_id)
-    expect position(family) == "covered, warned, 50.00"
+  with_check((parish, _) => {
+    bekeles = parish.bekeles
+    waiver_id = bekeles.waive(10)
+    expect bekeles.warn() == "50.00 by 2027-03-15"
+    expect position(bekeles) == "covered, warned, 50.00"
+    bekeles.reverse_credit(waiver_id)
+    expect position(bekeles) == "covered, warned, 50.00"
 
     kill()
     start([])
-    _ = pay(family, 20, "2027-02-01")
-    expect position(family) == "covered, warned, 30.00"
-    _ = family.chair.post("/memberships/{family.home}/waivers", waiver.replace("10", "30"))
-    expect position(family) == "covered, needs_warning, 10.00"
+    _ = bekeles.pay(20, "2027-02-01")
+    expect position(bekeles) == "covered, warned, 30.00"
+    _ = bekeles.waive(30)
+    expect position(bekeles) == "covered, needs_warning, 10.00"
   })
 }
 
 test "after a check bounces, what a warning asked still can't be backdated into its period"
     with scenarios {
-  with_check((family, check_id) => {
-    _ = warn(family)
-    reverse_credit(family, check_id)
+  with_check((parish, check_id) => {
+    bekeles = parish.bekeles
+    _ = bekeles.warn()
+    bekeles.reverse_credit(check_id)
     pass_days(15)
-    expect pay(family, 60, "2027-03-15").text_at("error") == "would_cover_the_past"
-    expect position(family) == "lapsed, lapsed, 120.00"
+    expect bekeles.try_to_pay(60, "2027-03-15").text_at("error") == "would_cover_the_past"
+    expect position(bekeles) == "lapsed, lapsed, 120.00"
   })
 }
 
 test "when officers warn, take a payment and reverse a check at once, each counts once"
     with scenarios {
-  with_check((family, check_id) => {
+  with_check((parish, check_id) => {
+    bekeles = parish.bekeles
     _ = simulate(only: [], () => tasks.map_index(3, officer => match officer {
-      0 => { expect warn(family).status() == 201 }
-      1 => { expect pay(family, 25).status() == 201 }
-      else => reverse_credit(family, check_id)
+      0 => { expect bekeles.try_to_warn().status() == 201 }
+      1 => { expect bekeles.try_to_pay(25).status() == 201 }
+      else => bekeles.reverse_credit(check_id)
     }))
 
     // The payment is off what was asked or off what's left, and the check is in both or neither.
-    reply = standing(family)
+    reply = bekeles.standing()
     expect (reply.json_at("warnings.0.asked_for"), reply.json_at("dues.to_pay")) is (
       "60.00" | "35.00",
       "35.00",
@@ -882,56 +828,60 @@ test "when officers warn, take a payment and reverse a check at once, each count
 }
 
 test "of two warnings that stand, the standing follows the one that runs out first" with scenarios {
-  with_check((family, check_id) => {
+  with_check((parish, check_id) => {
+    Parish { chair, bekeles, .. } = parish
     amendment = bylaws_from("2027-03-16").replace(`"warning_days": 14`, `"warning_days": 3`)
-    expect family.chair.post("/bylaws", amendment).status() == 201
+    expect chair.post("/bylaws", amendment).status() == 201
     pass_days(14)
-    expect told_to_pay(family) == "80.00 by 2027-03-29"
+    expect bekeles.warn() == "80.00 by 2027-03-29"
 
     // The first warning is met and then revived on one day, and a second is given in between.
     pass_days(1)
-    payment_id = pay(family, 80).text_at("id")
-    reverse_credit(family, check_id)
-    expect told_to_pay(family) == "40.00 by 2027-03-19"
-    reverse_credit(family, payment_id)
-    expect standing(family).text_at("message")
+    payment_id = bekeles.pay(80)
+    bekeles.reverse_credit(check_id)
+    expect bekeles.warn() == "40.00 by 2027-03-19"
+    bekeles.reverse_credit(payment_id)
+    expect bekeles.standing().text_at("message")
       == "Pay 40.00 by 2027-03-19, or coverage lapses on 2027-03-20."
 
     pass_days(4)
-    expect position(family) == "lapsed, lapsed, 120.00"
+    expect position(bekeles) == "lapsed, lapsed, 120.00"
   })
 }
 
 test "of two warnings that run out together, the standing asks enough for both" with scenarios {
-  with_check((family, check_id) => {
-    _ = pay(family, 30)
-    expect told_to_pay(family) == "30.00 by 2027-03-15"
-    payment_id = pay(family, 30).text_at("id")
-    reverse_credit(family, check_id)
-    expect told_to_pay(family) == "40.00 by 2027-03-15"
-    reverse_credit(family, payment_id)
-    expect position(family) == "covered, warned, 40.00"
+  with_check((parish, check_id) => {
+    bekeles = parish.bekeles
+    _ = bekeles.pay(30)
+    expect bekeles.warn() == "30.00 by 2027-03-15"
+    payment_id = bekeles.pay(30)
+    bekeles.reverse_credit(check_id)
+    expect bekeles.warn() == "40.00 by 2027-03-15"
+    bekeles.reverse_credit(payment_id)
+    expect position(bekeles) == "covered, warned, 40.00"
 
-    _ = pay(family, 40)
-    expect standing(family).json_at("lapses") == "[]"
+    _ = bekeles.pay(40)
+    expect bekeles.standing().json_at("lapses") == "[]"
   })
 }
 
 // `State.rules` goes by the parish's date, so this checks that it refuses no honest change then.
 test "officers can go on recording when a new time zone sets the date back" with scenarios {
-  with_check((family, check_id) => {
-    withdrawal = "/memberships/{family.home}/warnings/{warn(family).text_at("id")}/withdrawal"
-    payment_id = pay(family, 10).text_at("id")
+  with_check((parish, check_id) => {
+    Parish { chair, bekeles, .. } = parish
+    withdrawal =
+      "/memberships/{bekeles.id}/warnings/{bekeles.try_to_warn().text_at("id")}/withdrawal"
+    payment_id = bekeles.pay(10)
     set_date_back()
 
-    expect pay(family, 5).text_at("on") == "2027-02-28"
-    for id in [payment_id, check_id] { reverse_credit(family, id) }
-    missed = family.chair.post(assign_turn(family, "2027-02-10"), `{"outcome": "missed"}`)
+    expect bekeles.try_to_pay(5).text_at("on") == "2027-02-28"
+    for id in [payment_id, check_id] { bekeles.reverse_credit(id) }
+    missed = chair.post(bekeles.assign_turn("2027-02-10"), `{"outcome": "missed"}`)
     expect missed.text_at("fine.due_on") == "2027-02-28"
-    expect family.chair.post(withdrawal, `{"reason": "wrong number"}`).status() == 204
-    expect warn(family).text_at("error") == "too_soon"
+    expect chair.post(withdrawal, `{"reason": "wrong number"}`).status() == 204
+    expect bekeles.try_to_warn().text_at("error") == "too_soon"
     pass_days(1)
-    expect told_to_pay(family) == "95.00 by 2027-03-15"
+    expect bekeles.warn() == "95.00 by 2027-03-15"
   })
 }
 
@@ -3074,47 +3024,47 @@ fn set_up_officers(name: Str) -> Customer {
   (former, former_id) = appoint(chair, "former{name}")
   _ = chair.delete("/officers/{former_id}")
   _ = log_in("abebe").post("/logout", "")
-  family = enroll_family(officer)
-  path = "/memberships/{family.home}"
+  Parish { bekeles, dawits, bekele, tsehay, almaz, .. } = enroll_parish(officer, "2026-01-01")
+  path = "/memberships/{bekeles.id}"
   amendment = bylaws_from(if name == access_test.names[0] { "2030-01-01" } else { "2031-01-01" })
   benefits =
     Relation.all.map(it => json.object().put("relation", it.name).put("amount", 50).finish())
   options = `{"newborns_wait": false, "due_day": 5, "reinstatement_days": 3, `
     + "\"benefits\": [{benefits.join(",")}], \"deducts_arrears\": false, \"effective_on\""
   _ = officer.post("/bylaws", amendment.replace(`{"effective_on"`, options))
-  _ = officer.post(assign_turn(family, "2027-01-10"), `{"outcome": "missed"}`)
-  _ = assign_turn(family, "2027-02-10")
-  _ = officer.post(
-    "{path}/credits/{pay(family, 20).text_at("id")}/reversal",
-    `{"reason": "bounced"}`,
-  )
-  _ = pay(family, 20, "2027-01-01")
-  neighbor = open_membership(officer, add_person(officer, "Girma", "1970-01-01"), "2026-01-01")
-  _ = officer.post("{path}/credits/{pay(family, 20).text_at("id")}/transfer", body([
-    ("membership_id", neighbor),
+  _ = officer.post(bekeles.assign_turn("2027-01-10"), `{"outcome": "missed"}`)
+  _ = bekeles.assign_turn("2027-02-10")
+  bekeles.reverse_credit(bekeles.pay(20))
+  _ = bekeles.pay(20, "2027-01-01")
+  _ = officer.post("{path}/credits/{bekeles.pay(20)}/transfer", body([
+    ("membership_id", dawits.id),
     ("reason", "wrong account"),
   ]))
   _ = officer.post(
-    "{path}/warnings/{warn(family).text_at("id")}/withdrawal",
+    "{path}/warnings/{bekeles.try_to_warn().text_at("id")}/withdrawal",
     `{"reason": "no answer"}`,
   )
-  _ = warn(family)
-  _ = grant(family, family.almaz, "2027-01-01", "2029-01-01")
-  hana = add_person(officer, "Hana", "2003-01-01")
-  _ = officer.post("/marriages", wedding(family.dawit, hana, "2027-01-10"))
-  _ = officer.post("/people/{hana}/departure", `{"on": "2027-02-20", "reason": "told late"}`)
+  _ = bekeles.warn()
+  _ = bekeles.grant(tsehay, "2027-01-01", "2029-01-01")
+  yonas = add_person(officer, "Yonas", "2003-01-01")
+  _ = officer.post(
+    "/people/{yonas}/moves",
+    giving("told late", moving(dawits.id, "child", "2026-06-01")),
+  )
+  _ = officer.post("/marriages", wedding(almaz, yonas, "2027-01-10"))
+  _ = officer.post("/people/{yonas}/departure", `{"on": "2027-02-20", "reason": "told late"}`)
   _ = officer.post(
     "/people/{add_person(officer, "Tesfaye", "1930-01-01")}/death",
     `{"on": "2027-02-20"}`,
   )
-  _ = take_over(family, family.almaz, "2027-02-01")
-  stays = officer.get("/people/{hana}").json_at("stays")
+  _ = bekeles.take_over(tsehay, "2027-02-01")
+  stays = officer.get("/people/{yonas}").json_at("stays")
   corrected =
-    `"name": "Hanna", "born_on": "2003-01-01", "phone": "555-0103", "died_on": "2027-02-25"`
-  _ = officer.put("/people/{hana}", giving("misheard", "\{{corrected}, \"stays\": {stays}}"))
-  _ = officer.post("/people/{family.bekele}/death", `{"on": "2027-02-20"}`)
-  benefit = "/people/{family.bekele}/benefit"
-  payout = `{"paid_to": "Almaz", "on": "2027-02-22", "amount": 100, "reason": "agreed"}`
+    `"name": "Jonas", "born_on": "2003-01-01", "phone": "555-0103", "died_on": "2027-02-25"`
+  _ = officer.put("/people/{yonas}", giving("misheard", "\{{corrected}, \"stays\": {stays}}"))
+  _ = officer.post("/people/{bekele}/death", `{"on": "2027-02-20"}`)
+  benefit = "/people/{bekele}/benefit"
+  payout = `{"paid_to": "Tsehay", "on": "2027-02-22", "amount": 100, "reason": "agreed"}`
   mistaken = officer.post(benefit, payout).text_at("id")
   _ = officer.post("/benefits/{mistaken}/reversal", `{"reason": "a mistake"}`)
   _ = officer.post(benefit, payout)
