@@ -8,7 +8,9 @@ import server/request_search
 import server/scenarios { Reply, TestClient, anonymous, as_user, kill, start }
 import ./model { benefit_in, Edition, Home, Society, Who }
 import ./rules/bylaws { Relation }
-import ./scenes/parish { enroll, enroll_parish, Family, Parish, with_long_arrears, with_parish }
+import ./scenes/parish {
+  enroll, enroll_parish, Family, Parish, with_long_arrears, with_parish, with_warning,
+}
 import ./scenes/requests {
   add_person, appoint, benefit_bylaws, body, bylaws_from, coverage, date_after, each_item,
   exceptions_of, explanation, first_bylaws, found_society, giving, household, last_minute, log_in,
@@ -397,8 +399,7 @@ test "a family goes from arrears to a warning to a lapse, and pays it off" with 
     _ = bekeles.pay(220)
     expect bekeles.standing().text_at("message")
       == "The dues are paid up. A lapse has been paid off, and coverage resumes on 2027-03-17."
-    expect bekeles.standing().json_at("lapses")
-      == `[{"first_day":"2027-03-16","last_day":"2027-03-16"}]`
+    expect bekeles.lapses() == `[{"first_day":"2027-03-16","last_day":"2027-03-16"}]`
     expect bekeles.try_to_warn().text_at("error") == "no_arrears"
   })
 }
@@ -420,7 +421,7 @@ test "the earliest lapse allows for an amendment that shortens the warning" with
     pass_days(5)
     _ = bekeles.warn()
     pass_days(4)
-    expect bekeles.standing().json_at("lapses") == `[{"first_day":"2027-03-20","last_day":null}]`
+    expect bekeles.lapses() == `[{"first_day":"2027-03-20","last_day":null}]`
   })
 }
 
@@ -433,8 +434,7 @@ test "a payment is backdated only if that leaves every lapsed day lapsed" with s
       == "would_cover_the_past"
     expect bekeles.try_to_pay(100, "2027-03-10").status() == 201
     expect bekeles.try_to_pay(200).status() == 201
-    expect bekeles.standing().json_at("lapses")
-      == `[{"first_day":"2027-03-16","last_day":"2027-03-18"}]`
+    expect bekeles.lapses() == `[{"first_day":"2027-03-16","last_day":"2027-03-18"}]`
   })
 }
 
@@ -697,7 +697,7 @@ test "an earlier check that bounces adds nothing to a warning, and needs a new o
     _ = bekeles.pay(60)
     pass_days(1)
     expect position(bekeles) == "covered, needs_warning, 60.00"
-    expect bekeles.standing().json_at("lapses") == "[]"
+    expect bekeles.lapses() == "[]"
     expect explanation(chair, bekele)[4..] == [
       "The membership hadn't lapsed. Its standing at the end of that day: 60.00 is in arrears, and the family has to be warned. Coverage can't lapse before 2027-03-31.",
     ]
@@ -861,7 +861,7 @@ test "of two warnings that run out together, the standing asks enough for both" 
     expect position(bekeles) == "covered, warned, 40.00"
 
     _ = bekeles.pay(40)
-    expect bekeles.standing().json_at("lapses") == "[]"
+    expect bekeles.lapses() == "[]"
   })
 }
 
@@ -885,59 +885,26 @@ test "officers can go on recording when a new time zone sets the date back" with
   })
 }
 
-// Bekele holds `home`, with his daughter Almaz. On March 1, they're warned to pay 60.00 by
-// March 15.
-data Warned { chair: TestClient, home: Text, bekele: Text, almaz: Text, warning: Text }
-
-fn with_warning(scene: fn(Warned)) {
-  with_server(() => {
-    chair = found_society()
-    fields = [("name", "Bekele"), ("born_on", "1960-05-01"), ("phone", "555-0101")]
-    bekele = chair.post("/people", body(fields)).text_at("id")
-    almaz = add_person(chair, "Almaz", "2006-02-01")
-    dates = [("on", "2026-01-01"), ("dues_from", "2026-12-01")]
-    named = body(dates + [("name", "the Bekele household"), ("holder_id", bekele)])
-    home = chair.post("/memberships", named).text_at("id")
-    expect chair.post("/people/{almaz}/moves", moving(home, "child", "2026-01-01")).status() == 200
-    told = chair.post("/memberships/{home}/warnings", `{"how": "phoned Bekele"}`)
-    expect (told.json_at("asked_for"), told.text_at("pay_by")) == ("60.00", "2027-03-15")
-    scene(Warned { chair, home, bekele, almaz, warning: told.text_at("id") })
-  })
-}
-
-fn Warned.pay(self, amount: Str, on: Str, reason: Str? = none) -> Reply {
-  payment = "\{\"amount\": {amount}, \"on\": \"{on}\"}"
-  @chair.post("/memberships/{@home}/payments", giving(reason, payment))
-}
-
-// As in "lapsed 20.01", with what there is to pay.
-fn stage_and_sum(officer: TestClient, membership_id: Str) -> Text {
-  reply = officer.get("/memberships/{membership_id}/standing")
-  "{reply.text_at("dues.stage")} {reply.json_at("dues.to_pay")}"
-}
-
-fn Warned.standing(self) -> Text { stage_and_sum(@chair, @home) }
-
 test "a payment that was made in time and recorded late prevents the lapse, given a reason"
     with scenarios {
-  with_warning(family => {
-    Warned { chair, home, bekele, .. } = family
+  with_warning(parish => {
+    Parish { chair, bekeles, bekele, .. } = parish
     pass_days(16)
-    refused = family.pay("60.00", "2027-03-14")
+    refused = bekeles.try_to_pay(60, "2027-03-14")
     expect (refused.status(), refused.text_at("error")) == (409, "would_cover_the_past")
-    expect family.pay("60.00", "2027-03-14", "the receipt book came late").status() == 201
+    expect bekeles.try_to_pay(60, "2027-03-14", "the receipt book came late").status() == 201
     expect refused.text_at("message").contains("reason")
 
-    expect exceptions_of(chair, home) == ["2027-03-16 2027-03-17 the receipt book came late"]
-    expect last_minute(chair, home)
+    expect exceptions_of(chair, bekeles.id) == ["2027-03-16 2027-03-17 the receipt book came late"]
+    expect last_minute(chair, bekeles.id)
       == "Made an exception (lapse) for the Bekele household from 2027-03-16 through 2027-03-17: the receipt book came late"
     expect status_on(chair, bekele, "2027-03-16") == "covered"
     explained = explanation(chair, bekele, "2027-03-16")
     expect explained.last()
       == "On 2027-03-17, abebe recorded an exception (lapse) for 2027-03-16 through 2027-03-17: the receipt book came late"
     expect not explained.any(sentence => sentence.contains("paid in time"))
-    expect chair.get("/memberships/{home}/standing").json_at("lapses") == "[]"
-    expect family.standing() == "needs_warning 20.00"
+    expect bekeles.lapses() == "[]"
+    expect bekeles.stage() == "needs_warning 20.00"
 
     pass_days(13)
     expect status_on(chair, bekele, "2027-03-30") == "covered"
@@ -946,75 +913,69 @@ test "a payment that was made in time and recorded late prevents the lapse, give
 
 test "a payment that was made during a lapse and recorded late ends it on its own date"
     with scenarios {
-  with_warning(family => {
-    Warned { chair, home, bekele, .. } = family
+  with_warning(parish => {
+    Parish { chair, bekeles, bekele, .. } = parish
     pass_days(24)
-    expect family.pay("80.00", "2027-03-20", "left in a drawer").status() == 201
-    expect exceptions_of(chair, home) == ["2027-03-21 2027-03-25 left in a drawer"]
+    expect bekeles.try_to_pay(80, "2027-03-20", "left in a drawer").status() == 201
+    expect exceptions_of(chair, bekeles.id) == ["2027-03-21 2027-03-25 left in a drawer"]
     expect [16, 20, 21].map(day => status_on(chair, bekele, "2027-03-{day}"))
       == ["lapsed", "lapsed", "covered"]
   })
 }
 
 test "a late payment that undoes two lapses has an exception for each" with scenarios {
-  with_warning(family => {
-    Warned { chair, home, .. } = family
+  with_warning(parish => {
+    bekeles = parish.bekeles
     pass_days(17)
-    check_id = family.pay("80.00", "2027-03-18").text_at("id")
+    check_id = bekeles.pay(80, "2027-03-18")
     pass_days(1)
-    _ = chair.post("/memberships/{home}/credits/{check_id}/reversal", `{"reason": "bounced"}`)
-    _ = chair.post("/memberships/{home}/warnings", `{"how": "phoned again"}`)
+    bekeles.reverse_credit(check_id)
+    _ = bekeles.warn()
     pass_days(16)
-    later = Warned { ..family, chair: log_in("abebe") }
-    expect later.pay("80.00", "2027-03-14", "mislaid").status() == 201
-    expect exceptions_of(later.chair, home)
+    later = Family { ..bekeles, chair: log_in("abebe") }
+    expect later.try_to_pay(80, "2027-03-14", "mislaid").status() == 201
+    expect exceptions_of(later.chair, bekeles.id)
       == ["2027-03-16 2027-03-18 mislaid", "2027-04-03 2027-04-04 mislaid"]
   })
 }
 
 test "a payment's reason is minuted even if no day changes, and can't be blank" with scenarios {
-  with_warning(family => {
-    Warned { chair, home, .. } = family
+  with_warning(parish => {
+    Parish { chair, bekeles, .. } = parish
     pass_days(16)
-    expect family.pay("59.99", "2027-03-14", each(" ", "")).status() == 400
-    expect family.pay("59.99", "2027-03-14", "found in the box").status() == 201
-    expect last_minute(chair, home)
+    expect bekeles.try_to_pay(59.99, "2027-03-14", each(" ", "")).status() == 400
+    expect bekeles.try_to_pay(59.99, "2027-03-14", "found in the box").status() == 201
+    expect last_minute(chair, bekeles.id)
       == "the Bekele household had a payment of 59.99 on 2027-03-14. Reason: found in the box"
-    expect exceptions_of(chair, home).is_empty()
-    expect family.standing() == "lapsed 20.01"
+    expect exceptions_of(chair, bekeles.id).is_empty()
+    expect bekeles.stage() == "lapsed 20.01"
   })
 }
 
 test "when two officers enter late payments at once, the lapsed days get one exception"
     with scenarios {
-  with_warning(family => {
+  with_warning(parish => {
+    Parish { chair, bekeles, .. } = parish
     pass_days(16)
     statuses = simulate(only: [], () => {
-      tasks.map_index(2, _ => family.pay("60.00", "2027-03-14", "came late").status())
+      tasks.map_index(2, _ => bekeles.try_to_pay(60, "2027-03-14", "came late").status())
     })
 
     expect statuses == [201, 201]
-    expect exceptions_of(family.chair, family.home) == ["2027-03-16 2027-03-17 came late"]
+    expect exceptions_of(chair, bekeles.id) == ["2027-03-16 2027-03-17 came late"]
   })
 }
 
-// Returns the ids of the new membership and of Dawit, who has held it since 2026-01-01.
-fn other_household(officer: TestClient) -> (Text, Text) {
-  dawit = add_person(officer, "Dawit", "2002-06-15")
-  (open_membership(officer, dawit, "2026-01-01"), dawit)
-}
-
 test "nobody is taken out of a lapsed household for a past day without a reason" with scenarios {
-  with_warning(family => {
-    Warned { chair, bekele, almaz, .. } = family
-    (other, _) = other_household(chair)
+  with_warning(parish => {
+    Parish { chair, dawits, bekele, almaz, .. } = parish
     pass_days(24)
     minutes = chair.get("/minutes").body
     for (path, request) in [
       (Text("/memberships"), opening(bekele, "2027-03-10")),
       ("/people/{almaz}/departure", body([("on", "2027-03-10")])),
       ("/memberships", opening(almaz, "2027-03-24")),
-      ("/people/{almaz}/moves", moving(other, "other", "2027-03-24")),
+      ("/people/{almaz}/moves", moving(dawits.id, "other", "2027-03-24")),
     ] {
       refused = chair.post(path, request)
       expect refused.status() == 409
@@ -1030,29 +991,27 @@ test "nobody is taken out of a lapsed household for a past day without a reason"
 
 test "a marriage that's entered late is minuted with its reason and the lapsed days"
     with scenarios {
-  with_warning(family => {
-    Warned { chair, home, almaz, .. } = family
-    (_, dawit) = other_household(chair)
+  with_warning(parish => {
+    Parish { chair, bekeles, almaz, dawit, .. } = parish
     pass_days(24)
     marriage = wedding(dawit, almaz, "2027-03-20")
     expect chair.post("/marriages", marriage).status() == 409
     expect chair.post("/marriages", giving("the certificate came late", marriage)).status() == 201
     expect [19, 20].map(day => status_on(chair, almaz, "2027-03-{day}")) == ["lapsed", "covered"]
-    expect last_minute(chair, each(almaz, home))
-      == "Almaz is in the household as spouse from 2027-03-20. That takes them out of the Bekele household while it was lapsed, 2027-03-20 through 2027-03-24. Reason: the certificate came late"
+    expect last_minute(chair, each(almaz, bekeles.id))
+      == "Almaz is in the Dawit household as spouse from 2027-03-20. That takes them out of the Bekele household while it was lapsed, 2027-03-20 through 2027-03-24. Reason: the certificate came late"
   })
 }
 
 test "a lapse that begins today calls for no reason, though one that's given is minuted"
     with scenarios {
-  with_warning(family => {
-    Warned { chair, almaz, .. } = family
-    (other, dawit) = other_household(chair)
+  with_warning(parish => {
+    Parish { chair, dawits, almaz, dawit, .. } = parish
     pass_days(15)
     (path, request, status) = each(
       (Text("/marriages"), wedding(dawit, almaz, "2027-03-10"), 201),
       (Text("/memberships"), opening(almaz, "2027-03-10"), 201),
-      ("/people/{almaz}/moves", moving(other, "other", "2027-03-10"), 200),
+      ("/people/{almaz}/moves", moving(dawits.id, "other", "2027-03-10"), 200),
       ("/people/{almaz}/departure", body([("on", "2027-03-10")]), 200),
     )
 
@@ -1065,32 +1024,32 @@ test "a lapse that begins today calls for no reason, though one that's given is 
 
 test "a death, a takeover, a new relation and a closing are backdated into a lapse as they are"
     with scenarios {
-  with_warning(family => {
-    Warned { chair, home, bekele, almaz, .. } = family
+  with_warning(parish => {
+    Parish { chair, bekeles, bekele, almaz, .. } = parish
     pass_days(24)
     on = "2027-03-18"
     (path, request) = each(
       ("/people/{bekele}/death", body([("on", on)])),
-      ("/people/{almaz}/moves", moving(home, "other", on)),
-      ("/memberships/{home}/closing", body([("on", on), ("reason", "moved away")])),
+      ("/people/{almaz}/moves", moving(bekeles.id, "other", on)),
+      ("/memberships/{bekeles.id}/closing", body([("on", on), ("reason", "moved away")])),
     )
 
     expect chair.post(path, request).status() == 200
     expect not chair.get("/minutes").contains("lapsed")
     if path.ends_with("death") {
       takeover = body([("successor_id", almaz), ("on", "2027-03-19")])
-      expect chair.post("/memberships/{home}/takeover", takeover).status() == 200
+      expect chair.post("/memberships/{bekeles.id}/takeover", takeover).status() == 200
     }
   })
 }
 
 test "a departure that's moved earlier takes a reason for just the days that it removes"
     with scenarios {
-  with_warning(family => {
-    Warned { chair, home, almaz, .. } = family
+  with_warning(parish => {
+    Parish { chair, bekeles, almaz, .. } = parish
     pass_days(24)
     closing = `{"on": "2027-03-22", "reason": "moved away"}`
-    expect chair.post("/memberships/{home}/closing", closing).status() == 200
+    expect chair.post("/memberships/{bekeles.id}/closing", closing).status() == 200
     (path, earlier) = ("/people/{almaz}/departure", `{"on": "2027-03-10"}`)
     expect chair.post(path, earlier).status() == 409
     expect chair.post(path, giving("she left first", earlier)).status() == 200
@@ -1100,11 +1059,11 @@ test "a departure that's moved earlier takes a reason for just the days that it 
 
 test "of a late payment and a backdated departure at once, each sees what the other saved"
     with scenarios {
-  with_warning(family => {
-    Warned { chair, almaz, .. } = family
+  with_warning(parish => {
+    Parish { chair, bekeles, almaz, .. } = parish
     pass_days(24)
     statuses = simulate(only: [], () => tasks.map_index(2, officer => match officer {
-      0 => family.pay("60.00", "2027-03-14", "came late").status()
+      0 => bekeles.try_to_pay(60, "2027-03-14", "came late").status()
       else => chair.post("/people/{almaz}/departure", `{"on": "2027-03-10"}`).status()
     }))
 
@@ -1114,76 +1073,69 @@ test "of a late payment and a backdated departure at once, each sees what the ot
   })
 }
 
-// Corrects Bekele's record, sending his stays as they are. `fields` has the other fields to send,
-// each followed by a comma.
-fn Warned.correct_bekele(self, fields: Str) -> Reply {
-  stays = @chair.get("/people/{@bekele}").json_at("stays")
-  always_sent = `"name": "Bekele", "born_on": "1960-05-01", "reason": "misheard", "stays": `
-  @chair.put("/people/{@bekele}", "\{{fields}{always_sent}{stays}}")
-}
-
 // The day of death, the last day of the first stay and the phone, as JSON.
 fn death_and_phone(person: Reply) -> Text {
   ["died_on", "stays.0.last_day", "phone"].map(path => person.json_at(path)).join(" ")
 }
 
-// It's March 10, and Bekele's death has been entered as March 5.
-fn with_death(scene: fn(Warned)) {
-  with_warning(family => {
+// It's March 10. Bekele has a phone, and his death has been entered as March 5.
+fn with_death(scene: fn(Parish)) {
+  with_warning(parish => {
+    expect parish.correct_bekele(`"phone": "555-0101",`).status() == 200
     pass_days(9)
-    expect family.chair.post("/people/{family.bekele}/death", `{"on": "2027-03-05"}`).status()
-      == 200
-    scene(family)
+    parish.record_death(parish.bekele, march(5))
+    scene(parish)
   })
 }
 
 test "a correction that moves a death moves the end of the stay with it" with scenarios {
-  with_death(family => {
-    expect family.correct_bekele(`"died_on": "2027-03-06",`).status() == 200
-    expect explanation(family.chair, family.bekele)[0] == "Bekele was covered on 2027-03-06."
-    expect death_and_phone(family.chair.get("/people/{family.bekele}"))
-      == `"2027-03-06" "2027-03-06" "555-0101"`
-    expect death_and_phone(family.correct_bekele(`"died_on": "2027-03-04",`))
+  with_death(parish => {
+    Parish { chair, bekele, .. } = parish
+    expect parish.correct_bekele(`"died_on": "2027-03-06",`).status() == 200
+    expect explanation(chair, bekele)[0] == "Bekele was covered on 2027-03-06."
+    expect death_and_phone(chair.get("/people/{bekele}")) == `"2027-03-06" "2027-03-06" "555-0101"`
+    expect death_and_phone(parish.correct_bekele(`"died_on": "2027-03-04",`))
       == `"2027-03-04" "2027-03-04" "555-0101"`
-    expect death_and_phone(family.correct_bekele("")) == `"2027-03-04" "2027-03-04" "555-0101"`
-    expect death_and_phone(family.correct_bekele(`"died_on": null, "phone": null,`))
+    expect death_and_phone(parish.correct_bekele()) == `"2027-03-04" "2027-03-04" "555-0101"`
+    expect death_and_phone(parish.correct_bekele(`"died_on": null, "phone": null,`))
       == "null null null"
   })
 }
 
 test "a correction keeps a death and a phone number that it doesn't mention" with scenarios {
-  with_death(family => {
-    expect death_and_phone(family.correct_bekele("")) == `"2027-03-05" "2027-03-05" "555-0101"`
-    expect death_and_phone(family.correct_bekele(`"phone": "555-0102",`))
+  with_death(parish => {
+    expect death_and_phone(parish.correct_bekele()) == `"2027-03-05" "2027-03-05" "555-0101"`
+    expect death_and_phone(parish.correct_bekele(`"phone": "555-0102",`))
       == `"2027-03-05" "2027-03-05" "555-0102"`
   })
 }
 
 test "a death isn't corrected if the stay that follows it would break another rule" with scenarios {
-  with_death(family => {
-    Warned { chair, home, bekele, almaz, .. } = family
+  with_death(parish => {
+    Parish { chair, bekeles, bekele, almaz, .. } = parish
     (path, request) = each(
-      ("/memberships/{home}/takeover", body([("successor_id", almaz), ("on", "2027-03-06")])),
-      ("/memberships/{home}/closing", body([("reason", "none left"), ("on", "2027-03-06")])),
+      ("/memberships/{bekeles.id}/takeover", body([("successor_id", almaz), ("on", "2027-03-06")])),
+      ("/memberships/{bekeles.id}/closing", body([("reason", "none left"), ("on", "2027-03-06")])),
     )
 
     expect chair.post(path, request).status() == 200
     record = chair.get("/people/{bekele}").body
     for died_on in [`"2027-03-06"`, "null", `"2025-12-31"`] {
-      expect family.correct_bekele("\"died_on\": {died_on},").status() == 409
+      expect parish.correct_bekele("\"died_on\": {died_on},").status() == 409
     }
 
-    expect family.correct_bekele(`"died_on": "2027-03-11",`).text_at("error") == "in_the_future"
+    expect parish.correct_bekele(`"died_on": "2027-03-11",`).text_at("error") == "in_the_future"
     expect chair.get("/people/{bekele}").body == record
   })
 }
 
 test "the minutes of a reversal, a withdrawal and an ending name the membership" with scenarios {
-  with_warning(family => {
-    Warned { chair, home, almaz, warning, .. } = family
+  with_warning(parish => {
+    Parish { chair, bekeles, almaz, .. } = parish
     pass_days(9)
-    path = "/memberships/{home}"
-    payment = family.pay("5.00", "2027-03-10").text_at("id")
+    path = "/memberships/{bekeles.id}"
+    payment = bekeles.pay(5, "2027-03-10")
+    warning = bekeles.standing().text_at("warnings.0.id")
     granted = json.object()
       .put("first_day", "2027-03-10")
       .put("last_day", "2027-12-31")
@@ -1313,7 +1265,7 @@ fn Bereaved.pay(self, amount: Int) {
   expect @chair.post("/memberships/{@home}/payments", payment).status() == 201
 }
 
-fn Bereaved.standing(self) -> Text { stage_and_sum(@chair, @home) }
+fn Bereaved.standing(self) -> Text { Family { chair: @chair, id: @home, holder: @bekele }.stage() }
 fn Bereaved.statement(self) -> Reply { @chair.get("/memberships/{@home}/statement") }
 
 // The statement's credits, as in ["deduction 60.00 2027-03-10"], without those that are reversed.
@@ -1614,7 +1566,7 @@ test "a payout is flagged by no death, another relation or household, or no cove
     family.correct_bekele("Bekele", "Bekele Tadesse")
     expect family.benefit(bekele).body == payout.body
 
-    (other, dawit) = other_household(chair)
+    Family { id: other, holder: dawit, .. } = enroll(chair, "Dawit")
     expect chair.post("/people/{dawit}/departure", `{"on": "2026-01-01"}`).status() == 200
     (was, now, refusal) = each(
       (`"2027-03-05"`, Text("null"), "409 no_death"),
@@ -1764,7 +1716,9 @@ fn Neighbors.owed(self, on: Str = "") -> Text {
   [@bekeles, @dawits].map(home => @statement(home, on).json_at("owed")).join(" ")
 }
 
-fn Neighbors.standing(self, home: Str) -> Text { stage_and_sum(@chair, home) }
+fn Neighbors.standing(self, home: Str) -> Text {
+  Family { chair: @chair, id: home, holder: "" }.stage()
+}
 
 test "a moved payment is the right family's from its date, and never was the other's"
     with scenarios {

@@ -29,6 +29,14 @@ pub fn with_parish(scene: fn(Parish), bylaws: Str = first_bylaws, dues_from: Str
 // Each family owes 300.00 on March 1, of which 280.00 is in arrears.
 pub fn with_long_arrears(scene: fn(Parish)) { with_parish(scene, dues_from: "2026-01-01") }
 
+// The Bekeles have been warned on March 1 to pay 60.00 by March 15.
+pub fn with_warning(scene: fn(Parish), bylaws: Str = first_bylaws) {
+  with_parish(parish => {
+    expect parish.bekeles.warn() == "60.00 by 2027-03-15"
+    scene(parish)
+  }, bylaws)
+}
+
 pub fn enroll_parish(chair: TestClient, dues_from: Str) -> Parish {
   bekeles = enroll(chair, "Bekele", dues_from)
   tsehay = bekeles.add("Tsehay", "spouse", born_on: "1964-02-01", phone: "555-0102")
@@ -59,6 +67,18 @@ pub fn Family.add(
   id = @chair.post("/people", person.finish()).text_at("id")
   expect @chair.post("/people/{id}/moves", moving(@id, relation, since)).status() == 200
   id
+}
+
+pub fn Parish.record_death(self, id: Str, on: Str) {
+  expect @chair.post("/people/{id}/death", body([("on", on)])).status() == 200
+}
+
+// Corrects Bekele's record, sending his stays as they are. `fields` has the other fields to send,
+// each followed by a comma.
+pub fn Parish.correct_bekele(self, fields: Str = "") -> Reply {
+  stays = @chair.get("/people/{@bekele}").json_at("stays")
+  always_sent = `"name": "Bekele", "born_on": "1960-05-01", "reason": "misheard", "stays": `
+  @chair.put("/people/{@bekele}", "\{{fields}{always_sent}{stays}}")
 }
 
 pub fn Family.take_over(self, successor_id: Str, on: Str) -> Reply {
@@ -135,3 +155,11 @@ pub fn Family.statement(self, on: Str = "") -> Reply {
 pub fn Family.standing(self, on: Str = "") -> Reply {
   @chair.get("/memberships/{@id}/standing?on={on}")
 }
+
+// As in "lapsed 20.01", with what there is to pay.
+pub fn Family.stage(self) -> Text {
+  reply = @standing()
+  "{reply.text_at("dues.stage")} {reply.json_at("dues.to_pay")}"
+}
+
+pub fn Family.lapses(self) -> Text { @standing().json_at("lapses") }
