@@ -74,11 +74,13 @@ pub fn Parish.record_death(self, id: Str, on: Str) {
 }
 
 // Corrects Bekele's record, sending his stays as they are. `fields` has the other fields to send,
-// each followed by a comma.
-pub fn Parish.correct_bekele(self, fields: Str = "") -> Reply {
+// each followed by a comma. `replacing` is a text in the request, and another to send in its place.
+pub fn Parish.correct_bekele(self, fields: Str = "", replacing: (Str, Str)? = none) -> Reply {
   stays = @chair.get("/people/{@bekele}").json_at("stays")
   always_sent = `"name": "Bekele", "born_on": "1960-05-01", "reason": "misheard", "stays": `
-  @chair.put("/people/{@bekele}", "\{{fields}{always_sent}{stays}}")
+  var correction = "\{{fields}{always_sent}{stays}}"
+  if replacing is some((was, now)) { correction = correction.replace(was, now) }
+  @chair.put("/people/{@bekele}", correction)
 }
 
 pub fn Family.take_over(self, successor_id: Str, on: Str) -> Reply {
