@@ -8,8 +8,9 @@ import server/request_search
 import server/scenarios { Reply, TestClient, anonymous, as_user, kill, start }
 import ./model { benefit_in, Edition, Home, Society, Who }
 import ./rules/bylaws { Relation }
+import ./rules/money { Money }
 import ./scenes/parish {
-  enroll, enroll_parish, Family, Parish, with_long_arrears, with_parish, with_warning,
+  enroll, enroll_parish, Family, Parish, pass_along, with_long_arrears, with_parish, with_warning,
 }
 import ./scenes/requests {
   add_person, appoint, benefit_bylaws, body, bylaws_from, coverage, date_after, each_item,
@@ -1591,130 +1592,61 @@ test "payouts are listed by their day, and then as recorded, with the range's to
   })
 }
 
-// Bekele holds `bekeles` and Dawit holds `dawits`. Each owes 60.00 in arrears on March 1.
-data Neighbors { chair: TestClient, bekeles: Text, dawits: Text, bekele: Text, dawit: Text }
-
-fn with_neighbors(scene: fn(Neighbors), bylaws: Str = benefit_bylaws) {
-  with_server(() => {
-    chair = log_in("abebe")
-    expect chair.post("/bylaws", bylaws).status() == 201
-    ids = ["Bekele", "Dawit"].map(name => {
-      holder = add_person(chair, name, "1960-05-01")
-      dates = [("on", "2026-01-01"), ("dues_from", "2026-12-01")]
-      named = body(dates + [("name", "the {name} household"), ("holder_id", holder)])
-      (chair.post("/memberships", named).text_at("id"), holder)
-    })
-
-    scene(Neighbors {
-      chair,
-      bekeles: ids[0].0,
-      dawits: ids[1].0,
-      bekele: ids[0].1,
-      dawit: ids[1].1,
-    })
-  })
-}
-
-// Returns the credit's id.
-fn Neighbors.pay(self, home: Str, amount: Int, on: Str? = none) -> Text {
-  var payment = json.object().put("amount", amount).put("note", "receipt 41")
-  if on is some(date) { payment = payment.put("on", date) }
-  @chair.post("/memberships/{home}/payments", payment.finish()).text_at("id")
-}
-
 // It's March 10. The scene is given the Bekeles' 60.00, which was posted to the Dawits on March 2.
-fn with_mistake(scene: fn(Neighbors, Str)) {
-  with_neighbors(parish => {
+fn with_mistake(scene: fn(Parish, Str)) {
+  with_parish(parish => {
     pass_days(1)
-    id = parish.pay(parish.dawits, 60)
+    payment = `{"amount": 60, "note": "receipt 41"}`
+    id = parish.chair.post("/memberships/{parish.dawits.id}/payments", payment).text_at("id")
     pass_days(8)
     scene(parish, id)
-  })
-}
-
-fn Neighbors.transfer(self, from: Str, id: Str, to: Str, reason: Str = "wrong account") -> Reply {
-  request = body([("membership_id", to), ("reason", reason)])
-  @chair.post("/memberships/{from}/credits/{id}/transfer", request)
-}
-
-// Moves a credit from the Dawits to the Bekeles, and returns its new id.
-fn Neighbors.mend(self, id: Str) -> Text {
-  reply = @transfer(@dawits, id, @bekeles)
-  expect reply.status() == 201
-  reply.text_at("id")
-}
-
-fn Neighbors.reverse_credit(self, home: Str, id: Str) -> Reply {
-  @chair.post("/memberships/{home}/credits/{id}/reversal", `{"reason": "bounced"}`)
-}
-
-fn Neighbors.try_to_warn(self, home: Str) -> Reply {
-  @chair.post("/memberships/{home}/warnings", `{"how": "phoned"}`)
-}
-
-fn Neighbors.warn(self, home: Str) -> Text {
-  told = @try_to_warn(home)
-  "{told.json_at("asked_for")} by {told.text_at("pay_by")}"
-}
-
-fn Neighbors.statement(self, home: Str, on: Str = "") -> Reply {
-  @chair.get("/memberships/{home}/statement?on={on}")
-}
-
-// What the Bekeles owe, and then what the Dawits do.
-fn Neighbors.owed(self, on: Str = "") -> Text {
-  [@bekeles, @dawits].map(home => @statement(home, on).json_at("owed")).join(" ")
-}
-
-fn Neighbors.standing(self, home: Str) -> Text {
-  Family { chair: @chair, id: home, holder: "" }.stage()
+  }, benefit_bylaws)
 }
 
 test "a moved payment is the right family's from its date, and never was the other's"
     with scenarios {
   with_mistake((parish, id) => {
-    Neighbors { chair, bekeles, dawits, .. } = parish
+    Parish { chair, bekeles, dawits, .. } = parish
     credit =
       `"kind":"payment","on":"2027-03-02","amount":60.00,"note":"receipt 41","reversed_on":null`
     minutes = chair.get("/minutes").int_at("items.size")
-    moved = parish.transfer(dawits, id, bekeles)
+    moved = dawits.try_to_transfer(id, bekeles.id)
     expect moved.status() == 201 and moved.text_at("id") != id
-    expect moved.body.ends_with("{credit},\"moved_from\":\"{dawits}\",\"moved_to\":null}")
-    expect parish.statement(bekeles).json_at("credits") == "[{moved.body}]"
-    expect parish.statement(dawits).json_at("credits")
-      == "[\{\"id\":\"{id}\",{credit},\"moved_from\":null,\"moved_to\":\"{bekeles}\"}]"
+    expect moved.body.ends_with("{credit},\"moved_from\":\"{dawits.id}\",\"moved_to\":null}")
+    expect bekeles.statement().json_at("credits") == "[{moved.body}]"
+    expect dawits.statement().json_at("credits")
+      == "[\{\"id\":\"{id}\",{credit},\"moved_from\":null,\"moved_to\":\"{bekeles.id}\"}]"
 
     expect parish.owed() == "20.00 80.00"
-    expect parish.standing(bekeles) == "in_grace 20.00"
-    expect parish.standing(dawits) == "needs_warning 60.00"
+    expect bekeles.stage() == "in_grace 20.00"
+    expect dawits.stage() == "needs_warning 60.00"
     expect chair.get("/minutes").int_at("items.size") == minutes + 1
-    for about in [bekeles, dawits] {
+    for about in [bekeles.id, dawits.id] {
       expect last_minute(chair, about)
         == "Moved the payment of 60.00 on 2027-03-02 from the Dawit household to the Bekele household. Reason: wrong account"
     }
 
     expect parish.owed(march(5)) == "20.00 80.00" and parish.owed(march(1)) == "80.00 80.00"
-    earlier = parish.statement(dawits, march(5))
+    earlier = dawits.statement(march(5))
     expect [0, 1, 2, 3].all(at => earlier.json_at("charges.{at}.settled") == "0.00")
   })
 }
 
 test "a moved payment counts toward a warning, even one that was given after its date"
     with scenarios {
-  with_neighbors(parish => {
-    Neighbors { chair, bekeles, dawits, bekele, .. } = parish
-    (amount, is_early) = (each(60, 25), each(false, true))
-    var id = if is_early { parish.pay(dawits, amount, "2027-02-20") } else { "" }
-    expect parish.warn(bekeles) == "60.00 by 2027-03-15"
+  with_parish(parish => {
+    Parish { chair, bekeles, dawits, bekele, .. } = parish
+    (amount, is_early) = (Money(each(60, 25)), each(false, true))
+    var id = if is_early { dawits.pay(amount, "2027-02-20") } else { "" }
+    expect bekeles.warn() == "60.00 by 2027-03-15"
     pass_days(1)
-    if not is_early { id = parish.pay(dawits, amount) }
+    if not is_early { id = dawits.pay(amount) }
     pass_days(13)
-    _ = parish.mend(id)
-    expect parish.standing(bekeles)
-      == if amount == 60 { "needs_warning 20.00" } else { "warned 35.00" }
+    _ = dawits.transfer(id, bekeles)
+    expect bekeles.stage() == if amount == 60 { "needs_warning 20.00" } else { "warned 35.00" }
 
     pass_days(1)
-    expect (status_on(chair, bekele, march(16)), parish.standing(bekeles))
+    expect (status_on(chair, bekele, march(16)), bekeles.stage())
       == if amount == 60 { ("covered", "needs_warning 20.00") } else { ("lapsed", "lapsed 55.00") }
   })
 }
@@ -1722,71 +1654,71 @@ test "a moved payment counts toward a warning, even one that was given after its
 test "a payment that has moved can't be moved or reversed, but the new credit can move back"
     with scenarios {
   with_mistake((parish, id) => {
-    Neighbors { bekeles, dawits, .. } = parish
-    new_id = parish.mend(id)
+    Parish { bekeles, dawits, .. } = parish
+    new_id = dawits.transfer(id, bekeles)
     pass_days(1)
-    expect refusal(parish.transfer(dawits, id, each(bekeles, dawits))) == "409 moved"
-    expect refusal(parish.reverse_credit(dawits, id)) == "409 moved"
-    expect parish.transfer(bekeles, new_id, dawits).text_at("moved_from") == bekeles
+    expect refusal(dawits.try_to_transfer(id, each(bekeles.id, dawits.id))) == "409 moved"
+    expect refusal(dawits.try_to_reverse(id)) == "409 moved"
+    expect bekeles.try_to_transfer(new_id, dawits.id).text_at("moved_from") == bekeles.id
 
     expect parish.owed() == "80.00 20.00" and parish.owed(march(5)) == "80.00 20.00"
-    (twice, once) = (parish.statement(dawits), parish.statement(bekeles))
+    (twice, once) = (dawits.statement(), bekeles.statement())
     expect (twice.int_at("credits.size"), once.int_at("credits.size")) == (2, 1)
     expect [0, 1].all(at => twice.json_at("credits.{at}.amount") == "60.00")
-    expect ["from", "to"].all(way => once.text_at("credits.0.moved_{way}") == dawits)
+    expect ["from", "to"].all(way => once.text_at("credits.0.moved_{way}") == dawits.id)
   })
 }
 
 test "a moved payment is reversed as any other is, and then can't be moved" with scenarios {
   with_mistake((parish, id) => {
-    Neighbors { bekeles, dawits, .. } = parish
-    new_id = parish.mend(id)
+    Parish { bekeles, dawits, .. } = parish
+    new_id = dawits.transfer(id, bekeles)
     pass_days(2)
-    expect parish.reverse_credit(bekeles, new_id).text_at("moved_from") == dawits
+    expect bekeles.try_to_reverse(new_id).text_at("moved_from") == dawits.id
     expect parish.owed() == "80.00 80.00" and parish.owed(march(11)) == "20.00 80.00"
-    expect refusal(parish.transfer(bekeles, new_id, each(dawits, bekeles))) == "409 reversed"
+    expect refusal(bekeles.try_to_transfer(new_id, each(dawits.id, bekeles.id))) == "409 reversed"
   })
 }
 
 test "a move that's refused saves nothing" with scenarios {
   with_mistake((parish, id) => {
-    Neighbors { chair, bekeles, dawits, .. } = parish
+    Parish { chair, bekeles, dawits, .. } = parish
     opened =
       [2, 3].map(day => open_membership(chair, add_person(chair, "Hana", "1990-01-01"), march(day)))
-    waiver = `{"amount": 5, "reason": "out of work"}`
-    waiver_id = chair.post("/memberships/{dawits}/waivers", waiver).text_at("id")
-    expect parish.reverse_credit(dawits, waiver_id).status() == 200
+    waiver_id = dawits.waive(5)
+    expect dawits.try_to_reverse(waiver_id).status() == 200
     minutes = chair.get("/minutes").body
 
-    expect refusal(parish.transfer(dawits, id, dawits)) == "409 same_membership"
-    expect refusal(parish.transfer(dawits, id, opened[1])) == "409 too_soon"
-    expect refusal(parish.transfer(dawits, waiver_id, dawits)) == "409 not_a_payment"
+    expect refusal(dawits.try_to_transfer(id, dawits.id)) == "409 same_membership"
+    expect refusal(dawits.try_to_transfer(id, opened[1])) == "409 too_soon"
+    expect refusal(dawits.try_to_transfer(waiver_id, dawits.id)) == "409 not_a_payment"
     for (from, credit_id, to) in [
-      (dawits[..], id, "nowhere"),
+      (dawits, id, "nowhere"),
       (dawits, waiver_id, "nowhere"),
-      ("nowhere", id, bekeles),
-      (dawits, "nothing", bekeles),
-      (bekeles, id, dawits),
+      (Family { ..dawits, id: "nowhere" }, id, bekeles.id),
+      (dawits, "nothing", bekeles.id),
+      (bekeles, id, dawits.id),
     ] {
-      expect parish.transfer(from, credit_id, to).status() == 404
+      expect from.try_to_transfer(credit_id, to).status() == 404
     }
 
-    expect parish.transfer(dawits, id, bekeles, reason: " ").status() == 400
-    unexplained = body([("membership_id", bekeles)])
-    expect chair.post("/memberships/{dawits}/credits/{id}/transfer", unexplained).status() == 400
+    expect dawits.try_to_transfer(id, bekeles.id, reason: " ").status() == 400
+    unexplained = body([("membership_id", bekeles.id)])
+    expect chair.post("/memberships/{dawits.id}/credits/{id}/transfer", unexplained).status() == 400
     expect chair.get("/minutes").body == minutes and parish.owed() == "80.00 20.00"
-    expect parish.transfer(dawits, id, opened[0]).status() == 201
+    expect dawits.try_to_transfer(id, opened[0]).status() == 201
   })
 }
 
 test "a closed membership gives and receives a payment" with scenarios {
   with_mistake((parish, id) => {
+    Parish { chair, bekeles, dawits, .. } = parish
     closing = body([("on", march(5)), ("reason", "moved away")])
-    for home in [parish.bekeles, parish.dawits] {
-      expect parish.chair.post("/memberships/{home}/closing", closing).status() == 200
+    for family in [bekeles, dawits] {
+      expect chair.post("/memberships/{family.id}/closing", closing).status() == 200
     }
 
-    _ = parish.mend(id)
+    _ = dawits.transfer(id, bekeles)
     expect parish.owed() == "20.00 80.00"
   })
 }
@@ -1794,57 +1726,54 @@ test "a closed membership gives and receives a payment" with scenarios {
 test "a later benefit goes by the family's own money, and its deduction can't be moved"
     with scenarios {
   with_mistake((parish, id) => {
-    Neighbors { chair, bekeles, dawits, dawit, .. } = parish
-    expect chair.post("/people/{dawit}/death", body([("on", march(5))])).status() == 200
+    Parish { chair, bekeles, dawits, dawit, .. } = parish
+    parish.record_death(dawit, march(5))
     expect outcome(chair.get("/people/{dawit}/benefit")) == "200 3000.00 0.00 3000.00"
-    _ = parish.mend(id)
+    _ = dawits.transfer(id, bekeles)
     expect outcome(chair.get("/people/{dawit}/benefit")) == "200 3000.00 60.00 2940.00"
 
     payout_id = chair.post("/people/{dawit}/benefit", `{"paid_to": "Hana"}`).text_at("id")
-    expect refusal(parish.transfer(dawits, payout_id, bekeles)) == "409 not_a_payment"
+    expect refusal(dawits.try_to_transfer(payout_id, bekeles.id)) == "409 not_a_payment"
   })
 }
 
 test "a move that takes the right family's days out of a lapse records them" with scenarios {
-  with_neighbors(parish => {
-    Neighbors { chair, bekeles, dawits, bekele, .. } = parish
-    _ = parish.warn(bekeles)
-    id = parish.pay(dawits, 60)
+  with_parish(parish => {
+    Parish { chair, bekeles, dawits, bekele, .. } = parish
+    _ = bekeles.warn()
+    id = dawits.pay(60)
     pass_days(17)
     expect status_on(chair, bekele, march(16)) == "lapsed"
-    _ = parish.mend(id)
-    expect exceptions_of(chair, bekeles) == ["2027-03-16 2027-03-18 wrong account"]
-    expect exceptions_of(chair, dawits).is_empty()
+    _ = dawits.transfer(id, bekeles)
+    expect exceptions_of(chair, bekeles.id) == ["2027-03-16 2027-03-18 wrong account"]
+    expect exceptions_of(chair, dawits.id).is_empty()
     expect status_on(chair, bekele, march(16)) == "covered"
-    expect parish.standing(bekeles) == "needs_warning 20.00"
+    expect bekeles.stage() == "needs_warning 20.00"
   })
 }
 
 // The Dawits are warned on March 1, and the Bekeles' 60.00 is posted to them the next day.
-fn with_mistake_in_warning(scene: fn(Neighbors, Str)) {
-  with_neighbors(parish => {
-    expect parish.warn(parish.dawits) == "60.00 by 2027-03-15"
+fn with_mistake_in_warning(scene: fn(Parish, Str)) {
+  with_parish(parish => {
+    dawits = parish.dawits
+    expect dawits.warn() == "60.00 by 2027-03-15"
     pass_days(1)
-    scene(parish, parish.pay(parish.dawits, 60))
+    scene(parish, dawits.pay(60))
   })
-}
-
-fn Neighbors.lapses(self, home: Str) -> Text {
-  @chair.get("/memberships/{home}/standing").json_at("lapses")
 }
 
 test "a warning that's still running stands again only on the day that a moved payment met it"
     with scenarios {
   with_mistake_in_warning((parish, id) => {
+    Parish { chair, bekeles, dawits, dawit, .. } = parish
     days = each(0, 1, 8, 13)
     pass_days(days)
-    _ = parish.mend(id)
-    expect (parish.standing(parish.dawits), status_on(parish.chair, parish.dawit, march(16)))
-      == match days {
-        0 => ("warned 60.00", "lapsed")
-        13 => ("needs_warning 80.00", "covered")
-        else => ("needs_warning 60.00", "covered")
-      }
+    _ = dawits.transfer(id, bekeles)
+    expect (dawits.stage(), status_on(chair, dawit, march(16))) == match days {
+      0 => ("warned 60.00", "lapsed")
+      13 => ("needs_warning 80.00", "covered")
+      else => ("needs_warning 60.00", "covered")
+    }
   })
 }
 
@@ -1852,73 +1781,73 @@ const stays_cleared = " The warning of 2027-03-01 to the Dawit household stays c
 
 test "a warning that was met on an earlier day stays met, and the debt takes a new one"
     with scenarios {
-  with_neighbors(parish => {
-    Neighbors { chair, dawits, dawit, .. } = parish
-    expect parish.warn(dawits) == "60.00 by 2027-03-15"
+  with_parish(parish => {
+    Parish { chair, bekeles, dawits, dawit, .. } = parish
+    expect dawits.warn() == "60.00 by 2027-03-15"
     pass_days(1)
-    id = parish.pay(dawits, 25)
+    id = dawits.pay(25)
     pass_days(3)
-    _ = parish.pay(dawits, 35)
+    _ = dawits.pay(35)
     pass_days(10)
-    _ = parish.mend(id)
-    expect last_minute(chair, dawits).contains(stays_cleared)
+    _ = dawits.transfer(id, bekeles)
+    expect last_minute(chair, dawits.id).contains(stays_cleared)
 
     pass_days(1)
     expect status_on(chair, dawit, march(16)) == "covered"
-    expect parish.standing(dawits) == "needs_warning 45.00"
-    expect parish.warn(dawits) == "45.00 by 2027-03-30"
+    expect dawits.stage() == "needs_warning 45.00"
+    expect dawits.warn() == "45.00 by 2027-03-30"
     expect [30, 31].map(day => status_on(chair, dawit, march(day))) == ["covered", "lapsed"]
   })
 }
 
 test "a warning that was met stays met after the family has met the next" with scenarios {
   with_mistake_in_warning((parish, id) => {
-    Neighbors { chair, dawits, dawit, .. } = parish
+    Parish { chair, bekeles, dawits, dawit, .. } = parish
     pass_days(10)
-    expect parish.warn(dawits) == "20.00 by 2027-03-26"
-    _ = parish.pay(dawits, 20)
+    expect dawits.warn() == "20.00 by 2027-03-26"
+    _ = dawits.pay(20)
     pass_days(3)
-    _ = parish.mend(id)
+    _ = dawits.transfer(id, bekeles)
     pass_days(1)
     expect status_on(chair, dawit, march(16)) == "covered"
-    expect parish.standing(dawits) == "needs_warning 60.00"
+    expect dawits.stage() == "needs_warning 60.00"
   })
 }
 
 test "a warning that wasn't met, or was only today, stands when a payment toward it is moved"
     with scenarios {
-  with_neighbors(parish => {
-    Neighbors { chair, dawits, dawit, .. } = parish
+  with_parish(parish => {
+    Parish { chair, bekeles, dawits, dawit, .. } = parish
     (amount, days) = each((60, 0), (25, 8))
-    _ = parish.warn(dawits)
+    _ = dawits.warn()
     pass_days(1)
-    id = parish.pay(dawits, amount)
+    id = dawits.pay(Money(amount))
     pass_days(days)
-    _ = parish.mend(id)
-    expect not last_minute(chair, dawits).contains(stays_cleared)
-    expect parish.standing(dawits) == "warned 60.00"
+    _ = dawits.transfer(id, bekeles)
+    expect not last_minute(chair, dawits.id).contains(stays_cleared)
+    expect dawits.stage() == "warned 60.00"
     expect status_on(chair, dawit, march(16)) == "lapsed"
   })
 }
 
 test "a warning that has run out stays met when the payment that met it is moved" with scenarios {
   with_mistake_in_warning((parish, id) => {
-    Neighbors { chair, dawits, dawit, .. } = parish
+    Parish { chair, bekeles, dawits, dawit, .. } = parish
     days_late = each(1, 5)
     pass_days(13 + days_late)
-    _ = parish.mend(id)
-    expect last_minute(chair, dawits)
+    _ = dawits.transfer(id, bekeles)
+    expect last_minute(chair, dawits.id)
       == "Moved the payment of 60.00 on 2027-03-02 from the Dawit household to the Bekele household."
         + " The warning of 2027-03-01 to the Dawit household stays cleared. Reason: wrong account"
 
     kill()
     start([])
-    expect parish.lapses(dawits) == "[]" and exceptions_of(chair, dawits).is_empty()
-    expect parish.standing(dawits) == "needs_warning 80.00"
+    expect dawits.lapses() == "[]" and exceptions_of(chair, dawits.id).is_empty()
+    expect dawits.stage() == "needs_warning 80.00"
     expect parish.owed(march(5)) == "20.00 80.00"
 
     pay_by = 29 + days_late
-    expect parish.warn(dawits) == "80.00 by {date_after(pay_by - 1)}"
+    expect dawits.warn() == "80.00 by {date_after(pay_by - 1)}"
     expect [16, pay_by, pay_by + 1].map(day => status_on(chair, dawit, date_after(day - 1)))
       == ["covered", "covered", "lapsed"]
   })
@@ -1926,61 +1855,55 @@ test "a warning that has run out stays met when the payment that met it is moved
 
 test "paying what the standing said was left is enough, though the rest is moved afterward"
     with scenarios {
-  with_neighbors(parish => {
-    Neighbors { chair, dawits, dawit, .. } = parish
-    _ = parish.warn(dawits)
-    ids = [10, 15].map(amount => parish.pay(dawits, amount))
-    expect parish.standing(dawits) == "warned 35.00"
-    _ = parish.pay(dawits, 35)
+  with_parish(parish => {
+    Parish { chair, bekeles, dawits, dawit, .. } = parish
+    _ = dawits.warn()
+    ids = [10, 15].map(amount => dawits.pay(Money(amount)))
+    expect dawits.stage() == "warned 35.00"
+    _ = dawits.pay(35)
     pass_days(17)
-    expect chair.post("/people/{dawit}/death", body([("on", march(17))])).status() == 200
-    for id in ids { _ = parish.mend(id) }
-    expect parish.lapses(dawits) == "[]"
+    parish.record_death(dawit, march(17))
+    for id in ids { _ = dawits.transfer(id, bekeles) }
+    expect dawits.lapses() == "[]"
     expect outcome(chair.get("/people/{dawit}/benefit")) == "200 3000.00 45.00 2955.00"
-  })
+  }, benefit_bylaws)
 }
 
 test "moving a payment that a warning allowed for adds nothing to what it asks" with scenarios {
-  with_neighbors(parish => {
-    dawits = parish.dawits
-    id = parish.pay(dawits, 25)
-    expect parish.warn(dawits) == "35.00 by 2027-03-15"
-    _ = parish.pay(dawits, 5)
-    _ = parish.mend(id)
-    expect parish.standing(dawits) == "warned 30.00"
-    _ = parish.pay(dawits, 30)
-    expect parish.standing(dawits) == "needs_warning 25.00" and parish.lapses(dawits) == "[]"
+  with_parish(parish => {
+    Parish { bekeles, dawits, .. } = parish
+    id = dawits.pay(25)
+    expect dawits.warn() == "35.00 by 2027-03-15"
+    _ = dawits.pay(5)
+    _ = dawits.transfer(id, bekeles)
+    expect dawits.stage() == "warned 30.00"
+    _ = dawits.pay(30)
+    expect dawits.stage() == "needs_warning 25.00" and dawits.lapses() == "[]"
   })
 }
 
 // The Dawits paid 40.00 on February 20, and are warned on March 1 to pay the other 20.00.
-fn with_part_paid(scene: fn(Neighbors, Str)) {
-  with_neighbors(parish => {
-    id = parish.pay(parish.dawits, 40, "2027-02-20")
-    expect parish.warn(parish.dawits) == "20.00 by 2027-03-15"
+fn with_part_paid(scene: fn(Parish, Str)) {
+  with_parish(parish => {
+    dawits = parish.dawits
+    id = dawits.pay(40, "2027-02-20")
+    expect dawits.warn() == "20.00 by 2027-03-15"
     scene(parish, id)
-  })
-}
-
-// Moves a payment from the first of `homes` to each of the others in turn, and returns its last id.
-fn Neighbors.pass_along(self, first_id: Str, homes: [Text]) -> Text {
-  var id = Text(first_id)
-  for at in 1..homes.size { id = @transfer(homes[at - 1], id, homes[at]).text_at("id") }
-  id
+  }, benefit_bylaws)
 }
 
 test "a payment that a warning allowed for doesn't count toward it when it's moved back"
     with scenarios {
   with_part_paid((parish, id) => {
-    Neighbors { chair, bekeles, dawits, dawit, .. } = parish
+    Parish { chair, bekeles, dawits, dawit, .. } = parish
     pass_days(2)
-    _ = parish.pass_along(id, [dawits, bekeles, dawits, bekeles, dawits][..each(3, 5)])
+    pass_along(id, [dawits, bekeles, dawits, bekeles, dawits][..each(3, 5)])
     kill()
     start([])
-    expect parish.standing(dawits) == "warned 20.00"
+    expect dawits.stage() == "warned 20.00"
 
     pass_days(12)
-    _ = parish.pay(dawits, 20)
+    _ = dawits.pay(20)
     pass_days(1)
     expect status_on(chair, dawit, march(16)) == "covered"
   })
@@ -1988,61 +1911,61 @@ test "a payment that a warning allowed for doesn't count toward it when it's mov
 
 test "a lapse stays when the family's payment is moved away and back, by any route" with scenarios {
   with_part_paid((parish, id) => {
-    Neighbors { chair, bekeles, dawits, dawit, .. } = parish
-    third = open_membership(chair, add_person(chair, "Hana", "1990-01-01"), "2026-01-01")
+    Parish { chair, bekeles, dawits, dawit, .. } = parish
+    third = enroll(chair, "Hana", dues_from: "2026-01-01")
     pass_days(19)
-    expect chair.post("/people/{dawit}/death", body([("on", march(20))])).status() == 200
+    parish.record_death(dawit, march(20))
     pass_days(5)
-    _ = parish.pass_along(id, [dawits, bekeles, third, dawits])
-    expect parish.standing(dawits) == "lapsed 40.00" and exceptions_of(chair, dawits).is_empty()
+    pass_along(id, [dawits, bekeles, third, dawits])
+    expect dawits.stage() == "lapsed 40.00" and exceptions_of(chair, dawits.id).is_empty()
     expect outcome(chair.get("/people/{dawit}/benefit")) == "409 not_covered"
   })
 }
 
 test "a payment that was elsewhere when the family was warned counts when it's moved back"
     with scenarios {
-  with_neighbors(parish => {
-    Neighbors { bekeles, dawits, .. } = parish
-    id = parish.mend(parish.pay(dawits, 40, "2027-02-20"))
-    expect parish.warn(dawits) == "60.00 by 2027-03-15"
+  with_parish(parish => {
+    Parish { bekeles, dawits, .. } = parish
+    id = dawits.transfer(dawits.pay(40, "2027-02-20"), bekeles)
+    expect dawits.warn() == "60.00 by 2027-03-15"
     pass_days(2)
-    _ = parish.pass_along(id, [bekeles, dawits, bekeles, dawits][..each(2, 4)])
-    expect parish.standing(dawits) == "warned 20.00"
+    pass_along(id, [bekeles, dawits, bekeles, dawits][..each(2, 4)])
+    expect dawits.stage() == "warned 20.00"
   })
 }
 
 test "a payment that's moved back pays off a lapse, with what was paid while it was away"
     with scenarios {
   with_part_paid((parish, id) => {
-    Neighbors { chair, bekeles, dawits, .. } = parish
+    Parish { chair, bekeles, dawits, .. } = parish
     pass_days(17)
-    away = parish.mend(id)
-    _ = parish.pay(dawits, 40)
+    away = dawits.transfer(id, bekeles)
+    _ = dawits.pay(40)
     pass_days(2)
-    _ = parish.pass_along(away, [bekeles, dawits])
-    expect parish.lapses(dawits) == `[{"first_day":"2027-03-16","last_day":"2027-03-18"}]`
-    expect exceptions_of(chair, dawits) == ["2027-03-19 2027-03-20 wrong account"]
+    pass_along(away, [bekeles, dawits])
+    expect dawits.lapses() == `[{"first_day":"2027-03-16","last_day":"2027-03-18"}]`
+    expect exceptions_of(chair, dawits.id) == ["2027-03-19 2027-03-20 wrong account"]
   })
 }
 
 test "a lapse that a moved payment paid off goes on, unless coverage has resumed" with scenarios {
-  with_neighbors(
+  with_parish(
     parish => {
-      dawits = parish.dawits
-      _ = parish.warn(dawits)
+      Parish { bekeles, dawits, .. } = parish
+      _ = dawits.warn()
       pass_days(17)
-      id = parish.pay(dawits, 80)
+      id = dawits.pay(80)
       days_later = each(0, 2, 3)
       pass_days(days_later)
-      _ = parish.mend(id)
+      _ = dawits.transfer(id, bekeles)
       (stage, last_day) = if days_later > 2 {
         ("needs_warning", `"2027-03-20"`)
       } else {
         ("lapsed", "null")
       }
 
-      expect parish.standing(dawits) == "{stage} 80.00"
-      expect parish.lapses(dawits) == "[\{\"first_day\":\"2027-03-16\",\"last_day\":{last_day}}]"
+      expect dawits.stage() == "{stage} 80.00"
+      expect dawits.lapses() == "[\{\"first_day\":\"2027-03-16\",\"last_day\":{last_day}}]"
     },
     bylaws: benefit_bylaws.replace(`"covers"`, `"reinstatement_days": 2, "covers"`),
   )
@@ -2050,24 +1973,24 @@ test "a lapse that a moved payment paid off goes on, unless coverage has resumed
 
 test "an explanation says when a lapse was ended by a payment that has since been moved away"
     with scenarios {
-  with_neighbors(parish => {
-    Neighbors { chair, bekeles, dawits, dawit, .. } = parish
-    _ = parish.warn(dawits)
+  with_parish(parish => {
+    Parish { chair, bekeles, dawits, dawit, .. } = parish
+    _ = dawits.warn()
     pass_days(19)
-    own = each(0, 50)
-    id = parish.pay(dawits, 80 - own)
-    if own > 0 { _ = parish.pay(dawits, own) }
+    own = Money(each(0, 50))
+    id = dawits.pay(80 - own)
+    if own > 0 { _ = dawits.pay(own) }
     pass_days(5)
-    away = parish.mend(id)
+    away = dawits.transfer(id, bekeles)
     expect [20, 21].map(day => status_on(chair, dawit, march(day))) == ["lapsed", "covered"]
 
     // Paying now doesn't make it true that they had paid then.
-    if each(false, true) { _ = parish.pay(dawits, 80) }
+    if each(false, true) { _ = dawits.pay(80) }
     late = " Paying late doesn't cover earlier days, and only an exception can."
     expect explanation(chair, dawit, march(18))[5..]
       == ["The lapse was ended after 2027-03-20 by a payment that has since been moved away.{late}"]
 
-    _ = parish.pass_along(away, [bekeles, dawits])
+    pass_along(away, [bekeles, dawits])
     expect explanation(chair, dawit, march(18))[5..]
       == ["The arrears were cleared on 2027-03-20, which ends the lapse after 2027-03-20.{late}"]
   })
@@ -2076,124 +1999,124 @@ test "an explanation says when a lapse was ended by a payment that has since bee
 test "a warning stays met from its day, though the family has since paid it too, or closed"
     with scenarios {
   with_mistake_in_warning((parish, id) => {
-    Neighbors { chair, dawits, .. } = parish
+    Parish { chair, bekeles, dawits, .. } = parish
     pass_days(13)
     if each(false, true) {
-      _ = parish.pay(dawits, 60)
+      _ = dawits.pay(60)
     } else {
-      _ = chair.post("/memberships/{dawits}/closing", `{"reason": "moved away"}`)
+      _ = chair.post("/memberships/{dawits.id}/closing", `{"reason": "moved away"}`)
     }
 
     pass_days(5)
-    _ = parish.mend(id)
-    expect last_minute(chair, dawits).contains(stays_cleared)
-    expect chair.get("/memberships/{dawits}/standing?on={march(5)}").text_at("dues.stage")
-      == "needs_warning"
+    _ = dawits.transfer(id, bekeles)
+    expect last_minute(chair, dawits.id).contains(stays_cleared)
+    expect dawits.standing(march(5)).text_at("dues.stage") == "needs_warning"
   })
 }
 
 test "a warning gets no reprieve if it was met without the payment that's moved" with scenarios {
   with_mistake_in_warning((parish, _) => {
+    Parish { chair, bekeles, dawits, .. } = parish
     pass_days(each(0, 1))
-    id = parish.pay(parish.dawits, 60)
+    id = dawits.pay(60)
     pass_days(each(1, 20))
-    _ = parish.mend(id)
-    expect not last_minute(parish.chair, parish.dawits).contains(stays_cleared)
-    expect parish.lapses(parish.dawits) == "[]"
+    _ = dawits.transfer(id, bekeles)
+    expect not last_minute(chair, dawits.id).contains(stays_cleared)
+    expect dawits.lapses() == "[]"
   })
 }
 
 test "a lapse that a moved payment paid off goes on, if the family closed before it ended"
     with scenarios {
-  with_neighbors(parish => {
-    Neighbors { chair, dawits, .. } = parish
-    _ = parish.warn(dawits)
+  with_parish(parish => {
+    Parish { chair, bekeles, dawits, .. } = parish
+    _ = dawits.warn()
     pass_days(17)
-    id = parish.pay(dawits, 80)
-    _ = chair.post("/memberships/{dawits}/closing", `{"reason": "moved away"}`)
+    id = dawits.pay(80)
+    _ = chair.post("/memberships/{dawits.id}/closing", `{"reason": "moved away"}`)
     pass_days(5)
-    _ = parish.mend(id)
-    expect not last_minute(chair, dawits).contains(stays_cleared)
-    expect parish.lapses(dawits) == `[{"first_day":"2027-03-16","last_day":null}]`
+    _ = dawits.transfer(id, bekeles)
+    expect not last_minute(chair, dawits.id).contains(stays_cleared)
+    expect dawits.lapses() == `[{"first_day":"2027-03-16","last_day":null}]`
   })
 }
 
 test "a warning that stays met can still be withdrawn" with scenarios {
-  with_neighbors(parish => {
-    Neighbors { chair, bekeles, dawits, .. } = parish
-    warning = chair.post("/memberships/{bekeles}/warnings", `{"how": "phoned"}`).text_at("id")
-    id = parish.pay(bekeles, 60)
+  with_parish(parish => {
+    Parish { chair, bekeles, dawits, .. } = parish
+    warning = bekeles.try_to_warn().text_at("id")
+    id = bekeles.pay(60)
     pass_days(1)
-    expect parish.transfer(bekeles, id, dawits).status() == 201
-    withdrawal = "/memberships/{bekeles}/warnings/{warning}/withdrawal"
+    expect bekeles.try_to_transfer(id, dawits.id).status() == 201
+    withdrawal = "/memberships/{bekeles.id}/warnings/{warning}/withdrawal"
     expect chair.post(withdrawal, `{"reason": "wrong number"}`).status() == 204
-    expect parish.standing(bekeles) == "needs_warning 60.00"
+    expect bekeles.stage() == "needs_warning 60.00"
   })
 }
 
 test "a payment isn't moved ahead of its day when a new time zone sets the date back"
     with scenarios {
-  with_neighbors(parish => {
-    Neighbors { bekeles, dawits, .. } = parish
-    id = parish.pay(dawits, 60)
+  with_parish(parish => {
+    Parish { bekeles, dawits, .. } = parish
+    id = dawits.pay(60)
     set_date_back()
-    expect refusal(parish.transfer(dawits, id, bekeles)) == "409 too_soon"
+    expect refusal(dawits.try_to_transfer(id, bekeles.id)) == "409 too_soon"
     pass_days(1)
-    expect parish.transfer(dawits, id, bekeles).text_at("on") == march(1)
+    expect dawits.try_to_transfer(id, bekeles.id).text_at("on") == march(1)
   })
 }
 
 test "a met warning stays met if the date goes back to its day, once a later one has records"
     with scenarios {
   with_mistake_in_warning((parish, id) => {
+    Parish { chair, bekeles, dawits, dawit, .. } = parish
     pass_days(1)
     has_records = each(true, false)
-    if has_records { _ = parish.pay(parish.bekeles, 5) }
+    if has_records { _ = bekeles.pay(5) }
     set_date_back()
-    _ = parish.mend(id)
-    expect status_on(parish.chair, parish.dawit, march(16))
-      == if has_records { "covered" } else { "lapsed" }
+    _ = dawits.transfer(id, bekeles)
+    expect status_on(chair, dawit, march(16)) == if has_records { "covered" } else { "lapsed" }
   })
 }
 
 test "a family isn't warned while it has a credit or a warning that's dated after today"
     with scenarios {
-  with_neighbors(parish => {
-    Neighbors { chair, bekeles, dawits, bekele, .. } = parish
-    _ = parish.pay(bekeles, 120)
-    _ = parish.warn(dawits)
+  with_parish(parish => {
+    Parish { chair, bekeles, dawits, bekele, .. } = parish
+    _ = bekeles.pay(120)
+    _ = dawits.warn()
     set_date_back()
     minutes = chair.get("/minutes").body
-    for home in [bekeles, dawits] { expect refusal(parish.try_to_warn(home)) == "409 too_soon" }
+    for family in [bekeles, dawits] { expect refusal(family.try_to_warn()) == "409 too_soon" }
     expect chair.get("/minutes").body == minutes
 
     pass_days(20)
-    expect chair.post("/people/{bekele}/death", body([("on", march(20))])).status() == 200
+    parish.record_death(bekele, march(20))
     expect outcome(chair.get("/people/{bekele}/benefit")) == "200 3000.00 0.00 3000.00"
-  })
+  }, benefit_bylaws)
 }
 
 test "a warning's other refusals come before too_soon, which ends on the credit's day"
     with scenarios {
-  with_neighbors(parish => {
-    Neighbors { chair, dawits, .. } = parish
+  with_parish(parish => {
+    Parish { chair, dawits, .. } = parish
     code = each("closed", "no_arrears", "already_warned", "too_soon")
     match code {
       "closed" => {
-        _ = chair.post("/memberships/{dawits}/closing", `{"reason": "moved away"}`)
+        _ = chair.post("/memberships/{dawits.id}/closing", `{"reason": "moved away"}`)
       }
-      "no_arrears" => { _ = parish.pay(dawits, 60) }
-      "already_warned" => { _ = parish.warn(dawits) }
+      "no_arrears" => { _ = dawits.pay(60) }
+      "already_warned" => { _ = dawits.warn() }
       else => {}
     }
 
     pass_days(1)
-    _ = chair.post("/memberships/{dawits}/waivers", `{"amount": 5, "reason": "out of work"}`)
+    _ = dawits.waive(5)
     set_date_back()
-    expect refusal(parish.try_to_warn(dawits)) == "409 {code}"
+    expect refusal(dawits.try_to_warn()) == "409 {code}"
 
     pass_days(1)
-    if code == "too_soon" { expect parish.warn(dawits) == "55.00 by 2027-03-16" }
+    if code == "too_soon" { expect dawits.warn() == "55.00 by 2027-03-16" }
   })
 }
 
@@ -2211,14 +2134,14 @@ test "a society's only bylaws aren't withdrawn when the date goes back before th
 }
 
 test "an amendment isn't withdrawn once something was recorded on its day" with scenarios {
-  with_neighbors(parish => {
-    chair = parish.chair
+  with_parish(parish => {
+    Parish { chair, bekeles, .. } = parish
     for day in [16, 17] {
       expect chair.post("/bylaws", bylaws_from(march(day))).status() == 201
     }
 
     pass_days(15)
-    _ = parish.pay(parish.bekeles, 20)
+    _ = bekeles.pay(20)
     set_date_back()
     expect chair.delete("/bylaws/{march(17)}").status() == 204
     expect refusal(chair.delete("/bylaws/{march(16)}")) == "409 in_force"
@@ -2227,10 +2150,10 @@ test "an amendment isn't withdrawn once something was recorded on its day" with 
 
 test "when officers move and reverse one payment at once, only one succeeds" with scenarios {
   with_mistake((parish, id) => {
-    Neighbors { bekeles, dawits, .. } = parish
+    Parish { bekeles, dawits, .. } = parish
     statuses = simulate(only: [], () => tasks.map_index(3, officer => match officer {
-      0 => parish.reverse_credit(dawits, id).status()
-      else => parish.transfer(dawits, id, bekeles).status()
+      0 => dawits.try_to_reverse(id).status()
+      else => dawits.try_to_transfer(id, bekeles.id).status()
     }))
 
     expect (statuses.sorted()[..], parish.owed()[..]) is ([200, 409, 409], "80.00 80.00")
@@ -2242,16 +2165,16 @@ test "when officers move and reverse one payment at once, only one succeeds" wit
 test "whatever fails, a payment that's being moved counts for just one family" with scenarios {
   set_time_limit(120s)
   with_mistake((parish, id) => {
-    Neighbors { bekeles, dawits, .. } = parish
-    replies = simulate(() => tasks.map_index(2, _ => parish.transfer(dawits, id, bekeles)))
-    saved = parish.statement(bekeles)
+    Parish { bekeles, dawits, .. } = parish
+    replies = simulate(() => tasks.map_index(2, _ => dawits.try_to_transfer(id, bekeles.id)))
+    saved = bekeles.statement()
     for reply in replies {
       if reply.end is :status(201) { expect saved.json_at("credits") == "[{reply.body}]" }
     }
 
     was_saved = saved.int_at("credits.size") > 0
     expect parish.owed() == if was_saved { "20.00 80.00" } else { "80.00 20.00" }
-    expect parish.transfer(dawits, id, bekeles).status() == if was_saved { 409 } else { 201 }
+    expect dawits.try_to_transfer(id, bekeles.id).status() == if was_saved { 409 } else { 201 }
     expect parish.owed() == "20.00 80.00"
   })
 }
@@ -2261,21 +2184,18 @@ type DayShift = Int where -2 <= it <= 2
 type Errand = pay(Months) | waive(Months) | warn | reverse_last | move_last_away | move_in(Months)
 
 // Any of these may be refused, as too soon or otherwise, but none may panic or break a rule.
-fn Neighbors.run_errand(self, errand: Errand) {
-  Neighbors { chair, bekeles, dawits, .. } = self
-  listed = @statement(dawits, "2027-12-31")
+fn Parish.run_errand(self, errand: Errand) {
+  Parish { bekeles, dawits, .. } = self
+  listed = dawits.statement("2027-12-31")
   count = listed.int_at("credits.size")
   last_id = if count > 0 { listed.text_at("credits.{count - 1}.id") } else { "none" }
   reply = match errand {
-    :pay(months) => chair.post("/memberships/{dawits}/payments", "\{\"amount\": {months * 20}}")
-    :waive(months) => chair.post(
-      "/memberships/{dawits}/waivers",
-      giving("out of work", "\{\"amount\": {months * 20}}"),
-    )
-    :warn => @try_to_warn(dawits)
-    :reverse_last => @reverse_credit(dawits, last_id)
-    :move_last_away => @transfer(dawits, last_id, bekeles)
-    :move_in(months) => @transfer(bekeles, @pay(bekeles, months * 20), dawits)
+    :pay(months) => dawits.try_to_pay(Money(months * 20))
+    :waive(months) => dawits.try_to_waive(Money(months * 20))
+    :warn => dawits.try_to_warn()
+    :reverse_last => dawits.try_to_reverse(last_id)
+    :move_last_away => dawits.try_to_transfer(last_id, bekeles.id)
+    :move_in(months) => bekeles.try_to_transfer(bekeles.pay(Money(months * 20)), dawits.id)
   }
 
   expect reply.status() is 200 | 201 | 404 | 409
@@ -2286,18 +2206,19 @@ test "however the date goes back and forth, a lapse begins only with dues unpaid
   steps: [(Errand, DayShift); 5],
 ) with scenarios {
   set_time_limit(120s)
-  with_neighbors(parish => {
+  with_parish(parish => {
+    dawits = parish.dawits
     for (errand, days) in steps {
       parish.run_errand(errand)
       pass_days(days)
       parish.run_errand(:warn)
     }
 
-    reply = parish.chair.get("/memberships/{parish.dawits}/standing?on={march(31)}")
+    reply = dawits.standing(march(31))
     for at in 0..reply.int_at("lapses.size") {
       first_day = time.Date.parse(reply.text_at("lapses.{at}.first_day"))
       last_chance = first_day?.plus_days(-1) else panic("that isn't a date")
-      expect parish.statement(parish.dawits, "{last_chance}").json_at("arrears") != "0.00"
+      expect dawits.statement("{last_chance}").json_at("arrears") != "0.00"
     }
 
     expect (reply.text_at("dues.stage"), reply.json_at("dues.to_pay")) != ("lapsed", "0.00")

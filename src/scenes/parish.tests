@@ -83,6 +83,11 @@ pub fn Parish.correct_bekele(self, fields: Str = "", replacing: (Str, Str)? = no
   @chair.put("/people/{@bekele}", correction)
 }
 
+// What the Bekeles owe, and then what the Dawits do.
+pub fn Parish.owed(self, on: Str = "") -> Text {
+  [@bekeles, @dawits].map(family => family.statement(on).json_at("owed")).join(" ")
+}
+
 pub fn Family.take_over(self, successor_id: Str, on: Str) -> Reply {
   @chair.post("/memberships/{@id}/takeover", body([("successor_id", successor_id), ("on", on)]))
 }
@@ -102,10 +107,14 @@ pub fn Family.pay(self, amount: Money, on: Str? = none, reason: Str? = none) -> 
   reply.text_at("id")
 }
 
+pub fn Family.try_to_waive(self, amount: Money) -> Reply {
+  waiver = json.object().put("amount", amount).put("reason", "out of work")
+  @chair.post("/memberships/{@id}/waivers", waiver.finish())
+}
+
 // Returns the credit's id.
 pub fn Family.waive(self, amount: Money) -> Text {
-  waiver = json.object().put("amount", amount).put("reason", "out of work")
-  reply = @chair.post("/memberships/{@id}/waivers", waiver.finish())
+  reply = @try_to_waive(amount)
   expect reply.status() == 201
   reply.text_at("id")
 }
@@ -115,6 +124,29 @@ pub fn Family.try_to_reverse(self, credit_id: Str) -> Reply {
 }
 
 pub fn Family.reverse_credit(self, id: Str) { expect @try_to_reverse(id).status() == 200 }
+
+pub fn Family.try_to_transfer(
+  self,
+  credit_id: Str,
+  to: Str,
+  reason: Str = "wrong account",
+) -> Reply {
+  request = body([("membership_id", to), ("reason", reason)])
+  @chair.post("/memberships/{@id}/credits/{credit_id}/transfer", request)
+}
+
+// Moves a payment to another family, and returns its id there.
+pub fn Family.transfer(self, credit_id: Str, to: Family) -> Text {
+  reply = @try_to_transfer(credit_id, to.id)
+  expect reply.status() == 201
+  reply.text_at("id")
+}
+
+// Moves a payment from the first of `families` to each of the others in turn.
+pub fn pass_along(credit_id: Str, families: [Family]) {
+  var id = Text(credit_id)
+  for at in 1..families.size { id = families[at - 1].transfer(id, families[at]) }
+}
 
 // Returns the path at which the new turn's outcome is recorded.
 pub fn Family.assign_turn(self, on: Str) -> Text {
