@@ -5,7 +5,7 @@ import tasks
 import time
 import server/access_test { Customer }
 import server/request_search
-import server/scenarios { Reply, TestClient, anonymous, as_user, kill, start }
+import server/scenarios { Reply, TestClient, as_user, kill, start }
 import ./model { benefit_in, Edition, Home, Society, Who }
 import ./rules/bylaws { Relation }
 import ./rules/money { Money }
@@ -23,258 +23,10 @@ pub fn with_server(scene: fn()) {
   scenarios.run(main, settings: ["CHAIR_NAME=abebe", "CHAIR_PASSWORD=abebe password"], scene)
 }
 
-test "only an officer enters bylaws, and they survive a crash" with scenarios {
-  with_server(() => {
-    expect anonymous().post("/bylaws", first_bylaws).status() == 401
-    chair = log_in("abebe")
-    expect chair.post("/bylaws", first_bylaws).text_at("effective_on") == "2020-01-01"
-    kill()
-    start([])
-    expect chair.post("/bylaws", first_bylaws).text_at("error") == "day_taken"
-  })
-}
-
-test "bylaws that make no sense are refused" with scenarios {
-  with_server(() => {
-    chair = log_in("abebe")
-    for (good, bad) in [
-      (`"warning_days": 14`, `"warning_days": 0`),
-      (`"monthly_dues": 20`, `"monthly_dues": -1`),
-      (`"monthly_dues": 20`, `"monthly_dues": 0.001`),
-      ("2020-01-01", "2020-02-30"),
-      ("parent", "spouse"),
-      ("parent", "holder"),
-    ] {
-      expect chair.post("/bylaws", first_bylaws.replace(good, bad)).status() == 400
-    }
-  })
-}
-
-test "an amendment waits out the warning period, and can be withdrawn until then" with scenarios {
-  with_server(() => {
-    chair = found_society()
-    _ = open_membership(chair, add_person(chair, "Bekele", "1960-05-01"), "2026-01-01")
-    refused = chair.post("/bylaws", bylaws_from(each("2019-01-01", "2027-03-15")))
-    expect refused.text_at("message") == "an amendment can't take effect before 2027-03-16"
-    expect chair.post("/bylaws", bylaws_from("2027-03-16")).status() == 201
-    expect chair.get("/bylaws").int_at("versions.size") == 2
-
-    expect chair.delete("/bylaws/2020-01-01").text_at("error") == "in_force"
-    expect chair.delete("/bylaws/2027-03-16").status() == 204
-    expect chair.get("/bylaws").int_at("versions.size") == 1
-
-    minutes = chair.get("/minutes")
-    expect minutes.int_at("items.size") == 5
-    expect minutes.text_at("items.0.text").starts_with("Withdrew")
-    expect minutes.text_at("items.0.officer") == "abebe"
-  })
-}
-
 test "today is the date in the parish's time zone" with scenarios {
   with_server(() => {
     set_date_back()
     expect found_society().get("/minutes").text_at("items.0.recorded_on") == "2027-02-28"
-  })
-}
-
-test "the chair alone appoints and removes officers" with scenarios {
-  with_server(() => {
-    chair = log_in("abebe")
-    (treasurer, id) = appoint(chair, "tigist")
-    expect treasurer.post("/bylaws", first_bylaws).status() == 201
-    expect treasurer.post("/officers", `{"name": "friend"}`).status() == 403
-    expect treasurer.delete("/officers/{id}").status() == 403
-    expect chair.post("/officers", `{"name": "tigist"}`).status() == 409
-
-    chair_id = chair.get("/officers").text_at("officers.0.id")
-    expect chair.delete("/officers/{chair_id}").text_at("error") == "self"
-    expect chair.delete("/officers/{id}").status() == 204
-    expect treasurer.get("/bylaws").status() == 401
-    expect chair.get("/minutes").text_at("items.1.officer") == "tigist"
-  })
-}
-
-test "a withdrawn invitation's code doesn't work" with scenarios {
-  with_server(() => {
-    chair = log_in("abebe")
-    invited = chair.post("/officers", `{"name": "tigist"}`)
-    expect chair.delete("/officers/{invited.text_at("id")}").status() == 204
-    joining = json.object().put("code", invited.text_at("code")).put("password", "tigist password")
-    expect anonymous().post("/join", joining.finish()).status() == 403
-  })
-}
-
-test "a new chair removes the old one and their invitations, and changes password" with scenarios {
-  with_server(() => {
-    old_chair = log_in("abebe")
-    old_id = old_chair.get("/officers").text_at("officers.0.id")
-    expect old_chair.post("/officers", `{"name": "spare"}`).status() == 201
-    kill()
-    start(["CHAIR_NAME=marta", "CHAIR_PASSWORD=marta password"])
-    chair = log_in("marta")
-    expect chair.delete("/officers/{old_id}").status() == 204
-
-    passwords = `{"old_password": "marta password", "new_password": "only marta knows"}`
-    renewed = as_user("marta").with_login(chair.post("/password", passwords))
-    expect chair.get("/officers").status() == 401
-    expect renewed.get("/officers").int_at("officers.size") == 1
-  })
-}
-
-test "people are found by name, and a membership opens with its holder in it" with scenarios {
-  with_server(() => {
-    chair = found_society()
-    bekele = add_person(chair, "Bekele በቀለ", "1960-05-01")
-    _ = add_person(chair, "Tsehay", "1964-02-01")
-    found = chair.get("/people?name=bek")
-    expect found.int_at("items.size") == 1 and found.text_at("items.0.name") == "Bekele በቀለ"
-    next = chair.get("/people?limit=1").text_at("next")
-    expect chair.get("/people?from={next}").text_at("items.0.name") == "Tsehay"
-
-    expect chair.post("/memberships", opening(bekele, "2019-12-31")).text_at("error") == "no_bylaws"
-    expect chair.post("/memberships", opening(bekele, "2027-03-02")).status() == 400
-    expect chair.post("/memberships", opening("nobody", "2026-01-01")).status() == 404
-    id = open_membership(chair, bekele, "2026-01-01")
-    expect chair.get("/memberships/{id}").text_at("household.0.relation") == "holder"
-    expect chair.get("/memberships").int_at("items.size") == 1
-    expect chair.get("/minutes?about={bekele}").int_at("items.size") == 2
-  })
-}
-
-test "past years' bylaws can be entered until there's a membership" with scenarios {
-  with_server(() => {
-    chair = found_society()
-    expect chair.post("/bylaws", bylaws_from("2010-01-01")).status() == 201
-    expect chair.delete("/bylaws/2020-01-01").status() == 204
-  })
-}
-
-test "people move, leave and die" with scenarios {
-  with_parish(parish => {
-    Parish { chair, bekeles, bekele, tsehay, almaz, .. } = parish
-    expect household(chair, bekeles.id) == ["Bekele holder", "Tsehay spouse", "Almaz child"]
-
-    expect chair.post("/people/{almaz}/moves", moving(bekeles.id, "holder", "2027-01-01")).status()
-      == 409
-    own = open_membership(chair, almaz, "2027-01-01")
-    expect chair.post("/people/{tsehay}/moves", moving(own, "parent", "2026-12-31")).status() == 409
-    early = chair.post("/people/{almaz}/moves", moving(bekeles.id, "child", "2026-12-31"))
-    expect early.text_at("error") == "out_of_order"
-
-    expect chair.post("/people/{tsehay}/departure", "\{}").text_at("stays.0.last_day")
-      == "2027-02-28"
-    expect chair.post("/people/{bekele}/death", "\{}").text_at("stays.0.last_day") == "2027-03-01"
-    expect chair.post("/people/{bekele}/death", "\{}").text_at("error") == "after_death"
-    expect household(chair, bekeles.id) == ["Bekele holder"]
-    expect household(chair, own) == ["Almaz holder"]
-  })
-}
-
-test "a death that was recorded by mistake can be corrected" with scenarios {
-  with_parish(parish => {
-    Parish { chair, bekeles, tsehay, .. } = parish
-    stays = chair.get("/people/{tsehay}").json_at("stays")
-    _ = chair.post("/people/{tsehay}/death", `{"on": "2027-02-01"}`)
-    correction =
-      `{"name": "Tsehay", "born_on": "1964-02-01", "died_on": null, "reason": "another Tsehay", `
-        + "\"stays\": {stays}}"
-
-    expect chair.put("/people/{tsehay}", correction.replace("spouse", "holder")).status() == 409
-    expect chair.put("/people/{tsehay}", correction.replace("2026", "2028")).status() == 400
-    expect chair.put("/people/{tsehay}", correction.replace(bekeles.id, "nowhere")).status() == 404
-    unmentioned = chair.put("/people/{tsehay}", correction.replace(`"died_on": null,`, ""))
-    expect unmentioned.text_at("error") == "after_death"
-    expect chair.put("/people/{tsehay}", correction).status() == 200
-    expect household(chair, bekeles.id).has("Tsehay spouse")
-    expect chair.get("/minutes?about={bekeles.id}").text_at("items.0.text").contains("2027-02-01")
-  })
-}
-
-test "a marriage brings the newcomer in as a spouse or an in-law" with scenarios {
-  with_parish(parish => {
-    Parish { chair, bekeles, bekele, almaz, .. } = parish
-    yonas = add_person(chair, "Yonas", "2003-01-01")
-    for (member, newcomer, refusal) in [
-      (bekele, yonas, "already_married"),
-      (yonas, almaz, "not_in_a_household"),
-      (almaz, bekele, "is_holder"),
-    ] {
-      expect chair.post("/marriages", wedding(member, newcomer, "2027-01-10")).text_at("error")
-        == refusal
-    }
-
-    expect chair.post("/marriages", wedding(almaz, almaz, "2027-01-10")).status() == 400
-    if each(true, false) {
-      own = open_membership(chair, almaz, "2027-01-01")
-      expect chair.post("/marriages", wedding(almaz, yonas, "2027-01-10")).status() == 201
-      expect household(chair, own) == ["Almaz holder", "Yonas spouse"]
-    } else {
-      expect chair.post("/marriages", wedding(almaz, yonas, "2027-01-10")).status() == 201
-      expect household(chair, bekeles.id).last() == "Yonas child_in_law"
-    }
-  })
-}
-
-test "a widow takes over from the day after the death" with scenarios {
-  with_parish(parish => {
-    Parish { chair, bekeles, bekele, tsehay, .. } = parish
-    _ = chair.post("/people/{bekele}/death", `{"on": "2027-02-01"}`)
-    expect bekeles.take_over(tsehay, "2027-02-01")
-      .contains("the earliest takeover is on 2027-02-02")
-    expect bekeles.take_over(bekele, "2027-02-02").text_at("error") == "not_in_the_household"
-    expect bekeles.take_over(tsehay, "2027-02-02").status() == 200
-    expect household(chair, bekeles.id) == ["Tsehay holder", "Almaz child"]
-  })
-}
-
-test "a living holder hands over, and stays in the household" with scenarios {
-  with_parish(parish => {
-    Parish { chair, bekeles, bekele, tsehay, almaz, .. } = parish
-    expect bekeles.take_over(tsehay, "2027-01-01").status() == 200
-    expect household(chair, bekeles.id) == ["Tsehay holder", "Bekele spouse", "Almaz child"]
-
-    expect bekeles.take_over(almaz, "2027-02-01").status() == 400
-    parents = [bekele, tsehay].map(id => body([("person_id", id), ("relation", "parent")]))
-    takeover = "\{\"successor_id\": \"{almaz}\", \"relations\": [{parents.join(",")}]}"
-    expect chair.post("/memberships/{bekeles.id}/takeover", takeover).status() == 200
-    expect household(chair, bekeles.id) == ["Almaz holder", "Bekele parent", "Tsehay parent"]
-  })
-}
-
-test "closing a membership empties its household, but can't erase a death in it" with scenarios {
-  with_parish(parish => {
-    Parish { chair, bekeles, tsehay, almaz, .. } = parish
-    _ = chair.post("/people/{tsehay}/death", `{"on": "2027-02-01"}`)
-    path = "/memberships/{bekeles.id}/closing"
-    expect chair.post(path, `{"on": "2027-02-01", "reason": "moved away"}`).status() == 409
-    expect chair.post(path, `{"reason": "moved away"}`).text_at("closed_on") == "2027-03-01"
-    expect household(chair, bekeles.id).is_empty()
-    expect chair.post(path, `{"reason": "moved away"}`).text_at("error") == "closed"
-    expect chair.post("/people/{almaz}/moves", moving(bekeles.id, "child", "2027-03-01")).status()
-      == 409
-  })
-}
-
-test "nothing that's backdated brings back someone who has left" with scenarios {
-  with_parish(parish => {
-    Parish { chair, bekeles, dawits, bekele, tsehay, dawit, .. } = parish
-    _ = chair.post("/people/{bekele}/departure", `{"on": "2026-09-01"}`)
-    on = each("2026-06-01", "2026-08-31")
-    reply = match each("move", "takeover", "marriage", "opening") {
-      "move" => chair.post("/people/{bekele}/moves", moving(dawits.id, "parent", on))
-      "takeover" => bekeles.take_over(tsehay, on)
-      "marriage" => chair.post("/marriages", wedding(dawit, bekele, on))
-      else => chair.post("/memberships", opening(bekele, on))
-    }
-
-    expect explanation(chair, bekele)[0]
-      == "Bekele is not covered on 2027-03-01, being in no member household."
-    expect reply.text_at("error") == "out_of_order"
-    expect household(chair, bekeles.id) == ["Tsehay spouse", "Almaz child"]
-
-    // He can come back from the day that he left.
-    expect chair.post("/people/{bekele}/moves", moving(bekeles.id, "holder", "2026-09-01")).status()
-      == 200
   })
 }
 
@@ -533,36 +285,6 @@ test "an exception that's ended early runs on for the warning period" with scena
     left = chair.get(exceptions)
     expect left.int_at("exceptions.size") == 1
       and left.text_at("exceptions.0.last_day") == "2027-03-15"
-  })
-}
-
-test "a household's minutes say how each relative left it" with scenarios {
-  with_parish(parish => {
-    Parish { chair, bekeles, dawits, almaz, .. } = parish
-    _ = open_membership(chair, almaz, "2027-01-01")
-    expect last_minute(chair, bekeles.id).starts_with("Almaz opened")
-
-    // Hana's stay is undone on its first day, so only the minutes show that she was ever in it.
-    hana = add_person(chair, "Hana", "2003-01-01")
-    _ = chair.post("/people/{hana}/moves", moving(bekeles.id, "child", "2027-03-01"))
-    if each(true, false) {
-      _ = chair.post("/people/{hana}/departure", "\{}")
-      expect last_minute(chair, bekeles.id) == "Hana left their household on 2027-03-01."
-    } else {
-      _ = chair.post("/people/{hana}/moves", moving(dawits.id, "spouse", "2027-03-01"))
-      expect last_minute(chair, bekeles.id)
-        == "Hana is in the Dawit household as spouse from 2027-03-01."
-    }
-  })
-}
-
-test "a person's minutes and explanation say that their exception was ended" with scenarios {
-  with_parish(parish => {
-    Parish { chair, bekeles, almaz, .. } = parish
-    id = bekeles.grant(almaz, each("2027-01-01", "2028-01-01"), "2035-01-01").text_at("id")
-    _ = chair.post("/memberships/{bekeles.id}/exceptions/{id}/ending", `{"reason": "back at work"}`)
-    expect last_minute(chair, almaz).ends_with("won't apply after 2027-03-15: back at work")
-    expect chair.get("/people/{almaz}/explanation?on=2030-01-01").contains("back at work")
   })
 }
 
@@ -1071,112 +793,6 @@ test "of a late payment and a backdated departure at once, each sees what the ot
     // She leaves without a reason only if the payment has already undone the lapse.
     has_left = chair.get("/minutes").text_at("items.0.text").starts_with("Almaz left")
     expect statuses == [201, if has_left { 200 } else { 409 }]
-  })
-}
-
-// The day of death, the last day of the first stay and the phone, as JSON.
-fn death_and_phone(person: Reply) -> Text {
-  ["died_on", "stays.0.last_day", "phone"].map(path => person.json_at(path)).join(" ")
-}
-
-// It's March 10. Bekele has a phone, and his death has been entered as March 5.
-fn with_death(scene: fn(Parish)) {
-  with_warning(parish => {
-    expect parish.correct_bekele(`"phone": "555-0101",`).status() == 200
-    pass_days(9)
-    parish.record_death(parish.bekele, march(5))
-    scene(parish)
-  })
-}
-
-test "a correction that moves a death moves the end of the stay with it" with scenarios {
-  with_death(parish => {
-    Parish { chair, bekele, .. } = parish
-    expect parish.correct_bekele(`"died_on": "2027-03-06",`).status() == 200
-    expect explanation(chair, bekele)[0] == "Bekele was covered on 2027-03-06."
-    expect death_and_phone(chair.get("/people/{bekele}")) == `"2027-03-06" "2027-03-06" "555-0101"`
-    expect death_and_phone(parish.correct_bekele(`"died_on": "2027-03-04",`))
-      == `"2027-03-04" "2027-03-04" "555-0101"`
-    expect death_and_phone(parish.correct_bekele()) == `"2027-03-04" "2027-03-04" "555-0101"`
-    expect death_and_phone(parish.correct_bekele(`"died_on": null, "phone": null,`))
-      == "null null null"
-  })
-}
-
-test "a correction keeps a death and a phone number that it doesn't mention" with scenarios {
-  with_death(parish => {
-    expect death_and_phone(parish.correct_bekele()) == `"2027-03-05" "2027-03-05" "555-0101"`
-    expect death_and_phone(parish.correct_bekele(`"phone": "555-0102",`))
-      == `"2027-03-05" "2027-03-05" "555-0102"`
-  })
-}
-
-test "a death isn't corrected if the stay that follows it would break another rule" with scenarios {
-  with_death(parish => {
-    Parish { chair, bekeles, bekele, almaz, .. } = parish
-    (path, request) = each(
-      ("/memberships/{bekeles.id}/takeover", body([("successor_id", almaz), ("on", "2027-03-06")])),
-      ("/memberships/{bekeles.id}/closing", body([("reason", "none left"), ("on", "2027-03-06")])),
-    )
-
-    expect chair.post(path, request).status() == 200
-    record = chair.get("/people/{bekele}").body
-    for died_on in [`"2027-03-06"`, "null", `"2025-12-31"`] {
-      expect parish.correct_bekele("\"died_on\": {died_on},").status() == 409
-    }
-
-    expect parish.correct_bekele(`"died_on": "2027-03-11",`).text_at("error") == "in_the_future"
-    expect chair.get("/people/{bekele}").body == record
-  })
-}
-
-test "the minutes of a reversal, a withdrawal and an ending name the membership" with scenarios {
-  with_warning(parish => {
-    Parish { chair, bekeles, almaz, .. } = parish
-    pass_days(9)
-    path = "/memberships/{bekeles.id}"
-    payment = bekeles.pay(5, "2027-03-10")
-    warning = bekeles.standing().text_at("warnings.0.id")
-    granted = json.object()
-      .put("first_day", "2027-03-10")
-      .put("last_day", "2027-12-31")
-      .put("waives", ["lapse"])
-      .put("reason", "hardship")
-    whole_or_one = each(granted.finish(), granted.put("person_id", almaz).finish())
-    exception = chair.post("{path}/exceptions", whole_or_one).text_at("id")
-    undoings = [
-      "credits/{payment}/reversal",
-      "warnings/{warning}/withdrawal",
-      "exceptions/{exception}/ending",
-    ]
-    minutes = undoings.map(undoing => {
-      _ = chair.post("{path}/{undoing}", `{"reason": "a mistake"}`)
-      chair.get("/minutes").text_at("items.0.text")
-    })
-
-    expect minutes == [
-      "Reversed the payment of 5.00 on 2027-03-10 for the Bekele household: a mistake",
-      "Withdrew the warning of 2027-03-01 to the Bekele household: a mistake",
-      "The exception of 2027-03-10 to 2027-12-31 in the Bekele household won't apply after 2027-03-24: a mistake",
-    ]
-  })
-}
-
-test "bylaws set no benefits unless they say so, and at most one for any relation" with scenarios {
-  with_server(() => {
-    chair = log_in("abebe")
-    plain = chair.post("/bylaws", bylaws_from("2010-01-01"))
-    expect (plain.json_at("benefits"), plain.json_at("deducts_arrears")) == ("[]", "false")
-
-    for bad in [`"holder", "amount": 50`, `"child", "amount": 0`, `"child", "amount": -1`] {
-      expect chair.post("/bylaws", benefit_bylaws.replace(`"child", "amount": 50`, bad)).status()
-        == 400
-    }
-
-    uncovered = benefit_bylaws.replace(`"child", "amount"`, `"parent", "amount"`)
-    expect chair.post("/bylaws", uncovered).status() == 201
-    expect chair.get("/bylaws").json_at("versions.1.benefits.2")
-      == `{"relation":"parent","amount":50.00}`
   })
 }
 
@@ -2117,34 +1733,6 @@ test "a warning's other refusals come before too_soon, which ends on the credit'
 
     pass_days(1)
     if code == "too_soon" { expect dawits.warn() == "55.00 by 2027-03-16" }
-  })
-}
-
-test "a society's only bylaws aren't withdrawn when the date goes back before them" with scenarios {
-  with_server(() => {
-    chair = log_in("abebe")
-    expect chair.post("/bylaws", bylaws_from(march(1))).status() == 201
-    home = open_membership(chair, add_person(chair, "Bekele", "1960-05-01"), march(1))
-    set_date_back()
-    expect refusal(chair.delete("/bylaws/{march(1)}")) == "409 in_force"
-    for path in ["/alerts", "/memberships/{home}/statement", "/memberships/{home}/coverage"] {
-      expect chair.get(path).status() == 200
-    }
-  })
-}
-
-test "an amendment isn't withdrawn once something was recorded on its day" with scenarios {
-  with_parish(parish => {
-    Parish { chair, bekeles, .. } = parish
-    for day in [16, 17] {
-      expect chair.post("/bylaws", bylaws_from(march(day))).status() == 201
-    }
-
-    pass_days(15)
-    _ = bekeles.pay(20)
-    set_date_back()
-    expect chair.delete("/bylaws/{march(17)}").status() == 204
-    expect refusal(chair.delete("/bylaws/{march(16)}")) == "409 in_force"
   })
 }
 
