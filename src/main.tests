@@ -2,7 +2,6 @@
 // 2027-03-01.
 import json
 import tasks
-import time
 import server/access_test { Customer }
 import server/request_search
 import server/scenarios { Reply, TestClient, as_user, kill, start }
@@ -14,168 +13,13 @@ import ./scenes/parish {
 }
 import ./scenes/requests {
   add_person, appoint, benefit_bylaws, body, bylaws_from, coverage, date_after, each_item,
-  exceptions_of, explanation, first_bylaws, found_society, giving, household, last_minute, log_in,
-  march, moving, open_membership, opening, outcome, pass_days, periods, refusal, set_date_back,
-  status_on, unpaid_deaths, wedding,
+  exceptions_of, explanation, first_bylaws, giving, household, last_minute, log_in, march, moving,
+  open_membership, opening, outcome, pass_days, periods, refusal, set_date_back, status_on,
+  unpaid_deaths, wedding,
 }
 
 pub fn with_server(scene: fn()) {
   scenarios.run(main, settings: ["CHAIR_NAME=abebe", "CHAIR_PASSWORD=abebe password"], scene)
-}
-
-test "today is the date in the parish's time zone" with scenarios {
-  with_server(() => {
-    set_date_back()
-    expect found_society().get("/minutes").text_at("items.0.recorded_on") == "2027-02-28"
-  })
-}
-
-test "a statement shows the oldest dues settled first, as of any day" with scenarios {
-  with_long_arrears(parish => {
-    bekeles = parish.bekeles
-    expect bekeles.statement().json_at("owed") == "300.00"
-    expect bekeles.try_to_pay(30, "2026-02-10").status() == 201
-    _ = bekeles.waive(250)
-
-    earlier = bekeles.statement("2026-03-31")
-    expect [0, 1, 2].map(at => earlier.json_at("charges.{at}.settled"))
-      == ["20.00", "10.00", "0.00"]
-    expect earlier.int_at("credits.size") == 1
-    expect bekeles.statement().json_at("owed") == "20.00"
-    expect bekeles.statement().json_at("arrears") == "0.00"
-
-    expect bekeles.try_to_pay(0).status() == 400
-    expect bekeles.try_to_pay(20, "2027-03-02").text_at("error") == "in_the_future"
-    expect bekeles.try_to_pay(20, "2025-12-31").text_at("error") == "too_soon"
-  })
-}
-
-test "dues run from `dues_from` until the membership closes" with scenarios {
-  with_parish(parish => {
-    Parish { chair, almaz, .. } = parish
-    dates = [("on", "2026-06-01"), ("dues_from", "2027-01-01")]
-    own = chair.post("/memberships", body(dates + [("name", "own"), ("holder_id", almaz)]))
-      .text_at("id")
-    _ = chair.post("/memberships/{own}/closing", `{"reason": "moved away"}`)
-    expect chair.get("/memberships/{own}/statement?on=2028-01-01").json_at("owed") == "40.00"
-    expect chair.get("/memberships/{own}/standing").text_at("message")
-      == "The membership is closed, and owes 40.00."
-  })
-}
-
-// `simulate` runs this many times, with the server's tasks in different orders.
-test "when two officers reverse one payment, only one succeeds" with scenarios {
-  with_long_arrears(parish => {
-    bekeles = parish.bekeles
-    id = bekeles.pay(300, "2027-02-01")
-    statuses =
-      simulate(only: [], () => tasks.map_index(2, _ => bekeles.try_to_reverse(id).status()))
-    expect statuses.sorted() == [200, 409]
-    expect bekeles.statement().json_at("owed") == "300.00"
-    expect bekeles.statement("2027-02-28").json_at("paid_ahead") == "20.00"
-  })
-}
-
-fn pay_with_key(family: Family, key: Int) -> Reply {
-  family.chair.with_header("idempotency-key", "key-{key}")
-    .post("/memberships/{family.id}/payments", `{"amount": 20}`)
-}
-
-// Each run has a different fault: a crash, a power loss, a full disk or a failed sync.
-test "whatever fails, a payment with a receipt is kept, and a retry doesn't count it twice"
-    with scenarios {
-  set_time_limit(120s)
-  with_long_arrears(parish => {
-    bekeles = parish.bekeles
-    replies = simulate(() => tasks.map_index(3, key => pay_with_key(bekeles, key)))
-    saved = bekeles.statement()
-    for reply in replies {
-      if reply.end is :status(201) { expect saved.contains(reply.text_at("id")) }
-    }
-
-    expect tasks.map_index(3, key => pay_with_key(bekeles, key).status()) == [201, 201, 201]
-    expect bekeles.statement().json_at("owed") == "240.00"
-  })
-}
-
-test "only a missed turn is fined, and the fine is due when it's recorded" with scenarios {
-  with_long_arrears(parish => {
-    Parish { chair, bekeles, .. } = parish
-    outcome = each("served", "excused", "missed")
-    path = bekeles.assign_turn("2027-01-10")
-    expect chair.post(path, body([("outcome", outcome)])).text_at("outcome") == outcome
-    expect chair.post(path, `{"outcome": "missed"}`).text_at("error") == "recorded"
-    expect bekeles.statement().json_at("owed")
-      == if outcome == "missed" { "315.00" } else { "300.00" }
-    expect bekeles.statement("2027-02-28").json_at("owed") == "280.00"
-    expect chair.get("/memberships/{bekeles.id}/turns").text_at("turns.0.outcome") == outcome
-  })
-}
-
-test "a turn can be excused ahead of time, but not missed" with scenarios {
-  with_parish(parish => {
-    Parish { chair, bekeles, .. } = parish
-    path = bekeles.assign_turn("2027-03-02")
-    expect chair.post(path, `{"outcome": "missed"}`).text_at("error") == "too_soon"
-    expect chair.post(path, `{"outcome": "excused"}`).status() == 200
-  })
-}
-
-test "nobody is fined for a turn that came after their membership closed" with scenarios {
-  with_parish(parish => {
-    Parish { chair, bekeles, .. } = parish
-    path = bekeles.assign_turn("2027-02-10")
-    _ = chair.post("/memberships/{bekeles.id}/closing", `{"on": "2027-02-10", "reason": "left"}`)
-    expect chair.post(path, `{"outcome": "missed"}`).text_at("error") == "not_open"
-  })
-}
-
-test "a family goes from arrears to a warning to a lapse, and pays it off" with scenarios {
-  with_long_arrears(parish => {
-    bekeles = parish.bekeles
-    expect bekeles.standing("2026-01-11").text_at("message")
-      == "20.00 is due, and isn't late yet. After a warning, coverage could lapse on 2026-01-27."
-    expect bekeles.standing().text_at("message")
-      == "280.00 is in arrears, and the family has to be warned. Coverage can't lapse before 2027-03-16."
-    expect bekeles.standing("2040-01-01").json_at("is_lapsed") == "false"
-
-    expect bekeles.try_to_warn().text_at("pay_by") == "2027-03-15"
-    expect bekeles.try_to_warn().text_at("error") == "already_warned"
-    _ = bekeles.pay(80)
-    pass_days(14)
-    expect bekeles.standing().text_at("message")
-      == "Pay 200.00 by 2027-03-15, or coverage lapses on 2027-03-16."
-
-    pass_days(1)
-    expect bekeles.standing().text_at("message")
-      == "Coverage lapsed on 2027-03-16, after a warning. It takes 220.00 to clear the arrears."
-    _ = bekeles.pay(220)
-    expect bekeles.standing().text_at("message")
-      == "The dues are paid up. A lapse has been paid off, and coverage resumes on 2027-03-17."
-    expect bekeles.lapses() == `[{"first_day":"2027-03-16","last_day":"2027-03-16"}]`
-    expect bekeles.try_to_warn().text_at("error") == "no_arrears"
-  })
-}
-
-test "the earliest lapse allows for an amendment that shortens the warning" with scenarios {
-  with_long_arrears(parish => {
-    Parish { chair, bekeles, .. } = parish
-    amendment = bylaws_from("2027-03-16").replace(`"warning_days": 14`, `"warning_days": 3`)
-    expect chair.post("/bylaws", amendment).status() == 201
-    in_grace = enroll(chair, "Girma", dues_from: "2027-03-01")
-    expect bekeles.standing().text_at("dues.lapses_on") == "2027-03-16"
-
-    pass_days(10)
-    expect bekeles.standing().text_at("message")
-      == "280.00 is in arrears, and the family has to be warned. Coverage can't lapse before 2027-03-20."
-    expect in_grace.standing().text_at("message")
-      == "20.00 is due, and isn't late yet. After a warning, coverage could lapse on 2027-03-20."
-
-    pass_days(5)
-    _ = bekeles.warn()
-    pass_days(4)
-    expect bekeles.lapses() == `[{"first_day":"2027-03-20","last_day":null}]`
-  })
 }
 
 test "a payment is backdated only if that leaves every lapsed day lapsed" with scenarios {
@@ -188,26 +32,6 @@ test "a payment is backdated only if that leaves every lapsed day lapsed" with s
     expect bekeles.try_to_pay(100, "2027-03-10").status() == 201
     expect bekeles.try_to_pay(200).status() == 201
     expect bekeles.lapses() == `[{"first_day":"2027-03-16","last_day":"2027-03-18"}]`
-  })
-}
-
-test "a warning can be withdrawn until it has run out" with scenarios {
-  with_long_arrears(parish => {
-    Parish { chair, bekeles, .. } = parish
-    path = "/memberships/{bekeles.id}/warnings/{bekeles.try_to_warn().text_at("id")}/withdrawal"
-    days = each(14, 15)
-    pass_days(days)
-    status = chair.post(path, `{"reason": "wrong number"}`).status()
-    expect (status, bekeles.standing().int_at("lapses.size"))
-      == if days == 14 { (204, 0) } else { (409, 1) }
-  })
-}
-
-test "when two officers warn a family at once, there's one warning" with scenarios {
-  with_long_arrears(parish => {
-    bekeles = parish.bekeles
-    statuses = simulate(only: [], () => tasks.map_index(2, _ => bekeles.try_to_warn().status()))
-    expect statuses.sorted() == [201, 409]
   })
 }
 
@@ -381,230 +205,6 @@ test "waiting, age limits and absences are explained" with scenarios {
     expect settled[0] == "Almaz is covered on 2027-03-01."
     expect settled[3]
       == "The waiting period had been served by 2026-04-01, counting all their stays."
-  })
-}
-
-// Bekele has dues from 2026-10-01, and has paid one check for 40, whose id the scene is given. That
-// leaves 60 in arrears, and March's dues are late on the twelfth.
-fn with_check(scene: fn(Parish, Str)) {
-  with_parish(
-    parish => scene(parish, parish.bekeles.pay(40, "2027-02-20")),
-    dues_from: "2026-10-01",
-  )
-}
-
-// Bekele's status today, with the stage and what's left to pay, as in "covered, warned, 60.00". The
-// coverage, the explanation, the standing and the alerts have to agree on those.
-fn position(bekeles: Family) -> Text {
-  Family { chair, id, holder } = bekeles
-  status = chair.get("/people/{holder}/explanation").text_at("status")
-  expect coverage(chair, id, "")[0] == "Bekele {status}"
-
-  reply = bekeles.standing()
-  stage = reply.text_at("dues.stage")
-  expect reply.json_at("is_lapsed") == "{status == "lapsed"}"
-  expect chair.get("/alerts?stage={stage}").json_at("items.0.dues") == reply.json_at("dues")
-  "{status}, {stage}, {reply.json_at("dues.to_pay")}"
-}
-
-test "an earlier check that bounces adds nothing to a warning, and needs a new one" with scenarios {
-  with_check((parish, check_id) => {
-    Parish { chair, bekeles, bekele, .. } = parish
-    expect bekeles.warn() == "60.00 by 2027-03-15"
-    pass_days(13)
-    bekeles.reverse_credit(check_id)
-    expect position(bekeles) == "covered, warned, 60.00"
-    expect bekeles.try_to_warn().text_at("error") == "already_warned"
-
-    pass_days(1)
-    _ = bekeles.pay(60)
-    pass_days(1)
-    expect position(bekeles) == "covered, needs_warning, 60.00"
-    expect bekeles.lapses() == "[]"
-    expect explanation(chair, bekele)[4..] == [
-      "The membership hadn't lapsed. Its standing at the end of that day: 60.00 is in arrears, and the family has to be warned. Coverage can't lapse before 2027-03-31.",
-    ]
-
-    expect bekeles.warn() == "60.00 by 2027-03-30"
-    signed_in_again = Family { ..bekeles, chair: log_in("abebe") }
-    pass_days(14)
-    expect position(signed_in_again) == "covered, warned, 60.00"
-    pass_days(1)
-    expect position(signed_in_again) == "lapsed, lapsed, 60.00"
-  })
-}
-
-test "a warning stays met when an earlier check bounces later that day" with scenarios {
-  with_check((parish, check_id) => {
-    bekeles = parish.bekeles
-    _ = bekeles.warn()
-    pass_days(14)
-    _ = bekeles.pay(60)
-    bekeles.reverse_credit(check_id)
-    pass_days(1)
-    expect position(bekeles) == "covered, needs_warning, 60.00"
-  })
-}
-
-test "a check that bounces just after a warning adds nothing to it" with scenarios {
-  with_check((parish, check_id) => {
-    bekeles = parish.bekeles
-    _ = bekeles.warn()
-    bekeles.reverse_credit(check_id)
-    expect position(bekeles) == "covered, warned, 60.00"
-    pass_days(14)
-    _ = bekeles.pay(60)
-    pass_days(1)
-    expect position(bekeles) == "covered, needs_warning, 60.00"
-  })
-}
-
-test "a check that bounces just before a warning is part of what it asks" with scenarios {
-  with_check((parish, check_id) => {
-    bekeles = parish.bekeles
-    bekeles.reverse_credit(check_id)
-    expect bekeles.warn() == "100.00 by 2027-03-15"
-    pass_days(14)
-    _ = bekeles.pay(60)
-    pass_days(1)
-    expect position(bekeles) == "lapsed, lapsed, 60.00"
-  })
-}
-
-test "once a warning has run out unmet, the bounced check has to be paid too" with scenarios {
-  with_check((parish, check_id) => {
-    bekeles = parish.bekeles
-    _ = bekeles.warn()
-    pass_days(13)
-    bekeles.reverse_credit(check_id)
-    pass_days(1)
-    _ = bekeles.pay(59.99)
-    pass_days(1)
-    expect position(bekeles) == "lapsed, lapsed, 60.01"
-  })
-}
-
-test "a payment toward a warning stops counting when it's reversed" with scenarios {
-  with_check((parish, _) => {
-    bekeles = parish.bekeles
-    _ = bekeles.warn()
-    pass_days(4)
-    id = bekeles.pay(30)
-    pass_days(5)
-    bekeles.reverse_credit(id)
-    expect position(bekeles) == "covered, warned, 60.00"
-    pass_days(5)
-    _ = bekeles.pay(30)
-    pass_days(1)
-    expect position(bekeles) == "lapsed, lapsed, 50.00"
-  })
-}
-
-test "what counts toward a warning goes by when it was recorded, and not by its date"
-    with scenarios {
-  with_check((parish, _) => {
-    bekeles = parish.bekeles
-    waiver_id = bekeles.waive(10)
-    expect bekeles.warn() == "50.00 by 2027-03-15"
-    expect position(bekeles) == "covered, warned, 50.00"
-    bekeles.reverse_credit(waiver_id)
-    expect position(bekeles) == "covered, warned, 50.00"
-
-    kill()
-    start([])
-    _ = bekeles.pay(20, "2027-02-01")
-    expect position(bekeles) == "covered, warned, 30.00"
-    _ = bekeles.waive(30)
-    expect position(bekeles) == "covered, needs_warning, 10.00"
-  })
-}
-
-test "after a check bounces, what a warning asked still can't be backdated into its period"
-    with scenarios {
-  with_check((parish, check_id) => {
-    bekeles = parish.bekeles
-    _ = bekeles.warn()
-    bekeles.reverse_credit(check_id)
-    pass_days(15)
-    expect bekeles.try_to_pay(60, "2027-03-15").text_at("error") == "would_cover_the_past"
-    expect position(bekeles) == "lapsed, lapsed, 120.00"
-  })
-}
-
-test "when officers warn, take a payment and reverse a check at once, each counts once"
-    with scenarios {
-  with_check((parish, check_id) => {
-    bekeles = parish.bekeles
-    _ = simulate(only: [], () => tasks.map_index(3, officer => match officer {
-      0 => { expect bekeles.try_to_warn().status() == 201 }
-      1 => { expect bekeles.try_to_pay(25).status() == 201 }
-      else => bekeles.reverse_credit(check_id)
-    }))
-
-    // The payment is off what was asked or off what's left, and the check is in both or neither.
-    reply = bekeles.standing()
-    expect (reply.json_at("warnings.0.asked_for"), reply.json_at("dues.to_pay")) is (
-      "60.00" | "35.00",
-      "35.00",
-    ) | ("100.00" | "75.00", "75.00")
-  })
-}
-
-test "of two warnings that stand, the standing follows the one that runs out first" with scenarios {
-  with_check((parish, check_id) => {
-    Parish { chair, bekeles, .. } = parish
-    amendment = bylaws_from("2027-03-16").replace(`"warning_days": 14`, `"warning_days": 3`)
-    expect chair.post("/bylaws", amendment).status() == 201
-    pass_days(14)
-    expect bekeles.warn() == "80.00 by 2027-03-29"
-
-    // The first warning is met and then revived on one day, and a second is given in between.
-    pass_days(1)
-    payment_id = bekeles.pay(80)
-    bekeles.reverse_credit(check_id)
-    expect bekeles.warn() == "40.00 by 2027-03-19"
-    bekeles.reverse_credit(payment_id)
-    expect bekeles.standing().text_at("message")
-      == "Pay 40.00 by 2027-03-19, or coverage lapses on 2027-03-20."
-
-    pass_days(4)
-    expect position(bekeles) == "lapsed, lapsed, 120.00"
-  })
-}
-
-test "of two warnings that run out together, the standing asks enough for both" with scenarios {
-  with_check((parish, check_id) => {
-    bekeles = parish.bekeles
-    _ = bekeles.pay(30)
-    expect bekeles.warn() == "30.00 by 2027-03-15"
-    payment_id = bekeles.pay(30)
-    bekeles.reverse_credit(check_id)
-    expect bekeles.warn() == "40.00 by 2027-03-15"
-    bekeles.reverse_credit(payment_id)
-    expect position(bekeles) == "covered, warned, 40.00"
-
-    _ = bekeles.pay(40)
-    expect bekeles.lapses() == "[]"
-  })
-}
-
-// `State.rules` goes by the parish's date, so this checks that it refuses no honest change then.
-test "officers can go on recording when a new time zone sets the date back" with scenarios {
-  with_check((parish, check_id) => {
-    Parish { chair, bekeles, .. } = parish
-    withdrawal =
-      "/memberships/{bekeles.id}/warnings/{bekeles.try_to_warn().text_at("id")}/withdrawal"
-    payment_id = bekeles.pay(10)
-    set_date_back()
-
-    expect bekeles.try_to_pay(5).text_at("on") == "2027-02-28"
-    for id in [payment_id, check_id] { bekeles.reverse_credit(id) }
-    missed = chair.post(bekeles.assign_turn("2027-02-10"), `{"outcome": "missed"}`)
-    expect missed.text_at("fine.due_on") == "2027-02-28"
-    expect chair.post(withdrawal, `{"reason": "wrong number"}`).status() == 204
-    expect bekeles.try_to_warn().text_at("error") == "too_soon"
-    pass_days(1)
-    expect bekeles.warn() == "95.00 by 2027-03-15"
   })
 }
 
@@ -1695,47 +1295,6 @@ test "a met warning stays met if the date goes back to its day, once a later one
   })
 }
 
-test "a family isn't warned while it has a credit or a warning that's dated after today"
-    with scenarios {
-  with_parish(parish => {
-    Parish { chair, bekeles, dawits, bekele, .. } = parish
-    _ = bekeles.pay(120)
-    _ = dawits.warn()
-    set_date_back()
-    minutes = chair.get("/minutes").body
-    for family in [bekeles, dawits] { expect refusal(family.try_to_warn()) == "409 too_soon" }
-    expect chair.get("/minutes").body == minutes
-
-    pass_days(20)
-    parish.record_death(bekele, march(20))
-    expect outcome(chair.get("/people/{bekele}/benefit")) == "200 3000.00 0.00 3000.00"
-  }, benefit_bylaws)
-}
-
-test "a warning's other refusals come before too_soon, which ends on the credit's day"
-    with scenarios {
-  with_parish(parish => {
-    Parish { chair, dawits, .. } = parish
-    code = each("closed", "no_arrears", "already_warned", "too_soon")
-    match code {
-      "closed" => {
-        _ = chair.post("/memberships/{dawits.id}/closing", `{"reason": "moved away"}`)
-      }
-      "no_arrears" => { _ = dawits.pay(60) }
-      "already_warned" => { _ = dawits.warn() }
-      else => {}
-    }
-
-    pass_days(1)
-    _ = dawits.waive(5)
-    set_date_back()
-    expect refusal(dawits.try_to_warn()) == "409 {code}"
-
-    pass_days(1)
-    if code == "too_soon" { expect dawits.warn() == "55.00 by 2027-03-16" }
-  })
-}
-
 test "when officers move and reverse one payment at once, only one succeeds" with scenarios {
   with_mistake((parish, id) => {
     Parish { bekeles, dawits, .. } = parish
@@ -1764,52 +1323,6 @@ test "whatever fails, a payment that's being moved counts for just one family" w
     expect parish.owed() == if was_saved { "20.00 80.00" } else { "80.00 20.00" }
     expect dawits.try_to_transfer(id, bekeles.id).status() == if was_saved { 409 } else { 201 }
     expect parish.owed() == "20.00 80.00"
-  })
-}
-
-type Months = Int where 1 <= it <= 6
-type DayShift = Int where -2 <= it <= 2
-type Errand = pay(Months) | waive(Months) | warn | reverse_last | move_last_away | move_in(Months)
-
-// Any of these may be refused, as too soon or otherwise, but none may panic or break a rule.
-fn Parish.run_errand(self, errand: Errand) {
-  Parish { bekeles, dawits, .. } = self
-  listed = dawits.statement("2027-12-31")
-  count = listed.int_at("credits.size")
-  last_id = if count > 0 { listed.text_at("credits.{count - 1}.id") } else { "none" }
-  reply = match errand {
-    :pay(months) => dawits.try_to_pay(Money(months * 20))
-    :waive(months) => dawits.try_to_waive(Money(months * 20))
-    :warn => dawits.try_to_warn()
-    :reverse_last => dawits.try_to_reverse(last_id)
-    :move_last_away => dawits.try_to_transfer(last_id, bekeles.id)
-    :move_in(months) => bekeles.try_to_transfer(bekeles.pay(Money(months * 20)), dawits.id)
-  }
-
-  expect reply.status() is 200 | 201 | 404 | 409
-}
-
-// Officers try to warn the family whenever the date has changed.
-test "however the date goes back and forth, a lapse begins only with dues unpaid" (
-  steps: [(Errand, DayShift); 5],
-) with scenarios {
-  set_time_limit(120s)
-  with_parish(parish => {
-    dawits = parish.dawits
-    for (errand, days) in steps {
-      parish.run_errand(errand)
-      pass_days(days)
-      parish.run_errand(:warn)
-    }
-
-    reply = dawits.standing(march(31))
-    for at in 0..reply.int_at("lapses.size") {
-      first_day = time.Date.parse(reply.text_at("lapses.{at}.first_day"))
-      last_chance = first_day?.plus_days(-1) else panic("that isn't a date")
-      expect dawits.statement("{last_chance}").json_at("arrears") != "0.00"
-    }
-
-    expect (reply.text_at("dues.stage"), reply.json_at("dues.to_pay")) != ("lapsed", "0.00")
   })
 }
 

@@ -29,6 +29,15 @@ pub fn with_parish(scene: fn(Parish), bylaws: Str = first_bylaws, dues_from: Str
 // Each family owes 300.00 on March 1, of which 280.00 is in arrears.
 pub fn with_long_arrears(scene: fn(Parish)) { with_parish(scene, dues_from: "2026-01-01") }
 
+// The Bekeles have dues from 2026-10-01, and have paid one check for 40.00, whose id the scene is
+// given. That leaves 60.00 in arrears.
+pub fn with_check(scene: fn(Parish, Str)) {
+  with_parish(
+    parish => scene(parish, parish.bekeles.pay(40, "2027-02-20")),
+    dues_from: "2026-10-01",
+  )
+}
+
 // The Bekeles have been warned on March 1 to pay 60.00 by March 15.
 pub fn with_warning(scene: fn(Parish), bylaws: Str = first_bylaws) {
   with_parish(parish => {
