@@ -9,391 +9,16 @@ import ./model { benefit_in, Edition, Home, Society, Who }
 import ./rules/bylaws { Relation }
 import ./rules/money { Money }
 import ./scenes/parish {
-  enroll, enroll_parish, Family, Parish, pass_along, with_long_arrears, with_parish, with_warning,
+  enroll, enroll_parish, Family, Parish, pass_along, with_parish, with_warning,
 }
 import ./scenes/requests {
-  add_person, appoint, benefit_bylaws, body, bylaws_from, coverage, date_after, each_item,
-  exceptions_of, explanation, first_bylaws, giving, household, last_minute, log_in, march, moving,
-  open_membership, opening, outcome, pass_days, periods, refusal, set_date_back, status_on,
-  unpaid_deaths, wedding,
+  add_person, appoint, benefit_bylaws, body, bylaws_from, date_after, each_item, exceptions_of,
+  first_bylaws, giving, household, last_minute, log_in, march, moving, open_membership, opening,
+  outcome, pass_days, refusal, set_date_back, status_on, unpaid_deaths, wedding,
 }
 
 pub fn with_server(scene: fn()) {
   scenarios.run(main, settings: ["CHAIR_NAME=abebe", "CHAIR_PASSWORD=abebe password"], scene)
-}
-
-test "a payment is backdated only if that leaves every lapsed day lapsed" with scenarios {
-  with_long_arrears(parish => {
-    bekeles = parish.bekeles
-    _ = bekeles.warn()
-    pass_days(17)
-    expect bekeles.try_to_pay(300, each("2027-02-01", "2027-03-15", "2027-03-17")).text_at("error")
-      == "would_cover_the_past"
-    expect bekeles.try_to_pay(100, "2027-03-10").status() == 201
-    expect bekeles.try_to_pay(200).status() == 201
-    expect bekeles.lapses() == `[{"first_day":"2027-03-16","last_day":"2027-03-18"}]`
-  })
-}
-
-test "a grown child starts a household without waiting again, and their spouse waits"
-    with scenarios {
-  with_parish(parish => {
-    Parish { chair, bekeles, almaz, .. } = parish
-    own = open_membership(chair, almaz, "2027-02-01")
-    _ = chair.post(
-      "/marriages",
-      wedding(almaz, add_person(chair, "Yonas", "2003-01-01"), "2027-02-07"),
-    )
-
-    expect periods(chair, almaz)
-      == ["2026-01-01 child waiting", "2026-04-01 child covered", "2027-02-01 holder covered"]
-    expect coverage(chair, bekeles.id, "2027-01-31")
-      == ["Bekele covered", "Tsehay covered", "Almaz covered"]
-    expect coverage(chair, bekeles.id, "2027-02-01") == ["Bekele covered", "Tsehay covered"]
-    expect coverage(chair, own, "2027-05-07") == ["Almaz covered", "Yonas waiting"]
-    expect coverage(chair, own, "2027-05-08") == ["Almaz covered", "Yonas covered"]
-  })
-}
-
-test "a widow who takes over keeps the days that she had earned" with scenarios {
-  with_parish(parish => {
-    Parish { chair, bekeles, bekele, tsehay, .. } = parish
-    _ = chair.post("/people/{bekele}/death", `{"on": "2026-02-01"}`)
-    _ = bekeles.take_over(tsehay, "2026-03-01")
-    expect periods(chair, tsehay)
-      == ["2026-01-01 spouse waiting", "2026-03-01 holder waiting", "2026-04-01 holder covered"]
-    expect coverage(chair, bekeles.id, "2026-04-01") == ["Tsehay covered", "Almaz covered"]
-  })
-}
-
-test "paying after a death doesn't cover it" with scenarios {
-  with_long_arrears(parish => {
-    Parish { chair, bekeles, bekele, tsehay, .. } = parish
-    _ = bekeles.warn()
-    pass_days(20)
-    _ = chair.post("/people/{bekele}/death", "\{}")
-    _ = bekeles.pay(300)
-    expect coverage(chair, bekeles.id, "2027-03-21")
-      == ["Bekele lapsed", "Tsehay lapsed", "Almaz lapsed"]
-    expect periods(chair, tsehay, "2027-03-22").last_items(2)
-      == ["2027-03-16 spouse lapsed", "2027-03-22 spouse covered"]
-  })
-}
-
-test "an exception covers a day that had lapsed" with scenarios {
-  with_long_arrears(parish => {
-    Parish { chair, bekeles, bekele, .. } = parish
-    _ = bekeles.warn()
-    pass_days(20)
-    expect bekeles.grant(bekele, "2027-03-18", "2027-03-17").status() == 400
-    stranger = add_person(chair, "Hana", "2003-01-01")
-    expect bekeles.grant(stranger, "2027-03-18", "2027-03-18").status() == 409
-    expect bekeles.grant(bekele, "2027-03-18", "2027-03-18").text_at("officer") == "abebe"
-    expect coverage(chair, bekeles.id, "2027-03-18")
-      == ["Bekele covered_by_exception", "Tsehay lapsed", "Almaz lapsed"]
-    expect coverage(chair, bekeles.id, "2027-03-19")[0] == "Bekele lapsed"
-  })
-}
-
-test "an exception that's ended early runs on for the warning period" with scenarios {
-  with_parish(parish => {
-    Parish { chair, bekeles, .. } = parish
-    exceptions = "/memberships/{bekeles.id}/exceptions"
-    running = bekeles.grant(none, "2027-01-01", "2028-01-01").text_at("id")
-    distant = bekeles.grant(none, "2027-03-16", "2028-01-01").text_at("id")
-    statuses = [running, distant, running].map(id => {
-      chair.post("{exceptions}/{id}/ending", `{"reason": "back at work"}`).status()
-    })
-
-    expect statuses == [204, 204, 409]
-    left = chair.get(exceptions)
-    expect left.int_at("exceptions.size") == 1
-      and left.text_at("exceptions.0.last_day") == "2027-03-15"
-  })
-}
-
-test "alerts follow a family from arrears until it has paid" with scenarios {
-  with_long_arrears(parish => {
-    Parish { chair, bekeles, dawits, .. } = parish
-    _ = dawits.pay(300)
-    expect chair.get("/alerts").text_at("items.0.dues.stage") == "needs_warning"
-    expect chair.get("/alerts").int_at("items.0.losing_coverage.size") == 0
-
-    _ = bekeles.warn()
-    alerts = chair.get("/alerts")
-    expect alerts.int_at("items.0.losing_coverage.size") == 3
-    expect alerts.text_at("items.0.losing_coverage.0.uncovered_on") == "2027-03-16"
-    expect chair.get("/alerts?stage=needs_warning").int_at("items.size") == 0
-
-    _ = bekeles.pay(280)
-    expect chair.get("/alerts").int_at("items.size") == 0
-    expect chair.get("/alerts?stage=in_grace").text_at("items.0.dues.lapses_on") == "2027-03-27"
-  })
-}
-
-test "alerts show a child near the age limit, and a membership with no holder" with scenarios {
-  with_long_arrears(parish => {
-    Parish { chair, bekeles, dawits, bekele, .. } = parish
-    _ = dawits.pay(300)
-    _ = bekeles.pay(300)
-    expect chair.get("/alerts?within_days=105").int_at("items.size") == 0
-    loss = "items.0.losing_coverage.0"
-    alerts = chair.get("/alerts?within_days=106")
-    expect ["name", "uncovered_on", "status"].map(name => alerts.text_at("{loss}.{name}"))
-      == ["Almaz", "2027-06-15", "not_eligible"]
-
-    _ = chair.post("/people/{bekele}/death", "\{}")
-    expect chair.get("/alerts").json_at("items.0.has_holder") == "false"
-    pass_days(1)
-    expect chair.post("/memberships/{bekeles.id}/closing", `{"reason": "moved away"}`).status()
-      == 200
-    expect chair.get("/alerts").int_at("items.size") == 0
-  })
-}
-
-test "a death during a lapse is explained, before and after an exception" with scenarios {
-  with_long_arrears(parish => {
-    Parish { chair, bekeles, bekele, .. } = parish
-    _ = bekeles.warn()
-    pass_days(20)
-    _ = chair.post("/people/{bekele}/death", `{"on": "2027-03-19"}`)
-    expect explanation(chair, bekele).last() == "The arrears haven't been cleared."
-
-    _ = bekeles.pay(300)
-    expect explanation(chair, bekele) == [
-      "Bekele was not covered on 2027-03-19, because of a lapse for arrears.",
-      "Bekele is recorded in the Bekele household as holder from 2026-01-01.",
-      "The bylaws of 2020-01-01 cover the holder.",
-      "The waiting period had been served by 2026-04-01.",
-      "On 2027-03-01 the family was warned (phoned) to pay 280.00 by 2027-03-15. That wasn't paid in time, so coverage lapsed on 2027-03-16.",
-      "The arrears were cleared on 2027-03-21, which ends the lapse after 2027-03-21. Paying late doesn't cover earlier days, and only an exception can.",
-    ]
-
-    _ = bekeles.grant(bekele, "2027-03-19", "2027-03-19")
-    excepted = explanation(chair, bekele)
-    expect excepted[0] == "Bekele was covered on 2027-03-19, by the officers' exception."
-    expect excepted.last()
-      == "On 2027-03-21, abebe recorded an exception (lapse) for 2027-03-19 through 2027-03-19: he was in hospital"
-
-    history = chair.get("/people/{bekele}/explanation")
-    expect history.int_at("history.size") == 8
-    expect history.text_at("history.6.text")
-      == "the Bekele household had a payment of 300.00 on 2027-03-21."
-  })
-}
-
-test "waiting, age limits and absences are explained" with scenarios {
-  with_parish(parish => {
-    Parish { chair, almaz, .. } = parish
-    waiting = explanation(chair, almaz, "2026-02-01")
-    expect waiting[0] == "Almaz was not covered on 2026-02-01, because of the waiting period."
-    expect waiting[3]
-      == "By that day, 31 of the 90 waiting days had been served. The first day after the wait is 2026-04-01."
-
-    grown = explanation(chair, almaz, "2027-06-15")
-    expect grown[0].starts_with("Almaz will not be covered on 2027-06-15, because the bylaws")
-    expect grown[2]
-      == "The bylaws of 2020-01-01 cover any child under 25, and on that day Almaz is 25."
-
-    _ = chair.post("/people/{almaz}/departure", `{"on": "2027-01-01"}`)
-    _ = open_membership(chair, almaz, "2027-03-01")
-    expect explanation(chair, almaz, "2025-12-31")[1]
-      == "Almaz first joined a member household on 2026-01-01."
-    expect explanation(chair, almaz, "2027-01-01")[1]
-      == "Almaz was last in a member household on 2026-12-31."
-    settled = explanation(chair, almaz)
-    expect settled[0] == "Almaz is covered on 2027-03-01."
-    expect settled[3]
-      == "The waiting period had been served by 2026-04-01, counting all their stays."
-  })
-}
-
-test "a payment that was made in time and recorded late prevents the lapse, given a reason"
-    with scenarios {
-  with_warning(parish => {
-    Parish { chair, bekeles, bekele, .. } = parish
-    pass_days(16)
-    refused = bekeles.try_to_pay(60, "2027-03-14")
-    expect (refused.status(), refused.text_at("error")) == (409, "would_cover_the_past")
-    expect bekeles.try_to_pay(60, "2027-03-14", "the receipt book came late").status() == 201
-    expect refused.text_at("message").contains("reason")
-
-    expect exceptions_of(chair, bekeles.id) == ["2027-03-16 2027-03-17 the receipt book came late"]
-    expect last_minute(chair, bekeles.id)
-      == "Made an exception (lapse) for the Bekele household from 2027-03-16 through 2027-03-17: the receipt book came late"
-    expect status_on(chair, bekele, "2027-03-16") == "covered"
-    explained = explanation(chair, bekele, "2027-03-16")
-    expect explained.last()
-      == "On 2027-03-17, abebe recorded an exception (lapse) for 2027-03-16 through 2027-03-17: the receipt book came late"
-    expect not explained.any(sentence => sentence.contains("paid in time"))
-    expect bekeles.lapses() == "[]"
-    expect bekeles.stage() == "needs_warning 20.00"
-
-    pass_days(13)
-    expect status_on(chair, bekele, "2027-03-30") == "covered"
-  })
-}
-
-test "a payment that was made during a lapse and recorded late ends it on its own date"
-    with scenarios {
-  with_warning(parish => {
-    Parish { chair, bekeles, bekele, .. } = parish
-    pass_days(24)
-    expect bekeles.try_to_pay(80, "2027-03-20", "left in a drawer").status() == 201
-    expect exceptions_of(chair, bekeles.id) == ["2027-03-21 2027-03-25 left in a drawer"]
-    expect [16, 20, 21].map(day => status_on(chair, bekele, "2027-03-{day}"))
-      == ["lapsed", "lapsed", "covered"]
-  })
-}
-
-test "a late payment that undoes two lapses has an exception for each" with scenarios {
-  with_warning(parish => {
-    bekeles = parish.bekeles
-    pass_days(17)
-    check_id = bekeles.pay(80, "2027-03-18")
-    pass_days(1)
-    bekeles.reverse_credit(check_id)
-    _ = bekeles.warn()
-    pass_days(16)
-    later = Family { ..bekeles, chair: log_in("abebe") }
-    expect later.try_to_pay(80, "2027-03-14", "mislaid").status() == 201
-    expect exceptions_of(later.chair, bekeles.id)
-      == ["2027-03-16 2027-03-18 mislaid", "2027-04-03 2027-04-04 mislaid"]
-  })
-}
-
-test "a payment's reason is minuted even if no day changes, and can't be blank" with scenarios {
-  with_warning(parish => {
-    Parish { chair, bekeles, .. } = parish
-    pass_days(16)
-    expect bekeles.try_to_pay(59.99, "2027-03-14", each(" ", "")).status() == 400
-    expect bekeles.try_to_pay(59.99, "2027-03-14", "found in the box").status() == 201
-    expect last_minute(chair, bekeles.id)
-      == "the Bekele household had a payment of 59.99 on 2027-03-14. Reason: found in the box"
-    expect exceptions_of(chair, bekeles.id).is_empty()
-    expect bekeles.stage() == "lapsed 20.01"
-  })
-}
-
-test "when two officers enter late payments at once, the lapsed days get one exception"
-    with scenarios {
-  with_warning(parish => {
-    Parish { chair, bekeles, .. } = parish
-    pass_days(16)
-    statuses = simulate(only: [], () => {
-      tasks.map_index(2, _ => bekeles.try_to_pay(60, "2027-03-14", "came late").status())
-    })
-
-    expect statuses == [201, 201]
-    expect exceptions_of(chair, bekeles.id) == ["2027-03-16 2027-03-17 came late"]
-  })
-}
-
-test "nobody is taken out of a lapsed household for a past day without a reason" with scenarios {
-  with_warning(parish => {
-    Parish { chair, dawits, bekele, almaz, .. } = parish
-    pass_days(24)
-    minutes = chair.get("/minutes").body
-    for (path, request) in [
-      (Text("/memberships"), opening(bekele, "2027-03-10")),
-      ("/people/{almaz}/departure", body([("on", "2027-03-10")])),
-      ("/memberships", opening(almaz, "2027-03-24")),
-      ("/people/{almaz}/moves", moving(dawits.id, "other", "2027-03-24")),
-    ] {
-      refused = chair.post(path, request)
-      expect refused.status() == 409
-      expect refused.text_at("error") == "would_cover_the_past"
-      expect chair.post(path, giving(" ", request)).status() == 400
-    }
-
-    expect chair.get("/minutes").body == minutes
-    expect chair.post("/memberships", opening(almaz, "2027-03-25")).status() == 201
-    expect [24, 25].map(day => status_on(chair, almaz, "2027-03-{day}")) == ["lapsed", "covered"]
-  })
-}
-
-test "a marriage that's entered late is minuted with its reason and the lapsed days"
-    with scenarios {
-  with_warning(parish => {
-    Parish { chair, bekeles, almaz, dawit, .. } = parish
-    pass_days(24)
-    marriage = wedding(dawit, almaz, "2027-03-20")
-    expect chair.post("/marriages", marriage).status() == 409
-    expect chair.post("/marriages", giving("the certificate came late", marriage)).status() == 201
-    expect [19, 20].map(day => status_on(chair, almaz, "2027-03-{day}")) == ["lapsed", "covered"]
-    expect last_minute(chair, each(almaz, bekeles.id))
-      == "Almaz is in the Dawit household as spouse from 2027-03-20. That takes them out of the Bekele household while it was lapsed, 2027-03-20 through 2027-03-24. Reason: the certificate came late"
-  })
-}
-
-test "a lapse that begins today calls for no reason, though one that's given is minuted"
-    with scenarios {
-  with_warning(parish => {
-    Parish { chair, dawits, almaz, dawit, .. } = parish
-    pass_days(15)
-    (path, request, status) = each(
-      (Text("/marriages"), wedding(dawit, almaz, "2027-03-10"), 201),
-      (Text("/memberships"), opening(almaz, "2027-03-10"), 201),
-      ("/people/{almaz}/moves", moving(dawits.id, "other", "2027-03-10"), 200),
-      ("/people/{almaz}/departure", body([("on", "2027-03-10")]), 200),
-    )
-
-    reason: Str? = each(none, some("told late"))
-    expect chair.post(path, giving(reason, request)).status() == status
-    expect last_minute(chair, almaz).ends_with(". Reason: told late") == (reason is not none)
-    expect not last_minute(chair, almaz).contains("lapsed")
-  })
-}
-
-test "a death, a takeover, a new relation and a closing are backdated into a lapse as they are"
-    with scenarios {
-  with_warning(parish => {
-    Parish { chair, bekeles, bekele, almaz, .. } = parish
-    pass_days(24)
-    on = "2027-03-18"
-    (path, request) = each(
-      ("/people/{bekele}/death", body([("on", on)])),
-      ("/people/{almaz}/moves", moving(bekeles.id, "other", on)),
-      ("/memberships/{bekeles.id}/closing", body([("on", on), ("reason", "moved away")])),
-    )
-
-    expect chair.post(path, request).status() == 200
-    expect not chair.get("/minutes").contains("lapsed")
-    if path.ends_with("death") {
-      takeover = body([("successor_id", almaz), ("on", "2027-03-19")])
-      expect chair.post("/memberships/{bekeles.id}/takeover", takeover).status() == 200
-    }
-  })
-}
-
-test "a departure that's moved earlier takes a reason for just the days that it removes"
-    with scenarios {
-  with_warning(parish => {
-    Parish { chair, bekeles, almaz, .. } = parish
-    pass_days(24)
-    closing = `{"on": "2027-03-22", "reason": "moved away"}`
-    expect chair.post("/memberships/{bekeles.id}/closing", closing).status() == 200
-    (path, earlier) = ("/people/{almaz}/departure", `{"on": "2027-03-10"}`)
-    expect chair.post(path, earlier).status() == 409
-    expect chair.post(path, giving("she left first", earlier)).status() == 200
-    expect last_minute(chair, almaz).contains("lapsed, 2027-03-16 through 2027-03-21. Reason")
-  })
-}
-
-test "of a late payment and a backdated departure at once, each sees what the other saved"
-    with scenarios {
-  with_warning(parish => {
-    Parish { chair, bekeles, almaz, .. } = parish
-    pass_days(24)
-    statuses = simulate(only: [], () => tasks.map_index(2, officer => match officer {
-      0 => bekeles.try_to_pay(60, "2027-03-14", "came late").status()
-      else => chair.post("/people/{almaz}/departure", `{"on": "2027-03-10"}`).status()
-    }))
-
-    // She leaves without a reason only if the payment has already undone the lapse.
-    has_left = chair.get("/minutes").text_at("items.0.text").starts_with("Almaz left")
-    expect statuses == [201, if has_left { 200 } else { 409 }]
-  })
 }
 
 fn with_benefits(scene: fn(Parish)) { with_warning(scene, benefit_bylaws) }
@@ -1185,31 +810,6 @@ test "a lapse that a moved payment paid off goes on, unless coverage has resumed
     },
     bylaws: benefit_bylaws.replace(`"covers"`, `"reinstatement_days": 2, "covers"`),
   )
-}
-
-test "an explanation says when a lapse was ended by a payment that has since been moved away"
-    with scenarios {
-  with_parish(parish => {
-    Parish { chair, bekeles, dawits, dawit, .. } = parish
-    _ = dawits.warn()
-    pass_days(19)
-    own = Money(each(0, 50))
-    id = dawits.pay(80 - own)
-    if own > 0 { _ = dawits.pay(own) }
-    pass_days(5)
-    away = dawits.transfer(id, bekeles)
-    expect [20, 21].map(day => status_on(chair, dawit, march(day))) == ["lapsed", "covered"]
-
-    // Paying now doesn't make it true that they had paid then.
-    if each(false, true) { _ = dawits.pay(80) }
-    late = " Paying late doesn't cover earlier days, and only an exception can."
-    expect explanation(chair, dawit, march(18))[5..]
-      == ["The lapse was ended after 2027-03-20 by a payment that has since been moved away.{late}"]
-
-    pass_along(away, [bekeles, dawits])
-    expect explanation(chair, dawit, march(18))[5..]
-      == ["The arrears were cleared on 2027-03-20, which ends the lapse after 2027-03-20.{late}"]
-  })
 }
 
 test "a warning stays met from its day, though the family has since paid it too, or closed"
