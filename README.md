@@ -288,7 +288,7 @@ and exceptions, relations and ages, turning marriages and takeovers into moves, 
 explanations' wording, the order of refusals for a payout or a moved payment, `records_changed`, and
 both lists of benefits with their totals.
 
-The server is also compared with a model that lives through one day at a time (src/model.tests). That
+The server is also compared with a model that lives through one day at a time (src/model/). That
 has amendments, payments that are reversed, moved or backdated, with a reason or without, withdrawn
 warnings, fines, moves, marriages, deaths, takeovers, closings, and payouts and their reversals. It
 has no age limits, newborns, corrections or backdated changes to a household, and officers grant only
