@@ -1,7 +1,7 @@
 // The list of families that need an officer's attention.
 import server/scenarios
-import ./parish { Parish, with_long_arrears }
-import ./requests { pass_days }
+import ./parish { Parish, with_long_arrears, with_parish }
+import ./requests { lenient_bylaws, march, pass_days }
 
 test "alerts follow a family from arrears until it has paid" with scenarios {
   with_long_arrears(parish => {
@@ -40,4 +40,15 @@ test "alerts show a child near the age limit, and a membership with no holder" w
       == 200
     expect chair.get("/alerts").int_at("items.size") == 0
   })
+}
+
+test "an alert's contacts are the living relatives who have a phone" with scenarios {
+  with_parish(parish => {
+    Parish { chair, tsehay, .. } = parish
+    wife = `{"name":"Tsehay","phone":"555-0102"}`
+    daughter = `{"name":"Almaz","phone":"555-0103"}`
+    expect chair.get("/alerts").json_at("items.0.contacts") == "[{wife},{daughter}]"
+    parish.record_death(tsehay, march(1))
+    expect chair.get("/alerts").json_at("items.0.contacts") == "[{daughter}]"
+  }, lenient_bylaws)
 }

@@ -1,7 +1,10 @@
 // Who was covered, and in which periods.
 import server/scenarios
 import ./parish { Parish, with_long_arrears, with_parish }
-import ./requests { add_person, coverage, open_membership, pass_days, periods, wedding }
+import ./requests {
+  add_person, coverage, explanation, lenient_bylaws, open_membership, pass_days, periods, status_on,
+  wedding,
+}
 
 test "a grown child starts a household without waiting again, and their spouse waits"
     with scenarios {
@@ -46,4 +49,17 @@ test "paying after a death doesn't cover it" with scenarios {
     expect periods(chair, tsehay, "2027-03-22").last_items(2)
       == ["2027-03-16 spouse lapsed", "2027-03-22 spouse covered"]
   })
+}
+
+test "a newborn is spared the wait only if they're enrolled from birth" with scenarios {
+  with_parish(parish => {
+    Parish { chair, bekeles, .. } = parish
+    first = bekeles.add("Selam", "child", born_on: "2027-02-01", since: "2027-02-01")
+    expect status_on(chair, first, "2027-02-01") == "covered"
+    expect explanation(chair, first, "2027-02-01").has("There is no waiting period.")
+
+    twin = bekeles.add("Liya", "child", born_on: "2027-02-01", since: "2027-02-02")
+    expect ["2027-05-02", "2027-05-03"].map(on => status_on(chair, twin, on))
+      == ["waiting", "covered"]
+  }, lenient_bylaws)
 }

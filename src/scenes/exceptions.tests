@@ -1,7 +1,9 @@
 // Granting an exception, and ending it early.
 import server/scenarios
 import ./parish { Parish, with_long_arrears, with_parish }
-import ./requests { add_person, coverage, pass_days }
+import ./requests {
+  add_person, coverage, lenient_bylaws, march, open_membership, pass_days, status_on,
+}
 
 test "an exception covers a day that had lapsed" with scenarios {
   with_long_arrears(parish => {
@@ -33,4 +35,15 @@ test "an exception that's ended early runs on for the warning period" with scena
     expect left.int_at("exceptions.size") == 1
       and left.text_at("exceptions.0.last_day") == "2027-03-15"
   })
+}
+
+test "an exception for one person doesn't follow them to another household" with scenarios {
+  with_parish(parish => {
+    Parish { chair, bekeles, .. } = parish
+    hana = bekeles.add("Hana", "child", born_on: "2003-01-01", since: "2027-01-01")
+    expect bekeles.grant(hana, "2027-01-01", "2027-12-31", waives: "waiting").status() == 201
+    _ = open_membership(chair, hana, march(1))
+    expect ["2027-02-28", march(1), march(31), "2027-04-01"].map(on => status_on(chair, hana, on))
+      == ["covered_by_exception", "waiting", "waiting", "covered"]
+  }, lenient_bylaws)
 }

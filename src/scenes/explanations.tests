@@ -1,8 +1,10 @@
 // The wording of an explanation.
-import server/scenarios
+import server/scenarios { TestClient }
 import ../rules/money { Money }
 import ./parish { Parish, pass_along, with_long_arrears, with_parish }
-import ./requests { explanation, march, open_membership, pass_days, status_on }
+import ./requests {
+  add_person, explanation, lenient_bylaws, march, open_membership, pass_days, status_on,
+}
 
 test "a death during a lapse is explained, before and after an exception" with scenarios {
   with_long_arrears(parish => {
@@ -84,4 +86,37 @@ test "an explanation says when a lapse was ended by a payment that has since bee
     expect explanation(chair, dawit, march(18))[5..]
       == ["The arrears were cleared on 2027-03-20, which ends the lapse after 2027-03-20.{late}"]
   })
+}
+
+test "someone who is unborn, dead or never enrolled has that as their one reason" with scenarios {
+  with_parish(parish => {
+    Parish { chair, bekele, .. } = parish
+    parish.record_death(bekele, "2027-02-10")
+    hana = add_person(chair, "Hana", "2003-01-01")
+    for (id, on, reason) in [
+      (bekele, "1960-04-30", "Bekele was born on 1960-05-01."),
+      (bekele, "2027-02-11", "Bekele died on 2027-02-10."),
+      (hana, "2027-03-01", "Hana has never been in a member household."),
+    ] {
+      expect explanation(chair, id, on)[1..] == [reason]
+      expect status_on(chair, id, on) == "not_in_a_household"
+    }
+  }, lenient_bylaws)
+}
+
+// The texts of the minutes in an explanation.
+fn history(officer: TestClient, person_id: Str, on: Str) -> List<Text> {
+  reply = officer.get("/people/{person_id}/explanation?on={on}")
+  List.filled_by(reply.int_at("history.size"), at => reply.text_at("history.{at}.text"))
+}
+
+test "a history has all of the person's minutes, and the household's for 365 days" with scenarios {
+  with_parish(parish => {
+    Parish { chair, bekeles, bekele, .. } = parish
+    _ = bekeles.pay(20)
+    (within, beyond) = (history(chair, bekele, "2028-02-29"), history(chair, bekele, "2028-03-01"))
+    payment = "the Bekele household had a payment of 20.00 on 2027-03-01."
+    expect within.has(payment) and not beyond.has(payment)
+    for texts in [within, beyond] { expect texts.has("Added Bekele, born on 1960-05-01.") }
+  }, lenient_bylaws)
 }

@@ -1,10 +1,10 @@
 // What becomes of a family's warnings and lapses when a payment is moved away from it.
 import server/scenarios { kill, start }
 import ../rules/money { Money }
-import ./parish { Parish, with_parish }
+import ./parish { Parish, pass_along, with_parish }
 import ./requests {
-  benefit_bylaws, date_after, exceptions_of, last_minute, march, outcome, pass_days, set_date_back,
-  status_on,
+  benefit_bylaws, date_after, exceptions_of, last_minute, lenient_bylaws, march, outcome, pass_days,
+  set_date_back, status_on,
 }
 
 // The Dawits are warned on March 1, and the Bekeles' 60.00 is posted to them the next day.
@@ -229,4 +229,36 @@ test "a lapse that a moved payment paid off goes on, if the family closed before
     expect not last_minute(chair, dawits.id).contains(stays_cleared)
     expect dawits.lapses() == `[{"first_day":"2027-03-16","last_day":null}]`
   })
+}
+
+test "the standing says that a lapse was paid off, though that payment has since been moved"
+    with scenarios {
+  with_parish(parish => {
+    Parish { bekeles, dawits, .. } = parish
+    _ = dawits.warn()
+    pass_days(19)
+    id = dawits.pay(80)
+    pass_days(5)
+    _ = dawits.transfer(id, bekeles)
+
+    reply = dawits.standing(march(20))
+    expect (reply.json_at("is_lapsed"), reply.text_at("dues.stage")) == ("true", "needs_warning")
+    expect (reply.json_at("dues.to_pay"), reply.text_at("dues.resumes_on")) == ("80.00", march(21))
+    expect reply.text_at("message").contains("A lapse has been paid off")
+  }, lenient_bylaws)
+}
+
+test "an earlier payment that's moved in and straight out again leaves a warning met"
+    with scenarios {
+  with_parish(parish => {
+    Parish { chair, bekeles, dawits, dawit, .. } = parish
+    _ = dawits.warn()
+    pass_days(1)
+    id = bekeles.pay(60)
+    pass_days(8)
+    pass_along(id, [bekeles, dawits, bekeles])
+    expect dawits.stage() == "needs_warning 60.00"
+    expect status_on(chair, dawit, march(16)) == "covered"
+    expect parish.owed() == "20.00 80.00"
+  }, lenient_bylaws)
 }

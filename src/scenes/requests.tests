@@ -39,6 +39,13 @@ pub const first_bylaws = """
   \{"relation": "child", "under_age": 25}, \{"relation": "parent"}]}
   """
 
+// These have no age limit, and newborns don't wait.
+pub const lenient_bylaws = """
+  \{"effective_on": "2020-01-01", "waiting_days": 90, "newborns_wait": false, "monthly_dues": 20,
+  "missed_turn_fine": 15, "grace_days": 10, "warning_days": 14,
+  "covers": [\{"relation": "spouse"}, \{"relation": "child"}]}
+  """
+
 pub const benefit_bylaws = """
   \{"effective_on": "2020-01-01", "waiting_days": 90, "monthly_dues": 20, "grace_days": 10,
   "warning_days": 14, "covers": [\{"relation": "spouse"}, \{"relation": "child"}],

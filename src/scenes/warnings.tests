@@ -1,8 +1,8 @@
 // Warnings, what counts toward them, and the lapses that follow.
 import tasks
 import server/scenarios { kill, start }
-import ./parish { enroll, Family, Parish, with_check, with_long_arrears }
-import ./requests { bylaws_from, coverage, explanation, log_in, pass_days }
+import ./parish { enroll, Family, Parish, with_check, with_long_arrears, with_parish }
+import ./requests { bylaws_from, coverage, explanation, lenient_bylaws, log_in, march, pass_days }
 
 test "a family goes from arrears to a warning to a lapse, and pays it off" with scenarios {
   with_long_arrears(parish => {
@@ -265,4 +265,17 @@ test "of two warnings that run out together, the standing asks enough for both" 
     _ = bekeles.pay(40)
     expect bekeles.lapses() == "[]"
   })
+}
+
+test "waiving a fine counts toward a warning that didn't ask for the fine" with scenarios {
+  with_parish(parish => {
+    Parish { chair, dawits, .. } = parish
+    _ = dawits.warn()
+    pass_days(4)
+    missed = chair.post(dawits.assign_turn(march(5)), `{"outcome": "missed"}`)
+    expect missed.json_at("fine.amount") == "15.00"
+    _ = dawits.waive(15)
+    expect dawits.stage() == "warned 45.00"
+    expect dawits.statement().json_at("owed") == "80.00"
+  }, lenient_bylaws)
 }
