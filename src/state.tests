@@ -1,5 +1,6 @@
 // These tests break each rule in `State.rules` on purpose. The routes never do, so nothing else
-// would notice if a rule were weakened or removed.
+// would notice if a rule were weakened or removed. Each names the rule that has to refuse an edit,
+// since another might refuse it too.
 import tzdata
 import ./rules/bylaws { Benefit, Relation, WarningDays }
 import ./rules/ledger { CreditKind }
@@ -12,13 +13,13 @@ with settings.Given = settings.give(tzdata.load("Pacific/Honolulu") else panic("
 const today = Day(100)
 const now = Moment.epoch() + 24h * 101
 
-const everyone: List<Text> = ["home", "empty", "other", "almaz", "dawit"]
+const everyone: List<Text> = ["home", "empty", "other", "new", "bekele", "almaz"]
 
 fn add_minute(
   edit state: State,
   recorded_on: Day = today,
   about: [Text] = everyone,
-  text: Str = "almaz at home",
+  text: Str = "bekele at home",
 ) {
   minute = Minute { recorded_on, officer: "abebe", about, text }
   state.minutes.insert("{state.minutes.size()}", minute)
@@ -62,40 +63,36 @@ fn missed_turn(due_on: Day) -> Turn {
   Turn { on: Day(10), duty: "cooking", outcome: :missed, fine: Fine { due_on, amount: 15 } }
 }
 
-fn is_allowed(make_edit: fn(edit State), user_id: Str = "abebe", is_minuted: Bool = true) -> Bool {
-  broken_rule(make_edit, user_id, is_minuted) is none
+// Versions of the bylaws that take effect on these days, and three memberships with nobody in them.
+// Every test starts from this.
+fn society(effective_days: [Day] = [Day(0)]) -> State {
+  var state = State {}
+  for effective_on in effective_days { add_bylaws(edit state, effective_on) }
+  for id in ["home", "empty", "other"] { state.memberships.insert(id, home()) }
+  state
 }
 
-// The first rule that refuses this edit of a State that has a row in each table. Its one family
-// lapses today, unless it was warned earlier than the usual `warned_on`.
+// Bekele holds "home", which has rows of most kinds. It lapses today, unless it was warned earlier
+// than the usual `warned_on`.
+fn lapsing(warned_on: Day = today - 15) -> State {
+  var state = society([Day(0), today, today + 1, today + 30])
+  state.memberships.insert("closed", Membership { ..home(), closed_on: Day(20) })
+  put_person(edit state, "bekele", "home", :holder, Day(10))
+  state.receipts.insert(("home", "good"), receipt(20))
+  state.receipts.insert(("home", "bounced"), receipt(20, Day(11)))
+  state.turns.insert(("home", "past"), Turn { on: Day(10), duty: "cooking", outcome: :served })
+  state.rulings.insert(("home", "running"), ruling(today + 99))
+  state.rulings.insert(("home", "near"), ruling(today + 99, first_day: today + 14))
+  state.rulings.insert(("home", "distant"), ruling(today + 99, first_day: today + 15))
+  add_notice(edit state, warning(warned_on), "has run")
+  add_notice(edit state, warning(today - 14), "last chance")
+  add_minute(edit state)
+  state
+}
+
+// The first rule that refuses this edit, or none if it's allowed. A rule goes by its name, unless
+// it has a message for the officer.
 fn broken_rule(
-  make_edit: fn(edit State),
-  user_id: Str = "abebe",
-  is_minuted: Bool = true,
-  warned_on: Day = today - 15,
-) -> Text? {
-  var before = State {}
-  for effective_on in [Day(0), today, today + 1, today + 30] {
-    add_bylaws(edit before, effective_on)
-  }
-
-  before.memberships.insert("home", home())
-  before.memberships.insert("empty", home())
-  before.memberships.insert("closed", Membership { ..home(), closed_on: Day(20) })
-  put_person(edit before, "almaz", "home", :holder, Day(10))
-  before.receipts.insert(("home", "good"), receipt(20))
-  before.receipts.insert(("home", "bounced"), receipt(20, Day(11)))
-  before.turns.insert(("home", "past"), Turn { on: Day(10), duty: "cooking", outcome: :served })
-  before.rulings.insert(("home", "running"), ruling(today + 99))
-  before.rulings.insert(("home", "near"), ruling(today + 99, first_day: today + 14))
-  before.rulings.insert(("home", "distant"), ruling(today + 99, first_day: today + 15))
-  add_notice(edit before, warning(warned_on), "has run")
-  add_notice(edit before, warning(today - 14), "last chance")
-  add_minute(edit before)
-  rule_broken_from(before, make_edit, user_id, is_minuted)
-}
-
-fn rule_broken_from(
   before: State,
   make_edit: fn(edit State),
   user_id: Str = "abebe",
@@ -108,27 +105,33 @@ fn rule_broken_from(
   (tx.broken_rule?.text()).map(line => copy Str(line))
 }
 
+// What `broken_rule` gives for an edit that only `rule` could refuse.
+fn unless(is_allowed: Bool, rule: Str) -> Text? {
+  if is_allowed { none } else { rule }
+}
+
 test "a version of the bylaws is never edited" {
+  rule = "a version of the bylaws is never edited"
   on = each(Day(0), today + 30)
-  expect not is_allowed(state => state.bylaws.put(Int(on), Bylaws {
+  expect broken_rule(lapsing(), state => state.bylaws.put(Int(on), Bylaws {
     ..bylaws_from(on),
     grace_days: 0,
-  }))
+  })) == rule
 }
+
+const sudden_amendment =
+  "an amendment waits out a warning period, and is withdrawn only before it takes effect"
 
 test "an amendment waits out a warning period, and is withdrawn only before it takes effect" {
-  expect is_allowed(state => add_bylaws(edit state, today + 15))
-  expect not is_allowed(state => add_bylaws(edit state, each(today - 1, today + 14)))
-  expect not is_allowed(state => state.bylaws.insert(Int(today + 15), bylaws_from(today - 1)))
-  expect is_allowed(state => state.bylaws.remove(Int(today + 1)))
-  expect not is_allowed(state => state.bylaws.remove(Int(today)))
-}
-
-fn society_with_bylaws(effective_days: [Day]) -> State {
-  var state = State {}
-  for effective_on in effective_days { add_bylaws(edit state, effective_on) }
-  state.memberships.insert("home", home())
-  state
+  expect broken_rule(lapsing(), state => add_bylaws(edit state, today + 15)) is none
+  expect broken_rule(lapsing(), state => add_bylaws(edit state, each(today - 1, today + 14)))
+    == sudden_amendment
+  expect broken_rule(
+    lapsing(),
+    state => state.bylaws.insert(Int(today + 15), bylaws_from(today - 1)),
+  ) == sudden_amendment
+  expect broken_rule(lapsing(), state => state.bylaws.remove(Int(today + 1))) is none
+  expect broken_rule(lapsing(), state => state.bylaws.remove(Int(today))) == sudden_amendment
 }
 
 type DaysOff = Int where -3 <= it <= 3
@@ -138,61 +141,78 @@ test "a version has taken effect if anything was recorded on its day or later, i
   starts: DaysOff,
 ) {
   effective_on = today + Day(starts)
-  var before = society_with_bylaws([Day(0), effective_on])
+  var before = society([Day(0), effective_on])
   for days in recorded { add_minute(edit before, today + Day(days)) }
 
-  rule = "an amendment waits out a warning period, and is withdrawn only before it takes effect"
-  expect rule_broken_from(before, state => state.bylaws.remove(Int(effective_on)))
-    == if starts > 0 and recorded.all(days => days < starts) { none } else { some(rule) }
+  expect broken_rule(before, state => state.bylaws.remove(Int(effective_on)))
+    == unless(starts > 0 and recorded.all(days => days < starts), sudden_amendment)
 }
 
 test "a society with a membership never loses its last bylaws" {
-  var before = society_with_bylaws([today + 1])
+  var before = society([today + 1])
   has_membership = each(true, false)
-  if not has_membership { before.memberships.remove("home") }
-  broken = rule_broken_from(before, state => {
+  if not has_membership { before.memberships.clear() }
+  broken = broken_rule(before, state => {
     state.bylaws.remove(Int(today + 1))
     add_minute(edit state, about: [])
   }, is_minuted: false)
 
   rule = "a society with a membership never loses its last bylaws"
-  expect broken == if has_membership { some(rule) } else { none }
+  expect broken == unless(not has_membership, rule)
 }
 
 test "a society that has lost its bylaws can enter them again" {
-  expect rule_broken_from(society_with_bylaws([]), state => add_bylaws(edit state, Day(0))) is none
+  expect broken_rule(society([]), state => add_bylaws(edit state, Day(0))) is none
 }
 
+const altered_membership = "a membership is never removed, redated or reopened"
+
 test "a membership is never removed, redated or reopened" {
-  expect is_allowed(state => state.memberships.put("empty", Membership {
+  expect broken_rule(lapsing(), state => state.memberships.put("empty", Membership {
     ..home(),
     closed_on: today,
-  }))
+  })) is none
 
-  expect not is_allowed(state => state.memberships.remove("empty"))
+  expect broken_rule(lapsing(), state => state.memberships.remove("empty")) == altered_membership
   redated =
     each(Membership { ..home(), opened_on: Day(9) }, Membership { ..home(), dues_from: Day(11) })
-  expect not is_allowed(state => state.memberships.put("empty", redated))
-  expect not is_allowed(state => state.memberships.put("closed", home()))
+  expect broken_rule(lapsing(), state => state.memberships.put("empty", redated))
+    == altered_membership
+  expect broken_rule(lapsing(), state => state.memberships.put("closed", home()))
+    == altered_membership
 }
 
 test "a household exists only while its membership does" {
-  expect not is_allowed(state => put_person(edit state, "dawit", "home", :child, Day(9)))
-  expect not is_allowed(state => put_person(edit state, "dawit", "nowhere", :child, Day(10)))
-  expect not is_allowed(state => state.memberships.remove("home"))
+  rule = "Someone would be in a household before its membership opened, or after it closed."
+  expect broken_rule(lapsing(), state => put_person(edit state, "almaz", "home", :child, Day(9)))
+    == rule
+  expect broken_rule(
+    lapsing(),
+    state => put_person(edit state, "almaz", "nowhere", :child, Day(10)),
+  ) == rule
+  expect broken_rule(lapsing(), state => state.memberships.remove("home")) == altered_membership
   closed = Membership { ..home(), closed_on: Day(20) }
-  expect not is_allowed(state => state.memberships.put("home", closed))
+  expect broken_rule(lapsing(), state => state.memberships.put("home", closed)) == rule
 }
 
 test "a membership has one holder at a time" {
-  expect not is_allowed(state => put_person(edit state, "dawit", "home", :holder, Day(20)))
+  rule = "A membership would have two holders on one day. A holder is one through the day of their death."
+  expect broken_rule(lapsing(), state => put_person(edit state, "almaz", "home", :holder, Day(20)))
+    == rule
 }
 
+const altered_payment = "a payment can be reversed or moved once, and never edited or removed"
+
 test "a payment can be reversed or moved once, and never edited or removed" {
-  expect is_allowed(state => state.receipts.put(("home", "good"), receipt(20, today)))
-  expect not is_allowed(state => state.receipts.put(("home", "good"), receipt(19)))
-  expect not is_allowed(state => state.receipts.put(("home", "bounced"), receipt(20, today)))
-  expect not is_allowed(state => state.receipts.remove(("home", "good")))
+  expect broken_rule(lapsing(), state => state.receipts.put(("home", "good"), receipt(20, today)))
+    is none
+  expect broken_rule(lapsing(), state => state.receipts.put(("home", "good"), receipt(19)))
+    == altered_payment
+  expect broken_rule(
+    lapsing(),
+    state => state.receipts.put(("home", "bounced"), receipt(20, today)),
+  ) == altered_payment
+  expect broken_rule(lapsing(), state => state.receipts.remove(("home", "good"))) == altered_payment
 }
 
 const from: RowKey = ("home", "good")
@@ -218,9 +238,7 @@ fn move_payment(edit state: State) {
 
 // Its one payment met a warning on the day that it was given.
 fn paid_in_time(warned_on: Day = today - 20) -> State {
-  var state = State {}
-  add_bylaws(edit state, Day(0))
-  for id in ["home", "empty", "other"] { state.memberships.insert(id, home()) }
+  var state = society()
   add_notice(edit state, warning(warned_on), "first")
   state.receipts.insert(from, receipt(20))
   state
@@ -241,26 +259,26 @@ const partial_move =
   "a payment that's moved leaves one family and reaches one other, with its amount and date"
 
 test "a payment that's moved leaves one family and reaches one other" {
-  expect is_allowed(move_payment)
-  expect broken_rule(state => give_up(edit state)) == partial_move
-  expect broken_rule(state => take_in(edit state)) == partial_move
-  expect broken_rule(state => {
+  expect broken_rule(lapsing(), move_payment) is none
+  expect broken_rule(lapsing(), state => give_up(edit state)) == partial_move
+  expect broken_rule(lapsing(), state => take_in(edit state)) == partial_move
+  expect broken_rule(lapsing(), state => {
     move_payment(edit state)
     take_in(edit state, key: ("empty", "twice"))
   }) == partial_move
 
-  expect broken_rule(state => {
+  expect broken_rule(lapsing(), state => {
     give_up(edit state, moved_to: ("home", "moved"))
     take_in(edit state, key: ("home", "moved"))
   }) == partial_move
 
-  expect rule_broken_from(moved_away(), state => take_in(edit state, key: ("other", "again")))
+  expect broken_rule(moved_away(), state => take_in(edit state, key: ("other", "again")))
     == partial_move
 }
 
 test "a payment that's moved keeps its amount, date and note" {
   edited = each(receipt(19), receipt(20, on: Day(11)), Receipt { ..receipt(20), note: "new" })
-  expect broken_rule(state => {
+  expect broken_rule(lapsing(), state => {
     give_up(edit state)
     take_in(edit state, edited)
   }) == partial_move
@@ -270,30 +288,29 @@ test "only a payment that stands is moved, and it's left as it is from then on" 
   var before = paid_in_time(), credit = receipt(20)
   credit.credit.kind = each(CreditKind.waiver, :deduction)
   before.receipts.put(from, credit)
-  expect rule_broken_from(before, state => {
+  expect broken_rule(before, state => {
     give_up(edit state)
     take_in(edit state, credit)
   }) == partial_move
 
-  rule = "a payment can be reversed or moved once, and never edited or removed"
-  expect broken_rule(state => give_up(edit state, ("home", "bounced"))) == rule
+  expect broken_rule(lapsing(), state => give_up(edit state, ("home", "bounced")))
+    == altered_payment
   for edited in [
     receipt(20),
     Receipt { ..receipt(20), moved_to: ("other", "again") },
     Receipt { ..receipt(20, today), moved_to: to },
   ] {
-    expect rule_broken_from(moved_away(), state => state.receipts.put(from, edited)) == rule
+    expect broken_rule(moved_away(), state => state.receipts.put(from, edited)) == altered_payment
   }
 
-  expect rule_broken_from(moved_away(), state => state.receipts.put(to, receipt(20, today))) == rule
+  expect broken_rule(moved_away(), state => state.receipts.put(to, receipt(20, today)))
+    == altered_payment
 }
 
 test "a payment that's moved back names just the warnings that it was there for" {
   // It was at home from 2 to 4 and from 6 to 8. The odd ids are warnings.
   keys: List<RowKey> = [("home", "2"), ("other", "4"), ("home", "6"), ("empty", "8")]
-  var before = State {}
-  add_bylaws(edit before, Day(0))
-  for id in ["home", "empty", "other"] { before.memberships.insert(id, home()) }
+  var before = society()
   for id in ["1", "3", "5", "7", "9"] { add_notice(edit before, warning(), id) }
   for at, key in keys {
     (moved_from, moved_to) = (keys.get(at - 1), keys.get(at + 1))
@@ -303,34 +320,42 @@ test "a payment that's moved back names just the warnings that it was there for"
   named = each("3 7", "", "7", "3 5 7")
   var moved = receipt(5)
   moved.credit.allowed_for_by = named.words().map(id => Text(id))
-  expect rule_broken_from(before, state => {
+  expect broken_rule(before, state => {
     give_up(edit state, keys[3], ("home", "back"))
     take_in(edit state, moved, ("home", "back"), keys[3])
-  }) == if named == "3 7" { none } else { some(partial_move) }
+  }) == unless(named == "3 7", partial_move)
 }
 
 test "a credit that wasn't moved in counts toward every earlier warning" {
+  rule = "a credit that wasn't moved in counts toward every earlier warning"
   var paid = receipt(20, on: today)
   paid.credit.allowed_for_by = ["last chance"]
-  expect broken_rule(state => state.receipts.insert(("home", "new"), paid))
-    == "a credit that wasn't moved in counts toward every earlier warning"
+  expect broken_rule(lapsing(), state => state.receipts.insert(("home", "new"), paid)) == rule
 }
 
 test "a move puts no day that has come into a lapse" {
-  expect rule_broken_from(paid_in_time(), move_payment)
-    == "days that have come stay lapsed, or not, as they were"
+  expect broken_rule(paid_in_time(), move_payment) == changed_lapse
+
+  // This payment came too late to meet the warning, and paid off its lapse.
+  var paid_late = paid_in_time()
+  payment = receipt(40, on: today - 2)
+  paid_late.receipts.put(from, payment)
+  expect broken_rule(paid_late, state => {
+    give_up(edit state)
+    take_in(edit state, payment)
+  }) == changed_lapse
 }
 
 test "a warning that was met on an earlier day stays met when a payment is moved" {
   rule = "a warning that was met on an earlier day stays met when a payment is moved"
   var met_today = paid_in_time(today)
-  expect rule_broken_from(met_today, move_payment) is none
+  expect broken_rule(met_today, move_payment) is none
   add_minute(edit met_today, today + 1)
-  expect rule_broken_from(met_today, move_payment) == rule
+  expect broken_rule(met_today, move_payment) == rule
 
   met_on = each(today - 1, today - 14)
-  expect rule_broken_from(paid_in_time(met_on), move_payment) == rule
-  expect rule_broken_from(paid_in_time(met_on), state => {
+  expect broken_rule(paid_in_time(met_on), move_payment) == rule
+  expect broken_rule(paid_in_time(met_on), state => {
     move_payment(edit state)
     reprieve(edit state, met_on)
   }) is none
@@ -339,66 +364,84 @@ test "a warning that was met on an earlier day stays met when a payment is moved
 test "a reprieve comes with a move, and keeps a warning cleared on the day that it was" {
   rule = "a reprieve comes with a move, and keeps a warning cleared on the day that it was"
   (on, id, is_moved) = (each(today - 20, today - 19), each("first", "unknown"), each(false, true))
-  expect rule_broken_from(paid_in_time(), state => {
+  expect broken_rule(paid_in_time(), state => {
     if is_moved { move_payment(edit state) }
     reprieve(edit state, on, id)
-  }) == if is_moved and (on, id) == (today - 20, "first") { none } else { some(rule) }
+  }) == unless(is_moved and (on, id) == (today - 20, "first"), rule)
 
-  expect rule_broken_from(moved_away(), state => state.reprieves.remove(("home", "first"))) == rule
+  expect broken_rule(moved_away(), state => state.reprieves.remove(("home", "first"))) == rule
 }
 
 test "a payment is never dated ahead" {
+  rule = "a payment is never dated ahead"
   on = each(today - 1, today, today + 1)
-  expect is_allowed(state => state.receipts.insert(("home", "new"), receipt(1, on: on)))
-    == (on <= today)
+  expect broken_rule(lapsing(), state => state.receipts.insert(("home", "new"), receipt(1, on: on)))
+    == unless(on <= today, rule)
 }
 
 test "a reversal is dated the day that it's recorded" {
+  rule = "a reversal is dated the day that it's recorded"
   (id, on) = (each("good", "new"), each(today - 1, today, today + 1))
   reversed = receipt(if id == "good" { 20 } else { 1 }, reversed_on: on)
-  expect is_allowed(state => state.receipts.put(("home", id), reversed)) == (on == today)
+  expect broken_rule(lapsing(), state => state.receipts.put(("home", id), reversed))
+    == unless(on == today, rule)
 }
 
 test "a turn's outcome is final" {
-  expect not is_allowed(state => state.turns.remove(("home", "past")))
+  rule = "a turn's outcome is final"
+  expect broken_rule(lapsing(), state => state.turns.remove(("home", "past"))) == rule
 }
 
 test "a fine falls due on the day that it's recorded" {
+  rule = "a fine falls due on the day that it's recorded"
   on = each(today - 1, today, today + 1)
-  expect is_allowed(state => state.turns.insert(("home", "new"), missed_turn(on))) == (on == today)
+  expect broken_rule(lapsing(), state => state.turns.insert(("home", "new"), missed_turn(on)))
+    == unless(on == today, rule)
 }
 
 test "a warning has the date and the terms of the day that it's recorded" {
-  expect is_allowed(state => add_notice(edit state, warning()))
-  expect not is_allowed(state => add_notice(edit state, warning(each(today - 1, today + 1))))
-  expect not is_allowed(state => add_notice(edit state, Warning { ..warning(), warning_days: 13 }))
-  expect not is_allowed(state => add_notice(edit state, Warning {
+  rule = "a warning has the date and the terms of the day that it's recorded"
+  expect broken_rule(lapsing(), state => add_notice(edit state, warning())) is none
+  expect broken_rule(
+    lapsing(),
+    state => add_notice(edit state, warning(each(today - 1, today + 1))),
+  ) == rule
+  expect broken_rule(lapsing(), state => add_notice(edit state, Warning {
+    ..warning(),
+    warning_days: 13,
+  })) == rule
+
+  expect broken_rule(lapsing(), state => add_notice(edit state, Warning {
     ..warning(),
     reinstatement_days: 1,
-  }))
+  })) == rule
 
-  expect not is_allowed(state => add_notice(edit state, warning(), "last chance"))
+  expect broken_rule(lapsing(), state => add_notice(edit state, warning(), "last chance")) == rule
 }
 
 test "a warning asks for the arrears of its day" {
-  expect not is_allowed(
-    state => add_notice(edit state, warning(), asked_for: each(19.99, 20.01, 40))
-  )
-  expect not is_allowed(state => add_notice(edit state, Warning { ..warning(), total_late: 60 }))
-  expect not is_allowed(state => {
+  rule = "a warning asks for the arrears of its day"
+  expect broken_rule(
+    lapsing(),
+    state => add_notice(edit state, warning(), asked_for: each(19.99, 20.01, 40)),
+  ) == rule
+  expect broken_rule(lapsing(), state => add_notice(edit state, Warning {
+    ..warning(),
+    total_late: 60,
+  })) == rule
+
+  expect broken_rule(lapsing(), state => {
     state.receipts.insert(("home", "in full"), receipt(20, on: today))
     add_notice(edit state, warning(), asked_for: 0)
-  })
+  }) == rule
 
   notice = Notice { warning: warning(), asked_for: 20, how: "by phone" }
-  expect not is_allowed(state => state.notices.insert(("nowhere", "new"), notice))
+  expect broken_rule(lapsing(), state => state.notices.insert(("nowhere", "new"), notice)) == rule
 }
 
 test "a warning is dated no earlier than the family's credits and warnings" {
   (on, id) = (each(today, today + 1), each("home", "empty"))
-  var before = State {}
-  add_bylaws(edit before, Day(0))
-  for known in ["home", "empty"] { before.memberships.insert(known, home()) }
+  var before = society()
   if each(false, true) {
     before.receipts.insert((id, "earlier"), receipt(20, on: on))
   } else {
@@ -407,33 +450,46 @@ test "a warning is dated no earlier than the family's credits and warnings" {
 
   asked_for = before.ledger("home", home(), today).arrears(today)
   rule = "a warning is dated no earlier than the family's credits and warnings"
-  expect rule_broken_from(before, state => add_notice(edit state, warning(), asked_for: asked_for))
-    == if on > today and id == "home" { some(rule) } else { none }
+  expect broken_rule(before, state => add_notice(edit state, warning(), asked_for: asked_for))
+    == unless(on <= today or id != "home", rule)
 }
 
 // The stored payments and warnings all have ids from "bounced" to "last chance".
 test "payments and warnings have ids in the order that they were recorded" {
+  rule = "payments and warnings have ids in the order that they were recorded"
   id = each("earlier", "later")
-  expect is_allowed(state => state.receipts.insert(("home", id), receipt(1, on: today)))
-    == (id == "later")
-  expect is_allowed(state => add_notice(edit state, warning(), id)) == (id == "later")
-  expect is_allowed(state => state.receipts.insert(("empty", id), receipt(1, on: today)))
+  expect broken_rule(lapsing(), state => state.receipts.insert(("home", id), receipt(1, on: today)))
+    == unless(id == "later", rule)
+  expect broken_rule(lapsing(), state => add_notice(edit state, warning(), id))
+    == unless(id == "later", rule)
+  expect broken_rule(
+    lapsing(),
+    state => state.receipts.insert(("empty", id), receipt(1, on: today)),
+  ) is none
 }
 
 test "a warning is withdrawn only before it runs out" {
-  expect is_allowed(state => state.notices.remove(("home", "last chance")))
-  expect broken_rule(state => state.notices.remove(("home", "has run")))
-    == "a warning is withdrawn only before it runs out"
+  rule = "a warning is withdrawn only before it runs out"
+  expect broken_rule(lapsing(), state => state.notices.remove(("home", "last chance"))) is none
+  expect broken_rule(lapsing(), state => state.notices.remove(("home", "has run"))) == rule
 }
 
 const unexcepted_payment =
   "a payment leaves past days lapsed, unless it comes with an exception for them"
 
 test "a payment leaves past days lapsed" {
-  expect is_allowed(state => state.receipts.insert(("home", "new"), receipt(20, on: today)))
-  expect is_allowed(state => state.receipts.insert(("home", "new"), receipt(10, on: today - 1)))
-  expect broken_rule(state => state.receipts.insert(("home", "new"), receipt(20, on: today - 1)))
-    == unexcepted_payment
+  expect broken_rule(
+    lapsing(),
+    state => state.receipts.insert(("home", "new"), receipt(20, on: today)),
+  ) is none
+  expect broken_rule(
+    lapsing(),
+    state => state.receipts.insert(("home", "new"), receipt(10, on: today - 1)),
+  ) is none
+  expect broken_rule(
+    lapsing(),
+    state => state.receipts.insert(("home", "new"), receipt(20, on: today - 1)),
+  ) == unexcepted_payment
 }
 
 test "only a new exception for just those days lets a payment take them out of a lapse" {
@@ -443,112 +499,134 @@ test "only a new exception for just those days lets a payment take them out of a
   match fault {
     "early" => excepted.exception.first_day = today - 1
     "long" => excepted.exception.last_day = today + 1
-    "personal" => excepted.exception.person_id = "almaz"
+    "personal" => excepted.exception.person_id = "bekele"
     "waiting" => excepted.exception.waives = [:waiting]
     "waiver" => paid.credit.kind = :waiver
     else => {}
   }
 
-  expect broken_rule(state => {
+  expect broken_rule(lapsing(), state => {
     state.receipts.insert(("home", "new"), paid)
     state.rulings.insert((home_id, "new"), excepted)
-  }) == if fault == "none" and home_id == "home" { none } else { some(unexcepted_payment) }
+  }) == unless(fault == "none" and home_id == "home", unexcepted_payment)
 }
+
+const changed_lapse = "days that have come stay lapsed, or not, as they were"
 
 test "days that have come stay lapsed, or not, as they were" {
   // Either of these payments would be allowed by itself.
-  expect broken_rule(state => {
+  expect broken_rule(lapsing(), state => {
     for id in ["new", "newer"] {
       state.receipts.insert(("home", id), receipt(10, on: today - 1))
     }
-  }) == "days that have come stay lapsed, or not, as they were"
+  }) == changed_lapse
 }
 
 test "credits that lift a day only together have to be payments, and come with an exception" {
   kind = each(CreditKind.all)
-  expect is_allowed(state => {
+  expect broken_rule(lapsing(), state => {
     var paid = receipt(10, on: today - 1)
     paid.credit.kind = kind
     for id in ["new", "newer"] { state.receipts.insert(("home", id), paid) }
     state.rulings.insert(("home", "new"), ruling(today, first_day: today))
-  }) == (kind == :payment)
+  })
+    == match kind {
+      :payment => none
+      :waiver => some(changed_lapse)
+      :deduction => some(stray_deduction)  // It counts as a payment, but these have no payout.
+    }
 }
 
-// Whether an edit is allowed when Almaz's household has been lapsed for the two days before today.
-fn is_allowed_in_a_lapse(make_edit: fn(edit State)) -> Bool {
-  broken_rule(make_edit, warned_on: today - 17) is none
-}
+const left_a_lapse = "nobody is taken out of a lapsed household for a past day, unless they had died or there's a reason"
 
-fn edit_almaz(edit state: State, change: fn(edit Life) fails Refusal) {
-  var almaz = state.people.get("almaz") else panic("she's in the records")
-  change(edit almaz.life) catch _ { panic("her life can't be changed so") }
-  state.people.put("almaz", almaz)
+// Bekele's household has been lapsed for the two days before today.
+fn lapsed() -> State { lapsing(warned_on: today - 17) }
+
+fn edit_bekele(edit state: State, change: fn(edit Life) fails Refusal) {
+  var bekele = state.people.get("bekele") else panic("he's in the records")
+  change(edit bekele.life) catch _ { panic("his life can't be changed so") }
+  state.people.put("bekele", bekele)
 }
 
 test "nobody is taken out of a lapsed household for a past day, unless they had died" {
   on = each(Day(10), today - 2, today - 1, today)
-  expect is_allowed_in_a_lapse(state => edit_almaz(edit state, life => life.leave(on)))
-    == (on == today)
-  expect is_allowed_in_a_lapse(
-    state => edit_almaz(edit state, life => life.move(on, "empty", :holder))
-  ) == (on == today)
-  expect is_allowed_in_a_lapse(
-    state => edit_almaz(edit state, life => life.move(on, "home", :spouse))
-  )
-  expect is_allowed_in_a_lapse(state => edit_almaz(edit state, life => life.die(on)))
-  expect not is_allowed_in_a_lapse(state => state.people.remove("almaz"))
-  expect not is_allowed_in_a_lapse(state => edit_almaz(edit state, life => {
+  expect broken_rule(lapsed(), state => edit_bekele(edit state, life => life.leave(on)))
+    == unless(on == today, left_a_lapse)
+  expect broken_rule(
+    lapsed(),
+    state => edit_bekele(edit state, life => life.move(on, "empty", :holder)),
+  ) == unless(on == today, left_a_lapse)
+  expect broken_rule(
+    lapsed(),
+    state => edit_bekele(edit state, life => life.move(on, "home", :spouse)),
+  ) is none
+  expect broken_rule(lapsed(), state => edit_bekele(edit state, life => life.die(on))) is none
+  expect broken_rule(lapsed(), state => state.people.remove("bekele")) == left_a_lapse
+  expect broken_rule(lapsed(), state => edit_bekele(edit state, life => {
     life.leave(today - 2)
     life.die(today - 2)
-  }))
+  })) == left_a_lapse
 }
 
 test "a reason for that has to be in the text of one of that household's new minutes" {
-  (about, text) = (each("home", "empty"), each("She left home: told late", "She left home."))
+  (about, text) = (each("home", "empty"), each("He left home: told late", "He left home."))
   reason: Text? = each(none, some(Text("told late")))
-  expect is_allowed_in_a_lapse(state => {
-    edit_almaz(edit state, life => life.leave(today - 1))
+  expect broken_rule(lapsed(), state => {
+    edit_bekele(edit state, life => life.leave(today - 1))
     minute = Minute { recorded_on: today, officer: "abebe", about: [about], text, reason }
     state.minutes.insert("new", minute)
-  }) == (about == "home" and text.ends_with("told late") and reason is not none)
+  }) == unless(about == "home" and text.ends_with("told late") and reason is not none, left_a_lapse)
 }
 
 test "an exception that's ended early runs on for a warning period" {
-  expect is_allowed(state => state.rulings.put(("home", "running"), ruling(today + 14)))
-  expect not is_allowed(state => state.rulings.put(("home", "running"), ruling(today + 13)))
-  expect not is_allowed(
-    state => state.rulings.put(("home", "running"), ruling(today + 14, Day(11)))
-  )
-  expect not is_allowed(state => state.rulings.remove(("home", each("running", "near"))))
-  expect is_allowed(state => state.rulings.remove(("home", "distant")))
+  rule = "an exception that's ended early runs on for a warning period"
+  expect broken_rule(lapsing(), state => state.rulings.put(("home", "running"), ruling(today + 14)))
+    is none
+  expect broken_rule(lapsing(), state => state.rulings.put(("home", "running"), ruling(today + 13)))
+    == rule
+  expect broken_rule(
+    lapsing(),
+    state => state.rulings.put(("home", "running"), ruling(today + 14, Day(11))),
+  ) == rule
+  expect broken_rule(lapsing(), state => state.rulings.remove(("home", each("running", "near"))))
+    == rule
+  expect broken_rule(lapsing(), state => state.rulings.remove(("home", "distant"))) is none
 }
 
 test "the minutes are never altered" {
-  expect not is_allowed(state => state.minutes.remove("0"))
-  expect not is_allowed(state => {
+  rule = "the minutes are never altered"
+  expect broken_rule(lapsing(), state => state.minutes.remove("0")) == rule
+  expect broken_rule(lapsing(), state => {
     _ = state.minutes.update("0", minute => { minute.text = "?" })
-  })
+  }) == rule
 }
 
 test "a minute is dated the day that it's recorded" {
+  rule = "a minute is dated the day that it's recorded"
   on = each(today - 1, today, today + 1)
-  expect is_allowed(state => add_minute(edit state, on)) == (on == today)
+  expect broken_rule(lapsing(), state => add_minute(edit state, on)) == unless(on == today, rule)
 }
 
 test "a minute about people or memberships names one of them" {
-  expect is_allowed(state => add_minute(edit state, about: [], text: "Adopted bylaws"))
-  text = each("home paid", "almaz paid", "Somebody paid")
-  expect is_allowed(state => add_minute(edit state, about: ["home", "almaz"], text: text))
-    == (text != "Somebody paid")
-  expect is_allowed(state => add_minute(edit state, about: ["home"], text: text))
-    == (text == "home paid")
+  rule = "a minute about people or memberships names one of them"
+  expect broken_rule(lapsing(), state => add_minute(edit state, about: [], text: "Adopted bylaws"))
+    is none
+  text = each("home paid", "bekele paid", "Somebody paid")
+  expect broken_rule(
+    lapsing(),
+    state => add_minute(edit state, about: ["home", "bekele"], text: text),
+  ) == unless(text != "Somebody paid", rule)
+  expect broken_rule(lapsing(), state => add_minute(edit state, about: ["home"], text: text))
+    == unless(text == "home paid", rule)
 }
+
+const unminuted = "every change is an officer's, and is in the minutes"
 
 fn change_table(edit state: State, table_name: Str) {
   match table_name {
     "bylaws" => add_bylaws(edit state, today + 15)
-    "people" => put_person(edit state, "dawit", "home", :child, Day(10))
-    "memberships" => state.memberships.insert("other", home())
+    "people" => put_person(edit state, "almaz", "home", :child, Day(10))
+    "memberships" => state.memberships.insert("new", home())
     "receipts" => state.receipts.insert(("home", "new"), receipt(20, on: today))
     "turns" => state.turns.insert(("home", "new"), Turn { on: Day(20), duty: "cooking" })
     "notices" => add_notice(edit state, warning())
@@ -559,20 +637,24 @@ fn change_table(edit state: State, table_name: Str) {
 
 test "every change is an officer's, and is in the minutes" {
   name = each("bylaws", "people", "memberships", "receipts", "turns", "notices", "rulings")
-  expect is_allowed(state => change_table(edit state, name))
-  expect not is_allowed(state => change_table(edit state, name), is_minuted: false)
-  expect not is_allowed(state => change_table(edit state, name), user_id: "")
+  expect broken_rule(lapsing(), state => change_table(edit state, name)) is none
+  expect broken_rule(lapsing(), state => change_table(edit state, name), is_minuted: false)
+    == unminuted
+  expect broken_rule(lapsing(), state => change_table(edit state, name), user_id: "") == unminuted
 }
+
+const left_out_of_minutes =
+  "a change is in the minutes of each person and membership that it concerns"
 
 // Whether an edit needs a minute about each of `concerned`, and about nobody else.
 fn concerns(concerned: [Text], make_edit: fn(edit State)) -> Bool {
   everyone.all(left_out => {
-    is_enough = is_allowed(state => {
+    broken = broken_rule(lapsing(), state => {
       make_edit(edit state)
       add_minute(edit state, about: everyone.filter(id => id != left_out))
     }, is_minuted: false)
 
-    is_enough != concerned.has(left_out)
+    broken == unless(not concerned.has(left_out), left_out_of_minutes)
   })
 }
 
@@ -582,30 +664,29 @@ test "a change is in the minutes of each person and membership that it concerns"
   }
 
   expect concerns([], state => change_table(edit state, "bylaws"))
-  expect concerns(["other"], state => change_table(edit state, "memberships"))
-  expect concerns(["dawit", "home"], state => change_table(edit state, "people"))
+  expect concerns(["new"], state => change_table(edit state, "memberships"))
+  expect concerns(["almaz", "home"], state => change_table(edit state, "people"))
   expect concerns(
-    ["almaz", "home", "empty"],
-    state => put_person(edit state, "almaz", "empty", :holder, Day(10)),
+    ["bekele", "home", "empty"],
+    state => put_person(edit state, "bekele", "empty", :holder, Day(10)),
   )
-  expect concerns(["almaz"], state => {
-    _ = state.people.update("almaz", person => { person.phone = "0911" })
+  expect concerns(["bekele"], state => {
+    _ = state.people.update("bekele", person => { person.phone = "0911" })
   })
 
   var personal = ruling(today)
-  personal.exception.person_id = "almaz"
-  expect concerns(["almaz", "home"], state => state.rulings.insert(("home", "new"), personal))
+  personal.exception.person_id = "bekele"
+  expect concerns(["bekele", "home"], state => state.rulings.insert(("home", "new"), personal))
 }
 
-// Almaz died on day 90, when two months' dues were late. The bylaws set a benefit for her, and none
-// for her son Dawit, who died with her.
+// Bekele died on day 90, when two months' dues were late. The bylaws set a benefit for him, and
+// none for his daughter Almaz, who died with him.
 fn bereaved() -> State {
-  var state = State {}
+  var state = society()
   benefits = [Benefit { relation: :holder, amount: 100 }]
   version = Bylaws { ..bylaws_from(Day(0)), waiting_days: 10, benefits, deducts_arrears: true }
-  state.bylaws.insert(0, version)
-  for id in ["home", "empty"] { state.memberships.insert(id, home()) }
-  for (id, relation) in [("almaz", Relation.holder), ("dawit", :child)] {
+  state.bylaws.put(0, version)
+  for (id, relation) in [("bekele", Relation.holder), ("almaz", :child)] {
     var life = Life(Day(0))
     life.move(Day(10), "home", relation)
     life.die(Day(90))
@@ -615,7 +696,7 @@ fn bereaved() -> State {
   state
 }
 
-fn fair_payout(state: State, id: Str = "almaz", benefit: Amount = 100, on: Day = today) -> Payout {
+fn fair_payout(state: State, id: Str = "bekele", benefit: Amount = 100, on: Day = today) -> Payout {
   (death, status) = state.covered_death(id, today) else panic("they were covered")
   Payout {
     person_id: id,
@@ -638,11 +719,7 @@ fn put_payout(edit state: State, payout: Payout, id: Str = "paid") {
   }
 }
 
-fn rule_broken_by(payout: Payout) -> Text? {
-  rule_broken_from(bereaved(), state => put_payout(edit state, payout))
-}
-
-// Almaz's benefit has been paid.
+// Bekele's benefit has been paid.
 fn paid_out(reversed_on: Day? = none) -> State {
   var state = bereaved()
   put_payout(edit state, Payout { ..fair_payout(state), reversed_on })
@@ -652,31 +729,36 @@ fn paid_out(reversed_on: Day? = none) -> State {
 test "a payout never changes, except to be reversed once" {
   rule = "a payout never changes, except to be reversed once"
   reversed = Payout { ..fair_payout(bereaved()), reversed_on: today }
-  expect rule_broken_from(paid_out(), state => put_payout(edit state, reversed)) is none
+  expect broken_rule(paid_out(), state => put_payout(edit state, reversed)) is none
 
   edited = each(
-    Payout { ..reversed, paid_to: "Dawit" },
+    Payout { ..reversed, paid_to: "Almaz" },
     Payout { ..reversed, reversed_on: none, summary: "" },
     Payout { ..reversed, reversed_on: today - 1 },
   )
 
-  expect rule_broken_from(paid_out(), state => state.payouts.put("paid", edited)) == rule
-  expect rule_broken_from(paid_out(), state => state.payouts.remove("paid")) == rule
+  expect broken_rule(paid_out(), state => state.payouts.put("paid", edited)) == rule
+  expect broken_rule(paid_out(), state => state.payouts.remove("paid")) == rule
   again = Payout { ..reversed, reversed_on: each(none, some(today)) }
-  expect rule_broken_from(paid_out(today - 1), state => state.payouts.put("paid", again)) == rule
+  expect broken_rule(paid_out(today - 1), state => state.payouts.put("paid", again)) == rule
 }
 
 test "a death never has two payouts that stand" {
+  rule = "a death never has two payouts that stand"
   pay_again = each(false, true)
   before = paid_out(if pay_again { today } else { none })
-  expect rule_broken_from(before, state => put_payout(edit state, fair_payout(before), "second"))
-    == if pay_again { none } else { some("a death never has two payouts that stand") }
+  expect broken_rule(before, state => put_payout(edit state, fair_payout(before), "second"))
+    == unless(pay_again, rule)
 }
 
 test "a payout is for a covered death, and is dated from then through today" {
   rule = "a payout is for a covered death, and is dated from then through today"
   fair = fair_payout(bereaved())
-  expect rule_broken_by(Payout { ..fair, on: each(Day(90), today) }) is none
+  expect broken_rule(bereaved(), state => put_payout(edit state, Payout {
+    ..fair,
+    on: each(Day(90), today),
+  })) is none
+
   for unfair in [
     Payout { ..fair, on: Day(89) },
     Payout { ..fair, person_id: "nobody" },
@@ -685,60 +767,70 @@ test "a payout is for a covered death, and is dated from then through today" {
     Payout { ..fair, death: Death { ..fair.death, membership_id: "empty" } },
     Payout { ..fair, death: Death { ..fair.death, relation: :spouse } },
   ] {
-    expect rule_broken_by(unfair) == rule
+    expect broken_rule(bereaved(), state => put_payout(edit state, unfair)) == rule
   }
 
   ahead = Payout { ..fair, on: today + 1 }
-  expect rule_broken_from(bereaved(), state => state.payouts.put("paid", ahead)) == rule
+  expect broken_rule(bereaved(), state => state.payouts.put("paid", ahead)) == rule
 
   var waiting = bereaved()
   _ = waiting.bylaws.update(0, version => { version.waiting_days = 81 })
-  expect rule_broken_from(waiting, state => put_payout(edit state, fair)) == rule
+  expect broken_rule(waiting, state => put_payout(edit state, fair)) == rule
 }
 
 test "a payout's sums follow the bylaws of the day of death" {
   rule = "a payout's sums follow the bylaws of the day of death"
-  expect rule_broken_by(Payout { ..fair_payout(bereaved(), benefit: 101), reason: "agreed" })
-    == rule
-  expect rule_broken_by(Payout { ..fair_payout(bereaved()), sums: fair_payout(paid_out()).sums })
-    == rule
+  expect broken_rule(bereaved(), state => put_payout(edit state, Payout {
+    ..fair_payout(bereaved(), benefit: 101),
+    reason: "agreed",
+  })) == rule
 
-  unset = fair_payout(bereaved(), "dawit")
-  expect rule_broken_by(unset) == rule
-  expect rule_broken_by(Payout { ..unset, reason: "agreed" }) is none
+  expect broken_rule(bereaved(), state => put_payout(edit state, Payout {
+    ..fair_payout(bereaved()),
+    sums: fair_payout(paid_out()).sums,
+  })) == rule
+
+  unset = fair_payout(bereaved(), "almaz")
+  expect broken_rule(bereaved(), state => put_payout(edit state, unset)) == rule
+  expect broken_rule(bereaved(), state => put_payout(edit state, Payout {
+    ..unset,
+    reason: "agreed",
+  })) is none
 }
 
+const stray_deduction = "a deduction is credited once, for as long as its payout stands"
+
 test "a deduction is credited once, for as long as its payout stands" {
-  rule = "a deduction is credited once, for as long as its payout stands"
   fair = fair_payout(bereaved())
   credited = Receipt { credit: fair.deduction() else panic("there were arrears"), note: none }
-  expect rule_broken_from(bereaved(), state => state.payouts.put("paid", fair)) == rule
-  expect rule_broken_from(bereaved(), state => {
+  expect broken_rule(bereaved(), state => state.payouts.put("paid", fair)) == stray_deduction
+  expect broken_rule(bereaved(), state => {
     state.payouts.put("paid", fair)
     state.receipts.put(("home", "paid"), Receipt {
       ..credited,
       credit: Credit { ..credited.credit, amount: 39 },
     })
-  }) == rule
+  }) == stray_deduction
 
   key = each(("home", "twice"), ("empty", "paid"))
-  expect rule_broken_from(paid_out(), state => state.receipts.put(key, credited)) == rule
+  expect broken_rule(paid_out(), state => state.receipts.put(key, credited)) == stray_deduction
 
   reversed = Payout { ..fair, reversed_on: today }
-  expect rule_broken_from(paid_out(), state => state.payouts.put("paid", reversed)) == rule
-  expect rule_broken_from(paid_out(), state => {
+  expect broken_rule(paid_out(), state => state.payouts.put("paid", reversed)) == stray_deduction
+  expect broken_rule(paid_out(), state => {
     _ = state.receipts.update(("home", "paid"), it => { it.credit.reversed_on = today })
-  }) == rule
+  }) == stray_deduction
 }
 
 test "a payout is an officer's, and is in the minutes of the person and the membership" {
   // Nothing is left to deduct, so only the payout changes.
-  payout = Payout { ..fair_payout(paid_out(), "dawit"), reason: "agreed" }
-  (left_out, user_id) = (each("nobody", "dawit", "home"), each("abebe", ""))
-  broken = rule_broken_from(paid_out(), state => {
+  payout = Payout { ..fair_payout(paid_out(), "almaz"), reason: "agreed" }
+  (left_out, user_id) = (each("nobody", "almaz", "home"), each("abebe", ""))
+  broken = broken_rule(paid_out(), state => {
     put_payout(edit state, payout, "second")
     add_minute(edit state, about: everyone.filter(id => id != left_out))
   }, user_id, is_minuted: false)
 
-  expect (broken is none) == (left_out == "nobody" and user_id != "")
+  rule = if user_id == "" { unminuted } else { left_out_of_minutes }
+  expect broken == unless(left_out == "nobody" and user_id != "", rule)
 }
