@@ -93,11 +93,13 @@ pub fn State.receipts_of(self, id: Str) -> List<Row<Receipt>> {
   @receipts.all().under(id).to_list()
 }
 
-pub fn State.notices_of(self, id: Str) -> List<Row<Notice>> { @notices.all().under(id).to_list() }
+pub fn State.warnings_of(self, id: Str) -> List<Row<SavedWarning>> {
+  @warnings.all().under(id).to_list()
+}
 
 pub proof fn finds_every_row(state: State, id: Str) {
   claim are_rows_of(state.receipts_of(id), state.receipts, id)
-  claim are_rows_of(state.notices_of(id), state.notices, id)
+  claim are_rows_of(state.warnings_of(id), state.warnings, id)
 }
 
 // Whether a membership has a credit or a warning that's dated after `day`.
@@ -106,12 +108,12 @@ pub fn State.has_entry_after(self, id: Str, day: Day) -> Bool {
   claim result == any key: RowKey {
     key.0 == id
       and ((@receipts.row(key) is some(receipt) and receipt.credit.on > day)
-        or (@notices.row(key) is some(notice) and notice.warning.given_on > day))
+        or (@warnings.row(key) is some(saved) and saved.terms.given_on > day))
   }
 
   proof finds_every_row(self, id)
   @receipts_of(id).any(((_, receipt)) => receipt.credit.on > day)
-    or @notices_of(id).any(((_, notice)) => notice.warning.given_on > day)
+    or @warnings_of(id).any(((_, saved)) => saved.terms.given_on > day)
 }
 
 // The warnings that a membership was given while it had a payment, which has since been moved on
@@ -122,7 +124,7 @@ pub fn State.warnings_allowing_for(self, receipt: Receipt, id: Str) -> List<Text
     earlier = @receipts.get(key) else panic("a receipt is never removed")
     if key.0 == id {
       (_, next_id) = earlier.moved_to else panic("a move is saved on both sides")
-      given = @notices.all().under(id).after(key).before((id, next_id))
+      given = @warnings.all().under(id).after(key).before((id, next_id))
       warning_ids += given.keys().map(((_, warning_id)) => warning_id)
     }
 
@@ -203,9 +205,9 @@ spec fn recorded_after(receipts: [Row<Receipt>], warning_id: Str) -> [Credit] {
   receipts.filter(((key, _)) => key.1 >= warning_id).map(((_, receipt)) => receipt.counted())
 }
 
-fn State.demand(self, id: Str, warning_id: Str, notice: Notice) -> Demand {
+fn State.warning(self, id: Str, warning_id: Str, saved: SavedWarning) -> Warning {
   claim result.id == warning_id
-  claim result.warning == notice.warning and result.asked_for == notice.asked_for
+  claim result.terms == saved.terms and result.asked_for == saved.asked_for
   claim result.reprieved_on == @reprieves.row((id, warning_id))?.cleared_on
   claim result.credits_before <= @receipts_of(id).size
   claim @receipts_of(id).map(((_, receipt)) => receipt.counted())[result.credits_before..]
@@ -219,33 +221,33 @@ fn State.demand(self, id: Str, warning_id: Str, notice: Notice) -> Demand {
   }
 
   reprieved_on = @reprieves.get((id, warning_id))?.cleared_on
-  Notice { warning, asked_for, .. } = notice
-  Demand { id: warning_id, warning, asked_for, credits_before, reprieved_on }
+  SavedWarning { terms, asked_for, .. } = saved
+  Warning { id: warning_id, terms, asked_for, credits_before, reprieved_on }
 }
 
 // `through` mustn't be before today, or a lapse could seem to be paid off when it wasn't.
 pub fn State.account(self, id: Str, membership: Membership, through: Day) -> Account {
   claim result.ledger == @ledger(id, membership, through)
-  claim result.lapses == find_lapses(result.ledger, result.demands)
+  claim result.lapses == find_lapses(result.ledger, result.warnings)
 
-  // Each stored warning is a demand, and just the credits that were recorded after it can count
-  // toward it.
-  claim result.demands.size == @notices_of(id).size
+  // Each stored warning is in the account, and just the credits that were recorded after it can
+  // count toward it.
+  claim result.warnings.size == @warnings_of(id).size
   claim if @receipts_of(id) returns receipts {
-    every at, (key, notice) in @notices_of(id) {
-      Demand { id: warning_id, warning, asked_for, credits_before, reprieved_on } =
-        result.demands[at]
+    every at, (key, saved) in @warnings_of(id) {
+      Warning { id: warning_id, terms, asked_for, credits_before, reprieved_on } =
+        result.warnings[at]
       warning_id == key.1
-        and warning == notice.warning
-        and asked_for == notice.asked_for
+        and terms == saved.terms
+        and asked_for == saved.asked_for
         and reprieved_on == @reprieves.row(key)?.cleared_on
         and credits_before <= result.ledger.credits.size
         and result.ledger.credits[credits_before..] == recorded_after(receipts, key.1)
     }
   }
 
-  demands = @notices_of(id).map(((key, notice)) => @demand(id, key.1, notice))
-  Account(@ledger(id, membership, through), demands)
+  warnings = @warnings_of(id).map(((key, saved)) => @warning(id, key.1, saved))
+  Account(@ledger(id, membership, through), warnings)
 }
 
 // We're lapsed only if the records have a warning of ours that has run out, and on no day of its
@@ -260,20 +262,20 @@ pub proof fn stored_lapse_follows_an_unmet_warning(
 ) {
   claim if state.account(id, membership, through) returns account
       and state.receipts_of(id) returns receipts
-      and state.notices_of(id) returns notices
+      and state.warnings_of(id) returns warnings
       and is_lapsed(account.lapses, day) {
-    any (key, notice) in notices {
-      pay_by = notice.warning.given_on + Day(notice.warning.warning_days)
+    any (key, saved) in warnings {
+      pay_by = saved.terms.given_on + Day(saved.terms.warning_days)
       pay_by < day and every chance: Day {
-        if notice.warning.given_on <= chance <= pay_by {
-          paid_toward(key.1, recorded_after(receipts, key.1), chance) < notice.asked_for
+        if saved.terms.given_on <= chance <= pay_by {
+          paid_toward(key.1, recorded_after(receipts, key.1), chance) < saved.asked_for
         }
       }
     }
   }
 
   if state.account(id, membership, through) returns account and is_lapsed(account.lapses, day) {
-    lapse_follows_a_full_warning(account.ledger, account.demands, day)
+    lapse_follows_a_full_warning(account.ledger, account.warnings, day)
   }
 }
 

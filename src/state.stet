@@ -10,8 +10,8 @@ import ./rules/bylaws { Bylaws, Relation, Rulebook }
 import ./rules/calendar { Day, day_of, Run }
 import ./rules/coverage { Exception, Relative, Status, Terms }
 import ./rules/lapses {
-  agree_through, Lapse, Demand, find_lapses, is_lapsed, lapse_follows_a_full_warning, paid_toward,
-  lapsed_runs, lifted_by, Warning,
+  agree_through, Lapse, Warning, find_lapses, is_lapsed, lapse_follows_a_full_warning, paid_toward,
+  lapsed_runs, lifted_by, WarningTerms,
 }
 import ./rules/ledger { charge, Credit, dues_between, Ledger }
 import ./rules/lives { Life, Stay }
@@ -62,7 +62,9 @@ fn Receipt.counted(self) -> Credit {
   if @moved_to is none { @credit } else { Credit { ..@credit, amount: 0 } }
 }
 
-pub data Notice { warning: Warning, asked_for: Money, how: Text }
+// `State.account` makes each of these a `Warning`, for rules/ to work on.
+pub data SavedWarning { terms: WarningTerms, asked_for: Money, how: Text }
+pub SavedWarning is store.Row { terms as "warning" }
 
 // A warning stays cleared, though a payment that cleared it has been moved away.
 pub data Reprieve { cleared_on: Day }
@@ -148,14 +150,14 @@ pub type State {
   pub memberships: store.Table<Text, Membership> = store.Table(),
   pub receipts: store.Table<(Text, Text), Receipt> = store.Table(),
   pub turns: store.Table<(Text, Text), Turn> = store.Table(),
-  pub notices: store.Table<(Text, Text), Notice> = store.Table(),
+  pub warnings: store.Table<(Text, Text), SavedWarning> = store.Table(),
   pub reprieves: store.Table<(Text, Text), Reprieve> = store.Table(),  // by the warning's key
   pub rulings: store.Table<(Text, Text), Ruling> = store.Table(),
   pub payouts: store.Table<Text, Payout, store.InMemory, PayoutIndexes> = store.Table(),
   pub minutes: store.Table<Text, Minute, store.InMemory, MinuteIndexes> = store.Table(),
 }
 
-pub State is store.Tables
+pub State is store.Tables { warnings as "notices" }
 
 pub const database = saved_state.Database<State>.new()
 
@@ -175,7 +177,7 @@ pub State is saved_state.Stored {
       memberships,
       receipts,
       turns,
-      notices,
+      warnings,
       reprieves,
       rulings,
       payouts,
@@ -297,13 +299,13 @@ pub State is saved_state.Stored {
     kept_fined_today = tx.keeps_rule("a fine falls due on the day that it's recorded", fined_today)
     proved require kept_fined_today
 
-    is_full_warning = notices.all_changes(before.notices, (_, was, now) => {
-      warning = (now else return true).warning
+    is_full_warning = warnings.all_changes(before.warnings, (_, was, now) => {
+      terms = (now else return true).terms
       version = after.rulebook().on(today)
       was is none
-        and warning.given_on == today
-        and warning.warning_days == version.warning_days
-        and warning.reinstatement_days == version.reinstatement_days
+        and terms.given_on == today
+        and terms.warning_days == version.warning_days
+        and terms.reinstatement_days == version.reinstatement_days
     })
 
     kept_full_warning = tx.keeps_rule(
@@ -312,12 +314,12 @@ pub State is saved_state.Stored {
     )
     proved require kept_full_warning
 
-    asks_for_arrears = notices.all_changes(before.notices, ((id, _), _, now) => {
-      notice = now else return true
+    asks_for_arrears = warnings.all_changes(before.warnings, ((id, _), _, now) => {
+      saved = now else return true
       ledger = after.ledger(id, memberships.get(id) else return false, today)
-      notice.asked_for > 0
-        and notice.asked_for == ledger.arrears(today)
-        and notice.warning.total_late == ledger.total_late(today)
+      saved.asked_for > 0
+        and saved.asked_for == ledger.arrears(today)
+        and saved.terms.total_late == ledger.total_late(today)
     })
 
     kept_asks_for_arrears =
@@ -325,9 +327,9 @@ pub State is saved_state.Stored {
     proved require kept_asks_for_arrears
 
     // A credit from before a warning doesn't count toward it, so it has to be off the sum.
-    is_latest = notices.all_changes(before.notices, ((id, _), _, now) => {
-      notice = now else return true
-      not before.has_entry_after(id, notice.warning.given_on)
+    is_latest = warnings.all_changes(before.warnings, ((id, _), _, now) => {
+      saved = now else return true
+      not before.has_entry_after(id, saved.terms.given_on)
     })
 
     kept_is_latest = tx.keeps_rule(
@@ -338,9 +340,9 @@ pub State is saved_state.Stored {
 
     // Ids are all that tells which credits came after a warning.
     is_in_order = receipts.all_changes(before.receipts, (key, was, _) => {
-      was is not none or before.notices.all().under(key.0).from(key).count() == 0
+      was is not none or before.warnings.all().under(key.0).from(key).count() == 0
     })
-      and notices.all_changes(before.notices, (key, _, now) => {
+      and warnings.all_changes(before.warnings, (key, _, now) => {
         now is none or receipts.all().under(key.0).from(key).count() == 0
       })
 
@@ -349,8 +351,8 @@ pub State is saved_state.Stored {
       is_in_order,
     )
 
-    withdrawn_in_time = notices.all_old_rows(before.notices, notice => {
-      today <= notice.warning.given_on + Day(notice.warning.warning_days)
+    withdrawn_in_time = warnings.all_old_rows(before.warnings, saved => {
+      today <= saved.terms.given_on + Day(saved.terms.warning_days)
     })
 
     kept_withdrawn_in_time =
@@ -370,7 +372,7 @@ pub State is saved_state.Stored {
       credit = (now else return true).credit
       if was is not none or credit.on == today { return true }
       account = before.account(id, before.memberships.get(id) else return false, today)
-      lifted_by(account.ledger, account.demands, credit, today).all(run => {
+      lifted_by(account.ledger, account.warnings, credit, today).all(run => {
         credit.kind.counts_as_payment and adds_exception(before, after, id, run)
       })
     })
@@ -496,7 +498,7 @@ pub State is saved_state.Stored {
       and memberships.all_changes(before.memberships, (_, _, _) => false)
       and receipts.all_changes(before.receipts, (_, _, _) => false)
       and turns.all_changes(before.turns, (_, _, _) => false)
-      and notices.all_changes(before.notices, (_, _, _) => false)
+      and warnings.all_changes(before.warnings, (_, _, _) => false)
       and reprieves.all_changes(before.reprieves, (_, _, _) => false)
       and rulings.all_changes(before.rulings, (_, _, _) => false)
       and payouts.all_changes(before.payouts, (_, _, _) => false)
@@ -526,7 +528,7 @@ fn all_changed_accounts(before: State, after: State, holds: fn(Str) -> Bool) -> 
   after.memberships.all_changes(before.memberships, (id, _, _) => holds(id))
     and after.receipts.all_changes(before.receipts, ((id, _), _, _) => holds(id))
     and after.turns.all_changes(before.turns, ((id, _), _, _) => holds(id))
-    and after.notices.all_changes(before.notices, ((id, _), _, _) => holds(id))
+    and after.warnings.all_changes(before.warnings, ((id, _), _, _) => holds(id))
     and after.reprieves.all_changes(before.reprieves, ((id, _), _, _) => holds(id))
 }
 
@@ -616,14 +618,14 @@ fn moves_away(before: State, after: State, id: Str) -> Bool {
 fn State.cleared_on(self, warning_key: RowKey, today: Day) -> Day? {
   id = warning_key.0
   account = @account(id, try @memberships.get(id), today)
-  at = try @notices.all().under(id).keys().find(warning_key)
-  account.demands[at].cleared_on(account.ledger)
+  at = try @warnings.all().under(id).keys().find(warning_key)
+  account.warnings[at].cleared_on(account.ledger)
 }
 
 fn State.warnings_met_before(self, id: Str, day: Day) -> List<Text> {
-  if @notices.count_under(id) == 0 { return [] }
-  Account { ledger, demands, .. } = @account(id, @memberships.get(id) else return [], day)
-  demands.filter(demand => demand.met_on(ledger) is some(met) and met < day).map(it => it.id)
+  if @warnings.count_under(id) == 0 { return [] }
+  Account { ledger, warnings, .. } = @account(id, @memberships.get(id) else return [], day)
+  warnings.filter(warning => warning.met_on(ledger) is some(met) and met < day).map(it => it.id)
 }
 
 // From its closing on, a membership has nobody to cover, so those days don't matter.
@@ -672,7 +674,7 @@ fn State.keeps_lapsed_days(self, stay: Stay, life: Life?, today: Day) -> Bool {
 
 // Few memberships have had a warning, and the rest needn't have their accounts worked out.
 pub fn State.lapses(self, id: Str, today: Day) -> List<Lapse> {
-  if @notices.count_under(id) == 0 { return [] }
+  if @warnings.count_under(id) == 0 { return [] }
   @account(id, @memberships.get(id) else return [], today).lapses
 }
 

@@ -46,12 +46,12 @@ fn receipt(amount: Amount, reversed_on: Day? = none, on: Day = Day(10)) -> Recei
 }
 
 // Two months' dues are late today, and a third's are in their grace. One month's are paid.
-fn warning(given_on: Day = today) -> Warning {
-  Warning { given_on, warning_days: 14, reinstatement_days: 0, total_late: 40 }
+fn terms(given_on: Day = today) -> WarningTerms {
+  WarningTerms { given_on, warning_days: 14, reinstatement_days: 0, total_late: 40 }
 }
 
-fn add_notice(edit state: State, warning: Warning, id: Str = "new", asked_for: Money = 20) {
-  state.notices.put(("home", id), Notice { warning, asked_for, how: "by phone" })
+fn add_warning(edit state: State, terms: WarningTerms, id: Str = "new", asked_for: Money = 20) {
+  state.warnings.put(("home", id), SavedWarning { terms, asked_for, how: "by phone" })
 }
 
 fn ruling(last_day: Day, first_day: Day = Day(10)) -> Ruling {
@@ -84,8 +84,8 @@ fn lapsing(warned_on: Day = today - 15) -> State {
   state.rulings.insert(("home", "running"), ruling(today + 99))
   state.rulings.insert(("home", "near"), ruling(today + 99, first_day: today + 14))
   state.rulings.insert(("home", "distant"), ruling(today + 99, first_day: today + 15))
-  add_notice(edit state, warning(warned_on), "has run")
-  add_notice(edit state, warning(today - 14), "last chance")
+  add_warning(edit state, terms(warned_on), "has run")
+  add_warning(edit state, terms(today - 14), "last chance")
   add_minute(edit state)
   state
 }
@@ -239,7 +239,7 @@ fn move_payment(edit state: State) {
 // Its one payment met a warning on the day that it was given.
 fn paid_in_time(warned_on: Day = today - 20) -> State {
   var state = society()
-  add_notice(edit state, warning(warned_on), "first")
+  add_warning(edit state, terms(warned_on), "first")
   state.receipts.insert(from, receipt(20))
   state
 }
@@ -311,7 +311,7 @@ test "a payment that's moved back names just the warnings that it was there for"
   // It was at home from 2 to 4 and from 6 to 8. The odd ids are warnings.
   keys: List<RowKey> = [("home", "2"), ("other", "4"), ("home", "6"), ("empty", "8")]
   var before = society()
-  for id in ["1", "3", "5", "7", "9"] { add_notice(edit before, warning(), id) }
+  for id in ["1", "3", "5", "7", "9"] { add_warning(edit before, terms(), id) }
   for at, key in keys {
     (moved_from, moved_to) = (keys.get(at - 1), keys.get(at + 1))
     before.receipts.insert(key, Receipt { ..receipt(5), moved_from, moved_to })
@@ -401,42 +401,40 @@ test "a fine falls due on the day that it's recorded" {
 
 test "a warning has the date and the terms of the day that it's recorded" {
   rule = "a warning has the date and the terms of the day that it's recorded"
-  expect broken_rule(lapsing(), state => add_notice(edit state, warning())) is none
-  expect broken_rule(
-    lapsing(),
-    state => add_notice(edit state, warning(each(today - 1, today + 1))),
-  ) == rule
-  expect broken_rule(lapsing(), state => add_notice(edit state, Warning {
-    ..warning(),
+  expect broken_rule(lapsing(), state => add_warning(edit state, terms())) is none
+  expect broken_rule(lapsing(), state => add_warning(edit state, terms(each(today - 1, today + 1))))
+    == rule
+  expect broken_rule(lapsing(), state => add_warning(edit state, WarningTerms {
+    ..terms(),
     warning_days: 13,
   })) == rule
 
-  expect broken_rule(lapsing(), state => add_notice(edit state, Warning {
-    ..warning(),
+  expect broken_rule(lapsing(), state => add_warning(edit state, WarningTerms {
+    ..terms(),
     reinstatement_days: 1,
   })) == rule
 
-  expect broken_rule(lapsing(), state => add_notice(edit state, warning(), "last chance")) == rule
+  expect broken_rule(lapsing(), state => add_warning(edit state, terms(), "last chance")) == rule
 }
 
 test "a warning asks for the arrears of its day" {
   rule = "a warning asks for the arrears of its day"
   expect broken_rule(
     lapsing(),
-    state => add_notice(edit state, warning(), asked_for: each(19.99, 20.01, 40)),
+    state => add_warning(edit state, terms(), asked_for: each(19.99, 20.01, 40)),
   ) == rule
-  expect broken_rule(lapsing(), state => add_notice(edit state, Warning {
-    ..warning(),
+  expect broken_rule(lapsing(), state => add_warning(edit state, WarningTerms {
+    ..terms(),
     total_late: 60,
   })) == rule
 
   expect broken_rule(lapsing(), state => {
     state.receipts.insert(("home", "in full"), receipt(20, on: today))
-    add_notice(edit state, warning(), asked_for: 0)
+    add_warning(edit state, terms(), asked_for: 0)
   }) == rule
 
-  notice = Notice { warning: warning(), asked_for: 20, how: "by phone" }
-  expect broken_rule(lapsing(), state => state.notices.insert(("nowhere", "new"), notice)) == rule
+  saved = SavedWarning { terms: terms(), asked_for: 20, how: "by phone" }
+  expect broken_rule(lapsing(), state => state.warnings.insert(("nowhere", "new"), saved)) == rule
 }
 
 test "a warning is dated no earlier than the family's credits and warnings" {
@@ -445,12 +443,16 @@ test "a warning is dated no earlier than the family's credits and warnings" {
   if each(false, true) {
     before.receipts.insert((id, "earlier"), receipt(20, on: on))
   } else {
-    before.notices.insert((id, "earlier"), Notice { warning: warning(on), asked_for: 40, how: "" })
+    before.warnings.insert((id, "earlier"), SavedWarning {
+      terms: terms(on),
+      asked_for: 40,
+      how: "",
+    })
   }
 
   asked_for = before.ledger("home", home(), today).arrears(today)
   rule = "a warning is dated no earlier than the family's credits and warnings"
-  expect broken_rule(before, state => add_notice(edit state, warning(), asked_for: asked_for))
+  expect broken_rule(before, state => add_warning(edit state, terms(), asked_for: asked_for))
     == unless(on <= today or id != "home", rule)
 }
 
@@ -460,7 +462,7 @@ test "payments and warnings have ids in the order that they were recorded" {
   id = each("earlier", "later")
   expect broken_rule(lapsing(), state => state.receipts.insert(("home", id), receipt(1, on: today)))
     == unless(id == "later", rule)
-  expect broken_rule(lapsing(), state => add_notice(edit state, warning(), id))
+  expect broken_rule(lapsing(), state => add_warning(edit state, terms(), id))
     == unless(id == "later", rule)
   expect broken_rule(
     lapsing(),
@@ -470,8 +472,8 @@ test "payments and warnings have ids in the order that they were recorded" {
 
 test "a warning is withdrawn only before it runs out" {
   rule = "a warning is withdrawn only before it runs out"
-  expect broken_rule(lapsing(), state => state.notices.remove(("home", "last chance"))) is none
-  expect broken_rule(lapsing(), state => state.notices.remove(("home", "has run"))) == rule
+  expect broken_rule(lapsing(), state => state.warnings.remove(("home", "last chance"))) is none
+  expect broken_rule(lapsing(), state => state.warnings.remove(("home", "has run"))) == rule
 }
 
 const unexcepted_payment =
@@ -629,14 +631,14 @@ fn change_table(edit state: State, table_name: Str) {
     "memberships" => state.memberships.insert("new", home())
     "receipts" => state.receipts.insert(("home", "new"), receipt(20, on: today))
     "turns" => state.turns.insert(("home", "new"), Turn { on: Day(20), duty: "cooking" })
-    "notices" => add_notice(edit state, warning())
+    "warnings" => add_warning(edit state, terms())
     "rulings" => state.rulings.insert(("home", "new"), ruling(Day(0)))
     else => panic("no such table")
   }
 }
 
 test "every change is an officer's, and is in the minutes" {
-  name = each("bylaws", "people", "memberships", "receipts", "turns", "notices", "rulings")
+  name = each("bylaws", "people", "memberships", "receipts", "turns", "warnings", "rulings")
   expect broken_rule(lapsing(), state => change_table(edit state, name)) is none
   expect broken_rule(lapsing(), state => change_table(edit state, name), is_minuted: false)
     == unminuted
@@ -659,7 +661,7 @@ fn concerns(concerned: [Text], make_edit: fn(edit State)) -> Bool {
 }
 
 test "a change is in the minutes of each person and membership that it concerns" {
-  for name in ["receipts", "turns", "notices", "rulings"] {
+  for name in ["receipts", "turns", "warnings", "rulings"] {
     expect concerns(["home"], state => change_table(edit state, name))
   }
 

@@ -6,11 +6,11 @@ import server/verbs { Verbs }
 import ../rules/bylaws { Rulebook }
 import ../rules/calendar { Day }
 import ../rules/coverage { Exception, Relative, Status }
-import ../rules/lapses { Demand, has_no_arrears, lapse_means_unpaid, went_unpaid }
+import ../rules/lapses { Warning, has_no_arrears, lapse_means_unpaid, went_unpaid }
 import ../rules/lives { Life }
 import ../rules/standing { Account }
 import ../rules/waiting { completed_on, days_earned, days_required }
-import ../state { database, day_at, Notice, Ruling, State }
+import ../state { database, day_at, Ruling, State }
 import ./common { OnDay }
 import ./memberships { find_membership }
 import ./minutes { minute_view, MinuteView }
@@ -111,7 +111,6 @@ pub fn reasons_in_household(
   membership = find_membership(state, stay.membership_id)
   account = state.account(stay.membership_id, membership, max(day, today))
   terms = state.terms(stay.membership_id, account)
-  notices = state.notices.all().under(stay.membership_id).values()
   rulings = state.rulings.all().under(stay.membership_id).values()
 
   var reasons: List<Text> = [
@@ -120,7 +119,7 @@ pub fn reasons_in_household(
     waiting_time(terms.rulebook, relative.life, day),
   ]
 
-  reasons += dues(terms.rulebook, account, notices, day)
+  reasons += dues(state, stay.membership_id, terms.rulebook, account, day)
   reasons += rulings.filter(ruling => ruling.exception.applies(relative.id, day)).map(exception)
   (terms.status(relative, day), reasons)
 }
@@ -149,18 +148,18 @@ fn waiting_time(rulebook: Rulebook, life: Life, day: Day) -> Text {
   if completed is some(end) { "{earned} The first day after the wait is {end}." } else { earned }
 }
 
-// `notices` are the rows that the account's demands came from, in the same order.
-fn dues(rulebook: Rulebook, account: Account, notices: [Notice], day: Day) -> List<Text> {
+fn dues(state: State, id: Str, rulebook: Rulebook, account: Account, day: Day) -> List<Text> {
   var sentences = List<Text>()
-  for at, demand in account.demands {
-    lapse = demand.lapse(account.ledger) else continue
+  for warning in account.warnings {
+    lapse = warning.lapse(account.ledger) else continue
     if not lapse.has(day) { continue }
 
-    proof lapse_means_unpaid(account.ledger, demand)
-    sentences.push(unmet_warning(account, demand, notices[at].how))
+    saved = state.warnings.get((id, warning.id)) else panic("an account has only saved warnings")
+    proof lapse_means_unpaid(account.ledger, warning)
+    sentences.push(unmet_warning(account, warning, saved.how))
 
-    if (demand.cleared_on(account.ledger), lapse.last_day) is (some(cleared), some(last)) {
-      ending = if demand.left_to_pay(account.ledger, cleared) == 0 {
+    if (warning.cleared_on(account.ledger), lapse.last_day) is (some(cleared), some(last)) {
+      ending = if warning.left_to_pay(account.ledger, cleared) == 0 {
         arrears_cleared(account, cleared, last)
       } else {
         // Only a reprieve clears a warning with something left to pay.
@@ -178,13 +177,13 @@ fn dues(rulebook: Rulebook, account: Account, notices: [Notice], day: Day) -> Li
   ["The membership hadn't lapsed. Its standing at the end of that day: {standing}"]
 }
 
-fn unmet_warning(account: Account, demand: Demand, how: Str) -> Text {
+fn unmet_warning(account: Account, warning: Warning, how: Str) -> Text {
   // We're never told that we failed to pay a sum that we paid in time.
-  proved require went_unpaid(demand, account.ledger)
+  proved require went_unpaid(warning, account.ledger)
 
-  warning = demand.warning
-  "On {warning.given_on} the family was warned ({how}) to pay {demand.asked_for} by {warning.pay_by()}."
-    + " That wasn't paid in time, so coverage lapsed on {warning.pay_by() + 1}."
+  terms = warning.terms
+  "On {terms.given_on} the family was warned ({how}) to pay {warning.asked_for} by {terms.pay_by()}."
+    + " That wasn't paid in time, so coverage lapsed on {terms.pay_by() + 1}."
 }
 
 fn arrears_cleared(account: Account, cleared: Day, last: Day) -> Text {

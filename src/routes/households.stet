@@ -72,10 +72,10 @@ fn leave(caller: SignedIn<Text>, request: Request, id: Str, sent: Departure) -> 
   })
 }
 
-data Death is Json { on: Day? = none }
+data DeathReport is Json { on: Day? = none }
 
 // A membership outlives its holder. The rest of the household stays covered, and dues go on.
-fn die(caller: SignedIn<Text>, request: Request, id: Str, sent: Death) -> Response {
+fn die(caller: SignedIn<Text>, request: Request, id: Str, sent: DeathReport) -> Response {
   database.write(request, caller, (state, tx) => {
     day = day_so_far(tx, sent.on)
     edit_life(edit state, edit tx, id, day, "died on {day}.", none, life => life.die(day))

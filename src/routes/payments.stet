@@ -79,7 +79,7 @@ pub fn save_credit(
   var lifted = List<Run>()
   if credit.on < today {
     account = state.account(id, find_membership(state, id), today)
-    lifted = lifted_by(account.ledger, account.demands, credit, today)
+    lifted = lifted_by(account.ledger, account.warnings, credit, today)
   }
 
   state.receipts.insert((id, credit_id), receipt)
@@ -232,13 +232,13 @@ fn save_reprieves(
   before: Account,
   today: Day,
 ) -> List<Day> {
-  Account { ledger, demands, .. } = state.account(id, membership, today)
+  Account { ledger, warnings, .. } = state.account(id, membership, today)
   (reached, last) = (state.day_reached(today), membership.last_day(today))
   var dates = List<Day>()
-  for at, (key, notice) in state.notices_of(id) {
-    cleared_on = before.reprieve(at, demands[at], ledger, reached, last) else continue
+  for at, (key, saved) in state.warnings_of(id) {
+    cleared_on = before.reprieve(at, warnings[at], ledger, reached, last) else continue
     state.reprieves.put(key, Reprieve { cleared_on })
-    dates.push(notice.warning.given_on)
+    dates.push(saved.terms.given_on)
   }
 
   dates

@@ -4,10 +4,10 @@ import json { Json }
 import server/http { Created, Reply, Request, Response, SignedIn }
 import server/verbs { Verbs }
 import ../rules/calendar { Day }
-import ../rules/lapses { is_lapsed, Lapse, new_warning, open_demand }
+import ../rules/lapses { is_lapsed, Lapse, new_terms, open_warning }
 import ../rules/money { Money }
 import ../rules/standing { Stage, Standing }
-import ../state { database, day_at, Notice }
+import ../state { database, day_at, SavedWarning }
 import ./common { add_minute, Note, OnDay }
 import ./memberships { find_membership }
 
@@ -19,9 +19,9 @@ pub fn add_routes(edit router: http.Router<Text>) {
 
 data WarningView is Json { id: Text, given_on: Day, asked_for: Money, pay_by: Day, how: Text }
 
-fn view(id: Str, notice: Notice) -> WarningView {
-  Notice { warning, asked_for, how } = notice
-  WarningView { id, given_on: warning.given_on, asked_for, pay_by: warning.pay_by(), how }
+fn view(id: Str, saved: SavedWarning) -> WarningView {
+  SavedWarning { terms, asked_for, how } = saved
+  WarningView { id, given_on: terms.given_on, asked_for, pay_by: terms.pay_by(), how }
 }
 
 // `warnings` and `lapses` are all that the records now have, whatever day is asked about.
@@ -49,13 +49,13 @@ fn show_standing(_: SignedIn<Text>, request: Request, id: Str, asked: OnDay) -> 
       account.standing(state.rulebook(), on)
     }
 
-    notices = state.notices_of(id)
+    warnings = state.warnings_of(id)
     StandingView {
       on,
       is_lapsed: not is_closed and is_lapsed(account.lapses, on),
       dues,
       message: dues.in_words(),
-      warnings: notices.map((((_, warning_id), notice)) => view(warning_id, notice)),
+      warnings: warnings.map((((_, warning_id), saved)) => view(warning_id, saved)),
       lapses: account.lapses,
     }
   })
@@ -75,8 +75,8 @@ fn warn(caller: SignedIn<Text>, request: Request, id: Str, sent: Telling) -> Res
       fail error.conflict("nothing is in arrears", code: "no_arrears")
     }
 
-    if open_demand(account.ledger, account.demands, today) is some(earlier) {
-      given_on = earlier.warning.given_on
+    if open_warning(account.ledger, account.warnings, today) is some(earlier) {
+      given_on = earlier.terms.given_on
       fail error.conflict("the warning of {given_on} still stands", code: "already_warned")
     }
 
@@ -85,12 +85,12 @@ fn warn(caller: SignedIn<Text>, request: Request, id: Str, sent: Telling) -> Res
       fail error.conflict("they have a credit or a warning dated after today", code: "too_soon")
     }
 
-    warning = new_warning(state.rulebook(), account.ledger, today)
-    (warning_id, notice) = (tx.new_id(), Notice { warning, asked_for, how: sent.how })
-    state.notices.insert((id, warning_id), notice)
-    text = "Warned {membership.name} to pay {asked_for} by {warning.pay_by()}: {sent.how}"
+    terms = new_terms(state.rulebook(), account.ledger, today)
+    (warning_id, saved) = (tx.new_id(), SavedWarning { terms, asked_for, how: sent.how })
+    state.warnings.insert((id, warning_id), saved)
+    text = "Warned {membership.name} to pay {asked_for} by {terms.pay_by()}: {sent.how}"
     add_minute(edit state, edit tx, [Text(id)], text)
-    Created(view(warning_id, notice)).respond()
+    Created(view(warning_id, saved)).respond()
   })
 }
 
@@ -105,14 +105,14 @@ fn withdraw(
   sent: Withdrawal,
 ) -> Response {
   database.write(request, caller, (state, tx) => {
-    warning = error.found(state.notices.get((id, warning_id))).warning
-    if day_at(tx.now) > warning.pay_by() {
-      fail error.conflict("the warning ran out on {warning.pay_by()}", code: "has_run")
+    terms = error.found(state.warnings.get((id, warning_id))).terms
+    if day_at(tx.now) > terms.pay_by() {
+      fail error.conflict("the warning ran out on {terms.pay_by()}", code: "has_run")
     }
 
-    state.notices.remove((id, warning_id))
+    state.warnings.remove((id, warning_id))
     name = find_membership(state, id).name
-    text = "Withdrew the warning of {warning.given_on} to {name}: {sent.reason}"
+    text = "Withdrew the warning of {terms.given_on} to {name}: {sent.reason}"
     add_minute(edit state, edit tx, [Text(id)], text)
     http.empty(204)
   })

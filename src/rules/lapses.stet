@@ -5,18 +5,18 @@ import ./calendar { Day, Run }
 import ./ledger { Credit, Ledger }
 import ./money { Money }
 
-// A family was told to pay its arrears. The warning keeps the terms that they were told, so that
-// no amendment changes them. `total_late` is all that had ever fallen late, paid or not.
-pub data Warning {
+// The terms under which a family was told to pay its arrears. A warning keeps them, so that no
+// amendment changes them. `total_late` is all that had ever fallen late, paid or not.
+pub data WarningTerms {
   given_on: Day,
   warning_days: WarningDays,
   reinstatement_days: DayCount,
   total_late: Money,
 }
 
-pub fn new_warning(rulebook: Rulebook, ledger: Ledger, today: Day) -> Warning {
+pub fn new_terms(rulebook: Rulebook, ledger: Ledger, today: Day) -> WarningTerms {
   version = rulebook.on(today)
-  Warning {
+  WarningTerms {
     given_on: today,
     warning_days: version.warning_days,
     reinstatement_days: version.reinstatement_days,
@@ -25,14 +25,14 @@ pub fn new_warning(rulebook: Rulebook, ledger: Ledger, today: Day) -> Warning {
 }
 
 // The day on which the warning is given isn't part of its period.
-pub fn Warning.pay_by(self) -> Day { @given_on + Day(@warning_days) }
+pub fn WarningTerms.pay_by(self) -> Day { @given_on + Day(@warning_days) }
 
 // A warning, with the sum that it asked for and its place in the records. The first
 // `credits_before` of the ledger's credits were recorded before it, whatever their dates are.
 // With a reprieve, it's cleared on the day `reprieved_on`, whatever the ledger says.
-pub data Demand {
+pub data Warning {
   id: Text,
-  warning: Warning,
+  terms: WarningTerms,
   asked_for: Money,
   credits_before: Size,
   reprieved_on: Day? = none,
@@ -40,14 +40,14 @@ pub data Demand {
 
 // Within its period, a warning is cleared by paying what it asked for. Afterward it takes all the
 // arrears.
-pub fn Demand.left_to_pay(self, ledger: Ledger, day: Day) -> Money {
+pub fn Warning.left_to_pay(self, ledger: Ledger, day: Day) -> Money {
   // A credit from before the warning makes no difference to it, even if that's reversed or moved.
   claim if is_in_time(self, day) { result == max(@asked_for - paid_since(self, ledger, day), 0) }
 
-  left = if day <= @warning.pay_by() {
+  left = if day <= @terms.pay_by() {
     @asked_for - ledger.total_toward(@id, @credits_before, day)
   } else {
-    max(@warning.total_late, ledger.total_late(day)) - ledger.total_paid(day)
+    max(@terms.total_late, ledger.total_late(day)) - ledger.total_paid(day)
   }
 
   max(left, 0)
@@ -66,8 +66,8 @@ pub spec fn paid_toward(warning_id: Str, credits: [Credit], day: Day) -> Money {
 
 // What the payments and waivers that were recorded after a warning add up to, at the end of a day,
 // apart from those that it had allowed for.
-spec fn paid_since(demand: Demand, ledger: Ledger, day: Day) -> Money {
-  paid_toward(demand.id, ledger.credits[min(demand.credits_before, ledger.credits.size)..], day)
+spec fn paid_since(warning: Warning, ledger: Ledger, day: Day) -> Money {
+  paid_toward(warning.id, ledger.credits[min(warning.credits_before, ledger.credits.size)..], day)
 }
 
 spec fn late_by(ledger: Ledger, day: Day) -> Money {
@@ -78,51 +78,51 @@ pub spec fn has_no_arrears(ledger: Ledger, day: Day) -> Bool {
   paid_by(ledger.credits, day) >= late_by(ledger, day)
 }
 
-spec fn is_in_time(demand: Demand, day: Day) -> Bool {
-  day <= demand.warning.given_on + Day(demand.warning.warning_days)
+spec fn is_in_time(warning: Warning, day: Day) -> Bool {
+  day <= warning.terms.given_on + Day(warning.terms.warning_days)
 }
 
-spec fn is_cleared_on(demand: Demand, ledger: Ledger, day: Day) -> Bool {
-  demand.reprieved_on == day or is_paid_on(demand, ledger, day)
+spec fn is_cleared_on(warning: Warning, ledger: Ledger, day: Day) -> Bool {
+  warning.reprieved_on == day or is_paid_on(warning, ledger, day)
 }
 
-spec fn is_paid_on(demand: Demand, ledger: Ledger, day: Day) -> Bool {
-  day >= demand.warning.given_on
-    and (day == demand.warning.given_on or any credit in ledger.credits { credit.on == day })
-    and if is_in_time(demand, day) {
-      paid_since(demand, ledger, day) >= demand.asked_for
+spec fn is_paid_on(warning: Warning, ledger: Ledger, day: Day) -> Bool {
+  day >= warning.terms.given_on
+    and (day == warning.terms.given_on or any credit in ledger.credits { credit.on == day })
+    and if is_in_time(warning, day) {
+      paid_since(warning, ledger, day) >= warning.asked_for
     } else {
-      paid_by(ledger.credits, day) >= max(demand.warning.total_late, late_by(ledger, day))
+      paid_by(ledger.credits, day) >= max(warning.terms.total_late, late_by(ledger, day))
     }
 }
 
 // On a day of its period, what has been paid toward it reaches the sum that it asked for.
-pub spec fn is_paid_in_time(demand: Demand, ledger: Ledger, day: Day) -> Bool {
-  demand.warning.given_on <= day
-    and is_in_time(demand, day)
-    and paid_since(demand, ledger, day) >= demand.asked_for
+pub spec fn is_paid_in_time(warning: Warning, ledger: Ledger, day: Day) -> Bool {
+  warning.terms.given_on <= day
+    and is_in_time(warning, day)
+    and paid_since(warning, ledger, day) >= warning.asked_for
 }
 
 // What it means for a warning to have ended coverage on a day.
-spec fn bites_on(demand: Demand, ledger: Ledger, day: Day) -> Bool {
-  not is_in_time(demand, day) and every cleared: Day {
-    if is_cleared_on(demand, ledger, cleared) {
-      not is_in_time(demand, cleared) and day <= cleared + Day(demand.warning.reinstatement_days)
+spec fn bites_on(warning: Warning, ledger: Ledger, day: Day) -> Bool {
+  not is_in_time(warning, day) and every cleared: Day {
+    if is_cleared_on(warning, ledger, cleared) {
+      not is_in_time(warning, cleared) and day <= cleared + Day(warning.terms.reinstatement_days)
     }
   }
 }
 
 // The first day by the end of which it was cleared. That's the day that it was given, if a payment
 // from before then was recorded afterward.
-pub fn Demand.cleared_on(self, ledger: Ledger) -> Day? {
+pub fn Warning.cleared_on(self, ledger: Ledger) -> Day? {
   claim if result is some(day) { is_cleared_on(self, ledger, day) }
   claim every day: Day {
     if is_cleared_on(self, ledger, day) { result is some(first) and first <= day }
   }
 
   var earliest = @reprieved_on
-  if @left_to_pay(ledger, @warning.given_on) == 0 {
-    return min(@warning.given_on, earliest else @warning.given_on)
+  if @left_to_pay(ledger, @terms.given_on) == 0 {
+    return min(@terms.given_on, earliest else @terms.given_on)
   }
 
   for at, credit in ledger.credits {
@@ -131,9 +131,7 @@ pub fn Demand.cleared_on(self, ledger: Ledger) -> Day? {
       if is_cleared_on(self, ledger, done.on) { earliest is some(first) and first <= done.on }
     }
 
-    if credit.on <= @warning.given_on or (earliest is some(found) and found <= credit.on) {
-      continue
-    }
+    if credit.on <= @terms.given_on or (earliest is some(found) and found <= credit.on) { continue }
 
     if @left_to_pay(ledger, credit.on) == 0 { earliest = credit.on }
   }
@@ -142,7 +140,7 @@ pub fn Demand.cleared_on(self, ledger: Ledger) -> Day? {
 }
 
 // The day on which it was met, which is to say cleared within its period.
-pub fn Demand.met_on(self, ledger: Ledger) -> Day? {
+pub fn Warning.met_on(self, ledger: Ledger) -> Day? {
   claim if result is some(day) { is_in_time(self, day) and is_cleared_on(self, ledger, day) }
   claim every day: Day {
     if is_paid_in_time(self, ledger, day) { result is some(first) and first <= day }
@@ -157,7 +155,7 @@ pub fn Demand.met_on(self, ledger: Ledger) -> Day? {
   }
 
   cleared = try @cleared_on(ledger)
-  if cleared <= @warning.pay_by() { cleared } else { none }
+  if cleared <= @terms.pay_by() { cleared } else { none }
 }
 
 // Days without coverage. It has no `last_day` until the arrears are paid.
@@ -169,25 +167,25 @@ pub fn Lapse.has(self, day: Day) -> Bool {
 }
 
 // A lapse includes the day on which it's paid off, so a payment can't cover a death that morning.
-pub fn Demand.lapse(self, ledger: Ledger) -> Lapse? {
+pub fn Warning.lapse(self, ledger: Ledger) -> Lapse? {
   claim every day: Day {
     (result is some(found) and found.has(day)) == bites_on(self, ledger, day)
   }
 
   claim if @reprieved_on is some(kept) and is_in_time(self, kept) { result is none }
 
-  first_day = @warning.pay_by() + 1
+  first_day = @terms.pay_by() + 1
   cleared = @cleared_on(ledger) else return Lapse { first_day, last_day: none }
   if cleared < first_day { return none }
-  Lapse { first_day, last_day: cleared + Day(@warning.reinstatement_days) }
+  Lapse { first_day, last_day: cleared + Day(@terms.reinstatement_days) }
 }
 
-pub fn find_lapses(ledger: Ledger, demands: [Demand]) -> List<Lapse> {
+pub fn find_lapses(ledger: Ledger, warnings: [Warning]) -> List<Lapse> {
   claim every day: Day {
-    is_lapsed(result, day) == any demand in demands { bites_on(demand, ledger, day) }
+    is_lapsed(result, day) == any warning in warnings { bites_on(warning, ledger, day) }
   }
 
-  demands.filter_map(demand => demand.lapse(ledger))
+  warnings.filter_map(warning => warning.lapse(ledger))
 }
 
 pub fn is_lapsed(found: [Lapse], day: Day) -> Bool { found.any(lapse => lapse.has(day)) }
@@ -230,32 +228,32 @@ pub fn lapsed_runs(these: [Lapse], first: Day, last: Day, except: [Lapse] = []) 
 }
 
 // Whether it had been given, and not cleared, by the end of `day`.
-pub fn Demand.stands_on(self, ledger: Ledger, day: Day) -> Bool {
+pub fn Warning.stands_on(self, ledger: Ledger, day: Day) -> Bool {
   // The standing and its claim both call this, so they'd share a slip in it.
   claim result
-    == (@warning.given_on <= day
+    == (@terms.given_on <= day
       and every earlier: Day { earlier > day or not is_cleared_on(self, ledger, earlier) })
 
-  @warning.given_on <= day and not (@cleared_on(ledger) is some(cleared) and cleared <= day)
+  @terms.given_on <= day and not (@cleared_on(ledger) is some(cleared) and cleared <= day)
 }
 
 // The most pressing of the warnings that stand. There can be several, if one was met and then
 // revived on the day that the next was given.
-pub fn open_demand(ledger: Ledger, demands: [Demand], day: Day) -> Demand? {
-  demands
-    .filter(demand => demand.stands_on(ledger, day))
-    .min_by(demand => (demand.warning.pay_by(), -demand.left_to_pay(ledger, day)))
+pub fn open_warning(ledger: Ledger, warnings: [Warning], day: Day) -> Warning? {
+  warnings
+    .filter(warning => warning.stands_on(ledger, day))
+    .min_by(warning => (warning.terms.pay_by(), -warning.left_to_pay(ledger, day)))
 }
 
 // The days that adding a credit would take out of a lapse, up to and including today.
-pub fn lifted_by(ledger: Ledger, demands: [Demand], credit: Credit, today: Day) -> List<Run> {
+pub fn lifted_by(ledger: Ledger, warnings: [Warning], credit: Credit, today: Day) -> List<Run> {
   // It leaves today, and every other day before it, lapsed or not as it was.
   claim every day: Day {
     if day <= today {
       (was_lapsed, is_lifted) =
-        (is_lapsed(find_lapses(ledger, demands), day), any run in result { run.has(day) })
+        (is_lapsed(find_lapses(ledger, warnings), day), any run in result { run.has(day) })
       (was_lapsed or not is_lifted)
-        and is_lapsed(find_lapses(ledger.with_credit(credit), demands), day)
+        and is_lapsed(find_lapses(ledger.with_credit(credit), warnings), day)
           == (was_lapsed and not is_lifted)
     }
   }
@@ -267,118 +265,120 @@ pub fn lifted_by(ledger: Ledger, demands: [Demand], credit: Credit, today: Day) 
   credited = ledger.with_credit(credit)
 
   // The days up to the credit's own can't change, so they needn't be looked at.
-  prove every demand in demands {
+  prove every warning in warnings {
     every day: Day {
       if day <= credit.on {
-        bites_on(demand, credited, day) == bites_on(demand, ledger, day)
+        bites_on(warning, credited, day) == bites_on(warning, ledger, day)
       }
     }
   }
 
   // Nor does it ever put a day into a lapse.
-  prove every demand in demands {
+  prove every warning in warnings {
     every day: Day {
-      if bites_on(demand, credited, day) { bites_on(demand, ledger, day) }
+      if bites_on(warning, credited, day) { bites_on(warning, ledger, day) }
     }
   }
 
-  (before, after) = (find_lapses(ledger, demands), find_lapses(credited, demands))
+  (before, after) = (find_lapses(ledger, warnings), find_lapses(credited, warnings))
   lapsed_runs(before, credit.on + 1, today, except: after)
 }
 
-// Nobody lapses without a warning whose whole period has passed, with its demand unpaid on every
+// Nobody lapses without a warning whose whole period has passed, with its sum unpaid on every
 // day of it.
-pub proof fn lapse_follows_a_full_warning(ledger: Ledger, demands: [Demand], day: Day) {
-  require is_lapsed(find_lapses(ledger, demands), day)
+pub proof fn lapse_follows_a_full_warning(ledger: Ledger, warnings: [Warning], day: Day) {
+  require is_lapsed(find_lapses(ledger, warnings), day)
 
-  claim any demand in demands {
-    not is_in_time(demand, day) and every chance: Day {
-      if demand.warning.given_on <= chance and is_in_time(demand, chance) {
-        paid_since(demand, ledger, chance) < demand.asked_for
+  claim any warning in warnings {
+    not is_in_time(warning, day) and every chance: Day {
+      if warning.terms.given_on <= chance and is_in_time(warning, chance) {
+        paid_since(warning, ledger, chance) < warning.asked_for
       }
     }
   }
 
-  prove every demand in demands {
+  prove every warning in warnings {
     every chance: Day {
-      if bites_on(demand, ledger, day)
-          and demand.warning.given_on <= chance
-          and is_in_time(demand, chance) {
-        paid_since(demand, ledger, chance) < demand.asked_for
+      if bites_on(warning, ledger, day)
+          and warning.terms.given_on <= chance
+          and is_in_time(warning, chance) {
+        paid_since(warning, ledger, chance) < warning.asked_for
       }
     }
   } by {
-    stays_unpaid(demand, ledger, day, chance)
+    stays_unpaid(warning, ledger, day, chance)
   }
 }
 
 // If we pay the sum that we were told, by the day that we were told, that warning never ends our
 // coverage.
-pub proof fn paying_as_told_prevents_a_lapse(ledger: Ledger, demand: Demand, paid_on: Day) {
-  require demand.warning.given_on <= paid_on <= demand.warning.pay_by()
-  require paid_since(demand, ledger, paid_on) >= demand.asked_for
+pub proof fn paying_as_told_prevents_a_lapse(ledger: Ledger, warning: Warning, paid_on: Day) {
+  require warning.terms.given_on <= paid_on <= warning.terms.pay_by()
+  require paid_since(warning, ledger, paid_on) >= warning.asked_for
 
-  claim demand.lapse(ledger) is none
+  claim warning.lapse(ledger) is none
 
-  if demand.lapse(ledger) is some(found) { stays_unpaid(demand, ledger, found.first_day, paid_on) }
+  if warning.lapse(ledger) is some(found) {
+    stays_unpaid(warning, ledger, found.first_day, paid_on)
+  }
 }
 
 // On no day of a warning's period did what was recorded after it reach the sum that it asked for.
-pub spec fn went_unpaid(demand: Demand, ledger: Ledger) -> Bool {
+pub spec fn went_unpaid(warning: Warning, ledger: Ledger) -> Bool {
   every chance: Day {
-    if demand.warning.given_on <= chance and is_in_time(demand, chance) {
-      paid_since(demand, ledger, chance) < demand.asked_for
+    if warning.terms.given_on <= chance and is_in_time(warning, chance) {
+      paid_since(warning, ledger, chance) < warning.asked_for
     }
   }
 }
 
-pub proof fn lapse_means_unpaid(ledger: Ledger, demand: Demand) {
-  claim if demand.lapse(ledger) is not none { went_unpaid(demand, ledger) }
+pub proof fn lapse_means_unpaid(ledger: Ledger, warning: Warning) {
+  claim if warning.lapse(ledger) is not none { went_unpaid(warning, ledger) }
 
-  if demand.lapse(ledger) is some(found) {
+  if warning.lapse(ledger) is some(found) {
     prove every chance: Day {
-      if demand.warning.given_on <= chance and is_in_time(demand, chance) {
-        paid_since(demand, ledger, chance) < demand.asked_for
+      if warning.terms.given_on <= chance and is_in_time(warning, chance) {
+        paid_since(warning, ledger, chance) < warning.asked_for
       }
     } by {
-      stays_unpaid(demand, ledger, found.first_day, chance)
+      stays_unpaid(warning, ledger, found.first_day, chance)
     }
   }
 }
 
 // A warning that's kept cleared on the day that it `was` ends coverage on no more days than it did.
 pub proof fn reprieve_keeps_a_clearing(
-  was: Demand,
+  was: Warning,
   was_ledger: Ledger,
-  now: Demand,
+  now: Warning,
   ledger: Ledger,
   day: Day,
 ) {
-  claim if now.warning == was.warning and was.cleared_on(was_ledger) returns cleared {
-    kept = Demand { ..now, reprieved_on: cleared else now.reprieved_on }
+  claim if now.terms == was.terms and was.cleared_on(was_ledger) returns cleared {
+    kept = Warning { ..now, reprieved_on: cleared else now.reprieved_on }
     not bites_on(kept, ledger, day) or bites_on(was, was_ledger, day)
   }
 }
 
 // The total paid only rises on a day that has a credit.
-proof fn stays_unpaid(demand: Demand, ledger: Ledger, day: Day, chance: Day) {
-  claim if bites_on(demand, ledger, day)
-      and demand.warning.given_on <= chance
-      and is_in_time(demand, chance) {
-    paid_since(demand, ledger, chance) < demand.asked_for
+proof fn stays_unpaid(warning: Warning, ledger: Ledger, day: Day, chance: Day) {
+  claim if bites_on(warning, ledger, day)
+      and warning.terms.given_on <= chance
+      and is_in_time(warning, chance) {
+    paid_since(warning, ledger, chance) < warning.asked_for
   }
 
-  decreases max(Int(chance - demand.warning.given_on), 0)
+  decreases max(Int(chance - warning.terms.given_on), 0)
 
-  if chance > demand.warning.given_on { stays_unpaid(demand, ledger, day, chance - 1) }
+  if chance > warning.terms.given_on { stays_unpaid(warning, ledger, day, chance - 1) }
 }
 
-proof fn paying_clears(demand: Demand, ledger: Ledger, day: Day) {
-  claim if is_paid_in_time(demand, ledger, day) {
-    any earlier: Day { earlier <= day and is_cleared_on(demand, ledger, earlier) }
+proof fn paying_clears(warning: Warning, ledger: Ledger, day: Day) {
+  claim if is_paid_in_time(warning, ledger, day) {
+    any earlier: Day { earlier <= day and is_cleared_on(warning, ledger, earlier) }
   }
 
-  decreases max(Int(day - demand.warning.given_on), 0)
+  decreases max(Int(day - warning.terms.given_on), 0)
 
-  if day > demand.warning.given_on { paying_clears(demand, ledger, day - 1) }
+  if day > warning.terms.given_on { paying_clears(warning, ledger, day - 1) }
 }

@@ -15,12 +15,12 @@ fn ledger_with(credits: [Credit]) -> Ledger {
 }
 
 // This asks for January's dues by February 14, by when February's are late too.
-fn demand(reinstatement_days: DayCount = 0) -> Demand {
-  warning = new_warning(rulebook(reinstatement_days), ledger_with([]), day("2026-01-31"))
-  Demand { id: "first", warning, asked_for: 20, credits_before: 0 }
+fn warning(reinstatement_days: DayCount = 0) -> Warning {
+  terms = new_terms(rulebook(reinstatement_days), ledger_with([]), day("2026-01-31"))
+  Warning { id: "first", terms, asked_for: 20, credits_before: 0 }
 }
 
-fn lapse_after(credits: [Credit]) -> Lapse? { demand().lapse(ledger_with(credits)) }
+fn lapse_after(credits: [Credit]) -> Lapse? { warning().lapse(ledger_with(credits)) }
 
 fn lapse_through(last_day: Day?) -> Lapse { Lapse { first_day: day("2026-02-15"), last_day } }
 
@@ -41,13 +41,14 @@ test "a lapse lasts through the day on which all the arrears are paid" {
 }
 
 test "the bylaws may add a wait after a lapse, which paying in time avoids" {
-  expect demand(30).lapse(ledger_with([paid(40, "2026-03-01")])) == lapse_through(day("2026-03-31"))
-  expect demand(30).lapse(ledger_with([paid(20, "2026-02-14")])) is none
+  expect warning(30).lapse(ledger_with([paid(40, "2026-03-01")]))
+    == lapse_through(day("2026-03-31"))
+  expect warning(30).lapse(ledger_with([paid(20, "2026-02-14")])) is none
 }
 
 test "a check that bounces doesn't revive the warning that it cleared" {
   ledger = ledger_with([Credit { ..paid(20, "2026-02-01"), reversed_on: day("2026-02-13") }])
-  expect demand().lapse(ledger) is none
-  expect open_demand(ledger, [demand()], day("2026-01-31")) == demand()
-  expect open_demand(ledger, [demand()], day("2026-02-13")) is none
+  expect warning().lapse(ledger) is none
+  expect open_warning(ledger, [warning()], day("2026-01-31")) == warning()
+  expect open_warning(ledger, [warning()], day("2026-02-13")) is none
 }

@@ -3,16 +3,16 @@ import json { Json }
 import ./bylaws { Rulebook }
 import ./calendar { Day }
 import ./lapses {
-  agree_through, Demand, find_lapses, is_lapsed, is_paid_in_time, reprieve_keeps_a_clearing, Lapse,
-  open_demand,
+  agree_through, Warning, find_lapses, is_lapsed, is_paid_in_time, reprieve_keeps_a_clearing, Lapse,
+  open_warning,
 }
 import ./ledger { Ledger }
 import ./money { Money }
 
-pub data Account { ledger: Ledger, demands: List<Demand>, lapses: List<Lapse> }
+pub data Account { ledger: Ledger, warnings: List<Warning>, lapses: List<Lapse> }
 
-pub fn Account.new(take ledger: Ledger, take demands: List<Demand>) -> Account {
-  Account { lapses: find_lapses(ledger, demands), ledger, demands }
+pub fn Account.new(take ledger: Ledger, take warnings: List<Warning>) -> Account {
+  Account { lapses: find_lapses(ledger, warnings), ledger, warnings }
 }
 
 // Moving a payment away leaves `demand` and `ledger` in place of this account's demand `at` and its
@@ -21,26 +21,26 @@ pub fn Account.new(take ledger: Ledger, take demands: List<Demand>) -> Account {
 pub fn Account.reprieve(
   self,
   at: Size,
-  demand: Demand,
+  warning: Warning,
   ledger: Ledger,
   today: Day,
   last: Day,
 ) -> Day? {
   // It's given only if one of those would happen without it.
   claim if result is not none {
-    (@demands[at].met_on(@ledger) is some(met) and met < today and demand.met_on(ledger) != met)
-      or (demand.lapse(ledger) is some(lost) and any day: Day {
+    (@warnings[at].met_on(@ledger) is some(met) and met < today and warning.met_on(ledger) != met)
+      or (warning.lapse(ledger) is some(lost) and any day: Day {
         day <= last and lost.has(day) and not is_lapsed(@lapses, day)
       })
   }
 
-  if @demands[at].met_on(@ledger) is some(met) and met < today {
-    return if demand.met_on(ledger) == met { none } else { met }
+  if @warnings[at].met_on(@ledger) is some(met) and met < today {
+    return if warning.met_on(ledger) == met { none } else { met }
   }
 
-  lapse = try demand.lapse(ledger)
+  lapse = try warning.lapse(ledger)
   if agree_through(@lapses, @lapses + [lapse], last) { return none }
-  @demands[at].cleared_on(@ledger)
+  @warnings[at].cleared_on(@ledger)
 }
 
 // However much money leaves our ledger, no warning then ends our coverage for a day through `last`
@@ -48,23 +48,23 @@ pub fn Account.reprieve(
 pub proof fn no_day_is_lost_to_a_move(
   before: Account,
   at: Size,
-  demand: Demand,
+  warning: Warning,
   ledger: Ledger,
   today: Day,
   last: Day,
   day: Day,
 ) {
-  require at < before.demands.size, demand.warning == before.demands[at].warning, day <= last
+  require at < before.warnings.size, warning.terms == before.warnings[at].terms, day <= last
 
-  claim if find_lapses(before.ledger, before.demands) returns found and before.lapses == found {
-    reprieved_on = before.reprieve(at, demand, ledger, today, last) else demand.reprieved_on
-    Demand { ..demand, reprieved_on }.lapse(ledger) is not some(lapse)
+  claim if find_lapses(before.ledger, before.warnings) returns found and before.lapses == found {
+    reprieved_on = before.reprieve(at, warning, ledger, today, last) else warning.reprieved_on
+    Warning { ..warning, reprieved_on }.lapse(ledger) is not some(lapse)
       or not lapse.has(day)
       or is_lapsed(before.lapses, day)
   }
 
   // A reprieve keeps the day on which the warning was cleared, so it lapses no more than it did.
-  reprieve_keeps_a_clearing(before.demands[at], before.ledger, demand, ledger, day)
+  reprieve_keeps_a_clearing(before.warnings[at], before.ledger, warning, ledger, day)
 }
 
 // Once the day on which we met a warning is over, it never ends our coverage, however much money
@@ -72,17 +72,17 @@ pub proof fn no_day_is_lost_to_a_move(
 pub proof fn met_warning_outlasts_a_move(
   before: Account,
   at: Size,
-  demand: Demand,
+  warning: Warning,
   ledger: Ledger,
   today: Day,
   last: Day,
   met_on: Day,
 ) {
-  require at < before.demands.size, demand.warning == before.demands[at].warning
-  require is_paid_in_time(before.demands[at], before.ledger, met_on), met_on < today
+  require at < before.warnings.size, warning.terms == before.warnings[at].terms
+  require is_paid_in_time(before.warnings[at], before.ledger, met_on), met_on < today
 
-  claim if before.reprieve(at, demand, ledger, today, last) returns kept
-      and Demand { ..demand, reprieved_on: kept else demand.reprieved_on }.lapse(
+  claim if before.reprieve(at, warning, ledger, today, last) returns kept
+      and Warning { ..warning, reprieved_on: kept else warning.reprieved_on }.lapse(
         ledger
       ) returns lapse {
     lapse is none
@@ -138,12 +138,12 @@ fn earliest_lapse(rulebook: Rulebook, first: Day) -> Day {
 
 pub fn Account.standing(self, rulebook: Rulebook, day: Day) -> Standing {
   // No warning ends coverage before `lapses_on`, or takes more than `to_pay` to get past that day.
-  claim every demand in @demands {
-    if demand.stands_on(@ledger, day) {
-      pay_by = demand.warning.pay_by()
+  claim every warning in @warnings {
+    if warning.stands_on(@ledger, day) {
+      pay_by = warning.terms.pay_by()
       result.lapses_on is some(told)
         and told <= pay_by + 1
-        and (told <= pay_by or result.to_pay >= demand.left_to_pay(@ledger, day))
+        and (told <= pay_by or result.to_pay >= warning.left_to_pay(@ledger, day))
         and (day <= pay_by or result.stage == :lapsed)
     }
   }
@@ -159,12 +159,12 @@ pub fn Account.standing(self, rulebook: Rulebook, day: Day) -> Standing {
     .max()
     .map(last => last + 1)
 
-  if open_demand(@ledger, @demands, day) is some(demand) {
-    has_run = day > demand.warning.pay_by()
+  if open_warning(@ledger, @warnings, day) is some(warning) {
+    has_run = day > warning.terms.pay_by()
     return Standing {
       stage: if has_run { :lapsed } else { :warned },
-      to_pay: demand.left_to_pay(@ledger, day),
-      lapses_on: demand.warning.pay_by() + 1,
+      to_pay: warning.left_to_pay(@ledger, day),
+      lapses_on: warning.terms.pay_by() + 1,
       resumes_on: if has_run { none } else { resumes_on },
     }
   }
