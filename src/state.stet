@@ -1,5 +1,5 @@
 // The stored records, and the rules that every change to them follows.
-part records
+part state/records, state/bylaws, state/households
 
 import settings
 import zone
@@ -17,30 +17,6 @@ import ./rules/ledger { charge, Credit, dues_between, Ledger }
 import ./rules/lives { Life, Stay }
 import ./rules/money { Amount, Money, PositiveAmount }
 import ./rules/standing { Account }
-
-pub data Person { name: Text, phone: Text?, life: Life }
-
-// Finds everyone who has ever been in a household, and the dead by the number of their last day.
-pub data PersonIndexes { membership: store.Index<Text>, died_on: store.Index<Int> }
-
-pub PersonIndexes is store.Indexes<Text, Person> {
-  fn add_keys(edit self, _id: Text, person: Person) {
-    claim every id: Text {
-      @membership.has(id)
-        == ((old @membership).has(id) or any stay in person.life.stays { stay.membership_id == id })
-    }
-
-    for stay in person.life.stays { @membership.add(stay.membership_id) }
-    if person.life.died_on is some(day) { @died_on.add(Int(day)) }
-  }
-}
-
-// `closed_on` is the first day on which it no longer exists.
-pub data Membership { name: Text, opened_on: Day, dues_from: Day, closed_on: Day? = none }
-
-pub fn Membership.last_day(self, through: Day) -> Day {
-  if @closed_on is some(closed) { min(closed - 1, through) } else { through }
-}
 
 // A membership's id, and then the id of one of its rows.
 pub type RowKey = (Text, Text)
@@ -170,11 +146,7 @@ pub State is saved_state.Stored {
   keeps_members = true
 
   fn rules(before: State, after: State, edit tx: Tx) {
-    // A new table won't compile until it's listed here.
     State {
-      bylaws,
-      people,
-      memberships,
       receipts,
       turns,
       warnings,
@@ -182,57 +154,14 @@ pub State is saved_state.Stored {
       rulings,
       payouts,
       minutes,
+      bylaws,
+      people,
+      memberships,
     } = after
 
     today = day_at(tx.now)
-
-    never_edited = bylaws.all_changes(before.bylaws, (_, was, now) => was is none or now is none)
-    kept_never_edited = tx.keeps_rule("a version of the bylaws is never edited", never_edited)
-    proved require kept_never_edited
-
-    // Until there are both a membership and bylaws, officers are free to enter past years'
-    // versions.
-    amended_with_notice = bylaws.all_changes(before.bylaws, (key, _, now) => {
-      if now is some(version) and Int(version.effective_on) != key { return false }
-      if before.memberships.size() == 0 or before.bylaws.size() == 0 { return true }
-      Day(key) > if now is none { before.day_reached(today) } else { before.end_of_notice(today) }
-    })
-
-    kept_amended_with_notice = tx.keeps_rule(
-      "an amendment waits out a warning period, and is withdrawn only before it takes effect",
-      amended_with_notice,
-    )
-    proved require kept_amended_with_notice
-
-    has_bylaws_left =
-      bylaws.all_old_rows(before.bylaws, _ => memberships.size() == 0 or bylaws.size() > 0)
-    kept_has_bylaws_left =
-      tx.keeps_rule("a society with a membership never loses its last bylaws", has_bylaws_left)
-    proved require kept_has_bylaws_left
-
-    only_closed = memberships.all_changes(before.memberships, (_, was, now) => {
-      earlier = was else return true
-      later = now else return false
-      (later.opened_on, later.dues_from) == (earlier.opened_on, earlier.dues_from)
-        and (earlier.closed_on is none or later.closed_on == earlier.closed_on)
-    })
-
-    kept_only_closed =
-      tx.keeps_rule("a membership is never removed, redated or reopened", only_closed)
-    proved require kept_only_closed
-
-    is_within_dates = all_changed_households(before, after, State.has_stays_within_dates)
-    tx.guard_rule(
-      "a household exists only while its membership does",
-      is_within_dates,
-      message: "Someone would be in a household before its membership opened, or after it closed.",
-    )
-
-    tx.guard_rule(
-      "a membership has one holder at a time",
-      all_changed_households(before, after, State.has_one_holder_at_a_time),
-      message: "A membership would have two holders on one day. A holder is one through the day of their death.",
-    )
+    guard_bylaws(before, after, edit tx, today)
+    guard_households(before, after, edit tx)
 
     only_reversed_or_moved = receipts.all_changes(before.receipts, (_, was, now) => {
       earlier = was else return true
@@ -521,9 +450,6 @@ pub State is saved_state.Stored {
   }
 }
 
-// The routes have `last_day_of_notice` for this. It's said again so that a slip there is caught.
-fn State.end_of_notice(self, today: Day) -> Day { today + Day(@rulebook().on(today).warning_days) }
-
 fn all_changed_accounts(before: State, after: State, holds: fn(Str) -> Bool) -> Bool {
   after.memberships.all_changes(before.memberships, (id, _, _) => holds(id))
     and after.receipts.all_changes(before.receipts, ((id, _), _, _) => holds(id))
@@ -676,25 +602,4 @@ fn State.keeps_lapsed_days(self, stay: Stay, life: Life?, today: Day) -> Bool {
 pub fn State.lapses(self, id: Str, today: Day) -> List<Lapse> {
   if @warnings.count_under(id) == 0 { return [] }
   @account(id, @memberships.get(id) else return [], today).lapses
-}
-
-fn all_changed_households(before: State, after: State, holds: fn(State, Str) -> Bool) -> Bool {
-  after.memberships.all_changes(before.memberships, (id, _, _) => holds(after, id))
-    and after.people.all_changes(before.people, (_, _, now) => {
-      person = now else return true
-      person.life.stays.all(stay => holds(after, stay.membership_id))
-    })
-}
-
-fn State.has_stays_within_dates(self, id: Str) -> Bool {
-  membership = @memberships.get(id) else return false
-  @stays_in(id).all(stay => {
-    membership.opened_on <= stay.first_day
-      and (membership.closed_on is not some(closed) or stay.ends_before(closed))
-  })
-}
-
-fn State.has_one_holder_at_a_time(self, id: Str) -> Bool {
-  held = @stays_in(id).filter(stay => stay.relation == :holder).sorted_by(stay => stay.first_day)
-  every at in 1..held.size { held[at - 1].ends_before(held[at].first_day) }
 }
