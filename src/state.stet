@@ -1,5 +1,12 @@
 // The stored records, and the rules that every change to them follows.
-part state/records, state/bylaws, state/households
+part state/records
+part state/bylaws
+part state/households
+part state/receipts
+part state/moved_payments
+part state/turns
+part state/warnings
+part state/lapses
 
 import settings
 import zone
@@ -21,35 +28,7 @@ import ./rules/standing { Account }
 // A membership's id, and then the id of one of its rows.
 pub type RowKey = (Text, Text)
 
-// A payment that was moved has a receipt under each membership, and each has the other's key.
-pub data Receipt {
-  credit: Credit,
-  note: Text?,
-  moved_from: RowKey? = none,
-  moved_to: RowKey? = none,
-}
-
-// What goes in the ledger. One that was moved away keeps its place there, and settles nothing.
-fn Receipt.counted(self) -> Credit {
-  // The ledger and its claims both call this, so they'd share a slip in it.
-  claim result.amount == if @moved_to is none { @credit.amount } else { 0 }
-  claim Credit { ..result, amount: @credit.amount } == @credit
-
-  if @moved_to is none { @credit } else { Credit { ..@credit, amount: 0 } }
-}
-
-// `State.account` makes each of these a `Warning`, for rules/ to work on.
-pub data SavedWarning { terms: WarningTerms, asked_for: Money, how: Text }
-pub SavedWarning is store.Row { terms as "warning" }
-
-// A warning stays cleared, though a payment that cleared it has been moved away.
-pub data Reprieve { cleared_on: Day }
-
 pub data Ruling { exception: Exception, reason: Text, officer: Text, recorded_on: Day }
-
-pub type Outcome = served | excused | missed
-pub data Fine { due_on: Day, amount: Amount }
-pub data Turn { on: Day, duty: Text, outcome: Outcome? = none, fine: Fine? = none }
 
 // The day that someone died, and where they belonged on it.
 pub data Death { died_on: Day, membership_id: Text, relation: Relation }
@@ -162,183 +141,11 @@ pub State is saved_state.Stored {
     today = day_at(tx.now)
     guard_bylaws(before, after, edit tx, today)
     guard_households(before, after, edit tx)
-
-    only_reversed_or_moved = receipts.all_changes(before.receipts, (_, was, now) => {
-      earlier = was else return true
-      later = now else return false
-      unreversed = Credit { ..later.credit, reversed_on: none }
-      Receipt { ..later, credit: unreversed, moved_to: none } == earlier
-        and (later.credit.reversed_on is none or later.moved_to is none)
-    })
-
-    kept_only_reversed_or_moved = tx.keeps_rule(
-      "a payment can be reversed or moved once, and never edited or removed",
-      only_reversed_or_moved,
-    )
-    proved require kept_only_reversed_or_moved
-
-    // Either receipt could be saved without the other, so this looks from both sides.
-    moved_whole = receipts.all_changes(before.receipts, (key, was, now) => {
-      receipt = now else return true
-      (receipt.moved_to is not some(to) or moves_payment(before, after, key, to))
-        and (was is not none
-          or receipt.moved_from is not some(from)
-          or moves_payment(before, after, from, key))
-    })
-
-    kept_moved_whole = tx.keeps_rule(
-      "a payment that's moved leaves one family and reaches one other, with its amount and date",
-      moved_whole,
-    )
-    proved require kept_moved_whole
-
-    new_money_counts = receipts.all_changes(before.receipts, (_, was, now) => {
-      receipt = now else return true
-      was is not none or receipt.moved_from is not none or receipt.credit.allowed_for_by.is_empty()
-    })
-
-    kept_new_money_counts = tx.keeps_rule(
-      "a credit that wasn't moved in counts toward every earlier warning",
-      new_money_counts,
-    )
-    proved require kept_new_money_counts
-
-    none_ahead = receipts.all_new_values(before.receipts, it => it.credit.on, day => day <= today)
-    kept_none_ahead = tx.keeps_rule("a payment is never dated ahead", none_ahead)
-    proved require kept_none_ahead
-
-    reversed_today = receipts.all_changes(before.receipts, (_, _, now) => {
-      now?.credit.reversed_on is not some(day) or day == today
-    })
-
-    kept_reversed_today =
-      tx.keeps_rule("a reversal is dated the day that it's recorded", reversed_today)
-    proved require kept_reversed_today
-
-    outcome_is_final = turns.all_old_rows(before.turns, turn => turn.outcome is none)
-    kept_outcome_is_final = tx.keeps_rule("a turn's outcome is final", outcome_is_final)
-    proved require kept_outcome_is_final
-
-    fined_today = turns.all_new_values(
-      before.turns,
-      turn => turn.fine,
-      given => { given is not some(fine) or fine.due_on == today },
-    )
-
-    kept_fined_today = tx.keeps_rule("a fine falls due on the day that it's recorded", fined_today)
-    proved require kept_fined_today
-
-    is_full_warning = warnings.all_changes(before.warnings, (_, was, now) => {
-      terms = (now else return true).terms
-      version = after.rulebook().on(today)
-      was is none
-        and terms.given_on == today
-        and terms.warning_days == version.warning_days
-        and terms.reinstatement_days == version.reinstatement_days
-    })
-
-    kept_full_warning = tx.keeps_rule(
-      "a warning has the date and the terms of the day that it's recorded",
-      is_full_warning,
-    )
-    proved require kept_full_warning
-
-    asks_for_arrears = warnings.all_changes(before.warnings, ((id, _), _, now) => {
-      saved = now else return true
-      ledger = after.ledger(id, memberships.get(id) else return false, today)
-      saved.asked_for > 0
-        and saved.asked_for == ledger.arrears(today)
-        and saved.terms.total_late == ledger.total_late(today)
-    })
-
-    kept_asks_for_arrears =
-      tx.keeps_rule("a warning asks for the arrears of its day", asks_for_arrears)
-    proved require kept_asks_for_arrears
-
-    // A credit from before a warning doesn't count toward it, so it has to be off the sum.
-    is_latest = warnings.all_changes(before.warnings, ((id, _), _, now) => {
-      saved = now else return true
-      not before.has_entry_after(id, saved.terms.given_on)
-    })
-
-    kept_is_latest = tx.keeps_rule(
-      "a warning is dated no earlier than the family's credits and warnings",
-      is_latest,
-    )
-    proved require kept_is_latest
-
-    // Ids are all that tells which credits came after a warning.
-    is_in_order = receipts.all_changes(before.receipts, (key, was, _) => {
-      was is not none or before.warnings.all().under(key.0).from(key).count() == 0
-    })
-      and warnings.all_changes(before.warnings, (key, _, now) => {
-        now is none or receipts.all().under(key.0).from(key).count() == 0
-      })
-
-    tx.guard_rule(
-      "payments and warnings have ids in the order that they were recorded",
-      is_in_order,
-    )
-
-    withdrawn_in_time = warnings.all_old_rows(before.warnings, saved => {
-      today <= saved.terms.given_on + Day(saved.terms.warning_days)
-    })
-
-    kept_withdrawn_in_time =
-      tx.keeps_rule("a warning is withdrawn only before it runs out", withdrawn_in_time)
-    proved require kept_withdrawn_in_time
-
-    tx.guard_rule(
-      "a reprieve comes with a move, and keeps a warning cleared on the day that it was",
-      reprieves.all_changes(before.reprieves, (key, _, now) => {
-        reprieve = now else return false
-        moves_away(before, after, key.0) and before.cleared_on(key, today) == reprieve.cleared_on
-      }),
-    )
-
-    // `lifted_by` is proved to find no days for a credit that's dated today.
-    never_covers_the_past = receipts.all_changes(before.receipts, ((id, _), was, now) => {
-      credit = (now else return true).credit
-      if was is not none or credit.on == today { return true }
-      account = before.account(id, before.memberships.get(id) else return false, today)
-      lifted_by(account.ledger, account.warnings, credit, today).all(run => {
-        credit.kind.counts_as_payment and adds_exception(before, after, id, run)
-      })
-    })
-
-    kept_never_covers_the_past = tx.keeps_rule(
-      "a payment leaves past days lapsed, unless it comes with an exception for them",
-      never_covers_the_past,
-    )
-    proved require kept_never_covers_the_past
-
-    // That rule takes one payment at a time. This one compares the outcome, so it also holds of
-    // several at once, and of a fine, a closing or a move. The rule on amendments covers the
-    // bylaws.
-    tx.guard_rule(
-      "days that have come stay lapsed, or not, as they were",
-      all_changed_accounts(before, after, id => keeps_past_lapses(before, after, id, today)),
-    )
-
-    tx.guard_rule(
-      "a warning that was met on an earlier day stays met when a payment is moved",
-      receipts.all_changes(before.receipts, ((id, _), _, now) => {
-        if now?.moved_to is none { return true }
-        reached = before.day_reached(today)
-        kept = after.warnings_met_before(id, reached)
-        before.warnings_met_before(id, reached).all(met => kept.has(met))
-      }),
-    )
-
-    tx.guard_rule(
-      "nobody is taken out of a lapsed household for a past day, unless they had died or there's a reason",
-      people.all_changes(before.people, (_, was, now) => {
-        (was?.life.stays else []).all(stay => {
-          adds_reason(before, after, stay.membership_id)
-            or before.keeps_lapsed_days(stay, now?.life, today)
-        })
-      }),
-    )
+    guard_receipts(before, after, edit tx, today)
+    guard_moved_payments(before, after, edit tx, today)
+    guard_turns(before, after, edit tx, today)
+    guard_warnings(before, after, edit tx, today)
+    guard_lapses(before, after, edit tx, today)
 
     runs_on = rulings.all_changes(before.rulings, (_, was, now) => {
       earlier = (was else return true).exception
@@ -450,14 +257,6 @@ pub State is saved_state.Stored {
   }
 }
 
-fn all_changed_accounts(before: State, after: State, holds: fn(Str) -> Bool) -> Bool {
-  after.memberships.all_changes(before.memberships, (id, _, _) => holds(id))
-    and after.receipts.all_changes(before.receipts, ((id, _), _, _) => holds(id))
-    and after.turns.all_changes(before.turns, ((id, _), _, _) => holds(id))
-    and after.warnings.all_changes(before.warnings, ((id, _), _, _) => holds(id))
-    and after.reprieves.all_changes(before.reprieves, ((id, _), _, _) => holds(id))
-}
-
 fn all_new_payouts(before: State, after: State, holds: fn(Payout) -> Bool) -> Bool {
   after.payouts.all_changes(before.payouts, (_, was, now) => {
     was is not none or holds(now else return true)
@@ -491,115 +290,4 @@ fn all_concerned(before: State, after: State, holds: fn(Str) -> Bool) -> Bool {
           stay => earlier.has(stay) == later.has(stay) or holds(stay.membership_id)
         )
     })
-}
-
-// Whether there's a new exception that waives a lapse for a whole household, on just these days.
-pub spec fn has_new_exception(before: State, after: State, id: Str, run: Run) -> Bool {
-  any key: Text {
-    before.rulings.row((id, key)) is none
-      and after.rulings.row((id, key))?.exception is some(exception)
-      and (exception.first_day, exception.last_day) == (run.first_day, run.last_day)
-      and exception.person_id is none
-      and exception.waives == [:lapse]
-  }
-}
-
-fn adds_exception(before: State, after: State, id: Str, run: Run) -> Bool {
-  claim result == has_new_exception(before, after, id, run)
-
-  Run { first_day, last_day } = run
-  wanted = Exception { person_id: none, first_day, last_day, waives: [:lapse] }
-  after.rulings.all()
-    .under(id)
-    .to_list()
-    .any(((key, ruling)) => { ruling.exception == wanted and not before.rulings.has(key) })
-}
-
-fn adds_payment(before: State, after: State, id: Str) -> Bool {
-  not after.receipts.all_changes(before.receipts, (key, was, now) => {
-    not (key.0 == id and was is none and now?.credit.kind.counts_as_payment == true)
-  })
-}
-
-// Whether a payment that stood at `from` has left it, and is new at `to`, in another membership.
-// There it names just the warnings that had allowed for it.
-fn moves_payment(before: State, after: State, from: RowKey, to: RowKey) -> Bool {
-  source = before.receipts.get(from) else return false
-  credit = Credit { ..source.credit, allowed_for_by: before.warnings_allowing_for(source, to.0) }
-  source.credit.kind == :payment
-    and source.credit.reversed_on is none
-    and source.moved_to is none
-    and from.0 != to.0
-    and not before.receipts.has(to)
-    and after.receipts.get(from) == Receipt { ..source, moved_to: to }
-    and after.receipts.get(to) == Receipt { ..source, credit, moved_from: from }
-}
-
-fn moves_away(before: State, after: State, id: Str) -> Bool {
-  not after.receipts.all_changes(before.receipts, (key, _, now) => {
-    not (key.0 == id and now?.moved_to is not none)
-  })
-}
-
-fn State.cleared_on(self, warning_key: RowKey, today: Day) -> Day? {
-  id = warning_key.0
-  account = @account(id, try @memberships.get(id), today)
-  at = try @warnings.all().under(id).keys().find(warning_key)
-  account.warnings[at].cleared_on(account.ledger)
-}
-
-fn State.warnings_met_before(self, id: Str, day: Day) -> List<Text> {
-  if @warnings.count_under(id) == 0 { return [] }
-  Account { ledger, warnings, .. } = @account(id, @memberships.get(id) else return [], day)
-  warnings.filter(warning => warning.met_on(ledger) is some(met) and met < day).map(it => it.id)
-}
-
-// From its closing on, a membership has nobody to cover, so those days don't matter.
-fn keeps_past_lapses(before: State, after: State, id: Str, today: Day) -> Bool {
-  last = if after.memberships.get(id)?.closed_on is some(closed) {
-    min(closed - 1, today)
-  } else {
-    today
-  }
-
-  (was, now) = (before.lapses(id, today), after.lapses(id, today))
-  if agree_through(was, now, last) { return true }
-
-  // A payment may take days out of a lapse, if exceptions name them all, even after a closing.
-  // Nothing may put a day into one.
-  first = was.map(lapse => lapse.first_day).min() else return false
-  adds_payment(before, after, id)
-    and agree_through(was, was + now, last)
-    and lapsed_runs(was, first, today, except: now)
-      .all(run => adds_exception(before, after, id, run))
-}
-
-// Whether a membership's minutes gain one that gives a reason.
-fn adds_reason(before: State, after: State, id: Str) -> Bool {
-  not after.minutes.all_changes(before.minutes, (_, _, now) => {
-    minute = now else return true
-    not (minute.about.has(id) and minute.reason is some(reason) and minute.text.contains(reason))
-  })
-}
-
-// Whether `life` still has them in that household, or dead, on each lapsed day of `stay` before
-// today.
-fn State.keeps_lapsed_days(self, stay: Stay, life: Life?, today: Day) -> Bool {
-  if life is some(kept) and kept.stays.has(stay) { return true }
-  lapses = @lapses(stay.membership_id, today)
-  first = lapses.map(lapse => lapse.first_day).min() else return true
-  for day in first..today {
-    if not stay.has(day) or not is_lapsed(lapses, day) { continue }
-    later = life else return false
-    has_died = later.died_on is some(died) and died < day
-    if not has_died and later.stay_on(day)?.membership_id != stay.membership_id { return false }
-  }
-
-  true
-}
-
-// Few memberships have had a warning, and the rest needn't have their accounts worked out.
-pub fn State.lapses(self, id: Str, today: Day) -> List<Lapse> {
-  if @warnings.count_under(id) == 0 { return [] }
-  @account(id, @memberships.get(id) else return [], today).lapses
 }

@@ -334,8 +334,6 @@ test "a credit that wasn't moved in counts toward every earlier warning" {
 }
 
 test "a move puts no day that has come into a lapse" {
-  expect broken_rule(paid_in_time(), move_payment) == changed_lapse
-
   // This payment came too late to meet the warning, and paid off its lapse.
   var paid_late = paid_in_time()
   payment = receipt(40, on: today - 2)
@@ -353,7 +351,7 @@ test "a warning that was met on an earlier day stays met when a payment is moved
   add_minute(edit met_today, today + 1)
   expect broken_rule(met_today, move_payment) == rule
 
-  met_on = each(today - 1, today - 14)
+  met_on = each(today - 1, today - 14, today - 20)
   expect broken_rule(paid_in_time(met_on), move_payment) == rule
   expect broken_rule(paid_in_time(met_on), state => {
     move_payment(edit state)

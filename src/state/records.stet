@@ -328,3 +328,9 @@ pub fn State.sums_for(self, death: Death, benefit: Amount, on: Day) -> Sums {
   ledger = @ledger(membership_id, @membership(membership_id), died_on)
   Sums(benefit, @rulebook().on(died_on), ledger, died_on, on)
 }
+
+// Few memberships have had a warning, and the rest needn't have their accounts worked out.
+pub fn State.lapses(self, id: Str, today: Day) -> List<Lapse> {
+  if @warnings.count_under(id) == 0 { return [] }
+  @account(id, @memberships.get(id) else return [], today).lapses
+}
