@@ -75,3 +75,13 @@ pub State is saved_state.Stored {
     guard_minutes(before, after, edit tx, today)
   }
 }
+
+// Whether some row that was added, edited or removed passes `is_wanted`. The store only has
+// `all_changes`, which is the one way to read just the rows that changed, so this negates that.
+fn any_change<K: store.SavedKey, V: Copy + Owned + Equal, By: store.Indexes<K, V>>(
+  before: store.Table<K, V, store.InMemory, By>,
+  after: store.Table<K, V, store.InMemory, By>,
+  is_wanted: fn(K, V?, V?) -> Bool,
+) -> Bool {
+  not after.all_changes(before, (key, was, now) => not is_wanted(key, was, now))
+}

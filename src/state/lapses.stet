@@ -91,16 +91,16 @@ fn adds_exception(before: State, after: State, id: Str, run: Run) -> Bool {
 }
 
 fn adds_payment(before: State, after: State, id: Str) -> Bool {
-  not after.receipts.all_changes(before.receipts, (key, was, now) => {
-    not (key.0 == id and was is none and now?.credit.kind.counts_as_payment == true)
+  any_change(before.receipts, after.receipts, (key, was, now) => {
+    key.0 == id and was is none and now?.credit.kind.counts_as_payment == true
   })
 }
 
 // Whether a membership's minutes gain one that gives a reason.
 fn adds_reason(before: State, after: State, id: Str) -> Bool {
-  not after.minutes.all_changes(before.minutes, (_, _, now) => {
-    minute = now else return true
-    not (minute.about.has(id) and minute.reason is some(reason) and minute.text.contains(reason))
+  any_change(before.minutes, after.minutes, (_, _, now) => {
+    minute = now else return false
+    minute.about.has(id) and minute.reason is some(reason) and minute.text.contains(reason)
   })
 }
 

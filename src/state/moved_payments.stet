@@ -67,8 +67,8 @@ fn moves_payment(before: State, after: State, from: RowKey, to: RowKey) -> Bool 
 }
 
 fn moves_away(before: State, after: State, id: Str) -> Bool {
-  not after.receipts.all_changes(before.receipts, (key, _, now) => {
-    not (key.0 == id and now?.moved_to is not none)
+  any_change(before.receipts, after.receipts, (key, _, now) => {
+    key.0 == id and now?.moved_to is not none
   })
 }
 
