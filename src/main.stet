@@ -20,6 +20,7 @@ import ./routes/households
 import ./routes/inquiries
 import ./routes/memberships
 import ./routes/minutes
+import ./routes/moved_payments
 import ./routes/officers
 import ./routes/payments
 import ./routes/people
@@ -40,6 +41,7 @@ fn add_routes(edit router: http.Router<Text>) {
   memberships.add_routes(edit router)
   households.add_routes(edit router)
   payments.add_routes(edit router)
+  moved_payments.add_routes(edit router)
   turns.add_routes(edit router)
   warnings.add_routes(edit router)
   inquiries.add_routes(edit router)

@@ -1,4 +1,5 @@
-// Payments, waivers, and a membership's statement.
+// Recording and reversing payments and waivers, and a membership's statement. moved_payments.stet
+// moves a payment to another membership.
 import error
 import json { Json }
 import server/http { Created, Reply, Request, Response, SignedIn }
@@ -9,8 +10,7 @@ import ../rules/coverage { Exception }
 import ../rules/lapses { lifted_by }
 import ../rules/ledger { Charge, ChargeKind, Credit, CreditKind }
 import ../rules/money { Amount, Money, PositiveAmount }
-import ../rules/standing { Account }
-import ../state { database, day_at, has_new_exception, Membership, Receipt, Reprieve, State }
+import ../state { database, day_at, has_new_exception, Membership, Receipt, State }
 import ./common { add_minute, day_so_far, Note, OnDay, with_reason }
 import ./exceptions { add_exception }
 import ./memberships { find_membership }
@@ -19,11 +19,10 @@ pub fn add_routes(edit router: http.Router<Text>) {
   router.write("POST /memberships/:id/payments", pay)
   router.write("POST /memberships/:id/waivers", waive)
   router.write("POST /memberships/:id/credits/:credit_id/reversal", reverse_credit)
-  router.write("POST /memberships/:id/credits/:credit_id/transfer", transfer)
   router.read("GET /memberships/:id/statement", statement)
 }
 
-data CreditView {
+pub data CreditView {
   id: Text,
   kind: CreditKind,
   on: Day,
@@ -34,15 +33,15 @@ data CreditView {
   moved_to: Text?,
 }
 
-CreditView is Json { writes_null = true }
+pub CreditView is Json { writes_null = true }
 
-fn credit_view(id: Str, receipt: Receipt) -> CreditView {
+pub fn credit_view(id: Str, receipt: Receipt) -> CreditView {
   Credit { kind, on, amount, reversed_on, .. } = receipt.credit
   (moved_from, moved_to) = (receipt.moved_from?.0, receipt.moved_to?.0)
   CreditView { id, kind, on, amount, note: receipt.note, reversed_on, moved_from, moved_to }
 }
 
-fn check_opened_by(membership: Membership, day: Day) {
+pub fn check_opened_by(membership: Membership, day: Day) {
   if day < membership.opened_on {
     fail error.conflict("the membership opened on {membership.opened_on}", code: "too_soon")
   }
@@ -136,7 +135,7 @@ fn waive(caller: SignedIn<Text>, request: Request, id: Str, sent: Waiver) -> Res
   })
 }
 
-fn check_stands(receipt: Receipt) {
+pub fn check_stands(receipt: Receipt) {
   if receipt.moved_to is not none {
     fail error.conflict("it was moved to another membership", code: "moved")
   }
@@ -171,77 +170,6 @@ fn reverse_credit(
     add_minute(edit state, edit tx, [Text(id)], text)
     Reply.respond(credit_view(credit_id, receipt))
   })
-}
-
-data Transfer is Json { membership_id: Text, reason: Note }
-
-// Moves a payment to the family that paid it. The order of the refusals is part of the API.
-fn transfer(
-  caller: SignedIn<Text>,
-  request: Request,
-  id: Str,
-  credit_id: Str,
-  sent: Transfer,
-) -> Response {
-  database.write(request, caller, (state, tx) => {
-    (payer_id, today) = (sent.membership_id, day_at(tx.now))
-    receipt = error.found(state.receipts.get((id, credit_id)))
-    credit = receipt.credit
-    (mistaken, payer) = (find_membership(state, id), find_membership(state, payer_id))
-    if credit.kind != :payment {
-      fail error.conflict("only a payment can be moved", code: "not_a_payment")
-    }
-
-    check_stands(receipt)
-    if payer_id == id {
-      fail error.conflict("it's theirs already", code: "same_membership")
-    }
-
-    check_opened_by(payer, credit.on)
-
-    // A new time zone can set the date back, and no credit is saved ahead of its day.
-    if credit.on > today {
-      fail error.conflict("it can't be moved before {credit.on}", code: "too_soon")
-    }
-
-    var moved = Receipt { ..receipt, moved_from: (Text(id), Text(credit_id)) }
-    moved.credit.allowed_for_by = state.warnings_allowing_for(receipt, payer_id)
-    new_id = tx.new_id()
-    save_credit(edit state, edit tx, payer_id, new_id, moved, sent.reason)
-
-    before = state.account(id, mistaken, today)
-    state.receipts.put((id, credit_id), Receipt { ..receipt, moved_to: (payer_id, new_id) })
-    var text = "Moved the payment of {credit.amount} on {credit.on}"
-      + " from {mistaken.name} to {payer.name}."
-    for given_on in save_reprieves(edit state, id, mistaken, before, today) {
-      text += " The warning of {given_on} to {mistaken.name} stays cleared."
-    }
-
-    add_minute(edit state, edit tx, [Text(id), payer_id], with_reason(text, sent.reason))
-    Created(credit_view(new_id, moved)).respond()
-  })
-}
-
-// Keeps a family's earlier warnings met, and its days through today out of a lapse, now that a
-// payment has left the account that it had `before`. Returns the dates of the warnings that stay
-// cleared.
-fn save_reprieves(
-  edit state: State,
-  id: Str,
-  membership: Membership,
-  before: Account,
-  today: Day,
-) -> List<Day> {
-  Account { ledger, warnings, .. } = state.account(id, membership, today)
-  (reached, last) = (state.day_reached(today), membership.last_day(today))
-  var dates = List<Day>()
-  for at, (key, saved) in state.warnings_of(id) {
-    cleared_on = before.reprieve(at, warnings[at], ledger, reached, last) else continue
-    state.reprieves.put(key, Reprieve { cleared_on })
-    dates.push(saved.terms.given_on)
-  }
-
-  dates
 }
 
 data LineView is Json {

@@ -2,10 +2,7 @@
 import json { Json }
 import ./bylaws { Rulebook }
 import ./calendar { Day }
-import ./lapses {
-  agree_through, Warning, find_lapses, is_lapsed, is_paid_in_time, reprieve_keeps_a_clearing, Lapse,
-  open_warning,
-}
+import ./lapses { find_lapses, Lapse, open_warning, Warning }
 import ./ledger { Ledger }
 import ./money { Money }
 
@@ -15,78 +12,8 @@ pub fn Account.new(take ledger: Ledger, take warnings: List<Warning>) -> Account
   Account { lapses: find_lapses(ledger, warnings), ledger, warnings }
 }
 
-// Moving a payment away leaves `demand` and `ledger` in place of this account's demand `at` and its
-// ledger. That mustn't undo a warning that was met before `today`, or put a day through `last` into
-// a lapse. If it would, this gives the day on which the warning was cleared, for it to stay so.
-pub fn Account.reprieve(
-  self,
-  at: Size,
-  warning: Warning,
-  ledger: Ledger,
-  today: Day,
-  last: Day,
-) -> Day? {
-  // It's given only if one of those would happen without it.
-  claim if result is not none {
-    (@warnings[at].met_on(@ledger) is some(met) and met < today and warning.met_on(ledger) != met)
-      or (warning.lapse(ledger) is some(lost) and any day: Day {
-        day <= last and lost.has(day) and not is_lapsed(@lapses, day)
-      })
-  }
-
-  if @warnings[at].met_on(@ledger) is some(met) and met < today {
-    return if warning.met_on(ledger) == met { none } else { met }
-  }
-
-  lapse = try warning.lapse(ledger)
-  if agree_through(@lapses, @lapses + [lapse], last) { return none }
-  @warnings[at].cleared_on(@ledger)
-}
-
-// However much money leaves our ledger, no warning then ends our coverage for a day through `last`
-// that wasn't lapsed already.
-pub proof fn no_day_is_lost_to_a_move(
-  before: Account,
-  at: Size,
-  warning: Warning,
-  ledger: Ledger,
-  today: Day,
-  last: Day,
-  day: Day,
-) {
-  require at < before.warnings.size, warning.terms == before.warnings[at].terms, day <= last
-
-  claim if find_lapses(before.ledger, before.warnings) returns found and before.lapses == found {
-    reprieved_on = before.reprieve(at, warning, ledger, today, last) else warning.reprieved_on
-    Warning { ..warning, reprieved_on }.lapse(ledger) is not some(lapse)
-      or not lapse.has(day)
-      or is_lapsed(before.lapses, day)
-  }
-
-  // A reprieve keeps the day on which the warning was cleared, so it lapses no more than it did.
-  reprieve_keeps_a_clearing(before.warnings[at], before.ledger, warning, ledger, day)
-}
-
-// Once the day on which we met a warning is over, it never ends our coverage, however much money
-// leaves our ledger.
-pub proof fn met_warning_outlasts_a_move(
-  before: Account,
-  at: Size,
-  warning: Warning,
-  ledger: Ledger,
-  today: Day,
-  last: Day,
-  met_on: Day,
-) {
-  require at < before.warnings.size, warning.terms == before.warnings[at].terms
-  require is_paid_in_time(before.warnings[at], before.ledger, met_on), met_on < today
-
-  claim if before.reprieve(at, warning, ledger, today, last) returns kept
-      and Warning { ..warning, reprieved_on: kept else warning.reprieved_on }.lapse(
-        ledger
-      ) returns lapse {
-    lapse is none
-  }
+pub fn Account.find_warning(self, id: Str) -> Warning? {
+  @warnings.first_where(warning => warning.id == id)
 }
 
 pub type Stage = paid_up | in_grace | needs_warning | warned | lapsed | closed

@@ -1,8 +1,27 @@
 // The rules on a payment that is moved to another membership, and the reprieves that it may leave.
+// routes/moved_payments.stet tells the whole of a move.
 part of state
 
 // A warning stays cleared, though a payment that cleared it has been moved away.
 pub data Reprieve { cleared_on: Day }
+
+// The warnings that a membership was given while it had a payment, which has since been moved on
+// and is now `receipt`. Ids are in the order that they were made, whichever membership they're in.
+pub fn State.warnings_allowing_for(self, receipt: Receipt, id: Str) -> List<Text> {
+  var warning_ids = List<Text>(), from = copy receipt.moved_from
+  while from is some(key) {
+    earlier = @receipts.get(key) else panic("a receipt is never removed")
+    if key.0 == id {
+      (_, next_id) = earlier.moved_to else panic("a move is saved on both sides")
+      given = @warnings.all().under(id).after(key).before((id, next_id))
+      warning_ids += given.keys().map(((_, warning_id)) => warning_id)
+    }
+
+    from = earlier.moved_from
+  }
+
+  warning_ids.sorted()
+}
 
 inline fn guard_moved_payments(before: State, after: State, edit tx: Tx, today: Day) {
   State { receipts, reprieves, .. } = after
@@ -45,9 +64,9 @@ inline fn guard_moved_payments(before: State, after: State, edit tx: Tx, today: 
     "a warning that was met on an earlier day stays met when a payment is moved",
     receipts.all_changes(before.receipts, ((id, _), _, now) => {
       if now?.moved_to is none { return true }
-      reached = before.day_reached(today)
-      kept = after.warnings_met_before(id, reached)
-      before.warnings_met_before(id, reached).all(met => kept.has(met))
+      day_reached = before.day_reached(today)
+      kept = after.warnings_met_before(id, day_reached)
+      before.warnings_met_before(id, day_reached).all(met => kept.has(met))
     }),
   )
 }
@@ -73,10 +92,9 @@ fn moves_away(before: State, after: State, id: Str) -> Bool {
 }
 
 fn State.cleared_on(self, warning_key: RowKey, today: Day) -> Day? {
-  id = warning_key.0
+  (id, warning_id) = warning_key
   account = @account(id, try @memberships.get(id), today)
-  at = try @warnings.all().under(id).keys().find(warning_key)
-  account.warnings[at].cleared_on(account.ledger)
+  (try account.find_warning(warning_id)).cleared_on(account.ledger)
 }
 
 fn State.warnings_met_before(self, id: Str, day: Day) -> List<Text> {

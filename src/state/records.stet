@@ -116,24 +116,6 @@ pub fn State.has_entry_after(self, id: Str, day: Day) -> Bool {
     or @warnings_of(id).any(((_, saved)) => saved.terms.given_on > day)
 }
 
-// The warnings that a membership was given while it had a payment, which has since been moved on
-// and is now `receipt`. Ids are in the order that they were made, whichever membership they're in.
-pub fn State.warnings_allowing_for(self, receipt: Receipt, id: Str) -> List<Text> {
-  var warning_ids = List<Text>(), from = copy receipt.moved_from
-  while from is some(key) {
-    earlier = @receipts.get(key) else panic("a receipt is never removed")
-    if key.0 == id {
-      (_, next_id) = earlier.moved_to else panic("a move is saved on both sides")
-      given = @warnings.all().under(id).after(key).before((id, next_id))
-      warning_ids += given.keys().map(((_, warning_id)) => warning_id)
-    }
-
-    from = earlier.moved_from
-  }
-
-  warning_ids.sorted()
-}
-
 // This is quicker than `receipts_of`, since it doesn't copy the keys.
 fn State.credits(self, id: Str) -> List<Credit> {
   claim result == @receipts_of(id).map(((_, receipt)) => receipt.counted())
