@@ -38,6 +38,20 @@ pub data Warning {
   reprieved_on: Day? = none,
 }
 
+// What counts toward a warning at the end of `day`. Its sum already allowed for the money that the
+// family had when it was warned, so that's left out. It's told apart in two ways:
+// - A credit that was recorded before the warning is among the first `credits_before`. That's
+//   worked out from their ids whenever the account is read.
+// - A payment that has since been moved away and back is a new credit, so the move marks it with
+//   the warning's id, in `allowed_for_by`. The mark is saved, and not worked out on each read, so
+//   that the moves which were recorded before there were marks keep their answers.
+fn Warning.total_toward(self, ledger: Ledger, day: Day) -> Money {
+  ledger.credits[@credits_before..].sum(credit => {
+    is_counted = credit.counts_on(day) and not credit.allowed_for_by.has(@id)
+    if is_counted { Money(credit.amount) } else { 0 }
+  })
+}
+
 // Within its period, a warning is cleared by paying what it asked for. Afterward it takes all the
 // arrears.
 pub fn Warning.left_to_pay(self, ledger: Ledger, day: Day) -> Money {
@@ -45,7 +59,7 @@ pub fn Warning.left_to_pay(self, ledger: Ledger, day: Day) -> Money {
   claim if is_in_time(self, day) { result == max(@asked_for - paid_since(self, ledger, day), 0) }
 
   left = if day <= @terms.pay_by() {
-    @asked_for - ledger.total_toward(@id, @credits_before, day)
+    @asked_for - @total_toward(ledger, day)
   } else {
     max(@terms.total_late, ledger.total_late(day)) - ledger.total_paid(day)
   }

@@ -17,8 +17,7 @@ pub table CreditKind | counts_as_payment: Bool {
 
 // A reversed credit, such as a check that bounced, still counts on the days before its reversal.
 // Otherwise a family could turn out to have lapsed while they believed that they were paid up.
-// A payment that has been moved back has in `allowed_for_by` the ids of the warnings that the
-// family was given while it had the payment before.
+// `allowed_for_by` has the ids of warnings that it doesn't count toward (`Warning.total_toward`).
 pub data Credit {
   kind: CreditKind,
   on: Day,
@@ -73,15 +72,6 @@ pub fn Ledger.with_credit(self, credit: Credit) -> Ledger {
 
 pub fn Credit.counts_on(self, day: Day) -> Bool {
   @on <= day and not (@reversed_on is some(reversed) and reversed <= day)
-}
-
-// What counts toward a warning at the end of `day`. That leaves out the first `skipped` credits
-// that were recorded, and any of them that has been moved away and back.
-pub fn Ledger.total_toward(self, warning_id: Str, skipped: Size, day: Day) -> Money {
-  @credits[skipped..].sum(credit => {
-    is_counted = credit.counts_on(day) and not credit.allowed_for_by.has(warning_id)
-    if is_counted { Money(credit.amount) } else { 0 }
-  })
 }
 
 // These totals run from the start of the membership to the end of `day`.
