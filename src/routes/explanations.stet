@@ -109,7 +109,7 @@ pub fn reasons_in_household(
 ) -> (Status, List<Text>) {
   stay = relative.stay
   membership = find_membership(state, stay.membership_id)
-  account = state.account(stay.membership_id, membership, max(day, today))
+  account = state.account_for_standing(stay.membership_id, membership, day, today)
   terms = state.terms(stay.membership_id, account)
   rulings = state.rulings.all().under(stay.membership_id).values()
 

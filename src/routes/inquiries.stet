@@ -5,8 +5,8 @@ import server/http { Request, SignedIn }
 import server/verbs { Verbs }
 import ../rules/bylaws { Relation }
 import ../rules/calendar { Day }
-import ../rules/coverage { Period, Relative, Status }
-import ../state { database, day_at }
+import ../rules/coverage { Period, Relative, Status, Terms }
+import ../state { database, day_at, State }
 import ./common { OnDay }
 import ./memberships { find_membership }
 import ./people { find_person }
@@ -14,6 +14,12 @@ import ./people { find_person }
 pub fn add_routes(edit router: http.Router<Text>) {
   router.read("GET /memberships/:id/coverage", show_household)
   router.read("GET /people/:id/coverage", show_periods)
+}
+
+// These hold for any day that's asked about, as `State.account` explains.
+fn terms_of(state: State, membership_id: Str, today: Day) -> Terms {
+  membership = find_membership(state, membership_id)
+  state.terms(membership_id, state.account(membership_id, membership, today))
 }
 
 data RelativeView is Json {
@@ -30,7 +36,7 @@ fn show_household(_: SignedIn<Text>, request: Request, id: Str, asked: OnDay) ->
   today = day_at(Clock.now())
   on = asked.on else today
   database.read(request, state => {
-    terms = state.terms(id, state.account(id, find_membership(state, id), today))
+    terms = terms_of(state, id, today)
     relatives = state.household(id, on).map(resident => {
       status = terms.status(resident.relative(), on)
       RelativeView {
@@ -57,9 +63,7 @@ fn show_periods(_: SignedIn<Text>, request: Request, id: Str, asked: Through) ->
   database.read(request, state => {
     life = find_person(state, id).life
     periods = life.stays.flat_map(stay => {
-      household = stay.membership_id
-      terms =
-        state.terms(household, state.account(household, find_membership(state, household), today))
+      terms = terms_of(state, stay.membership_id, today)
       terms.periods(Relative { id, life, stay }, stay.first_day, through)
     })
 

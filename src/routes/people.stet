@@ -76,8 +76,8 @@ pub fn edit_life(
 
 // The days of a stay, from `first` until yesterday, on which its membership was open and lapsed.
 fn lapsed_days_from(state: State, stay: Stay, first: Day, today: Day) -> List<Run> {
-  closed_on = find_membership(state, stay.membership_id).closed_on
-  last = min(stay.last_day else today, min(closed_on else today, today) - 1)
+  last_open_day = find_membership(state, stay.membership_id).last_day(today - 1)
+  last = min(stay.last_day else today, last_open_day)
   if last < first { return [] }
   lapsed_runs(state.lapses(stay.membership_id, today), first, last)
 }

@@ -32,7 +32,7 @@ fn list(_: SignedIn<Text>, request: Request, id: Str) -> Turns {
 }
 
 fn check_open_on(membership: Membership, day: Day) {
-  if day < membership.opened_on or (membership.closed_on is some(closed) and closed <= day) {
+  if not membership.is_open_on(day) {
     fail error.conflict("the membership isn't open on {day}", code: "not_open")
   }
 }

@@ -41,8 +41,8 @@ fn show_standing(_: SignedIn<Text>, request: Request, id: Str, asked: OnDay) -> 
   on = asked.on else today
   database.read(request, state => {
     membership = find_membership(state, id)
-    account = state.account(id, membership, max(on, today))
-    is_closed = membership.closed_on is some(closed) and closed <= on
+    account = state.account_for_standing(id, membership, on, today)
+    is_closed = membership.is_closed_on(on)
     dues = if is_closed {
       account.standing_once_closed(on)
     } else {

@@ -21,6 +21,15 @@ pub PersonIndexes is store.Indexes<Text, Person> {
 // `closed_on` is the first day on which it no longer exists.
 pub data Membership { name: Text, opened_on: Day, dues_from: Day, closed_on: Day? = none }
 
+pub fn Membership.is_closed_on(self, day: Day) -> Bool {
+  @closed_on is some(closed) and closed <= day
+}
+
+pub fn Membership.is_open_on(self, day: Day) -> Bool {
+  @opened_on <= day and not @is_closed_on(day)
+}
+
+// The day `through`, or the last day before it closed if that's earlier.
 pub fn Membership.last_day(self, through: Day) -> Day {
   if @closed_on is some(closed) { min(closed - 1, through) } else { through }
 }

@@ -48,7 +48,8 @@ fn all_changed_accounts(before: State, after: State, holds: fn(Str) -> Bool) -> 
     and after.reprieves.all_changes(before.reprieves, ((id, _), _, _) => holds(id))
 }
 
-// From its closing on, a membership has nobody to cover, so those days don't matter.
+// From its closing on, a membership has nobody to cover, so those days don't matter. The routes
+// have `Membership.last_day` for that. It's said again so that a slip there is caught.
 fn keeps_past_lapses(before: State, after: State, id: Str, today: Day) -> Bool {
   last = if after.memberships.get(id)?.closed_on is some(closed) {
     min(closed - 1, today)

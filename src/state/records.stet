@@ -207,7 +207,9 @@ fn State.warning(self, id: Str, warning_id: Str, saved: SavedWarning) -> Warning
   Warning { id: warning_id, terms, asked_for, credits_before, reprieved_on }
 }
 
-// `through` mustn't be before today, or a lapse could seem to be paid off when it wasn't.
+// A membership's ledger, warnings and lapses, with its dues as far as `through`. That mustn't be
+// before today, or a lapse could seem to be paid off when it wasn't. Today is enough to tell who is
+// covered on any day, even a later one, since only a credit ends a lapse and none is dated ahead.
 pub fn State.account(self, id: Str, membership: Membership, through: Day) -> Account {
   claim result.ledger == @ledger(id, membership, through)
   claim result.lapses == find_lapses(result.ledger, result.warnings)
@@ -230,6 +232,17 @@ pub fn State.account(self, id: Str, membership: Membership, through: Day) -> Acc
 
   warnings = @warnings_of(id).map(((key, saved)) => @warning(id, key.1, saved))
   Account(@ledger(id, membership, through), warnings)
+}
+
+// A standing gives what's owed on `day`, so one for a later day also needs the dues until then.
+pub fn State.account_for_standing(
+  self,
+  id: Str,
+  membership: Membership,
+  day: Day,
+  today: Day,
+) -> Account {
+  @account(id, membership, max(day, today))
 }
 
 // We're lapsed only if the records have a warning of ours that has run out, and on no day of its
