@@ -72,6 +72,12 @@ pub State is saved_state.Stored {
     guard_lapses(before, after, edit tx, today)
     guard_exceptions(before, after, edit tx, today)
     guard_payouts(before, after, edit tx, today)
+
+    // One proved rule has to stay here, since a function passes the `proved require` lines of its
+    // helpers on to its callers, which are the routes, only if it has such a line of its own.
+    never_altered = after.minutes.all_old_rows(before.minutes, _ => false)
+    kept_never_altered = tx.keeps_rule("the minutes are never altered", never_altered)
+    proved require kept_never_altered
     guard_minutes(before, after, edit tx, today)
   }
 }

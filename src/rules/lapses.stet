@@ -1,4 +1,7 @@
 // When arrears end a membership's coverage. Only a warning that runs out can do that.
+// lapse_proofs.stet defines the terms that the claims use, and proves what follows from them.
+part lapse_proofs
+
 import json { Json }
 import ./bylaws { DayCount, Rulebook, WarningDays }
 import ./calendar { Day, Run }
@@ -65,65 +68,6 @@ pub fn Warning.left_to_pay(self, ledger: Ledger, day: Day) -> Money {
   }
 
   max(left, 0)
-}
-
-spec fn paid_by(credits: [Credit], day: Day) -> Money {
-  credits.sum(credit => {
-    is_reversed = credit.reversed_on is some(reversed) and reversed <= day
-    if credit.on <= day and not is_reversed { Money(credit.amount) } else { 0 }
-  })
-}
-
-pub spec fn paid_toward(warning_id: Str, credits: [Credit], day: Day) -> Money {
-  paid_by(credits.filter(credit => not credit.allowed_for_by.has(warning_id)), day)
-}
-
-// What the payments and waivers that were recorded after a warning add up to, at the end of a day,
-// apart from those that it had allowed for.
-spec fn paid_since(warning: Warning, ledger: Ledger, day: Day) -> Money {
-  paid_toward(warning.id, ledger.credits[min(warning.credits_before, ledger.credits.size)..], day)
-}
-
-spec fn late_by(ledger: Ledger, day: Day) -> Money {
-  ledger.charges.sum(charge => if charge.late_on <= day { Money(charge.amount) } else { 0 })
-}
-
-pub spec fn has_no_arrears(ledger: Ledger, day: Day) -> Bool {
-  paid_by(ledger.credits, day) >= late_by(ledger, day)
-}
-
-spec fn is_in_time(warning: Warning, day: Day) -> Bool {
-  day <= warning.terms.given_on + Day(warning.terms.warning_days)
-}
-
-spec fn is_cleared_on(warning: Warning, ledger: Ledger, day: Day) -> Bool {
-  warning.reprieved_on == day or is_paid_on(warning, ledger, day)
-}
-
-spec fn is_paid_on(warning: Warning, ledger: Ledger, day: Day) -> Bool {
-  day >= warning.terms.given_on
-    and (day == warning.terms.given_on or any credit in ledger.credits { credit.on == day })
-    and if is_in_time(warning, day) {
-      paid_since(warning, ledger, day) >= warning.asked_for
-    } else {
-      paid_by(ledger.credits, day) >= max(warning.terms.total_late, late_by(ledger, day))
-    }
-}
-
-// On a day of its period, what has been paid toward it reaches the sum that it asked for.
-pub spec fn is_paid_in_time(warning: Warning, ledger: Ledger, day: Day) -> Bool {
-  warning.terms.given_on <= day
-    and is_in_time(warning, day)
-    and paid_since(warning, ledger, day) >= warning.asked_for
-}
-
-// What it means for a warning to have ended coverage on a day.
-spec fn bites_on(warning: Warning, ledger: Ledger, day: Day) -> Bool {
-  not is_in_time(warning, day) and every cleared: Day {
-    if is_cleared_on(warning, ledger, cleared) {
-      not is_in_time(warning, cleared) and day <= cleared + Day(warning.terms.reinstatement_days)
-    }
-  }
 }
 
 // The first day by the end of which it was cleared. That's the day that it was given, if a payment
@@ -277,122 +221,7 @@ pub fn lifted_by(ledger: Ledger, warnings: [Warning], credit: Credit, today: Day
   claim if credit.on >= today { result.is_empty() }
 
   credited = ledger.with_credit(credit)
-
-  // The days up to the credit's own can't change, so they needn't be looked at.
-  prove every warning in warnings {
-    every day: Day {
-      if day <= credit.on {
-        bites_on(warning, credited, day) == bites_on(warning, ledger, day)
-      }
-    }
-  }
-
-  // Nor does it ever put a day into a lapse.
-  prove every warning in warnings {
-    every day: Day {
-      if bites_on(warning, credited, day) { bites_on(warning, ledger, day) }
-    }
-  }
-
+  proof credit_only_lifts_later_days(ledger, warnings, credit)
   (before, after) = (find_lapses(ledger, warnings), find_lapses(credited, warnings))
   lapsed_runs(before, credit.on + 1, today, except: after)
-}
-
-// Nobody lapses without a warning whose whole period has passed, with its sum unpaid on every
-// day of it.
-pub proof fn lapse_follows_a_full_warning(ledger: Ledger, warnings: [Warning], day: Day) {
-  require is_lapsed(find_lapses(ledger, warnings), day)
-
-  claim any warning in warnings {
-    not is_in_time(warning, day) and every chance: Day {
-      if warning.terms.given_on <= chance and is_in_time(warning, chance) {
-        paid_since(warning, ledger, chance) < warning.asked_for
-      }
-    }
-  }
-
-  prove every warning in warnings {
-    every chance: Day {
-      if bites_on(warning, ledger, day)
-          and warning.terms.given_on <= chance
-          and is_in_time(warning, chance) {
-        paid_since(warning, ledger, chance) < warning.asked_for
-      }
-    }
-  } by {
-    stays_unpaid(warning, ledger, day, chance)
-  }
-}
-
-// If we pay the sum that we were told, by the day that we were told, that warning never ends our
-// coverage.
-pub proof fn paying_as_told_prevents_a_lapse(ledger: Ledger, warning: Warning, paid_on: Day) {
-  require warning.terms.given_on <= paid_on <= warning.terms.pay_by()
-  require paid_since(warning, ledger, paid_on) >= warning.asked_for
-
-  claim warning.lapse(ledger) is none
-
-  if warning.lapse(ledger) is some(found) {
-    stays_unpaid(warning, ledger, found.first_day, paid_on)
-  }
-}
-
-// On no day of a warning's period did what was recorded after it reach the sum that it asked for.
-pub spec fn went_unpaid(warning: Warning, ledger: Ledger) -> Bool {
-  every chance: Day {
-    if warning.terms.given_on <= chance and is_in_time(warning, chance) {
-      paid_since(warning, ledger, chance) < warning.asked_for
-    }
-  }
-}
-
-pub proof fn lapse_means_unpaid(ledger: Ledger, warning: Warning) {
-  claim if warning.lapse(ledger) is not none { went_unpaid(warning, ledger) }
-
-  if warning.lapse(ledger) is some(found) {
-    prove every chance: Day {
-      if warning.terms.given_on <= chance and is_in_time(warning, chance) {
-        paid_since(warning, ledger, chance) < warning.asked_for
-      }
-    } by {
-      stays_unpaid(warning, ledger, found.first_day, chance)
-    }
-  }
-}
-
-// A warning that's kept cleared on the day that it `was` ends coverage on no more days than it did.
-pub proof fn reprieve_keeps_a_clearing(
-  was: Warning,
-  was_ledger: Ledger,
-  now: Warning,
-  ledger: Ledger,
-  day: Day,
-) {
-  claim if now.terms == was.terms and was.cleared_on(was_ledger) returns cleared {
-    kept = Warning { ..now, reprieved_on: cleared else now.reprieved_on }
-    not bites_on(kept, ledger, day) or bites_on(was, was_ledger, day)
-  }
-}
-
-// The total paid only rises on a day that has a credit.
-proof fn stays_unpaid(warning: Warning, ledger: Ledger, day: Day, chance: Day) {
-  claim if bites_on(warning, ledger, day)
-      and warning.terms.given_on <= chance
-      and is_in_time(warning, chance) {
-    paid_since(warning, ledger, chance) < warning.asked_for
-  }
-
-  decreases max(Int(chance - warning.terms.given_on), 0)
-
-  if chance > warning.terms.given_on { stays_unpaid(warning, ledger, day, chance - 1) }
-}
-
-proof fn paying_clears(warning: Warning, ledger: Ledger, day: Day) {
-  claim if is_paid_in_time(warning, ledger, day) {
-    any earlier: Day { earlier <= day and is_cleared_on(warning, ledger, earlier) }
-  }
-
-  decreases max(Int(day - warning.terms.given_on), 0)
-
-  if day > warning.terms.given_on { paying_clears(warning, ledger, day - 1) }
 }

@@ -1,7 +1,7 @@
 // The rules on versions of the bylaws.
 part of state
 
-inline fn guard_bylaws(before: State, after: State, edit tx: Tx, today: Day) {
+fn guard_bylaws(before: State, after: State, edit tx: Tx, today: Day) {
   State { bylaws, memberships, .. } = after
 
   never_edited = bylaws.all_changes(before.bylaws, (_, was, now) => was is none or now is none)

@@ -3,7 +3,7 @@ part of state
 
 pub data Ruling { exception: Exception, reason: Text, officer: Text, recorded_on: Day }
 
-inline fn guard_exceptions(before: State, after: State, edit tx: Tx, today: Day) {
+fn guard_exceptions(before: State, after: State, edit tx: Tx, today: Day) {
   rulings = after.rulings
 
   runs_on = rulings.all_changes(before.rulings, (_, was, now) => {

@@ -35,7 +35,7 @@ pub fn Membership.last_day(self, through: Day) -> Day {
 }
 
 // `guard_lapses` also guards these tables, where a closing or a person's move touches a lapse.
-inline fn guard_households(before: State, after: State, edit tx: Tx) {
+fn guard_households(before: State, after: State, edit tx: Tx) {
   memberships = after.memberships
 
   only_closed = memberships.all_changes(before.memberships, (_, was, now) => {

@@ -2,7 +2,7 @@
 // that one is worked out from.
 part of state
 
-inline fn guard_lapses(before: State, after: State, edit tx: Tx, today: Day) {
+fn guard_lapses(before: State, after: State, edit tx: Tx, today: Day) {
   State { people, receipts, .. } = after
 
   // `lifted_by` is proved to find no days for a credit that's dated today.

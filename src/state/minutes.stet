@@ -21,7 +21,8 @@ pub MinuteIndexes is store.Indexes<Text, Minute> {
   }
 }
 
-inline fn guard_minutes(before: State, after: State, edit tx: Tx, today: Day) {
+// `State.rules` itself keeps the minutes from being altered.
+fn guard_minutes(before: State, after: State, edit tx: Tx, today: Day) {
   // A new table won't compile until it's listed here.
   State {
     bylaws,
@@ -35,10 +36,6 @@ inline fn guard_minutes(before: State, after: State, edit tx: Tx, today: Day) {
     payouts,
     minutes,
   } = after
-
-  never_altered = minutes.all_old_rows(before.minutes, _ => false)
-  kept_never_altered = tx.keeps_rule("the minutes are never altered", never_altered)
-  proved require kept_never_altered
 
   minuted_today = minutes.all_new_values(before.minutes, it => it.recorded_on, day => day == today)
   kept_minuted_today = tx.keeps_rule("a minute is dated the day that it's recorded", minuted_today)

@@ -23,7 +23,7 @@ pub fn State.warnings_allowing_for(self, receipt: Receipt, id: Str) -> List<Text
   warning_ids.sorted()
 }
 
-inline fn guard_moved_payments(before: State, after: State, edit tx: Tx, today: Day) {
+fn guard_moved_payments(before: State, after: State, edit tx: Tx, today: Day) {
   State { receipts, reprieves, .. } = after
 
   // Either receipt could be saved without the other, so this looks from both sides.

@@ -48,7 +48,7 @@ pub PayoutIndexes is store.Indexes<Text, Payout> {
   }
 }
 
-inline fn guard_payouts(before: State, after: State, edit tx: Tx, today: Day) {
+fn guard_payouts(before: State, after: State, edit tx: Tx, today: Day) {
   State { receipts, payouts, .. } = after
 
   payout_is_fixed = payouts.all_changes(before.payouts, (_, was, now) => {

@@ -21,7 +21,7 @@ fn Receipt.counted(self) -> Credit {
 // Four other parts also guard this table: `guard_moved_payments` a credit that's moved,
 // `guard_warnings` the order of ids, `guard_lapses` one that's backdated, and `guard_payouts` a
 // deduction.
-inline fn guard_receipts(before: State, after: State, edit tx: Tx, today: Day) {
+fn guard_receipts(before: State, after: State, edit tx: Tx, today: Day) {
   receipts = after.receipts
 
   only_reversed_or_moved = receipts.all_changes(before.receipts, (_, was, now) => {

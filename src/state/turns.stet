@@ -8,7 +8,7 @@ pub data Fine { due_on: Day, amount: Amount }
 pub data Turn { on: Day, duty: Text, outcome: Outcome? = none, fine: Fine? = none }
 
 // `guard_lapses` also keeps a fine from changing a day that has come.
-inline fn guard_turns(before: State, after: State, edit tx: Tx, today: Day) {
+fn guard_turns(before: State, after: State, edit tx: Tx, today: Day) {
   turns = after.turns
 
   outcome_is_final = turns.all_old_rows(before.turns, turn => turn.outcome is none)

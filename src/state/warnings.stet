@@ -7,7 +7,7 @@ pub data SavedWarning { terms: WarningTerms, asked_for: Money, how: Text }
 pub SavedWarning is store.Row { terms as "warning" }
 
 // `guard_lapses` also keeps either from changing a day that has come.
-inline fn guard_warnings(before: State, after: State, edit tx: Tx, today: Day) {
+fn guard_warnings(before: State, after: State, edit tx: Tx, today: Day) {
   State { memberships, receipts, warnings, .. } = after
 
   is_full_warning = warnings.all_changes(before.warnings, (_, was, now) => {
