@@ -1,5 +1,5 @@
 // The membership service of an iddir, a parish burial society. rules/ works out coverage from plain
-// values, state.stet has the stored records, and routes/ has the HTTP API.
+// values, state.stet and state/ have the stored records, and routes/ has the HTTP API.
 
 import cores
 import settings
