@@ -94,7 +94,7 @@
 - A warning is met on the date of the credit that completes it, or on its own day if that's later,
   even if the credit was entered or moved in afterward. A credit that's reversed stops counting toward
   it, but that revives it only until the day on which it was met is over. So a mistaken payment or move
-  with an earlier date lets a family off its warning, even if it's undone at once.
+  with an earlier date can let a family off its warning, even if it's undone at once.
 - If a warning is revived on the day that the next was given, both stand. The standing and the alerts
   show the one that runs out first, or of two that run out together, the larger sum left.
 - A warning can be withdrawn until it runs out, and a closing doesn't withdraw it. If it runs out after

@@ -259,8 +259,9 @@ payment here, and a day "has come" if it's today or earlier.
    holder at a time, and has a household only while it's open.
 9. **Leaving lapsed days behind takes a reason.** That's checked. The proofs on lapses are about a
    membership's days, and a backdated move or a correction changes which membership someone was in.
-10. **A correction keeps a death that it doesn't mention.** That's proved, and so is the rest of what it
-    does to the phone and the stays. Telling `null` from a field that's left out is only tested.
+10. **A correction keeps a death that it doesn't mention.** That's proved, and so is that it keeps the
+    phone in the same way, and saves the stays as "Correcting a person's record" says. Telling `null` from
+    a field that's left out is only tested.
 11. **A death is paid once, and only if it was covered.** That's proved, and so is that a payout never
     changes except to be reversed once.
 12. **A benefit adds up.** It's proved that the sums are as "How benefits work" says, and that the
@@ -269,22 +270,26 @@ payment here, and a day "has come" if it's today or earlier.
 13. **Only officers get in, and everything is minuted.** It's proved that only `/login`, `/join` and
     `/healthz` are open without signing in, and that a minute is never altered or misdated. It's checked
     that every change is an officer's, and is in the minutes of each person and membership concerned.
-14. **A date that goes back does no harm.** It's proved that no warning is saved while the family has a
-    credit or a warning dated later, and that a society with a membership never loses its last bylaws.
-    That no lapse then begins with the dues paid is only tested.
+14. **A date that goes back neither lapses a paid-up family nor loses the bylaws.** It's proved that no
+    warning is saved while the family has a credit or a warning dated later, and that a society with a
+    membership never loses its last bylaws. That no lapse begins with the dues paid is only tested.
 
 These are proved as well:
 - Someone is covered exactly when each of the four conditions is met or waived. A household's list has
   just those who were in it, and the periods of a stay give each day's status. Joining the periods of a
   person's stays is only tested.
-- Coverage never lapses sooner than an open membership's standing says, and the sum that it gives is
-  enough to get past that day. It's only tested that it asks for no more.
+- No warning that stands ends coverage sooner than an open membership's standing says, and the sum
+  that it gives is enough to get past that day. It's only tested that it asks for no more. If a family
+  needs a warning, no new one could end its coverage sooner than it's told.
+- With its reprieves, moving a payment away puts no day that has come into a lapse, apart from the days
+  from a closing on.
 - A move never changes a stay that has ended, and a departure or a death never adds a day to one.
 - A credit is never dated ahead, edited or removed, and a fine or a reversal is dated the day that it's
   recorded. A membership is never removed, redated or reopened, and a turn's outcome is final.
 - A version of the bylaws is never edited. Once there are bylaws and a membership, an amendment waits
-  out a warning period, and is withdrawn only before its day has come. Finding the latest minute's date
-  for that is only tested. An exception that's ended early runs on for a warning period.
+  out a warning period, and is withdrawn only if it starts after today and after every minute's date.
+  Finding the latest of those is only tested.
+- An exception that's ended early runs on for a warning period.
 
 **The proofs have limits.** They take the store's word for reading and saving rows, and are about calls
 that finish. They don't say that a fair request is accepted, or that what's saved is what was sent, so

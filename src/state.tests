@@ -2,7 +2,7 @@
 // would notice if a rule were weakened or removed. Each names the rule that has to refuse an edit,
 // since another might refuse it too.
 import tzdata
-import ./rules/bylaws { Benefit, Relation, WarningDays }
+import ./rules/bylaws { Benefit, Relation }
 import ./rules/ledger { CreditKind }
 import ./rules/lives { Refusal }
 import ./rules/samples { sample_bylaws }

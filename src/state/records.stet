@@ -209,7 +209,8 @@ fn State.warning(self, id: Str, warning_id: Str, saved: SavedWarning) -> Warning
 
 // A membership's ledger, warnings and lapses, with its dues as far as `through`. That mustn't be
 // before today, or a lapse could seem to be paid off when it wasn't. Today is enough to tell who is
-// covered on any day, even a later one, since only a credit ends a lapse and none is dated ahead.
+// covered on any day, even a later one, since only a credit ends a lapse and none is saved ahead of
+// its day.
 pub fn State.account(self, id: Str, membership: Membership, through: Day) -> Account {
   claim result.ledger == @ledger(id, membership, through)
   claim result.lapses == find_lapses(result.ledger, result.warnings)

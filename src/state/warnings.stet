@@ -4,9 +4,10 @@ part of state
 // `State.account` makes each of these a `Warning`, for rules/ to work on.
 pub data SavedWarning { terms: WarningTerms, asked_for: Money, how: Text }
 
+// Saved records have this field, and the table, under their first names.
 pub SavedWarning is store.Row { terms as "warning" }
 
-// `guard_lapses` also keeps either from changing a day that has come.
+// `guard_lapses` also keeps a warning or its withdrawal from changing a day that has come.
 fn guard_warnings(before: State, after: State, edit tx: Tx, today: Day) {
   State { memberships, receipts, warnings, .. } = after
 
